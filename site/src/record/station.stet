@@ -1,0 +1,32 @@
+// What has to be known about a station before its counts mean anything.
+
+// Z points up. Y points a quarter turn clockwise from X, as seen from above.
+pub table Channel | label: Str {
+  x               | "X"
+  y               | "Y"
+  z               | "Z"
+}
+
+// Samples a second.
+pub type Rate = Decimal(3) where 10 <= it <= 1000
+
+// Counts for one g. It's negative for a channel that's mounted or wired backward.
+pub type Gain = F64 where 1.0 <= it.abs() <= 1e10, "Give the counts for one g, such as 4096."
+
+// Where X points, in degrees clockwise from north.
+pub type Azimuth = Decimal(2) where 0 <= it <= 360, "Give an angle from 0 to 360."
+
+// The lowest and highest counts that the sensor can report.
+pub data Limits { low: i32, high: i32 } where low < high
+
+// A range is often quoted as ±8192 when its top is really 8191, so one count short is a hit too.
+pub fn Limits.is_hit_by(self, count: i32) -> Bool {
+  claim if count <= @low or count >= @high { result }
+  claim if @low + 1 < count < @high - 1 { not result }
+
+  Int(count) <= Int(@low) + 1 or Int(count) >= Int(@high) - 1
+}
+
+pub data Station { name: Text, rate: Rate, gains: [Gain; 3], limits: Limits, azimuth: Azimuth }
+
+pub fn hertz(rate: Rate) -> F64 { F64(rate.units) / 1000.0 }
