@@ -1,0 +1,93 @@
+// Reads the lines of a record that describe its station, such as "rate: 100".
+import ./station { Azimuth, Gain, Limits, Rate, Station, Thousandths }
+
+pub table Key | example: Str          | meaning: Str {
+  station     | "station: Pinotepa 3" | "the station's name"
+  rate        | "rate: 100"           | "samples a second, from 10 to 1000 with up to three decimals"
+  gain        | "gain: 4096"          | "counts for one g, as one number or as three for X, Y and Z"
+  limit       | "limit: 8192"         | "the sensor's full scale in counts, or its lowest and highest count"
+  azimuth     | "azimuth: 27.5"       | "where X points, from 0 to 360 degrees clockwise from north"
+}
+
+pub type HeaderError = unreadable(Key) | contradicted(Key) | missing(List<Key>)
+
+// What the lines so far have said.
+pub type Header {
+  name: Text? = none,
+  rate: Rate? = none,
+  gains: [Gain; 3]? = none,
+  limits: Limits? = none,
+  azimuth: Azimuth? = none,
+}
+
+pub fn Header.new() -> Header { Header {} }
+
+pub fn Header.add(edit self, key: Key, words: [Str]) {
+  match key {
+    :station => settle(edit @name, some(words.join(" ")), key)
+    :rate => settle(edit @rate, read_rate(words), key)
+    :gain => settle(edit @gains, read_gains(words), key)
+    :limit => settle(edit @limits, read_limits(words), key)
+    :azimuth => settle(edit @azimuth, read_azimuth(words), key)
+  }
+}
+
+// A line may be repeated, as when a record is pasted twice. If it differs, two records got mixed.
+fn settle<T: Equal + Owned>(edit known: T?, take given: T?, key: Key) {
+  if given is none { fail HeaderError.unreadable(key) }
+  if known is not none and known != given { fail HeaderError.contradicted(key) }
+  known = given
+}
+
+// Only the name has a default. A guessed limit could hide clipping, and a guessed gain, rate or
+// azimuth would give wrong numbers that look right.
+pub fn Header.station(self) -> Station {
+  if (@rate, @gains, @limits, @azimuth) is (some(rate), some(gains), some(limits), some(azimuth)) {
+    return Station { name: @name else "Unnamed station", rate, gains, limits, azimuth }
+  }
+
+  fail HeaderError.missing(Key.all.filter(key => @lacks(key)))
+}
+
+fn Header.lacks(self, key: Key) -> Bool {
+  match key {
+    :station => false
+    :rate => @rate is none
+    :gain => @gains is none
+    :limit => @limits is none
+    :azimuth => @azimuth is none
+  }
+}
+
+fn read_rate(words: [Str]) -> Rate? { Rate.of(try Thousandths.read(words.join(" "))) }
+
+fn read_azimuth(words: [Str]) -> Azimuth? {
+  degrees = try words.join(" ").to_float()
+  Azimuth.of(try Thousandths.from_float(degrees, :half_even))
+}
+
+fn read_gains(words: [Str]) -> [Gain; 3]? {
+  match words {
+    [all] => [try read_gain(all); 3]
+    [x, y, z] => [try read_gain(x), try read_gain(y), try read_gain(z)]
+    else => none
+  }
+}
+
+fn read_gain(word: Str) -> Gain? { Gain.of(try word.to_float()) }
+
+fn read_limits(words: [Str]) -> Limits? {
+  match words {
+    [full_scale] => {
+      high = try read_count(full_scale.strip_prefix("±") else full_scale)
+      if high > 0 { Limits { low: -high, high } } else { none }
+    }
+    [lowest, highest] => {
+      (low, high) = (try read_count(lowest), try read_count(highest))
+      if low < high { Limits { low, high } } else { none }
+    }
+    else => none
+  }
+}
+
+pub fn read_count(word: Str) -> i32? { i32.of(try word.to_int()) }

@@ -1,0 +1,157 @@
+// Reads a pasted record. A line that can't be read is refused and never skipped, since it might
+// hold the peak.
+import time
+import ./header { Header, HeaderError, Key, read_count }
+import ./packets { Packet, Time }
+import ./record { Record, Tally }
+import ./station { Channel }
+import ./timeline { Timeline, TimelineError, max_samples }
+
+// `message` is a sentence for the person who pasted the text.
+pub data Problem { message: Text, line: Int? = none }
+
+// What the lines so far have held. A row of three counts with no time has to wait for the rate.
+type Draft {
+  header: Header = Header(),
+  packets: List<Packet> = [],
+  untimed_rows: List<[i32; 3]> = [],
+  earliest: (Time, Text)? = none,
+}
+
+pub fn read_record(text: Str) -> Record fails Problem {
+  var draft = Draft {}
+  for index, line in text.lines() {
+    draft.add_line(line) catch problem { fail Problem { ..problem, line: index + 1 } }
+  }
+
+  draft.finish()
+}
+
+fn Draft.add_line(edit self, line: Str) fails Problem {
+  content = line.trim()
+  if content.starts_with("#") { return }
+  (label, rest) = content.cut(':')
+  if rest is some(value) and Key.from_name(label.trim().lower_ascii()) is some(key) {
+    words: List<Str> = if key == :station { [value.trim()] } else { split_values(value.trim()) }
+    @header.add(key, words) catch error { fail header_problem(error) }
+  } else {
+    @add_counts(split_values(line))
+  }
+}
+
+// Values are set apart by commas, semicolons, tabs or spaces. A spreadsheet pads its short rows
+// with empty cells, but one anywhere else would shift the counts after it to the wrong time or
+// channel.
+fn split_values(line: Str) -> List<Str> fails Problem {
+  separator =
+    line.bytes.first_where(byte => byte is ',' | ';' | '\t') else return line.words().list()
+  var values = List<Str>(), is_after_empty_cell = false
+  for cell in line.split(separator) {
+    if cell.is_blank() {
+      is_after_empty_cell = true
+    } else if is_after_empty_cell {
+      fail Problem { message: "This line has an empty cell, so its values can't be lined up." }
+    } else {
+      for word in cell.words() { values.push(word) }
+    }
+  }
+
+  values
+}
+
+fn Draft.add_counts(edit self, words: [Str]) fails Problem {
+  first = words.first() else return
+  if is_column_titles(words) { return }
+  if Channel.from_name(first.lower_ascii()) is some(channel) {
+    if words.size < 3 {
+      fail Problem { message: "A packet needs a time and at least one count." }
+    }
+
+    @add_packet(channel, words[1], words[2..])
+  } else if first.to_float() is none and read_time(first) is none {
+    fail Problem { message: "{quote(first)} isn't X, Y, Z, a number or a line about the station." }
+  } else if words.size == 4 {
+    for i, channel in Channel.all { @add_packet(channel, first, words[i + 1..i + 2]) }
+  } else if words is [x, y, z] {
+    @untimed_rows.push([count_in(x), count_in(y), count_in(z)])
+  } else {
+    fail Problem { message: "A row needs three counts, for X, Y and Z, and may start with a time." }
+  }
+
+  if not @packets.is_empty() and not @untimed_rows.is_empty() {
+    fail Problem { message: "Some lines have a time and others don't, so they can't be lined up." }
+  }
+}
+
+fn is_column_titles(words: [Str]) -> Bool {
+  words.size <= 4 and words.join(" ").lower_ascii() is "x y z" | "t x y z" | "time x y z"
+}
+
+fn Draft.add_packet(edit self, channel: Channel, when: Str, words: [Str]) fails Problem {
+  at = read_time(when) else fail Problem {
+    message: "{quote(when)} isn't a time in seconds, or like 2027-01-08T14:03:20Z.",
+  }
+
+  @packets.push(Packet { channel, time: at, counts: words.map(word => count_in(word)) })
+  if @earliest is some((earliest, _)) and earliest <= at { return }
+  @earliest = (at, Text(when))
+}
+
+fn read_time(word: Str) -> Time? {
+  seconds = word.to_float() else return Time.of((try time.parse(word)).micros())
+  Time.of(try (seconds * 1e6).round().to_int())
+}
+
+fn count_in(word: Str) -> i32 fails Problem {
+  read_count(word) else fail Problem {
+    message: "{quote(word)} isn't a count. Counts are whole numbers of up to 32 bits.",
+  }
+}
+
+fn quote(word: Str) -> Text { "“{word.first_bytes(32)}”" }
+
+fn Draft.finish(take self) -> Record fails Problem {
+  if @packets.is_empty() and @untimed_rows.is_empty() {
+    fail Problem { message: "There are no counts here yet." }
+  }
+
+  station = @header.station() catch error { fail header_problem(error) }
+  start = @earliest?.1 else "0"
+  sent = if @packets.is_empty() { as_packets(@untimed_rows) } else { take @packets }
+  timeline = Timeline(sent, station.rate, station.limits) catch error {
+    fail timeline_problem(error)
+  }
+
+  Record { station, start, tally: Tally(sent, timeline.grid), timeline }
+}
+
+// Rows with no times are taken to be in order and complete, so each column is one long packet.
+fn as_packets(rows: [[i32; 3]]) -> List<Packet> {
+  Channel.all.map(channel => Packet {
+    channel,
+    time: 0,
+    counts: rows.map(row => row[Int(channel)]),
+  })
+}
+
+fn header_problem(error: HeaderError) -> Problem {
+  message = match error {
+    :unreadable(key) => "This should give {key.meaning}, as in “{key.example}”."
+    :contradicted(key) => "An earlier line gave another {key.name}. Paste one record at a time."
+    :missing(keys) => {
+      examples = keys.map(key => "“{key.example}”").join(", ")
+      "Add this station's own values, on lines such as {examples}."
+    }
+  }
+
+  Problem { message }
+}
+
+fn timeline_problem(error: TimelineError) -> Problem {
+  message = match error {
+    :silent(channel) => "There are no counts for {channel.label}. All three channels are needed."
+    :too_long => "The times span more than {max_samples.with_commas()} samples. Look for a packet with a wrong clock, or paste a shorter stretch."
+  }
+
+  Problem { message }
+}
