@@ -1,0 +1,21 @@
+// Three series of samples at some step of the pipeline: X, Y and Z, or north, east and up.
+pub type Traces { pub readonly size: Size, pub readonly lanes: [List<F64>; 3] }
+  // The three stay aligned sample for sample.
+  claim every lane in @lanes { lane.size == @size }
+
+pub fn Traces.new(take first: List<F64>, take second: List<F64>, take third: List<F64>) -> Traces {
+  proved require first.size == second.size and second.size == third.size
+  claim result.size == first.size
+  claim identical(result.lanes[0], first)
+    and identical(result.lanes[1], second)
+    and identical(result.lanes[2], third)
+
+  Traces { size: first.size, lanes: [first, second, third] }
+}
+
+// The greatest distance from zero, which is zero if there are no samples.
+pub fn largest(samples: [F64]) -> F64 {
+  var most = 0.0
+  for sample in samples { most = max(most, sample.abs()) }
+  most
+}
