@@ -18,6 +18,12 @@ pub fn feeds(channel: Channel, direction: Direction, azimuth: Azimuth) -> Bool {
   }
 }
 
+pub fn sources(direction: Direction, azimuth: Azimuth) -> List<Channel> {
+  claim every channel: Channel { result.has(channel) == feeds(channel, direction, azimuth) }
+
+  Channel.all.filter(channel => feeds(channel, direction, azimuth))
+}
+
 // How much of a channel goes into a direction.
 pub fn weight(channel: Channel, direction: Direction, azimuth: Azimuth) -> F64 {
   // The cosine of a right angle isn't quite zero in floating point, but no channel may leak

@@ -33,19 +33,32 @@ pub fn runs(flags: [Bool]) -> List<Span> {
 
 pub data Marks { filled: List<Span>, clipped: List<Span> }
 
-pub fn Marks.new(timeline: Timeline, channel: Channel) -> Marks {
+// Marks a series that's made from these channels, wherever any of them was filled or clipped.
+pub fn Marks.new(timeline: Timeline, sources: [Channel]) -> Marks {
   claim every index in 0..timeline.size {
-    covers(result.filled, index) == (timeline.measured(channel, index) is none)
+    covers(result.filled, index) == is_filled(timeline, sources, index)
   }
 
   claim every index in 0..timeline.size {
-    covers(result.clipped, index) == timeline.is_clipped_at(channel, index)
+    covers(result.clipped, index) == is_clipped(timeline, sources, index)
   }
 
   Marks {
-    filled: runs(List.filled_by(timeline.size, index => timeline.measured(channel, index) is none)),
-    clipped: runs(List.filled_by(timeline.size, index => timeline.is_clipped_at(channel, index))),
+    filled: runs(List.filled_by(timeline.size, index => is_filled(timeline, sources, index))),
+    clipped: runs(List.filled_by(timeline.size, index => is_clipped(timeline, sources, index))),
   }
+}
+
+pub fn is_filled(timeline: Timeline, sources: [Channel], index: Size) -> Bool {
+  require index < timeline.size
+
+  sources.any(channel => timeline.measured(channel, index) is none)
+}
+
+pub fn is_clipped(timeline: Timeline, sources: [Channel], index: Size) -> Bool {
+  require index < timeline.size
+
+  sources.any(channel => timeline.is_clipped_at(channel, index))
 }
 
 expect runs([]) == []

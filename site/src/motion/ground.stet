@@ -1,0 +1,111 @@
+// The pipeline up to the filter: from a timeline of counts to the ground's acceleration.
+import ../record/marks { Marks, covers }
+import ../record/station { Azimuth, Channel, Gain, Station }
+import ../record/timeline { Timeline }
+import ./cleanup { Fill, calibrate, fill_gaps, resting_level }
+import ./rotation { Direction, feeds, rotate, sources }
+import ./traces { Traces, largest }
+
+pub type RestSeconds = F64 where 0.1 <= it <= 600.0, "Give a time from 0.1 to 600 seconds."
+
+// `rest_seconds` is how much of the record's start is taken to be at rest.
+pub data Cleanup { gains: [Gain; 3], azimuth: Azimuth, rest_seconds: RestSeconds, fill: Fill }
+
+pub fn Cleanup.new(station: Station) -> Cleanup {
+  Cleanup { gains: station.gains, azimuth: station.azimuth, rest_seconds: 5.0, fill: :rest }
+}
+
+// One channel after each step. `offset` is its resting level, in cm/s².
+type Cleaned { counts: List<F64>, calibrated: List<F64>, leveled: List<F64>, offset: F64 }
+
+pub type Ground {
+  pub readonly hertz: F64,
+  pub readonly rest_samples: Size,
+  pub readonly counts: Traces,
+  pub readonly calibrated: Traces,
+  pub readonly offsets: [F64; 3],
+  pub readonly leveled: Traces,
+  pub readonly rotated: Traces,
+  channel_marks: [Marks; 3],
+  direction_marks: [Marks; 3],
+}
+  claim @calibrated.size == @counts.size
+    and @leveled.size == @counts.size
+    and @rotated.size == @counts.size
+
+pub fn Ground.new(timeline: Timeline, cleanup: Cleanup) -> Ground {
+  claim result.rotated.size == timeline.size
+
+  // A channel is marked as filled exactly where it has no measured count.
+  claim every channel: Channel {
+    every index in 0..timeline.size {
+      covers(result.marks_on(channel).filled, index) == (timeline.measured(channel, index) is none)
+    }
+  }
+
+  // A direction is marked wherever a channel that feeds it was filled or clipped.
+  claim every channel: Channel {
+    every direction: Direction {
+      every index in 0..timeline.size {
+        if feeds(channel, direction, cleanup.azimuth) {
+          marks = result.marks_along(direction)
+          (timeline.measured(channel, index) is not none or covers(marks.filled, index))
+            and (not timeline.is_clipped_at(channel, index) or covers(marks.clipped, index))
+        }
+      }
+    }
+  }
+
+  hertz = station.hertz(timeline.grid.rate)
+  rest_samples: Size = (cleanup.rest_seconds * hertz).round().to_int_clamped(1, timeline.size)
+  x = clean(timeline, :x, cleanup, rest_samples)
+  y = clean(timeline, :y, cleanup, rest_samples)
+  z = clean(timeline, :z, cleanup, rest_samples)
+  leveled = Traces(take x.leveled, take y.leveled, take z.leveled)
+  Ground {
+    hertz,
+    rest_samples,
+    counts: Traces(take x.counts, take y.counts, take z.counts),
+    calibrated: Traces(take x.calibrated, take y.calibrated, take z.calibrated),
+    offsets: [x.offset, y.offset, z.offset],
+    rotated: rotate(leveled, cleanup.azimuth),
+    leveled,
+    channel_marks: [Marks(timeline, [:x]), Marks(timeline, [:y]), Marks(timeline, [:z])],
+    direction_marks: [
+      Marks(timeline, sources(:north, cleanup.azimuth)),
+      Marks(timeline, sources(:east, cleanup.azimuth)),
+      Marks(timeline, sources(:up, cleanup.azimuth)),
+    ],
+  }
+}
+
+fn clean(timeline: Timeline, channel: Channel, cleanup: Cleanup, rest_samples: Size) -> Cleaned {
+  claim result.counts.size == timeline.size
+    and result.calibrated.size == timeline.size
+    and result.leveled.size == timeline.size
+
+  gain = cleanup.gains[Int(channel)]
+  measured = List.filled_by(timeline.size, index => timeline.measured(channel, index))
+  rest = resting_level(measured, rest_samples)
+  counts = fill_gaps(measured, rest, cleanup.fill)
+  calibrated = counts.map(count => calibrate(count, gain))
+  offset = calibrate(rest, gain)
+  Cleaned { leveled: calibrated.map(value => value - offset), counts, calibrated, offset }
+}
+
+pub fn Ground.marks_on(self, channel: Channel) -> read Marks { @channel_marks[Int(channel)] }
+
+pub fn Ground.marks_along(self, direction: Direction) -> read Marks {
+  @direction_marks[Int(direction)]
+}
+
+// The channels whose counts never change, as when a wire is cut.
+pub fn Ground.flat_channels(self) -> List<Channel> {
+  Channel.all.filter(channel => largest(@leveled.lanes[Int(channel)]) == 0.0)
+}
+
+// Whether the stretch that's taken to be at rest reaches a tenth of the strongest shaking.
+pub fn Ground.is_rest_disturbed(self) -> Bool {
+  at_rest = largest(@leveled.lanes.map(lane => largest(lane[..@rest_samples])))
+  at_rest > 0.1 * largest(@leveled.lanes.map(largest))
+}

@@ -1,0 +1,52 @@
+import ../record/marks { Span }
+import ../record/reader { read_record }
+
+// X loses its fourth sample, and Y hits the limit on its fifth.
+const text = """
+  rate: 10
+  gain: 980.665 1961.33 -980.665
+  limit: 100
+  azimuth: 90
+  X 0 9 11 30
+  X 0.4 50
+  Y 0 -4 -4 16 36 100
+  Z 0 7 7 7 7 7
+  """
+
+fn ground_with(
+  azimuth: Azimuth = 90,
+  rest_seconds: RestSeconds = 0.2,
+  fill: Fill = :rest,
+) -> Ground {
+  record = read_record(text)
+  Ground(record.timeline, Cleanup { ..Cleanup(record.station), azimuth, rest_seconds, fill })
+}
+
+fn rounded(values: [F64]) -> List<F64> { values.map(value => value.round_to(6)) }
+
+test "each step gives what was worked out by hand" {
+  ground = ground_with()
+  expect ground.counts.lanes[0] == [9.0, 11.0, 30.0, 10.0, 50.0]
+  expect rounded(ground.calibrated.lanes[1]) == [-2.0, -2.0, 8.0, 18.0, 50.0]
+  expect rounded(ground.offsets) == [10.0, -2.0, -7.0]
+  expect rounded(ground.leveled.lanes[1]) == [0.0, 0.0, 10.0, 20.0, 52.0]
+  expect rounded(ground.rotated.lanes[0]) == [0.0, 0.0, -10.0, -20.0, -52.0]
+  expect rounded(ground.rotated.lanes[1]) == [-1.0, 1.0, 20.0, 0.0, 40.0]
+  expect ground_with(fill: :line).counts.lanes[0][3] == 40.0
+}
+
+test "marks follow a channel into the directions that it feeds, and no others" {
+  (gap, clip) = (Span { from: 3, to: 4 }, Span { from: 4, to: 5 })
+  square = ground_with(azimuth: 90)
+  expect square.marks_along(:north) == Marks { filled: [], clipped: [clip] }
+  expect square.marks_along(:east) == Marks { filled: [gap], clipped: [] }
+  askew = ground_with(azimuth: 89.9)
+  expect askew.marks_along(each(Direction.north, :east)) == Marks { filled: [gap], clipped: [clip] }
+  expect askew.marks_along(:up) == Marks { filled: [], clipped: [] }
+}
+
+test "a flat channel is noticed, and so is shaking in the resting stretch" {
+  expect ground_with().flat_channels() == [:z]
+  expect not ground_with().is_rest_disturbed()
+  expect ground_with(rest_seconds: 600.0).is_rest_disturbed()
+}
