@@ -37,6 +37,12 @@ pub fn Motion.of(self, quantity: Quantity) -> read Traces {
   }
 }
 
+pub fn Motion.merge(edit self, other: Motion, pick: fn(F64, F64) -> F64) {
+  @acceleration.merge(other.acceleration, pick)
+  @velocity.merge(other.velocity, pick)
+  @displacement.merge(other.displacement, pick)
+}
+
 // The padding is only cut off after integrating. The filter spreads motion into it, and to leave
 // that out would bring back the drift.
 fn accumulate(samples: [F64], hertz: F64, filter: Filter?) -> (List<F64>, List<F64>, List<F64>) {

@@ -13,6 +13,17 @@ pub fn Traces.new(take first: List<F64>, take second: List<F64>, take third: Lis
   Traces { size: first.size, lanes: [first, second, third] }
 }
 
+// Replaces each sample by what `pick` makes of it and the other's sample at the same instant.
+pub fn Traces.merge(edit self, other: Traces, pick: fn(F64, F64) -> F64) {
+  require other.size == @size
+  claim @size == old @size
+
+  for lane in 0..3 {
+    edit samples = @lanes[lane]
+    for i, theirs in other.lanes[lane] { samples[i] = pick(samples[i], theirs) }
+  }
+}
+
 // The greatest distance from zero, which is zero if there are no samples.
 pub fn largest(samples: [F64]) -> F64 {
   var most = 0.0

@@ -1,0 +1,71 @@
+// A peak value, and how far it can be trusted.
+import ../record/marks { Marks }
+import ./filter { Filter }
+import ./motion { Quantity }
+import ./rotation { Direction }
+import ./traces
+
+// How far a nearby filter may move a peak that's steady, and one that only shifts.
+pub const steady_within = 0.1
+pub const shifting_within = 0.3
+
+// Only `steady` is presented as reliable.
+pub table Verdict | label: Str {
+  steady          | "Steady"
+  gapped          | "Has filled gaps"
+  shifting        | "Shifts with filter"
+  sensitive       | "Depends on filter"
+  clipped         | "Clipped, unreliable"
+}
+
+// What a peak came to with one of the nearby filters.
+pub data Trial { filter: Filter, value: F64 }
+
+// `value` is the greatest distance from zero with the chosen filter, and `index` is its sample.
+pub type Peak {
+  pub readonly quantity: Quantity,
+  pub readonly direction: Direction,
+  pub readonly value: F64,
+  pub readonly index: Size,
+  pub readonly trials: List<Trial>,
+  pub readonly verdict: Verdict,
+}
+  // No nearby filter moves a steady peak by more than a tenth.
+  claim @verdict != :steady
+    or every trial in @trials { (trial.value - @value).abs() <= 0.1 * @value }
+
+pub fn Peak.new(
+  quantity: Quantity,
+  direction: Direction,
+  samples: [F64],
+  take trials: List<Trial>,
+  marks: Marks,
+) -> Peak {
+  claim result.quantity == quantity and result.direction == direction
+  claim (result.verdict == :clipped) == not marks.clipped.is_empty()
+  claim result.verdict != :steady or marks.filled.is_empty()
+
+  value = traces.largest(samples)
+  index = samples.find_where(sample => sample.abs() == value) else 0
+  Peak { quantity, direction, value, index, verdict: judge(value, trials, marks), trials }
+}
+
+fn judge(value: F64, trials: [Trial], marks: Marks) -> Verdict {
+  if not marks.clipped.is_empty() { return :clipped }
+  if not stay_within(shifting_within, value, trials) { return :sensitive }
+  if not stay_within(steady_within, value, trials) { return :shifting }
+  if marks.filled.is_empty() { :steady } else { :gapped }
+}
+
+fn stay_within(share: F64, value: F64, trials: [Trial]) -> Bool {
+  trials.all(trial => (trial.value - value).abs() <= share * value)
+}
+
+pub fn Peak.lowest(self) -> F64 { @trials.map(trial => trial.value).min() else @value }
+
+pub fn Peak.highest(self) -> F64 { @trials.map(trial => trial.value).max() else @value }
+
+// How another value compares with this peak, where -0.25 is a quarter less.
+pub fn Peak.change_to(self, other: F64) -> F64 {
+  if @value == 0.0 { 0.0 } else { (other - @value) / @value }
+}
