@@ -78,6 +78,8 @@ pub fn Analysis.peak(self, quantity: Quantity, direction: Direction) -> read Pea
   @peaks[Int(quantity)][Int(direction)]
 }
 
+pub fn Analysis.all_peaks(self) -> List<Peak> { @peaks.flat_map(row => row[..]) }
+
 // From the packets to the verdict. If any count in any packet is at the sensor's limit, each peak
 // that its channel feeds is called clipped, whatever the settings are.
 pub proof fn a_clipped_channel_is_never_reliable(

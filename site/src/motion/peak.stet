@@ -69,3 +69,5 @@ pub fn Peak.highest(self) -> F64 { @trials.map(trial => trial.value).max() else 
 pub fn Peak.change_to(self, other: F64) -> F64 {
   if @value == 0.0 { 0.0 } else { (other - @value) / @value }
 }
+
+pub fn Peak.widest_change(self) -> F64 { max(-@change_to(@lowest()), @change_to(@highest())) }

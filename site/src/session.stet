@@ -1,0 +1,36 @@
+// The record that's open, the settings that it's processed with, and what comes of them.
+import ./examples/examples { Example }
+import ./motion/analysis { Analysis }
+import ./motion/filter { Choice, Order }
+import ./motion/ground { Cleanup, Ground }
+import ./record/reader { read_record }
+import ./record/record { Record }
+
+// 0.1 Hz, which suits most strong-motion records.
+const usual_corner: Choice = 7
+
+pub var example = Example.coast
+pub var record = read_example(:coast)
+pub var cleanup = Cleanup(@record.station)
+pub var corner: Choice = usual_corner
+pub var order = Order.steep
+
+pub live ground = Ground(@record.timeline, @cleanup)
+pub live analysis = Analysis(@ground, @corner, @order)
+
+pub fn open_example(chosen: Example) {
+  @example = chosen
+  open(read_example(chosen))
+}
+
+// Nothing carries over, since one station's calibration would be wrong for another.
+fn open(take opened: Record) {
+  @record = opened
+  @cleanup = Cleanup(@record.station)
+  @corner = usual_corner
+  @order = :steep
+}
+
+fn read_example(chosen: Example) -> Record {
+  read_record(chosen.text()) catch problem { panic("an example can't be read: {problem.message}") }
+}

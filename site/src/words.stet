@@ -1,0 +1,63 @@
+// How the page writes numbers and findings.
+import ./motion/analysis { Analysis }
+import ./motion/peak { Peak }
+
+// Three significant digits, which is as much as any of these results deserves.
+pub fn figure(value: F64) -> Text {
+  size = value.abs()
+  if size < 5e-7 { return "0" }
+  places = (2.0 - (size * 1.0005).log10().floor()).to_int_clamped(0, 6)
+  digits = size.to_fixed(places)
+  if value < 0.0 { "−{digits}" } else { digits }
+}
+
+expect [123.4, 9.996, 0.012_34, -2.5, 4321.0, -1e-9].map(figure)
+  == ["123", "10.0", "0.0123", "−2.50", "4321", "0"]
+
+// A number with no zeros on its end, such as a setting or a tick on an axis.
+pub fn plain(value: F64) -> Text {
+  digits = value.abs().to_fixed(6)
+  var short: Str = digits
+  while short.strip_suffix("0") is some(rest) { short = rest }
+  short = short.strip_suffix(".") else short
+  if value < 0.0 and short != "0" { "−{short}" } else { short }
+}
+
+expect [100.0, 0.125, -0.5, -0.0, 0.1 + 0.2].map(plain) == ["100", "0.125", "−0.5", "0", "0.3"]
+
+pub fn percent_change(share: F64) -> Text {
+  digits = (share.abs() * 100.0).to_fixed(0)
+  if digits == "0" { "0%" } else if share < 0.0 { "−{digits}%" } else { "+{digits}%" }
+}
+
+expect [-0.254, 0.1, -0.004].map(percent_change) == ["−25%", "+10%", "0%"]
+
+pub fn spread(peak: Peak) -> Text {
+  low = percent_change(peak.change_to(peak.lowest()))
+  high = percent_change(peak.change_to(peak.highest()))
+  if low == high { "under 1%" } else { "{low} to {high}" }
+}
+
+// What someone who reads nothing else should know about the peaks.
+pub fn headline(analysis: Analysis) -> Text {
+  peaks = analysis.all_peaks()
+  steady = peaks.count(peak => peak.verdict == :steady)
+  clipped = peaks.count(peak => peak.verdict == :clipped)
+  var text = match steady {
+    9 => "All 9 peaks are steady."
+    0 => "None of the 9 peaks is steady."
+    1 => "1 of the 9 peaks is steady."
+    else => "{steady} of the 9 peaks are steady."
+  }
+
+  if clipped > 0 {
+    text += " {clipped} come from a clipped channel, and no filter can repair them."
+  }
+
+  movers = peaks.filter(peak => peak.verdict is :shifting | :sensitive)
+  if movers.max_by(peak => peak.widest_change()) is some(worst) {
+    text += " {worst.direction.label} {worst.quantity.name} moves most with the filter: {spread(worst)}."
+  }
+
+  text
+}
