@@ -16,6 +16,7 @@ p, h2, h3, h4 { margin: 0; }
 
 .masthead, main { max-width: 88rem; margin-inline: auto; padding-inline: clamp(0.75rem, 2vw, 1.75rem); }
 .masthead { display: flex; flex-wrap: wrap; align-items: center; gap: 0.6rem 1.25rem; padding-block: 0.9rem; }
+.masthead .actions { display: flex; flex-wrap: wrap; gap: 0.5rem; margin-inline-start: auto; }
 .masthead .name { display: flex; align-items: center; gap: 0.5rem; font-size: 1.05rem; font-weight: 700; }
 .masthead .name svg { width: 1.9rem; height: 1.9rem; padding: 0.3rem; border-radius: var(--radius); color: var(--primary-foreground); background: var(--primary); }
 
@@ -43,3 +44,5 @@ main { display: grid; grid-template-columns: minmax(0, 1fr); gap: 0.9rem; paddin
 .key.dashed { border-top-style: dashed; }
 .key.dot { width: 0.5rem; height: 0.5rem; border-radius: 50%; background: var(--foreground); }
 .key.tolerance { background: var(--accent); }
+
+dialog.paste { width: min(62rem, 100vw - 1.5rem); max-width: none; }

@@ -1,18 +1,27 @@
 import icons { Icon }
 import ./examples/examples { Example }
 import ./session
+import ./views/paste { PasteDialog }
 import ./views/peaks { Peaks }
 import ./words { plain }
 
 view Page() {
+  var is_pasting = false
+
   <header class="masthead">
     <p class="name"><Icon name={icons.activity}/>"Ground Motion"</p>
     <RecordPicker/>
+    <div class="actions">
+      <button class="primary" on.click={@is_pasting = true}>
+        <Icon name={icons.clipboard_paste}/>"Paste a record"
+      </button>
+    </div>
   </header>
   <main>
     <RecordTitle/>
     <Peaks/>
   </main>
+  if @is_pasting { <PasteDialog on.close={@is_pasting = false}/> }
 }
 
 view RecordPicker() {
@@ -22,16 +31,26 @@ view RecordPicker() {
         {example.title}
       </button>
     }
+    if session.own_record is not none {
+      <button aria-pressed={session.example is none} on.click={session.return_to_own_record()}>
+        "Your record"
+      </button>
+    }
   </div>
 }
 
 view RecordTitle() {
   live seconds = session.record.timeline.seconds(session.record.timeline.size)
+  live origin = if session.example is none {
+    "Starts at {session.record.start}"
+  } else {
+    "A simulated record"
+  }
 
   <hgroup class="record">
     <h1>{session.record.station.name}</h1>
     <p>
-      "A simulated record · {plain(@seconds.round_to(2))} s at {plain(session.ground.hertz)} samples a second"
+      "{@origin} · {plain(@seconds.round_to(2))} s at {plain(session.ground.hertz)} samples a second"
     </p>
   </hgroup>
 }

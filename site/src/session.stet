@@ -3,13 +3,15 @@ import ./examples/examples { Example }
 import ./motion/analysis { Analysis }
 import ./motion/filter { Choice, Order }
 import ./motion/ground { Cleanup, Ground }
-import ./record/reader { read_record }
+import ./record/reader { Problem, read_record }
 import ./record/record { Record }
 
 // 0.1 Hz, which suits most strong-motion records.
 const usual_corner: Choice = 7
 
-pub var example = Example.coast
+// The example that's open, or none for the person's own record.
+pub var example: Example? = :coast
+pub var own_record: Record? = none
 pub var record = read_example(:coast)
 pub var cleanup = Cleanup(@record.station)
 pub var corner: Choice = usual_corner
@@ -19,8 +21,24 @@ pub live ground = Ground(@record.timeline, @cleanup)
 pub live analysis = Analysis(@ground, @corner, @order)
 
 pub fn open_example(chosen: Example) {
+  if @example == chosen { return }
   @example = chosen
   open(read_example(chosen))
+}
+
+// If the text can't be read, the record that's open stays as it is.
+pub fn open_text(text: Str) fails Problem {
+  pasted = read_record(text)
+  @own_record = pasted
+  @example = none
+  open(pasted)
+}
+
+pub fn return_to_own_record() {
+  if @example is not none and @own_record is some(own) {
+    @example = none
+    open(own)
+  }
 }
 
 // Nothing carries over, since one station's calibration would be wrong for another.

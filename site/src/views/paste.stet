@@ -1,0 +1,105 @@
+// Where a record is pasted, or opened from a file.
+import icons { Icon }
+import uploads
+import extra/code_view
+import widgets/dialog
+import ../examples/examples { Example }
+import ../record/header { Key }
+import ../record/reader { Problem }
+import ../session
+
+// It outlasts the dialog, so that closing that by mistake loses nothing.
+var draft = ""
+var last_processed = ""
+
+pub view PasteDialog(on.close) {
+  // The text that was last refused, and why. That only shows until the text is changed.
+  var refusal: (Text, Problem)? = none
+  live problem: Problem? = if @refusal is some((text, why)) and text == @draft { why } else { none }
+
+  fn process() {
+    session.open_text(@draft) catch why {
+      @refusal = (@draft, why)
+      return
+    }
+
+    @last_processed = replace(edit @draft, "")
+    on.close()
+  }
+
+  action open_file(files: List<File>) {
+    restart if running
+
+    file = files.first() else return
+    if await Files.read_text(file) is some(text) {
+      @draft = text
+      process()
+    } else {
+      @refusal = (@draft, Problem { message: "{Files.name(file)} isn't a text file in UTF-8." })
+    }
+  }
+
+  <dialog.Dialog class="paste" aria-labelledby="paste-title" on.close={on.close()}>
+    <h2 id="paste-title">"Paste a record"</h2>
+    <div class="sides">
+      <uploads.DropZone on.files={open_file(value)}>
+        <code_view.CodeField
+          aria-label="The record's text"
+          autofocus
+          value={edit @draft}
+          marks={marks_for(@draft, @problem)}
+        />
+      </uploads.DropZone>
+      <FormatGuide/>
+    </div>
+    if @problem is some(problem) {
+      <p class="alert danger" role="alert">
+        if problem.line is some(line) {
+          "Line {line}: {problem.message}"
+        } else {
+          {problem.message}
+        }
+      </p>
+    }
+    <footer>
+      <uploads.FileButton multiple={false} on.files={open_file(value)}>
+        <Icon name={icons.folder_open}/>"Open a file"
+      </uploads.FileButton>
+      if @draft.is_blank() and not @last_processed.is_empty() {
+        <button class="ghost" on.click={@draft = @last_processed}>"Edit your last record"</button>
+      } else if @draft.is_blank() {
+        <button class="ghost" on.click={@draft = Example.coast.text()}>"Fill in an example"</button>
+      } else {
+        <button class="ghost" on.click={@draft = ""}>"Clear"</button>
+      }
+      <button class="cancel" on.click={on.close()}>"Cancel"</button>
+      <button class="primary" on.click={process()}>"Process"</button>
+    </footer>
+  </dialog.Dialog>
+}
+
+fn marks_for(text: Str, problem: Problem?) -> List<code_view.Mark> {
+  line = (problem else return []).line else return []
+  [code_view.Mark { line, start: 0, end: text.lines()[line - 1].size }]
+}
+
+view FormatGuide() {
+  <div class="guide">
+    <h3>"First, the station"</h3>
+    <dl>
+      for key in Key.all {
+        <dt><code>{key.example}</code></dt>
+        <dd>{key.meaning}</dd>
+      }
+    </dl>
+    <h3>"Then its packets, in any order"</h3>
+    <dl>
+      <dt><code>"X 12.50 231 228 235 …"</code></dt>
+      <dd>
+        "a channel, a time in seconds or as a timestamp, and its counts. Y is a quarter turn clockwise from X, and Z is up"
+      </dd>
+      <dt><code>"12.50, 231, -380, 517"</code></dt>
+      <dd>"or a spreadsheet's rows of time, X, Y and Z. The times can be left out"</dd>
+    </dl>
+  </div>
+}

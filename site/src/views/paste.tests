@@ -1,0 +1,69 @@
+import test_tabs { css, open_tab, role }
+import ../helpers { bench_record, open_with }
+
+with test_tabs
+
+// Velocity is acceleration over ω, and displacement is acceleration over ω², times 1 + 6 / (5ω)²
+// for the burst's shape. The trapezoid rule takes off half a percent each time at 2 Hz.
+test "a pasted record gives the peaks that were worked out by hand" {
+  tab = open_with(bench_record())
+  expect tab.count(css("dialog")) == 0 and tab.texts(css("h1")) == ["Test bench"]
+  found = tab.texts(css(".peak strong")).map(text => text.to_float() else 0.0)
+  for i, expected in [40.0, 100.0, 20.0, 3.16, 15.9, 6.36, 0.251, 2.54, 2.08] {
+    expect found[i].is_near(expected, 0.006 * expected)
+  }
+
+  expect tab.texts(css("#headline")) == ["All 9 peaks are steady."]
+}
+
+test "a mistake is explained, and leaves the open record alone until it's mended" {
+  tab = open_with(bench_record() + "X 41 12 oops")
+  expect tab.texts(css("dialog .alert"))[0].starts_with("Line 129: “oops” isn't a count.")
+  expect tab.texts(css("h1")) == ["Oaxaca coast, over a patchy link"]
+  tab.click("Clear")
+  tab.paste("The record's text", bench_record())
+  expect tab.count(css("dialog .alert")) == 0
+  tab.click("Process")
+  expect tab.texts(css("h1")) == ["Test bench"]
+}
+
+test "a half-finished paste outlasts Cancel, and an empty one is refused" {
+  tab = open_tab("/")
+  tab.click("Paste a record")
+  tab.type("The record's text", "rate: 50")
+  tab.click("Cancel")
+  tab.click("Paste a record")
+  expect tab.value("The record's text") == "rate: 50"
+  tab.click("Clear")
+  tab.click("Process")
+  expect tab.is_visible("There are no counts here yet.")
+  tab.click("Fill in an example")
+  tab.click("Process")
+  expect tab.attribute(role(:button, "Your record"), "aria-pressed") == "true"
+}
+
+test "a dropped file is processed, unless it isn't text" {
+  tab = open_tab("/")
+  tab.add_file("photo.jpg", "image/jpeg", [0xff, 0xd8, 0xff])
+  tab.add_file("bench.txt", "text/plain", bench_record().bytes)
+  tab.click("Paste a record")
+  tab.drop_files(css(".drop-zone"), ["photo.jpg"])
+  expect tab.is_visible("photo.jpg isn't a text file in UTF-8.")
+  tab.drop_files(css(".drop-zone"), ["bench.txt"])
+  expect tab.count(css("dialog")) == 0 and tab.texts(css("h1")) == ["Test bench"]
+}
+
+test "your record is still there after a look at an example" {
+  tab = open_with(bench_record())
+  tab.click("Mexico City")
+  tab.click("Your record")
+  expect tab.is_visible("Starts at 0 · 40.02 s at 50 samples a second")
+}
+
+test "the next paste starts empty, so that two records don't mix, but the last can be edited" {
+  tab = open_with(bench_record())
+  tab.click("Paste a record")
+  expect tab.value("The record's text") == ""
+  tab.click("Edit your last record")
+  expect tab.value("The record's text") == bench_record()
+}
