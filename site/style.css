@@ -8,6 +8,11 @@
   --shifting-soft: light-dark(#e8effd, #1c2a45);
   --sensitive: light-dark(#9a1f8f, #f3a3e9);
   --sensitive-soft: light-dark(#fbe9f8, #40203d);
+  --paper: light-dark(#fcfaf6, #161514);
+  --band: light-dark(#17a3b566, #2cc5d866);
+  --rest: light-dark(#2f9e4426, #5fd37a26);
+  --filled: light-dark(#f5a62355, #f5b84a55);
+  --at-limit: light-dark(#e5322d99, #ff6b6199);
   font-variant-numeric: tabular-nums;
 }
 
@@ -43,6 +48,10 @@ main { display: grid; grid-template-columns: minmax(0, 1fr); gap: 0.9rem; paddin
 .key.line { height: 0; border-top: 2px solid var(--foreground); border-radius: 0; }
 .key.dashed { border-top-style: dashed; }
 .key.dot { width: 0.5rem; height: 0.5rem; border-radius: 50%; background: var(--foreground); }
+.key.band { background: var(--band); }
+.key.rest { background: var(--rest); }
+.key.filled { background: var(--filled); outline: 1px solid var(--warning-mark); }
+.key.at-limit { background: var(--at-limit); }
 .key.tolerance { background: var(--accent); }
 
 dialog.paste { width: min(62rem, 100vw - 1.5rem); max-width: none; }

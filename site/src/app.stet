@@ -3,6 +3,7 @@ import ./examples/examples { Example }
 import ./session
 import ./views/paste { PasteDialog }
 import ./views/peaks { Peaks }
+import ./views/pipeline { Pipeline }
 import ./words { plain }
 
 view Page() {
@@ -19,6 +20,7 @@ view Page() {
   </header>
   <main>
     <RecordTitle/>
+    <Pipeline/>
     <Peaks/>
   </main>
   if @is_pasting { <PasteDialog on.close={@is_pasting = false}/> }

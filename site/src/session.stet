@@ -5,6 +5,7 @@ import ./motion/filter { Choice, Order }
 import ./motion/ground { Cleanup, Ground }
 import ./record/reader { Problem, read_record }
 import ./record/record { Record }
+import ./stage { Stage }
 
 // 0.1 Hz, which suits most strong-motion records.
 const usual_corner: Choice = 7
@@ -16,9 +17,12 @@ pub var record = read_example(:coast)
 pub var cleanup = Cleanup(@record.station)
 pub var corner: Choice = usual_corner
 pub var order = Order.steep
+pub var stage = Stage.displacement
 
 pub live ground = Ground(@record.timeline, @cleanup)
 pub live analysis = Analysis(@ground, @corner, @order)
+
+pub fn show(chosen: Stage) { @stage = chosen }
 
 pub fn open_example(chosen: Example) {
   if @example == chosen { return }

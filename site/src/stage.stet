@@ -1,0 +1,46 @@
+// The pipeline's steps, as the page shows them.
+import ./motion/analysis { Analysis }
+import ./motion/ground { Ground }
+import ./motion/motion { Quantity }
+import ./motion/rotation { Direction }
+import ./motion/traces { Traces }
+import ./record/marks { Marks }
+import ./record/station { Channel }
+
+// The last three have a `quantity`, since they're results, and so have peaks.
+pub table Stage | title: Str      | unit: Str | quantity: Quantity? {
+  order         | "Order packets" | "counts"  | none
+  calibrate     | "Calibrate"     | "cm/s²"   | none
+  level         | "Remove offset" | "cm/s²"   | none
+  rotate        | "Rotate"        | "cm/s²"   | none
+  filter        | "Filter drift"  | "cm/s²"   | :acceleration
+  velocity      | "Velocity"      | "cm/s"    | :velocity
+  displacement  | "Displacement"  | "cm"      | :displacement
+}
+
+// What the record looks like after this step.
+pub fn Stage.traces(self, ground: Ground, analysis: Analysis) -> read Traces {
+  match self {
+    :order => ground.counts
+    :calibrate => ground.calibrated
+    :level => ground.leveled
+    :rotate => ground.rotated
+    :filter => analysis.motion.of(:acceleration)
+    :velocity => analysis.motion.of(:velocity)
+    :displacement => analysis.motion.of(:displacement)
+  }
+}
+
+pub fn Stage.lane_name(self, lane: Size) -> Str {
+  if @is_rotated() { Direction.all[lane].label } else { Channel.all[lane].label }
+}
+
+pub fn Stage.marks(self, ground: Ground, lane: Size) -> read Marks {
+  if @is_rotated() {
+    ground.marks_along(Direction.all[lane])
+  } else {
+    ground.marks_on(Channel.all[lane])
+  }
+}
+
+fn Stage.is_rotated(self) -> Bool { self is not :order | :calibrate | :level }

@@ -1,0 +1,113 @@
+// The three traces after one step of the pipeline, on one time axis and one scale.
+import ../motion/rotation { Direction }
+import ../motion/traces { Traces, largest }
+import ../plot/paths { Frame, round_scale, ticks }
+import ../plot/viewport { Viewport }
+import ../record/marks { Span }
+import ../session
+import ../stage { Stage }
+import ../words { figure, plain }
+import ./peaks { VerdictBadge }
+
+pub view Chart(stage: Stage) {
+  live viewport = Viewport(session.record.timeline.size)
+  live frame = Frame { viewport: @viewport, scale: round_scale(reach_in_view(stage, @viewport)) }
+
+  <div class="chart">
+    <div class="lanes">
+      for lane in 0..3 { <Lane stage={stage} lane={lane} frame={@frame}/> }
+    </div>
+    <TimeAxis viewport={@viewport}/>
+    <p class="legend">
+      if stage.quantity is not none {
+        <span><i class="key line"></i>"your filter"</span>
+        <span><i class="key band"></i>"range of 14 nearby filters"</span>
+      }
+      if stage == :level { <span><i class="key rest"></i>"taken to be at rest"</span> }
+      <span><i class="key filled"></i>"filled gap"</span>
+      <span><i class="key at-limit"></i>"at the sensor's limit"</span>
+    </p>
+  </div>
+}
+
+// How far from zero the chart has to reach.
+fn reach_in_view(stage: Stage, viewport: Viewport) -> F64 {
+  quantity =
+    stage.quantity else return largest_in(stage.traces(session.ground, session.analysis), viewport)
+  max(
+    largest_in(session.analysis.lowest.of(quantity), viewport),
+    largest_in(session.analysis.highest.of(quantity), viewport),
+  )
+}
+
+fn largest_in(traces: Traces, viewport: Viewport) -> F64 {
+  (from, to) = viewport.visible(traces.size)
+  largest(traces.lanes.map(lane => largest(lane[from..to])))
+}
+
+view Lane(stage: Stage, lane: Size, frame: Frame) {
+  live marks = stage.marks(session.ground, lane)
+  live line = frame.line(stage.traces(session.ground, session.analysis).lanes[lane])
+
+  <div class="lane" id="lane-{lane}">
+    <div class="caption">
+      <strong>{stage.lane_name(lane)}</strong>
+      if stage.quantity is some(quantity) {
+        peak = session.analysis.peak(quantity, Direction.all[lane])
+        <span class="peak-value">"peak {figure(peak.value)} {stage.unit}"</span>
+        <VerdictBadge verdict={peak.verdict}/>
+      } else {
+        <span class="peak-value">{stage.unit}</span>
+      }
+    </div>
+    <div class="scale" aria-hidden="true">
+      <span>{plain(frame.scale)}</span><span>"0"</span><span>{plain(-frame.scale)}</span>
+    </div>
+    <svg
+      viewBox="0 -500 10000 1000"
+      preserveAspectRatio="none"
+      role="img"
+      aria-label="{stage.lane_name(lane)}, in {stage.unit}"
+    >
+      <path class="grid" d={grid_lines(frame)}/>
+      if stage == :level {
+        <path class="rest" d={frame.stripes([Span { from: 0, to: session.ground.rest_samples }])}/>
+      }
+      <path class="filled" d={frame.stripes(@marks.filled)}/>
+      <path class="at-limit" d={frame.stripes(@marks.clipped)}/>
+      if stage.quantity is some(quantity) {
+        <path
+          class="band"
+          d={frame.band(
+            session.analysis.lowest.of(quantity).lanes[lane],
+            session.analysis.highest.of(quantity).lanes[lane],
+          )}
+        />
+      }
+      <path class="trace" d={@line}/>
+    </svg>
+  </div>
+}
+
+fn time_ticks(viewport: Viewport) -> List<F64> {
+  ticks(
+    viewport.from / session.ground.hertz,
+    (viewport.from + viewport.width) / session.ground.hertz,
+  )
+}
+
+fn grid_lines(frame: Frame) -> Text {
+  uprights =
+    time_ticks(frame.viewport).map(tick => "M{frame.x(tick * session.ground.hertz)},-500V500")
+  "M0,0H10000{uprights.join("")}"
+}
+
+view TimeAxis(viewport: Viewport) {
+  <div class="axis" aria-hidden="true">
+    for i, tick in time_ticks(viewport) key i {
+      <span style.left="{viewport.place_of(tick * session.ground.hertz) * 100.0}%">
+        "{plain(tick)} s"
+      </span>
+    }
+  </div>
+}
