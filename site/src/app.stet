@@ -3,7 +3,7 @@ import ./examples/examples { Example }
 import ./session
 import ./views/paste { PasteDialog }
 import ./views/peaks { Peaks }
-import ./views/pipeline { Pipeline }
+import ./views/pipeline { Cautions, Pipeline }
 import ./words { plain }
 
 view Page() {
@@ -20,6 +20,7 @@ view Page() {
   </header>
   <main>
     <RecordTitle/>
+    <Cautions/>
     <Pipeline/>
     <Peaks/>
   </main>

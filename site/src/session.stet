@@ -1,10 +1,12 @@
 // The record that's open, the settings that it's processed with, and what comes of them.
 import ./examples/examples { Example }
 import ./motion/analysis { Analysis }
+import ./motion/cleanup { Fill }
 import ./motion/filter { Choice, Order }
-import ./motion/ground { Cleanup, Ground }
+import ./motion/ground { Cleanup, Ground, RestSeconds }
 import ./record/reader { Problem, read_record }
 import ./record/record { Record }
+import ./record/station { Azimuth, Channel, Gain }
 import ./stage { Stage }
 
 // 0.1 Hz, which suits most strong-motion records.
@@ -21,6 +23,27 @@ pub var stage = Stage.displacement
 
 pub live ground = Ground(@record.timeline, @cleanup)
 pub live analysis = Analysis(@ground, @corner, @order)
+
+pub live has_changed_settings =
+  @cleanup != Cleanup(@record.station) or @corner != usual_corner or @order != :steep
+
+pub fn set_fill(fill: Fill) { @cleanup.fill = fill }
+
+pub fn set_gain(channel: Channel, gain: Gain) { @cleanup.gains[Int(channel)] = gain }
+
+pub fn set_rest(seconds: RestSeconds) { @cleanup.rest_seconds = seconds }
+
+pub fn set_azimuth(azimuth: Azimuth) { @cleanup.azimuth = azimuth }
+
+pub fn set_corner(chosen: Choice) { @corner = chosen }
+
+pub fn set_order(chosen: Order) { @order = chosen }
+
+pub fn reset_settings() {
+  @cleanup = Cleanup(@record.station)
+  @corner = usual_corner
+  @order = :steep
+}
 
 pub fn show(chosen: Stage) { @stage = chosen }
 
@@ -48,9 +71,7 @@ pub fn return_to_own_record() {
 // Nothing carries over, since one station's calibration would be wrong for another.
 fn open(take opened: Record) {
   @record = opened
-  @cleanup = Cleanup(@record.station)
-  @corner = usual_corner
-  @order = :steep
+  reset_settings()
 }
 
 fn read_example(chosen: Example) -> Record {

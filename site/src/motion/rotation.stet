@@ -31,7 +31,7 @@ pub fn weight(channel: Channel, direction: Direction, azimuth: Azimuth) -> F64 {
   claim feeds(channel, direction, azimuth) or result == 0.0
 
   if not feeds(channel, direction, azimuth) { return 0.0 }
-  angle = (F64(azimuth.units) / 1000.0).to_radians()
+  angle = azimuth.to_radians()
   match (channel, direction) {
     (:x, :north) | (:y, :east) => angle.cos()
     (:x, :east) => angle.sin()

@@ -61,10 +61,7 @@ fn Header.lacks(self, key: Key) -> Bool {
 
 fn read_rate(words: [Str]) -> Rate? { Rate.of(try Thousandths.read(words.join(" "))) }
 
-fn read_azimuth(words: [Str]) -> Azimuth? {
-  degrees = try words.join(" ").to_float()
-  Azimuth.of(try Thousandths.from_float(degrees, :half_even))
-}
+fn read_azimuth(words: [Str]) -> Azimuth? { Azimuth.of(try words.join(" ").to_float()) }
 
 fn read_gains(words: [Str]) -> [Gain; 3]? {
   match words {

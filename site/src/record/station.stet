@@ -16,7 +16,7 @@ pub type Rate = Thousandths where 10 <= it <= 1000
 pub type Gain = F64 where 1.0 <= it.abs() <= 1e10, "Give the counts for one g, such as 4096."
 
 // Where X points, in degrees clockwise from north.
-pub type Azimuth = Thousandths where 0 <= it <= 360, "Give an angle from 0 to 360."
+pub type Azimuth = F64 where 0.0 <= it <= 360.0, "Give an angle from 0 to 360."
 
 // The lowest and highest counts that the sensor can report.
 pub data Limits { low: i32, high: i32 } where low < high

@@ -37,7 +37,7 @@ h3 { font-size: 0.8125rem; font-weight: 600; color: var(--muted-foreground); }
 }
 
 .peak.sensitive, .peak.clipped { border-color: color-mix(in oklab, var(--tone) 45%, transparent); }
-.clipped strong { color: var(--muted-foreground); text-decoration: line-through 1.5px var(--tone); }
+.clipped strong { color: var(--muted-foreground); font-weight: 500; }
 
 rect { fill: var(--secondary); }
 polyline { fill: none; stroke: var(--tone); stroke-width: 1.75; stroke-linejoin: round; }

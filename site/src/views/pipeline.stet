@@ -1,11 +1,13 @@
-// The pipeline's steps as tabs, over the traces that the chosen one gives.
+// The pipeline's steps as tabs, over the chosen one's settings and traces.
 import widgets/tabs
 import ../session
 import ../stage { Stage }
+import ../words { plain }
 import ./chart { Chart }
+import ./settings { Settings }
 
 pub view Pipeline() {
-  <section class="panel pipeline" aria-label="Pipeline">
+  <section class="panel pipeline" id="pipeline" aria-label="Pipeline">
     <tabs.Tabs
       id="steps"
       aria-label="Steps"
@@ -15,10 +17,43 @@ pub view Pipeline() {
     >
       view label(stage) {
         <span class="step">
-          <b aria-hidden="true">"{Int(stage) + 1}"</b><span>{stage.title}</span>
+          <b aria-hidden="true">"{Int(stage) + 1}"</b>
+          <span>{stage.title}</span>
+          <small aria-hidden="true">{summary(stage)}</small>
         </span>
       }
     </tabs.Tabs>
-    <tabs.Panel id="steps"><Chart stage={session.stage}/></tabs.Panel>
+    <tabs.Panel id="steps">
+      <div class="workbench">
+        <Settings stage={session.stage}/>
+        <Chart stage={session.stage}/>
+      </div>
+    </tabs.Panel>
   </section>
+}
+
+fn summary(stage: Stage) -> Text {
+  match stage {
+    :order => session.record.tally.duplicates.with_noun("duplicate", "duplicates")
+    :calibrate => "counts to cm/s²"
+    :level => "first {plain(session.cleanup.rest_seconds)} s"
+    :rotate => "by {plain(session.cleanup.azimuth)}°"
+    :filter => "below {plain(session.analysis.filter.corner())} Hz"
+    :velocity => "added up once"
+    :displacement => "added up twice"
+  }
+}
+
+// What's wrong with the record, if it's something that the peaks' verdicts don't cover.
+pub view Cautions() {
+  for channel in session.ground.flat_channels() {
+    <p class="alert warning" role="status">
+      "{channel.label} never changes, so it may be disconnected. Any peak that it feeds will be too low."
+    </p>
+  }
+  if session.ground.is_rest_disturbed() {
+    <p class="alert warning" role="status">
+      "The ground isn't still in the first {plain(session.cleanup.rest_seconds)} s, so the offset may be wrong. Try a shorter rest in step 3."
+    </p>
+  }
 }

@@ -1,0 +1,132 @@
+// What each step does, what it found in this record, and its settings.
+import ../motion/cleanup { Fill }
+import ../motion/filter { Order, highest_choice, lowest_choice }
+import ../record/station { Channel }
+import ../session
+import ../stage { Stage }
+import ../words { figure, plain }
+
+pub view Settings(stage: Stage) {
+  <div class="settings">
+    <p class="about">{about(stage)}</p>
+    match stage {
+      :order => <PacketSettings/>
+      :calibrate => <GainSettings/>
+      :level => <RestSettings/>
+      :rotate => <AzimuthSettings/>
+      else => <FilterSettings/>
+    }
+    if session.has_changed_settings {
+      <button class="link" on.click={session.reset_settings()}>"Reset all settings"</button>
+    }
+  </div>
+}
+
+table about(stage: Stage) -> Str {
+  :order        => "Each count goes where its time says. A duplicate counts once. A sample that never came, or whose copies disagree, is filled and marked."
+  :calibrate    => "Counts become acceleration. An error in a gain carries through to every result that its channel feeds."
+  :level        => "A sensor at rest doesn't read zero. The mean of its first seconds is taken off the whole channel."
+  :rotate       => "X and Y are turned to north and east. A gap or a clip goes with its channel, so it usually marks both."
+  :filter       => "Motion that's slower than the corner is taken out. That removes drift, along with any real motion that's as slow."
+  :velocity     => "Acceleration is added up over time, so the slow part that the filter decides on begins to matter."
+  :displacement => "Velocity is added up in turn, and tiny errors grow large. Where the band is wide, you're seeing the filter as much as the ground."
+}
+
+view PacketSettings() {
+  live tally = session.record.tally
+
+  <dl class="facts">
+    <dt>"Packets received"</dt><dd>{@tally.received.with_commas()}</dd>
+    <dt>"Duplicates dropped"</dt><dd>{@tally.duplicates.with_commas()}</dd>
+    <dt>"Out of order"</dt><dd>{@tally.late.with_commas()}</dd>
+    <dt>"Moved to the nearest sample"</dt><dd>{@tally.off_grid.with_commas()}</dd>
+  </dl>
+  <label>
+    "Fill gaps with"
+    <select value={session.cleanup.fill} on.change={session.set_fill(value)}>
+      for fill in Fill.all { <option value={fill.name}>{fill.label}</option> }
+    </select>
+  </label>
+}
+
+view GainSettings() {
+  for channel in Channel.all {
+    <label>
+      "Counts for one g on {channel.label}"
+      <input
+        inputmode="decimal"
+        value={session.cleanup.gains[Int(channel)]}
+        on.change={session.set_gain(channel, value)}
+      />
+    </label>
+  }
+}
+
+view RestSettings() {
+  <label>
+    "Seconds at rest"
+    <input
+      inputmode="decimal"
+      value={session.cleanup.rest_seconds}
+      on.change={session.set_rest(value)}
+    />
+  </label>
+  <dl class="facts">
+    for channel in Channel.all {
+      <dt>"Offset on {channel.label}"</dt>
+      <dd>"{figure(session.ground.offsets[Int(channel)])} cm/s²"</dd>
+    }
+  </dl>
+}
+
+view AzimuthSettings() {
+  <label>
+    "X points, in degrees from north"
+    <input
+      inputmode="decimal"
+      value={session.cleanup.azimuth}
+      on.change={session.set_azimuth(value)}
+    />
+  </label>
+  <svg class="compass" viewBox="-62 -62 124 124" aria-hidden="true">
+    <circle r="46"/>
+    <path class="cross" d="M0,-46V46M-46,0H46"/>
+    <text y="-54">"N"</text>
+    <text x="55">"E"</text>
+    <Needle name="X" bearing={session.cleanup.azimuth}/>
+    <Needle name="Y" bearing={session.cleanup.azimuth + 90.0}/>
+  </svg>
+}
+
+view Needle(name: Str, bearing: F64) {
+  <g class="needle" transform="rotate({bearing})">
+    <path d="M0,0V-27M-4,-22L0,-27L4,-22"/>
+    <text transform="translate(0 -36) rotate({-bearing})">{name}</text>
+  </g>
+}
+
+view FilterSettings() {
+  live corner = session.analysis.filter.corner()
+
+  <label>
+    <span class="split-line">
+      "Corner" <output>"{plain(@corner)} Hz · {figure(1.0 / @corner)} s period"</output>
+    </span>
+    <input
+      type="range"
+      aria-label="Corner"
+      aria-valuetext="{plain(@corner)} Hz"
+      min={lowest_choice}
+      max={highest_choice}
+      value={session.corner}
+      on.input={session.set_corner(value)}
+    />
+  </label>
+  <div class="segmented" role="group" aria-label="Steepness">
+    for order in Order.all {
+      <button aria-pressed={session.order == order} on.click={session.set_order(order)}>
+        "{order.poles} poles"
+      </button>
+    }
+  </div>
+}

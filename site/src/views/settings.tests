@@ -1,0 +1,80 @@
+import test_tabs { BrowserTab, css, open_tab, role }
+import ../helpers { bench_record, open_with, paste_record }
+
+with test_tabs
+
+// The peak accelerations: north, east and up.
+fn accelerations(tab: BrowserTab) -> List<Text> { tab.texts(css(".peak strong"))[..3] }
+
+fn enter(tab: BrowserTab, step: Str, field: Str, text: Str) {
+  tab.click(role(:tab, step))
+  tab.type(field, text)
+  tab.press("enter")
+}
+
+test "duplicates and late packets are counted, and change no peak" {
+  lines = bench_record().lines().map(line => Text(line))
+  tab = open_with((lines[..5] + lines[8..] + lines[5..8] + lines[60..70]).join("\n"))
+  tab.click(role(:tab, "Order packets"))
+  expect tab.texts(css(".facts dd")) == ["133", "10", "3", "0"]
+  expect accelerations(tab) == ["40.0", "100", "20.0"]
+}
+
+test "a gain and an azimuth change the peaks, until they're reset" {
+  tab = open_with(bench_record())
+  enter(tab, "Calibrate", "Counts for one g on Y", "49033.25")
+  expect accelerations(tab) == ["80.0", "100", "20.0"]
+  tab.click(role(:tab, "Remove offset"))
+  expect tab.texts(css(".facts dd")) == ["5.00 cm/s²", "−6.00 cm/s²", "10.0 cm/s²"]
+  enter(tab, "Rotate", "X points, in degrees from north", "0")
+  expect accelerations(tab) == ["100", "80.0", "20.0"]
+  tab.click("Reset all settings")
+  expect accelerations(tab) == ["40.0", "100", "20.0"] and not tab.is_visible("Reset all settings")
+}
+
+test "a setting that makes no sense is turned down" {
+  tab = open_tab("/")
+  before = tab.texts(css(".peak strong"))
+  enter(tab, "Calibrate", "Counts for one g on X", "0")
+  enter(tab, "Remove offset", "Seconds at rest", "-1")
+  enter(tab, "Rotate", "X points, in degrees from north", "400")
+  expect tab.texts(css(".peak strong")) == before and not tab.is_visible("Reset all settings")
+}
+
+// At its corner the filter leaves a half. An octave above, it leaves 256/257 with four poles and
+// 16/17 with two. These are those gains, averaged over each burst's narrow band.
+test "the filter's corner and poles change the peaks and their verdicts" {
+  tab = open_with(bench_record())
+  tab.type("Corner", "14")
+  expect tab.is_visible("0.5 Hz · 2.00 s period")
+  expect tab.has_text(css("#peak-east-acceleration"), "99.6 cm/s²")
+  expect tab.has_text(css("#peak-east-acceleration"), "Depends on filter")
+  tab.click("2 poles")
+  expect accelerations(tab) == ["39.8", "94.0", "9.93"]
+}
+
+test "the way that gaps are filled matters only to the channel that has one" {
+  tab = open_with(bench_record(lost: ["Z 20"]))
+  before = tab.texts(css(".peak strong"))
+  tab.click(role(:tab, "Order packets"))
+  tab.type("Fill gaps with", "A straight line")
+  after = tab.texts(css(".peak strong"))
+  expect after[6..8] == before[6..8] and after[8] != before[8]
+}
+
+test "one station's settings never carry over to another" {
+  tab = open_tab("/")
+  tab.click(role(:tab, "Calibrate"))
+  tab.type("Counts for one g on X", "5")
+  tab.click("Mexico City")
+  expect tab.value("Counts for one g on X") == "262144" and not tab.is_visible("Reset all settings")
+}
+
+test "shaking in the resting stretch and a dead channel are pointed out" {
+  tab = open_tab("/")
+  expect tab.count(css(".alert")) == 0
+  enter(tab, "Remove offset", "Seconds at rest", "30")
+  expect tab.has_text(css(".alert"), "The ground isn't still in the first 30 s")
+  paste_record(tab, "rate: 10\ngain: 100\nlimit: 99\nazimuth: 0\n1 2 3\n2 2 4")
+  expect tab.has_text(css(".alert"), "Y never changes")
+}
