@@ -4,6 +4,7 @@ import ./motion/analysis { Analysis }
 import ./motion/cleanup { Fill }
 import ./motion/filter { Choice, Order }
 import ./motion/ground { Cleanup, Ground, RestSeconds }
+import ./plot/viewport { Viewport }
 import ./record/reader { Problem, read_record }
 import ./record/record { Record }
 import ./record/station { Azimuth, Channel, Gain }
@@ -20,6 +21,10 @@ pub var cleanup = Cleanup(@record.station)
 pub var corner: Choice = usual_corner
 pub var order = Order.steep
 pub var stage = Stage.displacement
+pub var viewport = Viewport(@record.timeline.size)
+
+// The sample that's being pointed at.
+pub var cursor: Size? = none
 
 pub live ground = Ground(@record.timeline, @cleanup)
 pub live analysis = Analysis(@ground, @corner, @order)
@@ -47,6 +52,10 @@ pub fn reset_settings() {
 
 pub fn show(chosen: Stage) { @stage = chosen }
 
+pub fn move_view(was_at: F64, is_at: F64, scale: F64) { @viewport.follow(was_at, is_at, scale) }
+
+pub fn point_at(index: Size?) { @cursor = index }
+
 pub fn open_example(chosen: Example) {
   if @example == chosen { return }
   @example = chosen
@@ -71,6 +80,8 @@ pub fn return_to_own_record() {
 // Nothing carries over, since one station's calibration would be wrong for another.
 fn open(take opened: Record) {
   @record = opened
+  @viewport = Viewport(@record.timeline.size)
+  @cursor = none
   reset_settings()
 }
 

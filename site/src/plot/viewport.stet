@@ -1,5 +1,7 @@
 // The stretch of a record that's in view, measured in samples.
 
+const narrowest = 20.0
+
 pub type Viewport { pub readonly from: F64, pub readonly width: F64, last: F64 }
 
 // A view of a whole record that has this many samples.
@@ -15,3 +17,30 @@ pub fn Viewport.place_of(self, index: F64) -> F64 { (index - @from) / @width }
 pub fn Viewport.visible(self, size: Size) -> (Size, Size) {
   (@from.floor().to_int_clamped(0, size), ((@from + @width).ceil() + 1.0).to_int_clamped(0, size))
 }
+
+// The sample that's nearest to a place, out of `size`.
+pub fn Viewport.index_at(self, place: F64, size: Size) -> Size {
+  (@from + place.clamp(0.0, 1.0) * @width).round().to_int_clamped(0, max(size - 1, 0))
+}
+
+// Zooms in by `scale`, and moves what was at one place to another, as far as the record's ends
+// allow.
+pub fn Viewport.follow(edit self, was_at: F64, is_at: F64, scale: F64) {
+  held = @from + was_at * @width
+  @resize(@width / scale)
+  @move_to(held - is_at * @width)
+}
+
+// Shows these samples in the middle of the view.
+pub fn Viewport.focus_on(edit self, from: F64, to: F64) {
+  @resize(to - from)
+  @move_to((from + to - @width) / 2.0)
+}
+
+fn Viewport.resize(edit self, width: F64) { @width = width.clamp(min(narrowest, @last), @last) }
+
+fn Viewport.move_to(edit self, from: F64) { @from = from.clamp(0.0, @last - @width) }
+
+pub fn Viewport.can_zoom_in(self) -> Bool { @width > narrowest }
+
+pub fn Viewport.can_zoom_out(self) -> Bool { @width < @last }

@@ -1,8 +1,8 @@
-.chart { --gutter: 2.9rem; display: grid; grid-template-columns: minmax(0, 1fr); align-content: start; }
-.lanes { position: relative; display: grid; gap: 0.3rem; margin-left: var(--gutter); }
+.chart { position: relative; --gutter: 2.9rem; display: grid; grid-template-columns: minmax(0, 1fr); align-content: start; }
 .lane { position: relative; min-width: 0; }
 
 .caption { display: flex; align-items: center; gap: 0.5rem; height: 1.6rem; font-size: 0.8125rem; white-space: nowrap; }
+.reading { margin-left: auto; font-weight: 600; color: var(--primary-text); }
 .peak-value { color: var(--muted-foreground); }
 
 .scale, .axis { font-size: 0.6875rem; line-height: 1; color: var(--muted-foreground); }
@@ -16,7 +16,8 @@
 }
 .axis { position: relative; height: 1.5rem; margin-left: var(--gutter); }
 .axis span { position: absolute; top: 0.35rem; translate: -50%; white-space: nowrap; }
-.legend { margin-left: var(--gutter); }
+.legend { min-height: 2rem; margin: 0 7rem 0 var(--gutter); }
+.zoom { position: absolute; right: -0.5rem; bottom: -0.5rem; }
 
 .lane > svg { display: block; width: 100%; height: 6.1rem; border-radius: 4px; background: var(--paper); }
 path { fill: none; stroke-linejoin: round; vector-effect: non-scaling-stroke; }

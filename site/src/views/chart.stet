@@ -1,4 +1,5 @@
 // The three traces after one step of the pipeline, on one time axis and one scale.
+import extra/zoomable/buttons
 import ../motion/rotation { Direction }
 import ../motion/traces { Traces, largest }
 import ../plot/paths { Frame, round_scale, ticks }
@@ -7,16 +8,20 @@ import ../record/marks { Span }
 import ../session
 import ../stage { Stage }
 import ../words { figure, plain }
+import ./pannable { Pannable }
 import ./peaks { VerdictBadge }
 
 pub view Chart(stage: Stage) {
-  live viewport = Viewport(session.record.timeline.size)
+  live viewport = session.viewport
   live frame = Frame { viewport: @viewport, scale: round_scale(reach_in_view(stage, @viewport)) }
 
   <div class="chart">
-    <div class="lanes">
-      for lane in 0..3 { <Lane stage={stage} lane={lane} frame={@frame}/> }
+    <div class="zoom">
+      <buttons.Buttons can_zoom_in={@viewport.can_zoom_in()} can_zoom_out={@viewport.can_zoom_out()} on.zoom={session.move_view(0.5, 0.5, value)}/>
     </div>
+    <Pannable>
+      for lane in 0..3 { <Lane stage={stage} lane={lane} frame={@frame}/> }
+    </Pannable>
     <TimeAxis viewport={@viewport}/>
     <p class="legend">
       if stage.quantity is not none {
@@ -58,6 +63,9 @@ view Lane(stage: Stage, lane: Size, frame: Frame) {
         <VerdictBadge verdict={peak.verdict}/>
       } else {
         <span class="peak-value">{stage.unit}</span>
+      }
+      if session.cursor is some(index) {
+        <span class="reading">{figure(stage.traces(session.ground, session.analysis).lanes[lane][index])}</span>
       }
     </div>
     <div class="scale" aria-hidden="true">
