@@ -1,6 +1,7 @@
 import icons { Icon }
 import ./examples/examples { Example }
 import ./session
+import ./views/downloads { Downloads }
 import ./views/paste { PasteDialog }
 import ./views/peaks { Peaks }
 import ./views/pipeline { Cautions, Pipeline }
@@ -13,6 +14,7 @@ view Page() {
     <p class="name"><Icon name={icons.activity}/>"Ground Motion"</p>
     <RecordPicker/>
     <div class="actions">
+      <Downloads/>
       <button class="primary" on.click={@is_pasting = true}>
         <Icon name={icons.clipboard_paste}/>"Paste a record"
       </button>

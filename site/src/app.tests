@@ -9,6 +9,7 @@ test "the page opens on an example, with a verdict for every peak" {
     "Steady", "Steady", "Has filled gaps", "Steady", "Shifts with filter", "Has filled gaps",
     "Shifts with filter", "Depends on filter", "Shifts with filter",
   ]
+  expect tab.texts(css("#peak-up-displacement h4")) == ["Up has gaps"]
   expect tab.texts(css("#headline"))[0]
     .starts_with("3 of the 9 peaks are steady. East displacement moves most")
 }
@@ -16,7 +17,7 @@ test "the page opens on an example, with a verdict for every peak" {
 test "another example takes its place" {
   tab = open_tab("/")
   tab.click("Near the fault")
-  expect tab.count(css(".peak .verdict", text: "Clipped, unreliable")) == 6
+  expect tab.count(css(".peak .verdict", text: "Clipped: unreliable")) == 6
   expect tab.has_text(css("#headline"), "6 come from a clipped channel")
   tab.click("Mexico City")
   expect tab.texts(css("#headline")) == ["All 9 peaks are steady."]

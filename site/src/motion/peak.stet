@@ -15,7 +15,7 @@ pub table Verdict | label: Str {
   gapped          | "Has filled gaps"
   shifting        | "Shifts with filter"
   sensitive       | "Depends on filter"
-  clipped         | "Clipped, unreliable"
+  clipped         | "Clipped: unreliable"
 }
 
 // What a peak came to with one of the nearby filters.
@@ -29,6 +29,7 @@ pub type Peak {
   pub readonly index: Size,
   pub readonly trials: List<Trial>,
   pub readonly verdict: Verdict,
+  has_gaps: Bool,
 }
   // No nearby filter moves a steady peak by more than a tenth.
   claim @verdict != :steady
@@ -47,7 +48,8 @@ pub fn Peak.new(
 
   value = traces.largest(samples)
   index = samples.find_where(sample => sample.abs() == value) else 0
-  Peak { quantity, direction, value, index, verdict: judge(value, trials, marks), trials }
+  verdict = judge(value, trials, marks)
+  Peak { quantity, direction, value, index, trials, verdict, has_gaps: not marks.filled.is_empty() }
 }
 
 fn judge(value: F64, trials: [Trial], marks: Marks) -> Verdict {
@@ -60,6 +62,9 @@ fn judge(value: F64, trials: [Trial], marks: Marks) -> Verdict {
 fn stay_within(share: F64, value: F64, trials: [Trial]) -> Bool {
   trials.all(trial => (trial.value - value).abs() <= share * value)
 }
+
+// Whether it has filled gaps that its verdict doesn't mention, because there's something worse.
+pub fn Peak.hides_gaps(self) -> Bool { @has_gaps and @verdict != :gapped }
 
 pub fn Peak.lowest(self) -> F64 { @trials.map(trial => trial.value).min() else @value }
 

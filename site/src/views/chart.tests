@@ -54,7 +54,7 @@ test "a clipped lane is marked, and its peak is never shown without the warning"
   tab = open_with(bench_record(limit: 10_500))
   for step in ["Filter drift", "Velocity", "Displacement"] {
     tab.click(role(:tab, step))
-    expect tab.texts(css(".caption .verdict")) == ["Steady", "Clipped, unreliable", "Steady"]
+    expect tab.texts(css(".caption .verdict")) == ["Steady", "Clipped: unreliable", "Steady"]
     expect path(tab, 1, "at-limit") == "M4998,-500H5003V500H4998Z"
       and path(tab, 0, "at-limit") == ""
   }

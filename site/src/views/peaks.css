@@ -11,6 +11,7 @@ h3 { font-size: 0.8125rem; font-weight: 600; color: var(--muted-foreground); }
   border-radius: var(--radius);
 }
 .peak h4 { grid-area: name; font-size: 0.875rem; }
+.peak h4 small { font-size: 0.75rem; font-weight: 500; color: var(--warning); }
 .peak .verdict { grid-area: verdict; justify-self: end; }
 .peak > svg { grid-area: chart; justify-self: end; width: 100%; max-width: 8rem; margin-top: 0.2rem; }
 .value { grid-area: value; align-self: end; white-space: nowrap; color: var(--muted-foreground); }

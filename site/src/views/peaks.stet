@@ -54,7 +54,10 @@ pub view VerdictBadge(verdict: Verdict) {
 
 view PeakCard(peak: Peak, scale: F64) {
   <article class="peak {peak.verdict.name}" id="peak-{peak.direction.name}-{peak.quantity.name}">
-    <h4>{peak.direction.label}</h4>
+    <h4>
+      {peak.direction.label}
+      if peak.hides_gaps() { <small>" has gaps"</small> }
+    </h4>
     <VerdictBadge verdict={peak.verdict}/>
     <p class="value"><strong>{figure(peak.value)}</strong>" {peak.quantity.unit}"</p>
     <p class="range">"{figure(peak.lowest())} to {figure(peak.highest())}"</p>

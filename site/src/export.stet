@@ -1,0 +1,103 @@
+// The files that the page saves. Each says how it was made, and carries its own warnings.
+import ./motion/analysis { Analysis }
+import ./motion/ground { Cleanup }
+import ./motion/motion { Quantity }
+import ./motion/rotation { Direction, feeds, sources }
+import ./record/marks { is_clipped, is_filled }
+import ./record/record { Record }
+import ./record/station { Azimuth, Channel, hertz }
+import ./record/timeline { Timeline }
+
+// A row for each sample: its time, nine values, and a flag for each direction.
+pub fn record_csv(record: Record, cleanup: Cleanup, analysis: Analysis) -> Text {
+  var text = preamble(record, cleanup, analysis) + "time_s"
+  for quantity in Quantity.all {
+    for direction in Direction.all { text += ",{direction.name}_{quantity.name}" }
+  }
+
+  text += ",north_flag,east_flag,up_flag\n"
+  for index in 0..record.timeline.size {
+    text += record.timeline.seconds(index).to_fixed(6)
+    for quantity in Quantity.all {
+      for lane in analysis.motion.of(quantity).lanes { text += ",{lane[index].to_fixed(6)}" }
+    }
+
+    for direction in Direction.all {
+      text += ",{flag_at(record.timeline, cleanup.azimuth, direction, index).name}"
+    }
+
+    text += "\n"
+  }
+
+  text
+}
+
+type Flag = measured | filled | clipped | filled_and_clipped
+
+fn flag_at(timeline: Timeline, azimuth: Azimuth, direction: Direction, index: Size) -> Flag {
+  require index < timeline.size
+  claim (result is :filled | :filled_and_clipped) == any channel: Channel {
+    feeds(channel, direction, azimuth) and timeline.measured(channel, index) is none
+  }
+  claim (result is :clipped | :filled_and_clipped) == any channel: Channel {
+    feeds(channel, direction, azimuth) and timeline.is_clipped_at(channel, index)
+  }
+
+  channels = sources(direction, azimuth)
+  match (is_filled(timeline, channels, index), is_clipped(timeline, channels, index)) {
+    (false, false) => :measured
+    (true, false) => :filled
+    (false, true) => :clipped
+    (true, true) => :filled_and_clipped
+  }
+}
+
+// A row for each peak with each nearby filter. The verdict is that of the chosen filter's peak.
+pub fn peaks_csv(record: Record, cleanup: Cleanup, analysis: Analysis) -> Text {
+  var text = preamble(record, cleanup, analysis)
+  text += "quantity,direction,corner_hz,poles,is_chosen,peak,verdict\n"
+  for peak in analysis.all_peaks() {
+    for trial in peak.trials {
+      filter = "{trial.filter.corner()},{trial.filter.order.poles},{trial.filter == analysis.filter}"
+      text += "{peak.quantity.name},{peak.direction.name},{filter},{trial.value.to_fixed(6)},{peak.verdict.name}\n"
+    }
+  }
+
+  text
+}
+
+fn preamble(record: Record, cleanup: Cleanup, analysis: Analysis) -> Text {
+  limits = record.station.limits
+  var lines = [
+    "station: {record.station.name}",
+    "start: {record.start}",
+    "rate: {hertz(record.station.rate)}",
+    "gain: {cleanup.gains.map(gain => "{gain}").join(" ")}",
+    "limit: {limits.low} {limits.high}",
+    "azimuth: {cleanup.azimuth}",
+    "offset: mean of the first {cleanup.rest_seconds} s",
+    "gaps filled with: {cleanup.fill.label.lower_ascii()}",
+    "filter: Butterworth high-pass at {analysis.filter.corner()} Hz with {analysis.filter.order.poles} poles each way",
+    "units: cm and s",
+  ][..].map(line => Text(line))
+  for peak in analysis.all_peaks() {
+    gaps = if peak.hides_gaps() { " - Has filled gaps" } else { "" }
+    lines.push("peak {peak.direction.name} {peak.quantity.name}: {peak.value.to_fixed(6)} - {peak.verdict.label}{gaps}")
+  }
+
+  lines.map(line => "# {as_one_cell(line)}\n").join("")
+}
+
+// A station's name comes from outside, so it mustn't be able to start a cell that holds a formula.
+fn as_one_cell(line: Str) -> Text {
+  var cell = ""
+  for character in line.chars {
+    if character is not ',' | ';' | '"' | '\t' | '\r' { cell.push_char(character) }
+  }
+
+  cell
+}
+
+pub fn file_name(record: Record, contents: Str) -> Text {
+  "{record.station.name.first_bytes(60).trim()} - {contents}.csv"
+}
