@@ -29,6 +29,12 @@ main { display: grid; grid-template-columns: minmax(0, 1fr); gap: 0.9rem; paddin
 .record { display: flex; flex-wrap: wrap; align-items: baseline; gap: 0 1rem; }
 .record h1 { font-size: 1.4rem; overflow-wrap: anywhere; }
 
+.results { display: grid; grid-template-columns: minmax(0, 1fr); gap: 0.9rem; }
+
+@media (width >= 78rem) {
+  .results { grid-template-columns: minmax(0, 1fr) 22rem; }
+}
+
 .panel {
   display: grid;
   grid-template-columns: minmax(0, 1fr);

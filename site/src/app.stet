@@ -2,6 +2,7 @@ import icons { Icon }
 import ./examples/examples { Example }
 import ./session
 import ./views/downloads { Downloads }
+import ./views/overhead { Overhead }
 import ./views/paste { PasteDialog }
 import ./views/peaks { Peaks }
 import ./views/pipeline { Cautions, Pipeline }
@@ -24,7 +25,7 @@ view Page() {
     <RecordTitle/>
     <Cautions/>
     <Pipeline/>
-    <Peaks/>
+    <div class="results"><Peaks/><Overhead/></div>
   </main>
   if @is_pasting { <PasteDialog on.close={@is_pasting = false}/> }
 }

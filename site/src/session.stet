@@ -4,6 +4,7 @@ import ./motion/analysis { Analysis }
 import ./motion/cleanup { Fill }
 import ./motion/filter { Choice, Order }
 import ./motion/ground { Cleanup, Ground, RestSeconds }
+import ./plot/track { first_movement }
 import ./plot/viewport { Viewport }
 import ./record/reader { Problem, read_record }
 import ./record/record { Record }
@@ -25,6 +26,7 @@ pub var viewport = Viewport(@record.timeline.size)
 
 // The sample that's being pointed at.
 pub var cursor: Size? = none
+pub var is_replaying = false
 
 pub live ground = Ground(@record.timeline, @cleanup)
 pub live analysis = Analysis(@ground, @corner, @order)
@@ -54,7 +56,29 @@ pub fn show(chosen: Stage) { @stage = chosen }
 
 pub fn move_view(was_at: F64, is_at: F64, scale: F64) { @viewport.follow(was_at, is_at, scale) }
 
-pub fn point_at(index: Size?) { @cursor = index }
+pub fn point_at(index: Size?) {
+  if not @is_replaying { @cursor = index }
+}
+
+pub fn toggle_replay() { @is_replaying = not @is_replaying }
+
+task replay {
+  run while @is_replaying
+
+  var position = F64(@cursor else first_movement(@analysis.motion.of(:displacement)))
+  var last_frame = await Window.next_frame()
+  while position < F64(@record.timeline.size) {
+    @cursor = position.to_int_clamped(0, @record.timeline.size - 1)
+    now = await Window.next_frame()
+
+    // A hidden tab gets no frames, and shouldn't skip ahead when it's shown again.
+    position += min(now - last_frame, 250.0) / 1000.0 * @ground.hertz
+    last_frame = now
+  }
+
+  @cursor = none
+  @is_replaying = false
+}
 
 pub fn open_example(chosen: Example) {
   if @example == chosen { return }
@@ -82,6 +106,7 @@ fn open(take opened: Record) {
   @record = opened
   @viewport = Viewport(@record.timeline.size)
   @cursor = none
+  @is_replaying = false
   reset_settings()
 }
 

@@ -1,0 +1,65 @@
+// Where the ground went, as seen from above, with a replay at its true speed.
+import icons { Icon }
+import ../motion/rotation { Direction }
+import ../plot/track { position, radius_for, track }
+import ../record/marks { Span }
+import ../session
+import ../words { plain }
+import ./peaks { VerdictBadge }
+
+pub view Overhead() {
+  live displacement = session.analysis.motion.of(:displacement)
+  live radius = radius_for(@displacement)
+  live marks = [Direction.north, :east].map(direction => session.ground.marks_along(direction))
+  live whole = track(@displacement, @radius, [Span { from: 0, to: @displacement.size }])
+  live filled = track(@displacement, @radius, @marks.flat_map(each => each.filled))
+  live clipped = track(@displacement, @radius, @marks.flat_map(each => each.clipped))
+
+  <section class="panel" aria-labelledby="overhead-title">
+    <div class="heading">
+      <h2 id="overhead-title">"Seen from above"</h2>
+      <button class="small" on.click={session.toggle_replay()}>
+        if session.is_replaying {
+          <Icon name={icons.pause}/>"Pause"
+        } else {
+          <Icon name={icons.play}/>"Replay"
+        }
+      </button>
+    </div>
+    <svg
+      class="plan"
+      class.following={session.cursor is not none}
+      viewBox="-1150 -1150 2300 2300"
+      role="img"
+      aria-label="The ground's path, inside a ring of {plain(@radius)} cm"
+    >
+      <circle class="ring outer" r="1000"/>
+      <circle class="ring" r="500"/>
+      <path class="ring" d="M0,-1000V1000M-1000,0H1000"/>
+      <text y="-1075">"N"</text>
+      <text x="1075">"E"</text>
+      <text y="1085">"S"</text>
+      <text x="-1080">"W"</text>
+      <text class="distance" x="880" y="-800">"{plain(@radius)} cm"</text>
+      <path class="whole" d={@whole}/>
+      <path class="filled" d={@filled}/>
+      <path class="at-limit" d={@clipped}/>
+      if session.cursor is some(index) {
+        (x, y) = position(@displacement, @radius, index)
+        <path class="tail" d={track(@displacement, @radius, [last_second(index)])}/>
+        <circle class="here" cx={x} cy={y} r="38"/>
+      }
+    </svg>
+    if not @clipped.is_empty() {
+      <p class="note"><VerdictBadge verdict={:clipped}/></p>
+    } else if session.cursor is some(index) {
+      <p class="note">"At {session.record.timeline.seconds(index).to_fixed(1)} s"</p>
+    } else {
+      <p class="note">"Point at the traces to follow the ground."</p>
+    }
+  </section>
+}
+
+fn last_second(index: Size) -> Span {
+  Span { from: max(index - session.ground.hertz.to_int_clamped(0, 1000), 0), to: index + 1 }
+}
