@@ -29,10 +29,11 @@ main { display: grid; grid-template-columns: minmax(0, 1fr); gap: 0.9rem; paddin
 .record { display: flex; flex-wrap: wrap; align-items: baseline; gap: 0 1rem; }
 .record h1 { font-size: 1.4rem; overflow-wrap: anywhere; }
 
-.results { display: grid; grid-template-columns: minmax(0, 1fr); gap: 0.9rem; }
+.results, .tables { display: grid; grid-template-columns: minmax(0, 1fr); gap: 0.9rem; }
 
 @media (width >= 78rem) {
   .results { grid-template-columns: minmax(0, 1fr) 22rem; }
+  .tables { grid-template-columns: repeat(2, minmax(0, 1fr)); }
 }
 
 .panel {
@@ -45,6 +46,7 @@ main { display: grid; grid-template-columns: minmax(0, 1fr); gap: 0.9rem; paddin
   border-radius: 12px;
   background: var(--card);
 }
+.panel .heading { display: flex; flex-wrap: wrap; align-items: center; justify-content: space-between; gap: 0.5rem; min-height: 2rem; }
 .panel h2 { font-size: 1.05rem; }
 
 /* A legend, and the swatches in it. */

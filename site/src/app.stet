@@ -6,6 +6,7 @@ import ./views/overhead { Overhead }
 import ./views/paste { PasteDialog }
 import ./views/peaks { Peaks }
 import ./views/pipeline { Cautions, Pipeline }
+import ./views/tables { Flaws, Trials }
 import ./words { plain }
 
 view Page() {
@@ -26,6 +27,7 @@ view Page() {
     <Cautions/>
     <Pipeline/>
     <div class="results"><Peaks/><Overhead/></div>
+    <div class="tables"><Trials/><Flaws/></div>
   </main>
   if @is_pasting { <PasteDialog on.close={@is_pasting = false}/> }
 }

@@ -39,6 +39,7 @@ fn flag_at(timeline: Timeline, azimuth: Azimuth, direction: Direction, index: Si
   claim (result is :filled | :filled_and_clipped) == any channel: Channel {
     feeds(channel, direction, azimuth) and timeline.measured(channel, index) is none
   }
+
   claim (result is :clipped | :filled_and_clipped) == any channel: Channel {
     feeds(channel, direction, azimuth) and timeline.is_clipped_at(channel, index)
   }
@@ -58,7 +59,8 @@ pub fn peaks_csv(record: Record, cleanup: Cleanup, analysis: Analysis) -> Text {
   text += "quantity,direction,corner_hz,poles,is_chosen,peak,verdict\n"
   for peak in analysis.all_peaks() {
     for trial in peak.trials {
-      filter = "{trial.filter.corner()},{trial.filter.order.poles},{trial.filter == analysis.filter}"
+      filter =
+        "{trial.filter.corner()},{trial.filter.order.poles},{trial.filter == analysis.filter}"
       text += "{peak.quantity.name},{peak.direction.name},{filter},{trial.value.to_fixed(6)},{peak.verdict.name}\n"
     }
   }
@@ -82,7 +84,9 @@ fn preamble(record: Record, cleanup: Cleanup, analysis: Analysis) -> Text {
   ][..].map(line => Text(line))
   for peak in analysis.all_peaks() {
     gaps = if peak.hides_gaps() { " - Has filled gaps" } else { "" }
-    lines.push("peak {peak.direction.name} {peak.quantity.name}: {peak.value.to_fixed(6)} - {peak.verdict.label}{gaps}")
+    lines.push(
+      "peak {peak.direction.name} {peak.quantity.name}: {peak.value.to_fixed(6)} - {peak.verdict.label}{gaps}"
+    )
   }
 
   lines.map(line => "# {as_one_cell(line)}\n").join("")

@@ -56,6 +56,14 @@ pub fn show(chosen: Stage) { @stage = chosen }
 
 pub fn move_view(was_at: F64, is_at: F64, scale: F64) { @viewport.follow(was_at, is_at, scale) }
 
+// Brings some samples into view after a step, with two seconds on each side.
+pub fn inspect(after: Stage, from: Int, to: Int) {
+  margin = 2.0 * @ground.hertz
+  @stage = after
+  @viewport.focus_on(F64(from) - margin, F64(to) + margin)
+  Window.scroll_into_view("pipeline")
+}
+
 pub fn point_at(index: Size?) {
   if not @is_replaying { @cursor = index }
 }

@@ -18,6 +18,12 @@ pub table Stage | title: Str      | unit: Str | quantity: Quantity? {
   displacement  | "Displacement"  | "cm"      | :displacement
 }
 
+pub table stage_of(quantity: Quantity) -> Stage {
+  :acceleration => :filter
+  :velocity     => :velocity
+  :displacement => :displacement
+}
+
 // What the record looks like after this step.
 pub fn Stage.traces(self, ground: Ground, analysis: Analysis) -> read Traces {
   match self {

@@ -17,7 +17,11 @@ pub view Chart(stage: Stage) {
 
   <div class="chart">
     <div class="zoom">
-      <buttons.Buttons can_zoom_in={@viewport.can_zoom_in()} can_zoom_out={@viewport.can_zoom_out()} on.zoom={session.move_view(0.5, 0.5, value)}/>
+      <buttons.Buttons
+        can_zoom_in={@viewport.can_zoom_in()}
+        can_zoom_out={@viewport.can_zoom_out()}
+        on.zoom={session.move_view(0.5, 0.5, value)}
+      />
     </div>
     <Pannable>
       for lane in 0..3 { <Lane stage={stage} lane={lane} frame={@frame}/> }
@@ -65,7 +69,9 @@ view Lane(stage: Stage, lane: Size, frame: Frame) {
         <span class="peak-value">{stage.unit}</span>
       }
       if session.cursor is some(index) {
-        <span class="reading">{figure(stage.traces(session.ground, session.analysis).lanes[lane][index])}</span>
+        <span class="reading">
+          {figure(stage.traces(session.ground, session.analysis).lanes[lane][index])}
+        </span>
       }
     </div>
     <div class="scale" aria-hidden="true">

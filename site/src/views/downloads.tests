@@ -48,7 +48,7 @@ test "the exported record flags just the samples that were filled or clipped" {
 
 test "the exported peaks follow the settings, and a clipped one says so on every row" {
   tab = open_with(bench_record(limit: 10_500))
-  tab.type("Corner", "14")
+  tab.type("Filter corner", "14")
   tab.click("2 poles")
   lines = export(tab, "Export peaks")
   expect lines.has("# filter: Butterworth high-pass at 0.5 Hz with 2 poles each way")

@@ -1,5 +1,4 @@
 .panel { grid-template-rows: auto 1fr auto; }
-.heading { display: flex; align-items: center; justify-content: space-between; }
 .note { min-height: 1.4rem; font-size: 0.8125rem; text-align: center; color: var(--muted-foreground); }
 
 .plan { width: 100%; max-width: 24rem; place-self: center; }

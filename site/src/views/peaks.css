@@ -4,7 +4,7 @@ h3 { font-size: 0.8125rem; font-weight: 600; color: var(--muted-foreground); }
 
 .peak {
   display: grid;
-  grid-template: "name verdict" "value chart" "range chart" / auto 1fr;
+  grid-template: "name verdict" "value chart" "range chart" "when chart" / auto 1fr;
   column-gap: 0.5rem;
   padding: 0.6rem 0.75rem;
   border: 1px solid var(--border);
@@ -13,7 +13,8 @@ h3 { font-size: 0.8125rem; font-weight: 600; color: var(--muted-foreground); }
 .peak h4 { grid-area: name; font-size: 0.875rem; }
 .peak h4 small { font-size: 0.75rem; font-weight: 500; color: var(--warning); }
 .peak .verdict { grid-area: verdict; justify-self: end; }
-.peak > svg { grid-area: chart; justify-self: end; width: 100%; max-width: 8rem; margin-top: 0.2rem; }
+.peak > svg { grid-area: chart; justify-self: end; width: 100%; max-width: 9.5rem; align-self: center; }
+.peak button { grid-area: when; justify-self: start; font-size: 0.8125rem; }
 .value { grid-area: value; align-self: end; white-space: nowrap; color: var(--muted-foreground); }
 .value strong { font-size: 1.5rem; line-height: 1.1; color: var(--foreground); }
 .range { grid-area: range; white-space: nowrap; font-size: 0.8125rem; color: var(--muted-foreground); }

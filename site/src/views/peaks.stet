@@ -5,6 +5,7 @@ import ../motion/motion { Quantity }
 import ../motion/peak { Peak, Verdict, steady_within }
 import ../motion/rotation { Direction }
 import ../session
+import ../stage { stage_of }
 import ../words { figure, plain }
 
 pub view Peaks() {
@@ -61,6 +62,13 @@ view PeakCard(peak: Peak, scale: F64) {
     <VerdictBadge verdict={peak.verdict}/>
     <p class="value"><strong>{figure(peak.value)}</strong>" {peak.quantity.unit}"</p>
     <p class="range">"{figure(peak.lowest())} to {figure(peak.highest())}"</p>
+    <button
+      class="link"
+      aria-label="Show the peak {peak.direction.name} {peak.quantity.name}"
+      on.click={session.inspect(stage_of(peak.quantity), peak.index, peak.index)}
+    >
+      "at {session.record.timeline.seconds(peak.index).to_fixed(1)} s"
+    </button>
     <TrialChart peak={peak} scale={scale} chosen={session.analysis.filter}/>
   </article>
 }

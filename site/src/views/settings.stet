@@ -110,11 +110,11 @@ view FilterSettings() {
 
   <label>
     <span class="split-line">
-      "Corner" <output>"{plain(@corner)} Hz · {figure(1.0 / @corner)} s period"</output>
+      "Filter corner" <output>"{plain(@corner)} Hz ({figure(1.0 / @corner)} s)"</output>
     </span>
     <input
       type="range"
-      aria-label="Corner"
+      aria-label="Filter corner"
       aria-valuetext="{plain(@corner)} Hz"
       min={lowest_choice}
       max={highest_choice}

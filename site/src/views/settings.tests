@@ -45,8 +45,8 @@ test "a setting that makes no sense is turned down" {
 // 16/17 with two. These are those gains, averaged over each burst's narrow band.
 test "the filter's corner and poles change the peaks and their verdicts" {
   tab = open_with(bench_record())
-  tab.type("Corner", "14")
-  expect tab.is_visible("0.5 Hz · 2.00 s period")
+  tab.type("Filter corner", "14")
+  expect tab.is_visible("0.5 Hz (2.00 s)")
   expect tab.has_text(css("#peak-east-acceleration"), "99.6 cm/s²")
   expect tab.has_text(css("#peak-east-acceleration"), "Depends on filter")
   tab.click("2 poles")

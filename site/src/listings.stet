@@ -1,0 +1,67 @@
+// The rows of the page's two tables.
+import fields
+import ./motion/analysis { Analysis }
+import ./motion/ground { Ground }
+import ./motion/motion { Quantity }
+import ./record/marks { Span }
+import ./record/station { Channel }
+import ./record/timeline { Timeline }
+
+// One quantity's three peaks with one filter.
+pub data TrialRow { corner: F64, poles: Int, north: F64, east: F64, up: F64, is_chosen: Bool }
+pub TrialRow is fields.Fields
+
+pub fn trial_rows(analysis: Analysis, quantity: Quantity) -> List<TrialRow> {
+  north = analysis.peak(quantity, :north).trials
+  east = analysis.peak(quantity, :east).trials
+  up = analysis.peak(quantity, :up).trials
+  List.filled_by(north.size, i => TrialRow {
+    corner: north[i].filter.corner(),
+    poles: north[i].filter.order.poles,
+    north: north[i].value,
+    east: east[i].value,
+    up: up[i].value,
+    is_chosen: north[i].filter == analysis.filter,
+  })
+}
+
+// One marked stretch of a channel. `first` is its first sample, which is `start` seconds in.
+pub data FlawRow { what: Text, channel: Text, start: F64, samples: Int, first: Int }
+pub FlawRow is fields.Fields
+
+pub fn flaw_rows(timeline: Timeline, ground: Ground) -> List<FlawRow> {
+  var rows = List<FlawRow>()
+  for channel in Channel.all {
+    marks = ground.marks_on(channel)
+    for gap in marks.filled {
+      rows.push(flaw(cause_of(gap, timeline, channel), channel, gap, timeline))
+    }
+
+    for clip in marks.clipped {
+      rows.push(flaw("At the sensor's limit", channel, clip, timeline))
+    }
+  }
+
+  rows
+}
+
+fn flaw(what: Str, channel: Channel, span: Span, timeline: Timeline) -> FlawRow {
+  FlawRow {
+    what,
+    channel: channel.label,
+    start: timeline.seconds(span.from),
+    samples: span.size(),
+    first: span.from,
+  }
+}
+
+fn cause_of(gap: Span, timeline: Timeline, channel: Channel) -> Str {
+  missing = timeline.readings(channel)[gap.from..gap.to].count(reading => reading is none)
+  if missing == gap.size() {
+    "Filled: never arrived"
+  } else if missing == 0 {
+    "Filled: copies disagree"
+  } else {
+    "Filled: missing or disputed"
+  }
+}

@@ -1,0 +1,95 @@
+// The numbers behind the drawings: every peak with every nearby filter, and every marked stretch.
+import extra/data_table
+import ../listings { flaw_rows, trial_rows }
+import ../motion/motion { Quantity }
+import ../motion/rotation { Direction }
+import ../session
+import ../words { figure, plain }
+
+pub view Trials() {
+  var quantity = Quantity.displacement
+  live rows = trial_rows(session.analysis, @quantity)
+  live columns = [data_table.column("corner", "Corner"), data_table.column("poles", "Poles")][..]
+    + Direction.all.map(
+      direction => data_table.column(direction.name, title_of(@quantity, direction))
+    )
+  live table =
+    data_table.table(@rows, row => "{row.corner} {row.poles}", @columns, default_sort: "corner")
+
+  <section class="panel" id="trials" aria-labelledby="trials-title">
+    <div class="heading">
+      <h2 id="trials-title">"Peaks with each nearby filter"</h2>
+      <div class="segmented" role="group" aria-label="Quantity">
+        for choice in Quantity.all {
+          <button aria-pressed={@quantity == choice} on.click={@quantity = choice}>
+            {choice.label}
+          </button>
+        }
+      </div>
+    </div>
+    <data_table.Table table={@table} label="Peak {@quantity.name}" cards={false}>
+      view cell(row, field) {
+        match field {
+          "corner" => {
+            if row.is_chosen { <span class="badge primary chosen">"Yours"</span> }
+            "{plain(row.corner)} Hz"
+          }
+          "poles" => "{row.poles}"
+          "north" => "{figure(row.north)}"
+          "east" => "{figure(row.east)}"
+          else => "{figure(row.up)}"
+        }
+      }
+    </data_table.Table>
+  </section>
+}
+
+fn title_of(quantity: Quantity, direction: Direction) -> Text {
+  is_clipped = session.analysis.peak(quantity, direction).verdict == :clipped
+  "{direction.label}, {quantity.unit}{if is_clipped { " (clipped)" } else { "" }}"
+}
+
+const flaw_columns = [
+  data_table.column("what", "What", width: 200),
+  data_table.column("channel", "Channel", width: 84),
+  data_table.column("start", "From", width: 84),
+  data_table.column("samples", "Samples", width: 84),
+  data_table.actions_column("Show", width: 60),
+]
+
+pub view Flaws() {
+  live rows = flaw_rows(session.record.timeline, session.ground)
+  live table = data_table.table(
+    @rows,
+    row => "{row.what} {row.channel} {row.first}",
+    flaw_columns,
+    default_sort: "start",
+    is_paged: false,
+  )
+
+  <section class="panel" id="flaws" aria-labelledby="flaws-title">
+    <div class="heading"><h2 id="flaws-title">"Gaps and clipping"</h2></div>
+    <data_table.Table
+      table={@table}
+      label="Gaps and clipping"
+      empty="Every sample arrived, and none reached the sensor's limit."
+      cards={false}
+      style.max-height="15rem"
+    >
+      view cell(row, field) {
+        start = "{plain(row.start.round_to(3))} s"
+        match field {
+          "start" => "{start}"
+          "actions" => <button
+            class="link"
+            aria-label="Show {row.channel} at {start}"
+            on.click={session.inspect(:order, row.first, row.first + row.samples)}
+          >
+            "Show"
+          </button>
+          else => "{@table.cell_text(row, field)}"
+        }
+      }
+    </data_table.Table>
+  </section>
+}

@@ -1,0 +1,43 @@
+import test_tabs { css, role }
+import ../helpers { bench_record, open_with }
+
+with test_tabs
+
+// With a corner of 1 Hz and two poles, what's left of 2, 1 and 0.5 Hz is 16/17, 1/2 and 1/17.
+test "the table and a peak's card agree on what each nearby filter gives" {
+  tab = open_with(bench_record())
+  tab.type("Filter corner", "14")
+  tab.click(css("#trials button", text: "Acceleration"))
+  cells = tab.texts(css("#trials td"))
+  expect cells.size == 14 * 5 and cells[..5] == ["0.25 Hz", "2", "40.0", "99.6", "18.7"]
+  expect cells[60..65] == ["1 Hz", "2", "37.7", "49.9", "1.22"]
+  expect tab.texts(css("#trials tr:has(.chosen) td"))[1..4] == ["4", "40.0", "99.6"]
+  expect tab.texts(css("#peak-east-acceleration .range")) == ["49.8 to 100"]
+}
+
+test "a clipped column says so" {
+  tab = open_with(bench_record(limit: 10_500))
+  expect tab.texts(css("#trials th"))[2..] == ["North, cm", "East, cm (clipped)", "Up, cm"]
+}
+
+test "each gap and clip is listed in order, and can be found on the traces" {
+  tab = open_with(bench_record(limit: 10_500, lost: ["Z 30", "Z 31"]) + "Y 3.5 7 7 7")
+  expect tab.texts(css("#flaws td")) == [
+    "Filled: copies disagree", "Y", "3.5 s", "3", "Show",
+    "At the sensor's limit", "X", "20 s", "1", "Show",
+    "Filled: never arrived", "Z", "30 s", "100", "Show",
+  ]
+  tab.click("Show Z at 30 s")
+  expect tab.attribute(role(:tab, "Order packets"), "aria-selected") == "true"
+  expect tab.texts(css(".axis span")) == ["28 s", "29 s", "30 s", "31 s", "32 s", "33 s", "34 s"]
+  tab.click("Mexico City")
+  expect tab.has_text(css("#flaws"), "Every sample arrived")
+}
+
+test "a peak's time leads to it on the traces" {
+  tab = open_with(bench_record())
+  tab.click("Show the peak up acceleration")
+  expect tab.attribute(role(:tab, "Filter drift"), "aria-selected") == "true"
+  expect tab.texts(css("#peak-up-acceleration button")) == ["at 20.0 s"]
+  expect tab.texts(css(".axis span")) == ["18 s", "19 s", "20 s", "21 s", "22 s"]
+}
