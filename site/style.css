@@ -10,6 +10,7 @@
   --sensitive-soft: light-dark(#fbe9f8, #40203d);
   --paper: light-dark(#fcfaf6, #161514);
   --band: light-dark(#17a3b566, #2cc5d866);
+  --drift: light-dark(#a99bd6, #7d6fb0);
   --rest: light-dark(#2f9e4426, #5fd37a26);
   --filled: light-dark(#f5a62355, #f5b84a55);
   --at-limit: light-dark(#e5322d99, #ff6b6199);
@@ -55,6 +56,7 @@ main { display: grid; grid-template-columns: minmax(0, 1fr); gap: 0.9rem; paddin
 .key { flex: none; width: 1.1rem; height: 0.65rem; border-radius: 2px; }
 .key.line { height: 0; border-top: 2px solid var(--foreground); border-radius: 0; }
 .key.dashed { border-top-style: dashed; }
+.key.drift { border-color: var(--drift); }
 .key.dot { width: 0.5rem; height: 0.5rem; border-radius: 50%; background: var(--foreground); }
 .key.band { background: var(--band); }
 .key.rest { background: var(--rest); }

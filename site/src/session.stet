@@ -4,6 +4,7 @@ import ./motion/analysis { Analysis }
 import ./motion/cleanup { Fill }
 import ./motion/filter { Choice, Order }
 import ./motion/ground { Cleanup, Ground, RestSeconds }
+import ./motion/motion { Motion }
 import ./plot/track { first_movement }
 import ./plot/viewport { Viewport }
 import ./record/reader { Problem, read_record }
@@ -27,9 +28,11 @@ pub var viewport = Viewport(@record.timeline.size)
 // The sample that's being pointed at.
 pub var cursor: Size? = none
 pub var is_replaying = false
+pub var shows_drift = true
 
 pub live ground = Ground(@record.timeline, @cleanup)
 pub live analysis = Analysis(@ground, @corner, @order)
+pub live unfiltered = Motion(@ground.rotated, @ground.hertz, none)
 
 pub live has_changed_settings =
   @cleanup != Cleanup(@record.station) or @corner != usual_corner or @order != :steep
@@ -53,6 +56,8 @@ pub fn reset_settings() {
 }
 
 pub fn show(chosen: Stage) { @stage = chosen }
+
+pub fn show_drift(is_shown: Bool) { @shows_drift = is_shown }
 
 pub fn move_view(was_at: F64, is_at: F64, scale: F64) { @viewport.follow(was_at, is_at, scale) }
 

@@ -49,4 +49,6 @@ pub fn Stage.marks(self, ground: Ground, lane: Size) -> read Marks {
   }
 }
 
+pub fn Stage.is_accumulated(self) -> Bool { self is :velocity | :displacement }
+
 fn Stage.is_rotated(self) -> Bool { self is not :order | :calibrate | :level }

@@ -23,6 +23,7 @@
 path { fill: none; stroke-linejoin: round; vector-effect: non-scaling-stroke; }
 path.grid { stroke: var(--border); }
 path.trace { stroke: var(--foreground); stroke-width: 1.1; }
+path.drift { stroke: var(--drift); stroke-width: 1.1; }
 path.band { fill: var(--band); }
 path.rest { fill: var(--rest); }
 

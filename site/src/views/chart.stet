@@ -32,6 +32,9 @@ pub view Chart(stage: Stage) {
         <span><i class="key line"></i>"your filter"</span>
         <span><i class="key band"></i>"range of 14 nearby filters"</span>
       }
+      if stage.is_accumulated() and session.shows_drift {
+        <span><i class="key line drift"></i>"no filter"</span>
+      }
       if stage == :level { <span><i class="key rest"></i>"taken to be at rest"</span> }
       <span><i class="key filled"></i>"filled gap"</span>
       <span><i class="key at-limit"></i>"at the sensor's limit"</span>
@@ -97,6 +100,9 @@ view Lane(stage: Stage, lane: Size, frame: Frame) {
             session.analysis.highest.of(quantity).lanes[lane],
           )}
         />
+        if stage.is_accumulated() and session.shows_drift {
+          <path class="drift" d={frame.line(session.unfiltered.of(quantity).lanes[lane])}/>
+        }
       }
       <path class="trace" d={@line}/>
     </svg>

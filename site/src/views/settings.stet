@@ -1,6 +1,8 @@
 // What each step does, what it found in this record, and its settings.
 import ../motion/cleanup { Fill }
 import ../motion/filter { Order, highest_choice, lowest_choice }
+import ../motion/motion { Quantity }
+import ../motion/rotation { Direction }
 import ../record/station { Channel }
 import ../session
 import ../stage { Stage }
@@ -16,6 +18,7 @@ pub view Settings(stage: Stage) {
       :rotate => <AzimuthSettings/>
       else => <FilterSettings/>
     }
+    if stage.is_accumulated() and stage.quantity is some(quantity) { <Drift quantity={quantity}/> }
     if session.has_changed_settings {
       <button class="link" on.click={session.reset_settings()}>"Reset all settings"</button>
     }
@@ -129,4 +132,28 @@ view FilterSettings() {
       </button>
     }
   </div>
+}
+
+// Why the filter is needed at all.
+view Drift(quantity: Quantity) {
+  live lanes = session.unfiltered.of(quantity).lanes
+
+  <label>
+    <input
+      type="checkbox"
+      role="switch"
+      checked={session.shows_drift}
+      on.change={session.show_drift(checked)}
+    />
+    "Compare with no filter"
+  </label>
+  if session.shows_drift {
+    <p class="about">"Unfiltered, the record would end at:"</p>
+    <dl class="facts">
+      for direction in Direction.all {
+        <dt>{direction.label}</dt>
+        <dd>"{figure(@lanes[Int(direction)].last() else 0.0)} {quantity.unit}"</dd>
+      }
+    </dl>
+  }
 }

@@ -78,3 +78,15 @@ test "shaking in the resting stretch and a dead channel are pointed out" {
   paste_record(tab, "rate: 10\ngain: 100\nlimit: 99\nazimuth: 0\n1 2 3\n2 2 4")
   expect tab.has_text(css(".alert"), "Y never changes")
 }
+
+// From the first second on, X reads 1 cm/s² too high. That lasts 10.05 s, which comes to 50.5 cm.
+test "with no filter, a small error grows large" {
+  rows = "0 0 0\n".repeat(10) + "1 0 0\n".repeat(101)
+  tab = open_with("rate: 10\ngain: 980.665\nlimit: 99\nazimuth: 0\n{rows}")
+  enter(tab, "Remove offset", "Seconds at rest", "1")
+  tab.click(role(:tab, "Displacement"))
+  expect tab.texts(css(".facts dd")) == ["50.5 cm", "0 cm", "0 cm"]
+    and tab.count(css("path.drift")) == 3
+  tab.click("Compare with no filter")
+  expect tab.count(css(".facts")) == 0 and tab.count(css("path.drift")) == 0
+}
