@@ -30,12 +30,15 @@ main { display: grid; grid-template-columns: minmax(0, 1fr); gap: 0.9rem; paddin
 .record { display: flex; flex-wrap: wrap; align-items: baseline; gap: 0 1rem; }
 .record h1 { font-size: 1.4rem; overflow-wrap: anywhere; }
 
-.results, .tables { display: grid; grid-template-columns: minmax(0, 1fr); gap: 0.9rem; }
+.results, .tables, .tables .side { display: grid; grid-template-columns: minmax(0, 1fr); gap: 0.9rem; }
 
 @media (width >= 78rem) {
   .results { grid-template-columns: minmax(0, 1fr) 22rem; }
   .tables { grid-template-columns: repeat(2, minmax(0, 1fr)); }
 }
+
+.tables .side { grid-template-rows: 1fr auto; }
+main > footer { font-size: 0.8125rem; text-align: center; }
 
 .panel {
   display: grid;
@@ -65,3 +68,12 @@ main { display: grid; grid-template-columns: minmax(0, 1fr); gap: 0.9rem; paddin
 .key.tolerance { background: var(--accent); }
 
 dialog.paste { width: min(62rem, 100vw - 1.5rem); max-width: none; }
+
+@media (width < 40rem) {
+  .masthead .segmented { width: 100%; overflow-x: auto; }
+  .masthead .segmented button { flex: 1 0 auto; padding-inline: 0.4rem; font-size: 0.8125rem; }
+  .masthead .actions { width: 100%; gap: 0.35rem; }
+  .masthead .actions button { flex: 1; padding-inline: 0.5rem; }
+  .masthead .actions svg { display: none; }
+  .panel { padding-inline: 0.7rem; }
+}

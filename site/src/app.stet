@@ -2,6 +2,7 @@ import icons { Icon }
 import ./examples/examples { Example }
 import ./session
 import ./views/downloads { Downloads }
+import ./views/glossary { Glossary }
 import ./views/overhead { Overhead }
 import ./views/paste { PasteDialog }
 import ./views/peaks { Peaks }
@@ -27,7 +28,10 @@ view Page() {
     <Cautions/>
     <Pipeline/>
     <div class="results"><Peaks/><Overhead/></div>
-    <div class="tables"><Trials/><Flaws/></div>
+    <div class="tables"><Trials/><div class="side"><Flaws/><Glossary/></div></div>
+    <footer class="muted">
+      "Ground Motion turns a station's raw counts into velocity and displacement. It all runs in this tab, and nothing is sent or stored."
+    </footer>
   </main>
   if @is_pasting { <PasteDialog on.close={@is_pasting = false}/> }
 }

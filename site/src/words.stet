@@ -51,12 +51,14 @@ pub fn headline(analysis: Analysis) -> Text {
   }
 
   if clipped > 0 {
-    text += " {clipped} come from a clipped channel, and no filter can repair them."
+    text += " {clipped} are clipped, which no filter can repair."
   }
 
   movers = peaks.filter(peak => peak.verdict is :shifting | :sensitive)
   if movers.max_by(peak => peak.widest_change()) is some(worst) {
-    text += " {worst.direction.label} {worst.quantity.name} moves most with the filter: {spread(worst)}."
+    among = if clipped > 0 { " of the rest" } else { "" }
+    name = "{worst.direction.name} {worst.quantity.name}"
+    text += " The most sensitive{among} is {name}: {spread(worst)}."
   }
 
   text

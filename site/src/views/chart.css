@@ -30,3 +30,9 @@ path.rest { fill: var(--rest); }
 /* The outline keeps a mark visible even when it's far narrower than a pixel. */
 path.filled { fill: var(--filled); stroke: var(--warning-mark); }
 path.at-limit { fill: var(--at-limit); stroke: var(--at-limit); stroke-width: 2; }
+
+@media (width < 40rem) {
+  .chart { --gutter: 2.3rem; }
+  .caption { gap: 0.3rem; font-size: 0.75rem; }
+  .legend { margin-left: 0; }
+}

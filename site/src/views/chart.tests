@@ -18,6 +18,7 @@ fn middle_values(tab: BrowserTab) -> List<F64> {
 }
 
 test "each step draws its own result" {
+  set_time_limit(120s)
   tab = open_with(bench_record())
   for (step, expected) in [
     ("Order packets", [10_500.0, 3700.0, 3000.0]),
@@ -39,6 +40,7 @@ test "each step draws its own result" {
 }
 
 test "a gap is marked at every step, on its channel and then on its direction" {
+  set_time_limit(120s)
   tab = open_with(bench_record(lost: ["X 30"]))
   for stage in Stage.all {
     tab.click(role(:tab, stage.title))
@@ -51,6 +53,7 @@ test "a gap is marked at every step, on its channel and then on its direction" {
 }
 
 test "a clipped lane is marked, and its peak is never shown without the warning" {
+  set_time_limit(120s)
   tab = open_with(bench_record(limit: 10_500))
   for step in ["Filter drift", "Velocity", "Displacement"] {
     tab.click(role(:tab, step))

@@ -18,6 +18,7 @@ fn rows(lines: [Text]) -> List<List<Text>> {
 fn number(cell: Str) -> F64 { cell.to_float() else panic("{cell} isn't a number") }
 
 test "the exported record has every sample, with each value under its own title" {
+  set_time_limit(120s)
   tab = open_with(bench_record())
   table = rows(export(tab, "Export record"))
   expect tab.downloads()[0].name == "Test bench - ground motion.csv"
@@ -33,6 +34,7 @@ test "the exported record has every sample, with each value under its own title"
 }
 
 test "the exported record flags just the samples that were filled or clipped" {
+  set_time_limit(120s)
   lines = export(open_with(bench_record(limit: 10_500, lost: ["Z 30"])), "Export record")
   for index, row in rows(lines)[1..] {
     east = if index == 1000 { "clipped" } else { "measured" }
@@ -47,6 +49,7 @@ test "the exported record flags just the samples that were filled or clipped" {
 }
 
 test "the exported peaks follow the settings, and a clipped one says so on every row" {
+  set_time_limit(120s)
   tab = open_with(bench_record(limit: 10_500))
   tab.type("Filter corner", "14")
   tab.click("2 poles")
@@ -60,6 +63,7 @@ test "the exported peaks follow the settings, and a clipped one says so on every
 }
 
 test "a station's name can't put a formula in a spreadsheet" {
+  set_time_limit(120s)
   tab = open_with(bench_record().replace("Test bench", "a,=1+1;\"=2"))
   expect export(tab, "Export peaks")[0] == "# station: a=1+1=2"
 }

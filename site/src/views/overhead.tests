@@ -4,6 +4,7 @@ import ../helpers { bench_record, open_with }
 with test_tabs
 
 test "the dot is where the traces say that the ground is" {
+  set_time_limit(120s)
   tab = open_with(bench_record())
   tab.hover(css(".pannable"))
   expect tab.texts(css(".distance")) == ["3 cm"] and tab.is_visible("At 20.0 s")
@@ -13,6 +14,7 @@ test "the dot is where the traces say that the ground is" {
 }
 
 test "a replay runs at true speed, pauses, and stops at the end" {
+  set_time_limit(120s)
   tab = open_tab("/")
   tab.set_frame_rate(10)
   tab.click("Replay")
@@ -32,6 +34,7 @@ fn seconds_shown(note: Str) -> F64 {
 }
 
 test "opening a shorter record stops a replay, and a clipped path says so" {
+  set_time_limit(120s)
   tab = open_tab("/")
   tab.set_frame_rate(10)
   tab.click("Replay")

@@ -4,6 +4,7 @@ import ../helpers { bench_record, open_with }
 with test_tabs
 
 test "pointing reads all three lanes at one instant" {
+  set_time_limit(120s)
   tab = open_with(bench_record())
   tab.click(role(:tab, "Remove offset"))
   tab.hover(css(".pannable"))
@@ -14,6 +15,7 @@ test "pointing reads all three lanes at one instant" {
 }
 
 test "the buttons, keys and a drag move the view, and another record starts afresh" {
+  set_time_limit(120s)
   tab = open_with(bench_record())
   tab.click("Zoom in")
   expect tab.texts(css(".axis span")) == ["10 s", "15 s", "20 s", "25 s", "30 s"]

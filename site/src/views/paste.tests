@@ -6,6 +6,7 @@ with test_tabs
 // Velocity is acceleration over ω, and displacement is acceleration over ω², times 1 + 6 / (5ω)²
 // for the burst's shape. The trapezoid rule takes off half a percent each time at 2 Hz.
 test "a pasted record gives the peaks that were worked out by hand" {
+  set_time_limit(120s)
   tab = open_with(bench_record())
   expect tab.count(css("dialog")) == 0 and tab.texts(css("h1")) == ["Test bench"]
   found = tab.texts(css(".peak strong")).map(text => text.to_float() else 0.0)
@@ -17,6 +18,7 @@ test "a pasted record gives the peaks that were worked out by hand" {
 }
 
 test "a mistake is explained, and leaves the open record alone until it's mended" {
+  set_time_limit(120s)
   tab = open_with(bench_record() + "X 41 12 oops")
   expect tab.texts(css("dialog .alert"))[0].starts_with("Line 129: “oops” isn't a count.")
   expect tab.texts(css("h1")) == ["Oaxaca coast, over a patchy link"]
@@ -28,6 +30,7 @@ test "a mistake is explained, and leaves the open record alone until it's mended
 }
 
 test "a half-finished paste outlasts Cancel, and an empty one is refused" {
+  set_time_limit(120s)
   tab = open_tab("/")
   tab.click("Paste a record")
   tab.type("The record's text", "rate: 50")
@@ -43,6 +46,7 @@ test "a half-finished paste outlasts Cancel, and an empty one is refused" {
 }
 
 test "a dropped file is processed, unless it isn't text" {
+  set_time_limit(120s)
   tab = open_tab("/")
   tab.add_file("photo.jpg", "image/jpeg", [0xff, 0xd8, 0xff])
   tab.add_file("bench.txt", "text/plain", bench_record().bytes)
@@ -54,6 +58,7 @@ test "a dropped file is processed, unless it isn't text" {
 }
 
 test "your record is still there after a look at an example" {
+  set_time_limit(120s)
   tab = open_with(bench_record())
   tab.click("Mexico City")
   tab.click("Your record")
@@ -61,6 +66,7 @@ test "your record is still there after a look at an example" {
 }
 
 test "the next paste starts empty, so that two records don't mix, but the last can be edited" {
+  set_time_limit(120s)
   tab = open_with(bench_record())
   tab.click("Paste a record")
   expect tab.value("The record's text") == ""

@@ -35,3 +35,11 @@
 @media (width < 52rem) {
   .workbench { display: flex; flex-direction: column-reverse; }
 }
+
+/* Where seven titles won't fit, only the chosen step shows its own. */
+@media (width < 66rem) {
+  .pipeline :global([role="tablist"]) { gap: 0.15rem; }
+  .pipeline :global([role="tab"]) { justify-content: center; min-width: 0; padding-inline: 0.2rem; }
+  .pipeline :global([aria-selected="false"]) .step { position: relative; column-gap: 0; }
+  .pipeline :global([aria-selected="false"]) .step :is(span, small) { position: absolute; width: 1px; overflow: hidden; opacity: 0; }
+}

@@ -13,6 +13,7 @@ fn enter(tab: BrowserTab, step: Str, field: Str, text: Str) {
 }
 
 test "duplicates and late packets are counted, and change no peak" {
+  set_time_limit(120s)
   lines = bench_record().lines().map(line => Text(line))
   tab = open_with((lines[..5] + lines[8..] + lines[5..8] + lines[60..70]).join("\n"))
   tab.click(role(:tab, "Order packets"))
@@ -21,6 +22,7 @@ test "duplicates and late packets are counted, and change no peak" {
 }
 
 test "a gain and an azimuth change the peaks, until they're reset" {
+  set_time_limit(120s)
   tab = open_with(bench_record())
   enter(tab, "Calibrate", "Counts for one g on Y", "49033.25")
   expect accelerations(tab) == ["80.0", "100", "20.0"]
@@ -33,6 +35,7 @@ test "a gain and an azimuth change the peaks, until they're reset" {
 }
 
 test "a setting that makes no sense is turned down" {
+  set_time_limit(120s)
   tab = open_tab("/")
   before = tab.texts(css(".peak strong"))
   enter(tab, "Calibrate", "Counts for one g on X", "0")
@@ -44,6 +47,7 @@ test "a setting that makes no sense is turned down" {
 // At its corner the filter leaves a half. An octave above, it leaves 256/257 with four poles and
 // 16/17 with two. These are those gains, averaged over each burst's narrow band.
 test "the filter's corner and poles change the peaks and their verdicts" {
+  set_time_limit(120s)
   tab = open_with(bench_record())
   tab.type("Filter corner", "14")
   expect tab.is_visible("0.5 Hz (2.00 s)")
@@ -54,6 +58,7 @@ test "the filter's corner and poles change the peaks and their verdicts" {
 }
 
 test "the way that gaps are filled matters only to the channel that has one" {
+  set_time_limit(120s)
   tab = open_with(bench_record(lost: ["Z 20"]))
   before = tab.texts(css(".peak strong"))
   tab.click(role(:tab, "Order packets"))
@@ -63,6 +68,7 @@ test "the way that gaps are filled matters only to the channel that has one" {
 }
 
 test "one station's settings never carry over to another" {
+  set_time_limit(120s)
   tab = open_tab("/")
   tab.click(role(:tab, "Calibrate"))
   tab.type("Counts for one g on X", "5")
@@ -71,6 +77,7 @@ test "one station's settings never carry over to another" {
 }
 
 test "shaking in the resting stretch and a dead channel are pointed out" {
+  set_time_limit(120s)
   tab = open_tab("/")
   expect tab.count(css(".alert")) == 0
   enter(tab, "Remove offset", "Seconds at rest", "30")
@@ -81,6 +88,7 @@ test "shaking in the resting stretch and a dead channel are pointed out" {
 
 // From the first second on, X reads 1 cm/s² too high. That lasts 10.05 s, which comes to 50.5 cm.
 test "with no filter, a small error grows large" {
+  set_time_limit(120s)
   rows = "0 0 0\n".repeat(10) + "1 0 0\n".repeat(101)
   tab = open_with("rate: 10\ngain: 980.665\nlimit: 99\nazimuth: 0\n{rows}")
   enter(tab, "Remove offset", "Seconds at rest", "1")

@@ -1,4 +1,10 @@
 .panel :global(:is(td, th)) { height: auto; padding-block: 0.25rem; }
 .panel :global(tr:has(.chosen)) { --row-background: var(--selected); font-weight: 600; }
 .chosen { margin-inline-end: 0.5rem; }
-.panel { --background: var(--card); }
+.panel :global(tr:not(:has(.chosen))) { --row-background: var(--card); }
+
+@media (width < 40rem) {
+  #trials :global(:is(td, th)) { padding-inline: 0.25rem; font-size: 0.8125rem; }
+  #trials :global(th *) { white-space: normal; }
+  .chosen { display: none; }
+}

@@ -50,10 +50,10 @@ fn title_of(quantity: Quantity, direction: Direction) -> Text {
 }
 
 const flaw_columns = [
-  data_table.column("what", "What", width: 200),
-  data_table.column("channel", "Channel", width: 84),
-  data_table.column("start", "From", width: 84),
-  data_table.column("samples", "Samples", width: 84),
+  data_table.column("what", "What", width: 190),
+  data_table.column("channel", "Channel", width: 100),
+  data_table.column("start", "From", width: 84, numeric: true),
+  data_table.column("samples", "Samples", width: 100, numeric: true),
   data_table.actions_column("Show", width: 60),
 ]
 
@@ -73,7 +73,6 @@ pub view Flaws() {
       table={@table}
       label="Gaps and clipping"
       empty="Every sample arrived, and none reached the sensor's limit."
-      cards={false}
       style.max-height="15rem"
     >
       view cell(row, field) {

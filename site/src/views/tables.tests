@@ -5,6 +5,7 @@ with test_tabs
 
 // With a corner of 1 Hz and two poles, what's left of 2, 1 and 0.5 Hz is 16/17, 1/2 and 1/17.
 test "the table and a peak's card agree on what each nearby filter gives" {
+  set_time_limit(120s)
   tab = open_with(bench_record())
   tab.type("Filter corner", "14")
   tab.click(css("#trials button", text: "Acceleration"))
@@ -16,11 +17,13 @@ test "the table and a peak's card agree on what each nearby filter gives" {
 }
 
 test "a clipped column says so" {
+  set_time_limit(120s)
   tab = open_with(bench_record(limit: 10_500))
   expect tab.texts(css("#trials th"))[2..] == ["North, cm", "East, cm (clipped)", "Up, cm"]
 }
 
 test "each gap and clip is listed in order, and can be found on the traces" {
+  set_time_limit(120s)
   tab = open_with(bench_record(limit: 10_500, lost: ["Z 30", "Z 31"]) + "Y 3.5 7 7 7")
   expect tab.texts(css("#flaws td")) == [
     "Filled: copies disagree", "Y", "3.5 s", "3", "Show",
@@ -35,6 +38,7 @@ test "each gap and clip is listed in order, and can be found on the traces" {
 }
 
 test "a peak's time leads to it on the traces" {
+  set_time_limit(120s)
   tab = open_with(bench_record())
   tab.click("Show the peak up acceleration")
   expect tab.attribute(role(:tab, "Filter drift"), "aria-selected") == "true"

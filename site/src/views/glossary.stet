@@ -1,0 +1,22 @@
+import ../motion/peak { Verdict }
+import ./peaks { VerdictBadge }
+
+pub view Glossary() {
+  <section class="panel" aria-labelledby="glossary-title">
+    <h2 id="glossary-title">"What the verdicts mean"</h2>
+    <dl>
+      for verdict in Verdict.all {
+        <dt><VerdictBadge verdict={verdict}/></dt>
+        <dd>{meaning(verdict)}</dd>
+      }
+    </dl>
+  </section>
+}
+
+table meaning(verdict: Verdict) -> Str {
+  :steady    => "No nearby filter moves it by over 10%, and nothing was filled or clipped. It's still only as right as the gain and the azimuth."
+  :gapped    => "It would be steady, but the true peak could have come during a gap."
+  :shifting  => "A nearby filter moves it by over 10%. Quote its range."
+  :sensitive => "A nearby filter moves it by over 30%, so it says as much about the filter as about the ground."
+  :clipped   => "A channel that feeds it hit the sensor's limit. The true peak is unknown, however well the filters agree."
+}
