@@ -32,11 +32,16 @@ fn Draft.add_line(edit self, line: Str) fails Problem {
   if content.starts_with("#") { return }
   (label, rest) = content.cut(':')
   if rest is some(value) and Key.from_name(label.trim().lower_ascii()) is some(key) {
-    words: List<Str> = if key == :station { [value.trim()] } else { split_values(value.trim()) }
+    words: List<Str> = if key == :station { [value.trim()] } else { header_values(value) }
     @header.add(key, words) catch error { fail header_problem(error) }
   } else {
     @add_counts(split_values(line))
   }
+}
+
+// A comma only counts at the end of a word here, so that 1,677,722 is never taken for three gains.
+fn header_values(text: Str) -> List<Str> {
+  text.words().list().map(word => word.strip_suffix(",") else word)
 }
 
 // Values are set apart by commas, semicolons, tabs or spaces. A spreadsheet pads its short rows
@@ -51,6 +56,10 @@ fn split_values(line: Str) -> List<Str> fails Problem {
       is_after_empty_cell = true
     } else if is_after_empty_cell {
       fail Problem { message: "This line has an empty cell, so its values can't be lined up." }
+    } else if not values.is_empty() and cell.words().list().size > 1 {
+      fail Problem {
+        message: "This line mixes separators. Write numbers with no commas in them, as in 1250.5.",
+      }
     } else {
       for word in cell.words() { values.push(word) }
     }

@@ -48,6 +48,14 @@ test "an empty cell is refused, since the counts after it would shift" {
   expect refusal(head + "X, 0, 1,,\nY\t0\t1\t\t\nZ 0   1") == "accepted"
 }
 
+test "a comma inside a number is refused, and not taken for a separator" {
+  expect refusal("gain: 1,677,722").starts_with("1: This should give counts for one g")
+  expect refusal("limit: 8,192").starts_with("1: This should give the sensor's full scale")
+  expect refusal(head + "X 0,50 12 13").starts_with("5: This line mixes separators.")
+  expect refusal(head + "X 0.5 1,234 1,240").starts_with("5: This line mixes separators.")
+  expect counts(read_record(head + "X 0 1,2\nY 0 3\nZ 0 4"), :x) == [1, 2]
+}
+
 test "a record that's pasted twice is the same record" {
   text = head + "X 0 1 2\nY 0 3 4\nZ 0 5 6\n"
   expect read_record(text + text).timeline == read_record(text).timeline
