@@ -6,9 +6,9 @@ import ./views/glossary { Glossary }
 import ./views/overhead { Overhead }
 import ./views/paste { PasteDialog }
 import ./views/peaks { Peaks }
-import ./views/pipeline { Cautions, Pipeline }
+import ./views/pipeline { Pipeline }
 import ./views/tables { Flaws, Trials }
-import ./words { plain }
+import ./words { cautions, plain }
 
 view Page() {
   var is_pasting = false
@@ -25,7 +25,7 @@ view Page() {
   </header>
   <main>
     <RecordTitle/>
-    <Cautions/>
+    for caution in cautions(session.ground) { <p class="alert warning" role="status">{caution}</p> }
     <Pipeline/>
     <div class="results"><Peaks/><Overhead/></div>
     <div class="tables"><Trials/><div class="side"><Flaws/><Glossary/></div></div>

@@ -1,16 +1,17 @@
 // The files that the page saves. Each says how it was made, and carries its own warnings.
 import ./motion/analysis { Analysis }
-import ./motion/ground { Cleanup }
+import ./motion/ground { Cleanup, Ground }
 import ./motion/motion { Quantity }
 import ./motion/rotation { Direction, feeds, sources }
 import ./record/marks { is_clipped, is_filled }
 import ./record/record { Record }
 import ./record/station { Azimuth, Channel, hertz }
 import ./record/timeline { Timeline }
+import ./words { cautions }
 
 // A row for each sample: its time, nine values, and a flag for each direction.
-pub fn record_csv(record: Record, cleanup: Cleanup, analysis: Analysis) -> Text {
-  var text = preamble(record, cleanup, analysis) + "time_s"
+pub fn record_csv(record: Record, cleanup: Cleanup, ground: Ground, analysis: Analysis) -> Text {
+  var text = preamble(record, cleanup, ground, analysis) + "time_s"
   for quantity in Quantity.all {
     for direction in Direction.all { text += ",{direction.name}_{quantity.name}" }
   }
@@ -54,8 +55,8 @@ fn flag_at(timeline: Timeline, azimuth: Azimuth, direction: Direction, index: Si
 }
 
 // A row for each peak with each nearby filter. The verdict is that of the chosen filter's peak.
-pub fn peaks_csv(record: Record, cleanup: Cleanup, analysis: Analysis) -> Text {
-  var text = preamble(record, cleanup, analysis)
+pub fn peaks_csv(record: Record, cleanup: Cleanup, ground: Ground, analysis: Analysis) -> Text {
+  var text = preamble(record, cleanup, ground, analysis)
   text += "quantity,direction,corner_hz,poles,is_chosen,peak,verdict\n"
   for peak in analysis.all_peaks() {
     for trial in peak.trials {
@@ -68,9 +69,9 @@ pub fn peaks_csv(record: Record, cleanup: Cleanup, analysis: Analysis) -> Text {
   text
 }
 
-fn preamble(record: Record, cleanup: Cleanup, analysis: Analysis) -> Text {
+fn preamble(record: Record, cleanup: Cleanup, ground: Ground, analysis: Analysis) -> Text {
   limits = record.station.limits
-  var lines = [
+  var lines: List<Text> = [
     "station: {record.station.name}",
     "start: {record.start}",
     "rate: {hertz(record.station.rate)}",
@@ -81,7 +82,8 @@ fn preamble(record: Record, cleanup: Cleanup, analysis: Analysis) -> Text {
     "gaps filled with: {cleanup.fill.label.lower_ascii()}",
     "filter: Butterworth high-pass at {analysis.filter.corner()} Hz with {analysis.filter.order.poles} poles each way",
     "units: cm and s",
-  ][..].map(line => Text(line))
+  ]
+  for caution in cautions(ground) { lines.push("caution: {caution}") }
   for peak in analysis.all_peaks() {
     gaps = if peak.hides_gaps() { " - Has filled gaps" } else { "" }
     lines.push(

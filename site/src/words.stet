@@ -1,5 +1,6 @@
 // How the page writes numbers and findings.
 import ./motion/analysis { Analysis }
+import ./motion/ground { Ground }
 import ./motion/peak { Peak }
 
 // Three significant digits, which is as much as any of these results deserves.
@@ -62,4 +63,21 @@ pub fn headline(analysis: Analysis) -> Text {
   }
 
   text
+}
+
+// What's wrong with the record, if it's something that the peaks' verdicts don't cover.
+pub fn cautions(ground: Ground) -> List<Text> {
+  var found = ground.flat_channels().map(channel => {
+    "{channel.label} never changes. If it's disconnected then every peak that it feeds is wrong."
+  })
+  if ground.is_mostly_filled() {
+    found.push("Most of a channel had to be filled. Check the rate and that the times are in seconds.")
+  }
+
+  if ground.is_rest_disturbed() {
+    seconds = plain((F64(ground.rest_samples) / ground.hertz).round_to(2))
+    found.push("The ground isn't still in the first {seconds} s. The offset may be wrong unless you shorten the rest in step 3.")
+  }
+
+  found
 }

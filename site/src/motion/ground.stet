@@ -109,3 +109,7 @@ pub fn Ground.is_rest_disturbed(self) -> Bool {
   at_rest = largest(@leveled.lanes.map(lane => largest(lane[..@rest_samples])))
   at_rest > 0.1 * largest(@leveled.lanes.map(largest))
 }
+
+pub fn Ground.is_mostly_filled(self) -> Bool {
+  @channel_marks.any(marks => marks.filled.sum(gap => gap.size()) > @counts.size / 2)
+}

@@ -67,3 +67,10 @@ test "a station's name can't put a formula in a spreadsheet" {
   tab = open_with(bench_record().replace("Test bench", "a,=1+1;\"=2"))
   expect export(tab, "Export peaks")[0] == "# station: a=1+1=2"
 }
+
+test "a caution on the page is in the export too" {
+  set_time_limit(120s)
+  tab = open_with(bench_record().replace("rate: 50", "rate: 200"))
+  caution = "Most of a channel had to be filled. Check the rate and that the times are in seconds."
+  expect tab.is_visible(caution) and export(tab, "Export peaks").has("# caution: {caution}")
+}

@@ -43,17 +43,3 @@ fn summary(stage: Stage) -> Text {
     :displacement => "added up twice"
   }
 }
-
-// What's wrong with the record, if it's something that the peaks' verdicts don't cover.
-pub view Cautions() {
-  for channel in session.ground.flat_channels() {
-    <p class="alert warning" role="status">
-      "{channel.label} never changes, so it may be disconnected. Any peak that it feeds will be too low."
-    </p>
-  }
-  if session.ground.is_rest_disturbed() {
-    <p class="alert warning" role="status">
-      "The ground isn't still in the first {plain(session.cleanup.rest_seconds)} s, so the offset may be wrong. Try a shorter rest in step 3."
-    </p>
-  }
-}
