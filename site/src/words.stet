@@ -70,13 +70,18 @@ pub fn cautions(ground: Ground) -> List<Text> {
   var found = ground.flat_channels().map(channel => {
     "{channel.label} never changes. If it's disconnected then every peak that it feeds is wrong."
   })
+
   if ground.is_mostly_filled() {
-    found.push("Most of a channel had to be filled. Check the rate and that the times are in seconds.")
+    found.push(
+      "Most of a channel had to be filled. Check the rate and that the times are in seconds."
+    )
   }
 
   if ground.is_rest_disturbed() {
     seconds = plain((F64(ground.rest_samples) / ground.hertz).round_to(2))
-    found.push("The ground isn't still in the first {seconds} s. The offset may be wrong unless you shorten the rest in step 3.")
+    found.push(
+      "The ground isn't still in the first {seconds} s. The offset may be wrong unless you shorten the rest in step 3."
+    )
   }
 
   found

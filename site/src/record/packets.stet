@@ -122,8 +122,8 @@ fn with_copy(reading: Reading?, count: i32) -> Reading {
   Reading { low: min(earlier.low, count), high: max(earlier.high, count) }
 }
 
-// Duplicates count once, and order doesn't matter: all that matters is which packets came.
-pub proof fn duplicates_count_once(
+// All that matters is which packets came, and not how often or in what order.
+pub proof fn only_the_set_matters(
   some_packets: [Packet],
   others: [Packet],
   grid: Grid,

@@ -1,5 +1,5 @@
 // A station's three channels, side by side on one grid.
-import ./packets { Grid, Packet, Reading, is_reported, lay_out }
+import ./packets { Grid, Packet, Reading, Time, is_reported, lay_out, only_the_set_matters }
 import ./station { Channel, Limits, Rate }
 
 // That's ten minutes at 200 samples a second. It stops one bad clock from asking for years of fill.
@@ -46,7 +46,7 @@ pub fn Timeline.new(packets: [Packet], rate: Rate, limits: Limits) -> Timeline {
 
   claim if succeeds { result.limits == limits and result.grid.rate == rate }
 
-  start = packets.map(packet => packet.time).min() else fail TimelineError.silent(:x)
+  start = earliest(packets) else fail TimelineError.silent(:x)
   grid = Grid { start, rate }
   size = samples_needed(packets, grid)
   if size > max_samples { fail TimelineError.too_long }
@@ -66,8 +66,19 @@ pub fn Timeline.new(packets: [Packet], rate: Rate, limits: Limits) -> Timeline {
   Timeline { grid, size, limits, x, y, z }
 }
 
+fn earliest(packets: [Packet]) -> Time? {
+  claim if result is some(time) {
+    (every packet in packets { time <= packet.time })
+      and any packet in packets { time == packet.time }
+  }
+
+  packets.map(packet => packet.time).min()
+}
+
 fn samples_needed(packets: [Packet], grid: Grid) -> Int {
   claim every packet in packets { grid.index_of(packet.time) + packet.counts.size <= result }
+  claim packets.is_empty()
+    or any packet in packets { grid.index_of(packet.time) + packet.counts.size == result }
 
   packets.map(packet => grid.index_of(packet.time) + packet.counts.size).max() else 0
 }
@@ -85,6 +96,9 @@ pub fn Timeline.readings(self, channel: Channel) -> [Reading?] {
 // Returns the count at a sample, unless none came or its copies disagree. Those have to be filled.
 pub fn Timeline.measured(self, channel: Channel, index: Size) -> i32? {
   require index < @size
+  claim every count: i32 {
+    (result == count) == (@readings(channel)[index] == Reading { low: count, high: count })
+  }
 
   reading = try @readings(channel)[index]
   if reading.low == reading.high { reading.low } else { none }
@@ -99,3 +113,25 @@ pub fn Timeline.is_clipped_at(self, channel: Channel, index: Size) -> Bool {
 }
 
 pub fn Timeline.seconds(self, samples: Int) -> F64 { F64(samples) / station.hertz(@grid.rate) }
+
+// Duplicates count once, and order doesn't matter. The same packets give the same timeline.
+pub proof fn duplicates_count_once(sent: [Packet], resent: [Packet], rate: Rate, limits: Limits) {
+  require every packet in sent { resent.has(packet) }
+  require every packet in resent { sent.has(packet) }
+  claim if Timeline(sent, rate, limits) returns first
+      and Timeline(resent, rate, limits) returns second {
+    first == second
+  }
+
+  if Timeline(sent, rate, limits) returns first and Timeline(resent, rate, limits) returns second {
+    prove first.grid.start <= second.grid.start
+    prove second.grid.start <= first.grid.start
+    prove first.grid == second.grid
+    prove samples_needed(sent, first.grid) <= samples_needed(resent, first.grid)
+    prove samples_needed(resent, first.grid) <= samples_needed(sent, first.grid)
+    prove first.size == second.size
+    only_the_set_matters(sent, resent, first.grid, :x, first.size)
+    only_the_set_matters(sent, resent, first.grid, :y, first.size)
+    only_the_set_matters(sent, resent, first.grid, :z, first.size)
+  }
+}
