@@ -1,4 +1,6 @@
-import test_tabs { css, open_tab }
+import test_tabs { css, open_tab, role, wait }
+import ./helpers { open_with }
+import ./stage { Stage }
 
 with test_tabs
 
@@ -33,4 +35,36 @@ test "the page fits a phone, with every step in reach" {
   tab.click("Near the fault")
   expect not tab.overflows_horizontally(css("html"))
   expect not tab.overflows_horizontally(css("[role=tablist]"))
+}
+
+test "a record of one sample can be shown at every step, replayed and exported" {
+  set_time_limit(120s)
+  tab = open_with("rate: 10\ngain: 100\nlimit: 99\nazimuth: 0\n1 2 99")
+  for stage in Stage.all {
+    tab.click(role(:tab, stage.title))
+    tab.hover(css(".pannable"))
+    expect tab.count(css(".reading")) == 3
+  }
+
+  tab.click("Replay")
+  wait(1s)
+  tab.click("Show Z at 0 s")
+  tab.click("Export record")
+  expect tab.downloads().size == 1 and tab.count(css(".peak.clipped")) == 3
+}
+
+test "a link far down the page scrolls back to the traces" {
+  set_time_limit(120s)
+  tab = open_tab("/")
+  tab.resize(1280, 700)
+  tab.click("Show Z at 25.5 s")
+  wait(1s)
+  expect 0.0 <= tab.bounding_box(css(".pannable")).y < 350.0
+}
+
+test "clicking and typing at random breaks nothing" {
+  set_time_limit(180s)
+  tab = open_tab("/")
+  tab.set_frame_rate(2)
+  tab.run_random_steps(40)
 }

@@ -62,3 +62,15 @@ test "a clipped lane is marked, and its peak is never shown without the warning"
       and path(tab, 0, "at-limit") == ""
   }
 }
+
+// Corners from 0.25 to 1 Hz leave between a half and all of a 1 Hz burst.
+test "the band spans what the nearby filters give" {
+  set_time_limit(120s)
+  tab = open_with(bench_record())
+  tab.type("Filter corner", "14")
+  tab.click(role(:tab, "Filter drift"))
+  scale = tab.texts(css("#lane-1 .scale span"))[0].to_float() else 0.0
+  heights = path(tab, 1, "band").words().list().filter_map(point => point.strip_prefix("5000,"))
+  values = heights.map(height => -(height.to_float() else 0.0) / 500.0 * scale)
+  expect values.size == 2 and values[0].is_near(100.0, 1.0) and values[1].is_near(49.8, 1.0)
+}
