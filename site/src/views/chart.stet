@@ -62,21 +62,7 @@ view Lane(stage: Stage, lane: Size, frame: Frame) {
   live line = frame.line(stage.traces(session.ground, session.analysis).lanes[lane])
 
   <div class="lane" id="lane-{lane}">
-    <div class="caption">
-      <strong>{stage.lane_name(lane)}</strong>
-      if stage.quantity is some(quantity) {
-        peak = session.analysis.peak(quantity, Direction.all[lane])
-        <span class="peak-value">"peak {figure(peak.value)} {stage.unit}"</span>
-        <VerdictBadge verdict={peak.verdict}/>
-      } else {
-        <span class="peak-value">{stage.unit}</span>
-      }
-      if session.cursor is some(index) {
-        <span class="reading">
-          {figure(stage.traces(session.ground, session.analysis).lanes[lane][index])}
-        </span>
-      }
-    </div>
+    <Caption stage={stage} lane={lane}/>
     <div class="scale" aria-hidden="true">
       <span>{plain(frame.scale)}</span><span>"0"</span><span>{plain(-frame.scale)}</span>
     </div>
@@ -106,6 +92,25 @@ view Lane(stage: Stage, lane: Size, frame: Frame) {
       }
       <path class="trace" d={@line}/>
     </svg>
+  </div>
+}
+
+// This is a view of its own so that moving the pointer doesn't redraw the lane's paths.
+view Caption(stage: Stage, lane: Size) {
+  <div class="caption">
+    <strong>{stage.lane_name(lane)}</strong>
+    if stage.quantity is some(quantity) {
+      peak = session.analysis.peak(quantity, Direction.all[lane])
+      <span class="peak-value">"peak {figure(peak.value)} {stage.unit}"</span>
+      <VerdictBadge verdict={peak.verdict}/>
+    } else {
+      <span class="peak-value">{stage.unit}</span>
+    }
+    if session.cursor is some(index) {
+      <span class="reading">
+        {figure(stage.traces(session.ground, session.analysis).lanes[lane][index])}
+      </span>
+    }
   </div>
 }
 
