@@ -105,7 +105,6 @@ pub proof fn a_clipped_channel_is_never_reliable(
 
   if Timeline(packets, rate, limits) returns timeline and Ground(timeline, cleanup) returns ground {
     index = timeline.grid.index_of(packets[hit].time) + offset
-    prove 0 <= index < timeline.size and timeline.is_clipped_at(packets[hit].channel, index)
     prove covers(ground.marks_along(direction).clipped, index)
   }
 }

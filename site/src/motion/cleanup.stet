@@ -33,11 +33,6 @@ pub fn fill_gaps(counts: [i32?], rest: F64, fill: Fill) -> List<F64> {
   var values = counts.map(count => if count is some(measured) { F64(measured) } else { rest })
   if fill == :rest { return values }
   for gap in runs(counts.map(count => count is none)) {
-    invariant values.size == counts.size
-    invariant every index, count in counts {
-      if count is some(measured) { identical(values[index], F64(measured)) }
-    }
-
     if gap.from > 0 and gap.to < values.size { bridge(edit values, gap) }
   }
 

@@ -18,6 +18,7 @@ pub fn runs(flags: [Bool]) -> List<Span> {
 
   var spans = List<Span>(), from: Size = 0
   for index, flag in flags {
+    // The spans are right up to `from`, and the run that starts there is still open.
     invariant from <= index and every span in spans { span.to <= from }
     invariant every i in from..index { flags[i] }
     invariant every i in 0..from { covers(spans, i) == flags[i] }

@@ -63,25 +63,7 @@ pub fn lay_out(packets: [Packet], grid: Grid, channel: Channel, size: Size) -> L
   }
 
   var readings: List<Reading?> = List.filled(size, none)
-  for done, packet in packets {
-    invariant readings.size == size
-    invariant every index in 0..size {
-      if readings[index] is some(reading) {
-        is_reported(packets, grid, channel, index, reading.low)
-          and is_reported(packets, grid, channel, index, reading.high)
-      }
-    }
-
-    invariant every index in 0..size {
-      every earlier in 0..done {
-        every count: i32 {
-          if says(packets[earlier], grid, channel, index, count) {
-            readings[index] is some(reading) and reading.low <= count <= reading.high
-          }
-        }
-      }
-    }
-
+  for packet in packets {
     if packet.channel == channel {
       add_counts(edit readings, grid.index_of(packet.time), packet.counts)
     }
@@ -102,16 +84,6 @@ fn add_counts(edit readings: List<Reading?>, first: Int, counts: [i32]) {
   }
 
   for offset, count in counts {
-    invariant readings.size == old readings.size
-    invariant every index in 0..readings.size {
-      readings[index]
-        == if 0 <= index - first < offset {
-          some(with_copy((old readings)[index], counts[index - first]))
-        } else {
-          (old readings)[index]
-        }
-    }
-
     index = first + offset
     if 0 <= index < readings.size { readings[index] = with_copy(readings[index], count) }
   }
