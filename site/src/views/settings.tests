@@ -95,6 +95,13 @@ test "with no filter, a small error grows large" {
   tab.click(role(:tab, "Displacement"))
   expect tab.texts(css(".facts dd")) == ["50.5 cm", "0 cm", "0 cm"]
     and tab.count(css("path.drift")) == 3
+  scale = tab.texts(css("#lane-0 .scale span"))[0].to_float() else 0.0
+  for lane, expected in [50.5, 0.0, 0.0] {
+    line = tab.attribute(css("#lane-{lane} path.drift"), "d") else ""
+    height = (line.cut_last(',').1 else "").to_float() else panic("the line has no end")
+    expect (-height / 500.0 * scale).is_near(expected, 0.1)
+  }
+
   tab.click("Compare with no filter")
   expect tab.count(css(".facts")) == 0 and tab.count(css("path.drift")) == 0
 }
