@@ -1,6 +1,6 @@
 // Records whose answers can be worked out by hand, for the page's tests.
 import math { tau }
-import test_tabs { BrowserTab, open_tab }
+import test_tabs { BrowserTab, open_tab, role }
 
 // A burst that's strongest 20 s in, at sample 1000 of 2001. A count is 0.01 cm/s².
 fn burst(size: F64, frequency: F64, offset: Int, i: Int) -> Int {
@@ -41,4 +41,11 @@ pub fn open_with(text: Str) -> BrowserTab {
   tab = open_tab("/")
   paste_record(tab, text)
   tab
+}
+
+// Goes to a step, and changes one of its settings.
+pub fn enter(tab: BrowserTab, step: Str, field: Str, text: Str) {
+  tab.click(role(:tab, step))
+  tab.type(field, text)
+  tab.press("enter")
 }

@@ -1,7 +1,6 @@
 // Where the ground went, as seen from above, with a replay at its true speed.
 import icons { Icon }
-import ../motion/rotation { Direction }
-import ../plot/track { position, radius_for, track }
+import ../plot/track { horizontal_marks, position, radius_for, track }
 import ../record/marks { Span }
 import ../session
 import ../words { plain }
@@ -10,10 +9,10 @@ import ./peaks { VerdictBadge }
 pub view Overhead() {
   live displacement = session.analysis.motion.of(:displacement)
   live radius = radius_for(@displacement)
-  live marks = [Direction.north, :east].map(direction => session.ground.marks_along(direction))
+  live marks = horizontal_marks(session.ground)
   live whole = track(@displacement, @radius, [Span { from: 0, to: @displacement.size }])
-  live filled = track(@displacement, @radius, @marks.flat_map(each => each.filled))
-  live clipped = track(@displacement, @radius, @marks.flat_map(each => each.clipped))
+  live filled = track(@displacement, @radius, @marks.filled)
+  live clipped = track(@displacement, @radius, @marks.clipped)
 
   <section class="panel" aria-labelledby="overhead-title">
     <div class="heading">

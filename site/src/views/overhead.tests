@@ -1,5 +1,5 @@
-import test_tabs { css, open_tab, wait }
-import ../helpers { bench_record, open_with }
+import test_tabs { BrowserTab, css, open_tab, wait }
+import ../helpers { bench_record, enter, open_with }
 
 with test_tabs
 
@@ -43,4 +43,33 @@ test "opening a shorter record stops a replay, and a clipped path says so" {
   wait(1s)
   expect tab.is_visible("Replay") and tab.texts(css(".note")) == ["Clipped: unreliable"]
   expect tab.attribute(css(".plan .filled"), "d") != ""
+}
+
+// The points of one of the drawing's paths, a list for each stretch.
+fn stretches(tab: BrowserTab, kind: Str) -> List<List<Text>> {
+  path = tab.attribute(css(".plan .{kind}"), "d") else panic("there's no {kind} path")
+  path.split('M').list()[1..].map(stretch => stretch.words().list().map(point => Text(point)))
+}
+
+// X loses samples 900 to 949, and clips at sample 1000. It feeds east, then north, then both.
+test "a gap and a clip are marked on the path, whichever way their channel points" {
+  set_time_limit(120s)
+  tab = open_with(bench_record(limit: 10_500, lost: ["X 18"]))
+  for azimuth in ["90", "0", "30"] {
+    enter(tab, "Rotate", "X points, in degrees from north", azimuth)
+    whole = stretches(tab, "whole")[0]
+    expect Set.of(stretches(tab, "filled")) == Set.of([whole[900..950] + [whole[949]]])
+    expect Set.of(stretches(tab, "at-limit")) == Set.of([whole[1000..1001] + [whole[1000]]])
+    expect tab.texts(css(".note")) == ["Clipped: unreliable"]
+  }
+}
+
+test "the path has the gaps of both north and east, and nothing of up's" {
+  set_time_limit(120s)
+  tab = open_with(bench_record(lost: ["Y 18", "X 21", "Z 23"]) + "Z 19 20000")
+  whole = stretches(tab, "whole")[0]
+  expect stretches(tab, "filled")
+    == [whole[900..950] + [whole[949]], whole[1050..1100] + [whole[1099]]]
+  expect tab.count(css(".peak.clipped")) == 3 and stretches(tab, "at-limit") == []
+  expect tab.texts(css(".note")) == ["Point at the traces to follow the ground."]
 }

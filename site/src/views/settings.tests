@@ -1,16 +1,10 @@
 import test_tabs { BrowserTab, css, open_tab, role }
-import ../helpers { bench_record, open_with, paste_record }
+import ../helpers { bench_record, enter, open_with, paste_record }
 
 with test_tabs
 
 // The peak accelerations: north, east and up.
 fn accelerations(tab: BrowserTab) -> List<Text> { tab.texts(css(".peak strong"))[..3] }
-
-fn enter(tab: BrowserTab, step: Str, field: Str, text: Str) {
-  tab.click(role(:tab, step))
-  tab.type(field, text)
-  tab.press("enter")
-}
 
 test "duplicates and late packets are counted, and change no peak" {
   set_time_limit(120s)
