@@ -1,6 +1,6 @@
 // The files that the page saves. Each says how it was made, and carries its own warnings.
 import ./motion/analysis { Analysis }
-import ./motion/ground { Cleanup, Ground }
+import ./motion/ground { Ground }
 import ./motion/motion { Quantity }
 import ./motion/rotation { Direction, feeds, sources }
 import ./record/marks { is_clipped, is_filled }
@@ -10,27 +10,45 @@ import ./record/timeline { Timeline }
 import ./words { cautions }
 
 // A row for each sample: its time, nine values, and a flag for each direction.
-pub fn record_csv(record: Record, cleanup: Cleanup, ground: Ground, analysis: Analysis) -> Text {
-  var text = preamble(record, cleanup, ground, analysis) + "time_s"
+pub fn record_csv(record: Record, ground: Ground, analysis: Analysis) -> Text {
+  claim if sample_rows(record.timeline, ground, analysis) returns rows {
+    result.ends_with(rows.join(""))
+  }
+
+  var text = preamble(record, ground, analysis) + "time_s"
   for quantity in Quantity.all {
     for direction in Direction.all { text += ",{direction.name}_{quantity.name}" }
   }
 
   text += ",north_flag,east_flag,up_flag\n"
-  for index in 0..record.timeline.size {
-    text += record.timeline.seconds(index).to_fixed(6)
-    for quantity in Quantity.all {
-      for lane in analysis.motion.of(quantity).lanes { text += ",{lane[index].to_fixed(6)}" }
-    }
+  text + sample_rows(record.timeline, ground, analysis).join("")
+}
 
-    for direction in Direction.all {
-      text += ",{flag_at(record.timeline, cleanup.azimuth, direction, index).name}"
-    }
+fn sample_rows(timeline: Timeline, ground: Ground, analysis: Analysis) -> List<Text> {
+  claim result.size == timeline.size
 
-    text += "\n"
+  // The flags go by the azimuth that the values were rotated with, which may not be the pasted one.
+  claim every index, row in result {
+    north = flag_at(timeline, ground.cleanup.azimuth, :north, index)
+    east = flag_at(timeline, ground.cleanup.azimuth, :east, index)
+    up = flag_at(timeline, ground.cleanup.azimuth, :up, index)
+    row.ends_with(",{north.name},{east.name},{up.name}\n")
   }
 
-  text
+  List.filled_by(timeline.size, index => {
+    flags =
+      Direction.all.map(direction => flag_at(timeline, ground.cleanup.azimuth, direction, index))
+    values_at(timeline, analysis, index) + ",{flags[0].name},{flags[1].name},{flags[2].name}\n"
+  })
+}
+
+fn values_at(timeline: Timeline, analysis: Analysis, index: Size) -> Text {
+  var cells = timeline.seconds(index).to_fixed(6)
+  for quantity in Quantity.all {
+    for lane in analysis.motion.of(quantity).lanes { cells += ",{lane[index].to_fixed(6)}" }
+  }
+
+  cells
 }
 
 type Flag = measured | filled | clipped | filled_and_clipped
@@ -55,8 +73,8 @@ fn flag_at(timeline: Timeline, azimuth: Azimuth, direction: Direction, index: Si
 }
 
 // A row for each peak with each nearby filter. The verdict is that of the chosen filter's peak.
-pub fn peaks_csv(record: Record, cleanup: Cleanup, ground: Ground, analysis: Analysis) -> Text {
-  var text = preamble(record, cleanup, ground, analysis)
+pub fn peaks_csv(record: Record, ground: Ground, analysis: Analysis) -> Text {
+  var text = preamble(record, ground, analysis)
   text += "quantity,direction,corner_hz,poles,is_chosen,peak,verdict\n"
   for peak in analysis.all_peaks() {
     for trial in peak.trials {
@@ -69,7 +87,8 @@ pub fn peaks_csv(record: Record, cleanup: Cleanup, ground: Ground, analysis: Ana
   text
 }
 
-fn preamble(record: Record, cleanup: Cleanup, ground: Ground, analysis: Analysis) -> Text {
+fn preamble(record: Record, ground: Ground, analysis: Analysis) -> Text {
+  cleanup = ground.cleanup
   limits = record.station.limits
   var lines: List<Text> = [
     "station: {record.station.name}",

@@ -18,7 +18,9 @@ pub fn Cleanup.new(station: Station) -> Cleanup {
 // One channel after each step. `offset` is its resting level, in cm/s².
 type Cleaned { counts: List<F64>, calibrated: List<F64>, leveled: List<F64>, offset: F64 }
 
+// `cleanup` has the settings that everything else here was made with.
 pub type Ground {
+  pub readonly cleanup: Cleanup,
   pub readonly hertz: F64,
   pub readonly rest_samples: Size,
   pub readonly counts: Traces,
@@ -34,6 +36,7 @@ pub type Ground {
     and @rotated.size == @counts.size
 
 pub fn Ground.new(timeline: Timeline, cleanup: Cleanup) -> Ground {
+  claim identical(result.cleanup, cleanup)
   claim result.rotated.size == timeline.size
 
   // A channel is marked as filled exactly where it has no measured count.
@@ -63,6 +66,7 @@ pub fn Ground.new(timeline: Timeline, cleanup: Cleanup) -> Ground {
   z = clean(timeline, :z, cleanup, rest_samples)
   leveled = Traces(take x.leveled, take y.leveled, take z.leveled)
   Ground {
+    cleanup,
     hertz,
     rest_samples,
     counts: Traces(take x.counts, take y.counts, take z.counts),

@@ -4,19 +4,11 @@ import ../session
 
 pub view Downloads() {
   <button
-    on.click={save(
-      "ground motion",
-      record_csv(session.record, session.cleanup, session.ground, session.analysis),
-    )}
+    on.click={save("ground motion", record_csv(session.record, session.ground, session.analysis))}
   >
     <Icon name={icons.download}/>"Export record"
   </button>
-  <button
-    on.click={save(
-      "peaks",
-      peaks_csv(session.record, session.cleanup, session.ground, session.analysis),
-    )}
-  >
+  <button on.click={save("peaks", peaks_csv(session.record, session.ground, session.analysis))}>
     <Icon name={icons.download}/>"Export peaks"
   </button>
 }

@@ -1,5 +1,5 @@
-import test_tabs { BrowserTab }
-import ../helpers { bench_record, open_with }
+import test_tabs { BrowserTab, css, role }
+import ../helpers { bench_record, enter, open_with }
 
 with test_tabs
 
@@ -23,8 +23,13 @@ test "the exported record has every sample, with each value under its own title"
   table = rows(export(tab, "Export record"))
   expect tab.downloads()[0].name == "Test bench - ground motion.csv"
   expect table.size == 2002 and table.all(row => row.size == 13)
-  expect table[0][..5]
-    == ["time_s", "north_acceleration", "east_acceleration", "up_acceleration", "north_velocity"]
+  expect table[0] == [
+    "time_s",
+    "north_acceleration", "east_acceleration", "up_acceleration",
+    "north_velocity", "east_velocity", "up_velocity",
+    "north_displacement", "east_displacement", "up_displacement",
+    "north_flag", "east_flag", "up_flag",
+  ]
   for i, expected in [20.0, -40.0, 100.0, 20.0, 0.0, 0.0, 0.0, 0.251, -2.54, -2.08] {
     expect number(table[1001][i]).is_near(expected, 0.02)
   }
@@ -46,6 +51,89 @@ test "the exported record flags just the samples that were filled or clipped" {
   expect east_peaks.size == 3 and east_peaks.all(line => line.ends_with("Clipped: unreliable"))
   expect lines.count(line => line.starts_with("# peak up") and line.ends_with("Has filled gaps"))
     == 3
+}
+
+// X clips at sample 1000, and it's disputed there too. Y loses samples 1500 to 1549.
+test "the flags follow the sensor when it's turned on the page" {
+  set_time_limit(120s)
+  tab = open_with(bench_record(limit: 10_500, lost: ["Y 30"]) + "X 20 7")
+  for (azimuth, at_clip, in_gap) in [
+    ("0", "filled_and_clipped,measured,measured", "measured,filled,measured"),
+    ("30", "filled_and_clipped,filled_and_clipped,measured", "filled,filled,measured"),
+    ("270", "measured,filled_and_clipped,measured", "filled,measured,measured"),
+  ] {
+    enter(tab, "Rotate", "X points, in degrees from north", azimuth)
+    flags = rows(export(tab, "Export record"))[1..].map(row => row[10..].join(","))
+    expect flags.size == 2001 and flags[1000] == at_clip
+    expect flags[1500..1550].all(found => found == in_gap)
+    expect flags.count(found => found == "measured,measured,measured") == 2001 - 51
+  }
+}
+
+test "both files give the settings that their numbers were made with" {
+  set_time_limit(120s)
+  tab = open_with(bench_record().replace("limit: 20000", "limit: -20000 30000"))
+  tab.click(role(:tab, "Order packets"))
+  tab.type("Fill gaps with", "A straight line")
+  enter(tab, "Calibrate", "Counts for one g on X", "196133")
+  enter(tab, "Calibrate", "Counts for one g on Y", "-49033.25")
+  enter(tab, "Remove offset", "Seconds at rest", "2.5")
+  enter(tab, "Rotate", "X points, in degrees from north", "180")
+  tab.click(role(:tab, "Filter drift"))
+  tab.type("Filter corner", "4")
+  tab.click("2 poles")
+  (record, peaks) = (export(tab, "Export record"), export(tab, "Export peaks"))
+  expect record[..10] == [
+    "# station: Test bench",
+    "# start: 0",
+    "# rate: 50",
+    "# gain: 196133 -49033.25 98066.5",
+    "# limit: -20000 30000",
+    "# azimuth: 180",
+    "# offset: mean of the first 2.5 s",
+    "# gaps filled with: a straight line",
+    "# filter: Butterworth high-pass at 0.05 Hz with 2 poles each way",
+    "# units: cm and s",
+  ]
+  expect peaks.filter(line => line.starts_with("#")) == record.filter(line => line.starts_with("#"))
+
+  // X is halved and points south. Y is doubled and reversed, and points west.
+  for lane, expected in [-50.0, 80.0, 20.0] {
+    expect number(rows(record)[1001][1 + lane]).is_near(expected, 0.02)
+    (name, rest) = record[10 + lane].cut(':')
+    expect name == "# peak {["north", "east", "up"][lane]} acceleration"
+    expect number((rest else "").words().list()[0]).is_near(expected.abs(), 0.02)
+  }
+}
+
+// What follows each peak's value in the # lines, by quantity and then by direction.
+fn verdicts(lines: [Text]) -> List<Text> {
+  lines.filter(line => line.starts_with("# peak")).map(line => Text(line.cut_text(" - ").1 else ""))
+}
+
+// A corner of 0.32 Hz leaves Y's 2 Hz alone, shifts X's 1 Hz, and all but decides Z's 0.5 Hz.
+test "a peak's gaps are mentioned whatever its verdict, in both files and on its card" {
+  set_time_limit(120s)
+  (limit, east) = each((20_000, "Shifts with filter"), (10_500, "Clipped: unreliable"))
+  tab = open_with(bench_record(limit: limit, lost: ["X 38", "Y 38", "Z 38"]))
+  tab.type("Filter corner", "12")
+  row: List<Text> = [
+    "Has filled gaps",
+    "{east} - Has filled gaps",
+    "Depends on filter - Has filled gaps",
+  ]
+  expect verdicts(export(tab, "Export record")) == row + row + row
+  expect verdicts(export(tab, "Export peaks")) == row + row + row
+  expect tab.texts(css(".peak h4")).join(",") == ["North,East has gaps,Up has gaps"; 3].join(",")
+}
+
+test "a peak with no gaps is never said to have any" {
+  set_time_limit(120s)
+  tab = open_with(bench_record(limit: 10_500))
+  tab.type("Filter corner", "12")
+  row: List<Text> = ["Steady", "Clipped: unreliable", "Depends on filter"]
+  expect verdicts(export(tab, "Export record")) == row + row + row
+  expect tab.texts(css(".peak h4")).join(",") == ["North,East,Up"; 3].join(",")
 }
 
 test "the exported peaks follow the settings, and a clipped one says so on every row" {
