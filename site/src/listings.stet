@@ -56,6 +56,11 @@ fn flaw(what: Str, channel: Channel, span: Span, timeline: Timeline) -> FlawRow 
 }
 
 fn cause_of(gap: Span, timeline: Timeline, channel: Channel) -> Str {
+  require gap.to <= timeline.size
+  spec readings = timeline.readings(channel)[gap.from..gap.to]
+  claim (result == "Filled: never arrived") == every reading in readings { reading is none }
+  claim (result == "Filled: copies disagree") == every reading in readings { reading is not none }
+
   missing = timeline.readings(channel)[gap.from..gap.to].count(reading => reading is none)
   if missing == gap.size() {
     "Filled: never arrived"

@@ -1,5 +1,5 @@
 import test_tabs { css, role }
-import ../helpers { bench_record, open_with }
+import ../helpers { bench_record, enter, open_with }
 
 with test_tabs
 
@@ -20,6 +20,53 @@ test "a clipped column says so" {
   set_time_limit(120s)
   tab = open_with(bench_record(limit: 10_500))
   expect tab.texts(css("#trials th"))[2..] == ["North, cm", "East, cm (clipped)", "Up, cm"]
+}
+
+test "it says so for every quantity and direction, and follows the sensor when that's turned" {
+  set_time_limit(120s)
+  tab = open_with(bench_record(limit: 10_500) + "Z 19 -10500")
+  enter(tab, "Rotate", "X points, in degrees from north", "180")
+  for (quantity, unit) in [
+    ("Acceleration", "cm/s²"), ("Velocity", "cm/s"), ("Displacement", "cm"),
+  ] {
+    tab.click(css("#trials button", text: quantity))
+    expect tab.texts(css("#trials th"))[2..]
+      == ["North, {unit} (clipped)", "East, {unit}", "Up, {unit} (clipped)"]
+  }
+
+  tab.click("Reset all settings")
+  for (quantity, unit) in [("Acceleration", "cm/s²"), ("Velocity", "cm/s")] {
+    tab.click(css("#trials button", text: quantity))
+    expect tab.texts(css("#trials th"))[2..]
+      == ["North, {unit}", "East, {unit} (clipped)", "Up, {unit} (clipped)"]
+  }
+}
+
+// X is disputed at 0.1 s and missing at 0.2 s, and Y is the other way round. Z starts late, and has
+// a disputed copy at the limit.
+test "a gap that's partly disputed isn't said never to have arrived" {
+  set_time_limit(120s)
+  tab = open_with("""
+    rate: 10
+    gain: 100
+    limit: 99
+    azimuth: 30
+    X 0 1 2
+    X 0.1 7
+    X 0.3 4 5 6 7
+    Y 0 1 2
+    Y 0.3 4 5 6 7
+    Y 0.3 8
+    Z 0.3 4 5 6 7
+    Z 0.5 99 99
+    """)
+  expect tab.texts(css("#flaws td")) == [
+    "Filled: never arrived", "Z", "0 s", "3", "Show",
+    "Filled: missing or disputed", "X", "0.1 s", "2", "Show",
+    "Filled: missing or disputed", "Y", "0.2 s", "2", "Show",
+    "Filled: copies disagree", "Z", "0.5 s", "2", "Show",
+    "At the sensor's limit", "Z", "0.5 s", "2", "Show",
+  ]
 }
 
 test "each gap and clip is listed in order, and can be found on the traces" {
