@@ -19,8 +19,38 @@ pub type Timeline {
   claim @x.size == @size and @y.size == @size and @z.size == @size
   claim 1 <= @size <= max_samples
 
+spec fn is_heard(packets: [Packet], channel: Channel) -> Bool {
+  any packet in packets { packet.channel == channel and not packet.counts.is_empty() }
+}
+
+// Whether every packet ends within `max_samples` of when any other starts.
+spec fn fits(packets: [Packet], rate: Rate) -> Bool {
+  every first in packets {
+    every last in packets {
+      Grid { start: first.time, rate }.index_of(last.time) + last.counts.size <= max_samples
+    }
+  }
+}
+
 // The timeline runs from the first count on any channel to the last count on any channel.
 pub fn Timeline.new(packets: [Packet], rate: Rate, limits: Limits) -> Timeline {
+  // A record is refused only if it's too long or lacks a channel, and the reason given is true.
+  claim never panics
+  claim succeeds
+    == (fits(packets, rate)
+      and is_heard(packets, :x)
+      and is_heard(packets, :y)
+      and is_heard(packets, :z))
+  claim if fails :too_long { not fits(packets, rate) }
+  claim if fails :silent(channel) { not is_heard(packets, channel) }
+
+  // Nothing is added before the first packet or after the last.
+  claim if succeeds {
+    (any packet in packets { packet.time == result.grid.start }) and any packet in packets {
+      result.grid.index_of(packet.time) + packet.counts.size == result.size
+    }
+  }
+
   // Every count is kept, on its own channel and at its own time.
   claim if succeeds {
     every packet in packets {
@@ -50,12 +80,9 @@ pub fn Timeline.new(packets: [Packet], rate: Rate, limits: Limits) -> Timeline {
   grid = Grid { start, rate }
   size = samples_needed(packets, grid)
   if size > max_samples { fail TimelineError.too_long }
-  x = lay_out(packets, grid, :x, size)
-  y = lay_out(packets, grid, :y, size)
-  z = lay_out(packets, grid, :z, size)
-  if x.all(reading => reading is none) { fail TimelineError.silent(:x) }
-  if y.all(reading => reading is none) { fail TimelineError.silent(:y) }
-  if z.all(reading => reading is none) { fail TimelineError.silent(:z) }
+  x = lay_out_heard(packets, grid, :x, size)
+  y = lay_out_heard(packets, grid, :y, size)
+  z = lay_out_heard(packets, grid, :z, size)
   prove every packet in packets {
     every offset, count in packet.counts {
       index = grid.index_of(packet.time) + offset
@@ -64,6 +91,24 @@ pub fn Timeline.new(packets: [Packet], rate: Rate, limits: Limits) -> Timeline {
   }
 
   Timeline { grid, size, limits, x, y, z }
+}
+
+// Lays out a channel, unless it has no counts at all.
+fn lay_out_heard(packets: [Packet], grid: Grid, channel: Channel, size: Size) -> List<Reading?> {
+  proved require every packet in packets {
+    0 <= grid.index_of(packet.time) and grid.index_of(packet.time) + packet.counts.size <= size
+  }
+
+  claim succeeds == is_heard(packets, channel)
+
+  readings = lay_out(packets, grid, channel, size)
+  prove every packet in packets {
+    packet.counts.is_empty()
+      or is_reported(packets, grid, packet.channel, grid.index_of(packet.time), packet.counts[0])
+  }
+
+  if readings.all(reading => reading is none) { fail TimelineError.silent(channel) }
+  readings
 }
 
 fn earliest(packets: [Packet]) -> Time? {
@@ -114,14 +159,13 @@ pub fn Timeline.is_clipped_at(self, channel: Channel, index: Size) -> Bool {
 
 pub fn Timeline.seconds(self, samples: Int) -> F64 { F64(samples) / station.hertz(@grid.rate) }
 
-// Duplicates count once, and order doesn't matter. The same packets give the same timeline.
+// Duplicates count once, and order doesn't matter. The same packets give the same timeline, or are
+// refused both times. So no duplicate can spoil a good record, or get a bad one accepted.
 pub proof fn duplicates_count_once(sent: [Packet], resent: [Packet], rate: Rate, limits: Limits) {
   require every packet in sent { resent.has(packet) }
   require every packet in resent { sent.has(packet) }
-  claim if Timeline(sent, rate, limits) returns first
-      and Timeline(resent, rate, limits) returns second {
-    first == second
-  }
+  claim (Timeline(sent, rate, limits) succeeds) == (Timeline(resent, rate, limits) succeeds)
+  claim if Timeline(sent, rate, limits) returns first { Timeline(resent, rate, limits) == first }
 
   if Timeline(sent, rate, limits) returns first and Timeline(resent, rate, limits) returns second {
     prove first.grid.start <= second.grid.start

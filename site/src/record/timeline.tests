@@ -52,8 +52,14 @@ test "a silent channel is refused, and so is a clock that's far out" {
   (x, y) = (packet(:x, 0, [1]), packet(:y, 0, [1]))
   expect timeline_of([]) fails TimelineError.silent(:x)
   expect timeline_of([x, y]) fails TimelineError.silent(:z)
+  expect timeline_of([y, packet(:z, 0, [1])]) fails TimelineError.silent(:x)
   expect timeline_of([x, y, packet(:z, max_samples - 1, [1])]).size == max_samples
   expect timeline_of([x, y, packet(:z, max_samples, [1])]) fails TimelineError.too_long
+}
+
+test "duplicates don't count toward the longest record" {
+  longest = Channel.all.map(channel => packet(channel, 0, List.filled(120_000, i32(1))))
+  expect timeline_of(longest + longest).size == 120_000
 }
 
 test "sending everything again, backward, changes nothing" (sent: List<(Channel, u8, List<i32>)>) {
