@@ -1,11 +1,13 @@
 // The pipeline's steps, as the page shows them.
 import ./motion/analysis { Analysis }
-import ./motion/ground { Ground }
+import ./motion/ground { Cleanup, Ground }
 import ./motion/motion { Quantity }
 import ./motion/rotation { Direction }
 import ./motion/traces { Traces }
-import ./record/marks { Marks }
-import ./record/station { Channel }
+import ./record/marks { Marks, covers }
+import ./record/packets { Packet, is_reported }
+import ./record/station { Channel, Limits, Rate }
+import ./record/timeline { Timeline }
 
 // The last three have a `quantity`, since they're results, and so have peaks.
 pub table Stage | title: Str      | unit: Str | quantity: Quantity? {
@@ -52,3 +54,34 @@ pub fn Stage.marks(self, ground: Ground, lane: Size) -> read Marks {
 pub fn Stage.is_accumulated(self) -> Bool { self is :velocity | :displacement }
 
 fn Stage.is_rotated(self) -> Bool { self is not :order | :calibrate | :level }
+
+// From the packets to the first step's trace. A sample there is marked as filled unless a count
+// came for it and every copy agrees. If it isn't marked, it's that count.
+pub proof fn what_is_not_marked_was_measured(
+  packets: [Packet],
+  rate: Rate,
+  limits: Limits,
+  cleanup: Cleanup,
+  analysis: Analysis,
+  channel: Channel,
+  index: Size,
+) {
+  claim if Timeline(packets, rate, limits) returns timeline
+      and index < timeline.size
+      and Ground(timeline, cleanup) returns ground {
+    is_marked = covers(Stage.order.marks(ground, Int(channel)).filled, index)
+    shown = Stage.order.traces(ground, analysis).lanes[Int(channel)][index]
+    (is_marked or any count: i32 { is_reported(packets, timeline.grid, channel, index, count) })
+      and every count: i32 {
+        if is_reported(packets, timeline.grid, channel, index, count) {
+          if is_marked {
+            any other: i32 {
+              other != count and is_reported(packets, timeline.grid, channel, index, other)
+            }
+          } else {
+            identical(shown, F64(count))
+          }
+        }
+      }
+  }
+}

@@ -3,8 +3,10 @@ import ../record/marks { Marks, covers }
 import ../record/station { Azimuth, Channel, Gain, Station }
 import ../record/timeline { Timeline }
 import ./cleanup { Fill, calibrate, fill_gaps, resting_level }
-import ./rotation { Direction, feeds, rotate, sources }
+import ./rotation { Direction, feeds, only_its_sources_matter, rotate, sources }
 import ./traces { Traces, largest }
+
+part proofs/ground
 
 pub type RestSeconds = F64 where 0.1 <= it <= 600.0, "Give a time from 0.1 to 600 seconds."
 
@@ -38,23 +40,60 @@ pub type Ground {
 pub fn Ground.new(timeline: Timeline, cleanup: Cleanup) -> Ground {
   claim identical(result.cleanup, cleanup)
   claim result.rotated.size == timeline.size
+  claim identical(result.hertz, station.hertz(timeline.grid.rate))
 
-  // A channel is marked as filled exactly where it has no measured count.
+  // Filling changes no measured count, and leaves it on its own channel at its own sample.
   claim every channel: Channel {
     every index in 0..timeline.size {
-      covers(result.marks_on(channel).filled, index) == (timeline.measured(channel, index) is none)
+      if timeline.measured(channel, index) is some(count) {
+        identical(result.counts.lanes[Int(channel)][index], F64(count))
+      }
     }
   }
 
-  // A direction is marked wherever a channel that feeds it was filled or clipped.
+  // A channel's fill and offset come from its own measured counts and its own gain.
   claim every channel: Channel {
-    every direction: Direction {
-      every index in 0..timeline.size {
-        if feeds(channel, direction, cleanup.azimuth) {
-          marks = result.marks_along(direction)
-          (timeline.measured(channel, index) is not none or covers(marks.filled, index))
-            and (not timeline.is_clipped_at(channel, index) or covers(marks.clipped, index))
-        }
+    lane = Int(channel)
+    measured = measured_counts(timeline, channel)
+    rest = resting_level(measured, result.rest_samples)
+    identical(result.counts.lanes[lane], fill_gaps(measured, rest, cleanup.fill))
+      and identical(result.offsets[lane], calibrate(rest, cleanup.gains[lane]))
+  }
+
+  // Each later step makes a sample from the same sample of the step before.
+  claim every channel: Channel {
+    lane = Int(channel)
+    every index in 0..timeline.size {
+      calibrated = calibrate(result.counts.lanes[lane][index], cleanup.gains[lane])
+      identical(result.calibrated.lanes[lane][index], calibrated)
+        and identical(result.leveled.lanes[lane][index], calibrated - result.offsets[lane])
+    }
+  }
+
+  claim identical(result.rotated, rotate(result.leveled, cleanup.azimuth))
+
+  // A channel is marked exactly where it has no measured count, and where it hit the limit.
+  claim every channel: Channel {
+    every index in 0..timeline.size {
+      marks = result.marks_on(channel)
+      covers(marks.filled, index) == (timeline.measured(channel, index) is none)
+        and covers(marks.clipped, index) == timeline.is_clipped_at(channel, index)
+    }
+  }
+
+  // A direction is marked exactly where a channel that feeds it was filled or clipped.
+  claim every direction: Direction {
+    every index in 0..timeline.size {
+      covers(result.marks_along(direction).filled, index) == any channel: Channel {
+        feeds(channel, direction, cleanup.azimuth) and timeline.measured(channel, index) is none
+      }
+    }
+  }
+
+  claim every direction: Direction {
+    every index in 0..timeline.size {
+      covers(result.marks_along(direction).clipped, index) == any channel: Channel {
+        feeds(channel, direction, cleanup.azimuth) and timeline.is_clipped_at(channel, index)
       }
     }
   }
@@ -89,12 +128,16 @@ fn clean(timeline: Timeline, channel: Channel, cleanup: Cleanup, rest_samples: S
     and result.leveled.size == timeline.size
 
   gain = cleanup.gains[Int(channel)]
-  measured = List.filled_by(timeline.size, index => timeline.measured(channel, index))
+  measured = measured_counts(timeline, channel)
   rest = resting_level(measured, rest_samples)
   counts = fill_gaps(measured, rest, cleanup.fill)
   calibrated = counts.map(count => calibrate(count, gain))
   offset = calibrate(rest, gain)
   Cleaned { leveled: calibrated.map(value => value - offset), counts, calibrated, offset }
+}
+
+fn measured_counts(timeline: Timeline, channel: Channel) -> List<i32?> {
+  List.filled_by(timeline.size, index => timeline.measured(channel, index))
 }
 
 pub fn Ground.marks_on(self, channel: Channel) -> read Marks { @channel_marks[Int(channel)] }

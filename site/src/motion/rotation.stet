@@ -58,5 +58,31 @@ fn along(direction: Direction, sensor: Traces, azimuth: Azimuth) -> List<F64> {
   of_y = weight(:y, direction, azimuth)
   of_z = weight(:z, direction, azimuth)
   [x, y, z] = sensor.lanes
-  List.filled_by(sensor.size, i => of_x * x[i] + of_y * y[i] + of_z * z[i])
+  List.filled_by(sensor.size, i => share(of_x, x[i]) + share(of_y, y[i]) + share(of_z, z[i]))
+}
+
+// Zero times a sample would keep its sign, or a NaN. With no weight, nothing at all gets through.
+fn share(part: F64, sample: F64) -> F64 {
+  if part == 0.0 { 0.0 } else { part * sample }
+}
+
+// A rotated sample depends only on that same sample of the channels that feed its direction.
+pub proof fn only_its_sources_matter(
+  one: Traces,
+  other: Traces,
+  azimuth: Azimuth,
+  direction: Direction,
+  index: Size,
+) {
+  require index < one.size and index < other.size
+  require every channel: Channel {
+    if feeds(channel, direction, azimuth) {
+      identical(one.lanes[Int(channel)][index], other.lanes[Int(channel)][index])
+    }
+  }
+
+  claim identical(
+    rotate(one, azimuth).lanes[Int(direction)][index],
+    rotate(other, azimuth).lanes[Int(direction)][index],
+  )
 }
