@@ -6,9 +6,11 @@ import ../record/timeline { Timeline }
 import ./filter { Choice, Filter, Order, nearby }
 import ./ground { Cleanup, Ground }
 import ./motion { Motion, Quantity }
-import ./peak { Peak, Trial }
+import ./peak { Peak, Trial, is_moved }
 import ./rotation { Direction, feeds }
 import ./traces { largest }
+
+part proofs/analysis
 
 // At each sample, `lowest` and `highest` are the extremes that any nearby filter gives.
 pub type Analysis {
@@ -21,29 +23,86 @@ pub type Analysis {
 
 // What one filter gives for each quantity, in each direction.
 type Run { filter: Filter, peaks: List<List<F64>> }
+  claim @peaks.size == 3 and every row in @peaks { row.size == 3 }
+
+fn Run.new(filter: Filter, motion: Motion) -> Run {
+  claim result.filter == filter
+  claim every quantity: Quantity {
+    every direction: Direction {
+      identical(
+        result.peak(quantity, direction),
+        largest(motion.of(quantity).lanes[Int(direction)]),
+      )
+    }
+  }
+
+  Run { filter, peaks: Quantity.all.map(quantity => motion.of(quantity).lanes.map(largest)) }
+}
+
+fn Run.peak(self, quantity: Quantity, direction: Direction) -> F64 {
+  @peaks[Int(quantity)][Int(direction)]
+}
+
+// What a peak comes to if the record is processed with this filter.
+pub spec fn peak_with(
+  filter: Filter,
+  ground: Ground,
+  quantity: Quantity,
+  direction: Direction,
+) -> F64 {
+  largest(Motion(ground.rotated, ground.hertz, filter).of(quantity).lanes[Int(direction)])
+}
 
 pub fn Analysis.new(ground: Ground, corner: Choice, order: Order) -> Analysis {
   claim result.motion.size() == ground.rotated.size
+  claim result.filter == Filter { step: corner, order }
+  claim identical(result.motion, Motion(ground.rotated, ground.hertz, result.filter))
+
+  // Each peak is that of its own trace, and has its own direction's marks.
   claim every quantity: Quantity {
     every direction: Direction {
-      verdict = result.peak(quantity, direction).verdict
+      peak = result.peak(quantity, direction)
       marks = ground.marks_along(direction)
-      (verdict == :clipped) == not marks.clipped.is_empty()
-        and (verdict != :steady or marks.filled.is_empty())
+      peak.quantity == quantity
+        and peak.direction == direction
+        and identical(peak.value, largest(result.motion.of(quantity).lanes[Int(direction)]))
+        and (peak.verdict == :clipped) == not marks.clipped.is_empty()
+        and (peak.verdict != :steady or marks.filled.is_empty())
+        and (peak.verdict == :gapped or peak.hides_gaps()) == not marks.filled.is_empty()
+    }
+  }
+
+  // It's compared with what that same peak comes to with each of the 14 nearby filters.
+  claim every quantity: Quantity {
+    every direction: Direction {
+      trials = result.peak(quantity, direction).trials
+      trials.size == 14 and every i, trial in trials {
+        trial.filter == nearby(corner)[i]
+          and identical(trial.value, peak_with(trial.filter, ground, quantity, direction))
+      }
     }
   }
 
   chosen = Filter { step: corner, order }
   motion = Motion(ground.rotated, ground.hertz, chosen)
   var lowest = copy motion, highest = copy motion, runs = List<Run>()
-  for filter in nearby(corner) {
+  for done, filter in nearby(corner) {
+    invariant runs.size == done and every i, run in runs { run.filter == nearby(corner)[i] }
+    invariant every run in runs {
+      every quantity: Quantity {
+        every direction: Direction {
+          identical(
+            run.peak(quantity, direction),
+            peak_with(run.filter, ground, quantity, direction),
+          )
+        }
+      }
+    }
+
     other = Motion(ground.rotated, ground.hertz, filter)
     lowest.merge(other, (a, b) => min(a, b))
     highest.merge(other, (a, b) => max(a, b))
-    runs.push(Run {
-      filter,
-      peaks: Quantity.all.map(quantity => other.of(quantity).lanes.map(largest)),
-    })
+    runs.push(Run(filter, other))
   }
 
   peaks = [
@@ -55,6 +114,13 @@ pub fn Analysis.new(ground: Ground, corner: Choice, order: Order) -> Analysis {
 }
 
 fn peaks_of(quantity: Quantity, motion: Motion, runs: [Run], ground: Ground) -> [Peak; 3] {
+  claim every direction: Direction {
+    trials = result[Int(direction)].trials
+    trials.size == runs.size and every i, trial in trials {
+      trial.filter == runs[i].filter and identical(trial.value, runs[i].peak(quantity, direction))
+    }
+  }
+
   [
     peak_of(quantity, :north, motion, runs, ground),
     peak_of(quantity, :east, motion, runs, ground),
@@ -70,7 +136,7 @@ fn peak_of(
   ground: Ground,
 ) -> Peak {
   lane = Int(direction)
-  trials = runs.map(run => Trial { filter: run.filter, value: run.peaks[Int(quantity)][lane] })
+  trials = runs.map(run => Trial { filter: run.filter, value: run.peak(quantity, direction) })
   Peak(quantity, direction, motion.of(quantity).lanes[lane], trials, ground.marks_along(direction))
 }
 
@@ -79,32 +145,3 @@ pub fn Analysis.peak(self, quantity: Quantity, direction: Direction) -> read Pea
 }
 
 pub fn Analysis.all_peaks(self) -> List<Peak> { @peaks.flat_map(row => row[..]) }
-
-// From the packets to the verdict. If any count in any packet is at the sensor's limit, each peak
-// that its channel feeds is called clipped, whatever the settings are.
-pub proof fn a_clipped_channel_is_never_reliable(
-  packets: [Packet],
-  rate: Rate,
-  limits: Limits,
-  cleanup: Cleanup,
-  corner: Choice,
-  order: Order,
-  hit: Size,
-  offset: Size,
-  quantity: Quantity,
-  direction: Direction,
-) {
-  require hit < packets.size and offset < packets[hit].counts.size
-  require not (limits.low < packets[hit].counts[offset] < limits.high)
-  require feeds(packets[hit].channel, direction, cleanup.azimuth)
-  claim if Timeline(packets, rate, limits) returns timeline
-      and Ground(timeline, cleanup) returns ground
-      and Analysis(ground, corner, order) returns analysis {
-    analysis.peak(quantity, direction).verdict == :clipped
-  }
-
-  if Timeline(packets, rate, limits) returns timeline and Ground(timeline, cleanup) returns ground {
-    index = timeline.grid.index_of(packets[hit].time) + offset
-    prove covers(ground.marks_along(direction).clipped, index)
-  }
-}

@@ -30,6 +30,9 @@ pub fn Filter.corner(self) -> F64 { corner_at(@step) }
 
 // Every filter from half the chosen corner to twice it, at both orders.
 pub fn nearby(step: Choice) -> List<Filter> {
+  claim result.size == 14
+  claim every filter: Filter { result.has(filter) == (step - 3 <= filter.step <= step + 3) }
+
   Order.all.flat_map(order => List.filled_by(2 * reach + 1, i => Filter {
     step: step - reach + i,
     order,

@@ -34,6 +34,16 @@ pub type Peak {
   // No nearby filter moves a steady peak by more than a tenth.
   claim @verdict != :steady
     or every trial in @trials { (trial.value - @value).abs() <= 0.1 * @value }
+  // Unless it's clipped, it depends on the filter just when one moves it by over 30%. Short of
+  // that, it shifts just when one moves it by over 10%.
+  claim @verdict == :clipped or (@verdict == :sensitive) == is_moved(@value, @trials, 0.3)
+  claim (@verdict is :clipped | :sensitive)
+    or (@verdict == :shifting) == is_moved(@value, @trials, 0.1)
+
+// A value that isn't a number counts as moved.
+pub spec fn is_moved(value: F64, trials: [Trial], share: F64) -> Bool {
+  any trial in trials { not ((trial.value - value).abs() <= share * value) }
+}
 
 pub fn Peak.new(
   quantity: Quantity,
@@ -45,6 +55,10 @@ pub fn Peak.new(
   claim result.quantity == quantity and result.direction == direction
   claim (result.verdict == :clipped) == not marks.clipped.is_empty()
   claim result.verdict != :steady or marks.filled.is_empty()
+  claim identical(result.value, traces.largest(samples)) and identical(result.trials, trials)
+
+  // Its gaps are always mentioned, by its verdict or beside it.
+  claim (result.verdict == :gapped or result.hides_gaps()) == not marks.filled.is_empty()
 
   value = traces.largest(samples)
   index = samples.find_where(sample => sample.abs() == value) else 0

@@ -26,6 +26,10 @@ pub fn Traces.merge(edit self, other: Traces, pick: fn(F64, F64) -> F64) {
 
 // The greatest distance from zero, which is zero if there are no samples.
 pub fn largest(samples: [F64]) -> F64 {
+  claim result.is_nan() == any sample in samples { sample.is_nan() }
+  claim result.is_nan() or every sample in samples { sample.abs() <= result }
+  claim result.is_nan() or result == 0.0 or any sample in samples { sample.abs() == result }
+
   var most = 0.0
   for sample in samples { most = max(most, sample.abs()) }
   most
