@@ -1,7 +1,7 @@
 // Processes a record with the chosen filter and with each one near it, and compares their peaks.
 import ../record/marks { covers }
 import ../record/packets { Packet }
-import ../record/station { Limits, Rate }
+import ../record/station { Channel, Limits, Rate }
 import ../record/timeline { Timeline }
 import ./filter { Choice, Filter, Order, nearby }
 import ./ground { Cleanup, Ground }

@@ -1,5 +1,4 @@
 import math { tau }
-import ../record/station { Channel }
 
 // A burst of 100 cm/s² that lasts a few minutes. A count is 0.001 cm/s².
 fn burst(channel: Channel, frequency: F64) -> Packet {

@@ -81,6 +81,12 @@ pub fn Ground.new(timeline: Timeline, cleanup: Cleanup) -> Ground {
     }
   }
 
+  claim every direction: Direction {
+    marks = result.marks_along(direction)
+    (every span in marks.filled { span.to <= timeline.size })
+      and every span in marks.clipped { span.to <= timeline.size }
+  }
+
   // A direction is marked exactly where a channel that feeds it was filled or clipped.
   claim every direction: Direction {
     every index in 0..timeline.size {

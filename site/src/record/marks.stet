@@ -36,6 +36,8 @@ pub data Marks { filled: List<Span>, clipped: List<Span> }
 
 // Marks a series that's made from these channels, wherever any of them was filled or clipped.
 pub fn Marks.new(timeline: Timeline, sources: [Channel]) -> Marks {
+  claim every span in result.filled { span.to <= timeline.size }
+  claim every span in result.clipped { span.to <= timeline.size }
   claim every index in 0..timeline.size {
     covers(result.filled, index) == is_filled(timeline, sources, index)
   }

@@ -23,7 +23,7 @@ pub data Limits { low: i32, high: i32 } where low < high
 
 // A range is often quoted as ±8192 when its top is really 8191, so one count short is a hit too.
 pub fn Limits.is_hit_by(self, count: i32) -> Bool {
-  claim if count <= @low or count >= @high { result }
+  claim if count <= @low + 1 or count >= @high - 1 { result }
   claim if @low + 1 < count < @high - 1 { not result }
 
   Int(count) <= Int(@low) + 1 or Int(count) >= Int(@high) - 1

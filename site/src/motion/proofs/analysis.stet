@@ -77,8 +77,8 @@ proof fn trials_are_the_nearby_filters(
   }
 }
 
-// From the packets to the verdict. If any count in any packet is at the sensor's limit, each peak
-// that its channel feeds is called clipped, whatever the settings are.
+// From the packets to the verdict. If any count in any packet is at the sensor's limit, or one
+// short of it, each peak that its channel feeds is called clipped, whatever the settings are.
 pub proof fn a_clipped_channel_is_never_reliable(
   packets: [Packet],
   rate: Rate,
@@ -92,7 +92,7 @@ pub proof fn a_clipped_channel_is_never_reliable(
   direction: Direction,
 ) {
   require hit < packets.size and offset < packets[hit].counts.size
-  require not (limits.low < packets[hit].counts[offset] < limits.high)
+  require not (limits.low + 1 < packets[hit].counts[offset] < limits.high - 1)
   require feeds(packets[hit].channel, direction, cleanup.azimuth)
   claim if Timeline(packets, rate, limits) returns timeline
       and Ground(timeline, cleanup) returns ground
@@ -104,4 +104,83 @@ pub proof fn a_clipped_channel_is_never_reliable(
     index = timeline.grid.index_of(packets[hit].time) + offset
     prove covers(ground.marks_along(direction).clipped, index)
   }
+}
+
+// Nor is the warning given without cause, which would teach people to ignore it.
+pub proof fn only_a_hit_makes_a_peak_clipped(
+  packets: [Packet],
+  rate: Rate,
+  limits: Limits,
+  cleanup: Cleanup,
+  corner: Choice,
+  order: Order,
+  quantity: Quantity,
+  direction: Direction,
+) {
+  require every packet in packets {
+    if feeds(packet.channel, direction, cleanup.azimuth) {
+      every count in packet.counts { limits.low + 1 < count < limits.high - 1 }
+    }
+  }
+
+  claim if Timeline(packets, rate, limits) returns timeline
+      and Ground(timeline, cleanup) returns ground
+      and Analysis(ground, corner, order) returns analysis {
+    analysis.peak(quantity, direction).verdict != :clipped
+  }
+
+  if Timeline(packets, rate, limits) returns timeline and Ground(timeline, cleanup) returns ground {
+    prove every channel: Channel {
+      every index in 0..timeline.size {
+        if feeds(channel, direction, cleanup.azimuth) { not timeline.is_clipped_at(channel, index) }
+      }
+    }
+
+    if ground.marks_along(direction).clipped.first() is some(span) {
+      prove span.from < timeline.size
+      prove covers(ground.marks_along(direction).clipped, span.from)
+    }
+
+    prove ground.marks_along(direction).clipped.is_empty()
+  }
+}
+
+// A peak has its gaps mentioned, and isn't steady, if a channel that feeds it lacks even one count.
+pub proof fn a_gap_is_never_hidden(
+  timeline: Timeline,
+  cleanup: Cleanup,
+  corner: Choice,
+  order: Order,
+  channel: Channel,
+  index: Size,
+  quantity: Quantity,
+  direction: Direction,
+) {
+  require index < timeline.size and timeline.measured(channel, index) is none
+  require feeds(channel, direction, cleanup.azimuth)
+  claim if Ground(timeline, cleanup) returns ground
+      and Analysis(ground, corner, order) returns analysis {
+    peak = analysis.peak(quantity, direction)
+    peak.verdict != :steady and (peak.verdict == :gapped or peak.hides_gaps())
+  }
+
+  if Ground(timeline, cleanup) returns ground {
+    prove covers(ground.marks_along(direction).filled, index)
+  }
+}
+
+// A peak depends only on its own direction's trace, so what can't leak into that can't move it.
+pub proof fn only_its_own_trace_matters(
+  one: Ground,
+  other: Ground,
+  filter: Filter,
+  quantity: Quantity,
+  direction: Direction,
+) {
+  require identical(one.hertz, other.hertz)
+  require identical(one.rotated.lanes[Int(direction)], other.rotated.lanes[Int(direction)])
+  claim identical(
+    Motion(one.rotated, one.hertz, filter).of(quantity).lanes[Int(direction)],
+    Motion(other.rotated, other.hertz, filter).of(quantity).lanes[Int(direction)],
+  )
 }
