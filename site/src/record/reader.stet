@@ -29,6 +29,10 @@ pub fn read_record(text: Str) -> Record fails Problem {
 
 fn Draft.add_line(edit self, line: Str) fails Problem {
   content = line.trim()
+  if content.has('\r') {
+    fail Problem { message: "This line has a carriage return inside it. Start a new line there." }
+  }
+
   if content.starts_with("#") { return }
   (label, rest) = content.cut(':')
   if rest is some(value) and Key.from_name(label.trim().lower_ascii()) is some(key) {
@@ -50,13 +54,14 @@ fn header_values(text: Str) -> List<Str> {
 fn split_values(line: Str) -> List<Str> fails Problem {
   separator =
     line.bytes.first_where(byte => byte is ',' | ';' | '\t') else return line.words().list()
+  is_comma_in_count = separator == ',' and has_several_counts(line.cut(',').0)
   var values = List<Str>(), is_after_empty_cell = false
   for cell in line.split(separator) {
     if cell.is_blank() {
       is_after_empty_cell = true
     } else if is_after_empty_cell {
       fail Problem { message: "This line has an empty cell, so its values can't be lined up." }
-    } else if not values.is_empty() and cell.words().list().size > 1 {
+    } else if not values.is_empty() and (cell.words().list().size > 1 or is_comma_in_count) {
       fail Problem {
         message: "This line mixes separators. Write numbers with no commas in them, as in 1250.5.",
       }
@@ -66,6 +71,14 @@ fn split_values(line: Str) -> List<Str> fails Problem {
   }
 
   values
+}
+
+// Whether spaces already set a line's counts apart, as in the start of "X 0.5 12 2,047". A packet's
+// counts follow its channel and time, and a row's may follow a time.
+fn has_several_counts(start: Str) -> Bool {
+  words = start.words().list()
+  is_packet = words.first() is some(first) and Channel.from_name(first.lower_ascii()) is not none
+  words.size > if is_packet { 3 } else { 2 }
 }
 
 fn Draft.add_counts(edit self, words: [Str]) fails Problem {

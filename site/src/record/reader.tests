@@ -56,6 +56,17 @@ test "a comma inside a number is refused, and not taken for a separator" {
   expect counts(read_record(head + "X 0 1,2\nY 0 3\nZ 0 4"), :x) == [1, 2]
 }
 
+test "a comma in a line's last number is refused too, since splitting it could hide a clip" {
+  expect refusal(head + "X 0 12 2,047").starts_with("5: This line mixes separators.")
+  expect refusal(head + "12 13 2,047").starts_with("5: This line mixes separators.")
+  expect refusal(head + "X 0 1 2 3,,\nY 0 1 2\t3\nZ 0 1,2,3\n0.3 1,2,3") == "accepted"
+}
+
+test "a packet isn't lost in the note or the name that a lone carriage return joins it to" {
+  text = head + "{each("# A note", "station: Pinotepa")}\rX 0.1 2047\n0 1 2 3"
+  expect refusal(text).starts_with("5: This line has a carriage return inside it.")
+}
+
 test "a record that's pasted twice is the same record" {
   text = head + "X 0 1 2\nY 0 3 4\nZ 0 5 6\n"
   expect read_record(text + text).timeline == read_record(text).timeline
