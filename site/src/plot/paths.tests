@@ -19,6 +19,39 @@ test "a stripe covers its samples, and those that nearly touch are joined" {
   expect frame(100_001, 1.0).stripes(crowd) == "M5,-500H8V500H5ZM90,-500H90V500H90Z"
 }
 
+// Each stripe's left and right edges, read back from a path.
+fn edges(path: Str) -> List<(Int, Int)> {
+  path.split('M').list()[1..].map(stripe => {
+    right = (stripe.cut('H').1 else "").cut('V').0
+    (
+      stripe.cut(',').0.to_int() else panic("no left edge"),
+      right.to_int() else panic("no right edge"),
+    )
+  })
+}
+
+test "at any zoom, each marked sample in view is under a stripe" (
+  steps: List<(u8, u8)>,
+  from: u8,
+  width: u8,
+) {
+  var spans = List<Span>(), end: Size = 0
+  for (skipped, size) in steps {
+    spans.push(Span { from: end + Int(skipped), to: end + Int(skipped) + Int(size) + 1 })
+    end += Int(skipped) + Int(size) + 2
+  }
+
+  var viewport = Viewport(end + each(1, 100_000))
+  viewport.focus_on(F64(from), F64(from) + F64(width).powi(2))
+  stripes = edges(Frame { viewport, scale: 1.0 }.stripes(spans))
+  for span in spans {
+    for index in span.from..span.to {
+      x = ((F64(index) - viewport.from) / viewport.width * 10_000.0).round().to_int_clamped()
+      expect not (0 <= x <= 10_000) or stripes.any(((left, right)) => left <= x <= right)
+    }
+  }
+}
+
 expect [0.0, 0.72, 100.0, 101.0, 8500.0].map(value => round_scale(value).round_to(9))
   == [1e-5, 0.8, 100.0, 150.0, 10_000.0]
 

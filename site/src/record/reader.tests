@@ -1,3 +1,4 @@
+import random
 import ./station { Limits }
 
 const head = "rate: 10\ngain: 1000\nlimit: 2048\nazimuth: 30\n"
@@ -78,6 +79,8 @@ test "each mistake is explained, with its line" {
     == "0: Add this station's own values, on lines such as “limit: 8192”, “azimuth: 27.5”."
   expect refusal("\nrate: 5").starts_with("2: This should give samples a second")
   expect refusal("gain: 0").starts_with("1: This should give counts for one g")
+  expect refusal("gain: 5 6").starts_with("1: This should give counts for one g")
+  expect refusal("limit: {each(0, -5)}").starts_with("1: This should give the sensor's full scale")
   expect refusal("limit: 5 5").starts_with("1: This should give the sensor's full scale")
   expect refusal("azimuth: 361").starts_with("1: This should give where X points")
   expect refusal(head + "rate: 20").starts_with("5: An earlier line gave another rate.")
@@ -91,8 +94,84 @@ test "each mistake is explained, with its line" {
   expect refusal(head + "0 1 2 3\nZ 1e12 1").starts_with("0: The times span more than 120,000")
 }
 
+test "each of the station's values is needed, and none may be contradicted" {
+  (line, other) = each(
+    ("rate: 10", "rate: 20"),
+    ("gain: 1000", "gain: 1000 1000 999"),
+    ("limit: 2048", "limit: -2048 4096"),
+    ("azimuth: 30", "azimuth: 31"),
+  )
+  name = line.cut(':').0
+  expect refusal(head.replace(line, "") + "1 2 3")
+    .starts_with("0: Add this station's own values, on lines such as “{name}:")
+  expect refusal(head + other).starts_with("5: An earlier line gave another {name}.")
+}
+
 test "any text is read or refused without a panic" (lines: List<List<u8>>, noise: Text) {
   words = ["X", "Y", "Z", "0", "0.1", "-7", "2147483647", "-1e12", "1e12", "1e300", "limit:", ","]
   body = lines.map(line => line.map(pick => words[Int(pick) % words.size]).join(" ")).join("\n")
   expect not refusal(head + body).is_empty() and not refusal(noise).is_empty()
+}
+
+// Counts on both sides of the limit of 2048. There are few, so that copies often agree.
+table Level   | count: i32 | is_hit: Bool {
+  quiet       | 0          | false
+  high        | 2046       | false
+  low         | -2046      | false
+  near_top    | 2047       | true
+  near_bottom | -2047      | true
+  past_top    | 5000       | true
+}
+
+type Tick = Int where 0 <= it < 8
+type Levels = List<Level> where 1 <= it.size <= 3
+data Sent { channel: Channel, tick: Tick, levels: Levels }
+type Style = spaces | commas | semicolons | tabs | timestamps
+
+fn written(sent: Sent, style: Style) -> Text {
+  when = if style == :timestamps { "1970-01-01T00:01:40.{sent.tick}Z" } else { "100.{sent.tick}" }
+  words = [Text(sent.channel.label), when][..] + sent.levels.map(level => "{level.count}")
+  match style {
+    :spaces | :timestamps => words.join(" ") + "\n"
+    :commas => words.join(", ") + ",,\r\n"
+    :semicolons => words.join(";").lower_ascii() + "\n\n"
+    :tabs => words.join("\t") + "\n# A note\n"
+  }
+}
+
+// Every copy of one sample, found by looking through all the packets.
+fn copies(packets: [Sent], channel: Channel, tick: Int) -> List<Level> {
+  packets
+    .filter(sent => sent.channel == channel)
+    .filter_map(sent => sent.levels.get(tick - sent.tick))
+}
+
+test "packets are read as a plain model says, however they're written, repeated and ordered" (
+  drawn: List<(Sent, Style)>,
+  repeats: List<(u8, Style)>,
+  seed: Int,
+) {
+  var lines =
+    drawn + Channel.all.map(channel => (Sent { channel, tick: 3, levels: [:quiet] }, Style.spaces))
+  for (pick, style) in repeats { lines.push((lines[Int(pick) % lines.size].0, style)) }
+  var rng = random.new(seed)
+  rng.shuffle(edit lines)
+  record = read_record(head + lines.map(((sent, style)) => written(sent, style)).join(""))
+
+  packets = lines.map(line => line.0)
+  first = packets.map(sent => Int(sent.tick)).min() else panic("there are packets")
+  end = packets.map(sent => sent.tick + sent.levels.size).max() else panic("there are packets")
+  expect record.timeline.size == end - first
+  expect record.start == "100.{first}" or record.start == "1970-01-01T00:01:40.{first}Z"
+  expect record.tally.received == packets.size and record.tally.off_grid == 0
+  expect record.tally.duplicates == packets.size - Set.of(packets).size
+  for channel in Channel.all {
+    for tick in first..end {
+      found = copies(packets, channel, tick)
+      agreed = if Set.of(found).size == 1 { some(found[0].count) } else { none }
+      expect record.timeline.measured(channel, tick - first) == agreed
+      expect record.timeline.is_clipped_at(channel, tick - first)
+        == found.any(level => level.is_hit)
+    }
+  }
 }
