@@ -1,4 +1,5 @@
 import math { tau }
+import ../record/reader { read_record }
 
 // A burst of 100 cm/s² that lasts a few minutes. A count is 0.001 cm/s².
 fn burst(channel: Channel, frequency: F64) -> Packet {
@@ -35,6 +36,17 @@ test "the band is the range of the nearby filters at each sample" {
   peak = analysis.peak(:acceleration, :east)
   expect analysis.lowest.of(:acceleration).lanes[1][4000] == peak.lowest()
   expect analysis.highest.of(:acceleration).lanes[1][4000] == peak.highest()
+}
+
+test "that holds for every quantity and direction" {
+  record = read_record("rate: 10\ngain: 100\nlimit: 99\nazimuth: 30\n1 2 3\n9 -4 0\n-7 5 8\n2 2 -6")
+  ground = Ground(record.timeline, Cleanup(record.station))
+  analysis = Analysis(ground, 10, :gentle)
+  motions = nearby(10).map(filter => Motion(ground.rotated, 10.0, filter))
+  (quantity, lane, index) = (each(Quantity.all), each(0..3), each(0..4))
+  values = motions.map(motion => motion.of(quantity).lanes[lane][index])
+  expect values.min() == analysis.lowest.of(quantity).lanes[lane][index]
+  expect values.max() == analysis.highest.of(quantity).lanes[lane][index]
 }
 
 test "one count at the limit, in a copy that's disputed, is enough to call a channel clipped" {

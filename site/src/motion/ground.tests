@@ -50,3 +50,18 @@ test "a flat channel is noticed, and so is shaking in the resting stretch" {
   expect not ground_with().is_rest_disturbed()
   expect ground_with(rest_seconds: 600.0).is_rest_disturbed()
 }
+
+fn ground_of(packets: Str) -> Ground {
+  record = read_record("rate: 20\ngain: 980.665\nlimit: 999\nazimuth: 0\n{packets}")
+  Ground(record.timeline, Cleanup { ..Cleanup(record.station), rest_seconds: 0.1 })
+}
+
+test "the rest is disturbed if it reaches over a tenth of the strongest shaking" {
+  expect ground_of("11 0 0\n-11 0 0\n0 0 100").is_rest_disturbed()
+  expect not ground_of("9 0 0\n-9 0 0\n0 0 100").is_rest_disturbed()
+}
+
+test "a channel is mostly filled once over half of it is" {
+  expect not ground_of("X 0 1 2 3 4\nY 0 1 2 3 4\nZ 0.05 1 2").is_mostly_filled()
+  expect ground_of("X 0 1 2 3 4\nY 0 1 2 3 4\nZ 0.05 1").is_mostly_filled()
+}

@@ -24,3 +24,7 @@ test "a gap keeps a peak from being steady, and clipping outranks everything" {
   expect peak_with(50.0, filled: somewhere).verdict == :sensitive
   expect peak_with(each(50.0, 100.0), filled: somewhere, clipped: somewhere).verdict == :clipped
 }
+
+test "the widest change is the larger of the fall and the rise" {
+  expect peak_with(each(75.0, 125.0)).widest_change() == 0.25
+}

@@ -1,4 +1,4 @@
-import test_tabs { BrowserTab, css, role }
+import test_tabs { BrowserTab, css, open_tab, role }
 import ../helpers { bench_record, open_with }
 
 with test_tabs
@@ -63,14 +63,58 @@ test "a clipped lane is marked, and its peak is never shown without the warning"
   }
 }
 
+// The top and the bottom of a lane's band at 20 s.
+fn band_at_middle(tab: BrowserTab, lane: Int) -> List<F64> {
+  scale = tab.texts(css("#lane-{lane} .scale span"))[0].to_float() else 0.0
+  heights = path(tab, lane, "band").words().list().filter_map(point => point.strip_prefix("5000,"))
+  heights.map(height => -(height.to_float() else 0.0) / 500.0 * scale)
+}
+
 // Corners from 0.25 to 1 Hz leave between a half and all of a 1 Hz burst.
 test "the band spans what the nearby filters give" {
   set_time_limit(120s)
   tab = open_with(bench_record())
   tab.type("Filter corner", "14")
   tab.click(role(:tab, "Filter drift"))
-  scale = tab.texts(css("#lane-1 .scale span"))[0].to_float() else 0.0
-  heights = path(tab, 1, "band").words().list().filter_map(point => point.strip_prefix("5000,"))
-  values = heights.map(height => -(height.to_float() else 0.0) / 500.0 * scale)
+  values = band_at_middle(tab, 1)
   expect values.size == 2 and values[0].is_near(100.0, 1.0) and values[1].is_near(49.8, 1.0)
+}
+
+// The same corners leave between a half and all of the 2.54 cm that X's burst goes west.
+test "displacement has a band of its own" {
+  set_time_limit(120s)
+  tab = open_with(bench_record())
+  tab.type("Filter corner", "14")
+  values = band_at_middle(tab, 1)
+  expect values.size == 2 and values[0].is_near(-1.25, 0.03) and values[1].is_near(-2.54, 0.03)
+}
+
+// X clips at 20 s, and Y at 10 s. X points east.
+test "a clip is marked at every step, on the lane that has its name" {
+  set_time_limit(120s)
+  tab = open_with(bench_record(limit: 10_500) + "Y 10 -10500")
+  (of_x, of_y) = ("M4998,-500H5003V500H4998Z", "M2498,-500H2502V500H2498Z")
+  for stage in Stage.all {
+    tab.click(role(:tab, stage.title))
+    (names, marks) =
+      (tab.texts(css(".caption strong")), List.filled_by(3, lane => path(tab, lane, "at-limit")))
+    if Int(stage) < 3 {
+      expect names == ["X", "Y", "Z"] and marks == [of_x, of_y, ""]
+    } else {
+      expect names == ["North", "East", "Up"] and marks == [of_y, of_x, ""]
+    }
+  }
+}
+
+test "each trace has the verdict of its own peak" {
+  set_time_limit(120s)
+  tab = open_tab("/")
+  for (step, verdicts) in [
+    ("Filter drift", ["Steady", "Steady", "Has filled gaps"]),
+    ("Velocity", ["Steady", "Shifts with filter", "Has filled gaps"]),
+    ("Displacement", ["Shifts with filter", "Depends on filter", "Shifts with filter"]),
+  ] {
+    tab.click(role(:tab, step))
+    expect tab.texts(css(".caption .verdict")) == verdicts.map(verdict => Text(verdict))
+  }
 }

@@ -1,5 +1,8 @@
-import test_tabs { BrowserTab, css, role }
+import test_tabs { BrowserTab, css, open_tab, role }
 import ../helpers { bench_record, enter, open_with }
+import ../motion/motion { Quantity }
+import ../motion/rotation { Direction }
+import ../words { figure }
 
 with test_tabs
 
@@ -148,6 +151,54 @@ test "the exported peaks follow the settings, and a clipped one says so on every
   chosen = table.filter(row => row[4] == "true")
   expect chosen.size == 9 and chosen[2][..4] == ["acceleration", "up", "0.5", "2"]
   expect number(chosen[2][5]).is_near(9.93, 0.01)
+}
+
+// In this example, a direction's verdict differs from one quantity to the next.
+test "the cards, the table and the exported peaks all agree" {
+  set_time_limit(120s)
+  tab = open_tab("/")
+  exported = rows(export(tab, "Export peaks"))[1..]
+  for quantity in Quantity.all {
+    tab.click(css("#trials button", text: quantity.label))
+    cells = tab.texts(css("#trials td"))
+    for direction in Direction.all {
+      card = "#peak-{direction.name}-{quantity.name}"
+      trials = exported
+        .filter(row => row[0] == quantity.name and row[1] == direction.name)
+        .sorted_by(row => (number(row[2]), number(row[3])))
+      values = trials.map(row => number(row[5]))
+      expect values.map(figure) == List.filled_by(14, i => cells[5 * i + 2 + Int(direction)])
+      expect tab.texts(css("{card} .range"))
+        == ["{figure(values.min() else 0.0)} to {figure(values.max() else 0.0)}"]
+      expect tab.texts(css("{card} strong"))
+        == trials.filter(row => row[4] == "true").map(row => figure(number(row[5])))
+      expect trials.all(row => tab.attribute(css("{card} .verdict"), "data-verdict") == row[6])
+    }
+  }
+}
+
+// Ten minutes at 200 samples a second. Z loses its last second but one, and clips at the very end.
+test "the longest record is opened and exported whole" {
+  set_time_limit(300s)
+  var text = "rate: 200\ngain: 4096\nlimit: 2048\nazimuth: 10\n"
+  counts = " 3 -3".repeat(100)
+  for second in 100..700 {
+    text += "X {second}{counts}\nY {second}{counts}\n"
+    if second < 698 { text += "Z {second}{counts}\n" }
+  }
+
+  text += "Z 699{" 3".repeat(199)} 2047\n"
+  tab = open_tab("/")
+  tab.add_file("long.txt", "text/plain", text.bytes)
+  tab.click("Paste a record")
+  tab.drop_files(css(".drop-zone"), ["long.txt"])
+  lines = export(tab, "Export record")
+  samples = lines.filter(line => not line.starts_with("#"))[1..]
+  expect lines.has("# start: 100") and samples.size == 120_000
+  expect samples[119_600..119_800].all(row => row.ends_with(",measured,measured,filled"))
+  expect samples[119_999].starts_with("599.995000,")
+    and samples[119_999].ends_with(",measured,measured,clipped")
+  expect samples.count(row => row.ends_with(",measured,measured,measured")) == 120_000 - 201
 }
 
 test "a station's name can't put a formula in a spreadsheet" {

@@ -23,3 +23,14 @@ test "a peak's chart falls as the corner passes its frequency" {
 
   expect tab.is_visible("Each chart tries corners from 0.25 to 1 Hz:")
 }
+
+// With a corner of 0.5 Hz, Y's 2 Hz is steady, and X's 1 Hz can lose half. Z's 0.5 Hz would be the
+// most sensitive by far, but it's clipped.
+test "the headline doesn't quote the range of a clipped peak" {
+  set_time_limit(120s)
+  tab = open_with(bench_record() + "Z 19 20000")
+  tab.type("Filter corner", "14")
+  expect tab.texts(css("#headline"))[0].starts_with(
+    "3 of the 9 peaks are steady. 3 are clipped, which no filter can repair. The most sensitive of the rest is east "
+  )
+}

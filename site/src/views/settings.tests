@@ -70,6 +70,22 @@ test "one station's settings never carry over to another" {
   expect tab.value("Counts for one g on X") == "262144" and not tab.is_visible("Reset all settings")
 }
 
+test "nor does a filter or an azimuth, to an example or back to your own record" {
+  set_time_limit(120s)
+  tab = open_with(bench_record())
+  for (record, azimuth) in [("Oaxaca coast", "by 27°"), ("Your record", "by 90°")] {
+    enter(tab, "Rotate", "X points, in degrees from north", "45")
+    tab.click(role(:tab, "Filter drift"))
+    tab.type("Filter corner", "14")
+    tab.click("2 poles")
+    tab.click(record)
+    expect tab.texts(css(".step small"))[3..5] == [azimuth, "below 0.1 Hz"]
+    expect tab.attribute(role(:button, "4 poles"), "aria-pressed") == "true"
+  }
+
+  expect accelerations(tab) == ["40.0", "100", "20.0"]
+}
+
 test "shaking in the resting stretch and a dead channel are pointed out" {
   set_time_limit(120s)
   tab = open_tab("/")
@@ -78,6 +94,14 @@ test "shaking in the resting stretch and a dead channel are pointed out" {
   expect tab.has_text(css(".alert"), "The ground isn't still in the first 30 s")
   paste_record(tab, "rate: 10\ngain: 100\nlimit: 99\nazimuth: 0\n1 2 3\n2 2 4")
   expect tab.has_text(css(".alert"), "Y never changes")
+}
+
+// Where a lane's unfiltered line ends, going by its own axis.
+fn end_of_drift(tab: BrowserTab, lane: Int) -> F64 {
+  scale = tab.texts(css("#lane-0 .scale span"))[0].to_float() else 0.0
+  line = tab.attribute(css("#lane-{lane} path.drift"), "d") else ""
+  height = (line.cut_last(',').1 else "").to_float() else panic("the line has no end")
+  -height / 500.0 * scale
 }
 
 // From the first second on, X reads 1 cm/s² too high. That lasts 10.05 s, which comes to 50.5 cm.
@@ -89,13 +113,9 @@ test "with no filter, a small error grows large" {
   tab.click(role(:tab, "Displacement"))
   expect tab.texts(css(".facts dd")) == ["50.5 cm", "0 cm", "0 cm"]
     and tab.count(css("path.drift")) == 3
-  scale = tab.texts(css("#lane-0 .scale span"))[0].to_float() else 0.0
-  for lane, expected in [50.5, 0.0, 0.0] {
-    line = tab.attribute(css("#lane-{lane} path.drift"), "d") else ""
-    height = (line.cut_last(',').1 else "").to_float() else panic("the line has no end")
-    expect (-height / 500.0 * scale).is_near(expected, 0.1)
-  }
-
+  for lane, expected in [50.5, 0.0, 0.0] { expect end_of_drift(tab, lane).is_near(expected, 0.1) }
+  tab.click(role(:tab, "Velocity"))
+  expect end_of_drift(tab, 0).is_near(10.05, 0.1)
   tab.click("Compare with no filter")
   expect tab.count(css(".facts")) == 0 and tab.count(css("path.drift")) == 0
 }
