@@ -18,9 +18,12 @@ pub fn runs(flags: [Bool]) -> List<Span> {
 
   var spans = List<Span>(), from: Size = 0
   for index, flag in flags {
-    // The spans are right up to `from`, and the run that starts there is still open.
     invariant from <= index and every span in spans { span.to <= from }
+
+    // The run that starts at `from` is still open.
     invariant every i in from..index { flags[i] }
+
+    // The spans are right up to there.
     invariant every i in 0..from { covers(spans, i) == flags[i] }
 
     if flag { continue }

@@ -169,11 +169,12 @@ pub proof fn duplicates_count_once(sent: [Packet], resent: [Packet], rate: Rate,
 
   if Timeline(sent, rate, limits) returns first and Timeline(resent, rate, limits) returns second {
     prove first.grid.start <= second.grid.start
+
+    // Neither can start first, since each has the other's earliest packet.
     prove second.grid.start <= first.grid.start
     prove first.grid == second.grid
     prove samples_needed(sent, first.grid) <= samples_needed(resent, first.grid)
     prove samples_needed(resent, first.grid) <= samples_needed(sent, first.grid)
-    prove first.size == second.size
     only_the_set_matters(sent, resent, first.grid, :x, first.size)
     only_the_set_matters(sent, resent, first.grid, :y, first.size)
     only_the_set_matters(sent, resent, first.grid, :z, first.size)

@@ -44,8 +44,6 @@ pub proof fn the_verdict_follows_the_nearby_filters(
 
   if Analysis(ground, corner, order) returns analysis {
     peak = analysis.peak(quantity, direction)
-    chosen = Filter { step: corner, order }
-    prove identical(peak.value, peak_with(chosen, ground, quantity, direction))
     trials_are_the_nearby_filters(0.3, peak.trials, corner, order, ground, quantity, direction)
     trials_are_the_nearby_filters(0.1, peak.trials, corner, order, ground, quantity, direction)
   }
@@ -137,7 +135,6 @@ pub proof fn only_a_hit_makes_a_peak_clipped(
     }
 
     if ground.marks_along(direction).clipped.first() is some(span) {
-      prove span.from < timeline.size
       prove covers(ground.marks_along(direction).clipped, span.from)
     }
 

@@ -65,17 +65,6 @@ pub proof fn other_channels_never_leak(
       }
     }
 
-    prove every channel: Channel {
-      if feeds(channel, direction, cleanup.azimuth) {
-        every index in 0..timeline.size {
-          identical(
-            one.leveled.lanes[Int(channel)][index],
-            other.leveled.lanes[Int(channel)][index],
-          )
-        }
-      }
-    }
-
     prove every index in 0..timeline.size {
       identical(
         one.rotated.lanes[Int(direction)][index],
