@@ -37,17 +37,27 @@ work too, and so do rows with no times, which are taken to be complete and in or
 
 ## The rules, and how they're checked
 
+The proofs start from the packets once they've been read, and end at the values that the views
+draw. Reading the text, passing the open record and its settings along, and drawing are only tested.
+
 | Rule | Proved | Only tested |
 |-|-|-|
-| Duplicate packets count once. | The same packets give the same samples, however often and in whatever order they come. | Reading packets from text, that a good record isn't refused, and the tally of duplicates. |
-| The channels stay aligned sample for sample. | Every count goes to the sample nearest its packet's time plus its place in the packet, on one grid for all three channels. The three have the same length after every step. | That the later steps shift nothing in time. |
-| Gaps are marked wherever they're filled. | Filling changes no measured count. A channel's marks cover exactly its unmeasured samples, and carry over to each direction that it feeds. The flag worked out for an exported sample says the same. | Drawing and listing the marks, and writing the flags into the file. |
-| A channel that hit the limit never has its peak presented as reliable. | If any count of any packet is at or past the limit, every peak in a direction that its channel feeds gets the verdict *clipped*, whatever the settings. Every channel feeds some direction, and has no weight in the others. | That the verdict is shown with the peak on the cards, traces, table and exports. |
-| *Steady* means steady. | A steady peak has no filled or clipped sample behind it, and none of the values that it was compared with is over 10% away. | Working out the peak and those 14 values. |
+| Duplicate packets count once. | However often and in whatever order the same packets come, they give the same samples, or are refused each time. Packets are refused only if a channel has no counts or they span too many samples. | The tally of duplicates, and the start time that's shown. |
+| The channels stay aligned sample for sample. | Every count goes to the sample nearest its packet's time plus its place in the packet, on one grid for all three channels. Calibrating, removing the offset and rotating move nothing in time. The three have the same length after every step. | That filtering and integrating shift nothing in time. |
+| Gaps are marked wherever they're filled. | A sample of the first step's trace is marked just when no count came or its copies disagree, and otherwise it's the count that came. A direction has exactly the marks of the channels that feed it, and the view from above has those of north and east. Up to the filter, the choice of fill changes no unmarked sample. A gap is said never to have arrived only if none of it did. | Drawing and listing the marks, and that the later steps show their own traces. |
+| A channel that hit the limit never has its peak presented as reliable. | A peak gets the verdict *clipped* just when a channel that feeds it has a count at the limit, past it or one short of it, in any packet, whatever the settings. Every channel feeds some direction. In records of the same length and rate, no count or gain of a channel changes the motion in a direction that it doesn't feed. | That the verdict is shown with the peak on the cards, traces, table and exports, for each quantity. |
+| The verdicts say which peaks depend on the filter. | Each peak is the greatest distance from zero in its own trace. It's compared with that same peak under each of the 14 filters within three steps of the corner. Unless it's clipped, it *depends on the filter* just when one moves it by over 30%, and short of that it *shifts* just when one moves it by over 10%. Any other is *steady*, unless a channel that feeds it has a gap. A gap is noted whatever the verdict. | That three steps double a corner, the traces that each filter gives, and showing the note on gaps. |
+| An export says how it was made. | The record has a row for each sample, in order. Each ends with flags that say whether a channel that feeds that direction was filled or clipped there, by the azimuth that the values were rotated with. | The numbers in the rows, the `#` lines and the file of peaks. |
 
 The arithmetic is only tested: calibration, offset and rotation against hand-worked values, the
 filter against the Butterworth formula, and the whole pipeline against simulated motion whose true
-displacement is known. It hasn't been compared with a real station's record or with other software.
+displacement is known. The claims call that same arithmetic, so a slip in it would leave them true.
+It hasn't been compared with a real station's record or with other software.
+
+The reader is tested against a plain model, on packets that are repeated, shuffled and written in
+five ways. The page is tested in Chromium, up to the longest record. The ranges of the rate, gains,
+limit, azimuth and rest are checked at run time, as they're entered. A proof says nothing about a
+call that panics or runs out of memory.
 
 ## What I decided where the brief is silent
 
@@ -55,9 +65,14 @@ displacement is known. It hasn't been compared with a real station's record or w
   a negative gain.
 - The rate, gain, limit and azimuth have no defaults, since a guess would give wrong numbers that
   look right. A line that can't be read is refused, and never skipped.
+- Numbers can't have commas in them. A line that mixes commas and spaces between its counts is
+  refused, but `X 0 2,047` can't be told from two counts, and is read as 2 and 47.
+- Rows with no times can't be told from their duplicates, so pasting them twice doubles the record.
 - If two copies of a sample disagree, neither is used. The sample is filled and marked.
 - The record runs from the first count on any channel to the last, so a channel that starts late or
   ends early is filled and marked there.
+- A mark or a flag says which samples were filled or clipped. The filter spreads their effect to
+  samples that have none, which is why the verdict on a peak counts the whole record.
 - A count that's one short of the limit is a hit, as is one in a disputed copy. Clipping is only
   found by the limit that you give, and a clip inside a lost packet can't be seen.
 - The filter is a Butterworth high-pass, run forward and backward, so it leaves half at its corner.
@@ -72,7 +87,8 @@ displacement is known. It hasn't been compared with a real station's record or w
 
 In site/src, `record/` reads and orders packets, `motion/` does the processing, `plot/` makes the
 drawings' paths and `examples/` simulates records. None of those has vars or views. `session.stet`
-has the page's state, and `views/` draws it.
+has the page's state, and `views/` draws it. Most claims stand on the function that they're about,
+and those that run through several steps are in `motion/proofs/` and `stage.stet`.
 
 The page uses Stet's look, icons, tabs, dialog, uploads, code field, data table, gestures and zoom
 buttons. It leaves out `Zoomable`, which magnifies a whole picture, where these traces zoom only in
