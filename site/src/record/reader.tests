@@ -63,6 +63,11 @@ test "a comma in a line's last number is refused too, since splitting it could h
   expect refusal(head + "X 0 1 2 3,,\nY 0 1 2\t3\nZ 0 1,2,3\n0.3 1,2,3") == "accepted"
 }
 
+test "so is one in a packet's only count, or on a line whose other commas have spaces" {
+  line = each("X 0 2,047", "X, 0, 12, 2,047", "X, 0, 2,047, 12", "12, 13, 2,047", "X, 0,5, 12")
+  expect refusal(head + line).starts_with("5: This line mixes separators.")
+}
+
 test "a packet isn't lost in the note or the name that a lone carriage return joins it to" {
   text = head + "{each("# A note", "station: Pinotepa")}\rX 0.1 2047\n0 1 2 3"
   expect refusal(text).starts_with("5: This line has a carriage return inside it.")
