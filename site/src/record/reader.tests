@@ -180,3 +180,27 @@ test "packets are read as a plain model says, however they're written, repeated 
     }
   }
 }
+
+table Separator | text: Str {
+  space         | " "
+  comma         | ", "
+  loose_comma   | " , "
+  semicolon     | ";"
+  tab           | "\t"
+}
+
+// Mostly one separator, as a program would write, but with another after the channel and the time.
+test "counts that are written with thousands commas are read as they're meant, or refused" (
+  first: i32,
+  rest: List<i16>,
+) {
+  meant = [first][..] + rest[..min(rest.size, 3)].map(count => i32(count))
+  (lead, between) = (each(Separator.all).text, each(Separator.all).text)
+  line = "X{lead}0{lead}{meant.map(count => Int(count).with_commas()).join(between)}"
+  record = read_record(head + "Y 0 1\nZ 0 1\n{line}") catch problem {
+    expect problem.line == 7 and (lead != between or meant.any(count => Int(count).abs() > 999))
+    return
+  }
+
+  expect counts(record, :x) == meant.map(count => some(count))
+}
