@@ -65,8 +65,8 @@ call that panics or runs out of memory.
   a negative gain.
 - The rate, gain, limit and azimuth have no defaults, since a guess would give wrong numbers that
   look right. A line that can't be read is refused, and never skipped.
-- Numbers can't have commas in them. A line that mixes commas and spaces between its counts is
-  refused, but `X 0 2,047` can't be told from two counts, and is read as 2 and 47.
+- Numbers can't have commas in them. A line that has spaces is refused if a comma could be inside a
+  number, as in `X 0 2,047`. With commas alone, as in `X,0,2,047`, every comma ends a value.
 - Rows with no times can't be told from their duplicates, so pasting them twice doubles the record.
 - If two copies of a sample disagree, neither is used. The sample is filled and marked.
 - The record runs from the first count on any channel to the last, so a channel that starts late or

@@ -54,7 +54,8 @@ fn header_values(text: Str) -> List<Str> {
 fn split_values(line: Str) -> List<Str> fails Problem {
   separator =
     line.bytes.first_where(byte => byte is ',' | ';' | '\t') else return line.words().list()
-  is_comma_in_count = separator == ',' and has_several_counts(line.cut(',').0)
+  is_comma_in_count =
+    separator == ',' and (has_several_counts(line.cut(',').0) or may_split_a_number(line))
   var values = List<Str>(), is_after_empty_cell = false
   for cell in line.split(separator) {
     if cell.is_blank() {
@@ -79,6 +80,26 @@ fn has_several_counts(start: Str) -> Bool {
   words = start.words().list()
   is_packet = words.first() is some(first) and Channel.from_name(first.lower_ascii()) is not none
   words.size > if is_packet { 3 } else { 2 }
+}
+
+// On a line that has spaces, bare commas can only set apart a last run of counts, as in
+// "X 0.5 12,13". Even that mustn't read as one count in a count's place, as in "X 0.5 2,047".
+fn may_split_a_number(line: Str) -> Bool {
+  words = line.words().list().map(comma_parts).filter(parts => not parts.is_empty())
+  last = words.last() else return false
+  earlier = words[..words.size - 1]
+  earlier.any(parts => parts.count(part => part.to_float() is not none) > 1)
+    or (earlier.sum(parts => parts.size) >= 2 and are_thousands(last))
+}
+
+fn comma_parts(word: Str) -> List<Str> {
+  word.split(',').list().filter(part => not part.is_empty())
+}
+
+fn are_thousands(parts: [Str]) -> Bool {
+  parts.size > 1
+    and parts[1..].all(part => part.size == 3)
+    and read_count(parts.join("")) is not none
 }
 
 fn Draft.add_counts(edit self, words: [Str]) fails Problem {

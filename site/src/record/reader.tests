@@ -68,6 +68,13 @@ test "so is one in a packet's only count, or on a line whose other commas have s
   expect refusal(head + line).starts_with("5: This line mixes separators.")
 }
 
+test "bare commas still set counts apart where they can't be inside one" {
+  lines = "X 0 231,228,235,233\nY, 0, 231,-28\nZ,0,231,228\n0.4 231,228,235"
+  expect counts(read_record(head + lines), :x) == [231, 228, 235, 233, 231]
+  expect counts(read_record(head + lines), :y) == [231, -28, none, none, 228]
+  expect counts(read_record(head + lines), :z) == [231, 228, none, none, 235]
+}
+
 test "a packet isn't lost in the note or the name that a lone carriage return joins it to" {
   text = head + "{each("# A note", "station: Pinotepa")}\rX 0.1 2047\n0 1 2 3"
   expect refusal(text).starts_with("5: This line has a carriage return inside it.")
