@@ -80,6 +80,10 @@ test "a packet isn't lost in the note or the name that a lone carriage return jo
   expect refusal(text).starts_with("5: This line has a carriage return inside it.")
 }
 
+test "nor is one lost after a word processor's line break" {
+  expect refusal(head + "# A note\u{b}X 0.1 2047\n0 1 2 3").starts_with("5: This line has a")
+}
+
 test "a record that's pasted twice is the same record" {
   text = head + "X 0 1 2\nY 0 3 4\nZ 0 5 6\n"
   expect read_record(text + text).timeline == read_record(text).timeline
