@@ -84,6 +84,19 @@ test "nor is one lost after a word processor's line break" {
   expect refusal(head + "# A note\u{b}X 0.1 2047\n0 1 2 3").starts_with("5: This line has a")
 }
 
+test "whichever of Unicode's line breaks ends a line, the next is read or the text is refused" {
+  lines = ["# A note", "X 0.1 2047", "station: Pinotepa", "Y 0.2 2047", "0 1 2 3", "Z 0.3 2047"]
+  line_break = each("\n", "\r\n", "\r", "\u{b}", "\u{c}", "\u{85}", "\u{2028}", "\u{2029}")
+  at = each(1..lines.size)
+  text = head + lines[..at].join("\n") + line_break + lines[at..].join("\n")
+  record = read_record(text) catch problem {
+    expect problem.line == 4 + at and not line_break.ends_with("\n")
+    return
+  }
+
+  expect record == read_record(head + lines.join("\n"))
+}
+
 test "a record that's pasted twice is the same record" {
   text = head + "X 0 1 2\nY 0 3 4\nZ 0 5 6\n"
   expect read_record(text + text).timeline == read_record(text).timeline
