@@ -27,10 +27,14 @@ pub fn read_record(text: Str) -> Record fails Problem {
   draft.finish()
 }
 
+// Some programs end a line with one of these, which would hide the next in a note or a name.
+const other_line_breaks = ["\r", "\u{b}", "\u{c}", "\u{85}", "\u{2028}", "\u{2029}"]
+
 fn Draft.add_line(edit self, line: Str) fails Problem {
   content = line.trim()
-  if content.has('\r') {
-    fail Problem { message: "This line has a carriage return inside it. Start a new line there." }
+  if other_line_breaks.any(line_break => content.contains(line_break)) {
+    name = if content.has('\r') { "carriage return" } else { "hidden line break" }
+    fail Problem { message: "This line has a {name} inside it. Start a new line there." }
   }
 
   if content.starts_with("#") { return }
