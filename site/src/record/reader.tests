@@ -102,6 +102,11 @@ test "a record that's pasted twice is the same record" {
   expect read_record(text + text).timeline == read_record(text).timeline
 }
 
+test "rows with no times are refused if their record is pasted twice" {
+  text = head + "1 2 3\n4 5 6\n"
+  expect refusal(text + text).starts_with("11: The rows seem to start over here.")
+}
+
 test "each mistake is explained, with its line" {
   expect refusal("") == "0: There are no counts here yet."
   expect refusal("rate: 10\ngain: 5\n1 2 3")
