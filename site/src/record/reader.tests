@@ -107,6 +107,32 @@ test "rows with no times are refused if their record is pasted twice" {
   expect refusal(text + text).starts_with("11: The rows seem to start over here.")
 }
 
+test "however a record is laid out, pasting it again never adds to it" (more: List<[i16; 3]>) {
+  rows = [[i16(1), 2, 3]][..] + more
+  form = each("packets", "timed rows", "untimed rows")
+  var body = each("", "X Y Z\n")
+  for i, [x, y, z] in rows {
+    at = F64(i) / 10.0
+    body += match form {
+      "packets" => "X {at} {x}\nY {at} {y}\nZ {at} {z}\n"
+      "timed rows" => "{at} {x} {y} {z}\n# A note\n"
+      else => "{x} {y} {z}\n# A note\n"
+    }
+  }
+
+  text = each(head + body, body + head)
+  once = read_record(text)
+  expect once.timeline.size == rows.size
+  for again in [text, "X Y Z\n{body}"] {
+    twice = read_record(text + again) catch _ {
+      expect form == "untimed rows"
+      continue
+    }
+
+    expect twice.timeline == once.timeline
+  }
+}
+
 test "each mistake is explained, with its line" {
   expect refusal("") == "0: There are no counts here yet."
   expect refusal("rate: 10\ngain: 5\n1 2 3")
