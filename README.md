@@ -67,7 +67,8 @@ call that panics or runs out of memory.
   look right. A line that can't be read is refused, and never skipped.
 - Numbers can't have commas in them. A line that has spaces is refused if a comma could be inside a
   number, as in `X 0 2,047`. With commas alone, as in `X,0,2,047`, every comma ends a value.
-- Rows with no times can't be told from their duplicates, so pasting them twice doubles the record.
+- Rows with no times have to come in one block, and are refused if they go on after a station line
+  or column titles. With nothing in between, a second copy can't be told from more rows.
 - If two copies of a sample disagree, neither is used. The sample is filled and marked.
 - The record runs from the first count on any channel to the last, so a channel that starts late or
   ends early is filled and marked there.

@@ -11,10 +11,12 @@ import ./timeline { Timeline, TimelineError, max_samples }
 pub data Problem { message: Text, line: Int? = none }
 
 // What the lines so far have held. A row of three counts with no time has to wait for the rate.
+// Such rows end at the next station line or column titles, since more could only be another paste.
 type Draft {
   header: Header = Header(),
   packets: List<Packet> = [],
   untimed_rows: List<[i32; 3]> = [],
+  have_rows_ended: Bool = false,
   earliest: (Time, Text)? = none,
 }
 
@@ -42,6 +44,7 @@ fn Draft.add_line(edit self, line: Str) fails Problem {
   if rest is some(value) and Key.from_name(label.trim().lower_ascii()) is some(key) {
     words: List<Str> = if key == :station { [value.trim()] } else { header_values(value) }
     @header.add(key, words) catch error { fail header_problem(error) }
+    @end_rows()
   } else {
     @add_counts(split_values(line))
   }
@@ -108,8 +111,9 @@ fn are_thousands(parts: [Str]) -> Bool {
 
 fn Draft.add_counts(edit self, words: [Str]) fails Problem {
   first = words.first() else return
-  if is_column_titles(words) { return }
-  if Channel.from_name(first.lower_ascii()) is some(channel) {
+  if is_column_titles(words) {
+    @end_rows()
+  } else if Channel.from_name(first.lower_ascii()) is some(channel) {
     if words.size < 3 {
       fail Problem { message: "A packet needs a time and at least one count." }
     }
@@ -120,7 +124,7 @@ fn Draft.add_counts(edit self, words: [Str]) fails Problem {
   } else if words.size == 4 {
     for i, channel in Channel.all { @add_packet(channel, first, words[i + 1..i + 2]) }
   } else if words is [x, y, z] {
-    @untimed_rows.push([count_in(x), count_in(y), count_in(z)])
+    @add_untimed_row([count_in(x), count_in(y), count_in(z)])
   } else {
     fail Problem { message: "A row needs three counts, for X, Y and Z, and may start with a time." }
   }
@@ -129,6 +133,18 @@ fn Draft.add_counts(edit self, words: [Str]) fails Problem {
     fail Problem { message: "Some lines have a time and others don't, so they can't be lined up." }
   }
 }
+
+fn Draft.add_untimed_row(edit self, row: [i32; 3]) fails Problem {
+  if @have_rows_ended {
+    fail Problem {
+      message: "The rows seem to start over here. They have no times, so paste them just once, in one block.",
+    }
+  }
+
+  @untimed_rows.push(row)
+}
+
+fn Draft.end_rows(edit self) { @have_rows_ended = not @untimed_rows.is_empty() }
 
 fn is_column_titles(words: [Str]) -> Bool {
   words.size <= 4 and words.join(" ").lower_ascii() is "x y z" | "t x y z" | "time x y z"
