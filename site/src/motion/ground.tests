@@ -65,3 +65,9 @@ test "a channel is mostly filled once over half of it is" {
   expect not ground_of("X 0 1 2 3 4\nY 0 1 2 3 4\nZ 0.05 1 2").is_mostly_filled()
   expect ground_of("X 0 1 2 3 4\nY 0 1 2 3 4\nZ 0.05 1").is_mostly_filled()
 }
+
+// The rest is two samples. X loses the second of them, and then the shaking comes.
+test "a gap in the rest doesn't let shaking into the offset" {
+  ground = ground_of("X 0 10\nX 0.1 500\nY 0 0 0 1\nZ 0 0 0 1")
+  expect rounded(ground.offsets) == [10.0, 0.0, 0.0]
+}

@@ -213,3 +213,13 @@ test "a caution on the page is in the export too" {
   caution = "Most of a channel had to be filled. Check the rate and that the times are in seconds."
   expect tab.is_visible(caution) and export(tab, "Export peaks").has("# caution: {caution}")
 }
+
+test "a channel that misses the whole rest is pointed out, since its offset isn't from then" {
+  set_time_limit(120s)
+  tab = open_with(bench_record(lost: ["Z 0", "Z 1", "Z 2", "Z 3", "Z 4"]))
+  caution = "Z has no counts in the first 5 s. Its offset comes from later ones and may be wrong."
+  expect tab.texts(css(".alert")) == [caution]
+  expect export(tab, "Export peaks").has("# caution: {caution}")
+  enter(tab, "Remove offset", "Seconds at rest", "5.02")
+  expect tab.count(css(".alert")) == 0
+}
