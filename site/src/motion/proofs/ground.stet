@@ -75,3 +75,19 @@ pub proof fn other_channels_never_leak(
     }
   }
 }
+
+// Shaking that comes after the rest can't move a channel's offset, if even one count came in time.
+pub proof fn only_the_rest_sets_the_offset(
+  timeline: Timeline,
+  changed: Timeline,
+  cleanup: Cleanup,
+  channel: Channel,
+) {
+  require changed.size == timeline.size and changed.grid.rate == timeline.grid.rate
+  claim if Ground(timeline, cleanup) returns one and Ground(changed, cleanup) returns other {
+    rest = measured_counts(timeline, channel)[..one.rest_samples]
+    rest != measured_counts(changed, channel)[..one.rest_samples]
+      or rest.all(count => count is none)
+      or identical(one.offsets[Int(channel)], other.offsets[Int(channel)])
+  }
+}
