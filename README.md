@@ -45,6 +45,7 @@ draw. Reading the text, passing the open record and its settings along, and draw
 | Duplicate packets count once. | However often and in whatever order the same packets come, they give the same samples, or are refused each time. Packets are refused only if a channel has no counts or they span too many samples. | The tally of duplicates, and the start time that's shown. |
 | The channels stay aligned sample for sample. | Every count goes to the sample nearest its packet's time plus its place in the packet, on one grid for all three channels. Calibrating, removing the offset and rotating move nothing in time. The three have the same length after every step. | That filtering and integrating shift nothing in time. |
 | Gaps are marked wherever they're filled. | A sample of the first step's trace is marked just when no count came or its copies disagree, and otherwise it's the count that came. A direction has exactly the marks of the channels that feed it, and the view from above has those of north and east. Up to the filter, the choice of fill changes no unmarked sample. A gap is said never to have arrived only if none of it did. | Drawing and listing the marks, and that the later steps show their own traces. |
+| The offset comes from the resting stretch. | If a channel has a measured count in that stretch, nothing after it changes the channel's offset. | That the offset is the mean, and the caution when no count came in time. |
 | A channel that hit the limit never has its peak presented as reliable. | A peak gets the verdict *clipped* just when a channel that feeds it has a count at the limit, past it or one short of it, in any packet, whatever the settings. Every channel feeds some direction. In records of the same length and rate, no count or gain of a channel changes the motion in a direction that it doesn't feed. | That the verdict is shown with the peak on the cards, traces, table and exports, for each quantity. |
 | The verdicts say which peaks depend on the filter. | Each peak is the greatest distance from zero in its own trace. It's compared with that same peak under each of the 14 filters within three notches of the chosen corner. Unless it's clipped, it *depends on the filter* just when one moves it by over 30%, and short of that it *shifts* just when one moves it by over 10%. Any other is *steady*, unless a channel that feeds it has a gap. A gap is noted whatever the verdict. | That three notches double a corner, the traces that each filter gives, and showing the note on gaps. |
 | An export says how it was made. | The record has a row for each sample, in order. Each ends with flags that say whether a channel that feeds that direction was filled or clipped there, by the azimuth that the values were rotated with. | The numbers in the rows, the `#` lines and the file of peaks. |
@@ -72,6 +73,8 @@ call that panics or runs out of memory.
 - If two copies of a sample disagree, neither is used. The sample is filled and marked.
 - The record runs from the first count on any channel to the last, so a channel that starts late or
   ends early is filled and marked there.
+- An offset is the mean of the counts that came in the resting stretch. A channel that has none
+  there uses as long a stretch from its first count, and gets a caution.
 - A mark or a flag says which samples were filled or clipped. The filter spreads their effect to
   samples that have none, which is why the verdict on a peak counts the whole record.
 - A count that's one short of the limit is a hit, as is one in a disputed copy. Clipping is only

@@ -77,8 +77,14 @@ pub fn cautions(ground: Ground) -> List<Text> {
     )
   }
 
+  seconds = plain((F64(ground.rest_samples) / ground.hertz).round_to(2))
+  for channel in ground.channels_without_rest() {
+    found.push(
+      "{channel.label} has no counts in the first {seconds} s. Its offset comes from later ones and may be wrong."
+    )
+  }
+
   if ground.is_rest_disturbed() {
-    seconds = plain((F64(ground.rest_samples) / ground.hertz).round_to(2))
     found.push(
       "The ground isn't still in the first {seconds} s. The offset may be wrong unless you shorten the rest in step 3."
     )

@@ -9,16 +9,17 @@ pub table Fill | label: Str {
   line         | "A straight line"
 }
 
-// The mean of the first counts that were really measured, so that no fill can bias it.
+// The mean of what was really measured in the first `samples`, so that no fill can bias it. If
+// nothing was, the stretch begins at the first count that came.
 pub fn resting_level(counts: [i32?], samples: Size) -> F64 {
-  var total = 0.0, taken = 0
-  for count in counts {
-    if taken == samples { break }
-    total += F64(count else continue)
-    taken += 1
-  }
+  first = counts.find_where(count => count is not none) else return 0.0
+  stretch = if first < samples { counts } else { counts[first..] }
+  mean(stretch[..min(samples, stretch.size)])
+}
 
-  if taken == 0 { 0.0 } else { total / F64(taken) }
+fn mean(counts: [i32?]) -> F64 {
+  measured = counts.filter_map(count => count)
+  measured.sum(count => F64(count)) / F64(measured.size)
 }
 
 // A gap at either end has nothing to draw a line to, so it's always filled with the resting level.

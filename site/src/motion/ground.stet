@@ -157,6 +157,13 @@ pub fn Ground.flat_channels(self) -> List<Channel> {
   Channel.all.filter(channel => largest(@leveled.lanes[Int(channel)]) == 0.0)
 }
 
+// The channels that have no measured count in the stretch that's taken to be at rest.
+pub fn Ground.channels_without_rest(self) -> List<Channel> {
+  Channel.all.filter(channel => {
+    @marks_on(channel).filled.any(gap => gap.from == 0 and gap.to >= @rest_samples)
+  })
+}
+
 // Whether the stretch that's taken to be at rest reaches a tenth of the strongest shaking.
 pub fn Ground.is_rest_disturbed(self) -> Bool {
   at_rest = largest(@leveled.lanes.map(lane => largest(lane[..@rest_samples])))
