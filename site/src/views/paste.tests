@@ -57,6 +57,33 @@ test "a dropped file is processed, unless it isn't text" {
   expect tab.count(css("dialog")) == 0 and tab.texts(css("h1")) == ["Test bench"]
 }
 
+test "a second file isn't dropped in silence, since it may hold the clip" {
+  set_time_limit(120s)
+  tab = open_tab("/")
+  tab.add_file("first.txt", "text/plain", bench_record().bytes)
+  tab.add_file("late.txt", "text/plain", "X 40.02 20000".bytes)
+  tab.click("Paste a record")
+  tab.drop_files(css(".drop-zone"), ["first.txt", "late.txt"])
+  expect tab.texts(css("dialog .alert"))
+    == ["Open one file at a time. If a record is in several, paste them one after another."]
+  expect tab.texts(css("h1")) == ["Oaxaca coast, over a patchy link"]
+}
+
+test "a file doesn't wipe out the station's lines that were just typed" {
+  set_time_limit(120s)
+  tab = open_tab("/")
+  tab.add_file("rows.csv", "text/csv", "1,2,3".bytes)
+  tab.click("Paste a record")
+  tab.type("The record's text", "gain: 16410 16352 16390")
+  tab.drop_files(css(".drop-zone"), ["rows.csv"])
+  expect tab.value("The record's text") == "gain: 16410 16352 16390"
+  expect tab.texts(css("dialog .alert"))
+    == ["A file would replace the text that's here. Clear that first, or paste the file's text in."]
+  tab.click("Clear")
+  tab.drop_files(css(".drop-zone"), ["rows.csv"])
+  expect tab.value("The record's text") == "1,2,3"
+}
+
 test "your record is still there after a look at an example" {
   set_time_limit(120s)
   tab = open_with(bench_record())
