@@ -84,6 +84,29 @@ test "a file doesn't wipe out the station's lines that were just typed" {
   expect tab.value("The record's text") == "1,2,3"
 }
 
+// Each piece has a clip of its own, so the page's list shows which of them were read.
+test "whatever is typed and dropped together, it's all read, or nothing is and the text stays" {
+  set_time_limit(300s)
+  record = "rate: 10\ngain: 100\nlimit: 99\nazimuth: 0\n0 1 2 3\n0.1 1 2 3\n"
+  typed = each("", record + "Z 0.2 99")
+  names = each(["X"][..], ["X", "Y"][..], ["Y", "X"][..])
+  tab = open_tab("/")
+  for name in names {
+    tab.add_file(name, "text/plain", (record + "{name} 0.2 99").bytes)
+  }
+
+  tab.click("Paste a record")
+  tab.type("The record's text", typed)
+  tab.drop_files(css(".drop-zone"), names)
+  if tab.count(css("dialog")) == 0 {
+    expect tab.count(css("#flaws td", text: "At the sensor's limit"))
+      == names.size + if typed.is_empty() { 0 } else { 1 }
+  } else {
+    expect names.size > 1 or not typed.is_empty()
+    expect tab.value("The record's text") == typed and tab.count(css("dialog .alert")) == 1
+  }
+}
+
 test "your record is still there after a look at an example" {
   set_time_limit(120s)
   tab = open_with(bench_record())
