@@ -27,15 +27,29 @@ pub view PasteDialog(on.close) {
     on.close()
   }
 
+  fn refuse(message: Str) { @refusal = (@draft, Problem { message }) }
+
   action open_file(files: List<File>) {
     restart if running
 
+    if files.size > 1 {
+      refuse("Open one file at a time. If a record is in several, paste them one after another.")
+      return
+    }
+
     file = files.first() else return
-    if await Files.read_text(file) is some(text) {
+    text = await Files.read_text(file) else {
+      refuse("{Files.name(file)} isn't a text file in UTF-8.")
+      return
+    }
+
+    if @draft.is_blank() {
       @draft = text
       process()
     } else {
-      @refusal = (@draft, Problem { message: "{Files.name(file)} isn't a text file in UTF-8." })
+      refuse(
+        "A file would replace the text that's here. Clear that first, or paste the file's text in."
+      )
     }
   }
 
