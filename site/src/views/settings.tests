@@ -70,20 +70,23 @@ test "one station's settings never carry over to another" {
   expect tab.value("Counts for one g on X") == "262144" and not tab.is_visible("Reset all settings")
 }
 
-test "nor does a filter or an azimuth, to an example or back to your own record" {
+test "nor does a filter or an azimuth, and your own record keeps the ones that you gave it" {
   set_time_limit(120s)
   tab = open_with(bench_record())
-  for (record, azimuth) in [("Oaxaca coast", "by 27°"), ("Your record", "by 90°")] {
-    enter(tab, "Rotate", "X points, in degrees from north", "45")
+  for (azimuth, corner, poles, record, expected, expected_poles) in [
+    ("0", "4", "2 poles", "Oaxaca coast", ["by 27°", "below 0.1 Hz"], "4 poles"),
+    ("45", "14", "4 poles", "Your record", ["by 0°", "below 0.05 Hz"], "2 poles"),
+  ] {
+    enter(tab, "Rotate", "X points, in degrees from north", azimuth)
     tab.click(role(:tab, "Filter drift"))
-    tab.type("Filter corner", "14")
-    tab.click("2 poles")
+    tab.type("Filter corner", corner)
+    tab.click(poles)
     tab.click(record)
-    expect tab.texts(css(".step small"))[3..5] == [azimuth, "below 0.1 Hz"]
-    expect tab.attribute(role(:button, "4 poles"), "aria-pressed") == "true"
+    expect tab.texts(css(".step small"))[3..5] == expected.map(text => Text(text))
+    expect tab.attribute(role(:button, expected_poles), "aria-pressed") == "true"
   }
 
-  expect accelerations(tab) == ["40.0", "100", "20.0"]
+  expect accelerations(tab) == ["100", "40.0", "20.0"]
 }
 
 test "shaking in the resting stretch and a dead channel are pointed out" {
