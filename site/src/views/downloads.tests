@@ -1,5 +1,6 @@
 import test_tabs { BrowserTab, css, open_tab, role }
-import ../helpers { bench_record, enter, open_with }
+import ../examples/examples { Example }
+import ../helpers { bench_record, enter, open_with, paste_record }
 import ../motion/motion { Quantity }
 import ../motion/rotation { Direction }
 import ../words { figure }
@@ -73,9 +74,7 @@ test "the flags follow the sensor when it's turned on the page" {
   }
 }
 
-test "both files give the settings that their numbers were made with" {
-  set_time_limit(120s)
-  tab = open_with(bench_record().replace("limit: 20000", "limit: -20000 30000"))
+fn change_every_setting(tab: BrowserTab) {
   tab.click(role(:tab, "Order packets"))
   tab.type("Fill gaps with", "A straight line")
   enter(tab, "Calibrate", "Counts for one g on X", "196133")
@@ -85,6 +84,33 @@ test "both files give the settings that their numbers were made with" {
   tab.click(role(:tab, "Filter drift"))
   tab.type("Filter corner", "4")
   tab.click("2 poles")
+}
+
+test "a record's export is the same after any tour of the examples, and a new paste starts afresh" {
+  set_time_limit(180s)
+  text = bench_record(lost: ["Z 20"])
+  tab = open_with(text)
+  fresh = export(tab, "Export peaks")
+  change_every_setting(tab)
+  changed = export(tab, "Export peaks")
+  for count in 1..=Example.all.size {
+    for example in Example.all[..count] { tab.click(example.title) }
+    tab.click("Your record")
+    expect export(tab, "Export peaks") == changed
+  }
+
+  tab.click("Mexico City")
+  paste_record(tab, text)
+  expect export(tab, "Export peaks") == fresh
+  tab.click("Mexico City")
+  tab.click("Your record")
+  expect export(tab, "Export peaks") == fresh
+}
+
+test "both files give the settings that their numbers were made with" {
+  set_time_limit(120s)
+  tab = open_with(bench_record().replace("limit: 20000", "limit: -20000 30000"))
+  change_every_setting(tab)
   (record, peaks) = (export(tab, "Export record"), export(tab, "Export peaks"))
   expect record[..10] == [
     "# station: Test bench",
