@@ -43,7 +43,7 @@ view RecordPicker() {
         {example.title}
       </button>
     }
-    if session.own_record is not none {
+    if session.has_own_record {
       <button aria-pressed={session.example is none} on.click={session.return_to_own_record()}>
         "Your record"
       </button>

@@ -15,9 +15,12 @@ import ./stage { Stage }
 // 0.1 Hz, which suits most strong-motion records.
 const usual_corner: Choice = 7
 
+// The person's own record as they left it, while they look at an example.
+data SetAside { record: Record, cleanup: Cleanup, corner: Choice, order: Order }
+
 // The example that's open, or none for the person's own record.
 pub var example: Example? = :coast
-pub var own_record: Record? = none
+var set_aside: SetAside? = none
 pub var record = read_example(:coast)
 pub var cleanup = Cleanup(@record.station)
 pub var corner: Choice = usual_corner
@@ -34,6 +37,7 @@ pub live ground = Ground(@record.timeline, @cleanup)
 pub live analysis = Analysis(@ground, @corner, @order)
 pub live unfiltered = Motion(@ground.rotated, @ground.hertz, none)
 
+pub live has_own_record = @example is none or @set_aside is not none
 pub live has_changed_settings =
   @cleanup != Cleanup(@record.station) or @corner != usual_corner or @order != :steep
 
@@ -95,6 +99,10 @@ task replay {
 
 pub fn open_example(chosen: Example) {
   if @example == chosen { return }
+  if @example is none {
+    @set_aside = SetAside { record: @record, cleanup: @cleanup, corner: @corner, order: @order }
+  }
+
   @example = chosen
   open(read_example(chosen))
 }
@@ -102,16 +110,18 @@ pub fn open_example(chosen: Example) {
 // If the text can't be read, the record that's open stays as it is.
 pub fn open_text(text: Str) fails Problem {
   pasted = read_record(text)
-  @own_record = pasted
+  @set_aside = none
   @example = none
   open(pasted)
 }
 
 pub fn return_to_own_record() {
-  if @example is not none and @own_record is some(own) {
-    @example = none
-    open(own)
-  }
+  own = @set_aside.take() else return
+  @example = none
+  open(own.record)
+  @cleanup = own.cleanup
+  @corner = own.corner
+  @order = own.order
 }
 
 // Nothing carries over, since one station's calibration would be wrong for another.
