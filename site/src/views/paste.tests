@@ -1,5 +1,5 @@
 import test_tabs { css, open_tab, role }
-import ../helpers { bench_record, open_with }
+import ../helpers { bench_record, open_with, paste_record }
 
 with test_tabs
 
@@ -122,4 +122,17 @@ test "the next paste starts empty, so that two records don't mix, but the last c
   expect tab.value("The record's text") == ""
   tab.click("Edit your last record")
   expect tab.value("The record's text") == bench_record()
+}
+
+test "a reload asks first just when there's a record or a half-finished paste to lose" {
+  set_time_limit(180s)
+  state = each("nothing", "a draft", "a record", "a record behind an example")
+  tab = open_tab("/")
+  tab.click("Paste a record")
+  if state == "a draft" { tab.type("The record's text", "rate: 50") }
+  tab.click("Cancel")
+  if state.starts_with("a record") { paste_record(tab, bench_record()) }
+  if state.ends_with("example") { tab.click("Mexico City") }
+  tab.reload()
+  expect tab.browser_messages().has("Leave site?") == (state != "nothing")
 }
