@@ -1,5 +1,6 @@
 // Where a record is pasted, or opened from a file.
 import icons { Icon }
+import router
 import uploads
 import extra/code_view
 import widgets/dialog
@@ -11,6 +12,13 @@ import ../session
 // It outlasts the dialog, so that closing that by mistake loses nothing.
 var draft = ""
 var last_processed = ""
+
+// Nothing is stored, so a reload would lose these.
+task guard_against_leaving {
+  run while session.has_own_record or not @draft.is_blank()
+
+  await router.ask_before_leaving("Leave, and lose what you pasted?")
+}
 
 pub view PasteDialog(on.close) {
   // The text that was last refused, and why. That only shows until the text is changed.
