@@ -23,3 +23,21 @@ test "a circle in a long record isn't drawn as a line" {
   path = track(turns(120_000, 6000, 60), 1.0, [Span { from: 0, to: 120_000 }])
   expect points(path).any(((x, _)) => x > 990)
 }
+
+// A pixel is about 6 units.
+fn is_drawn(place: (Int, Int), drawn: [(Int, Int)], within: F64) -> Bool {
+  drawn.any(((x, y)) => F64(x - place.0).hypot(F64(y - place.1)) <= within)
+}
+
+type Period = Int where 4 <= it <= 200
+
+test "the path passes within three pixels of each sample of a burst, wherever that is" (
+  from: u8,
+  period: Period,
+) {
+  size = each(3000, 20_000)
+  ground = turns(size, Int(from), period)
+  drawn = points(track(ground, 1.0, [Span { from: 0, to: size }]))
+  expect drawn.size <= 2 * most_points + 1
+  for index in 0..3000 by 7 { expect is_drawn(position(ground, 1.0, index), drawn, 18.0) }
+}
