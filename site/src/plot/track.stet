@@ -4,8 +4,11 @@ import ../motion/traces { Traces }
 import ../record/marks { Marks, Span, covers }
 import ./paths { round_scale }
 
-// A path has no more points than about this. Displacement is smooth, so skipping some loses little.
+// A path has about this many points that are spread over time. It may have as many again that are
+// spread along its length, so that a short burst in a long record keeps its shape.
 const most_points = 4000
+
+pub type Point = (Int, Int)
 
 pub fn radius_for(displacement: Traces) -> F64 {
   var furthest = 0.0
@@ -18,7 +21,7 @@ fn distance(displacement: Traces, index: Size) -> F64 {
 }
 
 // East is to the right, and north is up.
-pub fn position(displacement: Traces, radius: F64, index: Size) -> (Int, Int) {
+pub fn position(displacement: Traces, radius: F64, index: Size) -> Point {
   (north, east) = (displacement.lanes[0][index], displacement.lanes[1][index])
   (
     (east / radius * 1000.0).round().to_int_clamped(),
@@ -47,21 +50,37 @@ pub fn horizontal_marks(ground: Ground) -> Marks {
 
 // Each span ends on its own last sample, so that even one sample leaves a dot.
 pub fn track(displacement: Traces, radius: F64, spans: [Span]) -> Text {
+  stretches = spans.map(
+    span => List.filled_by(span.size(), i => position(displacement, radius, span.from + i))
+  )
   step = displacement.size.ceil_div(most_points)
+  spacing = stretches.sum(length) / F64(most_points)
   var path = ""
-  for span in spans {
-    path += "M"
-    for index in span.from..span.to by step { path += "{point(displacement, radius, index)} " }
-    path += point(displacement, radius, span.to - 1)
+  for stretch in stretches {
+    path += "M" + thinned(stretch, step, spacing).map(((x, y)) => "{x},{y}").join(" ")
   }
 
   path
 }
 
-fn point(displacement: Traces, radius: F64, index: Size) -> Text {
-  (x, y) = position(displacement, radius, index)
-  "{x},{y}"
+// Keeps every `step`th point, any that's over `spacing` from the one kept before it, and the last.
+fn thinned(points: [Point], step: Size, spacing: F64) -> List<Point> {
+  var kept = List<Point>()
+  for i, point in points {
+    if i % step == 0 or apart(kept[kept.size - 1], point) > spacing { kept.push(point) }
+  }
+
+  kept.push(points[points.size - 1])
+  kept
 }
+
+fn length(points: [Point]) -> F64 {
+  var total = 0.0
+  for i in 1..points.size { total += apart(points[i - 1], points[i]) }
+  total
+}
+
+fn apart(one: Point, other: Point) -> F64 { F64(one.0 - other.0).hypot(F64(one.1 - other.1)) }
 
 // Where a replay begins: the first sample that's a twentieth of the way to the outer ring.
 pub fn first_movement(displacement: Traces) -> Size {
