@@ -73,3 +73,20 @@ test "the path has the gaps of both north and east, and nothing of up's" {
   expect tab.count(css(".peak.clipped")) == 3 and stretches(tab, "at-limit") == []
   expect tab.texts(css(".note")) == ["Point at the traces to follow the ground."]
 }
+
+// The rate is twice what it should be, so every other sample is missing.
+test "the longest record opens even if it has 60,000 gaps" {
+  set_time_limit(120s)
+  var text = "rate: 200\ngain: 4096\nlimit: 2048\nazimuth: 10\n"
+  for i in 0..60_000 {
+    text += "{(F64(i) / 100.0).to_fixed(2)},{i % 7},{i % 5},{i % 11}\n"
+  }
+
+  tab = open_tab("/")
+  tab.add_file("long.txt", "text/plain", text.bytes)
+  tab.click("Paste a record")
+  tab.drop_files(css(".drop-zone"), ["long.txt"])
+  expect tab.texts(css("h1")) == ["Unnamed station"] and tab.count(css(".peak.steady")) == 0
+  tab.hover(css(".pannable"))
+  expect tab.is_visible("At 300.0 s") and not stretches(tab, "filled").is_empty()
+}
