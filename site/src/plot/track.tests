@@ -1,4 +1,5 @@
 import math { tau }
+import ../record/marks { runs }
 
 // The points of a path, from all of its stretches.
 fn points(path: Str) -> List<(Int, Int)> {
@@ -40,4 +41,22 @@ test "the path passes within three pixels of each sample of a burst, wherever th
   drawn = points(track(ground, 1.0, [Span { from: 0, to: size }]))
   expect drawn.size <= 2 * most_points + 1
   for index in 0..3000 by 7 { expect is_drawn(position(ground, 1.0, index), drawn, 18.0) }
+}
+
+// A mark is 24 units wide.
+test "each marked sample is under a mark, and marking it again adds nothing" (
+  flags: List<Bool>,
+  period: Period,
+) {
+  ground = turns(2000, 20, period)
+  spans = runs(List.filled_by(2000, i => flags.get(i % (flags.size + 1)) else true))
+  path = track(ground, 1.0, spans)
+  drawn = Set.of(points(path)).keys()
+  for span in spans {
+    for index in span.from..span.to by 5 {
+      expect is_drawn(position(ground, 1.0, index), drawn, 12.0)
+    }
+  }
+
+  expect track(ground, 1.0, spans + spans) == path
 }
