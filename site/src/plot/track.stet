@@ -55,13 +55,21 @@ pub fn track(displacement: Traces, radius: F64, spans: [Span]) -> Text {
   )
   step = displacement.size.ceil_div(most_points)
   spacing = stretches.sum(length) / F64(most_points)
-  var path = ""
+  var path = "", reached = Set<Point>()
   for stretch in stretches {
-    path += "M" + thinned(stretch, step, spacing).map(((x, y)) => "{x},{y}").join(" ")
+    points = thinned(stretch, step, spacing)
+
+    // A browser takes minutes to paint thousands of dots on top of each other.
+    if points.all(point => reached.has(cell_of(point))) { continue }
+    for point in points { reached.add(cell_of(point)) }
+    path += "M" + points.map(((x, y)) => "{x},{y}").join(" ")
   }
 
   path
 }
+
+// A cell is small enough that a mark anywhere in it covers all of it.
+fn cell_of(point: Point) -> Point { (point.0.floor_div(8), point.1.floor_div(8)) }
 
 // Keeps every `step`th point, any that's over `spacing` from the one kept before it, and the last.
 fn thinned(points: [Point], step: Size, spacing: F64) -> List<Point> {
