@@ -28,7 +28,8 @@ its first count (in seconds, or as an RFC 3339 timestamp) and its counts. Rows o
 work too, and so do rows with no times, which are taken to be complete and in order.
 
 - **Walk through the seven steps** to see the traces after each, and to change its settings. Pinch,
-  double-click or Ctrl-scroll to zoom, and drag to pan.
+  double-click or Ctrl-scroll to zoom, and drag to pan. Point at the traces to read their values,
+  or press Shift with the left or right arrow.
 - **Read the nine peaks.** Each is worked out with 14 filters: seven corners from half of yours to
   twice it, with 2 and with 4 poles. It's *steady* if none moves it by over 10%, and *depends on
   the filter* if one moves it by over 30%.

@@ -77,6 +77,10 @@ pub fn point_at(index: Size?) {
   if not @is_replaying { @cursor = index }
 }
 
+pub fn step_cursor(direction: Int) {
+  point_at(@viewport.step_from(@cursor, direction, @record.timeline.size))
+}
+
 pub fn toggle_replay() { @is_replaying = not @is_replaying }
 
 task replay {

@@ -23,6 +23,16 @@ pub fn Viewport.index_at(self, place: F64, size: Size) -> Size {
   (@from + place.clamp(0.0, 1.0) * @width).round().to_int_clamped(0, max(size - 1, 0))
 }
 
+// The sample that's a hundredth of the view to one side of another, or else the very next one. From
+// outside the view, it's the one in the middle.
+pub fn Viewport.step_from(self, index: Size?, direction: Int, size: Size) -> Size {
+  if index is some(start) and @index_at(0.0, size) <= start <= @index_at(1.0, size) {
+    @index_at(@place_of(F64(start) + F64(direction) * max(@width / 100.0, 1.0)), size)
+  } else {
+    @index_at(0.5, size)
+  }
+}
+
 // Zooms in by `scale`, and moves what was at one place to another, as far as the record's ends
 // allow.
 pub fn Viewport.follow(edit self, was_at: F64, is_at: F64, scale: F64) {

@@ -14,3 +14,18 @@ test "no gesture takes the view outside the record" (size: u16, moves: List<(i8,
     expect from < to and viewport.from + viewport.width <= viewport.last + 1e-9
   }
 }
+
+test "in the narrowest view, steps reach every sample" (size: u16, at: u16) {
+  (samples, wanted) = (Int(size) + 1, Int(at) % (Int(size) + 1))
+  var viewport = Viewport(samples), cursor: Size? = none, reached = Set<Size>()
+  viewport.focus_on(F64(wanted) - 3.3, F64(wanted) - 3.3)
+  for direction in [1, -1] {
+    for _ in 0..22 {
+      next = viewport.step_from(cursor, direction, samples)
+      reached.add(next)
+      cursor = next
+    }
+  }
+
+  expect reached.has(wanted)
+}

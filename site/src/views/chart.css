@@ -17,6 +17,7 @@
 .axis { position: relative; height: 1.5rem; margin-left: var(--gutter); }
 .axis span { position: absolute; top: 0.35rem; translate: -50%; white-space: nowrap; }
 .legend { min-height: 2rem; margin: 0 7rem 0 var(--gutter); }
+.keys { margin: 0 7rem 0 var(--gutter); font-size: 0.8125rem; color: var(--muted-foreground); }
 .zoom { position: absolute; right: -0.5rem; bottom: -0.5rem; }
 
 .lane > svg { display: block; width: 100%; height: 6.1rem; border-radius: 4px; background: var(--paper); }
@@ -30,6 +31,10 @@ path.rest { fill: var(--rest); }
 /* The outline keeps a mark visible even when it's far narrower than a pixel. */
 path.filled { fill: var(--filled); stroke: var(--warning-mark); }
 path.at-limit { fill: var(--at-limit); stroke: var(--at-limit); stroke-width: 2; }
+
+@media (pointer: coarse) {
+  .keys { display: none; }
+}
 
 @media (width < 40rem) {
   .chart { --gutter: 2.3rem; }

@@ -8,7 +8,7 @@ import ../record/marks { Span }
 import ../session
 import ../stage { Stage }
 import ../words { figure, plain }
-import ./pannable { Pannable }
+import ./pannable { Pannable, keys }
 import ./peaks { VerdictBadge }
 
 pub view Chart(stage: Stage) {
@@ -39,6 +39,7 @@ pub view Chart(stage: Stage) {
       <span><i class="key filled"></i>"filled gap"</span>
       <span><i class="key at-limit"></i>"at the sensor's limit"</span>
     </p>
+    <p class="keys" aria-hidden="true">{keys}</p>
   </div>
 }
 

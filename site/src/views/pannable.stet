@@ -3,6 +3,8 @@ import extra/gestures
 import ../session
 import ../words { plain }
 
+pub const keys = "Plus and minus zoom, the arrows pan, and Shift with an arrow reads the values."
+
 // Dragging pans. A pinch, a double click or the wheel with Ctrl zooms. Other wheels scroll the
 // page.
 pub view Pannable(children: view()) {
@@ -25,7 +27,7 @@ pub view Pannable(children: view()) {
   <div
     class="pannable"
     role="group"
-    aria-label="Traces. Plus and minus zoom, and the arrows pan."
+    aria-label="Traces. {keys}"
     tabindex="0"
     on.pointerdown={
       @pointers.press(event)
@@ -46,7 +48,12 @@ pub view Pannable(children: view()) {
       }
     }
     on.keydown={
-      if gestures.key(event, 1.0, 1.0) is some(motion) and motion.dy == 0.0 {
+      if event.key == "Escape" {
+        session.point_at(none)
+      } else if event.shift and event.key is "ArrowLeft" | "ArrowRight" {
+        event.prevent_default()
+        session.step_cursor(if event.key == "ArrowLeft" { -1 } else { 1 })
+      } else if gestures.key(event, 1.0, 1.0) is some(motion) and motion.dy == 0.0 {
         event.prevent_default()
         follow(motion, 1.0)
       }
