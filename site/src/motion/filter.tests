@@ -20,3 +20,8 @@ test "three steps double any corner" {
   step = each(0..ladder.size - reach)
   expect (ladder[step + reach] / ladder[step]).is_near(2.0, 0.04)
 }
+
+test "ten steps multiply any corner by exactly ten" {
+  step = each(0..ladder.size - 10)
+  expect (ladder[step + 10] / ladder[step]).is_near(10.0, 1e-9)
+}
