@@ -9,6 +9,26 @@ tried in Chromium.
     stet test           # the page's tests need Chromium
     stet prove
 
+## Open questions for the owner
+
+The brief doesn't settle these. In the first three, a peak that's wrong can be called *steady*.
+
+1. **Should clipping be looked for below the limit that was given?** It isn't. If the limit is
+   entered too high, a flat-topped peak gets no warning, and nor does a sensor that reads 0 to 4095
+   and bottoms out, if it's entered as `limit: 4096`. Flagging a run of equal extreme counts would
+   catch those, with some false alarms on coarse sensors.
+2. **Should a record that ends while the ground is shaking get a caution?** It doesn't. Cut off at
+   30 s, the Mexico City example gives a steady 18 cm/s² east, where the whole record has 96.
+3. **Should a dead channel change the verdicts?** It gets a caution on the page and in the exports,
+   but the peaks that it feeds can still be steady. It could have a verdict of its own.
+4. **Should the verdicts also try other fills, rests and azimuths?** They compare filters only.
+5. **Should rows with no times be accepted?** If they're repeated with no line in between, they
+   count twice, and a lost row leaves no mark. Requiring times would close both holes.
+6. **Should channels that are sampled at different instants be resampled?** Each packet is moved to
+   the nearest sample, so two channels can end up nearly a sample apart. Only step 1's tally shows
+   that, and only for a move of over a quarter of a sample.
+7. **Should an example's export say that it's simulated?** Only the page does.
+
 ## Using it
 
 It opens on one of three simulated records. Choose **Paste a record** for your own.
@@ -66,11 +86,12 @@ call that panics or runs out of memory.
 - Y is a quarter turn clockwise from X, and Z is up. For a sensor whose Y goes the other way, give Y
   a negative gain.
 - The rate, gain, limit and azimuth have no defaults, since a guess would give wrong numbers that
-  look right. A line that can't be read is refused, and never skipped.
+  look right. A line that can't be read is refused, and never skipped. So is one with a hidden line
+  break inside it.
 - Numbers can't have commas in them. A line that has spaces is refused if a comma could be inside a
   number, as in `X 0 2,047`. With commas alone, as in `X,0,2,047`, every comma ends a value.
 - Rows with no times have to come in one block, and are refused if they go on after a station line
-  or column titles. With nothing in between, a second copy can't be told from more rows.
+  or column titles.
 - If two copies of a sample disagree, neither is used. The sample is filled and marked.
 - The record runs from the first count on any channel to the last, so a channel that starts late or
   ends early is filled and marked there.
@@ -78,13 +99,15 @@ call that panics or runs out of memory.
   there uses as long a stretch from its first count, and gets a caution.
 - A mark or a flag says which samples were filled or clipped. The filter spreads their effect to
   samples that have none, which is why the verdict on a peak counts the whole record.
-- A count that's one short of the limit is a hit, as is one in a disputed copy. Clipping is only
-  found by the limit that you give, and a clip inside a lost packet can't be seen.
+- A count that's one short of the limit is a hit, as is one in a disputed copy. A clip inside a
+  lost packet can't be seen.
 - The filter is a Butterworth high-pass, run forward and backward, so it leaves half at its corner.
   The record is padded with zeros and isn't tapered. The padding is cut off after integrating, so
   exported velocity and displacement needn't start at zero. A permanent offset of the ground is
   filtered out along with the drift.
-- Verdicts compare filters only. To see what the fill, the rest or the azimuth does, change it.
+- Your record keeps its settings while you look at an example, and a new one starts afresh. The
+  browser asks before a reload loses a record or a half-finished paste.
+- Files are opened one at a time, and never over text that's already in the field.
 - A record can have up to 120,000 samples a channel, at 10 to 1,000 a second. At that size a change
   of filter takes about a second, and opening a file is much quicker than pasting its rows.
 
