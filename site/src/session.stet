@@ -38,6 +38,7 @@ pub live analysis = Analysis(@ground, @corner, @order)
 pub live unfiltered = Motion(@ground.rotated, @ground.hertz, none)
 
 pub live has_own_record = @example is none or @set_aside is not none
+
 pub live has_changed_settings =
   @cleanup != Cleanup(@record.station) or @corner != usual_corner or @order != :steep
 
