@@ -49,3 +49,9 @@ pub fn enter(tab: BrowserTab, step: Str, field: Str, text: Str) {
   tab.type(field, text)
   tab.press("enter")
 }
+
+pub fn export(tab: BrowserTab, button: Str) -> List<Text> {
+  tab.click(button)
+  file = tab.downloads().last() else panic("nothing was saved")
+  file.text().lines().map(line => Text(line))
+}

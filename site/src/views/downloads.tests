@@ -1,17 +1,11 @@
 import test_tabs { BrowserTab, css, open_tab, role }
 import ../examples/examples { Example }
-import ../helpers { bench_record, enter, open_with, paste_record }
+import ../helpers { bench_record, enter, export, open_with, paste_record }
 import ../motion/motion { Quantity }
 import ../motion/rotation { Direction }
 import ../words { figure }
 
 with test_tabs
-
-fn export(tab: BrowserTab, button: Str) -> List<Text> {
-  tab.click(button)
-  file = tab.downloads().last() else panic("nothing was saved")
-  file.text().lines().map(line => Text(line))
-}
 
 fn rows(lines: [Text]) -> List<List<Text>> {
   lines
