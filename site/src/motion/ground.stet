@@ -142,7 +142,7 @@ fn clean(timeline: Timeline, channel: Channel, cleanup: Cleanup, rest_samples: S
   Cleaned { leveled: calibrated.map(value => value - offset), counts, calibrated, offset }
 }
 
-fn measured_counts(timeline: Timeline, channel: Channel) -> List<i32?> {
+pub fn measured_counts(timeline: Timeline, channel: Channel) -> List<i32?> {
   List.filled_by(timeline.size, index => timeline.measured(channel, index))
 }
 

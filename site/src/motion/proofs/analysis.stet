@@ -142,6 +142,25 @@ pub proof fn only_a_hit_makes_a_peak_clipped(
   }
 }
 
+// Whatever limit was entered, a channel with a flat top feeds no peak that passes for reliable.
+pub proof fn a_flat_top_is_never_reliable(
+  timeline: Timeline,
+  cleanup: Cleanup,
+  corner: Choice,
+  order: Order,
+  channel: Channel,
+  count: i32,
+  quantity: Quantity,
+  direction: Direction,
+) {
+  require is_flat_top(measured_counts(timeline, channel), count)
+  require feeds(channel, direction, cleanup.azimuth)
+  claim if Ground(timeline, cleanup) returns ground
+      and Analysis(ground, corner, order) returns analysis {
+    analysis.peak(quantity, direction).verdict is not :steady | :gapped | :shifting | :sensitive
+  }
+}
+
 // A peak has its gaps mentioned, and isn't steady, if a channel that feeds it lacks even one count.
 pub proof fn a_gap_is_never_hidden(
   timeline: Timeline,
