@@ -8,6 +8,8 @@
   --shifting-soft: light-dark(#e8effd, #1c2a45);
   --sensitive: light-dark(#9a1f8f, #f3a3e9);
   --sensitive-soft: light-dark(#fbe9f8, #40203d);
+  --suspect: light-dark(#a83c05, #ffab7a);
+  --suspect-soft: light-dark(#ffebdd, #44261a);
   --paper: light-dark(#fcfaf6, #161514);
   --band: light-dark(#17a3b566, #2cc5d866);
   --drift: light-dark(#a99bd6, #7d6fb0);

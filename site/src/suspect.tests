@@ -96,7 +96,7 @@ test "so does a limit that's entered too high, and their gaps are still noted" {
   tab = open_with(Example.fault.text().replace("limit: -8192 8191", "limit: 16384"))
   expect verdicts(tab)
     == [suspect, suspect, steady, suspect, suspect, steady, suspect, suspect, "Shifts with filter"]
-  expect cautions(tab) == [flat_top("X", "-8192 and 8191"), flat_top("Y", "-8192 and 8191")]
+  expect cautions(tab) == [flat_top("X", "-8192"), flat_top("Y", "-8192 and 8191")]
   expect tab.count(css(".peak.suspect h4 small")) == 6 and tab.count(css(".suspect .range")) == 6
   expect export(tab, "Export record").count(line => line.ends_with("{suspect} - Has filled gaps"))
     == 6

@@ -2,6 +2,7 @@
 import ./motion/analysis { Analysis }
 import ./motion/ground { Ground }
 import ./motion/peak { Peak }
+import ./record/station { Channel }
 
 // Three significant digits, which is as much as any of these results deserves.
 pub fn figure(value: F64) -> Text {
@@ -44,6 +45,7 @@ pub fn headline(analysis: Analysis) -> Text {
   peaks = analysis.all_peaks()
   steady = peaks.count(peak => peak.verdict == :steady)
   clipped = peaks.count(peak => peak.verdict == :clipped)
+  suspect = peaks.count(peak => peak.verdict == :suspect)
   var text = match steady {
     9 => "All 9 peaks are steady."
     0 => "None of the 9 peaks is steady."
@@ -55,9 +57,13 @@ pub fn headline(analysis: Analysis) -> Text {
     text += " {clipped} are clipped, which no filter can repair."
   }
 
+  if suspect > 0 {
+    text += " {suspect} are from a suspect record: see the cautions above."
+  }
+
   movers = peaks.filter(peak => peak.verdict is :shifting | :sensitive)
   if movers.max_by(peak => peak.widest_change()) is some(worst) {
-    among = if clipped > 0 { " of the rest" } else { "" }
+    among = if clipped + suspect > 0 { " of the rest" } else { "" }
     name = "{worst.direction.name} {worst.quantity.name}"
     text += " The most sensitive{among} is {name}: {spread(worst)}."
   }
@@ -65,11 +71,18 @@ pub fn headline(analysis: Analysis) -> Text {
   text
 }
 
-// What's wrong with the record, if it's something that the peaks' verdicts don't cover.
+// What's wrong with the record, besides gaps and hits. None has a comma, since exports drop those.
 pub fn cautions(ground: Ground) -> List<Text> {
   var found = ground.flat_channels().map(channel => {
     "{channel.label} never changes. If it's disconnected then every peak that it feeds is wrong."
   })
+
+  for channel in Channel.all {
+    tops = ground.flat_tops_on(channel)
+    if not tops.is_empty() and ground.marks_on(channel).clipped.is_empty() {
+      found.push(flat_top_caution(channel, tops))
+    }
+  }
 
   if ground.is_mostly_filled() {
     found.push(
@@ -91,4 +104,9 @@ pub fn cautions(ground: Ground) -> List<Text> {
   }
 
   found
+}
+
+fn flat_top_caution(channel: Channel, tops: [i32]) -> Text {
+  counts = tops.map(count => "{count}").join(" and ")
+  "{channel.label} has a flat top at {counts} counts. It may have clipped there. Check the limit."
 }

@@ -68,6 +68,8 @@ pub fn Analysis.new(ground: Ground, corner: Choice, order: Order) -> Analysis {
         and peak.direction == direction
         and identical(peak.value, largest(result.motion.of(quantity).lanes[Int(direction)]))
         and (peak.verdict == :clipped) == not marks.clipped.is_empty()
+        and (peak.verdict == :suspect)
+          == (ground.is_suspect(direction) and marks.clipped.is_empty())
         and (peak.verdict != :steady or marks.filled.is_empty())
         and (peak.verdict == :gapped or peak.hides_gaps()) == not marks.filled.is_empty()
     }
@@ -138,7 +140,14 @@ fn peak_of(
 ) -> Peak {
   lane = Int(direction)
   trials = runs.map(run => Trial { filter: run.filter, value: run.peak(quantity, direction) })
-  Peak(quantity, direction, motion.of(quantity).lanes[lane], trials, ground.marks_along(direction))
+  Peak(
+    quantity,
+    direction,
+    motion.of(quantity).lanes[lane],
+    trials,
+    ground.marks_along(direction),
+    ground.is_suspect(direction),
+  )
 }
 
 pub fn Analysis.peak(self, quantity: Quantity, direction: Direction) -> read Peak {

@@ -1,4 +1,5 @@
 // The pipeline up to the filter: from a timeline of counts to the ground's acceleration.
+import ../record/flatness { flat_tops }
 import ../record/marks { Marks, covers }
 import ../record/station { Azimuth, Channel, Gain, Station }
 import ../record/timeline { Timeline }
@@ -18,7 +19,13 @@ pub fn Cleanup.new(station: Station) -> Cleanup {
 }
 
 // One channel after each step. `offset` is its resting level, in cm/s².
-type Cleaned { counts: List<F64>, calibrated: List<F64>, leveled: List<F64>, offset: F64 }
+type Cleaned {
+  counts: List<F64>,
+  calibrated: List<F64>,
+  leveled: List<F64>,
+  offset: F64,
+  flat_tops: List<i32>,
+}
 
 // `cleanup` has the settings that everything else here was made with.
 pub type Ground {
@@ -32,6 +39,7 @@ pub type Ground {
   pub readonly rotated: Traces,
   channel_marks: [Marks; 3],
   direction_marks: [Marks; 3],
+  flat_tops: [List<i32>; 3],
 }
   claim @calibrated.size == @counts.size
     and @leveled.size == @counts.size
@@ -104,6 +112,11 @@ pub fn Ground.new(timeline: Timeline, cleanup: Cleanup) -> Ground {
     }
   }
 
+  // A channel's flat tops are those of its own measured counts, whatever the settings.
+  claim every channel: Channel {
+    result.flat_tops_on(channel) == flat_tops(measured_counts(timeline, channel))
+  }
+
   hertz = station.hertz(timeline.grid.rate)
   rest_samples: Size = (cleanup.rest_seconds * hertz).round().to_int_clamped(1, timeline.size)
   x = clean(timeline, :x, cleanup, rest_samples)
@@ -125,6 +138,7 @@ pub fn Ground.new(timeline: Timeline, cleanup: Cleanup) -> Ground {
       Marks(timeline, sources(:east, cleanup.azimuth)),
       Marks(timeline, sources(:up, cleanup.azimuth)),
     ],
+    flat_tops: [take x.flat_tops, take y.flat_tops, take z.flat_tops],
   }
 }
 
@@ -139,7 +153,13 @@ fn clean(timeline: Timeline, channel: Channel, cleanup: Cleanup, rest_samples: S
   counts = fill_gaps(measured, rest, cleanup.fill)
   calibrated = counts.map(count => calibrate(count, gain))
   offset = calibrate(rest, gain)
-  Cleaned { leveled: calibrated.map(value => value - offset), counts, calibrated, offset }
+  Cleaned {
+    leveled: calibrated.map(value => value - offset),
+    counts,
+    calibrated,
+    offset,
+    flat_tops: flat_tops(measured),
+  }
 }
 
 pub fn measured_counts(timeline: Timeline, channel: Channel) -> List<i32?> {
@@ -150,6 +170,13 @@ pub fn Ground.marks_on(self, channel: Channel) -> read Marks { @channel_marks[In
 
 pub fn Ground.marks_along(self, direction: Direction) -> read Marks {
   @direction_marks[Int(direction)]
+}
+
+pub fn Ground.flat_tops_on(self, channel: Channel) -> [i32] { @flat_tops[Int(channel)] }
+
+// Whether the record may have missed this direction's true peaks, even with no count at the limit.
+pub fn Ground.is_suspect(self, direction: Direction) -> Bool {
+  sources(direction, @cleanup.azimuth).any(channel => not @flat_tops_on(channel).is_empty())
 }
 
 // The channels whose counts never change, as when a wire is cut.

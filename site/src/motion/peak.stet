@@ -15,6 +15,7 @@ pub table Verdict | label: Str {
   gapped          | "Has filled gaps"
   shifting        | "Shifts with filter"
   sensitive       | "Depends on filter"
+  suspect         | "Suspect record"
   clipped         | "Clipped: unreliable"
 }
 
@@ -34,10 +35,11 @@ pub type Peak {
   // No nearby filter moves a steady peak by more than a tenth.
   claim @verdict != :steady
     or every trial in @trials { (trial.value - @value).abs() <= 0.1 * @value }
-  // Unless it's clipped, it depends on the filter just when one moves it by over 30%. Short of
-  // that, it shifts just when one moves it by over 10%.
-  claim @verdict == :clipped or (@verdict == :sensitive) == is_moved(@value, @trials, 0.3)
-  claim (@verdict is :clipped | :sensitive)
+  // Unless it's clipped or suspect, it depends on the filter just when one moves it by over 30%.
+  // Short of that, it shifts just when one moves it by over 10%.
+  claim (@verdict is :clipped | :suspect)
+    or (@verdict == :sensitive) == is_moved(@value, @trials, 0.3)
+  claim (@verdict is :clipped | :suspect | :sensitive)
     or (@verdict == :shifting) == is_moved(@value, @trials, 0.1)
 
 // A value that isn't a number counts as moved.
@@ -51,9 +53,11 @@ pub fn Peak.new(
   samples: [F64],
   take trials: List<Trial>,
   marks: Marks,
+  is_suspect: Bool,
 ) -> Peak {
   claim result.quantity == quantity and result.direction == direction
   claim (result.verdict == :clipped) == not marks.clipped.is_empty()
+  claim (result.verdict == :suspect) == (is_suspect and marks.clipped.is_empty())
   claim result.verdict != :steady or marks.filled.is_empty()
   claim identical(result.value, traces.largest(samples)) and identical(result.trials, trials)
 
@@ -62,12 +66,13 @@ pub fn Peak.new(
 
   value = traces.largest(samples)
   index = samples.find_where(sample => sample.abs() == value) else 0
-  verdict = judge(value, trials, marks)
+  verdict = judge(value, trials, marks, is_suspect)
   Peak { quantity, direction, value, index, trials, verdict, has_gaps: not marks.filled.is_empty() }
 }
 
-fn judge(value: F64, trials: [Trial], marks: Marks) -> Verdict {
+fn judge(value: F64, trials: [Trial], marks: Marks, is_suspect: Bool) -> Verdict {
   if not marks.clipped.is_empty() { return :clipped }
+  if is_suspect { return :suspect }
   if not stay_within(shifting_within, value, trials) { return :sensitive }
   if not stay_within(steady_within, value, trials) { return :shifting }
   if marks.filled.is_empty() { :steady } else { :gapped }

@@ -2,9 +2,14 @@ import ../record/marks { Span }
 
 const somewhere: List<Span> = [Span { from: 0, to: 1 }]
 
-fn peak_with(other: F64, filled: List<Span> = [], clipped: List<Span> = []) -> Peak {
+fn peak_with(
+  other: F64,
+  filled: List<Span> = [],
+  clipped: List<Span> = [],
+  is_suspect: Bool = false,
+) -> Peak {
   trials = [100.0, other].map(value => Trial { filter: Filter { step: 7, order: :steep }, value })
-  Peak(:velocity, :east, [20.0, -100.0, 60.0], trials, Marks { filled, clipped })
+  Peak(:velocity, :east, [20.0, -100.0, 60.0], trials, Marks { filled, clipped }, is_suspect)
 }
 
 test "a peak is the greatest distance from zero, on either side" {
@@ -23,6 +28,12 @@ test "a gap keeps a peak from being steady, and clipping outranks everything" {
   expect peak_with(100.0, filled: somewhere).verdict == :gapped
   expect peak_with(50.0, filled: somewhere).verdict == :sensitive
   expect peak_with(each(50.0, 100.0), filled: somewhere, clipped: somewhere).verdict == :clipped
+}
+
+test "a suspect record outranks all but clipping, and its gaps are still noted" {
+  peak = peak_with(each(50.0, 80.0, 100.0), filled: somewhere, is_suspect: true)
+  expect peak.verdict == :suspect and peak.hides_gaps()
+  expect peak_with(100.0, clipped: somewhere, is_suspect: true).verdict == :clipped
 }
 
 test "the widest change is the larger of the fall and the rise" {

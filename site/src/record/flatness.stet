@@ -19,3 +19,28 @@ pub spec fn is_flat_top(counts: [i32?], count: i32) -> Bool {
         or (counts.get(at + 3) is some(some(after)) and (Int(after) - count).abs() >= 10))
   }
 }
+
+// The counts at which a channel has a flat top. A smooth crest may repeat too, but gets there
+// gently.
+pub fn flat_tops(counts: [i32?]) -> List<i32> {
+  claim every count: i32 { result.has(count) == is_flat_top(counts, count) }
+
+  measured = counts.filter_map(count => count)
+  (some(lowest), some(highest)) = (measured.min(), measured.max()) else return []
+  [lowest, highest].filter(extreme => has_abrupt_run(counts, extreme))
+}
+
+fn has_abrupt_run(counts: [i32?], count: i32) -> Bool {
+  for at in 0..counts.size - 2 {
+    is_run = counts[at] == count and counts[at + 1] == count and counts[at + 2] == count
+    if is_run and (is_far_from(count, counts, at - 1) or is_far_from(count, counts, at + 3)) {
+      return true
+    }
+  }
+
+  false
+}
+
+fn is_far_from(count: i32, counts: [i32?], index: Int) -> Bool {
+  counts.get(index) is some(some(other)) and (Int(other) - count).abs() >= 10
+}

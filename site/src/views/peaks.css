@@ -23,6 +23,7 @@ h3 { font-size: 0.8125rem; font-weight: 600; color: var(--muted-foreground); }
 .gapped, [data-verdict="gapped"] { --tone: var(--warning); --tone-soft: var(--warning-soft); }
 .shifting, [data-verdict="shifting"] { --tone: var(--shifting); --tone-soft: var(--shifting-soft); }
 .sensitive, [data-verdict="sensitive"] { --tone: var(--sensitive); --tone-soft: var(--sensitive-soft); }
+.suspect, [data-verdict="suspect"] { --tone: var(--suspect); --tone-soft: var(--suspect-soft); }
 .clipped, [data-verdict="clipped"] { --tone: var(--destructive); --tone-soft: var(--destructive-soft); }
 
 .verdict {
@@ -38,8 +39,8 @@ h3 { font-size: 0.8125rem; font-weight: 600; color: var(--muted-foreground); }
   background: var(--tone-soft);
 }
 
-.peak.sensitive, .peak.clipped { border-color: color-mix(in oklab, var(--tone) 45%, transparent); }
-.clipped strong { color: var(--muted-foreground); font-weight: 500; }
+.peak.sensitive, .peak.suspect, .peak.clipped { border-color: color-mix(in oklab, var(--tone) 45%, transparent); }
+.suspect strong, .clipped strong { color: var(--muted-foreground); font-weight: 500; }
 
 rect { fill: var(--secondary); }
 polyline { fill: none; stroke: var(--tone); stroke-width: 1.75; stroke-linejoin: round; }

@@ -47,6 +47,7 @@ pub view VerdictBadge(verdict: Verdict) {
     :gapped => icons.unlink
     :shifting => icons.move_vertical
     :sensitive => icons.triangle_alert
+    :suspect => icons.flag
     :clipped => icons.octagon_x
   }
 

@@ -45,8 +45,13 @@ pub view Trials() {
 }
 
 fn title_of(quantity: Quantity, direction: Direction) -> Text {
-  is_clipped = session.analysis.peak(quantity, direction).verdict == :clipped
-  "{direction.label}, {quantity.unit}{if is_clipped { " (clipped)" } else { "" }}"
+  warning = match session.analysis.peak(quantity, direction).verdict {
+    :clipped => " (clipped)"
+    :suspect => " (suspect record)"
+    :steady | :gapped | :shifting | :sensitive => ""
+  }
+
+  "{direction.label}, {quantity.unit}{warning}"
 }
 
 const flaw_columns = [

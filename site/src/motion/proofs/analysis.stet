@@ -31,6 +31,8 @@ pub proof fn the_verdict_follows_the_nearby_filters(
     analysis.peak(quantity, direction).verdict
       == if not marks.clipped.is_empty() {
         :clipped
+      } else if ground.is_suspect(direction) {
+        :suspect
       } else if is_moved_by_over(0.3, chosen, ground, quantity, direction) {
         :sensitive
       } else if is_moved_by_over(0.1, chosen, ground, quantity, direction) {
@@ -157,7 +159,7 @@ pub proof fn a_flat_top_is_never_reliable(
   require feeds(channel, direction, cleanup.azimuth)
   claim if Ground(timeline, cleanup) returns ground
       and Analysis(ground, corner, order) returns analysis {
-    analysis.peak(quantity, direction).verdict is not :steady | :gapped | :shifting | :sensitive
+    analysis.peak(quantity, direction).verdict is :clipped | :suspect
   }
 }
 
