@@ -1,7 +1,7 @@
 // Good records that are spoiled in one way each, and all that the page and its exports say of them.
 import test_tabs { BrowserTab, css, role }
 import ./examples/examples { Example }
-import ./helpers { export, open_with }
+import ./helpers { enter, export, open_with }
 import ./motion/motion { Quantity }
 import ./stage { stage_of }
 
@@ -122,4 +122,34 @@ test "a smaller step isn't, and nor are two samples" {
     each(([19_991, 20_000, 20_000, 20_000, 19_991][..], "42.8"), ([20_000, 20_000][..], "43.4"))
   tab = open_with(with_z_at_50_s(first))
   expect cautions(tab) == [] and verdicts(tab)[2] == steady and peaks_along(tab, "up")[0] == peak
+}
+
+const end_caution = "The ground is still moving at the end or the shaking is little above the noise. The peak may have been missed."
+
+fn start_caution(seconds: Int) -> Text {
+  "The ground isn't still in the first {seconds} s. The offset may be wrong unless you shorten the rest in step 3. If the record began late then the peak may have been missed."
+}
+
+fn between(from: F64, to: F64) -> Text {
+  mexico_city((_, time, counts) => if from <= time < to { counts } else { [] })
+}
+
+test "a record that ends or begins while the ground shakes has nine suspect peaks" {
+  set_time_limit(120s)
+  (from, to, caution, east) =
+    each((0.0, 30.0, Text(end_caution), "18.0"), (55.0, 140.0, start_caution(5), "24.2"))
+  tab = open_with(between(from, to))
+  expect peaks_along(tab, "east")[0] == east
+  expect verdicts(tab) == by_direction(suspect, suspect, suspect) and cautions(tab) == [caution]
+  expect tab.texts(css("#headline"))
+    == ["None of the 9 peaks is steady. 9 are from a suspect record: see the cautions above."]
+}
+
+test "one that ends after the shaking has none, unless its rest is made too long" {
+  set_time_limit(120s)
+  tab = open_with(between(0.0, 120.0))
+  expect verdicts(tab) == by_direction(steady, steady, steady) and cautions(tab) == []
+  enter(tab, "Remove offset", "Seconds at rest", "60")
+  expect verdicts(tab) == by_direction(suspect, suspect, suspect)
+  expect cautions(tab) == [start_caution(60)]
 }
