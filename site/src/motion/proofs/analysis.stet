@@ -163,6 +163,36 @@ pub proof fn a_flat_top_is_never_reliable(
   }
 }
 
+// Whether a sample, with its offset removed, is over a tenth of every sample on every channel.
+spec fn is_shaking_at(ground: Ground, channel: Channel, index: Size) -> Bool {
+  every lane in ground.leveled.lanes {
+    every other in lane {
+      ground.leveled.lanes[Int(channel)][index].abs() > 0.1 * other.abs()
+    }
+  }
+}
+
+// If any channel measured shaking in the rest or in the last 5 s, no peak passes for reliable.
+pub proof fn a_record_cut_short_is_never_reliable(
+  timeline: Timeline,
+  cleanup: Cleanup,
+  corner: Choice,
+  order: Order,
+  channel: Channel,
+  index: Size,
+  quantity: Quantity,
+  direction: Direction,
+) {
+  require index < timeline.size and timeline.measured(channel, index) is not none
+  claim if Ground(timeline, cleanup) returns ground
+      and (index < ground.rest_samples
+        or (timeline.size - index) * 1000 <= 5 * timeline.grid.rate.units)
+      and is_shaking_at(ground, channel, index)
+      and Analysis(ground, corner, order) returns analysis {
+    analysis.peak(quantity, direction).verdict is :clipped | :suspect
+  }
+}
+
 // A peak has its gaps mentioned, and isn't steady, if a channel that feeds it lacks even one count.
 pub proof fn a_gap_is_never_hidden(
   timeline: Timeline,
