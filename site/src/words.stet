@@ -97,9 +97,15 @@ pub fn cautions(ground: Ground) -> List<Text> {
     )
   }
 
-  if ground.is_rest_disturbed() {
+  if ground.is_rest_disturbed {
     found.push(
-      "The ground isn't still in the first {seconds} s. The offset may be wrong unless you shorten the rest in step 3."
+      "The ground isn't still in the first {seconds} s. The offset may be wrong unless you shorten the rest in step 3. If the record began late then the peak may have been missed."
+    )
+  }
+
+  if ground.is_end_disturbed {
+    found.push(
+      "The ground is still moving at the end or the shaking is little above the noise. The peak may have been missed."
     )
   }
 

@@ -5,7 +5,7 @@ import ../record/packets { Packet }
 import ../record/station { Channel, Limits, Rate }
 import ../record/timeline { Timeline }
 import ./filter { Choice, Filter, Order, nearby }
-import ./ground { Cleanup, Ground, measured_counts }
+import ./ground { Cleanup, Ground, measured_counts, still_within }
 import ./motion { Motion, Quantity }
 import ./peak { Peak, Trial, is_moved }
 import ./rotation { Direction, feeds }

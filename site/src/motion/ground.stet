@@ -37,6 +37,8 @@ pub type Ground {
   pub readonly offsets: [F64; 3],
   pub readonly leveled: Traces,
   pub readonly rotated: Traces,
+  pub readonly is_rest_disturbed: Bool,
+  pub readonly is_end_disturbed: Bool,
   channel_marks: [Marks; 3],
   direction_marks: [Marks; 3],
   flat_tops: [List<i32>; 3],
@@ -117,6 +119,10 @@ pub fn Ground.new(timeline: Timeline, cleanup: Cleanup) -> Ground {
     result.flat_tops_on(channel) == flat_tops(measured_counts(timeline, channel))
   }
 
+  claim result.rest_samples <= timeline.size
+  claim result.is_rest_disturbed == is_moving_at_start(result.leveled, result.rest_samples)
+  claim result.is_end_disturbed == is_moving_at_end(timeline, result.leveled)
+
   hertz = station.hertz(timeline.grid.rate)
   rest_samples: Size = (cleanup.rest_seconds * hertz).round().to_int_clamped(1, timeline.size)
   x = clean(timeline, :x, cleanup, rest_samples)
@@ -131,6 +137,8 @@ pub fn Ground.new(timeline: Timeline, cleanup: Cleanup) -> Ground {
     calibrated: Traces(take x.calibrated, take y.calibrated, take z.calibrated),
     offsets: [x.offset, y.offset, z.offset],
     rotated: rotate(leveled, cleanup.azimuth),
+    is_rest_disturbed: is_moving_at_start(leveled, rest_samples),
+    is_end_disturbed: is_moving_at_end(timeline, leveled),
     leveled,
     channel_marks: [Marks(timeline, [:x]), Marks(timeline, [:y]), Marks(timeline, [:z])],
     direction_marks: [
@@ -176,7 +184,9 @@ pub fn Ground.flat_tops_on(self, channel: Channel) -> [i32] { @flat_tops[Int(cha
 
 // Whether the record may have missed this direction's true peaks, even with no count at the limit.
 pub fn Ground.is_suspect(self, direction: Direction) -> Bool {
-  sources(direction, @cleanup.azimuth).any(channel => not @flat_tops_on(channel).is_empty())
+  @is_rest_disturbed
+    or @is_end_disturbed
+    or sources(direction, @cleanup.azimuth).any(channel => not @flat_tops_on(channel).is_empty())
 }
 
 // The channels whose counts never change, as when a wire is cut.
@@ -192,9 +202,48 @@ pub fn Ground.channels_without_rest(self) -> List<Channel> {
 }
 
 // Whether the stretch that's taken to be at rest reaches a tenth of the strongest shaking.
-pub fn Ground.is_rest_disturbed(self) -> Bool {
-  at_rest = largest(@leveled.lanes.map(lane => largest(lane[..@rest_samples])))
-  at_rest > 0.1 * largest(@leveled.lanes.map(largest))
+fn is_moving_at_start(leveled: Traces, rest_samples: Size) -> Bool {
+  require rest_samples <= leveled.size
+  claim never panics
+  claim result == any channel: Channel {
+    any index in 0..rest_samples {
+      leveled.lanes[Int(channel)][index].abs() > still_within(leveled)
+    }
+  }
+
+  still = still_within(leveled)
+  Channel.all.any(channel => {
+    leveled.lanes[Int(channel)][..rest_samples].any(sample => sample.abs() > still)
+  })
+}
+
+// The ground counts as still up to a tenth of the strongest shaking on any channel.
+pub fn still_within(leveled: Traces) -> F64 { 0.1 * largest(leveled.lanes.map(largest)) }
+
+// Only what was measured in the last 5 s counts, since a fill says nothing about the ground.
+fn is_moving_at_end(timeline: Timeline, leveled: Traces) -> Bool {
+  require leveled.size == timeline.size
+  claim never panics
+  claim result == any index in 0..timeline.size {
+    any channel: Channel {
+      (timeline.size - index) * 1000 <= 5 * timeline.grid.rate.units
+        and timeline.measured(channel, index) is not none
+        and leveled.lanes[Int(channel)][index].abs() > still_within(leveled)
+    }
+  }
+
+  still = still_within(leveled)
+  from = max(timeline.size - 5 * timeline.grid.rate.units / 1000, 0)
+  for index in from..timeline.size {
+    is_moving = Channel.all.any(channel => {
+      timeline.measured(channel, index) is not none
+        and leveled.lanes[Int(channel)][index].abs() > still
+    })
+
+    if is_moving { return true }
+  }
+
+  false
 }
 
 pub fn Ground.is_mostly_filled(self) -> Bool {

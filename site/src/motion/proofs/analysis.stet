@@ -161,6 +161,11 @@ pub proof fn a_flat_top_is_never_reliable(
       and Analysis(ground, corner, order) returns analysis {
     analysis.peak(quantity, direction).verdict is :clipped | :suspect
   }
+
+  if Ground(timeline, cleanup) returns ground {
+    prove ground.flat_tops_on(channel).has(count)
+    prove ground.is_suspect(direction)
+  }
 }
 
 // Whether a sample, with its offset removed, is over a tenth of every sample on every channel.
@@ -170,6 +175,17 @@ spec fn is_shaking_at(ground: Ground, channel: Channel, index: Size) -> Bool {
       ground.leveled.lanes[Int(channel)][index].abs() > 0.1 * other.abs()
     }
   }
+}
+
+proof fn shaking_is_not_still(ground: Ground, channel: Channel, index: Size) {
+  require index < ground.leveled.size and is_shaking_at(ground, channel, index)
+
+  spec size = ground.leveled.lanes[Int(channel)][index].abs()
+  claim size > still_within(ground.leveled)
+
+  prove size > 0.0
+  prove every lane in ground.leveled.lanes { not largest(lane).is_nan() }
+  prove every lane in ground.leveled.lanes { size > 0.1 * largest(lane) }
 }
 
 // If any channel measured shaking in the rest or in the last 5 s, no peak passes for reliable.
@@ -190,6 +206,14 @@ pub proof fn a_record_cut_short_is_never_reliable(
       and is_shaking_at(ground, channel, index)
       and Analysis(ground, corner, order) returns analysis {
     analysis.peak(quantity, direction).verdict is :clipped | :suspect
+  }
+
+  if Ground(timeline, cleanup) returns ground and is_shaking_at(ground, channel, index) {
+    shaking_is_not_still(ground, channel, index)
+    prove if index < ground.rest_samples { ground.is_rest_disturbed }
+    prove if (timeline.size - index) * 1000 <= 5 * timeline.grid.rate.units {
+      ground.is_end_disturbed
+    }
   }
 }
 
