@@ -153,3 +153,18 @@ test "one that ends after the shaking has none, unless its rest is made too long
   expect verdicts(tab) == by_direction(suspect, suspect, suspect)
   expect cautions(tab) == [start_caution(60)]
 }
+
+test "a dead channel makes the peaks that it feeds suspect, whichever way the sensor is turned" {
+  set_time_limit(120s)
+  tab = open_with(mexico_city((channel, _, counts) => {
+    counts.map(count => if channel == "X" { 3742 } else { count })
+  }))
+
+  expect peaks_along(tab, "north") == ["0", "0", "0"]
+  expect verdicts(tab) == by_direction(suspect, steady, steady)
+  enter(tab, "Rotate", "X points, in degrees from north", "27")
+  expect peaks_along(tab, "north")[0] == "43.5" and peaks_along(tab, "east")[0] == "85.4"
+  expect verdicts(tab) == by_direction(suspect, suspect, steady)
+  expect cautions(tab)
+    == ["X never changes. If it's disconnected then every peak that it feeds is wrong."]
+}
