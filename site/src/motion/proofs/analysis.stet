@@ -168,6 +168,25 @@ pub proof fn a_flat_top_is_never_reliable(
   }
 }
 
+// Nor does a channel that measured one count all along, or none that its copies agree on.
+pub proof fn a_dead_channel_is_never_reliable(
+  timeline: Timeline,
+  cleanup: Cleanup,
+  corner: Choice,
+  order: Order,
+  channel: Channel,
+  stuck_at: i32,
+  quantity: Quantity,
+  direction: Direction,
+) {
+  require every count in measured_counts(timeline, channel) { count is none or count == stuck_at }
+  require feeds(channel, direction, cleanup.azimuth)
+  claim if Ground(timeline, cleanup) returns ground
+      and Analysis(ground, corner, order) returns analysis {
+    analysis.peak(quantity, direction).verdict is :clipped | :suspect
+  }
+}
+
 // Whether a sample, with its offset removed, is over a tenth of every sample on every channel.
 spec fn is_shaking_at(ground: Ground, channel: Channel, index: Size) -> Bool {
   every lane in ground.leveled.lanes {
