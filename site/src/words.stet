@@ -73,7 +73,7 @@ pub fn headline(analysis: Analysis) -> Text {
 
 // What's wrong with the record, besides gaps and hits. None has a comma, since exports drop those.
 pub fn cautions(ground: Ground) -> List<Text> {
-  var found = ground.flat_channels().map(channel => {
+  var found = Channel.all.filter(channel => ground.is_dead(channel)).map(channel => {
     "{channel.label} never changes. If it's disconnected then every peak that it feeds is wrong."
   })
 

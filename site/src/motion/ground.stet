@@ -1,5 +1,5 @@
 // The pipeline up to the filter: from a timeline of counts to the ground's acceleration.
-import ../record/flatness { flat_tops }
+import ../record/flatness { flat_tops, never_changes }
 import ../record/marks { Marks, covers }
 import ../record/station { Azimuth, Channel, Gain, Station }
 import ../record/timeline { Timeline }
@@ -25,6 +25,7 @@ type Cleaned {
   leveled: List<F64>,
   offset: F64,
   flat_tops: List<i32>,
+  is_dead: Bool,
 }
 
 // `cleanup` has the settings that everything else here was made with.
@@ -42,6 +43,7 @@ pub type Ground {
   channel_marks: [Marks; 3],
   direction_marks: [Marks; 3],
   flat_tops: [List<i32>; 3],
+  dead: [Bool; 3],
 }
   claim @calibrated.size == @counts.size
     and @leveled.size == @counts.size
@@ -114,9 +116,10 @@ pub fn Ground.new(timeline: Timeline, cleanup: Cleanup) -> Ground {
     }
   }
 
-  // A channel's flat tops are those of its own measured counts, whatever the settings.
+  // A channel is found flat-topped or dead from its own measured counts, whatever the settings.
   claim every channel: Channel {
     result.flat_tops_on(channel) == flat_tops(measured_counts(timeline, channel))
+      and result.is_dead(channel) == never_changes(measured_counts(timeline, channel))
   }
 
   claim result.rest_samples <= timeline.size
@@ -147,6 +150,7 @@ pub fn Ground.new(timeline: Timeline, cleanup: Cleanup) -> Ground {
       Marks(timeline, sources(:up, cleanup.azimuth)),
     ],
     flat_tops: [take x.flat_tops, take y.flat_tops, take z.flat_tops],
+    dead: [x.is_dead, y.is_dead, z.is_dead],
   }
 }
 
@@ -167,6 +171,7 @@ fn clean(timeline: Timeline, channel: Channel, cleanup: Cleanup, rest_samples: S
     calibrated,
     offset,
     flat_tops: flat_tops(measured),
+    is_dead: never_changes(measured),
   }
 }
 
@@ -182,16 +187,14 @@ pub fn Ground.marks_along(self, direction: Direction) -> read Marks {
 
 pub fn Ground.flat_tops_on(self, channel: Channel) -> [i32] { @flat_tops[Int(channel)] }
 
+pub fn Ground.is_dead(self, channel: Channel) -> Bool { @dead[Int(channel)] }
+
 // Whether the record may have missed this direction's true peaks, even with no count at the limit.
 pub fn Ground.is_suspect(self, direction: Direction) -> Bool {
   @is_rest_disturbed
     or @is_end_disturbed
-    or sources(direction, @cleanup.azimuth).any(channel => not @flat_tops_on(channel).is_empty())
-}
-
-// The channels whose counts never change, as when a wire is cut.
-pub fn Ground.flat_channels(self) -> List<Channel> {
-  Channel.all.filter(channel => largest(@leveled.lanes[Int(channel)]) == 0.0)
+    or sources(direction, @cleanup.azimuth)
+      .any(channel => @is_dead(channel) or not @flat_tops_on(channel).is_empty())
 }
 
 // The channels that have no measured count in the stretch that's taken to be at rest.

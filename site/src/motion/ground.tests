@@ -45,8 +45,8 @@ test "marks follow a channel into the directions that it feeds, and no others" {
   expect askew.marks_along(:up) == Marks { filled: [], clipped: [] }
 }
 
-test "a flat channel is noticed, and so is shaking in the resting stretch" {
-  expect ground_with().flat_channels() == [:z]
+test "a dead channel is noticed, and so is shaking in the resting stretch" {
+  expect Channel.all.filter(channel => ground_with().is_dead(channel)) == [:z]
   expect not ground_with().is_rest_disturbed
   expect ground_with(rest_seconds: 600.0).is_rest_disturbed
 }

@@ -44,3 +44,13 @@ fn has_abrupt_run(counts: [i32?], count: i32) -> Bool {
 fn is_far_from(count: i32, counts: [i32?], index: Int) -> Bool {
   counts.get(index) is some(some(other)) and (Int(other) - count).abs() >= 10
 }
+
+// Whether every measured count is the same, as when a wire is cut.
+pub fn never_changes(counts: [i32?]) -> Bool {
+  claim result == every one in counts {
+    every other in counts { one is none or other is none or one == other }
+  }
+
+  first = counts.first_where(count => count is not none) else return true
+  counts.all(count => count is none or count == first)
+}

@@ -20,3 +20,8 @@ test "a step can span the whole range of a count" {
   (low, high) = (i32.min_value(), i32.max_value())
   expect flat_tops([low, high, high, high]) == [high]
 }
+
+test "a gap isn't a change, but one count is" {
+  expect never_changes([none, 7, none, 7]) and never_changes([none, none])
+  expect not never_changes([7, 7, none, 8])
+}
