@@ -168,3 +168,36 @@ test "a dead channel makes the peaks that it feeds suspect, whichever way the se
   expect cautions(tab)
     == ["X never changes. If it's disconnected then every peak that it feeds is wrong."]
 }
+
+// Mexico City as a spreadsheet's rows. Its packets come in order, and none is lost or repeated.
+fn as_rows(has_times: Bool) -> Text {
+  lines = Example.lake.text().lines().map(line => Text(line))
+  columns = ["X ", "Y ", "Z "].map(channel => {
+    lines
+      .filter(line => line.starts_with(channel))
+      .flat_map(line => line.words().list()[2..].map(word => Text(word)))
+  })
+
+  rows = List.filled_by(7000, i => {
+    time = if has_times { "{(F64(i) / 50.0).to_fixed(2)} " } else { "" }
+    "{time}{columns[0][i]} {columns[1][i]} {columns[2][i]}"
+  })
+
+  (lines[..6] + rows).join("\n")
+}
+
+test "rows with no times get a caution, which changes no verdict" {
+  set_time_limit(180s)
+  has_times = each(false, true)
+  tab = open_with(as_rows(has_times))
+  expected: List<Text> = if has_times {
+    []
+  } else {
+    ["The rows have no times. Repeated or lost rows can't be found without times."]
+  }
+
+  expect verdicts(tab) == by_direction(steady, steady, steady) and cautions(tab) == expected
+  peaks = tab.texts(css(".peak strong"))
+  tab.click("Mexico City")
+  expect tab.texts(css(".peak strong")) == peaks and tab.count(css(".alert")) == 0
+}
