@@ -25,7 +25,9 @@ view Page() {
   </header>
   <main>
     <RecordTitle/>
-    for caution in cautions(session.ground) { <p class="alert warning" role="status">{caution}</p> }
+    for caution in cautions(session.record, session.ground) {
+      <p class="alert warning" role="status">{caution}</p>
+    }
     <Pipeline/>
     <div class="results"><Peaks/><Overhead/></div>
     <div class="tables"><Trials/><div class="side"><Flaws/><Glossary/></div></div>

@@ -102,7 +102,7 @@ fn preamble(record: Record, ground: Ground, analysis: Analysis) -> Text {
     "filter: Butterworth high-pass at {analysis.filter.corner()} Hz with {analysis.filter.order.poles} poles each way",
     "units: cm and s",
   ]
-  for caution in cautions(ground) { lines.push("caution: {caution}") }
+  for caution in cautions(record, ground) { lines.push("caution: {caution}") }
   for peak in analysis.all_peaks() {
     gaps = if peak.hides_gaps() { " - Has filled gaps" } else { "" }
     lines.push(

@@ -2,6 +2,7 @@
 import ./motion/analysis { Analysis }
 import ./motion/ground { Ground }
 import ./motion/peak { Peak }
+import ./record/record { Record }
 import ./record/station { Channel }
 
 // Three significant digits, which is as much as any of these results deserves.
@@ -72,7 +73,7 @@ pub fn headline(analysis: Analysis) -> Text {
 }
 
 // What's wrong with the record, besides gaps and hits. None has a comma, since exports drop those.
-pub fn cautions(ground: Ground) -> List<Text> {
+pub fn cautions(record: Record, ground: Ground) -> List<Text> {
   var found = Channel.all.filter(channel => ground.is_dead(channel)).map(channel => {
     "{channel.label} never changes. If it's disconnected then every peak that it feeds is wrong."
   })
@@ -107,6 +108,10 @@ pub fn cautions(ground: Ground) -> List<Text> {
     found.push(
       "The ground is still moving at the end or the shaking is little above the noise. The peak may have been missed."
     )
+  }
+
+  if not record.has_times {
+    found.push("The rows have no times. Repeated or lost rows can't be found without times.")
   }
 
   found

@@ -180,12 +180,13 @@ fn Draft.finish(take self) -> Record fails Problem {
 
   station = @header.station() catch error { fail header_problem(error) }
   start = @earliest?.1 else "0"
-  sent = if @packets.is_empty() { as_packets(@untimed_rows) } else { take @packets }
+  has_times = not @packets.is_empty()
+  sent = if has_times { take @packets } else { as_packets(@untimed_rows) }
   timeline = Timeline(sent, station.rate, station.limits) catch error {
     fail timeline_problem(error)
   }
 
-  Record { station, start, tally: Tally(sent, timeline.grid), timeline }
+  Record { station, start, has_times, tally: Tally(sent, timeline.grid), timeline }
 }
 
 // Rows with no times are taken to be in order and complete, so each column is one long packet.
