@@ -243,3 +243,10 @@ test "a channel that misses the whole rest is pointed out, since its offset isn'
   enter(tab, "Remove offset", "Seconds at rest", "5.02")
   expect tab.count(css(".alert")) == 0
 }
+
+const simulated = "# simulated: This example was made up by the page. No station recorded it."
+
+test "an example's export says that it's simulated" {
+  set_time_limit(120s)
+  expect export(open_tab("/"), "Export record").has(simulated)
+}
