@@ -250,3 +250,23 @@ test "an example's export says that it's simulated" {
   set_time_limit(120s)
   expect export(open_tab("/"), "Export record").has(simulated)
 }
+
+// How many of the two files say so.
+fn called_simulated(tab: BrowserTab) -> Int {
+  ["Export record", "Export peaks"].count(button => export(tab, button).has(simulated))
+}
+
+test "both files are called simulated just while an example is open, and those have no caution" {
+  set_time_limit(180s)
+  tab = open_with(bench_record())
+  for example in Example.all {
+    tab.click(example.title)
+    expect called_simulated(tab) == 2 and tab.count(css(".alert")) == 0
+    tab.click("Your record")
+    expect called_simulated(tab) == 0
+  }
+
+  tab.click("Near the fault")
+  paste_record(tab, Example.fault.text())
+  expect called_simulated(tab) == 0
+}
