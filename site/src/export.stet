@@ -102,6 +102,10 @@ fn preamble(record: Record, ground: Ground, analysis: Analysis) -> Text {
     "filter: Butterworth high-pass at {analysis.filter.corner()} Hz with {analysis.filter.order.poles} poles each way",
     "units: cm and s",
   ]
+  if record.is_simulated {
+    lines.push("simulated: This example was made up by the page. No station recorded it.")
+  }
+
   for caution in cautions(record, ground) { lines.push("caution: {caution}") }
   for peak in analysis.all_peaks() {
     gaps = if peak.hides_gaps() { " - Has filled gaps" } else { "" }

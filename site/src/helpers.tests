@@ -1,6 +1,6 @@
 // Records whose answers can be worked out by hand, for the page's tests.
 import math { tau }
-import test_tabs { BrowserTab, open_tab, role }
+import test_tabs { BrowserTab, becomes_true, open_tab, role }
 
 // A burst that's strongest 20 s in, at sample 1000 of 2001. A count is 0.01 cm/s².
 fn burst(size: F64, frequency: F64, offset: Int, i: Int) -> Int {
@@ -50,8 +50,10 @@ pub fn enter(tab: BrowserTab, step: Str, field: Str, text: Str) {
   tab.press("enter")
 }
 
+// After ten downloads in a row, the next has to wait its turn.
 pub fn export(tab: BrowserTab, button: Str) -> List<Text> {
+  earlier = tab.downloads().size
   tab.click(button)
-  file = tab.downloads().last() else panic("nothing was saved")
-  file.text().lines().map(line => Text(line))
+  expect becomes_true(5s, () => tab.downloads().size > earlier)
+  tab.downloads()[earlier].text().lines().map(line => Text(line))
 }

@@ -139,5 +139,9 @@ fn open(take opened: Record) {
 }
 
 fn read_example(chosen: Example) -> Record {
-  read_record(chosen.text()) catch problem { panic("an example can't be read: {problem.message}") }
+  parsed = read_record(chosen.text()) catch problem {
+    panic("an example can't be read: {problem.message}")
+  }
+
+  Record { ..parsed, is_simulated: true }
 }

@@ -4,7 +4,14 @@ import ./station { Station }
 import ./timeline { Timeline }
 
 // `start` is the time of the first sample, as it was written.
-pub data Record { station: Station, start: Text, has_times: Bool, timeline: Timeline, tally: Tally }
+pub data Record {
+  station: Station,
+  start: Text,
+  has_times: Bool,
+  timeline: Timeline,
+  tally: Tally,
+  is_simulated: Bool = false,
+}
 
 // How the packets arrived. A duplicate isn't also counted as late or off the grid.
 pub data Tally { received: Int, duplicates: Int = 0, late: Int = 0, off_grid: Int = 0 }
