@@ -1,5 +1,5 @@
 import test_tabs { BrowserTab, css, open_tab, role }
-import ../helpers { bench_record, enter, open_with, paste_record }
+import ../helpers { bench_record, enter, export, open_with, paste_record }
 
 with test_tabs
 
@@ -36,6 +36,14 @@ test "a setting that makes no sense is turned down" {
   enter(tab, "Remove offset", "Seconds at rest", "-1")
   enter(tab, "Rotate", "X points, in degrees from north", "400")
   expect tab.texts(css(".peak strong")) == before and not tab.is_visible("Reset all settings")
+}
+
+test "an azimuth of 400 is refused with the range that's accepted" {
+  set_time_limit(120s)
+  tab = open_tab("/")
+  enter(tab, "Rotate", "X points, in degrees from north", "400")
+  expect tab.has_text(css("#notices"), "from 0 to 360")
+  expect export(tab, "Export peaks").has("# azimuth: 27")
 }
 
 // At its corner the filter leaves a half. An octave above, it leaves 256/257 with four poles and
