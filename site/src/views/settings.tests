@@ -46,6 +46,28 @@ test "an azimuth of 400 is refused with the range that's accepted" {
   expect export(tab, "Export peaks").has("# azimuth: 27")
 }
 
+test "each setting takes the ends of its range, and gives that range for whatever is refused" {
+  set_time_limit(300s)
+  gain = "from 1 to 10 billion"
+  (step, field, range, ends, beyond) = each(
+    ("Calibrate", "Counts for one g on X", gain, ["1", "10000000000"], ["0", "10000000001"]),
+    ("Calibrate", "Counts for one g on Y", gain, ["-1", "-10000000000"], ["-0.9", "-10000000001"]),
+    ("Calibrate", "Counts for one g on Z", gain, ["1", "-1"], ["0.9", "0"]),
+    ("Remove offset", "Seconds at rest", "from 0.1 to 600 seconds", ["0.1", "600"], ["0", "600.1"]),
+    ("Rotate", "X points, in degrees from north", "from 0 to 360", ["0", "360"], ["-0.1", "360.1"]),
+  )
+  tab = open_tab("/")
+  for i, refused in beyond[..] + ["north", ""] {
+    enter(tab, step, field, ends[i % 2])
+    expect not tab.screen().contains(range)
+    enter(tab, step, field, refused)
+    expect tab.has_text(css("#notices"), range)
+    tab.click(role(:tab, "Velocity"))
+    tab.click(role(:tab, step))
+    expect tab.value(field) == ends[i % 2]
+  }
+}
+
 // At its corner the filter leaves a half. An octave above, it leaves 256/257 with four poles and
 // 16/17 with two. These are those gains, averaged over each burst's narrow band.
 test "the filter's corner and poles change the peaks and their verdicts" {
