@@ -9,7 +9,8 @@ import ./traces { Traces, largest }
 
 part proofs/ground
 
-pub type RestSeconds = F64 where 0.1 <= it <= 600.0, "Give a time from 0.1 to 600 seconds."
+pub type RestSeconds = F64 where 0.1 <= it <= 600.0
+pub const rest_advice = "Give a time from 0.1 to 600 seconds."
 
 // `rest_seconds` is how much of the record's start is taken to be at rest.
 pub data Cleanup { gains: [Gain; 3], azimuth: Azimuth, rest_seconds: RestSeconds, fill: Fill }

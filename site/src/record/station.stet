@@ -13,10 +13,14 @@ pub type Thousandths = Decimal(3)
 pub type Rate = Thousandths where 10 <= it <= 1000
 
 // Counts for one g. It's negative for a channel that's mounted or wired backward.
-pub type Gain = F64 where 1.0 <= it.abs() <= 1e10, "Give the counts for one g, such as 4096."
+pub type Gain = F64 where 1.0 <= it.abs() <= 1e10
+
+pub const gain_advice =
+  "Give a number from 1 to 10 billion, with a minus sign if the channel is reversed."
 
 // Where X points, in degrees clockwise from north.
-pub type Azimuth = F64 where 0.0 <= it <= 360.0, "Give an angle from 0 to 360."
+pub type Azimuth = F64 where 0.0 <= it <= 360.0
+pub const azimuth_advice = "Give an angle from 0 to 360."
 
 // The lowest and highest counts that the sensor can report.
 pub data Limits { low: i32, high: i32 } where low < high

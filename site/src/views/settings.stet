@@ -1,9 +1,11 @@
 // What each step does, what it found in this record, and its settings.
+import calls
 import ../motion/cleanup { Fill }
 import ../motion/filter { Order, highest_choice, lowest_choice }
+import ../motion/ground { RestSeconds, rest_advice }
 import ../motion/motion { Quantity }
 import ../motion/rotation { Direction }
-import ../record/station { Channel }
+import ../record/station { Azimuth, Channel, Gain, azimuth_advice, gain_advice }
 import ../session
 import ../stage { Stage }
 import ../words { figure, plain }
@@ -52,28 +54,54 @@ view PacketSettings() {
   </label>
 }
 
+// A field that's given a refined type only says "This isn't valid", so this takes any number and
+// tests it. The label does the refusing, since the input's handler isn't run for other text.
+view NumberField<T: Copy + Owned>(
+  label: Str,
+  number: F64,
+  accept: fn(F64) -> T?,
+  advice: Str,
+  on.enter: T,
+) {
+  var was_accepted = false
+
+  fn enter(typed: F64) {
+    accepted = accept(typed) else return
+    @was_accepted = true
+    on.enter(accepted)
+  }
+
+  fn refuse_unless_accepted() {
+    if not @was_accepted { fail calls.invalid("{label}: {advice}") }
+    @was_accepted = false
+  }
+
+  <label on.change={refuse_unless_accepted()}>
+    {label}
+    <input inputmode="decimal" value={number} on.change={enter(value)}/>
+  </label>
+}
+
 view GainSettings() {
   for channel in Channel.all {
-    <label>
-      "Counts for one g on {channel.label}"
-      <input
-        inputmode="decimal"
-        value={session.cleanup.gains[Int(channel)]}
-        on.change={session.set_gain(channel, value)}
-      />
-    </label>
+    <NumberField
+      label="Counts for one g on {channel.label}"
+      number={session.cleanup.gains[Int(channel)]}
+      accept={Gain.of}
+      advice={gain_advice}
+      on.enter={session.set_gain(channel, value)}
+    />
   }
 }
 
 view RestSettings() {
-  <label>
-    "Seconds at rest"
-    <input
-      inputmode="decimal"
-      value={session.cleanup.rest_seconds}
-      on.change={session.set_rest(value)}
-    />
-  </label>
+  <NumberField
+    label="Seconds at rest"
+    number={session.cleanup.rest_seconds}
+    accept={RestSeconds.of}
+    advice={rest_advice}
+    on.enter={session.set_rest(value)}
+  />
   <dl class="facts">
     for channel in Channel.all {
       <dt>"Offset on {channel.label}"</dt>
@@ -83,14 +111,13 @@ view RestSettings() {
 }
 
 view AzimuthSettings() {
-  <label>
-    "X points, in degrees from north"
-    <input
-      inputmode="decimal"
-      value={session.cleanup.azimuth}
-      on.change={session.set_azimuth(value)}
-    />
-  </label>
+  <NumberField
+    label="X points, in degrees from north"
+    number={session.cleanup.azimuth}
+    accept={Azimuth.of}
+    advice={azimuth_advice}
+    on.enter={session.set_azimuth(value)}
+  />
   <svg class="compass" viewBox="-62 -62 124 124" aria-hidden="true">
     <circle r="46"/>
     <path class="cross" d="M0,-46V46M-46,0H46"/>
