@@ -37,7 +37,7 @@ fn verdicts(tab: BrowserTab) -> List<Text> {
     tab.click(role(:tab, stage_of(quantity).title))
     expect tab.texts(css(".caption .verdict")) == cards[3 * i..3 * i + 3]
     tab.click(css("#trials button", text: quantity.label))
-    expect tab.texts(css("#trials th"))[2..].map(title => title.ends_with(" (suspect record)"))
+    expect tab.texts(css("#trials th"))[2..].map(title => title.ends_with(" (suspect)"))
       == cards[3 * i..3 * i + 3].map(card => card == suspect)
   }
 

@@ -3,8 +3,10 @@
 .chosen { margin-inline-end: 0.5rem; }
 .panel :global(tr:not(:has(.chosen))) { --row-background: var(--card); }
 
+/* Titles with a warning in them would push the last column out of sight. */
+#trials :global(th *) { white-space: normal; }
+
 @media (width < 40rem) {
   #trials :global(:is(td, th)) { padding-inline: 0.25rem; font-size: 0.8125rem; }
-  #trials :global(th *) { white-space: normal; }
   .chosen { display: none; }
 }

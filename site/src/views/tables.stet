@@ -47,7 +47,7 @@ pub view Trials() {
 fn title_of(quantity: Quantity, direction: Direction) -> Text {
   warning = match session.analysis.peak(quantity, direction).verdict {
     :clipped => " (clipped)"
-    :suspect => " (suspect record)"
+    :suspect => " (suspect)"
     :steady | :gapped | :shifting | :sensitive => ""
   }
 

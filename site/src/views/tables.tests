@@ -22,6 +22,17 @@ test "a clipped column says so" {
   expect tab.texts(css("#trials th"))[2..] == ["North, cm", "East, cm (clipped)", "Up, cm"]
 }
 
+test "all three columns stay in sight when each is suspect" {
+  set_time_limit(120s)
+  tab = open_with(bench_record())
+  tab.resize(1280, 800)
+  enter(tab, "Remove offset", "Seconds at rest", "20")
+  tab.click(css("#trials button", text: "Acceleration"))
+  expect tab.texts(css("#trials th"))[4] == "Up, cm/s² (suspect)"
+  (panel, up) = (tab.bounding_box(css("#trials")), tab.bounding_box(css("#trials th:last-child")))
+  expect up.x + up.width <= panel.x + panel.width
+}
+
 test "it says so for every quantity and direction, and follows the sensor when that's turned" {
   set_time_limit(120s)
   tab = open_with(bench_record(limit: 10_500) + "Z 19 -10500")
