@@ -1,7 +1,11 @@
 // How the page writes numbers and findings.
 import ./motion/analysis { Analysis }
-import ./motion/ground { Ground }
+import ./motion/filter { Choice, Order }
+import ./motion/ground { Cleanup, Ground }
+import ./motion/motion { Quantity }
 import ./motion/peak { Peak }
+import ./motion/rotation { Direction, feeds }
+import ./record/marks { covers }
 import ./record/record { Record }
 import ./record/station { Channel }
 
@@ -74,9 +78,20 @@ pub fn headline(analysis: Analysis) -> Text {
 
 // What's wrong with the record, besides gaps and hits. None has a comma, since exports drop those.
 pub fn cautions(record: Record, ground: Ground) -> List<Text> {
-  var found = Channel.all.filter(channel => ground.is_dead(channel)).map(channel => {
-    "{channel.label} never changes. If it's disconnected then every peak that it feeds is wrong."
-  })
+  claim if ground.is_rest_disturbed { result.has(start_caution(ground)) }
+  claim if ground.is_end_disturbed { result.has(end_caution) }
+  claim every channel: Channel {
+    if ground.is_dead(channel) { result.has(dead_caution(channel)) }
+  }
+
+  claim every channel: Channel {
+    tops = ground.flat_tops_on(channel)
+    if not tops.is_empty() and ground.marks_on(channel).clipped.is_empty() {
+      result.has(flat_top_caution(channel, tops))
+    }
+  }
+
+  var found = Channel.all.filter(channel => ground.is_dead(channel)).map(dead_caution)
 
   for channel in Channel.all {
     tops = ground.flat_tops_on(channel)
@@ -91,25 +106,14 @@ pub fn cautions(record: Record, ground: Ground) -> List<Text> {
     )
   }
 
-  seconds = plain((F64(ground.rest_samples) / ground.hertz).round_to(2))
   for channel in ground.channels_without_rest() {
     found.push(
-      "{channel.label} has no counts in the first {seconds} s. Its offset comes from later ones and may be wrong."
+      "{channel.label} has no counts in the first {rest_seconds(ground)} s. Its offset comes from later ones and may be wrong."
     )
   }
 
-  if ground.is_rest_disturbed {
-    found.push(
-      "The ground isn't still in the first {seconds} s. The offset may be wrong unless you shorten the rest in step 3. If the record began late then the peak may have been missed."
-    )
-  }
-
-  if ground.is_end_disturbed {
-    found.push(
-      "The ground is still moving at the end or the shaking is little above the noise. The peak may have been missed."
-    )
-  }
-
+  if ground.is_rest_disturbed { found.push(start_caution(ground)) }
+  if ground.is_end_disturbed { found.push(end_caution) }
   if not record.has_times {
     found.push("The rows have no times. Repeated or lost rows can't be found without times.")
   }
@@ -120,4 +124,66 @@ pub fn cautions(record: Record, ground: Ground) -> List<Text> {
 fn flat_top_caution(channel: Channel, tops: [i32]) -> Text {
   counts = tops.map(count => "{count}").join(" and ")
   "{channel.label} has a flat top at {counts} counts. It may have clipped there. Check the limit."
+}
+
+fn dead_caution(channel: Channel) -> Text {
+  "{channel.label} never changes. If it's disconnected then every peak that it feeds is wrong."
+}
+
+fn start_caution(ground: Ground) -> Text {
+  "The ground isn't still in the first {rest_seconds(ground)} s. The offset may be wrong unless you shorten the rest in step 3. If the record began late then the peak may have been missed."
+}
+
+const end_caution = "The ground is still moving at the end or the shaking is little above the noise. The peak may have been missed."
+
+fn rest_seconds(ground: Ground) -> Text {
+  plain((F64(ground.rest_samples) / ground.hertz).round_to(2))
+}
+
+// Every suspect peak has a caution that says why, about its record or a channel that feeds it.
+pub proof fn a_suspect_peak_is_explained(
+  record: Record,
+  cleanup: Cleanup,
+  corner: Choice,
+  order: Order,
+  quantity: Quantity,
+  direction: Direction,
+) {
+  claim if Ground(record.timeline, cleanup) returns ground
+      and Analysis(ground, corner, order) returns analysis
+      and analysis.peak(quantity, direction).verdict == :suspect
+      and cautions(record, ground) returns said {
+    (ground.is_rest_disturbed and said.has(start_caution(ground)))
+      or (ground.is_end_disturbed and said.has(end_caution))
+      or any channel: Channel {
+        tops = ground.flat_tops_on(channel)
+        feeds(channel, direction, cleanup.azimuth)
+          and ((ground.is_dead(channel) and said.has(dead_caution(channel)))
+            or (not tops.is_empty()
+              and if flat_top_caution(channel, tops) returns caution { said.has(caution) }))
+      }
+  }
+
+  if Ground(record.timeline, cleanup) returns ground {
+    // A flat top's caution is left out if its channel hit the limit, but then the peak is clipped.
+    prove every channel: Channel {
+      if feeds(channel, direction, cleanup.azimuth)
+          and ground.marks_on(channel).clipped.first() is some(span) {
+        covers(ground.marks_on(channel).clipped, span.from)
+          and covers(ground.marks_along(direction).clipped, span.from)
+      }
+    }
+
+    prove every channel: Channel {
+      if feeds(channel, direction, cleanup.azimuth)
+          and ground.marks_along(direction).clipped.is_empty() {
+        ground.marks_on(channel).clipped.is_empty()
+      }
+    }
+
+    if Analysis(ground, corner, order) returns analysis
+        and analysis.peak(quantity, direction).verdict == :suspect {
+      prove ground.is_suspect(direction) and ground.marks_along(direction).clipped.is_empty()
+    }
+  }
 }

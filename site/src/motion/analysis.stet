@@ -1,11 +1,11 @@
 // Processes a record with the chosen filter and with each one near it, and compares their peaks.
-import ../record/flatness { is_flat_top }
+import ../record/flatness { is_flat_top, never_changes }
 import ../record/marks { covers }
 import ../record/packets { Packet }
 import ../record/station { Channel, Limits, Rate }
 import ../record/timeline { Timeline }
 import ./filter { Choice, Filter, Order, nearby }
-import ./ground { Cleanup, Ground, measured_counts, still_within }
+import ./ground { Cleanup, Ground, is_in_last_5_s, measured_counts, still_within }
 import ./motion { Motion, Quantity }
 import ./peak { Peak, Trial, is_moved }
 import ./rotation { Direction, feeds }

@@ -94,6 +94,10 @@ pub fn Ground.new(timeline: Timeline, cleanup: Cleanup) -> Ground {
     }
   }
 
+  claim every channel: Channel {
+    every span in result.marks_on(channel).clipped { span.to <= timeline.size }
+  }
+
   claim every direction: Direction {
     marks = result.marks_along(direction)
     (every span in marks.filled { span.to <= timeline.size })
@@ -192,6 +196,12 @@ pub fn Ground.is_dead(self, channel: Channel) -> Bool { @dead[Int(channel)] }
 
 // Whether the record may have missed this direction's true peaks, even with no count at the limit.
 pub fn Ground.is_suspect(self, direction: Direction) -> Bool {
+  claim result
+    == (@is_rest_disturbed or @is_end_disturbed or any channel: Channel {
+      feeds(channel, direction, @cleanup.azimuth)
+        and (@is_dead(channel) or not @flat_tops_on(channel).is_empty())
+    })
+
   @is_rest_disturbed
     or @is_end_disturbed
     or sources(direction, @cleanup.azimuth)
@@ -224,13 +234,18 @@ fn is_moving_at_start(leveled: Traces, rest_samples: Size) -> Bool {
 // The ground counts as still up to a tenth of the strongest shaking on any channel.
 pub fn still_within(leveled: Traces) -> F64 { 0.1 * largest(leveled.lanes.map(largest)) }
 
+// A rate's units are thousandths of a sample a second.
+pub spec fn is_in_last_5_s(timeline: Timeline, index: Int) -> Bool {
+  (timeline.size - index) * 1000 <= 5 * timeline.grid.rate.units
+}
+
 // Only what was measured in the last 5 s counts, since a fill says nothing about the ground.
 fn is_moving_at_end(timeline: Timeline, leveled: Traces) -> Bool {
   require leveled.size == timeline.size
   claim never panics
   claim result == any index in 0..timeline.size {
     any channel: Channel {
-      (timeline.size - index) * 1000 <= 5 * timeline.grid.rate.units
+      is_in_last_5_s(timeline, index)
         and timeline.measured(channel, index) is not none
         and leveled.lanes[Int(channel)][index].abs() > still_within(leveled)
     }

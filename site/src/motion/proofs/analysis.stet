@@ -220,8 +220,7 @@ pub proof fn a_record_cut_short_is_never_reliable(
 ) {
   require index < timeline.size and timeline.measured(channel, index) is not none
   claim if Ground(timeline, cleanup) returns ground
-      and (index < ground.rest_samples
-        or (timeline.size - index) * 1000 <= 5 * timeline.grid.rate.units)
+      and (index < ground.rest_samples or is_in_last_5_s(timeline, index))
       and is_shaking_at(ground, channel, index)
       and Analysis(ground, corner, order) returns analysis {
     analysis.peak(quantity, direction).verdict is :clipped | :suspect
@@ -230,8 +229,77 @@ pub proof fn a_record_cut_short_is_never_reliable(
   if Ground(timeline, cleanup) returns ground and is_shaking_at(ground, channel, index) {
     shaking_is_not_still(ground, channel, index)
     prove if index < ground.rest_samples { ground.is_rest_disturbed }
-    prove if (timeline.size - index) * 1000 <= 5 * timeline.grid.rate.units {
-      ground.is_end_disturbed
+    prove if is_in_last_5_s(timeline, index) { ground.is_end_disturbed }
+  }
+}
+
+// No peak is suspect without one of those causes.
+pub proof fn only_a_fault_makes_a_peak_suspect(
+  timeline: Timeline,
+  cleanup: Cleanup,
+  corner: Choice,
+  order: Order,
+  quantity: Quantity,
+  direction: Direction,
+) {
+  require every channel: Channel {
+    if feeds(channel, direction, cleanup.azimuth) {
+      counts = measured_counts(timeline, channel)
+      not never_changes(counts) and every count: i32 { not is_flat_top(counts, count) }
+    }
+  }
+
+  claim if Ground(timeline, cleanup) returns ground
+      and has_still_ends(timeline, ground)
+      and Analysis(ground, corner, order) returns analysis {
+    analysis.peak(quantity, direction).verdict != :suspect
+  }
+
+  if Ground(timeline, cleanup) returns ground and has_still_ends(timeline, ground) {
+    prove every channel: Channel {
+      if ground.flat_tops_on(channel).first() is some(count) {
+        ground.flat_tops_on(channel).has(count)
+          and is_flat_top(measured_counts(timeline, channel), count)
+      }
+    }
+
+    prove every channel: Channel {
+      if feeds(channel, direction, cleanup.azimuth) {
+        ground.flat_tops_on(channel).is_empty() and not ground.is_dead(channel)
+      }
+    }
+
+    what_is_not_still_is_shaking(ground)
+    prove not ground.is_rest_disturbed
+    prove not ground.is_end_disturbed
+    prove not ground.is_suspect(direction)
+  }
+}
+
+spec fn has_still_ends(timeline: Timeline, ground: Ground) -> Bool {
+  every channel: Channel {
+    every index in 0..timeline.size {
+      is_at_end = is_in_last_5_s(timeline, index)
+      if index < ground.rest_samples
+          or (is_at_end and timeline.measured(channel, index) is not none) {
+        not is_shaking_at(ground, channel, index)
+      }
+    }
+  }
+}
+
+proof fn what_is_not_still_is_shaking(ground: Ground) {
+  claim every channel: Channel {
+    every index, sample in ground.leveled.lanes[Int(channel)] {
+      if sample.abs() > still_within(ground.leveled) { is_shaking_at(ground, channel, index) }
+    }
+  }
+
+  if not still_within(ground.leveled).is_nan() {
+    prove every lane in ground.leveled.lanes { not largest(lane).is_nan() }
+    prove every lane in ground.leveled.lanes { 0.1 * largest(lane) <= still_within(ground.leveled) }
+    prove every lane in ground.leveled.lanes {
+      every other in lane { 0.1 * other.abs() <= still_within(ground.leveled) }
     }
   }
 }
