@@ -9,25 +9,28 @@ tried in Chromium.
     stet test           # the page's tests need Chromium
     stet prove
 
-## Open questions for the owner
+## When a record is suspect
 
-The brief doesn't settle these. In the first three, a peak that's wrong can be called *steady*.
+A peak that isn't clipped gets the verdict *Suspect record* if its record is cut short, or if a
+channel that feeds it has a flat top or never changes. That outranks the verdicts on filters and
+gaps, and a caution says why, on the page and in both exports. It changes no value, mark or row
+flag. The tests are rules of thumb, so a steady peak can still be wrong, and a suspect one right.
 
-1. **Should clipping be looked for below the limit that was given?** It isn't. If the limit is
-   entered too high, a flat-topped peak gets no warning, and nor does a sensor that reads 0 to 4095
-   and bottoms out, if it's entered as `limit: 4096`. Flagging a run of equal extreme counts would
-   catch those, with some false alarms on coarse sensors.
-2. **Should a record that ends while the ground is shaking get a caution?** It doesn't. Cut off at
-   30 s, the Mexico City example gives a steady 18 cm/s² east, where the whole record has 96.
-3. **Should a dead channel change the verdicts?** It gets a caution on the page and in the exports,
-   but the peaks that it feeds can still be steady. It could have a verdict of its own.
-4. **Should the verdicts also try other fills, rests and azimuths?** They compare filters only.
-5. **Should rows with no times be accepted?** If they're repeated with no line in between, they
-   count twice, and a lost row leaves no mark. Requiring times would close both holes.
-6. **Should channels that are sampled at different instants be resampled?** Each packet is moved to
-   the nearest sample, so two channels can end up nearly a sample apart. Only step 1's tally shows
-   that, and only for a move of over a quarter of a sample.
-7. **Should an example's export say that it's simulated?** Only the page does.
+| Fault | The test | It can miss | It can wrongly suspect |
+|-|-|-|-|
+| A flat top | The channel's highest or lowest measured count comes three or more samples in a row, and the sample just before or after that run is measured and differs by 10 or more. A channel that hit the limit gets no caution for this, since its peaks are clipped. | A clip of one or two samples, or one that's rounded, noisy, reached in steps of under 10 or broken up by gaps. So too if a single count elsewhere goes beyond it. | A true crest on a sensor whose counts go in steps of 10 or more, or a logger that repeats its samples. |
+| Cut short at the end | With offsets removed, a measured acceleration in the last 5 s (or in all of a shorter record) is over a tenth of the largest on any channel. | A record that ends in a lull before stronger waves, or that's padded with quiet counts. Slow motion that's weak in acceleration but large in displacement. Any cut, if one spike is ten times the shaking. | A whole record whose shaking is under ten times its noise, or that's left with a large tilt. A record that has its peak, but ends before the shaking dies down. |
+| Cut short at the start | Likewise in the resting stretch, which is the first 5 s unless you change it in step 3. Filled samples count here. | A record that begins in a lull after the peak, or that has such a spike. A very short rest can also hide a late start. | A noisy record, or a rest that's so long that it reaches the first waves. |
+| A dead channel | All of the channel's measured counts are the same, or it has none whose copies agree. | A dead channel that flickers by even one count, or one that dies partway through. | A working channel that's too coarse to feel the shaking. |
+
+Three more limits change no verdict:
+
+- **Rows with no times** are taken to be complete and in order. If they're repeated with no line in
+  between they count twice, and a lost row leaves no mark. Every such record gets a caution.
+- **The comparison tries filters only,** and not other fills, rests or azimuths.
+- **Channels aren't resampled.** Each packet is moved to the nearest sample, so two channels can end
+  up nearly a sample apart. Only step 1's tally shows that, and only for a move of over a quarter of
+  a sample.
 
 ## Using it
 
@@ -52,9 +55,10 @@ work too, and so do rows with no times, which are taken to be complete and in or
   or press Shift with the left or right arrow.
 - **Read the nine peaks.** Each is worked out with 14 filters: seven corners from half of yours to
   twice it, with 2 and with 4 poles. It's *steady* if none moves it by over 10%, and *depends on
-  the filter* if one moves it by over 30%.
+  the filter* if one moves it by over 30%, unless it's clipped or suspect.
 - **Export** the record, or the peaks with every filter, as CSV. Each file starts with `#` lines
-  that give its settings, cautions and verdicts.
+  that give its settings, cautions and verdicts. An example's files also say that it's simulated,
+  but a pasted record's never do, even if its text came from an example.
 
 ## The rules, and how they're checked
 
@@ -68,7 +72,8 @@ draw. Reading the text, passing the open record and its settings along, and draw
 | Gaps are marked wherever they're filled. | A sample of the first step's trace is marked just when no count came or its copies disagree, and otherwise it's the count that came. A direction has exactly the marks of the channels that feed it, and the view from above has those of north and east. Up to the filter, the choice of fill changes no unmarked sample. A gap is said never to have arrived only if none of it did. | Drawing and listing the marks, and that the later steps show their own traces. |
 | The offset comes from the resting stretch. | If a channel has a measured count in that stretch, nothing after it changes the channel's offset. | That the offset is the mean, and the caution when no count came in time. |
 | A channel that hit the limit never has its peak presented as reliable. | A peak gets the verdict *clipped* just when a channel that feeds it has a count at the limit, past it or one short of it, in any packet, whatever the settings. Every channel feeds some direction. In records of the same length and rate, no count or gain of a channel changes the motion in a direction that it doesn't feed. | That the verdict is shown with the peak on the cards, traces, table and exports, for each quantity. |
-| The verdicts say which peaks depend on the filter. | Each peak is the greatest distance from zero in its own trace. It's compared with that same peak under each of the 14 filters within three notches of the chosen corner. Unless it's clipped, it *depends on the filter* just when one moves it by over 30%, and short of that it *shifts* just when one moves it by over 10%. Any other is *steady*, unless a channel that feeds it has a gap. A gap is noted whatever the verdict. | That three notches double a corner, the traces that each filter gives, and showing the note on gaps. |
+| A peak from a suspect record is never presented as reliable. | A peak that isn't clipped is *suspect* just when the tests above find its record cut short, or find a flat top or no change in a channel that feeds it, whatever the settings. The list of cautions then has one for that fault. | The cautions' wording, and showing them and the verdict on the page and in the exports. |
+| The verdicts say which peaks depend on the filter. | Each peak is the greatest distance from zero in its own trace. It's compared with that same peak under each of the 14 filters within three notches of the chosen corner. Unless it's clipped or suspect, it *depends on the filter* just when one moves it by over 30%, and short of that it *shifts* just when one moves it by over 10%. Any other is *steady*, unless a channel that feeds it has a gap. A gap is noted whatever the verdict. | That three notches double a corner, the traces that each filter gives, and showing the note on gaps. |
 | An export says how it was made. | The record has a row for each sample, in order. Each ends with flags that say whether a channel that feeds that direction was filled or clipped there, by the azimuth that the values were rotated with. | The numbers in the rows, the `#` lines and the file of peaks. |
 
 The arithmetic is only tested: calibration, offset and rotation against hand-worked values, the
@@ -78,8 +83,9 @@ It hasn't been compared with a real station's record or with other software.
 
 The reader is tested against a plain model, on packets that are repeated, shuffled and written in
 five ways. The page is tested in Chromium, up to the longest record. The ranges of the rate, gains,
-limit, azimuth and rest are checked at run time, as they're entered. A proof says nothing about a
-call that panics or runs out of memory.
+limit, azimuth and rest are checked at run time, as they're entered. A setting that's refused keeps
+its last good value, and a notice gives its range. A proof says nothing about a call that panics or
+runs out of memory.
 
 ## What I decided where the brief is silent
 
@@ -99,6 +105,8 @@ call that panics or runs out of memory.
   there uses as long a stretch from its first count, and gets a caution.
 - A mark or a flag says which samples were filled or clipped. The filter spreads their effect to
   samples that have none, which is why the verdict on a peak counts the whole record.
+- The view from above says when its path is clipped, but not when it's suspect, since it shows no
+  peak and has no stretch to mark.
 - A count that's one short of the limit is a hit, as is one in a disputed copy. A clip inside a
   lost packet can't be seen.
 - The filter is a Butterworth high-pass, run forward and backward, so it leaves half at its corner.
@@ -116,9 +124,9 @@ call that panics or runs out of memory.
 In site/src, `record/` reads and orders packets, `motion/` does the processing, `plot/` makes the
 drawings' paths and `examples/` simulates records. None of those has vars or views. `session.stet`
 has the page's state, and `views/` draws it. Most claims stand on the function that they're about,
-and those that run through several steps are in `motion/proofs/` and `stage.stet`.
+and those that run through several steps are in `motion/proofs/`, `stage.stet` and `words.stet`.
 
 The page uses Stet's look, icons, tabs, dialog, uploads, code field, data table, gestures and zoom
 buttons. It leaves out `Zoomable`, which magnifies a whole picture, where these traces zoom only in
 time and are redrawn in finer detail. It leaves out the range slider too, since gestures choose the
-stretch in view.
+stretch in view, and toasts, since a refused setting's notice should stay until it's been read.
