@@ -4,7 +4,7 @@
 .panel :global(tr:not(:has(.chosen))) { --row-background: var(--card); }
 
 /* Titles with a warning in them would push the last column out of sight. */
-#trials :global(th *) { white-space: normal; }
+#trials :global(th *) { height: auto; white-space: normal; text-align: end; }
 
 @media (width < 40rem) {
   #trials :global(:is(td, th)) { padding-inline: 0.25rem; font-size: 0.8125rem; }
