@@ -68,10 +68,16 @@ pub fn Analysis.new(ground: Ground, corner: Choice, order: Order) -> Analysis {
         and peak.direction == direction
         and identical(peak.value, largest(result.motion.of(quantity).lanes[Int(direction)]))
         and (peak.verdict == :clipped) == not marks.clipped.is_empty()
-        and (peak.verdict == :suspect)
-          == (ground.is_suspect(direction) and marks.clipped.is_empty())
         and (peak.verdict != :steady or marks.filled.is_empty())
         and (peak.verdict == :gapped or peak.hides_gaps()) == not marks.filled.is_empty()
+    }
+  }
+
+  // Unless it's clipped, it's suspect just when its direction is.
+  claim every quantity: Quantity {
+    every direction: Direction {
+      verdict = result.peak(quantity, direction).verdict
+      verdict == :clipped or (verdict == :suspect) == ground.is_suspect(direction)
     }
   }
 
@@ -122,6 +128,11 @@ fn peaks_of(quantity: Quantity, motion: Motion, runs: [Run], ground: Ground) -> 
     trials.size == runs.size and every i, trial in trials {
       trial.filter == runs[i].filter and identical(trial.value, runs[i].peak(quantity, direction))
     }
+  }
+
+  claim every direction: Direction {
+    verdict = result[Int(direction)].verdict
+    verdict == :clipped or (verdict == :suspect) == ground.is_suspect(direction)
   }
 
   [

@@ -203,8 +203,6 @@ proof fn shaking_is_not_still(ground: Ground, channel: Channel, index: Size) {
   claim size > still_within(ground.leveled)
 
   prove size > 0.0
-  prove every lane in ground.leveled.lanes { not largest(lane).is_nan() }
-  prove every lane in ground.leveled.lanes { size > 0.1 * largest(lane) }
 }
 
 // If any channel measured shaking in the rest or in the last 5 s, no peak passes for reliable.
