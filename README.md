@@ -12,12 +12,14 @@ tried in Chromium.
 ## When a record is suspect
 
 A peak that isn't clipped gets the verdict *Suspect record* if its record is cut short, or if a
-channel that feeds it has a flat top or never changes. That outranks the verdicts on filters and
-gaps, and a caution says why, on the page and in both exports. It changes no value, mark or row
-flag. The tests are rules of thumb, so a steady peak can still be wrong, and a suspect one right.
+channel that feeds it has a spike or a flat top or never changes. That outranks the verdicts on
+filters and gaps, and a caution says why, on the page and in both exports. It changes no value, mark
+or row flag. The tests see only what the trim keeps, and a count that's struck out isn't measured.
+They're rules of thumb, so a steady peak can still be wrong, and a suspect one right.
 
 | Fault | The test | It can miss | It can wrongly suspect |
 |-|-|-|-|
+| A spike | A count has ten measured samples on each side, and lies above both its neighbors, or below both, by more than each of these: 10 counts, a tenth of the distance between the channel's highest and lowest measured counts, and five times the largest step within the ten on either side. | A bad count within ten samples of a gap, a strike, either end of what's kept or another bad count of a like size, so also a run of them. One that's small beside the channel's range, or that comes during fast shaking. One that's dwarfed by a larger spike, until that's struck out. | A real jolt that lasts one sample, such as a knock on the sensor or a sharp arrival at a low rate. A blip of over 10 counts on a channel that's otherwise quiet. |
 | A flat top | The channel's highest or lowest measured count comes three or more samples in a row, and the sample just before or after that run is measured and differs by 10 or more. A channel that hit the limit gets no caution for this, since its peaks are clipped. | A clip of one or two samples, or one that's rounded, noisy, reached in steps of under 10 or broken up by gaps. So too if a single count elsewhere goes beyond it. | A true crest on a sensor whose counts go in steps of 10 or more, or a logger that repeats its samples. |
 | Cut short at the end | With offsets removed, a measured acceleration in the last 5 s (or in all of a shorter record) is over a tenth of the largest on any channel. | A record that ends in a lull before stronger waves, or that's padded with quiet counts. Slow motion that's weak in acceleration but large in displacement. Any cut, if one spike is ten times the shaking. | A whole record whose shaking is under ten times its noise, or that's left with a large tilt. A record that has its peak, but ends before the shaking dies down. |
 | Cut short at the start | Likewise in the resting stretch, which is the first 5 s unless you change it in step 3. Filled samples count here. | A record that begins in a lull after the peak, or that has such a spike. A very short rest can also hide a late start. | A noisy record, or a rest that's so long that it reaches the first waves. |
@@ -31,6 +33,30 @@ Three more limits change no verdict:
 - **Channels aren't resampled.** Each packet is moved to the nearest sample, so two channels can end
   up nearly a sample apart. Only step 1's tally shows that, and only for a move of over a quarter of
   a sample.
+
+## Trimming and striking out
+
+Step 1 has a trim and strikes. Each runs from one time to another, in seconds from the record's
+first sample. Times go to the nearest sample, halves to the later, and both ends are included. An
+end past the record means its last sample. A start that's negative, past the record or after its end
+is refused with a notice of what's accepted, and nothing changes.
+
+- **The trim** keeps one stretch of all three channels, typed in or taken from the view. The rest,
+  fills, gaps, tests for a suspect record, filter, peaks and exported rows use the kept samples
+  alone. Times still count from the whole record's first sample, and step 1 still draws everything,
+  with what's trimmed off dimmed. If a measured acceleration that's trimmed off, with the same
+  offsets removed, is larger than every kept one on any channel, a caution gives the channel and
+  time of the largest (the earliest, in a tie). That changes no verdict.
+- **A strike** throws out a stretch of one channel, or of all three. Its samples are filled, marked,
+  flagged and judged like any gap, and listed as *Filled: struck out*. Strikes can overlap, their
+  order doesn't matter, and each can be undone. One that's outside the trim stays in the list.
+- **A spike** is listed with the gaps, with a button that strikes out just that count. The page
+  never strikes anything by itself, and looks for spikes again after each change.
+- **A hit on the limit** still counts when it's struck out or trimmed off. It stays listed, and its
+  peaks stay clipped. If it's trimmed off, a caution names the channel and says so.
+
+The trim and strikes are settings, so **Reset all settings** clears them. Both exports give the trim
+and each strike in `#` lines.
 
 ## Using it
 
