@@ -1,3 +1,6 @@
+import codec
+import sha256
+import ./examples/examples { Example }
 import ./motion/ground { Cleanup }
 import ./record/reader { read_record }
 
@@ -26,4 +29,22 @@ test "however counts are laid out, their export warns of repeats just when those
     expect notes.contains("Repeated or lost rows can't be found")
       == (twice.timeline != once.timeline)
   }
+}
+
+// The start of each file's SHA-256, from before there were trims, strikes or spikes.
+test "untouched, the examples export what they always have" {
+  set_time_limit(120s)
+  digests = Example.all.map(example => {
+    record = Record { ..read_record(example.text()), is_simulated: true }
+    ground = Ground(record.timeline, Cleanup(record.station))
+    analysis = Analysis(ground, 7, :steep)
+    files = [record_csv(record, ground, analysis), peaks_csv(record, ground, analysis)]
+    files.map(file => codec.hex(sha256.sha256(file)[..8])).join(" ")
+  })
+
+  expect digests == [
+    "a68f528da2c5d278 4058eb9172f7bfa2",
+    "ee3781f6d4d38029 dd3b482c08d562ac",
+    "6b6a8374f5c69fb6 c7ed928c365145f5",
+  ]
 }
