@@ -1,6 +1,9 @@
-// Records whose answers can be worked out by hand, for the page's tests.
+// Records whose answers are known, and ways to read the page back, for the page's tests.
 import math { tau }
-import test_tabs { BrowserTab, becomes_true, open_tab, role }
+import test_tabs { BrowserTab, becomes_true, css, open_tab, role }
+import ./examples/examples { Example }
+import ./motion/motion { Quantity }
+import ./stage { stage_of }
 
 // A burst that's strongest 20 s in, at sample 1000 of 2001. A count is 0.01 cm/s².
 fn burst(size: F64, frequency: F64, offset: Int, i: Int) -> Int {
@@ -56,4 +59,84 @@ pub fn export(tab: BrowserTab, button: Str) -> List<Text> {
   tab.click(button)
   expect becomes_true(5s, () => tab.downloads().size > earlier)
   tab.downloads()[earlier].text().lines().map(line => Text(line))
+}
+
+pub const steady = "Steady"
+pub const suspect = "Suspect record"
+
+// The Mexico City example, with new counts for each packet from its channel, time and counts. A
+// packet that's left with none is left out.
+pub fn mexico_city(change: fn(Str, F64, List<Int>) -> List<Int>) -> Text {
+  var text = ""
+  for line in Example.lake.text().lines() {
+    words = line.words().list()
+    if words[0] is not "X" | "Y" | "Z" {
+      text += "{line}\n"
+      continue
+    }
+
+    time = words[1].to_float() else panic("a packet has no time")
+    sent = words[2..].map(word => word.to_int() else panic("{word} isn't a count"))
+    counts = change(words[0], time, sent).map(count => "{count}")
+    if not counts.is_empty() { text += "{words[0]} {words[1]} {counts.join(" ")}\n" }
+  }
+
+  text
+}
+
+// The nine verdicts on the cards, once the traces, the table and both exports are seen to agree.
+pub fn verdicts(tab: BrowserTab) -> List<Text> {
+  cards = tab.texts(css(".peak .verdict"))
+  for i, quantity in Quantity.all {
+    tab.click(role(:tab, stage_of(quantity).title))
+    expect tab.texts(css(".caption .verdict")) == cards[3 * i..3 * i + 3]
+    tab.click(css("#trials button", text: quantity.label))
+    expect tab.texts(css("#trials th"))[2..].map(title => title.ends_with(" (suspect)"))
+      == cards[3 * i..3 * i + 3].map(card => card == suspect)
+  }
+
+  (record, peaks) = (export(tab, "Export record"), export(tab, "Export peaks"))
+  for lines in [record, peaks] {
+    notes = lines.filter(line => line.starts_with("# peak "))
+    expect notes.map(line => Text(line.split_text(" - ").list()[1])) == cards
+  }
+
+  rows = peaks.filter(line => not line.starts_with("#"))
+  expect rows[1..].map(row => row.ends_with(",suspect"))
+    == cards.flat_map(card => List.filled(14, card == suspect))
+  cards
+}
+
+// The cautions on the page, once both exports are seen to have the same.
+pub fn cautions(tab: BrowserTab) -> List<Text> {
+  shown = tab.texts(css(".alert"))
+  for button in ["Export record", "Export peaks"] {
+    lines = export(tab, button).filter(line => line.starts_with("# caution"))
+    expect lines == shown.map(caution => "# caution: {caution}")
+  }
+
+  shown
+}
+
+pub fn by_direction(north: Str, east: Str, up: Str) -> List<Text> {
+  row: List<Text> = [north, east, up]
+  row + row + row
+}
+
+// A direction's peak acceleration, velocity and displacement.
+pub fn peaks_along(tab: BrowserTab, direction: Str) -> List<Text> {
+  tab.texts(css(".peak[id^=peak-{direction}] strong"))
+}
+
+pub const end_caution = "The ground is still moving at the end or the shaking is little above the noise. The peak may have been missed."
+
+// Mexico City, with other counts at the start of one packet.
+pub fn with_counts(channel: Str, time: F64, first: [Int]) -> Text {
+  mexico_city((name, at, counts) => {
+    if name == channel and at == time { first + counts[first.size..] } else { counts }
+  })
+}
+
+pub fn one_spike(channel: Str, time: Str) -> Text {
+  "{channel} has 1 spike at {time} s. If it's a bad count then strike it out in the list of gaps and clipping."
 }

@@ -25,7 +25,7 @@ pub fn trial_rows(analysis: Analysis, quantity: Quantity) -> List<TrialRow> {
   })
 }
 
-// One marked stretch of a channel. `first` is its first sample, which is `start` seconds in.
+// A marked stretch or a spike. `first` is its first sample, which is `start` seconds in.
 pub data FlawRow { what: Text, channel: Text, start: F64, samples: Int, first: Int }
 pub FlawRow is fields.Fields
 
@@ -39,6 +39,10 @@ pub fn flaw_rows(timeline: Timeline, ground: Ground) -> List<FlawRow> {
 
     for clip in marks.clipped {
       rows.push(flaw("At the sensor's limit", channel, clip, timeline))
+    }
+
+    for spike in ground.spikes_on(channel) {
+      rows.push(flaw("Spike", channel, Span { from: spike, to: spike + 1 }, timeline))
     }
   }
 

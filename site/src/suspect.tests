@@ -1,78 +1,12 @@
 // Good records that are spoiled in one way each, and all that the page and its exports say of them.
-import test_tabs { BrowserTab, css, role }
+import test_tabs { css }
 import ./examples/examples { Example }
-import ./helpers { enter, export, open_with }
-import ./motion/motion { Quantity }
-import ./stage { stage_of }
+import ./helpers {
+  by_direction, cautions, end_caution, enter, export, mexico_city, open_with, peaks_along, steady,
+  suspect, verdicts, with_counts, one_spike,
+}
 
 with test_tabs
-
-const steady = "Steady"
-const suspect = "Suspect record"
-
-// The Mexico City example, with new counts for each packet from its channel, time and counts. A
-// packet that's left with none is left out.
-fn mexico_city(change: fn(Str, F64, List<Int>) -> List<Int>) -> Text {
-  var text = ""
-  for line in Example.lake.text().lines() {
-    words = line.words().list()
-    if words[0] is not "X" | "Y" | "Z" {
-      text += "{line}\n"
-      continue
-    }
-
-    time = words[1].to_float() else panic("a packet has no time")
-    sent = words[2..].map(word => word.to_int() else panic("{word} isn't a count"))
-    counts = change(words[0], time, sent).map(count => "{count}")
-    if not counts.is_empty() { text += "{words[0]} {words[1]} {counts.join(" ")}\n" }
-  }
-
-  text
-}
-
-// The nine verdicts on the cards, once the traces, the table and both exports are seen to agree.
-fn verdicts(tab: BrowserTab) -> List<Text> {
-  cards = tab.texts(css(".peak .verdict"))
-  for i, quantity in Quantity.all {
-    tab.click(role(:tab, stage_of(quantity).title))
-    expect tab.texts(css(".caption .verdict")) == cards[3 * i..3 * i + 3]
-    tab.click(css("#trials button", text: quantity.label))
-    expect tab.texts(css("#trials th"))[2..].map(title => title.ends_with(" (suspect)"))
-      == cards[3 * i..3 * i + 3].map(card => card == suspect)
-  }
-
-  (record, peaks) = (export(tab, "Export record"), export(tab, "Export peaks"))
-  for lines in [record, peaks] {
-    notes = lines.filter(line => line.starts_with("# peak "))
-    expect notes.map(line => Text(line.split_text(" - ").list()[1])) == cards
-  }
-
-  rows = peaks.filter(line => not line.starts_with("#"))
-  expect rows[1..].map(row => row.ends_with(",suspect"))
-    == cards.flat_map(card => List.filled(14, card == suspect))
-  cards
-}
-
-// The cautions on the page, once both exports are seen to have the same.
-fn cautions(tab: BrowserTab) -> List<Text> {
-  shown = tab.texts(css(".alert"))
-  for button in ["Export record", "Export peaks"] {
-    lines = export(tab, button).filter(line => line.starts_with("# caution"))
-    expect lines == shown.map(caution => "# caution: {caution}")
-  }
-
-  shown
-}
-
-fn by_direction(north: Str, east: Str, up: Str) -> List<Text> {
-  row: List<Text> = [north, east, up]
-  row + row + row
-}
-
-// A direction's peak acceleration, velocity and displacement.
-fn peaks_along(tab: BrowserTab, direction: Str) -> List<Text> {
-  tab.texts(css(".peak[id^=peak-{direction}] strong"))
-}
 
 fn flat_top(channel: Str, counts: Str) -> Text {
   "{channel} has a flat top at {counts} counts. It may have clipped there. Check the limit."
@@ -103,15 +37,9 @@ test "so does a limit that's entered too high, and their gaps are still noted" {
   expect tab.has_text(css("#headline"), "The most sensitive of the rest is up displacement")
 }
 
-fn with_z_at_50_s(first: [Int]) -> Text {
-  mexico_city((channel, time, counts) => {
-    if channel == "Z" and time == 50.0 { first + counts[first.size..] } else { counts }
-  })
-}
-
 test "three samples in a row, with a step of 10 beside them, are a flat top" {
   set_time_limit(120s)
-  tab = open_with(with_z_at_50_s([19_990, 20_000, 20_000, 20_000, 19_991]))
+  tab = open_with(with_counts("Z", 50.0, [19_990, 20_000, 20_000, 20_000, 19_991]))
   expect verdicts(tab) == by_direction(steady, steady, suspect)
   expect cautions(tab) == [flat_top("Z", "20000")]
 }
@@ -120,11 +48,9 @@ test "a smaller step isn't, and nor are two samples" {
   set_time_limit(120s)
   (first, peak) =
     each(([19_991, 20_000, 20_000, 20_000, 19_991][..], "42.8"), ([20_000, 20_000][..], "43.4"))
-  tab = open_with(with_z_at_50_s(first))
+  tab = open_with(with_counts("Z", 50.0, first))
   expect cautions(tab) == [] and verdicts(tab)[2] == steady and peaks_along(tab, "up")[0] == peak
 }
-
-const end_caution = "The ground is still moving at the end or the shaking is little above the noise. The peak may have been missed."
 
 fn start_caution(seconds: Int) -> Text {
   "The ground isn't still in the first {seconds} s. The offset may be wrong unless you shorten the rest in step 3. If the record began late then the peak may have been missed."
@@ -200,4 +126,46 @@ test "rows with no times get a caution, which changes no verdict" {
   peaks = tab.texts(css(".peak strong"))
   tab.click("Mexico City")
   expect tab.texts(css(".peak strong")) == peaks and tab.count(css(".alert")) == 0
+}
+
+test "one garbled count makes the peaks that it feeds suspect, and is listed but left as it is" {
+  set_time_limit(120s)
+  tab = open_with(with_counts("X", 100.0, [250_000]))
+  expect cautions(tab) == [one_spike("X", "100")]
+  expect peaks_along(tab, "north") == ["917", "20.6", "9.39"]
+  expect verdicts(tab) == by_direction(suspect, steady, steady)
+  expect export(tab, "Export record").count(row => row.ends_with(",measured,measured,measured"))
+    == 7000
+  expect tab.texts(css("#flaws td"))[..4] == ["Spike", "X", "100 s", "1"]
+  tab.click("Show X at 100 s")
+  expect tab.texts(css(".axis span")) == ["98 s", "99 s", "100 s", "101 s", "102 s"]
+}
+
+// Z runs from 1637 to 13540, so a tenth of its range is 1190.3.
+test "a spike is over a tenth of its channel's range, and over five times the steps around it" {
+  set_time_limit(240s)
+  (first, middle, has_spike) =
+    each((8000, 9191, true), (8000, 9190, false), (7000, 13_001, true), (7000, 13_000, false))
+  tab = open_with(
+    with_counts("Z", 130.0, [first] + List.filled(9, 8000) + [middle] + List.filled(10, 8000))
+  )
+  expect tab.texts(css(".alert")) == if has_spike { [one_spike("Z", "130.2")][..] } else { [] }
+  expect tab.texts(css(".peak .verdict"))
+    == by_direction(steady, steady, if has_spike { suspect } else { steady })
+}
+
+test "each channel's caution counts its spikes and gives the first, even if it's clipped" {
+  set_time_limit(120s)
+  tab = open_with(mexico_city((channel, time, counts) => match "{channel} {time}" {
+    "X 100" => [524_287] + counts[1..]
+    "Y 110" | "Y 20" => [-250_000] + counts[1..]
+    else => counts
+  }))
+
+  expect cautions(tab) == [
+    one_spike("X", "100"),
+    "Y has 2 spikes. The first is at 20 s. If they're bad counts then strike them out in the list of gaps and clipping.",
+  ]
+  expect verdicts(tab) == by_direction("Clipped: unreliable", suspect, steady)
+  expect tab.count(css("#flaws td", text: "Spike")) == 3
 }

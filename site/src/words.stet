@@ -8,6 +8,7 @@ import ./motion/rotation { Direction, feeds }
 import ./record/marks { covers }
 import ./record/record { Record }
 import ./record/station { Channel }
+import ./record/timeline { Timeline }
 
 // Three significant digits, which is as much as any of these results deserves.
 pub fn figure(value: F64) -> Text {
@@ -31,6 +32,11 @@ pub fn plain(value: F64) -> Text {
 }
 
 expect [100.0, 0.125, -0.5, -0.0, 0.1 + 0.2].map(plain) == ["100", "0.125", "−0.5", "0", "0.3"]
+
+// When a sample was taken, counting from the whole record's first.
+pub fn time_of(timeline: Timeline, index: Int) -> Text {
+  "{plain(timeline.seconds(index).round_to(3))} s"
+}
 
 pub fn percent_change(share: F64) -> Text {
   digits = (share.abs() * 100.0).to_fixed(0)
@@ -91,7 +97,19 @@ pub fn cautions(record: Record, ground: Ground) -> List<Text> {
     }
   }
 
+  claim every channel: Channel {
+    if not ground.spikes_on(channel).is_empty() {
+      result.has(spike_caution(record.timeline, ground, channel))
+    }
+  }
+
   var found = Channel.all.filter(channel => ground.is_dead(channel)).map(dead_caution)
+
+  for channel in Channel.all {
+    if not ground.spikes_on(channel).is_empty() {
+      found.push(spike_caution(record.timeline, ground, channel))
+    }
+  }
 
   for channel in Channel.all {
     tops = ground.flat_tops_on(channel)
@@ -119,6 +137,16 @@ pub fn cautions(record: Record, ground: Ground) -> List<Text> {
   }
 
   found
+}
+
+fn spike_caution(timeline: Timeline, ground: Ground, channel: Channel) -> Text {
+  spikes = ground.spikes_on(channel)
+  first = time_of(timeline, spikes[0])
+  if spikes.size == 1 {
+    "{channel.label} has 1 spike at {first}. If it's a bad count then strike it out in the list of gaps and clipping."
+  } else {
+    "{channel.label} has {spikes.size} spikes. The first is at {first}. If they're bad counts then strike them out in the list of gaps and clipping."
+  }
 }
 
 fn flat_top_caution(channel: Channel, tops: [i32]) -> Text {
@@ -159,6 +187,10 @@ pub proof fn a_suspect_peak_is_explained(
         tops = ground.flat_tops_on(channel)
         feeds(channel, direction, cleanup.azimuth)
           and ((ground.is_dead(channel) and said.has(dead_caution(channel)))
+            or (not ground.spikes_on(channel).is_empty()
+              and if spike_caution(record.timeline, ground, channel) returns caution {
+                said.has(caution)
+              })
             or (not tops.is_empty()
               and if flat_top_caution(channel, tops) returns caution { said.has(caution) }))
       }

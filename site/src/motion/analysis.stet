@@ -2,6 +2,7 @@
 import ../record/flatness { is_flat_top, never_changes }
 import ../record/marks { covers }
 import ../record/packets { Packet }
+import ../record/spikes { is_spike }
 import ../record/station { Channel, Limits, Rate }
 import ../record/timeline { Timeline }
 import ./filter { Choice, Filter, Order, nearby }

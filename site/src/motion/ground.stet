@@ -1,6 +1,7 @@
 // The pipeline up to the filter: from a timeline of counts to the ground's acceleration.
 import ../record/flatness { flat_tops, never_changes }
 import ../record/marks { Marks, covers }
+import ../record/spikes { spikes }
 import ../record/station { Azimuth, Channel, Gain, Station }
 import ../record/timeline { Timeline }
 import ./cleanup { Fill, calibrate, fill_gaps, resting_level }
@@ -25,6 +26,7 @@ type Cleaned {
   calibrated: List<F64>,
   leveled: List<F64>,
   offset: F64,
+  spikes: List<Size>,
   flat_tops: List<i32>,
   is_dead: Bool,
 }
@@ -43,6 +45,7 @@ pub type Ground {
   pub readonly is_end_disturbed: Bool,
   channel_marks: [Marks; 3],
   direction_marks: [Marks; 3],
+  spikes: [List<Size>; 3],
   flat_tops: [List<i32>; 3],
   dead: [Bool; 3],
 }
@@ -121,9 +124,10 @@ pub fn Ground.new(timeline: Timeline, cleanup: Cleanup) -> Ground {
     }
   }
 
-  // A channel is found flat-topped or dead from its own measured counts, whatever the settings.
+  // A channel's faults are found from its own measured counts, whatever the settings.
   claim every channel: Channel {
-    result.flat_tops_on(channel) == flat_tops(measured_counts(timeline, channel))
+    result.spikes_on(channel) == spikes(measured_counts(timeline, channel))
+      and result.flat_tops_on(channel) == flat_tops(measured_counts(timeline, channel))
       and result.is_dead(channel) == never_changes(measured_counts(timeline, channel))
   }
 
@@ -154,6 +158,7 @@ pub fn Ground.new(timeline: Timeline, cleanup: Cleanup) -> Ground {
       Marks(timeline, sources(:east, cleanup.azimuth)),
       Marks(timeline, sources(:up, cleanup.azimuth)),
     ],
+    spikes: [take x.spikes, take y.spikes, take z.spikes],
     flat_tops: [take x.flat_tops, take y.flat_tops, take z.flat_tops],
     dead: [x.is_dead, y.is_dead, z.is_dead],
   }
@@ -175,6 +180,7 @@ fn clean(timeline: Timeline, channel: Channel, cleanup: Cleanup, rest_samples: S
     counts,
     calibrated,
     offset,
+    spikes: spikes(measured),
     flat_tops: flat_tops(measured),
     is_dead: never_changes(measured),
   }
@@ -190,6 +196,8 @@ pub fn Ground.marks_along(self, direction: Direction) -> read Marks {
   @direction_marks[Int(direction)]
 }
 
+pub fn Ground.spikes_on(self, channel: Channel) -> [Size] { @spikes[Int(channel)] }
+
 pub fn Ground.flat_tops_on(self, channel: Channel) -> [i32] { @flat_tops[Int(channel)] }
 
 pub fn Ground.is_dead(self, channel: Channel) -> Bool { @dead[Int(channel)] }
@@ -199,13 +207,18 @@ pub fn Ground.is_suspect(self, direction: Direction) -> Bool {
   claim result
     == (@is_rest_disturbed or @is_end_disturbed or any channel: Channel {
       feeds(channel, direction, @cleanup.azimuth)
-        and (@is_dead(channel) or not @flat_tops_on(channel).is_empty())
+        and (@is_dead(channel)
+          or not @flat_tops_on(channel).is_empty()
+          or not @spikes_on(channel).is_empty())
     })
 
   @is_rest_disturbed
     or @is_end_disturbed
-    or sources(direction, @cleanup.azimuth)
-      .any(channel => @is_dead(channel) or not @flat_tops_on(channel).is_empty())
+    or sources(direction, @cleanup.azimuth).any(channel => @has_fault(channel))
+}
+
+fn Ground.has_fault(self, channel: Channel) -> Bool {
+  @is_dead(channel) or not @flat_tops_on(channel).is_empty() or not @spikes_on(channel).is_empty()
 }
 
 // The channels that have no measured count in the stretch that's taken to be at rest.

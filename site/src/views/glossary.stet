@@ -18,6 +18,6 @@ table meaning(verdict: Verdict) -> Str {
   :gapped    => "It would be steady, but the true peak could have come during a gap."
   :shifting  => "A nearby filter moves it by over 10%. Quote its range."
   :sensitive => "A nearby filter moves it by over 30%, so it says as much about the filter as about the ground."
-  :suspect   => "The record is cut short, or a channel that feeds it has a flat top or never changes. The true peak may be missing, however well the filters agree. The cautions at the top of the page say why."
+  :suspect   => "The record is cut short, or a channel that feeds it has a spike or a flat top or never changes. A spike is one count that stands far out from those around it. The peak may be false or the true one missing, however well the filters agree. The cautions at the top of the page say why."
   :clipped   => "A channel that feeds it hit the sensor's limit. The true peak is unknown, however well the filters agree."
 }

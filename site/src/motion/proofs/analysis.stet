@@ -168,6 +168,25 @@ pub proof fn a_flat_top_is_never_reliable(
   }
 }
 
+// Nor does a channel with a spike.
+pub proof fn a_spike_is_never_reliable(
+  timeline: Timeline,
+  cleanup: Cleanup,
+  corner: Choice,
+  order: Order,
+  channel: Channel,
+  index: Size,
+  quantity: Quantity,
+  direction: Direction,
+) {
+  require is_spike(measured_counts(timeline, channel), index)
+  require feeds(channel, direction, cleanup.azimuth)
+  claim if Ground(timeline, cleanup) returns ground
+      and Analysis(ground, corner, order) returns analysis {
+    analysis.peak(quantity, direction).verdict is :clipped | :suspect
+  }
+}
+
 // Nor does a channel that measured one count all along, or none that its copies agree on.
 pub proof fn a_dead_channel_is_never_reliable(
   timeline: Timeline,
@@ -243,7 +262,9 @@ pub proof fn only_a_fault_makes_a_peak_suspect(
   require every channel: Channel {
     if feeds(channel, direction, cleanup.azimuth) {
       counts = measured_counts(timeline, channel)
-      not never_changes(counts) and every count: i32 { not is_flat_top(counts, count) }
+      not never_changes(counts)
+        and (every count: i32 { not is_flat_top(counts, count) })
+        and every index: Size { not is_spike(counts, index) }
     }
   }
 
