@@ -6,8 +6,9 @@ import ./motion/rotation { Direction, feeds, sources }
 import ./record/marks { is_clipped, is_filled }
 import ./record/record { Record }
 import ./record/station { Azimuth, Channel, hertz }
+import ./record/strikes { Measured }
 import ./record/timeline { Timeline }
-import ./words { cautions }
+import ./words { cautions, describe_strike }
 
 // A row for each sample: its time, nine values, and a flag for each direction.
 pub fn record_csv(record: Record, ground: Ground, analysis: Analysis) -> Text {
@@ -29,15 +30,18 @@ fn sample_rows(timeline: Timeline, ground: Ground, analysis: Analysis) -> List<T
 
   // The flags go by the azimuth that the values were rotated with, which may not be the pasted one.
   claim every index, row in result {
-    north = flag_at(timeline, ground.cleanup.azimuth, :north, index)
-    east = flag_at(timeline, ground.cleanup.azimuth, :east, index)
-    up = flag_at(timeline, ground.cleanup.azimuth, :up, index)
+    measured = Measured(timeline, ground.cleanup.strikes)
+    north = flag_at(timeline, measured, ground.cleanup.azimuth, :north, index)
+    east = flag_at(timeline, measured, ground.cleanup.azimuth, :east, index)
+    up = flag_at(timeline, measured, ground.cleanup.azimuth, :up, index)
     row.ends_with(",{north.name},{east.name},{up.name}\n")
   }
 
+  measured = Measured(timeline, ground.cleanup.strikes)
   List.filled_by(timeline.size, index => {
-    flags =
-      Direction.all.map(direction => flag_at(timeline, ground.cleanup.azimuth, direction, index))
+    flags = Direction.all.map(
+      direction => flag_at(timeline, measured, ground.cleanup.azimuth, direction, index)
+    )
     values_at(timeline, analysis, index) + ",{flags[0].name},{flags[1].name},{flags[2].name}\n"
   })
 }
@@ -53,10 +57,16 @@ fn values_at(timeline: Timeline, analysis: Analysis, index: Size) -> Text {
 
 type Flag = measured | filled | clipped | filled_and_clipped
 
-fn flag_at(timeline: Timeline, azimuth: Azimuth, direction: Direction, index: Size) -> Flag {
-  require index < timeline.size
+fn flag_at(
+  timeline: Timeline,
+  measured: Measured,
+  azimuth: Azimuth,
+  direction: Direction,
+  index: Size,
+) -> Flag {
+  require index < timeline.size and measured.size == timeline.size
   claim (result is :filled | :filled_and_clipped) == any channel: Channel {
-    feeds(channel, direction, azimuth) and timeline.measured(channel, index) is none
+    feeds(channel, direction, azimuth) and measured.on(channel)[index] is none
   }
 
   claim (result is :clipped | :filled_and_clipped) == any channel: Channel {
@@ -64,7 +74,7 @@ fn flag_at(timeline: Timeline, azimuth: Azimuth, direction: Direction, index: Si
   }
 
   channels = sources(direction, azimuth)
-  match (is_filled(timeline, channels, index), is_clipped(timeline, channels, index)) {
+  match (is_filled(measured, channels, index), is_clipped(timeline, channels, index)) {
     (false, false) => :measured
     (true, false) => :filled
     (false, true) => :clipped
@@ -104,6 +114,10 @@ fn preamble(record: Record, ground: Ground, analysis: Analysis) -> Text {
   ]
   if record.is_simulated {
     lines.push("simulated: This example was made up by the page. No station recorded it.")
+  }
+
+  for strike in cleanup.strikes {
+    lines.push("strike: {describe_strike(record.timeline, strike)}")
   }
 
   for caution in cautions(record, ground) { lines.push("caution: {caution}") }

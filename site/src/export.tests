@@ -2,7 +2,9 @@ import codec
 import sha256
 import ./examples/examples { Example }
 import ./motion/ground { Cleanup }
+import ./record/marks { Span }
 import ./record/reader { read_record }
+import ./record/strikes { Strike }
 
 type Layout = packets | timed_rows | untimed_rows
 
@@ -47,4 +49,28 @@ test "untouched, the examples export what they always have" {
     "ee3781f6d4d38029 dd3b482c08d562ac",
     "6b6a8374f5c69fb6 c7ed928c365145f5",
   ]
+}
+
+test "both files give each strike, and its rows are flagged" {
+  record = read_record("rate: 10\ngain: 100\nlimit: 99\nazimuth: 0\n1 2 3\n99 4 5\n6 7 8\n9 1 2")
+  strikes: List<Strike> = [
+    Strike { span: Span { from: 1, to: 2 }, channel: :x },
+    Strike { span: Span { from: 2, to: 4 }, channel: none },
+  ]
+  ground = Ground(record.timeline, Cleanup { ..Cleanup(record.station), strikes })
+  analysis = Analysis(ground, 17, :gentle)
+  for file in [record_csv(record, ground, analysis), peaks_csv(record, ground, analysis)] {
+    expect file.contains(
+      "# strike: X from 0.1 to 0.1 s\n# strike: All channels from 0.2 to 0.3 s\n"
+    )
+  }
+
+  expect sample_rows(record.timeline, ground, analysis)
+      .map(row => row.trim().split(',').list()[10..].join(" "))
+    == [
+      "measured measured measured",
+      "filled_and_clipped measured measured",
+      "filled filled filled",
+      "filled filled filled",
+    ]
 }

@@ -3,8 +3,9 @@ import fields
 import ./motion/analysis { Analysis }
 import ./motion/ground { Ground }
 import ./motion/motion { Quantity }
-import ./record/marks { Span }
+import ./record/marks { Span, runs }
 import ./record/station { Channel }
+import ./record/strikes { struck_samples }
 import ./record/timeline { Timeline }
 
 // One quantity's three peaks with one filter.
@@ -33,8 +34,15 @@ pub fn flaw_rows(timeline: Timeline, ground: Ground) -> List<FlawRow> {
   var rows = List<FlawRow>()
   for channel in Channel.all {
     marks = ground.marks_on(channel)
+    struck = struck_samples(ground.cleanup.strikes, channel, timeline.size)
     for gap in marks.filled {
-      rows.push(flaw(cause_of(gap, timeline, channel), channel, gap, timeline))
+      for part in parts_where(gap, index => not struck[index]) {
+        rows.push(flaw(cause_of(part, timeline, channel), channel, part, timeline))
+      }
+
+      for part in parts_where(gap, index => struck[index]) {
+        rows.push(flaw("Filled: struck out", channel, part, timeline))
+      }
     }
 
     for clip in marks.clipped {
@@ -47,6 +55,11 @@ pub fn flaw_rows(timeline: Timeline, ground: Ground) -> List<FlawRow> {
   }
 
   rows
+}
+
+fn parts_where(span: Span, is_wanted: fn(Size) -> Bool) -> List<Span> {
+  runs(List.filled_by(span.size(), i => is_wanted(span.from + i)))
+    .map(part => Span { from: span.from + part.from, to: span.from + part.to })
 }
 
 fn flaw(what: Str, channel: Channel, span: Span, timeline: Timeline) -> FlawRow {

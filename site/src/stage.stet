@@ -7,6 +7,7 @@ import ./motion/traces { Traces }
 import ./record/marks { Marks, covers }
 import ./record/packets { Packet, is_reported }
 import ./record/station { Channel, Limits, Rate }
+import ./record/strikes { is_struck }
 import ./record/timeline { Timeline }
 
 // The last three have a `quantity`, since they're results, and so have peaks.
@@ -56,7 +57,7 @@ pub fn Stage.is_accumulated(self) -> Bool { self is :velocity | :displacement }
 fn Stage.is_rotated(self) -> Bool { self is not :order | :calibrate | :level }
 
 // From the packets to the first step's trace. A sample there is marked as filled unless a count
-// came for it and every copy agrees. If it isn't marked, it's that count.
+// came for it, every copy agrees and it isn't struck out. If it isn't marked, it's that count.
 pub proof fn what_is_not_marked_was_measured(
   packets: [Packet],
   rate: Rate,
@@ -71,11 +72,14 @@ pub proof fn what_is_not_marked_was_measured(
       and Ground(timeline, cleanup) returns ground {
     is_marked = covers(Stage.order.marks(ground, Int(channel)).filled, index)
     shown = Stage.order.traces(ground, analysis).lanes[Int(channel)][index]
-    (is_marked or any count: i32 { is_reported(packets, timeline.grid, channel, index, count) })
+    is_struck_out = is_struck(cleanup.strikes, channel, index)
+    (is_marked or not is_struck_out)
+      and (is_marked
+        or any count: i32 { is_reported(packets, timeline.grid, channel, index, count) })
       and every count: i32 {
         if is_reported(packets, timeline.grid, channel, index, count) {
           if is_marked {
-            any other: i32 {
+            is_struck_out or any other: i32 {
               other != count and is_reported(packets, timeline.grid, channel, index, other)
             }
           } else {

@@ -5,9 +5,10 @@ import ./motion/ground { Cleanup, Ground }
 import ./motion/motion { Quantity }
 import ./motion/peak { Peak }
 import ./motion/rotation { Direction, feeds }
-import ./record/marks { covers }
+import ./record/marks { Span, covers }
 import ./record/record { Record }
 import ./record/station { Channel }
+import ./record/strikes { Strike }
 import ./record/timeline { Timeline }
 
 // Three significant digits, which is as much as any of these results deserves.
@@ -36,6 +37,15 @@ expect [100.0, 0.125, -0.5, -0.0, 0.1 + 0.2].map(plain) == ["100", "0.125", "−
 // When a sample was taken, counting from the whole record's first.
 pub fn time_of(timeline: Timeline, index: Int) -> Text {
   "{plain(timeline.seconds(index).round_to(3))} s"
+}
+
+// Both ends are included, as they are when a stretch is typed in.
+pub fn describe_stretch(timeline: Timeline, span: Span) -> Text {
+  "from {plain(timeline.seconds(span.from))} to {plain(timeline.seconds(span.to - 1))} s"
+}
+
+pub fn describe_strike(timeline: Timeline, strike: Strike) -> Text {
+  "{strike.channel?.label else "All channels"} {describe_stretch(timeline, strike.span)}"
 }
 
 pub fn percent_change(share: F64) -> Text {

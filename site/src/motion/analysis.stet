@@ -4,6 +4,7 @@ import ../record/marks { covers }
 import ../record/packets { Packet }
 import ../record/spikes { is_spike }
 import ../record/station { Channel, Limits, Rate }
+import ../record/strikes { measured_at }
 import ../record/timeline { Timeline }
 import ./filter { Choice, Filter, Order, nearby }
 import ./ground { Cleanup, Ground, is_in_last_5_s, measured_counts, still_within }

@@ -3,6 +3,7 @@ import ../record/flatness { flat_tops, never_changes }
 import ../record/marks { Marks, covers }
 import ../record/spikes { spikes }
 import ../record/station { Azimuth, Channel, Gain, Station }
+import ../record/strikes { Measured, Strike, measured_at }
 import ../record/timeline { Timeline }
 import ./cleanup { Fill, calibrate, fill_gaps, resting_level }
 import ./rotation { Direction, feeds, only_its_sources_matter, rotate, sources }
@@ -14,7 +15,13 @@ pub type RestSeconds = F64 where 0.1 <= it <= 600.0
 pub const rest_advice = "Give a time from 0.1 to 600 seconds."
 
 // `rest_seconds` is how much of the record's start is taken to be at rest.
-pub data Cleanup { gains: [Gain; 3], azimuth: Azimuth, rest_seconds: RestSeconds, fill: Fill }
+pub data Cleanup {
+  gains: [Gain; 3],
+  azimuth: Azimuth,
+  rest_seconds: RestSeconds,
+  fill: Fill,
+  strikes: List<Strike> = [],
+}
 
 pub fn Cleanup.new(station: Station) -> Cleanup {
   Cleanup { gains: station.gains, azimuth: station.azimuth, rest_seconds: 5.0, fill: :rest }
@@ -61,7 +68,7 @@ pub fn Ground.new(timeline: Timeline, cleanup: Cleanup) -> Ground {
   // Filling changes no measured count, and leaves it on its own channel at its own sample.
   claim every channel: Channel {
     every index in 0..timeline.size {
-      if timeline.measured(channel, index) is some(count) {
+      if measured_at(timeline, cleanup.strikes, channel, index) is some(count) {
         identical(result.counts.lanes[Int(channel)][index], F64(count))
       }
     }
@@ -70,7 +77,7 @@ pub fn Ground.new(timeline: Timeline, cleanup: Cleanup) -> Ground {
   // A channel's fill and offset come from its own measured counts and its own gain.
   claim every channel: Channel {
     lane = Int(channel)
-    measured = measured_counts(timeline, channel)
+    measured = measured_counts(timeline, cleanup, channel)
     rest = resting_level(measured, result.rest_samples)
     identical(result.counts.lanes[lane], fill_gaps(measured, rest, cleanup.fill))
       and identical(result.offsets[lane], calibrate(rest, cleanup.gains[lane]))
@@ -92,7 +99,8 @@ pub fn Ground.new(timeline: Timeline, cleanup: Cleanup) -> Ground {
   claim every channel: Channel {
     every index in 0..timeline.size {
       marks = result.marks_on(channel)
-      covers(marks.filled, index) == (timeline.measured(channel, index) is none)
+      covers(marks.filled, index)
+          == (measured_at(timeline, cleanup.strikes, channel, index) is none)
         and covers(marks.clipped, index) == timeline.is_clipped_at(channel, index)
     }
   }
@@ -111,7 +119,8 @@ pub fn Ground.new(timeline: Timeline, cleanup: Cleanup) -> Ground {
   claim every direction: Direction {
     every index in 0..timeline.size {
       covers(result.marks_along(direction).filled, index) == any channel: Channel {
-        feeds(channel, direction, cleanup.azimuth) and timeline.measured(channel, index) is none
+        feeds(channel, direction, cleanup.azimuth)
+          and measured_at(timeline, cleanup.strikes, channel, index) is none
       }
     }
   }
@@ -124,22 +133,24 @@ pub fn Ground.new(timeline: Timeline, cleanup: Cleanup) -> Ground {
     }
   }
 
-  // A channel's faults are found from its own measured counts, whatever the settings.
+  // A channel's faults are found from its own measured counts.
   claim every channel: Channel {
-    result.spikes_on(channel) == spikes(measured_counts(timeline, channel))
-      and result.flat_tops_on(channel) == flat_tops(measured_counts(timeline, channel))
-      and result.is_dead(channel) == never_changes(measured_counts(timeline, channel))
+    result.spikes_on(channel) == spikes(measured_counts(timeline, cleanup, channel))
+      and result.flat_tops_on(channel) == flat_tops(measured_counts(timeline, cleanup, channel))
+      and result.is_dead(channel) == never_changes(measured_counts(timeline, cleanup, channel))
   }
 
   claim result.rest_samples <= timeline.size
   claim result.is_rest_disturbed == is_moving_at_start(result.leveled, result.rest_samples)
-  claim result.is_end_disturbed == is_moving_at_end(timeline, result.leveled)
+  claim result.is_end_disturbed
+    == is_moving_at_end(timeline, Measured(timeline, cleanup.strikes), result.leveled)
 
   hertz = station.hertz(timeline.grid.rate)
   rest_samples: Size = (cleanup.rest_seconds * hertz).round().to_int_clamped(1, timeline.size)
-  x = clean(timeline, :x, cleanup, rest_samples)
-  y = clean(timeline, :y, cleanup, rest_samples)
-  z = clean(timeline, :z, cleanup, rest_samples)
+  measured = Measured(timeline, cleanup.strikes)
+  x = clean(measured.on(:x), :x, cleanup, rest_samples)
+  y = clean(measured.on(:y), :y, cleanup, rest_samples)
+  z = clean(measured.on(:z), :z, cleanup, rest_samples)
   leveled = Traces(take x.leveled, take y.leveled, take z.leveled)
   Ground {
     cleanup,
@@ -150,13 +161,17 @@ pub fn Ground.new(timeline: Timeline, cleanup: Cleanup) -> Ground {
     offsets: [x.offset, y.offset, z.offset],
     rotated: rotate(leveled, cleanup.azimuth),
     is_rest_disturbed: is_moving_at_start(leveled, rest_samples),
-    is_end_disturbed: is_moving_at_end(timeline, leveled),
+    is_end_disturbed: is_moving_at_end(timeline, measured, leveled),
     leveled,
-    channel_marks: [Marks(timeline, [:x]), Marks(timeline, [:y]), Marks(timeline, [:z])],
+    channel_marks: [
+      Marks(timeline, measured, [:x]),
+      Marks(timeline, measured, [:y]),
+      Marks(timeline, measured, [:z]),
+    ],
     direction_marks: [
-      Marks(timeline, sources(:north, cleanup.azimuth)),
-      Marks(timeline, sources(:east, cleanup.azimuth)),
-      Marks(timeline, sources(:up, cleanup.azimuth)),
+      Marks(timeline, measured, sources(:north, cleanup.azimuth)),
+      Marks(timeline, measured, sources(:east, cleanup.azimuth)),
+      Marks(timeline, measured, sources(:up, cleanup.azimuth)),
     ],
     spikes: [take x.spikes, take y.spikes, take z.spikes],
     flat_tops: [take x.flat_tops, take y.flat_tops, take z.flat_tops],
@@ -164,13 +179,12 @@ pub fn Ground.new(timeline: Timeline, cleanup: Cleanup) -> Ground {
   }
 }
 
-fn clean(timeline: Timeline, channel: Channel, cleanup: Cleanup, rest_samples: Size) -> Cleaned {
-  claim result.counts.size == timeline.size
-    and result.calibrated.size == timeline.size
-    and result.leveled.size == timeline.size
+fn clean(measured: [i32?], channel: Channel, cleanup: Cleanup, rest_samples: Size) -> Cleaned {
+  claim result.counts.size == measured.size
+    and result.calibrated.size == measured.size
+    and result.leveled.size == measured.size
 
   gain = cleanup.gains[Int(channel)]
-  measured = measured_counts(timeline, channel)
   rest = resting_level(measured, rest_samples)
   counts = fill_gaps(measured, rest, cleanup.fill)
   calibrated = counts.map(count => calibrate(count, gain))
@@ -186,8 +200,8 @@ fn clean(timeline: Timeline, channel: Channel, cleanup: Cleanup, rest_samples: S
   }
 }
 
-pub fn measured_counts(timeline: Timeline, channel: Channel) -> List<i32?> {
-  List.filled_by(timeline.size, index => timeline.measured(channel, index))
+pub spec fn measured_counts(timeline: Timeline, cleanup: Cleanup, channel: Channel) -> [i32?] {
+  Measured(timeline, cleanup.strikes).on(channel)
 }
 
 pub fn Ground.marks_on(self, channel: Channel) -> read Marks { @channel_marks[Int(channel)] }
@@ -253,13 +267,13 @@ pub spec fn is_in_last_5_s(timeline: Timeline, index: Int) -> Bool {
 }
 
 // Only what was measured in the last 5 s counts, since a fill says nothing about the ground.
-fn is_moving_at_end(timeline: Timeline, leveled: Traces) -> Bool {
-  require leveled.size == timeline.size
+fn is_moving_at_end(timeline: Timeline, measured: Measured, leveled: Traces) -> Bool {
+  require leveled.size == timeline.size and measured.size == timeline.size
   claim never panics
   claim result == any index in 0..timeline.size {
     any channel: Channel {
       is_in_last_5_s(timeline, index)
-        and timeline.measured(channel, index) is not none
+        and measured.on(channel)[index] is not none
         and leveled.lanes[Int(channel)][index].abs() > still_within(leveled)
     }
   }
@@ -268,8 +282,7 @@ fn is_moving_at_end(timeline: Timeline, leveled: Traces) -> Bool {
   from = max(timeline.size - 5 * timeline.grid.rate.units / 1000, 0)
   for index in from..timeline.size {
     is_moving = Channel.all.any(channel => {
-      timeline.measured(channel, index) is not none
-        and leveled.lanes[Int(channel)][index].abs() > still
+      measured.on(channel)[index] is not none and leveled.lanes[Int(channel)][index].abs() > still
     })
 
     if is_moving { return true }

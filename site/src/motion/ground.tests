@@ -17,9 +17,16 @@ fn ground_with(
   azimuth: Azimuth = 90,
   rest_seconds: RestSeconds = 0.2,
   fill: Fill = :rest,
+  strikes: List<Strike> = [],
 ) -> Ground {
   record = read_record(text)
-  Ground(record.timeline, Cleanup { ..Cleanup(record.station), azimuth, rest_seconds, fill })
+  Ground(record.timeline, Cleanup {
+    ..Cleanup(record.station),
+    azimuth,
+    rest_seconds,
+    fill,
+    strikes,
+  })
 }
 
 fn rounded(values: [F64]) -> List<F64> { values.map(value => value.round_to(6)) }
@@ -91,4 +98,26 @@ test "a line that fills a gap at the end isn't shaking" {
   ground =
     Ground(record.timeline, Cleanup { ..Cleanup(record.station), rest_seconds: 0.1, fill: :line })
   expect ground.counts.lanes[0][90].is_near(50.0, 1e-9) and not ground.is_end_disturbed
+}
+
+fn strike(channel: Channel?, from: Size, to: Size) -> Strike {
+  Strike { span: Span { from, to }, channel }
+}
+
+test "a count that's struck out is filled and marked, and has no say in the offset" {
+  ground = ground_with(strikes: [strike(:x, 0, 1), strike(:x, 2, 3)])
+  expect ground.counts.lanes[0] == [11.0, 11.0, 11.0, 11.0, 50.0]
+  expect ground.marks_along(:east).filled == [Span { from: 0, to: 1 }, Span { from: 2, to: 4 }]
+  expect ground.marks_along(:north).filled == []
+    and ground.counts.lanes[1] == ground_with().counts.lanes[1]
+  expect ground_with(fill: :line, strikes: [strike(:x, 2, 3)]).counts.lanes[0]
+    == [9.0, 11.0, 24.0, 37.0, 50.0]
+}
+
+test "a strike on all three marks each, and leaves a hit marked too" {
+  ground = ground_with(strikes: [strike(none, 4, 5)])
+  last = Span { from: 4, to: 5 }
+  expect ground.marks_on(:y) == Marks { filled: [last], clipped: [last] }
+  expect ground.marks_on(:z).filled == [last]
+    and ground.marks_on(:x).filled == [Span { from: 3, to: 5 }]
 }

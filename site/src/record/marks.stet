@@ -1,5 +1,6 @@
 // The stretches of a channel that can't be taken at face value.
 import ./station { Channel }
+import ./strikes { Measured }
 import ./timeline { Timeline }
 
 // The samples from `from` up to, but not including, `to`.
@@ -38,11 +39,12 @@ pub fn runs(flags: [Bool]) -> List<Span> {
 pub data Marks { filled: List<Span>, clipped: List<Span> }
 
 // Marks a series that's made from these channels, wherever any of them was filled or clipped.
-pub fn Marks.new(timeline: Timeline, sources: [Channel]) -> Marks {
+pub fn Marks.new(timeline: Timeline, measured: Measured, sources: [Channel]) -> Marks {
+  require measured.size == timeline.size
   claim every span in result.filled { span.to <= timeline.size }
   claim every span in result.clipped { span.to <= timeline.size }
   claim every index in 0..timeline.size {
-    covers(result.filled, index) == is_filled(timeline, sources, index)
+    covers(result.filled, index) == is_filled(measured, sources, index)
   }
 
   claim every index in 0..timeline.size {
@@ -50,15 +52,15 @@ pub fn Marks.new(timeline: Timeline, sources: [Channel]) -> Marks {
   }
 
   Marks {
-    filled: runs(List.filled_by(timeline.size, index => is_filled(timeline, sources, index))),
+    filled: runs(List.filled_by(timeline.size, index => is_filled(measured, sources, index))),
     clipped: runs(List.filled_by(timeline.size, index => is_clipped(timeline, sources, index))),
   }
 }
 
-pub fn is_filled(timeline: Timeline, sources: [Channel], index: Size) -> Bool {
-  require index < timeline.size
+pub fn is_filled(measured: Measured, sources: [Channel], index: Size) -> Bool {
+  require index < measured.size
 
-  sources.any(channel => timeline.measured(channel, index) is none)
+  sources.any(channel => measured.on(channel)[index] is none)
 }
 
 pub fn is_clipped(timeline: Timeline, sources: [Channel], index: Size) -> Bool {

@@ -155,7 +155,7 @@ pub proof fn a_flat_top_is_never_reliable(
   quantity: Quantity,
   direction: Direction,
 ) {
-  require is_flat_top(measured_counts(timeline, channel), count)
+  require is_flat_top(measured_counts(timeline, cleanup, channel), count)
   require feeds(channel, direction, cleanup.azimuth)
   claim if Ground(timeline, cleanup) returns ground
       and Analysis(ground, corner, order) returns analysis {
@@ -179,7 +179,7 @@ pub proof fn a_spike_is_never_reliable(
   quantity: Quantity,
   direction: Direction,
 ) {
-  require is_spike(measured_counts(timeline, channel), index)
+  require is_spike(measured_counts(timeline, cleanup, channel), index)
   require feeds(channel, direction, cleanup.azimuth)
   claim if Ground(timeline, cleanup) returns ground
       and Analysis(ground, corner, order) returns analysis {
@@ -198,7 +198,10 @@ pub proof fn a_dead_channel_is_never_reliable(
   quantity: Quantity,
   direction: Direction,
 ) {
-  require every count in measured_counts(timeline, channel) { count is none or count == stuck_at }
+  require every count in measured_counts(timeline, cleanup, channel) {
+    count is none or count == stuck_at
+  }
+
   require feeds(channel, direction, cleanup.azimuth)
   claim if Ground(timeline, cleanup) returns ground
       and Analysis(ground, corner, order) returns analysis {
@@ -235,7 +238,8 @@ pub proof fn a_record_cut_short_is_never_reliable(
   quantity: Quantity,
   direction: Direction,
 ) {
-  require index < timeline.size and timeline.measured(channel, index) is not none
+  require index < timeline.size
+    and measured_at(timeline, cleanup.strikes, channel, index) is not none
   claim if Ground(timeline, cleanup) returns ground
       and (index < ground.rest_samples or is_in_last_5_s(timeline, index))
       and is_shaking_at(ground, channel, index)
@@ -261,7 +265,7 @@ pub proof fn only_a_fault_makes_a_peak_suspect(
 ) {
   require every channel: Channel {
     if feeds(channel, direction, cleanup.azimuth) {
-      counts = measured_counts(timeline, channel)
+      counts = measured_counts(timeline, cleanup, channel)
       not never_changes(counts)
         and (every count: i32 { not is_flat_top(counts, count) })
         and every index: Size { not is_spike(counts, index) }
@@ -278,7 +282,7 @@ pub proof fn only_a_fault_makes_a_peak_suspect(
     prove every channel: Channel {
       if ground.flat_tops_on(channel).first() is some(count) {
         ground.flat_tops_on(channel).has(count)
-          and is_flat_top(measured_counts(timeline, channel), count)
+          and is_flat_top(measured_counts(timeline, cleanup, channel), count)
       }
     }
 
@@ -296,11 +300,12 @@ pub proof fn only_a_fault_makes_a_peak_suspect(
 }
 
 spec fn has_still_ends(timeline: Timeline, ground: Ground) -> Bool {
+  cleanup = ground.cleanup
   every channel: Channel {
     every index in 0..timeline.size {
       is_at_end = is_in_last_5_s(timeline, index)
       if index < ground.rest_samples
-          or (is_at_end and timeline.measured(channel, index) is not none) {
+          or (is_at_end and measured_at(timeline, cleanup.strikes, channel, index) is not none) {
         not is_shaking_at(ground, channel, index)
       }
     }
@@ -323,7 +328,8 @@ proof fn what_is_not_still_is_shaking(ground: Ground) {
   }
 }
 
-// A peak has its gaps mentioned, and isn't steady, if a channel that feeds it lacks even one count.
+// A peak has its gaps mentioned, and isn't steady, if a channel that feeds it lacks even one count,
+// or has one struck out.
 pub proof fn a_gap_is_never_hidden(
   timeline: Timeline,
   cleanup: Cleanup,
@@ -334,7 +340,7 @@ pub proof fn a_gap_is_never_hidden(
   quantity: Quantity,
   direction: Direction,
 ) {
-  require index < timeline.size and timeline.measured(channel, index) is none
+  require index < timeline.size and measured_at(timeline, cleanup.strikes, channel, index) is none
   require feeds(channel, direction, cleanup.azimuth)
   claim if Ground(timeline, cleanup) returns ground
       and Analysis(ground, corner, order) returns analysis {

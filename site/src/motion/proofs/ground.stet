@@ -61,7 +61,7 @@ pub proof fn other_channels_never_leak(
     prove one.rest_samples == other.rest_samples
     prove every channel: Channel {
       if feeds(channel, direction, cleanup.azimuth) {
-        measured_counts(timeline, channel) == measured_counts(changed, channel)
+        measured_counts(timeline, cleanup, channel) == measured_counts(changed, cleanup, channel)
       }
     }
 
@@ -85,8 +85,8 @@ pub proof fn only_the_rest_sets_the_offset(
 ) {
   require changed.size == timeline.size and changed.grid.rate == timeline.grid.rate
   claim if Ground(timeline, cleanup) returns one and Ground(changed, cleanup) returns other {
-    rest = measured_counts(timeline, channel)[..one.rest_samples]
-    rest != measured_counts(changed, channel)[..one.rest_samples]
+    rest = measured_counts(timeline, cleanup, channel)[..one.rest_samples]
+    rest != measured_counts(changed, cleanup, channel)[..one.rest_samples]
       or rest.all(count => count is none)
       or identical(one.offsets[Int(channel)], other.offsets[Int(channel)])
   }
