@@ -65,6 +65,9 @@ view RecordTitle() {
     <h1>{session.record.station.name}</h1>
     <p>
       "{@origin} · {plain(@seconds.round_to(2))} s at {plain(session.ground.hertz)} samples a second"
+      if not session.cleanup.strikes.is_empty() {
+        " · {session.cleanup.strikes.size.with_noun("strike", "strikes")}"
+      }
     </p>
   </hgroup>
 }

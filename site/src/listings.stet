@@ -5,7 +5,7 @@ import ./motion/ground { Ground }
 import ./motion/motion { Quantity }
 import ./record/marks { Span, runs }
 import ./record/station { Channel }
-import ./record/strikes { struck_samples }
+import ./record/strikes { Strike, struck_samples }
 import ./record/timeline { Timeline }
 
 // One quantity's three peaks with one filter.
@@ -30,6 +30,15 @@ pub fn trial_rows(analysis: Analysis, quantity: Quantity) -> List<TrialRow> {
 pub data FlawRow { what: Text, channel: Text, start: F64, samples: Int, first: Int }
 pub FlawRow is fields.Fields
 
+const spike_label = "Spike"
+
+// If the row is a spike, this strikes out just that count.
+pub fn FlawRow.remedy(self) -> Strike? {
+  if @what != spike_label { return none }
+  channel = try Channel.all.first_where(channel => channel.label == @channel)
+  Strike { span: Span { from: @first, to: @first + 1 }, channel }
+}
+
 pub fn flaw_rows(timeline: Timeline, ground: Ground) -> List<FlawRow> {
   var rows = List<FlawRow>()
   for channel in Channel.all {
@@ -50,7 +59,7 @@ pub fn flaw_rows(timeline: Timeline, ground: Ground) -> List<FlawRow> {
     }
 
     for spike in ground.spikes_on(channel) {
-      rows.push(flaw("Spike", channel, Span { from: spike, to: spike + 1 }, timeline))
+      rows.push(flaw(spike_label, channel, Span { from: spike, to: spike + 1 }, timeline))
     }
   }
 

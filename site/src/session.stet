@@ -10,6 +10,7 @@ import ./plot/viewport { Viewport }
 import ./record/reader { Problem, read_record }
 import ./record/record { Record }
 import ./record/station { Azimuth, Channel, Gain }
+import ./record/strikes { Strike, with_strike }
 import ./stage { Stage }
 
 // 0.1 Hz, which suits most strong-motion records.
@@ -22,6 +23,9 @@ data SetAside { record: Record, cleanup: Cleanup, corner: Choice, order: Order }
 pub var example: Example? = :coast
 var set_aside: SetAside? = none
 pub var record = read_example(:coast)
+
+// How many times a record has been opened, so that a form can start afresh with each.
+pub var openings = 0
 pub var cleanup = Cleanup(@record.station)
 pub var corner: Choice = usual_corner
 pub var order = Order.steep
@@ -43,6 +47,10 @@ pub live has_changed_settings =
   @cleanup != Cleanup(@record.station) or @corner != usual_corner or @order != :steep
 
 pub fn set_fill(fill: Fill) { @cleanup.fill = fill }
+
+pub fn strike_out(strike: Strike) { @cleanup.strikes = with_strike(@cleanup.strikes, strike) }
+
+pub fn undo_strike(strike: Strike) { @cleanup.strikes.retain(other => other != strike) }
 
 pub fn set_gain(channel: Channel, gain: Gain) { @cleanup.gains[Int(channel)] = gain }
 
@@ -132,6 +140,7 @@ pub fn return_to_own_record() {
 // Nothing carries over, since one station's calibration would be wrong for another.
 fn open(take opened: Record) {
   @record = opened
+  @openings += 1
   @viewport = Viewport(@record.timeline.size)
   @cursor = none
   @is_replaying = false

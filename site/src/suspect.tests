@@ -136,7 +136,7 @@ test "one garbled count makes the peaks that it feeds suspect, and is listed but
   expect verdicts(tab) == by_direction(suspect, steady, steady)
   expect export(tab, "Export record").count(row => row.ends_with(",measured,measured,measured"))
     == 7000
-  expect tab.texts(css("#flaws td"))[..4] == ["Spike", "X", "100 s", "1"]
+  expect tab.texts(css("#flaws td")) == ["Spike Strike out", "X", "100 s", "1", "Show"]
   tab.click("Show X at 100 s")
   expect tab.texts(css(".axis span")) == ["98 s", "99 s", "100 s", "101 s", "102 s"]
 }
@@ -167,5 +167,5 @@ test "each channel's caution counts its spikes and gives the first, even if it's
     "Y has 2 spikes. The first is at 20 s. If they're bad counts then strike them out in the list of gaps and clipping.",
   ]
   expect verdicts(tab) == by_direction("Clipped: unreliable", suspect, steady)
-  expect tab.count(css("#flaws td", text: "Spike")) == 3
+  expect tab.count(css("#flaws td", text: "Spike Strike out")) == 3
 }

@@ -15,6 +15,17 @@ pub spec fn is_struck(strikes: [Strike], channel: Channel, index: Int) -> Bool {
   }
 }
 
+// Strikes are kept in order of time, and once each, so nothing shows how they were entered.
+pub fn with_strike(strikes: [Strike], added: Strike) -> List<Strike> {
+  claim every strike: Strike {
+    result.has(strike) == (strike == added or strikes.has(strike))
+  }
+
+  (strikes.filter(strike => strike != added) + [added]).sorted_by(
+    strike => (strike.span.from, strike.span.to, strike.channel?.label else "")
+  )
+}
+
 // Whether each of a channel's `size` samples is struck out.
 pub fn struck_samples(strikes: [Strike], channel: Channel, size: Size) -> List<Bool> {
   require every strike in strikes { strike.span.to <= size }

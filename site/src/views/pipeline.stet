@@ -4,6 +4,7 @@ import ../session
 import ../stage { Stage }
 import ../words { plain }
 import ./chart { Chart }
+import ./edits { Edits }
 import ./settings { Settings }
 
 pub view Pipeline() {
@@ -28,6 +29,7 @@ pub view Pipeline() {
         <Settings stage={session.stage}/>
         <Chart stage={session.stage}/>
       </div>
+      if session.stage == :order { <Edits key={session.openings}/> }
     </tabs.Panel>
   </section>
 }

@@ -83,6 +83,19 @@ pub view Flaws() {
       view cell(row, field) {
         start = "{plain(row.start.round_to(3))} s"
         match field {
+          "what" => {
+            "{row.what}"
+            if row.remedy() is some(strike) {
+              " "
+              <button
+                class="link remedy"
+                aria-label="Strike out the spike on {row.channel} at {start}"
+                on.click={session.strike_out(strike)}
+              >
+                "Strike out"
+              </button>
+            }
+          }
           "start" => "{start}"
           "actions" => <button
             class="link"

@@ -1,0 +1,86 @@
+// Where counts are struck out, in step 1.
+import calls
+import ../record/marks { Span }
+import ../record/station { Channel }
+import ../record/stretch { read_stretch }
+import ../record/strikes { Strike }
+import ../session
+import ../words { describe_strike, time_of }
+
+pub view Edits() {
+  <div class="edits">
+    <StrikeForm/>
+    <StrikeList/>
+  </div>
+}
+
+// A refusal is shown at the foot of its form.
+fn typed_stretch(start: Str, end: Str) -> Span {
+  timeline = session.record.timeline
+  read_stretch(timeline, start, end) else fail calls.invalid(
+    "Give a start from 0 to {time_of(timeline, timeline.size - 1)}, and an end in seconds that isn't before it."
+  )
+}
+
+// It's tied to text, so that what isn't a number is told what's accepted too.
+view TimeField(label: Str, edit text: Text) {
+  <label>
+    {label}
+    <span class="input">
+      <input aria-label={label} inputmode="decimal" value={edit @text}/><span>"s"</span>
+    </span>
+  </label>
+}
+
+view StrikeForm() {
+  var channel: Channel? = :x
+  var start = "", end = ""
+
+  fn strike() {
+    session.strike_out(Strike { span: typed_stretch(@start, @end), channel: @channel })
+    (@start, @end) = ("", "")
+  }
+
+  <form id="strike" aria-labelledby="strike-title" on.submit={strike()}>
+    <h3 id="strike-title">"Strike out bad counts"</h3>
+    <div class="fields">
+      <label>
+        "On channel"
+        <select value={edit @channel}>
+          for choice in Channel.all { <option value={choice.name}>{choice.label}</option> }
+          <option value="">"All three"</option>
+        </select>
+      </label>
+      <TimeField label="Strike from" text={edit @start}/>
+      <TimeField label="Strike to" text={edit @end}/>
+    </div>
+    <div class="row"><button class="small">"Strike out"</button></div>
+  </form>
+}
+
+view StrikeList() {
+  <div id="strikes" role="group" aria-labelledby="strikes-title" tabindex="-1">
+    <h3 id="strikes-title">"Strikes"</h3>
+    if session.cleanup.strikes.is_empty() {
+      <p class="muted">
+        "Nothing is struck out. What you strike is filled and marked, like a gap."
+      </p>
+    } else {
+      <ul>
+        for strike in session.cleanup.strikes key strike {
+          name = describe_strike(session.record.timeline, strike)
+          <li>
+            <span>{name}</span>
+            <button
+              class="link"
+              aria-label="Undo the strike on {name}"
+              on.click={session.undo_strike(strike)}
+            >
+              "Undo"
+            </button>
+          </li>
+        }
+      </ul>
+    }
+  </div>
+}

@@ -1,0 +1,153 @@
+import test_tabs { BrowserTab, css, open_tab, role }
+import ../helpers {
+  by_direction, cautions, export, open_with, paste_record, peaks_along, steady, suspect, verdicts,
+  with_counts, one_spike, bench_record,
+}
+
+with test_tabs
+
+const gapped = "Has filled gaps"
+const clipped = "Clipped: unreliable"
+
+fn strike(tab: BrowserTab, channel: Str, from: Str, to: Str) {
+  tab.click(role(:tab, "Order packets"))
+  tab.type("On channel", channel)
+  tab.type("Strike from", from)
+  tab.type("Strike to", to)
+  tab.click("Strike out")
+}
+
+fn undo(tab: BrowserTab, name: Str) {
+  tab.click(role(:tab, "Order packets"))
+  tab.click("Undo the strike on {name}")
+}
+
+fn both_exports(tab: BrowserTab) -> List<List<Text>> {
+  [export(tab, "Export record"), export(tab, "Export peaks")]
+}
+
+// The lines on the trim and the strikes, once both files are seen to have the same.
+fn edits_in(files: [List<Text>]) -> List<Text> {
+  found = files.map(
+    file => file.filter(line => line.starts_with("# trim") or line.starts_with("# strike"))
+  )
+  expect found[0] == found[1]
+  found[0]
+}
+
+// The time and the three flags of each row in an exported record.
+fn rows_in(file: [Text]) -> List<List<Text>> {
+  file.filter(line => not line.starts_with("#"))[1..].map(line => {
+    cells = line.split(',').list().map(cell => Text(cell))
+    cells[..1] + cells[10..]
+  })
+}
+
+fn flagged_in(file: [Text]) -> List<Text> {
+  rows_in(file).filter(row => row[1..].any(flag => flag != "measured")).map(row => row.join(" "))
+}
+
+test "a spike is struck out by its button, and undoing that leaves no trace" {
+  set_time_limit(180s)
+  tab = open_with(with_counts("X", 100.0, [250_000]))
+  before = both_exports(tab)
+  tab.click("Strike out the spike on X at 100 s")
+  expect cautions(tab) == [] and peaks_along(tab, "north") == ["70.9", "20.6", "6.61"]
+  expect verdicts(tab) == by_direction(gapped, steady, steady)
+  expect tab.texts(css("#flaws td")) == ["Filled: struck out", "X", "100 s", "1", "Show"]
+  expect tab.texts(css(".record p"))[0].ends_with(" · 1 strike")
+  after = both_exports(tab)
+  expect flagged_in(after[0]) == ["100.000000 filled measured measured"]
+  expect edits_in(after) == ["# strike: X from 100 to 100 s"]
+  undo(tab, "X from 100 to 100 s")
+  expect both_exports(tab) == before and edits_in(before) == []
+}
+
+test "striking out a spike can bring a smaller one to light, which is left for you to strike" {
+  set_time_limit(120s)
+  tab = open_with(
+    with_counts("X", 130.0, [250_000] + List.filled(20, 3700) + [20_000] + List.filled(10, 3700))
+  )
+  expect tab.texts(css(".alert")) == [one_spike("X", "130")]
+  tab.click("Strike out the spike on X at 130 s")
+  expect tab.texts(css(".alert")) == [one_spike("X", "130.42")]
+  expect tab.texts(css(".peak .verdict")) == by_direction(suspect, steady, steady)
+}
+
+test "a hit on the limit still counts when it's struck out" {
+  set_time_limit(180s)
+  tab = open_with(with_counts("X", 130.0, [524_287]))
+  expect peaks_along(tab, "north")[0] == "1939"
+  expect verdicts(tab) == by_direction(clipped, steady, steady)
+  strike(tab, "X", "130", "130")
+  expect peaks_along(tab, "north")[0] == "70.9"
+  expect verdicts(tab) == by_direction(clipped, steady, steady)
+  expect flagged_in(export(tab, "Export record"))
+    == ["130.000000 filled_and_clipped measured measured"]
+  expect tab.texts(css("#flaws td")) == [
+    "Filled: struck out", "X", "130 s", "1", "Show",
+    "At the sensor's limit", "X", "130 s", "1", "Show",
+  ]
+}
+
+test "strikes can overlap, and their order doesn't matter" {
+  set_time_limit(240s)
+  tab = open_tab("/")
+  var seen = List<List<List<Text>>>()
+  for order in [[("50", "51"), ("50.5", "52")], [("50.5", "52"), ("50", "51")]] {
+    for (from, to) in order { strike(tab, "X", from, to) }
+    expect tab.texts(css(".peak strong"))[..2] == ["187", "210"]
+    expect tab.texts(css(".peak .verdict"))[..2] == [gapped, gapped]
+    seen.push(both_exports(tab))
+    undo(tab, "X from 50 to 51 s")
+    expect tab.texts(css("#flaws td"))[5..] == ["Filled: struck out", "X", "50.5 s", "151", "Show"]
+    undo(tab, "X from 50.5 to 52 s")
+  }
+
+  expect seen[0] == seen[1] and not tab.is_visible("Reset all settings")
+  expect edits_in(seen[0]) == ["# strike: X from 50 to 51 s", "# strike: X from 50.5 to 52 s"]
+  expect [1, 2, 3].map(column => rows_in(seen[0][0]).count(row => row[column] != "measured"))
+    == [201, 201, 100]
+}
+
+test "a channel that's all struck out never changes, and the others are as they were" {
+  set_time_limit(120s)
+  tab = open_tab("/")
+  (north, east) = (tab.texts(css(".peak[id^=peak-north]")), tab.texts(css(".peak[id^=peak-east]")))
+  strike(tab, "Z", "0", "60")
+  expect cautions(tab)
+    .has("Z never changes. If it's disconnected then every peak that it feeds is wrong.")
+  expect peaks_along(tab, "up") == ["0", "0", "0"]
+  expect tab.texts(css(".peak[id^=peak-up] .verdict")) == [suspect, suspect, suspect]
+  expect tab.texts(css(".peak[id^=peak-north]")) == north
+    and tab.texts(css(".peak[id^=peak-east]")) == east
+  expect tab.texts(css("#flaws td")) == ["Filled: struck out", "Z", "0 s", "6000", "Show"]
+}
+
+test "a strike on all three is marked on each trace, and listed apart from a gap that it joins" {
+  set_time_limit(120s)
+  tab = open_with(bench_record(lost: ["Z 30"]))
+  strike(tab, "All three", "30.5", "31.98")
+  strike(tab, "All three", "30.5", "31.98")
+  expect tab.texts(css("#strikes li span")) == ["All channels from 30.5 to 31.98 s"]
+  expect tab.texts(css("#flaws td")) == [
+    "Filled: never arrived", "Z", "30 s", "25", "Show",
+    "Filled: struck out", "X", "30.5 s", "75", "Show",
+    "Filled: struck out", "Y", "30.5 s", "75", "Show",
+    "Filled: struck out", "Z", "30.5 s", "75", "Show",
+  ]
+  expect [0, 1, 2].map(lane => tab.attribute(css("#lane-{lane} path.filled"), "d") else "")
+    == ["M7623,-500H7998V500H7623Z", "M7623,-500H7998V500H7623Z", "M7498,-500H7998V500H7498Z"]
+}
+
+test "a stretch that makes no sense is refused with what's accepted, and changes nothing" {
+  set_time_limit(240s)
+  (from, to) = each(("30", "20"), ("-1", "20"), ("70", "80"), ("soon", "20"), ("10", ""))
+  tab = open_tab("/")
+  before = both_exports(tab)
+  strike(tab, "X", from, to)
+  expect tab.has_text(css("#strike"), "Give a start from 0 to 59.99 s, and an end")
+  expect both_exports(tab) == before
+  tab.click("Near the fault")
+  expect not tab.has_text(css("#strike"), "Give a start") and tab.value("Strike from") == ""
+}
