@@ -8,9 +8,9 @@ import ./record/record { Record }
 import ./record/station { Azimuth, Channel, hertz }
 import ./record/strikes { Measured }
 import ./record/timeline { Timeline }
-import ./words { cautions, describe_strike }
+import ./words { cautions, describe_stretch, describe_strike, of_the_trim }
 
-// A row for each sample: its time, nine values, and a flag for each direction.
+// A row for each kept sample: its time, nine values, and a flag for each direction.
 pub fn record_csv(record: Record, ground: Ground, analysis: Analysis) -> Text {
   claim if sample_rows(record.timeline, ground, analysis) returns rows {
     result.ends_with(rows.join(""))
@@ -26,10 +26,11 @@ pub fn record_csv(record: Record, ground: Ground, analysis: Analysis) -> Text {
 }
 
 fn sample_rows(timeline: Timeline, ground: Ground, analysis: Analysis) -> List<Text> {
-  claim result.size == timeline.size
+  claim result.size == ground.kept.size()
 
   // The flags go by the azimuth that the values were rotated with, which may not be the pasted one.
-  claim every index, row in result {
+  claim every place, row in result {
+    index = ground.kept.from + place
     measured = Measured(timeline, ground.cleanup.strikes)
     north = flag_at(timeline, measured, ground.cleanup.azimuth, :north, index)
     east = flag_at(timeline, measured, ground.cleanup.azimuth, :east, index)
@@ -38,18 +39,20 @@ fn sample_rows(timeline: Timeline, ground: Ground, analysis: Analysis) -> List<T
   }
 
   measured = Measured(timeline, ground.cleanup.strikes)
-  List.filled_by(timeline.size, index => {
+  List.filled_by(ground.kept.size(), place => {
+    index = ground.kept.from + place
     flags = Direction.all.map(
       direction => flag_at(timeline, measured, ground.cleanup.azimuth, direction, index)
     )
-    values_at(timeline, analysis, index) + ",{flags[0].name},{flags[1].name},{flags[2].name}\n"
+    values_at(timeline.seconds(index), analysis, place)
+      + ",{flags[0].name},{flags[1].name},{flags[2].name}\n"
   })
 }
 
-fn values_at(timeline: Timeline, analysis: Analysis, index: Size) -> Text {
-  var cells = timeline.seconds(index).to_fixed(6)
+fn values_at(seconds: F64, analysis: Analysis, place: Size) -> Text {
+  var cells = seconds.to_fixed(6)
   for quantity in Quantity.all {
-    for lane in analysis.motion.of(quantity).lanes { cells += ",{lane[index].to_fixed(6)}" }
+    for lane in analysis.motion.of(quantity).lanes { cells += ",{lane[place].to_fixed(6)}" }
   }
 
   cells
@@ -107,13 +110,17 @@ fn preamble(record: Record, ground: Ground, analysis: Analysis) -> Text {
     "gain: {cleanup.gains.map(gain => "{gain}").join(" ")}",
     "limit: {limits.low} {limits.high}",
     "azimuth: {cleanup.azimuth}",
-    "offset: mean of the first {cleanup.rest_seconds} s",
+    "offset: mean of the first {cleanup.rest_seconds} s{of_the_trim(ground)}",
     "gaps filled with: {cleanup.fill.label.lower_ascii()}",
     "filter: Butterworth high-pass at {analysis.filter.corner()} Hz with {analysis.filter.order.poles} poles each way",
     "units: cm and s",
   ]
   if record.is_simulated {
     lines.push("simulated: This example was made up by the page. No station recorded it.")
+  }
+
+  if cleanup.trim is some(kept) {
+    lines.push("trim: kept {describe_stretch(record.timeline, kept)}")
   }
 
   for strike in cleanup.strikes {

@@ -1,6 +1,7 @@
 import codec
 import sha256
 import ./examples/examples { Example }
+import ./motion/cleanup { Fill }
 import ./motion/ground { Cleanup }
 import ./record/marks { Span }
 import ./record/reader { read_record }
@@ -73,4 +74,70 @@ test "both files give each strike, and its rows are flagged" {
       "filled filled filled",
       "filled filled filled",
     ]
+}
+
+// The model edits the text. It deletes what's trimmed off, and makes a gap of each struck count by
+// sending a copy that disagrees.
+test "a trim and strikes give the same rows and peaks as editing the text" (
+  counts: List<[i8; 3]>,
+  struck: List<(Channel?, u8, u8)>,
+  cut: (u8, u8),
+  fill: Fill,
+) {
+  set_time_limit(120s)
+  samples = [[i8(3), -8, 20]][..] + counts
+  kept = span_in(samples.size, cut.0, cut.1)
+  strikes =
+    struck.map(((channel, from, to)) => Strike { span: span_in(samples.size, from, to), channel })
+  head = "rate: 10\ngain: 1000\nlimit: 2048\nazimuth: 30\n"
+  var whole = Text(head), edited = Text(head)
+  for index, sample in samples {
+    for channel in Channel.all {
+      start = "{channel.label} {F64(index) / 10.0}"
+      line = "{start} {sample[Int(channel)]}\n"
+      whole += line
+      if not (kept.from <= index < kept.to) { continue }
+      edited += line
+      is_struck = strikes.any(
+        strike => (strike.channel else channel) == channel
+          and strike.span.from <= index < strike.span.to
+      )
+      if is_struck { edited += "{start} 999\n" }
+    }
+  }
+
+  (found, found_peaks) = rows_and_peaks(whole, fill, kept, strikes)
+  (expected, expected_peaks) = rows_and_peaks(edited, fill, none, [])
+  expect found.map(row => row.cut(',').1) == expected.map(row => row.cut(',').1)
+  expect found.map(row => Text(row.cut(',').0))
+    == List.filled_by(kept.size(), i => (F64(kept.from + i) / 10.0).to_fixed(6))
+  expect found_peaks == expected_peaks
+}
+
+fn span_in(size: Size, one: u8, other: u8) -> Span {
+  (a, b) = (Int(one) % size, Int(other) % size)
+  Span { from: min(a, b), to: max(a, b) + 1 }
+}
+
+fn rows_and_peaks(
+  text: Str,
+  fill: Fill,
+  trim: Span?,
+  take strikes: List<Strike>,
+) -> (List<Text>, List<Text>) {
+  record = read_record(text)
+  ground = Ground(record.timeline, Cleanup {
+    ..Cleanup(record.station),
+    rest_seconds: 0.3,
+    fill,
+    trim,
+    strikes,
+  })
+
+  analysis = Analysis(ground, 17, :gentle)
+  notes = preamble(record, ground, analysis).lines().map(line => Text(line))
+  expect notes.count(line => line.starts_with("# trim: kept from "))
+    == if trim is none { 0 } else { 1 }
+  expect notes.count(line => line.starts_with("# strike: ")) == ground.cleanup.strikes.size
+  (sample_rows(record.timeline, ground, analysis), notes.filter(line => line.starts_with("# peak")))
 }

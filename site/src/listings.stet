@@ -59,7 +59,8 @@ pub fn flaw_rows(timeline: Timeline, ground: Ground) -> List<FlawRow> {
     }
 
     for spike in ground.spikes_on(channel) {
-      rows.push(flaw(spike_label, channel, Span { from: spike, to: spike + 1 }, timeline))
+      at = ground.kept.from + spike
+      rows.push(flaw(spike_label, channel, Span { from: at, to: at + 1 }, timeline))
     }
   }
 

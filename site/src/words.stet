@@ -136,7 +136,7 @@ pub fn cautions(record: Record, ground: Ground) -> List<Text> {
 
   for channel in ground.channels_without_rest() {
     found.push(
-      "{channel.label} has no counts in the first {rest_seconds(ground)} s. Its offset comes from later ones and may be wrong."
+      "{channel.label} has no counts in the first {rest_seconds(ground)} s{of_the_trim(ground)}. Its offset comes from later ones and may be wrong."
     )
   }
 
@@ -151,7 +151,7 @@ pub fn cautions(record: Record, ground: Ground) -> List<Text> {
 
 fn spike_caution(timeline: Timeline, ground: Ground, channel: Channel) -> Text {
   spikes = ground.spikes_on(channel)
-  first = time_of(timeline, spikes[0])
+  first = time_of(timeline, ground.kept.from + spikes[0])
   if spikes.size == 1 {
     "{channel.label} has 1 spike at {first}. If it's a bad count then strike it out in the list of gaps and clipping."
   } else {
@@ -169,13 +169,18 @@ fn dead_caution(channel: Channel) -> Text {
 }
 
 fn start_caution(ground: Ground) -> Text {
-  "The ground isn't still in the first {rest_seconds(ground)} s. The offset may be wrong unless you shorten the rest in step 3. If the record began late then the peak may have been missed."
+  "The ground isn't still in the first {rest_seconds(ground)} s{of_the_trim(ground)}. The offset may be wrong unless you shorten the rest in step 3. If the record began late then the peak may have been missed."
 }
 
 const end_caution = "The ground is still moving at the end or the shaking is little above the noise. The peak may have been missed."
 
 fn rest_seconds(ground: Ground) -> Text {
   plain((F64(ground.rest_samples) / ground.hertz).round_to(2))
+}
+
+// Other times count from the whole record's first sample, so the rest has to say if it doesn't.
+pub fn of_the_trim(ground: Ground) -> Str {
+  if ground.kept.from > 0 { " of the trim" } else { "" }
 }
 
 // Every suspect peak has a caution that says why, about its record or a channel that feeds it.

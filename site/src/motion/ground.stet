@@ -1,6 +1,6 @@
 // The pipeline up to the filter: from a timeline of counts to the ground's acceleration.
 import ../record/flatness { flat_tops, never_changes }
-import ../record/marks { Marks, covers }
+import ../record/marks { Marks, Span, covers }
 import ../record/spikes { spikes }
 import ../record/station { Azimuth, Channel, Gain, Station }
 import ../record/strikes { Measured, Strike, measured_at }
@@ -14,17 +14,22 @@ part proofs/ground
 pub type RestSeconds = F64 where 0.1 <= it <= 600.0
 pub const rest_advice = "Give a time from 0.1 to 600 seconds."
 
-// `rest_seconds` is how much of the record's start is taken to be at rest.
+// `rest_seconds` is how much of the record's start is taken to be at rest, once it's trimmed.
 pub data Cleanup {
   gains: [Gain; 3],
   azimuth: Azimuth,
   rest_seconds: RestSeconds,
   fill: Fill,
+  trim: Span? = none,
   strikes: List<Strike> = [],
 }
 
 pub fn Cleanup.new(station: Station) -> Cleanup {
   Cleanup { gains: station.gains, azimuth: station.azimuth, rest_seconds: 5.0, fill: :rest }
+}
+
+pub fn Cleanup.kept(self, timeline: Timeline) -> Span {
+  @trim else Span { from: 0, to: timeline.size }
 }
 
 // One channel after each step. `offset` is its resting level, in cm/s².
@@ -38,9 +43,12 @@ type Cleaned {
   is_dead: Bool,
 }
 
-// `cleanup` has the settings that everything else here was made with.
+// `cleanup` has the settings that everything else here was made with. The traces have only the
+// samples that are `kept`, so they and the spikes count from the first of those. Marks count from
+// the whole record's first sample, since a hit that's trimmed off is still marked.
 pub type Ground {
   pub readonly cleanup: Cleanup,
+  pub readonly kept: Span,
   pub readonly hertz: F64,
   pub readonly rest_samples: Size,
   pub readonly counts: Traces,
@@ -56,19 +64,21 @@ pub type Ground {
   flat_tops: [List<i32>; 3],
   dead: [Bool; 3],
 }
-  claim @calibrated.size == @counts.size
+  claim @counts.size == @kept.size()
+    and @calibrated.size == @counts.size
     and @leveled.size == @counts.size
     and @rotated.size == @counts.size
 
 pub fn Ground.new(timeline: Timeline, cleanup: Cleanup) -> Ground {
+  require cleanup.kept(timeline).to <= timeline.size
   claim identical(result.cleanup, cleanup)
-  claim result.rotated.size == timeline.size
+  claim result.kept == cleanup.kept(timeline)
   claim identical(result.hertz, station.hertz(timeline.grid.rate))
 
   // Filling changes no measured count, and leaves it on its own channel at its own sample.
   claim every channel: Channel {
-    every index in 0..timeline.size {
-      if measured_at(timeline, cleanup.strikes, channel, index) is some(count) {
+    every index in 0..result.kept.size() {
+      if measured_at(timeline, cleanup.strikes, channel, result.kept.from + index) is some(count) {
         identical(result.counts.lanes[Int(channel)][index], F64(count))
       }
     }
@@ -86,7 +96,7 @@ pub fn Ground.new(timeline: Timeline, cleanup: Cleanup) -> Ground {
   // Each later step makes a sample from the same sample of the step before.
   claim every channel: Channel {
     lane = Int(channel)
-    every index in 0..timeline.size {
+    every index in 0..result.kept.size() {
       calibrated = calibrate(result.counts.lanes[lane][index], cleanup.gains[lane])
       identical(result.calibrated.lanes[lane][index], calibrated)
         and identical(result.leveled.lanes[lane][index], calibrated - result.offsets[lane])
@@ -95,12 +105,14 @@ pub fn Ground.new(timeline: Timeline, cleanup: Cleanup) -> Ground {
 
   claim identical(result.rotated, rotate(result.leveled, cleanup.azimuth))
 
-  // A channel is marked exactly where it has no measured count, and where it hit the limit.
+  // A channel is marked exactly where a kept sample has no measured count, and wherever it hit the
+  // limit.
   claim every channel: Channel {
     every index in 0..timeline.size {
       marks = result.marks_on(channel)
       covers(marks.filled, index)
-          == (measured_at(timeline, cleanup.strikes, channel, index) is none)
+          == (result.kept.has(index)
+            and measured_at(timeline, cleanup.strikes, channel, index) is none)
         and covers(marks.clipped, index) == timeline.is_clipped_at(channel, index)
     }
   }
@@ -120,6 +132,7 @@ pub fn Ground.new(timeline: Timeline, cleanup: Cleanup) -> Ground {
     every index in 0..timeline.size {
       covers(result.marks_along(direction).filled, index) == any channel: Channel {
         feeds(channel, direction, cleanup.azimuth)
+          and result.kept.has(index)
           and measured_at(timeline, cleanup.strikes, channel, index) is none
       }
     }
@@ -140,20 +153,22 @@ pub fn Ground.new(timeline: Timeline, cleanup: Cleanup) -> Ground {
       and result.is_dead(channel) == never_changes(measured_counts(timeline, cleanup, channel))
   }
 
-  claim result.rest_samples <= timeline.size
+  claim result.rest_samples <= result.kept.size()
   claim result.is_rest_disturbed == is_moving_at_start(result.leveled, result.rest_samples)
   claim result.is_end_disturbed
-    == is_moving_at_end(timeline, Measured(timeline, cleanup.strikes), result.leveled)
+    == is_moving_at_end(timeline, Measured(timeline, cleanup.strikes), result.kept, result.leveled)
 
   hertz = station.hertz(timeline.grid.rate)
-  rest_samples: Size = (cleanup.rest_seconds * hertz).round().to_int_clamped(1, timeline.size)
+  kept = cleanup.kept(timeline)
+  rest_samples: Size = (cleanup.rest_seconds * hertz).round().to_int_clamped(1, kept.size())
   measured = Measured(timeline, cleanup.strikes)
-  x = clean(measured.on(:x), :x, cleanup, rest_samples)
-  y = clean(measured.on(:y), :y, cleanup, rest_samples)
-  z = clean(measured.on(:z), :z, cleanup, rest_samples)
+  x = clean(measured.on(:x)[kept.from..kept.to], :x, cleanup, rest_samples)
+  y = clean(measured.on(:y)[kept.from..kept.to], :y, cleanup, rest_samples)
+  z = clean(measured.on(:z)[kept.from..kept.to], :z, cleanup, rest_samples)
   leveled = Traces(take x.leveled, take y.leveled, take z.leveled)
   Ground {
     cleanup,
+    kept,
     hertz,
     rest_samples,
     counts: Traces(take x.counts, take y.counts, take z.counts),
@@ -161,17 +176,17 @@ pub fn Ground.new(timeline: Timeline, cleanup: Cleanup) -> Ground {
     offsets: [x.offset, y.offset, z.offset],
     rotated: rotate(leveled, cleanup.azimuth),
     is_rest_disturbed: is_moving_at_start(leveled, rest_samples),
-    is_end_disturbed: is_moving_at_end(timeline, measured, leveled),
+    is_end_disturbed: is_moving_at_end(timeline, measured, kept, leveled),
     leveled,
     channel_marks: [
-      Marks(timeline, measured, [:x]),
-      Marks(timeline, measured, [:y]),
-      Marks(timeline, measured, [:z]),
+      Marks(timeline, measured, kept, [:x]),
+      Marks(timeline, measured, kept, [:y]),
+      Marks(timeline, measured, kept, [:z]),
     ],
     direction_marks: [
-      Marks(timeline, measured, sources(:north, cleanup.azimuth)),
-      Marks(timeline, measured, sources(:east, cleanup.azimuth)),
-      Marks(timeline, measured, sources(:up, cleanup.azimuth)),
+      Marks(timeline, measured, kept, sources(:north, cleanup.azimuth)),
+      Marks(timeline, measured, kept, sources(:east, cleanup.azimuth)),
+      Marks(timeline, measured, kept, sources(:up, cleanup.azimuth)),
     ],
     spikes: [take x.spikes, take y.spikes, take z.spikes],
     flat_tops: [take x.flat_tops, take y.flat_tops, take z.flat_tops],
@@ -200,8 +215,10 @@ fn clean(measured: [i32?], channel: Channel, cleanup: Cleanup, rest_samples: Siz
   }
 }
 
+// A channel's kept samples, with none where there's no measured count.
 pub spec fn measured_counts(timeline: Timeline, cleanup: Cleanup, channel: Channel) -> [i32?] {
-  Measured(timeline, cleanup.strikes).on(channel)
+  kept = cleanup.kept(timeline)
+  Measured(timeline, cleanup.strikes).on(channel)[kept.from..kept.to]
 }
 
 pub fn Ground.marks_on(self, channel: Channel) -> read Marks { @channel_marks[Int(channel)] }
@@ -238,7 +255,7 @@ fn Ground.has_fault(self, channel: Channel) -> Bool {
 // The channels that have no measured count in the stretch that's taken to be at rest.
 pub fn Ground.channels_without_rest(self) -> List<Channel> {
   Channel.all.filter(channel => {
-    @marks_on(channel).filled.any(gap => gap.from == 0 and gap.to >= @rest_samples)
+    @marks_on(channel).filled.any(gap => gap.from == @kept.from and gap.size() >= @rest_samples)
   })
 }
 
@@ -261,28 +278,29 @@ fn is_moving_at_start(leveled: Traces, rest_samples: Size) -> Bool {
 // The ground counts as still up to a tenth of the strongest shaking on any channel.
 pub fn still_within(leveled: Traces) -> F64 { 0.1 * largest(leveled.lanes.map(largest)) }
 
-// A rate's units are thousandths of a sample a second.
-pub spec fn is_in_last_5_s(timeline: Timeline, index: Int) -> Bool {
-  (timeline.size - index) * 1000 <= 5 * timeline.grid.rate.units
+// `index` counts from the first kept sample. A rate's units are thousandths of a sample a second.
+pub spec fn is_in_last_5_s(timeline: Timeline, kept: Span, index: Int) -> Bool {
+  (kept.size() - index) * 1000 <= 5 * timeline.grid.rate.units
 }
 
 // Only what was measured in the last 5 s counts, since a fill says nothing about the ground.
-fn is_moving_at_end(timeline: Timeline, measured: Measured, leveled: Traces) -> Bool {
-  require leveled.size == timeline.size and measured.size == timeline.size
+fn is_moving_at_end(timeline: Timeline, measured: Measured, kept: Span, leveled: Traces) -> Bool {
+  require leveled.size == kept.size() and kept.to <= measured.size
   claim never panics
-  claim result == any index in 0..timeline.size {
+  claim result == any index in 0..kept.size() {
     any channel: Channel {
-      is_in_last_5_s(timeline, index)
-        and measured.on(channel)[index] is not none
+      is_in_last_5_s(timeline, kept, index)
+        and measured.on(channel)[kept.from + index] is not none
         and leveled.lanes[Int(channel)][index].abs() > still_within(leveled)
     }
   }
 
   still = still_within(leveled)
-  from = max(timeline.size - 5 * timeline.grid.rate.units / 1000, 0)
-  for index in from..timeline.size {
+  from = max(kept.size() - 5 * timeline.grid.rate.units / 1000, 0)
+  for index in from..kept.size() {
     is_moving = Channel.all.any(channel => {
-      measured.on(channel)[index] is not none and leveled.lanes[Int(channel)][index].abs() > still
+      measured.on(channel)[kept.from + index] is not none
+        and leveled.lanes[Int(channel)][index].abs() > still
     })
 
     if is_moving { return true }

@@ -17,6 +17,7 @@ fn ground_with(
   azimuth: Azimuth = 90,
   rest_seconds: RestSeconds = 0.2,
   fill: Fill = :rest,
+  trim: Span? = none,
   strikes: List<Strike> = [],
 ) -> Ground {
   record = read_record(text)
@@ -25,6 +26,7 @@ fn ground_with(
     azimuth,
     rest_seconds,
     fill,
+    trim,
     strikes,
   })
 }
@@ -120,4 +122,21 @@ test "a strike on all three marks each, and leaves a hit marked too" {
   expect ground.marks_on(:y) == Marks { filled: [last], clipped: [last] }
   expect ground.marks_on(:z).filled == [last]
     and ground.marks_on(:x).filled == [Span { from: 3, to: 5 }]
+}
+
+test "a trim's rest begins with it, and a line can't be drawn to what's trimmed off" {
+  ground = ground_with(fill: :line, trim: Span { from: 1, to: 4 })
+  expect ground.counts.lanes[0] == [11.0, 30.0, 20.5]
+    and rounded(ground.offsets) == [20.5, 3.0, -7.0]
+}
+
+test "a gap that's trimmed off isn't marked, but a hit is" {
+  ground = ground_with(azimuth: 30, trim: Span { from: 0, to: 3 })
+  expect ground.marks_along(:north) == Marks { filled: [], clipped: [Span { from: 4, to: 5 }] }
+}
+
+test "a channel can miss the rest of a trim" {
+  expect ground_with(rest_seconds: 0.1, trim: Span { from: 3, to: 5 }).channels_without_rest()
+    == [:x]
+  expect ground_with(rest_seconds: 0.2, trim: Span { from: 3, to: 5 }).channels_without_rest() == []
 }

@@ -8,6 +8,8 @@ pub data Span { from: Size, to: Size } where from < to
 
 pub fn Span.size(self) -> Size { @to - @from }
 
+pub fn Span.has(self, index: Int) -> Bool { @from <= index < @to }
+
 pub spec fn covers(spans: [Span], index: Int) -> Bool {
   any span in spans { span.from <= index < span.to }
 }
@@ -39,12 +41,13 @@ pub fn runs(flags: [Bool]) -> List<Span> {
 pub data Marks { filled: List<Span>, clipped: List<Span> }
 
 // Marks a series that's made from these channels, wherever any of them was filled or clipped.
-pub fn Marks.new(timeline: Timeline, measured: Measured, sources: [Channel]) -> Marks {
+// Only what's `kept` is filled, but a hit counts wherever it is.
+pub fn Marks.new(timeline: Timeline, measured: Measured, kept: Span, sources: [Channel]) -> Marks {
   require measured.size == timeline.size
   claim every span in result.filled { span.to <= timeline.size }
   claim every span in result.clipped { span.to <= timeline.size }
   claim every index in 0..timeline.size {
-    covers(result.filled, index) == is_filled(measured, sources, index)
+    covers(result.filled, index) == (kept.has(index) and is_filled(measured, sources, index))
   }
 
   claim every index in 0..timeline.size {
@@ -52,7 +55,12 @@ pub fn Marks.new(timeline: Timeline, measured: Measured, sources: [Channel]) -> 
   }
 
   Marks {
-    filled: runs(List.filled_by(timeline.size, index => is_filled(measured, sources, index))),
+    filled: runs(
+      List.filled_by(
+        timeline.size,
+        index => kept.has(index) and is_filled(measured, sources, index),
+      )
+    ),
     clipped: runs(List.filled_by(timeline.size, index => is_clipped(timeline, sources, index))),
   }
 }

@@ -238,10 +238,9 @@ pub proof fn a_record_cut_short_is_never_reliable(
   quantity: Quantity,
   direction: Direction,
 ) {
-  require index < timeline.size
-    and measured_at(timeline, cleanup.strikes, channel, index) is not none
+  require measured_counts(timeline, cleanup, channel).get(index) is some(some(_))
   claim if Ground(timeline, cleanup) returns ground
-      and (index < ground.rest_samples or is_in_last_5_s(timeline, index))
+      and (index < ground.rest_samples or is_in_last_5_s(timeline, ground.kept, index))
       and is_shaking_at(ground, channel, index)
       and Analysis(ground, corner, order) returns analysis {
     analysis.peak(quantity, direction).verdict is :clipped | :suspect
@@ -250,7 +249,7 @@ pub proof fn a_record_cut_short_is_never_reliable(
   if Ground(timeline, cleanup) returns ground and is_shaking_at(ground, channel, index) {
     shaking_is_not_still(ground, channel, index)
     prove if index < ground.rest_samples { ground.is_rest_disturbed }
-    prove if is_in_last_5_s(timeline, index) { ground.is_end_disturbed }
+    prove if is_in_last_5_s(timeline, ground.kept, index) { ground.is_end_disturbed }
   }
 }
 
@@ -302,10 +301,12 @@ pub proof fn only_a_fault_makes_a_peak_suspect(
 spec fn has_still_ends(timeline: Timeline, ground: Ground) -> Bool {
   cleanup = ground.cleanup
   every channel: Channel {
-    every index in 0..timeline.size {
-      is_at_end = is_in_last_5_s(timeline, index)
+    every index in 0..ground.kept.size() {
+      is_at_end = is_in_last_5_s(timeline, ground.kept, index)
       if index < ground.rest_samples
-          or (is_at_end and measured_at(timeline, cleanup.strikes, channel, index) is not none) {
+          or (is_at_end
+            and measured_at(timeline, cleanup.strikes, channel, ground.kept.from + index)
+              is not none) {
         not is_shaking_at(ground, channel, index)
       }
     }
@@ -328,8 +329,8 @@ proof fn what_is_not_still_is_shaking(ground: Ground) {
   }
 }
 
-// A peak has its gaps mentioned, and isn't steady, if a channel that feeds it lacks even one count,
-// or has one struck out.
+// A peak has its gaps mentioned, and isn't steady, if a channel that feeds it lacks even one kept
+// count, or has one struck out.
 pub proof fn a_gap_is_never_hidden(
   timeline: Timeline,
   cleanup: Cleanup,
@@ -340,7 +341,8 @@ pub proof fn a_gap_is_never_hidden(
   quantity: Quantity,
   direction: Direction,
 ) {
-  require index < timeline.size and measured_at(timeline, cleanup.strikes, channel, index) is none
+  require index < timeline.size and cleanup.kept(timeline).has(index)
+  require measured_at(timeline, cleanup.strikes, channel, index) is none
   require feeds(channel, direction, cleanup.azimuth)
   claim if Ground(timeline, cleanup) returns ground
       and Analysis(ground, corner, order) returns analysis {

@@ -10,10 +10,10 @@ pub proof fn fill_shows_only_where_marked(
   direction: Direction,
   index: Size,
 ) {
-  require index < timeline.size
+  require index < cleanup.kept(timeline).size()
   claim if Ground(timeline, cleanup) returns one
       and Ground(timeline, Cleanup { ..cleanup, fill }) returns other {
-    covers(one.marks_along(direction).filled, index)
+    covers(one.marks_along(direction).filled, one.kept.from + index)
       or identical(
         one.rotated.lanes[Int(direction)][index],
         other.rotated.lanes[Int(direction)][index],
@@ -22,7 +22,7 @@ pub proof fn fill_shows_only_where_marked(
 
   if Ground(timeline, cleanup) returns one
       and Ground(timeline, Cleanup { ..cleanup, fill }) returns other
-      and not covers(one.marks_along(direction).filled, index) {
+      and not covers(one.marks_along(direction).filled, one.kept.from + index) {
     prove one.rest_samples == other.rest_samples
     prove every channel: Channel {
       if feeds(channel, direction, cleanup.azimuth) {
@@ -65,7 +65,7 @@ pub proof fn other_channels_never_leak(
       }
     }
 
-    prove every index in 0..timeline.size {
+    prove every index in 0..one.kept.size() {
       identical(
         one.rotated.lanes[Int(direction)][index],
         other.rotated.lanes[Int(direction)][index],
