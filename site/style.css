@@ -14,6 +14,7 @@
   --band: light-dark(#17a3b566, #2cc5d866);
   --drift: light-dark(#a99bd6, #7d6fb0);
   --rest: light-dark(#2f9e4426, #5fd37a26);
+  --trimmed: light-dark(#dcd7ceb3, #34312eb3);
   --filled: light-dark(#f5a62355, #f5b84a55);
   --at-limit: light-dark(#e5322d99, #ff6b6199);
   font-variant-numeric: tabular-nums;
@@ -65,6 +66,7 @@ main > footer { font-size: 0.8125rem; text-align: center; }
 .key.dot { width: 0.5rem; height: 0.5rem; border-radius: 50%; background: var(--foreground); }
 .key.band { background: var(--band); }
 .key.rest { background: var(--rest); }
+.key.trimmed { background: var(--trimmed); }
 .key.filled { background: var(--filled); outline: 1px solid var(--warning-mark); }
 .key.at-limit { background: var(--at-limit); }
 .key.tolerance { background: var(--accent); }

@@ -8,7 +8,7 @@ import ./views/paste { PasteDialog }
 import ./views/peaks { Peaks }
 import ./views/pipeline { Pipeline }
 import ./views/tables { Flaws, Trials }
-import ./words { cautions, plain }
+import ./words { cautions, describe_stretch, plain }
 
 view Page() {
   var is_pasting = false
@@ -65,6 +65,9 @@ view RecordTitle() {
     <h1>{session.record.station.name}</h1>
     <p>
       "{@origin} · {plain(@seconds.round_to(2))} s at {plain(session.ground.hertz)} samples a second"
+      if session.cleanup.trim is some(kept) {
+        " · kept {describe_stretch(session.record.timeline, kept)}"
+      }
       if not session.cleanup.strikes.is_empty() {
         " · {session.cleanup.strikes.size.with_noun("strike", "strikes")}"
       }

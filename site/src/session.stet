@@ -7,6 +7,7 @@ import ./motion/ground { Cleanup, Ground, RestSeconds }
 import ./motion/motion { Motion }
 import ./plot/track { first_movement }
 import ./plot/viewport { Viewport }
+import ./record/marks { Span }
 import ./record/reader { Problem, read_record }
 import ./record/record { Record }
 import ./record/station { Azimuth, Channel, Gain }
@@ -47,6 +48,18 @@ pub live has_changed_settings =
   @cleanup != Cleanup(@record.station) or @corner != usual_corner or @order != :steep
 
 pub fn set_fill(fill: Fill) { @cleanup.fill = fill }
+
+// To keep every sample is to have no trim.
+pub fn trim_to(kept: Span) {
+  @cleanup.trim = if kept.size() == @record.timeline.size { none } else { kept }
+}
+
+pub fn trim_to_view() {
+  size = @record.timeline.size
+  trim_to(Span { from: @viewport.index_at(0.0, size), to: @viewport.index_at(1.0, size) + 1 })
+}
+
+pub fn undo_trim() { @cleanup.trim = none }
 
 pub fn strike_out(strike: Strike) { @cleanup.strikes = with_strike(@cleanup.strikes, strike) }
 
@@ -95,9 +108,9 @@ pub fn toggle_replay() { @is_replaying = not @is_replaying }
 task replay {
   run while @is_replaying
 
-  var position = F64(@cursor else first_movement(@analysis.motion.of(:displacement)))
+  var position = F64(replay_start())
   var last_frame = await Window.next_frame()
-  while position < F64(@record.timeline.size) {
+  while position < F64(@ground.kept.to) {
     @cursor = position.to_int_clamped(0, @record.timeline.size - 1)
     now = await Window.next_frame()
 
@@ -108,6 +121,11 @@ task replay {
 
   @cursor = none
   @is_replaying = false
+}
+
+fn replay_start() -> Size {
+  if @cursor is some(index) and @ground.kept.has(index) { return index }
+  @ground.kept.from + first_movement(@analysis.motion.of(:displacement))
 }
 
 pub fn open_example(chosen: Example) {

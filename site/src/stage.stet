@@ -30,7 +30,7 @@ pub table stage_of(quantity: Quantity) -> Stage {
 // What the record looks like after this step.
 pub fn Stage.traces(self, ground: Ground, analysis: Analysis) -> read Traces {
   match self {
-    :order => ground.counts
+    :order => ground.whole.counts
     :calibrate => ground.calibrated
     :level => ground.leveled
     :rotate => ground.rotated
@@ -40,6 +40,11 @@ pub fn Stage.traces(self, ground: Ground, analysis: Analysis) -> read Traces {
   }
 }
 
+// Which of the record's samples its traces begin with. Only step 1 has what's trimmed off.
+pub fn Stage.first_sample(self, ground: Ground) -> Size {
+  if self == :order { 0 } else { ground.kept.from }
+}
+
 pub fn Stage.lane_name(self, lane: Size) -> Str {
   if @is_rotated() { Direction.all[lane].label } else { Channel.all[lane].label }
 }
@@ -47,6 +52,8 @@ pub fn Stage.lane_name(self, lane: Size) -> Str {
 pub fn Stage.marks(self, ground: Ground, lane: Size) -> read Marks {
   if @is_rotated() {
     ground.marks_along(Direction.all[lane])
+  } else if self == :order {
+    ground.whole.marks_on(Channel.all[lane])
   } else {
     ground.marks_on(Channel.all[lane])
   }

@@ -8,6 +8,7 @@ import ../record/timeline { Timeline }
 import ./cleanup { Fill, calibrate, fill_gaps, resting_level }
 import ./rotation { Direction, feeds, only_its_sources_matter, rotate, sources }
 import ./traces { Traces, largest }
+import ./whole { Whole }
 
 part proofs/ground
 
@@ -32,11 +33,12 @@ pub fn Cleanup.kept(self, timeline: Timeline) -> Span {
   @trim else Span { from: 0, to: timeline.size }
 }
 
-// One channel after each step. `offset` is its resting level, in cm/s².
+// One channel after each step. Its resting level is `rest` in counts, and `offset` in cm/s².
 type Cleaned {
   counts: List<F64>,
   calibrated: List<F64>,
   leveled: List<F64>,
+  rest: F64,
   offset: F64,
   spikes: List<Size>,
   flat_tops: List<i32>,
@@ -48,6 +50,7 @@ type Cleaned {
 // the whole record's first sample, since a hit that's trimmed off is still marked.
 pub type Ground {
   pub readonly cleanup: Cleanup,
+  pub readonly whole: Whole,
   pub readonly kept: Span,
   pub readonly hertz: F64,
   pub readonly rest_samples: Size,
@@ -146,6 +149,18 @@ pub fn Ground.new(timeline: Timeline, cleanup: Cleanup) -> Ground {
     }
   }
 
+  // Step 1 has every measured count, whatever is trimmed off, and marks every other sample.
+  claim result.whole.counts.size == timeline.size
+  claim every channel: Channel {
+    every index in 0..timeline.size {
+      count = measured_at(timeline, cleanup.strikes, channel, index)
+      covers(result.whole.marks_on(channel).filled, index) == (count is none)
+        and if count is some(found) {
+          identical(result.whole.counts.lanes[Int(channel)][index], F64(found))
+        }
+    }
+  }
+
   // A channel's faults are found from its own measured counts.
   claim every channel: Channel {
     result.spikes_on(channel) == spikes(measured_counts(timeline, cleanup, channel))
@@ -168,6 +183,7 @@ pub fn Ground.new(timeline: Timeline, cleanup: Cleanup) -> Ground {
   leveled = Traces(take x.leveled, take y.leveled, take z.leveled)
   Ground {
     cleanup,
+    whole: Whole(timeline, measured, kept, [x.rest, y.rest, z.rest], cleanup.fill),
     kept,
     hertz,
     rest_samples,
@@ -208,6 +224,7 @@ fn clean(measured: [i32?], channel: Channel, cleanup: Cleanup, rest_samples: Siz
     leveled: calibrated.map(value => value - offset),
     counts,
     calibrated,
+    rest,
     offset,
     spikes: spikes(measured),
     flat_tops: flat_tops(measured),
@@ -250,6 +267,11 @@ pub fn Ground.is_suspect(self, direction: Direction) -> Bool {
 
 fn Ground.has_fault(self, channel: Channel) -> Bool {
   @is_dead(channel) or not @flat_tops_on(channel).is_empty() or not @spikes_on(channel).is_empty()
+}
+
+// Where one of the whole record's samples is in the traces, unless it's trimmed off.
+pub fn Ground.place_of(self, index: Size) -> Size? {
+  if @kept.has(index) { index - @kept.from } else { none }
 }
 
 // The channels that have no measured count in the stretch that's taken to be at rest.

@@ -39,7 +39,7 @@ pub fn Frame.line(self, samples: [F64]) -> Text {
     if second != first { points.push(@point(second, samples[second])) }
   }
 
-  "M{points.join(" ")}"
+  if points.is_empty() { "" } else { "M{points.join(" ")}" }
 }
 
 // The area between two series.
@@ -51,7 +51,7 @@ pub fn Frame.band(self, lowest: [F64], highest: [F64]) -> Text {
     bottom.push(@point(middle, lowest[extremes(lowest, bucket).0]))
   }
 
-  "M{top.join(" ")} {bottom.reversed().join(" ")}Z"
+  if top.is_empty() { "" } else { "M{top.join(" ")} {bottom.reversed().join(" ")}Z" }
 }
 
 // The positions of a bucket's lowest and highest samples.

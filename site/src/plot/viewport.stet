@@ -13,6 +13,11 @@ pub fn Viewport.new(size: Size) -> Viewport {
 // Where a sample is, from 0 at the left edge to 1 at the right.
 pub fn Viewport.place_of(self, index: F64) -> F64 { (index - @from) / @width }
 
+// The same view, for a trace that begins at the record's sample `first`.
+pub fn Viewport.counting_from(self, first: Size) -> Viewport {
+  Viewport { from: @from - F64(first), width: @width, last: @last - F64(first) }
+}
+
 // The samples to draw, out of `size`. They go just past each edge, so that a line reaches it.
 pub fn Viewport.visible(self, size: Size) -> (Size, Size) {
   (@from.floor().to_int_clamped(0, size), ((@from + @width).ceil() + 1.0).to_int_clamped(0, size))

@@ -10,6 +10,32 @@ pub fn Span.size(self) -> Size { @to - @from }
 
 pub fn Span.has(self, index: Int) -> Bool { @from <= index < @to }
 
+// The parts of these spans that are `kept`, counting from its first sample.
+pub fn within(kept: Span, spans: [Span]) -> List<Span> {
+  claim every span in result { span.to <= kept.size() }
+  claim every index in 0..kept.size() { covers(result, index) == covers(spans, kept.from + index) }
+
+  var parts = List<Span>()
+  for span in spans {
+    (from, to) = (max(span.from, kept.from), min(span.to, kept.to))
+    if from < to {
+      parts.push(Span { from: from - kept.from, to: to - kept.from })
+    }
+  }
+
+  parts
+}
+
+// What's before and after the samples that are `kept`, out of `size`.
+pub fn outside(kept: Span, size: Size) -> List<Span> {
+  claim every index in 0..size { covers(result, index) != kept.has(index) }
+
+  var parts = List<Span>()
+  if kept.from > 0 { parts.push(Span { from: 0, to: kept.from }) }
+  if kept.to < size { parts.push(Span { from: kept.to, to: size }) }
+  parts
+}
+
 pub spec fn covers(spans: [Span], index: Int) -> Bool {
   any span in spans { span.from <= index < span.to }
 }

@@ -27,6 +27,7 @@ path.trace { stroke: var(--foreground); stroke-width: 1.1; }
 path.drift { stroke: var(--drift); stroke-width: 1.1; }
 path.band { fill: var(--band); }
 path.rest { fill: var(--rest); }
+path.trimmed { fill: var(--trimmed); }
 
 /* The outline keeps a mark visible even when it's far narrower than a pixel. */
 path.filled { fill: var(--filled); stroke: var(--warning-mark); }

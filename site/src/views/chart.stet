@@ -4,7 +4,7 @@ import ../motion/rotation { Direction }
 import ../motion/traces { Traces, largest }
 import ../plot/paths { Frame, round_scale, ticks }
 import ../plot/viewport { Viewport }
-import ../record/marks { Span }
+import ../record/marks { Span, outside }
 import ../session
 import ../stage { Stage }
 import ../words { figure, plain }
@@ -13,7 +13,8 @@ import ./peaks { VerdictBadge }
 
 pub view Chart(stage: Stage) {
   live viewport = session.viewport
-  live frame = Frame { viewport: @viewport, scale: round_scale(reach_in_view(stage, @viewport)) }
+  live reach = reach_in_view(stage, @viewport.counting_from(stage.first_sample(session.ground)))
+  live frame = Frame { viewport: @viewport, scale: round_scale(@reach) }
 
   <div class="chart">
     <div class="zoom">
@@ -38,6 +39,7 @@ pub view Chart(stage: Stage) {
       if stage == :level { <span><i class="key rest"></i>"taken to be at rest"</span> }
       <span><i class="key filled"></i>"filled gap"</span>
       <span><i class="key at-limit"></i>"at the sensor's limit"</span>
+      if session.cleanup.trim is not none { <span><i class="key trimmed"></i>"trimmed off"</span> }
     </p>
     <p class="keys" aria-hidden="true">{keys}</p>
   </div>
@@ -60,7 +62,13 @@ fn largest_in(traces: Traces, viewport: Viewport) -> F64 {
 
 view Lane(stage: Stage, lane: Size, frame: Frame) {
   live marks = stage.marks(session.ground, lane)
-  live line = frame.line(stage.traces(session.ground, session.analysis).lanes[lane])
+  live kept = session.ground.kept
+  live trace_frame = Frame {
+    ..frame,
+    viewport: frame.viewport.counting_from(stage.first_sample(session.ground)),
+  }
+
+  live line = @trace_frame.line(stage.traces(session.ground, session.analysis).lanes[lane])
 
   <div class="lane" id="lane-{lane}">
     <Caption stage={stage} lane={lane}/>
@@ -75,23 +83,27 @@ view Lane(stage: Stage, lane: Size, frame: Frame) {
     >
       <path class="grid" d={grid_lines(frame)}/>
       if stage == :level {
-        <path class="rest" d={frame.stripes([Span { from: 0, to: session.ground.rest_samples }])}/>
+        <path
+          class="rest"
+          d={@trace_frame.stripes([Span { from: 0, to: session.ground.rest_samples }])}
+        />
       }
       <path class="filled" d={frame.stripes(@marks.filled)}/>
       <path class="at-limit" d={frame.stripes(@marks.clipped)}/>
       if stage.quantity is some(quantity) {
         <path
           class="band"
-          d={frame.band(
+          d={@trace_frame.band(
             session.analysis.lowest.of(quantity).lanes[lane],
             session.analysis.highest.of(quantity).lanes[lane],
           )}
         />
         if stage.is_accumulated() and session.shows_drift {
-          <path class="drift" d={frame.line(session.unfiltered.of(quantity).lanes[lane])}/>
+          <path class="drift" d={@trace_frame.line(session.unfiltered.of(quantity).lanes[lane])}/>
         }
       }
       <path class="trace" d={@line}/>
+      <path class="trimmed" d={frame.stripes(outside(@kept, session.record.timeline.size))}/>
     </svg>
   </div>
 }
@@ -108,9 +120,10 @@ view Caption(stage: Stage, lane: Size) {
       <span class="peak-value">{stage.unit}</span>
     }
     if session.cursor is some(index) {
-      <span class="reading">
-        {figure(stage.traces(session.ground, session.analysis).lanes[lane][index])}
-      </span>
+      samples = stage.traces(session.ground, session.analysis).lanes[lane]
+      if samples.get(index - stage.first_sample(session.ground)) is some(sample) {
+        <span class="reading">{figure(sample)}</span>
+      }
     }
   </div>
 }

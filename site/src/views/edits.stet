@@ -1,14 +1,15 @@
-// Where counts are struck out, in step 1.
+// Where the record is trimmed and its counts are struck out, in step 1.
 import calls
 import ../record/marks { Span }
 import ../record/station { Channel }
 import ../record/stretch { read_stretch }
 import ../record/strikes { Strike }
 import ../session
-import ../words { describe_strike, time_of }
+import ../words { describe_strike, plain, time_of }
 
 pub view Edits() {
   <div class="edits">
+    <TrimForm/>
     <StrikeForm/>
     <StrikeList/>
   </div>
@@ -30,6 +31,44 @@ view TimeField(label: Str, edit text: Text) {
       <input aria-label={label} inputmode="decimal" value={edit @text}/><span>"s"</span>
     </span>
   </label>
+}
+
+view TrimForm() {
+  var start = "", end = ""
+
+  fn show_what_is_kept() {
+    timeline = session.record.timeline
+    kept = session.cleanup.kept(timeline)
+    (@start, @end) = (plain(timeline.seconds(kept.from)), plain(timeline.seconds(kept.to - 1)))
+  }
+
+  task follow_the_trim {
+    restart on session.cleanup.trim
+
+    show_what_is_kept()
+  }
+
+  fn trim() {
+    session.trim_to(typed_stretch(@start, @end))
+    show_what_is_kept()
+  }
+
+  <form id="trim" aria-labelledby="trim-title" on.submit={trim()}>
+    <h3 id="trim-title">"Trim the record"</h3>
+    <div class="fields">
+      <TimeField label="Keep from" text={edit @start}/>
+      <TimeField label="Keep to" text={edit @end}/>
+    </div>
+    <div class="row">
+      <button class="small">"Trim"</button>
+      <button type="button" class="small" on.click={session.trim_to_view()}>
+        "Trim to the view"
+      </button>
+      if session.cleanup.trim is not none {
+        <button type="button" class="link" on.click={session.undo_trim()}>"Undo the trim"</button>
+      }
+    </div>
+  </form>
 }
 
 view StrikeForm() {

@@ -1,7 +1,7 @@
-import test_tabs { BrowserTab, css, open_tab, role }
+import test_tabs { BrowserTab, css, open_tab, role, wait }
 import ../helpers {
   by_direction, cautions, export, open_with, paste_record, peaks_along, steady, suspect, verdicts,
-  with_counts, one_spike, bench_record,
+  with_counts, one_spike, bench_record, mexico_city,
 }
 
 with test_tabs
@@ -15,6 +15,13 @@ fn strike(tab: BrowserTab, channel: Str, from: Str, to: Str) {
   tab.type("Strike from", from)
   tab.type("Strike to", to)
   tab.click("Strike out")
+}
+
+fn trim(tab: BrowserTab, from: Str, to: Str) {
+  tab.click(role(:tab, "Order packets"))
+  tab.type("Keep from", from)
+  tab.type("Keep to", to)
+  tab.click("Trim")
 }
 
 fn undo(tab: BrowserTab, name: Str) {
@@ -147,7 +154,129 @@ test "a stretch that makes no sense is refused with what's accepted, and changes
   before = both_exports(tab)
   strike(tab, "X", from, to)
   expect tab.has_text(css("#strike"), "Give a start from 0 to 59.99 s, and an end")
+  trim(tab, from, to)
+  expect tab.has_text(css("#trim"), "Give a start from 0 to 59.99 s, and an end")
   expect both_exports(tab) == before
   tab.click("Near the fault")
   expect not tab.has_text(css("#strike"), "Give a start") and tab.value("Strike from") == ""
+}
+
+const mexico_city_peaks: List<Text> = [
+  "70.9", "95.9", "24.9", "20.6", "26.6", "4.71", "6.61", "7.80", "0.864",
+]
+
+test "a trim leaves out a lost packet, and stays with your record until it's reset" {
+  set_time_limit(180s)
+  tab = open_with(mexico_city((_, time, counts) => if time == 130.0 { [] } else { counts }))
+  expect tab.texts(css(".peak .verdict")) == by_direction(gapped, gapped, gapped)
+  trim(tab, "2", "125")
+  expect tab.texts(css(".peak strong")) == mexico_city_peaks
+  expect verdicts(tab) == by_direction(steady, steady, steady) and cautions(tab) == []
+  expect tab.has_text(css("#flaws"), "Every kept sample arrived")
+  expect tab.texts(css(".record p"))[0].ends_with(" · kept from 2 to 125 s")
+  trimmed = both_exports(tab)
+  rows = rows_in(trimmed[0])
+  expect rows.size == 6151 and rows[0][0] == "2.000000" and rows[6150][0] == "125.000000"
+  expect flagged_in(trimmed[0]) == [] and edits_in(trimmed) == ["# trim: kept from 2 to 125 s"]
+  expect trimmed[1].has("# offset: mean of the first 5 s of the trim")
+  tab.click("Oaxaca coast")
+  expect edits_in(both_exports(tab)) == []
+  tab.click("Your record")
+  expect both_exports(tab) == trimmed
+  tab.click("Reset all settings")
+  expect tab.texts(css(".peak .verdict")) == by_direction(gapped, gapped, gapped)
+  expect rows_in(export(tab, "Export record")).size == 7000
+}
+
+fn trim_fields(tab: BrowserTab) -> List<Text> { [tab.value("Keep from"), tab.value("Keep to")] }
+
+test "a strike outside the trim stays in the list, and a new record starts with neither" {
+  set_time_limit(180s)
+  tab = open_with(bench_record())
+  strike(tab, "Y", "39", "40")
+  trim(tab, "0", "38")
+  tab.click("Mexico City")
+  expect trim_fields(tab) == ["0", "139.98"] and tab.count(css("#strikes li")) == 0
+  tab.click("Your record")
+  expect trim_fields(tab) == ["0", "38"]
+    and tab.texts(css("#strikes li span")) == ["Y from 39 to 40 s"]
+  expect tab.texts(css(".peak .verdict")) == by_direction(steady, steady, steady)
+  expect edits_in(both_exports(tab))
+    == ["# trim: kept from 0 to 38 s", "# strike: Y from 39 to 40 s"]
+  tab.click("Reset all settings")
+  expect trim_fields(tab) == ["0", "40"] and tab.count(css("#strikes li")) == 0
+  strike(tab, "Y", "39", "40")
+  trim(tab, "1", "38")
+  paste_record(tab, bench_record(lost: ["Z 1"]))
+  expect trim_fields(tab) == ["0", "40"] and edits_in(both_exports(tab)) == []
+}
+
+test "the trim can be taken from the view, and undone" {
+  set_time_limit(120s)
+  tab = open_with(bench_record())
+  tab.click(role(:tab, "Order packets"))
+  tab.click("Zoom in")
+  tab.click("Trim to the view")
+  expect trim_fields(tab) == ["10", "30"] and rows_in(export(tab, "Export record")).size == 1001
+  tab.click("Undo the trim")
+  expect trim_fields(tab) == ["0", "40"] and not tab.is_visible("Reset all settings")
+  trim(tab, "0", "999")
+  expect trim_fields(tab) == ["0", "40"] and not tab.is_visible("Reset all settings")
+}
+
+fn path(tab: BrowserTab, lane: Int, kind: Str) -> Text {
+  tab.attribute(css("#lane-{lane} path.{kind}"), "d") else panic("there's no {kind} path")
+}
+
+// Z loses its samples from 1 s and from 30 s.
+test "step 1 draws everything, and the later steps draw what's kept at its own time" {
+  set_time_limit(120s)
+  tab = open_with(bench_record(lost: ["Z 1", "Z 30"]))
+  tab.click(role(:tab, "Order packets"))
+  before = [path(tab, 0, "trace"), path(tab, 2, "filled"), path(tab, 0, "trimmed")]
+  trim(tab, "4", "36")
+  expect [path(tab, 0, "trace"), path(tab, 2, "filled"), ""] == before
+  expect path(tab, 0, "trimmed") == "M-3,-500H998V500H-3ZM9003,-500H10003V500H9003Z"
+  tab.click(role(:tab, "Remove offset"))
+  expect path(tab, 0, "trace").starts_with("M1000,0 ")
+    and path(tab, 0, "trace").ends_with(" 9000,0")
+  expect path(tab, 2, "filled") == "M7498,-500H7748V500H7498Z"
+  expect path(tab, 0, "rest") == "M998,-500H2248V500H998Z"
+  tab.hover(css(".pannable"))
+  expect tab.texts(css(".cursor")) == ["20 s"]
+    and tab.texts(css(".reading")) == ["100", "40.0", "20.0"]
+  expect tab.is_visible("At 20.0 s") and tab.attribute(css(".here"), "cx") == "-847"
+  tab.point_at(css(".pannable"), 5.0, 60.0)
+  expect tab.count(css(".reading")) == 0 and tab.count(css(".here")) == 0
+  tab.click("Show the peak east acceleration")
+  expect tab.texts(css("#peak-east-acceleration button")) == ["at 20.0 s"]
+  expect tab.texts(css(".axis span")) == ["18 s", "19 s", "20 s", "21 s", "22 s"]
+  expect tab.texts(css("#lane-1 .scale span"))[0] == "150"
+  expect path(tab, 1, "band").contains(" 5000,-333 ")
+}
+
+test "a spike in a trimmed record is given and struck at its own time" {
+  set_time_limit(120s)
+  tab = open_with(with_counts("X", 100.0, [250_000]))
+  trim(tab, "2", "125")
+  expect tab.texts(css(".alert")) == [one_spike("X", "100")]
+  tab.click("Strike out the spike on X at 100 s")
+  expect flagged_in(export(tab, "Export record")) == ["100.000000 filled measured measured"]
+  expect tab.count(css(".alert")) == 0 and tab.attribute(css(".plan .filled"), "d") != ""
+}
+
+test "a replay stays within the trim, and a trim that's out of view draws nothing" {
+  set_time_limit(120s)
+  tab = open_with(bench_record())
+  tab.set_frame_rate(10)
+  trim(tab, "19", "21")
+  tab.click("Replay")
+  wait(1s)
+  expect tab.count(css(".here")) == 1 and tab.is_visible("Pause")
+  wait(2s)
+  expect tab.is_visible("Replay")
+  trim(tab, "0", "0")
+  tab.click("Zoom in")
+  tab.click(role(:tab, "Velocity"))
+  expect [path(tab, 0, "trace"), path(tab, 0, "band"), path(tab, 0, "drift")] == ["", "", ""]
 }

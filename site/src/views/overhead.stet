@@ -1,7 +1,7 @@
 // Where the ground went, as seen from above, with a replay at its true speed.
 import icons { Icon }
 import ../plot/track { horizontal_marks, position, radius_for, track }
-import ../record/marks { Span }
+import ../record/marks { Span, within }
 import ../session
 import ../words { plain }
 import ./peaks { VerdictBadge }
@@ -11,8 +11,13 @@ pub view Overhead() {
   live radius = radius_for(@displacement)
   live marks = horizontal_marks(session.ground)
   live whole = track(@displacement, @radius, [Span { from: 0, to: @displacement.size }])
-  live filled = track(@displacement, @radius, @marks.filled)
-  live clipped = track(@displacement, @radius, @marks.clipped)
+  live filled = track(@displacement, @radius, within(session.ground.kept, @marks.filled))
+  live clipped = track(@displacement, @radius, within(session.ground.kept, @marks.clipped))
+  live place: Size? = if session.cursor is some(index) {
+    session.ground.place_of(index)
+  } else {
+    none
+  }
 
   <section class="panel" aria-labelledby="overhead-title">
     <div class="heading">
@@ -27,7 +32,7 @@ pub view Overhead() {
     </div>
     <svg
       class="plan"
-      class.following={session.cursor is not none}
+      class.following={@place is not none}
       viewBox="-1150 -1150 2300 2300"
       role="img"
       aria-label="The ground's path, inside a ring of {plain(@radius)} cm"
@@ -43,13 +48,13 @@ pub view Overhead() {
       <path class="whole" d={@whole}/>
       <path class="filled" d={@filled}/>
       <path class="at-limit" d={@clipped}/>
-      if session.cursor is some(index) {
+      if @place is some(index) {
         (x, y) = position(@displacement, @radius, index)
         <path class="tail" d={track(@displacement, @radius, [last_second(index)])}/>
         <circle class="here" cx={x} cy={y} r="38"/>
       }
     </svg>
-    if not @clipped.is_empty() {
+    if not @marks.clipped.is_empty() {
       <p class="note"><VerdictBadge verdict={:clipped}/></p>
     } else if session.cursor is some(index) {
       <p class="note">"At {session.record.timeline.seconds(index).to_fixed(1)} s"</p>

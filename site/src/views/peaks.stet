@@ -55,6 +55,8 @@ pub view VerdictBadge(verdict: Verdict) {
 }
 
 view PeakCard(peak: Peak, scale: F64) {
+  live index = session.ground.kept.from + peak.index
+
   <article class="peak {peak.verdict.name}" id="peak-{peak.direction.name}-{peak.quantity.name}">
     <h4>
       {peak.direction.label}
@@ -66,9 +68,9 @@ view PeakCard(peak: Peak, scale: F64) {
     <button
       class="link"
       aria-label="Show the peak {peak.direction.name} {peak.quantity.name}"
-      on.click={session.inspect(stage_of(peak.quantity), peak.index, peak.index)}
+      on.click={session.inspect(stage_of(peak.quantity), @index, @index)}
     >
-      "at {session.record.timeline.seconds(peak.index).to_fixed(1)} s"
+      "at {session.record.timeline.seconds(@index).to_fixed(1)} s"
     </button>
     <TrialChart peak={peak} scale={scale} chosen={session.analysis.filter}/>
   </article>

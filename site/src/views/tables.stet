@@ -77,7 +77,7 @@ pub view Flaws() {
     <data_table.Table
       table={@table}
       label="Gaps and clipping"
-      empty="Every sample arrived, and none reached the sensor's limit."
+      empty="Every {if session.cleanup.trim is none { "" } else { "kept " }}sample arrived, and none reached the sensor's limit."
       style.max-height="15rem"
     >
       view cell(row, field) {
