@@ -5,6 +5,7 @@ import ./motion/ground { Cleanup, Ground }
 import ./motion/motion { Quantity }
 import ./motion/peak { Peak }
 import ./motion/rotation { Direction, feeds }
+import ./motion/whole { Sample }
 import ./record/marks { Span, covers }
 import ./record/record { Record }
 import ./record/station { Channel }
@@ -92,7 +93,7 @@ pub fn headline(analysis: Analysis) -> Text {
   text
 }
 
-// What's wrong with the record, besides gaps and hits. None has a comma, since exports drop those.
+// What's wrong with the record, besides its marks. None has a comma, since exports drop those.
 pub fn cautions(record: Record, ground: Ground) -> List<Text> {
   claim if ground.is_rest_disturbed { result.has(start_caution(ground)) }
   claim if ground.is_end_disturbed { result.has(end_caution) }
@@ -111,6 +112,14 @@ pub fn cautions(record: Record, ground: Ground) -> List<Text> {
     if not ground.spikes_on(channel).is_empty() {
       result.has(spike_caution(record.timeline, ground, channel))
     }
+  }
+
+  claim if ground.larger_trimmed_off is some(sample) {
+    result.has(trimmed_peak_caution(record.timeline, sample))
+  }
+
+  claim every channel: Channel {
+    if ground.has_hit_trimmed_off(channel) { result.has(trimmed_hit_caution(channel)) }
   }
 
   var found = Channel.all.filter(channel => ground.is_dead(channel)).map(dead_caution)
@@ -142,6 +151,13 @@ pub fn cautions(record: Record, ground: Ground) -> List<Text> {
 
   if ground.is_rest_disturbed { found.push(start_caution(ground)) }
   if ground.is_end_disturbed { found.push(end_caution) }
+  if ground.larger_trimmed_off is some(sample) {
+    found.push(trimmed_peak_caution(record.timeline, sample))
+  }
+
+  found += Channel.all
+    .filter(channel => ground.has_hit_trimmed_off(channel))
+    .map(trimmed_hit_caution)
   if not record.has_times {
     found.push("The rows have no times. Repeated or lost rows can't be found without times.")
   }
@@ -157,6 +173,14 @@ fn spike_caution(timeline: Timeline, ground: Ground, channel: Channel) -> Text {
   } else {
     "{channel.label} has {spikes.size} spikes. The first is at {first}. If they're bad counts then strike them out in the list of gaps and clipping."
   }
+}
+
+fn trimmed_peak_caution(timeline: Timeline, sample: Sample) -> Text {
+  "A larger acceleration than any that's kept was trimmed off on {sample.channel.label} at {time_of(timeline, sample.index)}."
+}
+
+fn trimmed_hit_caution(channel: Channel) -> Text {
+  "{channel.label} hit the limit in what's trimmed off. The peaks that it feeds are still clipped."
 }
 
 fn flat_top_caution(channel: Channel, tops: [i32]) -> Text {

@@ -8,7 +8,7 @@ import ../record/timeline { Timeline }
 import ./cleanup { Fill, calibrate, fill_gaps, resting_level }
 import ./rotation { Direction, feeds, only_its_sources_matter, rotate, sources }
 import ./traces { Traces, largest }
-import ./whole { Whole }
+import ./whole { Sample, Whole, larger_trimmed_off }
 
 part proofs/ground
 
@@ -61,6 +61,7 @@ pub type Ground {
   pub readonly rotated: Traces,
   pub readonly is_rest_disturbed: Bool,
   pub readonly is_end_disturbed: Bool,
+  pub readonly larger_trimmed_off: Sample?,
   channel_marks: [Marks; 3],
   direction_marks: [Marks; 3],
   spikes: [List<Size>; 3],
@@ -172,6 +173,12 @@ pub fn Ground.new(timeline: Timeline, cleanup: Cleanup) -> Ground {
   claim result.is_rest_disturbed == is_moving_at_start(result.leveled, result.rest_samples)
   claim result.is_end_disturbed
     == is_moving_at_end(timeline, Measured(timeline, cleanup.strikes), result.kept, result.leveled)
+  claim result.larger_trimmed_off == larger_trimmed_off(
+    Measured(timeline, cleanup.strikes),
+    result.kept,
+    cleanup.gains,
+    result.offsets,
+  )
 
   hertz = station.hertz(timeline.grid.rate)
   kept = cleanup.kept(timeline)
@@ -181,6 +188,7 @@ pub fn Ground.new(timeline: Timeline, cleanup: Cleanup) -> Ground {
   y = clean(measured.on(:y)[kept.from..kept.to], :y, cleanup, rest_samples)
   z = clean(measured.on(:z)[kept.from..kept.to], :z, cleanup, rest_samples)
   leveled = Traces(take x.leveled, take y.leveled, take z.leveled)
+  offsets = [x.offset, y.offset, z.offset]
   Ground {
     cleanup,
     whole: Whole(timeline, measured, kept, [x.rest, y.rest, z.rest], cleanup.fill),
@@ -189,10 +197,11 @@ pub fn Ground.new(timeline: Timeline, cleanup: Cleanup) -> Ground {
     rest_samples,
     counts: Traces(take x.counts, take y.counts, take z.counts),
     calibrated: Traces(take x.calibrated, take y.calibrated, take z.calibrated),
-    offsets: [x.offset, y.offset, z.offset],
+    offsets,
     rotated: rotate(leveled, cleanup.azimuth),
     is_rest_disturbed: is_moving_at_start(leveled, rest_samples),
     is_end_disturbed: is_moving_at_end(timeline, measured, kept, leveled),
+    larger_trimmed_off: larger_trimmed_off(measured, kept, cleanup.gains, offsets),
     leveled,
     channel_marks: [
       Marks(timeline, measured, kept, [:x]),
@@ -272,6 +281,14 @@ fn Ground.has_fault(self, channel: Channel) -> Bool {
 // Where one of the whole record's samples is in the traces, unless it's trimmed off.
 pub fn Ground.place_of(self, index: Size) -> Size? {
   if @kept.has(index) { index - @kept.from } else { none }
+}
+
+pub fn Ground.has_hit_trimmed_off(self, channel: Channel) -> Bool {
+  claim result == any index: Int {
+    covers(@marks_on(channel).clipped, index) and not @kept.has(index)
+  }
+
+  @marks_on(channel).clipped.any(hit => hit.from < @kept.from or hit.to > @kept.to)
 }
 
 // The channels that have no measured count in the stretch that's taken to be at rest.

@@ -1,9 +1,9 @@
 // The whole record, with what's trimmed off as well as what's kept.
 import ../record/marks { Marks, Span, covers }
-import ../record/station { Channel }
+import ../record/station { Channel, Gain }
 import ../record/strikes { Measured }
 import ../record/timeline { Timeline }
-import ./cleanup { Fill, fill_gaps }
+import ./cleanup { Fill, calibrate, fill_gaps }
 import ./traces { Traces }
 
 // What step 1 draws.
@@ -59,3 +59,41 @@ fn fill_apart(counts: [i32?], kept: Span, rest: F64, fill: Fill) -> List<F64> {
 }
 
 pub fn Whole.marks_on(self, channel: Channel) -> read Marks { @marks[Int(channel)] }
+
+// `index` counts from the whole record's first sample.
+pub data Sample { channel: Channel, index: Size }
+
+// How far from rest a sample's acceleration is, unless it wasn't measured.
+fn strength(
+  measured: Measured,
+  gains: [Gain; 3],
+  offsets: [F64; 3],
+  channel: Channel,
+  index: Size,
+) -> F64? {
+  count = try measured.on(channel)[index]
+  (calibrate(F64(count), gains[Int(channel)]) - offsets[Int(channel)]).abs()
+}
+
+// The largest measured acceleration that's trimmed off, if it's larger than every kept one on any
+// channel. In a tie it's the earliest.
+pub fn larger_trimmed_off(
+  measured: Measured,
+  kept: Span,
+  gains: [Gain; 3],
+  offsets: [F64; 3],
+) -> Sample? {
+  var most_kept = 0.0, most_trimmed = 0.0, largest: Sample? = none
+  for index in 0..measured.size {
+    for channel in Channel.all {
+      size = strength(measured, gains, offsets, channel, index) else continue
+      if kept.has(index) {
+        most_kept = max(most_kept, size)
+      } else if size > most_trimmed {
+        (most_trimmed, largest) = (size, Sample { channel, index })
+      }
+    }
+  }
+
+  if most_trimmed > most_kept { largest } else { none }
+}

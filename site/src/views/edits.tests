@@ -1,7 +1,8 @@
 import test_tabs { BrowserTab, css, open_tab, role, wait }
+import ../examples/examples { Example }
 import ../helpers {
   by_direction, cautions, export, open_with, paste_record, peaks_along, steady, suspect, verdicts,
-  with_counts, one_spike, bench_record, mexico_city,
+  with_counts, one_spike, bench_record, end_caution, mexico_city,
 }
 
 with test_tabs
@@ -279,4 +280,75 @@ test "a replay stays within the trim, and a trim that's out of view draws nothin
   tab.click("Zoom in")
   tab.click(role(:tab, "Velocity"))
   expect [path(tab, 0, "trace"), path(tab, 0, "band"), path(tab, 0, "drift")] == ["", "", ""]
+}
+
+fn trimmed_off(channel: Str, time: Str) -> Text {
+  "A larger acceleration than any that's kept was trimmed off on {channel} at {time} s."
+}
+
+test "a spike that's trimmed off changes no verdict, but is pointed out" {
+  set_time_limit(180s)
+  tab = open_with(with_counts("X", 100.0, [250_000]))
+  trim(tab, "0", "99.98")
+  expect tab.texts(css(".peak strong")) == mexico_city_peaks
+  expect verdicts(tab) == by_direction(steady, steady, steady)
+  expect cautions(tab) == [trimmed_off("X", "100")]
+  expect rows_in(export(tab, "Export record")).size == 5000
+  trim(tab, "0", "99.99")
+  expect rows_in(export(tab, "Export record")).size == 5001
+}
+
+// Mexico City, and then a copy that's 140 s later and a quarter the size.
+fn with_aftershock() -> Text {
+  var text = Example.lake.text()
+  for line in mexico_city((_, _, counts) => counts.map(count => count.floor_div(4))).lines()[6..] {
+    words = line.words().list()
+    time = words[1].to_float() else panic("a packet has no time")
+    text += "{words[0]} {time + 140.0} {words[2..].join(" ")}\n"
+  }
+
+  text
+}
+
+test "an aftershock can be measured apart from the main shock" {
+  set_time_limit(240s)
+  tab = open_with(with_aftershock())
+  trim(tab, "140", "300")
+  expect tab.texts(css(".peak strong"))
+    == ["17.7", "24.0", "6.22", "5.16", "6.64", "1.18", "1.65", "1.95", "0.216"]
+  expect verdicts(tab) == by_direction(steady, steady, steady)
+  expect tab.texts(css("#peak-east-acceleration button")) == ["at 182.5 s"]
+  expect cautions(tab) == [trimmed_off("Y", "41.86")]
+  expect rows_in(export(tab, "Export record")).size == 7000
+}
+
+test "a trim that ends in the shaking cuts the record short" {
+  set_time_limit(240s)
+  tab = open_with(with_aftershock())
+  trim(tab, "0", "30")
+  expect peaks_along(tab, "east")[0] == "18.0"
+  expect verdicts(tab) == by_direction(suspect, suspect, suspect)
+
+  // With the main shock's own offsets, the largest is its east peak.
+  expect cautions(tab) == [Text(end_caution), trimmed_off("Y", "42.52")]
+  expect rows_in(export(tab, "Export record")).size == 1501
+}
+
+test "a hit on the limit still counts when it's trimmed off" {
+  set_time_limit(180s)
+  tab = open_with(with_counts("X", 130.0, [524_287]))
+  strike(tab, "X", "130", "130")
+  undo(tab, "X from 130 to 130 s")
+  trim(tab, "0", "125")
+  expect peaks_along(tab, "north")[0] == "70.9"
+  expect verdicts(tab) == by_direction(clipped, steady, steady)
+  expect flagged_in(export(tab, "Export record")) == []
+  expect cautions(tab) == [
+    trimmed_off("X", "130"),
+    "X hit the limit in what's trimmed off. The peaks that it feeds are still clipped.",
+  ]
+  expect tab.texts(css("#flaws td")) == ["At the sensor's limit", "X", "130 s", "1", "Show"]
+  expect tab.texts(css(".note")) == [clipped]
+  trim(tab, "0", "130")
+  expect not tab.screen().contains("X hit the limit in what's trimmed off")
 }
