@@ -352,3 +352,26 @@ test "a hit on the limit still counts when it's trimmed off" {
   trim(tab, "0", "130")
   expect not tab.screen().contains("X hit the limit in what's trimmed off")
 }
+
+// Ten minutes at 200 samples a second, with a spike on each channel every 25 samples.
+test "the longest record can be trimmed and struck, even with 14,400 spikes" {
+  set_time_limit(300s)
+  var text = "rate: 200\ngain: 4096\nlimit: 2048\nazimuth: 10\n"
+  counts = "{" 1 -1".repeat(6)} 500{" 1 -1".repeat(6)}".repeat(8)
+  for second in 0..600 {
+    text += "X {second}{counts}\nY {second}{counts}\nZ {second}{counts}\n"
+  }
+
+  tab = open_tab("/")
+  tab.add_file("long.txt", "text/plain", text.bytes)
+  tab.click("Paste a record")
+  tab.drop_files(css(".drop-zone"), ["long.txt"])
+  expect tab.texts(css(".alert"))[0].starts_with("X has 4800 spikes. The first is at 0.06 s.")
+  tab.click("Strike out the spike on X at 0.06 s")
+  expect tab.texts(css(".alert"))[0].starts_with("X has 4799 spikes. The first is at 0.185 s.")
+  strike(tab, "All three", "100", "199.995")
+  trim(tab, "1", "600")
+  expect tab.texts(css(".alert"))[0].starts_with("X has 3992 spikes. The first is at 1.06 s.")
+  file = export(tab, "Export record")
+  expect rows_in(file).size == 119_800 and flagged_in(file).size == 20_000
+}
