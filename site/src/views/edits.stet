@@ -1,6 +1,4 @@
 // Where the record is trimmed and its counts are struck out, in step 1.
-import calls
-import ../record/marks { Span }
 import ../record/station { Channel }
 import ../record/stretch { read_stretch }
 import ../record/strikes { Strike }
@@ -15,12 +13,12 @@ pub view Edits() {
   </div>
 }
 
-// A refusal is shown at the foot of its form.
-fn typed_stretch(start: Str, end: Str) -> Span {
+view Refusal() {
   timeline = session.record.timeline
-  read_stretch(timeline, start, end) else fail calls.invalid(
+
+  <p class="alert danger" role="alert">
     "Give a start from 0 to {time_of(timeline, timeline.size - 1)}, and an end in seconds that isn't before it."
-  )
+  </p>
 }
 
 // It's tied to text, so that what isn't a number is told what's accepted too.
@@ -34,12 +32,13 @@ view TimeField(label: Str, edit text: Text) {
 }
 
 view TrimForm() {
-  var start = "", end = ""
+  var start = "", end = "", is_refused = false
 
   fn show_what_is_kept() {
     timeline = session.record.timeline
     kept = session.cleanup.kept(timeline)
     (@start, @end) = (plain(timeline.seconds(kept.from)), plain(timeline.seconds(kept.to - 1)))
+    @is_refused = false
   }
 
   task follow_the_trim {
@@ -49,7 +48,15 @@ view TrimForm() {
   }
 
   fn trim() {
-    session.trim_to(typed_stretch(@start, @end))
+    typed = read_stretch(session.record.timeline, @start, @end)
+    @is_refused = typed is none
+    kept = typed else return
+    session.trim_to(kept)
+    show_what_is_kept()
+  }
+
+  fn trim_to_view() {
+    session.trim_to_view()
     show_what_is_kept()
   }
 
@@ -61,22 +68,24 @@ view TrimForm() {
     </div>
     <div class="row">
       <button class="small">"Trim"</button>
-      <button type="button" class="small" on.click={session.trim_to_view()}>
-        "Trim to the view"
-      </button>
+      <button type="button" class="small" on.click={trim_to_view()}>"Trim to the view"</button>
       if session.cleanup.trim is not none {
         <button type="button" class="link" on.click={session.undo_trim()}>"Undo the trim"</button>
       }
     </div>
+    if @is_refused { <Refusal/> }
   </form>
 }
 
 view StrikeForm() {
   var channel: Channel? = :x
-  var start = "", end = ""
+  var start = "", end = "", is_refused = false
 
   fn strike() {
-    session.strike_out(Strike { span: typed_stretch(@start, @end), channel: @channel })
+    typed = read_stretch(session.record.timeline, @start, @end)
+    @is_refused = typed is none
+    span = typed else return
+    session.strike_out(Strike { span, channel: @channel })
     (@start, @end) = ("", "")
   }
 
@@ -94,6 +103,7 @@ view StrikeForm() {
       <TimeField label="Strike to" text={edit @end}/>
     </div>
     <div class="row"><button class="small">"Strike out"</button></div>
+    if @is_refused { <Refusal/> }
   </form>
 }
 

@@ -216,8 +216,11 @@ test "the trim can be taken from the view, and undone" {
   set_time_limit(120s)
   tab = open_with(bench_record())
   tab.click(role(:tab, "Order packets"))
+  trim(tab, "30", "10")
+  expect tab.has_text(css("#trim"), "Give a start from 0 to 40 s")
   tab.click("Zoom in")
   tab.click("Trim to the view")
+  expect not tab.has_text(css("#trim"), "Give a start")
   expect trim_fields(tab) == ["10", "30"] and rows_in(export(tab, "Export record")).size == 1001
   tab.click("Undo the trim")
   expect trim_fields(tab) == ["0", "40"] and not tab.is_visible("Reset all settings")
