@@ -16,6 +16,8 @@ pub fn record_csv(record: Record, ground: Ground, analysis: Analysis) -> Text {
     result.ends_with(rows.join(""))
   }
 
+  claim if preamble(record, ground, analysis) returns start { result.starts_with(start) }
+
   var text = preamble(record, ground, analysis) + "time_s"
   for quantity in Quantity.all {
     for direction in Direction.all { text += ",{direction.name}_{quantity.name}" }
@@ -87,6 +89,8 @@ fn flag_at(
 
 // A row for each peak with each nearby filter. The verdict is that of the chosen filter's peak.
 pub fn peaks_csv(record: Record, ground: Ground, analysis: Analysis) -> Text {
+  claim if preamble(record, ground, analysis) returns start { result.starts_with(start) }
+
   var text = preamble(record, ground, analysis)
   text += "quantity,direction,corner_hz,poles,is_chosen,peak,verdict\n"
   for peak in analysis.all_peaks() {
@@ -101,6 +105,23 @@ pub fn peaks_csv(record: Record, ground: Ground, analysis: Analysis) -> Text {
 }
 
 fn preamble(record: Record, ground: Ground, analysis: Analysis) -> Text {
+  notes(record, ground, analysis).map(line => "# {as_one_cell(line)}\n").join("")
+}
+
+fn notes(record: Record, ground: Ground, analysis: Analysis) -> List<Text> {
+  // No trim or strike is hidden, and nor is a caution.
+  claim if ground.cleanup.trim is some(kept) {
+    result.has("trim: kept {describe_stretch(record.timeline, kept)}")
+  }
+
+  claim every strike in ground.cleanup.strikes {
+    result.has("strike: {describe_strike(record.timeline, strike)}")
+  }
+
+  claim if cautions(record, ground) returns said {
+    every caution in said { result.has("caution: {caution}") }
+  }
+
   cleanup = ground.cleanup
   limits = record.station.limits
   var lines: List<Text> = [
@@ -135,7 +156,7 @@ fn preamble(record: Record, ground: Ground, analysis: Analysis) -> Text {
     )
   }
 
-  lines.map(line => "# {as_one_cell(line)}\n").join("")
+  lines
 }
 
 // A station's name comes from outside, so it mustn't be able to start a cell that holds a formula.

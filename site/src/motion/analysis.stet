@@ -1,10 +1,10 @@
 // Processes a record with the chosen filter and with each one near it, and compares their peaks.
 import ../record/flatness { is_flat_top, never_changes }
-import ../record/marks { covers }
+import ../record/marks { Span, covers }
 import ../record/packets { Packet }
 import ../record/spikes { is_spike }
 import ../record/station { Channel, Limits, Rate }
-import ../record/strikes { measured_at }
+import ../record/strikes { Measured, Strike, measured_at }
 import ../record/timeline { Timeline }
 import ./filter { Choice, Filter, Order, nearby }
 import ./ground { Cleanup, Ground, is_in_last_5_s, measured_counts, still_within }

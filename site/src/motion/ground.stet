@@ -74,9 +74,8 @@ pub type Ground {
     and @rotated.size == @counts.size
 
 pub fn Ground.new(timeline: Timeline, cleanup: Cleanup) -> Ground {
-  require cleanup.kept(timeline).to <= timeline.size
   claim identical(result.cleanup, cleanup)
-  claim result.kept == cleanup.kept(timeline)
+  claim result.kept == cleanup.kept(timeline) and result.kept.to <= timeline.size
   claim identical(result.hertz, station.hertz(timeline.grid.rate))
 
   // Filling changes no measured count, and leaves it on its own channel at its own sample.
@@ -184,6 +183,10 @@ pub fn Ground.new(timeline: Timeline, cleanup: Cleanup) -> Ground {
   kept = cleanup.kept(timeline)
   rest_samples: Size = (cleanup.rest_seconds * hertz).round().to_int_clamped(1, kept.size())
   measured = Measured(timeline, cleanup.strikes)
+  prove kept.to > timeline.size or every channel: Channel {
+    measured.on(channel)[kept.from..kept.to] == measured_counts(timeline, cleanup, channel)
+  }
+
   x = clean(measured.on(:x)[kept.from..kept.to], :x, cleanup, rest_samples)
   y = clean(measured.on(:y)[kept.from..kept.to], :y, cleanup, rest_samples)
   z = clean(measured.on(:z)[kept.from..kept.to], :z, cleanup, rest_samples)
@@ -244,7 +247,10 @@ fn clean(measured: [i32?], channel: Channel, cleanup: Cleanup, rest_samples: Siz
 // A channel's kept samples, with none where there's no measured count.
 pub spec fn measured_counts(timeline: Timeline, cleanup: Cleanup, channel: Channel) -> [i32?] {
   kept = cleanup.kept(timeline)
-  Measured(timeline, cleanup.strikes).on(channel)[kept.from..kept.to]
+  List.filled_by(
+    min(kept.size(), timeline.size),
+    place => measured_at(timeline, cleanup.strikes, channel, kept.from + place),
+  )
 }
 
 pub fn Ground.marks_on(self, channel: Channel) -> read Marks { @channel_marks[Int(channel)] }
@@ -286,6 +292,10 @@ pub fn Ground.place_of(self, index: Size) -> Size? {
 pub fn Ground.has_hit_trimmed_off(self, channel: Channel) -> Bool {
   claim result == any index: Int {
     covers(@marks_on(channel).clipped, index) and not @kept.has(index)
+  }
+
+  prove every hit in @marks_on(channel).clipped {
+    covers(@marks_on(channel).clipped, hit.from) and covers(@marks_on(channel).clipped, hit.to - 1)
   }
 
   @marks_on(channel).clipped.any(hit => hit.from < @kept.from or hit.to > @kept.to)

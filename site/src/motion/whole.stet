@@ -83,17 +83,90 @@ pub fn larger_trimmed_off(
   gains: [Gain; 3],
   offsets: [F64; 3],
 ) -> Sample? {
-  var most_kept = 0.0, most_trimmed = 0.0, largest: Sample? = none
-  for index in 0..measured.size {
-    for channel in Channel.all {
-      size = strength(measured, gains, offsets, channel, index) else continue
-      if kept.has(index) {
-        most_kept = max(most_kept, size)
-      } else if size > most_trimmed {
-        (most_trimmed, largest) = (size, Sample { channel, index })
+  require kept.to <= measured.size
+
+  // The one that's given is trimmed off. Nothing is larger, and nothing kept or earlier is as
+  // large.
+  claim if result is some(sample) {
+    sample.index < measured.size
+      and not kept.has(sample.index)
+      and strength(measured, gains, offsets, sample.channel, sample.index) is some(size)
+      and every index in 0..measured.size {
+        every channel: Channel {
+          if strength(measured, gains, offsets, channel, index) is some(other) {
+            not (other > size) and if kept.has(index) or index < sample.index { other != size }
+          }
+        }
+      }
+  }
+
+  // If none is given, any motion that's trimmed off is matched by some that's kept.
+  claim if result is none {
+    every index in 0..measured.size {
+      every channel: Channel {
+        if strength(measured, gains, offsets, channel, index) is some(size) and size > 0.0 {
+          any at in kept.from..kept.to {
+            any other: Channel {
+              strength(measured, gains, offsets, other, at) is some(kept_size) and kept_size >= size
+            }
+          }
+        }
       }
     }
   }
 
-  if most_trimmed > most_kept { largest } else { none }
+  (most, first) = strongest(measured, gains, offsets, Span { from: 0, to: measured.size })
+  (most_kept, _) = strongest(measured, gains, offsets, kept)
+  if most > most_kept { first } else { none }
+}
+
+// The largest measured acceleration in a span, and the first sample that has it, unless it's zero.
+fn strongest(
+  measured: Measured,
+  gains: [Gain; 3],
+  offsets: [F64; 3],
+  span: Span,
+) -> (F64, Sample?) {
+  require span.to <= measured.size
+  claim is_strongest(result.0, result.1, measured, gains, offsets, span.from, span.to)
+
+  var most = 0.0, first: Sample? = none
+  for index in span.from..span.to {
+    invariant is_strongest(most, first, measured, gains, offsets, span.from, index)
+
+    for channel in Channel.all {
+      if strength(measured, gains, offsets, channel, index) is some(size) and size > most {
+        (most, first) = (size, Sample { channel, index })
+      }
+    }
+  }
+
+  (most, first)
+}
+
+spec fn is_strongest(
+  most: F64,
+  first: Sample?,
+  measured: Measured,
+  gains: [Gain; 3],
+  offsets: [F64; 3],
+  from: Size,
+  to: Size,
+) -> Bool {
+  to <= measured.size
+    and most >= 0.0
+    and (if first is some(sample) {
+      from <= sample.index < to
+        and strength(measured, gains, offsets, sample.channel, sample.index) is some(size)
+        and size == most
+    } else {
+      most == 0.0
+    })
+    and every index in from..to {
+      every channel: Channel {
+        if strength(measured, gains, offsets, channel, index) is some(size) {
+          not (size > most) and if first is some(sample) and index < sample.index { size != most }
+        }
+      }
+    }
 }

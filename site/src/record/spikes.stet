@@ -37,6 +37,8 @@ pub fn spikes(counts: [i32?]) -> List<Size> {
   (some(lowest), some(highest)) = (measured.min(), measured.max()) else return []
   var found = List<Size>()
   for at in 10..counts.size - 10 {
+    invariant every index: Size { found.has(index) == (index < at and is_spike(counts, index)) }
+
     if stands_out(counts, at, Int(highest) - lowest) { found.push(at) }
   }
 
@@ -45,6 +47,19 @@ pub fn spikes(counts: [i32?]) -> List<Size> {
 
 fn stands_out(counts: [i32?], at: Size, range: Int) -> Bool {
   require 10 <= at < counts.size - 10
+  proved require every one in counts {
+    every other in counts {
+      if (one, other) is (some(high), some(low)) { Int(high) - low <= range }
+    }
+  }
+
+  proved require any one in counts {
+    any other in counts {
+      (one, other) is (some(high), some(low)) and Int(high) - low == range
+    }
+  }
+
+  claim result == is_spike(counts, at)
 
   (some(rise), some(fall)) = (step_after(counts, at - 1), step_after(counts, at)) else return false
   height = max(min(rise, -fall), min(-rise, fall))

@@ -47,9 +47,13 @@ pub spec fn measured_at(
   timeline: Timeline,
   strikes: [Strike],
   channel: Channel,
-  index: Size,
+  index: Int,
 ) -> i32? {
-  if is_struck(strikes, channel, index) { none } else { timeline.measured(channel, index) }
+  if not (0 <= index < timeline.size) or is_struck(strikes, channel, index) {
+    none
+  } else {
+    timeline.measured(channel, index)
+  }
 }
 
 // A whole record's counts, with none wherever a sample has to be filled.

@@ -144,6 +144,26 @@ pub proof fn only_a_hit_makes_a_peak_clipped(
   }
 }
 
+// No trim or strike can take that warning from a peak, or give it to one.
+pub proof fn edits_never_change_what_is_clipped(
+  timeline: Timeline,
+  cleanup: Cleanup,
+  trim: Span?,
+  strikes: List<Strike>,
+  corner: Choice,
+  order: Order,
+  quantity: Quantity,
+  direction: Direction,
+) {
+  claim if Ground(timeline, cleanup) returns one
+      and Ground(timeline, Cleanup { ..cleanup, trim, strikes }) returns other
+      and Analysis(one, corner, order) returns before
+      and Analysis(other, corner, order) returns after {
+    (before.peak(quantity, direction).verdict == :clipped)
+      == (after.peak(quantity, direction).verdict == :clipped)
+  }
+}
+
 // Whatever limit was entered, a channel with a flat top feeds no peak that passes for reliable.
 pub proof fn a_flat_top_is_never_reliable(
   timeline: Timeline,
@@ -249,6 +269,8 @@ pub proof fn a_record_cut_short_is_never_reliable(
   if Ground(timeline, cleanup) returns ground and is_shaking_at(ground, channel, index) {
     shaking_is_not_still(ground, channel, index)
     prove if index < ground.rest_samples { ground.is_rest_disturbed }
+    prove measured_at(timeline, cleanup.strikes, channel, ground.kept.from + index) is not none
+    prove Measured(timeline, cleanup.strikes).on(channel)[ground.kept.from + index] is not none
     prove if is_in_last_5_s(timeline, ground.kept, index) { ground.is_end_disturbed }
   }
 }
@@ -289,6 +311,17 @@ pub proof fn only_a_fault_makes_a_peak_suspect(
       if feeds(channel, direction, cleanup.azimuth) {
         ground.flat_tops_on(channel).is_empty() and not ground.is_dead(channel)
       }
+    }
+
+    prove every channel: Channel {
+      if ground.spikes_on(channel).first() is some(index) {
+        ground.spikes_on(channel).has(index)
+          and is_spike(measured_counts(timeline, cleanup, channel), index)
+      }
+    }
+
+    prove every channel: Channel {
+      if feeds(channel, direction, cleanup.azimuth) { ground.spikes_on(channel).is_empty() }
     }
 
     what_is_not_still_is_shaking(ground)
@@ -351,6 +384,36 @@ pub proof fn a_gap_is_never_hidden(
   }
 
   if Ground(timeline, cleanup) returns ground {
+    prove covers(ground.marks_along(direction).filled, index)
+  }
+}
+
+// Each kept sample of a strike is marked on its channel and in each direction that it feeds, and no
+// peak in such a direction is steady.
+pub proof fn a_strike_is_never_hidden(
+  timeline: Timeline,
+  cleanup: Cleanup,
+  corner: Choice,
+  order: Order,
+  strike: Strike,
+  channel: Channel,
+  index: Size,
+  quantity: Quantity,
+  direction: Direction,
+) {
+  require cleanup.strikes.has(strike) and (strike.channel is none or strike.channel == channel)
+  require strike.span.from <= index < strike.span.to and cleanup.kept(timeline).has(index)
+  require feeds(channel, direction, cleanup.azimuth)
+  claim if Ground(timeline, cleanup) returns ground
+      and Analysis(ground, corner, order) returns analysis {
+    covers(ground.marks_on(channel).filled, index)
+      and covers(ground.marks_along(direction).filled, index)
+      and analysis.peak(quantity, direction).verdict != :steady
+  }
+
+  if Ground(timeline, cleanup) returns ground {
+    prove index < timeline.size and measured_at(timeline, cleanup.strikes, channel, index) is none
+    prove covers(ground.marks_on(channel).filled, index)
     prove covers(ground.marks_along(direction).filled, index)
   }
 }

@@ -65,6 +65,25 @@ pub proof fn other_channels_never_leak(
       }
     }
 
+    prove every channel: Channel {
+      if feeds(channel, direction, cleanup.azimuth) {
+        identical(one.counts.lanes[Int(channel)], other.counts.lanes[Int(channel)])
+          and identical(one.offsets[Int(channel)], other.offsets[Int(channel)])
+      }
+    }
+
+    prove one.kept == other.kept
+    prove every channel: Channel {
+      every index in 0..one.kept.size() {
+        if feeds(channel, direction, cleanup.azimuth) {
+          identical(
+            one.leveled.lanes[Int(channel)][index],
+            other.leveled.lanes[Int(channel)][index],
+          )
+        }
+      }
+    }
+
     prove every index in 0..one.kept.size() {
       identical(
         one.rotated.lanes[Int(direction)][index],
@@ -90,4 +109,61 @@ pub proof fn only_the_rest_sets_the_offset(
       or rest.all(count => count is none)
       or identical(one.offsets[Int(channel)], other.offsets[Int(channel)])
   }
+}
+
+// What's trimmed off or struck out can't reach the motion. Two records that differ only there give
+// the same traces, and so do two lists of strikes that throw out the same counts.
+pub proof fn only_what_is_kept_and_unstruck_matters(
+  timeline: Timeline,
+  changed: Timeline,
+  cleanup: Cleanup,
+  strikes: List<Strike>,
+) {
+  require changed.size == timeline.size and changed.grid.rate == timeline.grid.rate
+  require every channel: Channel {
+    every index in 0..timeline.size {
+      if cleanup.kept(timeline).has(index) {
+        measured_at(timeline, cleanup.strikes, channel, index)
+          == measured_at(changed, strikes, channel, index)
+      }
+    }
+  }
+
+  claim if Ground(timeline, cleanup) returns one
+      and Ground(changed, Cleanup { ..cleanup, strikes }) returns other {
+    identical(one.rotated, other.rotated)
+  }
+
+  if Ground(timeline, cleanup) returns one
+      and Ground(changed, Cleanup { ..cleanup, strikes }) returns other {
+    prove one.kept == other.kept and one.rest_samples == other.rest_samples
+    prove every channel: Channel {
+      identical(one.leveled.lanes[Int(channel)], other.leveled.lanes[Int(channel)])
+    } by {
+      same_counts_are_kept(timeline, changed, cleanup, other.cleanup, channel)
+      prove identical(one.counts.lanes[Int(channel)], other.counts.lanes[Int(channel)])
+      prove identical(one.offsets[Int(channel)], other.offsets[Int(channel)])
+      prove every index in 0..one.kept.size() {
+        identical(one.leveled.lanes[Int(channel)][index], other.leveled.lanes[Int(channel)][index])
+      }
+    }
+
+    prove identical(one.leveled, other.leveled)
+  }
+}
+
+proof fn same_counts_are_kept(
+  timeline: Timeline,
+  changed: Timeline,
+  one: Cleanup,
+  other: Cleanup,
+  channel: Channel,
+) {
+  require changed.size == timeline.size and one.trim == other.trim
+  require every index in one.kept(timeline).from..one.kept(timeline).to {
+    measured_at(timeline, one.strikes, channel, index)
+      == measured_at(changed, other.strikes, channel, index)
+  }
+
+  claim measured_counts(timeline, one, channel) == measured_counts(changed, other, channel)
 }
