@@ -137,6 +137,14 @@ pub fn cautions(record: Record, ground: Ground) -> List<Text> {
     }
   }
 
+  // The cautions after this point only add to those on each channel.
+  prove every channel: Channel {
+    tops = ground.flat_tops_on(channel)
+    if not tops.is_empty() and ground.marks_on(channel).clipped.is_empty() {
+      found.has(flat_top_caution(channel, tops))
+    }
+  }
+
   if ground.is_mostly_filled() {
     found.push(
       "Most of a channel had to be filled. Check the rate and that the times are in seconds."

@@ -172,12 +172,12 @@ pub fn Ground.new(timeline: Timeline, cleanup: Cleanup) -> Ground {
   claim result.is_rest_disturbed == is_moving_at_start(result.leveled, result.rest_samples)
   claim result.is_end_disturbed
     == is_moving_at_end(timeline, Measured(timeline, cleanup.strikes), result.kept, result.leveled)
-  claim result.larger_trimmed_off == larger_trimmed_off(
-    Measured(timeline, cleanup.strikes),
-    result.kept,
-    cleanup.gains,
-    result.offsets,
-  )
+  claim result.larger_trimmed_off
+    == larger_trimmed_off(Measured(timeline, cleanup.strikes), result.kept, cleanup.gains, [
+      resting_level(measured_counts(timeline, cleanup, :x), result.rest_samples),
+      resting_level(measured_counts(timeline, cleanup, :y), result.rest_samples),
+      resting_level(measured_counts(timeline, cleanup, :z), result.rest_samples),
+    ])
 
   hertz = station.hertz(timeline.grid.rate)
   kept = cleanup.kept(timeline)
@@ -191,20 +191,20 @@ pub fn Ground.new(timeline: Timeline, cleanup: Cleanup) -> Ground {
   y = clean(measured.on(:y)[kept.from..kept.to], :y, cleanup, rest_samples)
   z = clean(measured.on(:z)[kept.from..kept.to], :z, cleanup, rest_samples)
   leveled = Traces(take x.leveled, take y.leveled, take z.leveled)
-  offsets = [x.offset, y.offset, z.offset]
+  rests = [x.rest, y.rest, z.rest]
   Ground {
     cleanup,
-    whole: Whole(timeline, measured, kept, [x.rest, y.rest, z.rest], cleanup.fill),
+    whole: Whole(timeline, measured, kept, rests, cleanup.fill),
     kept,
     hertz,
     rest_samples,
     counts: Traces(take x.counts, take y.counts, take z.counts),
     calibrated: Traces(take x.calibrated, take y.calibrated, take z.calibrated),
-    offsets,
+    offsets: [x.offset, y.offset, z.offset],
     rotated: rotate(leveled, cleanup.azimuth),
     is_rest_disturbed: is_moving_at_start(leveled, rest_samples),
     is_end_disturbed: is_moving_at_end(timeline, measured, kept, leveled),
-    larger_trimmed_off: larger_trimmed_off(measured, kept, cleanup.gains, offsets),
+    larger_trimmed_off: larger_trimmed_off(measured, kept, cleanup.gains, rests),
     leveled,
     channel_marks: [
       Marks(timeline, measured, kept, [:x]),
@@ -244,7 +244,8 @@ fn clean(measured: [i32?], channel: Channel, cleanup: Cleanup, rest_samples: Siz
   }
 }
 
-// A channel's kept samples, with none where there's no measured count.
+// A channel's kept samples, with none where there's no measured count. No more can be kept than the
+// record has, but a lemma needs that bound before it has made a Ground.
 pub spec fn measured_counts(timeline: Timeline, cleanup: Cleanup, channel: Channel) -> [i32?] {
   kept = cleanup.kept(timeline)
   List.filled_by(

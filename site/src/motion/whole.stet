@@ -63,16 +63,17 @@ pub fn Whole.marks_on(self, channel: Channel) -> read Marks { @marks[Int(channel
 // `index` counts from the whole record's first sample.
 pub data Sample { channel: Channel, index: Size }
 
-// How far from rest a sample's acceleration is, unless it wasn't measured.
+// How far from rest a sample's acceleration is, unless it wasn't measured. The rest comes off in
+// counts, so that rounding can't break a tie.
 fn strength(
   measured: Measured,
   gains: [Gain; 3],
-  offsets: [F64; 3],
+  rests: [F64; 3],
   channel: Channel,
   index: Size,
 ) -> F64? {
   count = try measured.on(channel)[index]
-  (calibrate(F64(count), gains[Int(channel)]) - offsets[Int(channel)]).abs()
+  calibrate(F64(count) - rests[Int(channel)], gains[Int(channel)]).abs()
 }
 
 // The largest measured acceleration that's trimmed off, if it's larger than every kept one on any
@@ -81,7 +82,7 @@ pub fn larger_trimmed_off(
   measured: Measured,
   kept: Span,
   gains: [Gain; 3],
-  offsets: [F64; 3],
+  rests: [F64; 3],
 ) -> Sample? {
   require kept.to <= measured.size
 
@@ -90,10 +91,10 @@ pub fn larger_trimmed_off(
   claim if result is some(sample) {
     sample.index < measured.size
       and not kept.has(sample.index)
-      and strength(measured, gains, offsets, sample.channel, sample.index) is some(size)
+      and strength(measured, gains, rests, sample.channel, sample.index) is some(size)
       and every index in 0..measured.size {
         every channel: Channel {
-          if strength(measured, gains, offsets, channel, index) is some(other) {
+          if strength(measured, gains, rests, channel, index) is some(other) {
             not (other > size) and if kept.has(index) or index < sample.index { other != size }
           }
         }
@@ -104,10 +105,10 @@ pub fn larger_trimmed_off(
   claim if result is none {
     every index in 0..measured.size {
       every channel: Channel {
-        if strength(measured, gains, offsets, channel, index) is some(size) and size > 0.0 {
+        if strength(measured, gains, rests, channel, index) is some(size) and size > 0.0 {
           any at in kept.from..kept.to {
             any other: Channel {
-              strength(measured, gains, offsets, other, at) is some(kept_size) and kept_size >= size
+              strength(measured, gains, rests, other, at) is some(kept_size) and kept_size >= size
             }
           }
         }
@@ -115,27 +116,23 @@ pub fn larger_trimmed_off(
     }
   }
 
-  (most, first) = strongest(measured, gains, offsets, Span { from: 0, to: measured.size })
-  (most_kept, _) = strongest(measured, gains, offsets, kept)
+  (most, first) = strongest(measured, gains, rests, Span { from: 0, to: measured.size })
+  (most_kept, _) = strongest(measured, gains, rests, kept)
   if most > most_kept { first } else { none }
 }
 
 // The largest measured acceleration in a span, and the first sample that has it, unless it's zero.
-fn strongest(
-  measured: Measured,
-  gains: [Gain; 3],
-  offsets: [F64; 3],
-  span: Span,
-) -> (F64, Sample?) {
+fn strongest(measured: Measured, gains: [Gain; 3], rests: [F64; 3], span: Span) -> (F64, Sample?) {
   require span.to <= measured.size
-  claim is_strongest(result.0, result.1, measured, gains, offsets, span.from, span.to)
+  claim is_strongest(result.0, result.1, measured, gains, rests, span.from, span.to)
 
   var most = 0.0, first: Sample? = none
   for index in span.from..span.to {
-    invariant is_strongest(most, first, measured, gains, offsets, span.from, index)
+    // They're right for the samples so far.
+    invariant is_strongest(most, first, measured, gains, rests, span.from, index)
 
     for channel in Channel.all {
-      if strength(measured, gains, offsets, channel, index) is some(size) and size > most {
+      if strength(measured, gains, rests, channel, index) is some(size) and size > most {
         (most, first) = (size, Sample { channel, index })
       }
     }
@@ -149,7 +146,7 @@ spec fn is_strongest(
   first: Sample?,
   measured: Measured,
   gains: [Gain; 3],
-  offsets: [F64; 3],
+  rests: [F64; 3],
   from: Size,
   to: Size,
 ) -> Bool {
@@ -157,14 +154,14 @@ spec fn is_strongest(
     and most >= 0.0
     and (if first is some(sample) {
       from <= sample.index < to
-        and strength(measured, gains, offsets, sample.channel, sample.index) is some(size)
+        and strength(measured, gains, rests, sample.channel, sample.index) is some(size)
         and size == most
     } else {
       most == 0.0
     })
     and every index in from..to {
       every channel: Channel {
-        if strength(measured, gains, offsets, channel, index) is some(size) {
+        if strength(measured, gains, rests, channel, index) is some(size) {
           not (size > most) and if first is some(sample) and index < sample.index { size != most }
         }
       }

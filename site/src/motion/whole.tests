@@ -41,3 +41,14 @@ test "step 1 fills the kept stretch as it's processed, with no line to what's tr
   expect fill_apart([0, none, 8, none, 4, none, 6], Span { from: 2, to: 6 }, 1.0, :line)
     == [0.0, 1.0, 8.0, 6.0, 4.0, 1.0, 6.0]
 }
+
+// X rests at 231 counts and Y at -380. At this gain, calibrating them first would round them apart.
+test "counts that are as far from rest are a tie, whichever side or channel they're on" {
+  swing = each(1..40)
+  rows = "231 -380 0\n{231 + swing} -380 0\n{231 - swing} -380 0\n231 {swing - 380} 0\n231 {-swing - 380} 0"
+  record = read_record("rate: 10\ngain: 16410\nlimit: 999\nazimuth: 0\n{rows}")
+  for (to, expected) in [(1, some(Sample { channel: :x, index: 1 })), (2, none)] {
+    cleanup = Cleanup { ..Cleanup(record.station), rest_seconds: 0.1, trim: Span { from: 0, to } }
+    expect Ground(record.timeline, cleanup).larger_trimmed_off == expected
+  }
+}

@@ -205,6 +205,11 @@ pub proof fn a_spike_is_never_reliable(
       and Analysis(ground, corner, order) returns analysis {
     analysis.peak(quantity, direction).verdict is :clipped | :suspect
   }
+
+  if Ground(timeline, cleanup) returns ground {
+    // The spike is found, which makes each direction that it feeds suspect.
+    prove ground.spikes_on(channel).has(index) and ground.is_suspect(direction)
+  }
 }
 
 // Nor does a channel that measured one count all along, or none that its copies agree on.
