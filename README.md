@@ -39,7 +39,7 @@ Three more limits change no verdict:
 Step 1 has a trim and strikes. Each runs from one time to another, in seconds from the record's
 first sample. Times go to the nearest sample, halves to the later, and both ends are included. An
 end past the record means its last sample. A start that's negative, past the record or after its end
-is refused with a notice of what's accepted, and nothing changes.
+is refused with a message that says what's accepted, and nothing changes.
 
 - **The trim** keeps one stretch of all three channels, typed in or taken from the view. The rest,
   fills, gaps, tests for a suspect record, filter, peaks and exported rows use the kept samples
@@ -79,6 +79,7 @@ work too, and so do rows with no times, which are taken to be complete and in or
 - **Walk through the seven steps** to see the traces after each, and to change its settings. Pinch,
   double-click or Ctrl-scroll to zoom, and drag to pan. Point at the traces to read their values,
   or press Shift with the left or right arrow.
+- **Trim the record or strike out bad counts** under step 1's traces, as above.
 - **Read the nine peaks.** Each is worked out with 14 filters: seven corners from half of yours to
   twice it, with 2 and with 4 poles. It's *steady* if none moves it by over 10%, and *depends on
   the filter* if one moves it by over 30%, unless it's clipped or suspect.
@@ -94,13 +95,16 @@ draw. Reading the text, passing the open record and its settings along, and draw
 | Rule | Proved | Only tested |
 |-|-|-|
 | Duplicate packets count once. | However often and in whatever order the same packets come, they give the same samples, or are refused each time. Packets are refused only if a channel has no counts or they span too many samples. | The tally of duplicates, and the start time that's shown. |
-| The channels stay aligned sample for sample. | Every count goes to the sample nearest its packet's time plus its place in the packet, on one grid for all three channels. Calibrating, removing the offset and rotating move nothing in time. The three have the same length after every step. | That filtering and integrating shift nothing in time. |
-| Gaps are marked wherever they're filled. | A sample of the first step's trace is marked just when no count came or its copies disagree, and otherwise it's the count that came. A direction has exactly the marks of the channels that feed it, and the view from above has those of north and east. Up to the filter, the choice of fill changes no unmarked sample. A gap is said never to have arrived only if none of it did. | Drawing and listing the marks, and that the later steps show their own traces. |
+| The channels stay aligned sample for sample. | Every count goes to the sample nearest its packet's time plus its place in the packet, on one grid for all three channels. A trim keeps the same samples of each. Calibrating, removing the offset and rotating move nothing in time. The three have the same length after every step. | That filtering and integrating shift nothing in time, and that a trimmed record's times are shown and exported from the whole record's first sample. |
+| Gaps are marked wherever they're filled. | A sample of the first step's trace is marked just when no count came, its copies disagree or it's struck out, and otherwise it's the count that came. A direction has exactly the hits and the kept gaps of the channels that feed it, and the view from above has those of north and east. Up to the filter, the choice of fill changes no unmarked sample. A gap is said never to have arrived only if none of it did. | Drawing and listing the marks, and that the later steps show their own traces. |
 | The offset comes from the resting stretch. | If a channel has a measured count in that stretch, nothing after it changes the channel's offset. | That the offset is the mean, and the caution when no count came in time. |
-| A channel that hit the limit never has its peak presented as reliable. | A peak gets the verdict *clipped* just when a channel that feeds it has a count at the limit, past it or one short of it, in any packet, whatever the settings. Every channel feeds some direction. In records of the same length and rate, no count or gain of a channel changes the motion in a direction that it doesn't feed. | That the verdict is shown with the peak on the cards, traces, table and exports, for each quantity. |
-| A peak from a suspect record is never presented as reliable. | A peak that isn't clipped is *suspect* just when the tests above find its record cut short, or find a flat top or no change in a channel that feeds it, whatever the settings. The list of cautions then has one for that fault. | The cautions' wording, and showing them and the verdict on the page and in the exports. |
-| The verdicts say which peaks depend on the filter. | Each peak is the greatest distance from zero in its own trace. It's compared with that same peak under each of the 14 filters within three notches of the chosen corner. Unless it's clipped or suspect, it *depends on the filter* just when one moves it by over 30%, and short of that it *shifts* just when one moves it by over 10%. Any other is *steady*, unless a channel that feeds it has a gap. A gap is noted whatever the verdict. | That three notches double a corner, the traces that each filter gives, and showing the note on gaps. |
-| An export says how it was made. | The record has a row for each sample, in order. Each ends with flags that say whether a channel that feeds that direction was filled or clipped there, by the azimuth that the values were rotated with. | The numbers in the rows, the `#` lines and the file of peaks. |
+| A channel that hit the limit never has its peak presented as reliable. | A peak gets the verdict *clipped* just when a channel that feeds it has a count at the limit, past it or one short of it, in any packet, whatever is trimmed, struck out or otherwise set. A channel with a hit that's trimmed off has a caution. Every channel feeds some direction. In records of the same length and rate, no count or gain of a channel changes the motion in a direction that it doesn't feed. | That the verdict is shown with the peak on the cards, traces, table and exports, for each quantity. |
+| A peak from a suspect record is never presented as reliable. | A peak that isn't clipped is *suspect* just when the tests above find its record cut short, or find a spike, a flat top or no change in a channel that feeds it, among the counts that are kept and not struck out. The list of cautions then has one for that fault. | The cautions' wording, with their numbers and times, listing the spikes, and showing the cautions and the verdict on the page and in the exports. |
+| No trim or strike is hidden. | Every struck sample that's kept is marked as filled, on its channel and in each direction that it feeds, and no peak in such a direction is steady. The notes that both exports begin with include the trim, each strike and each caution. | Turning typed times or the view into samples, refusing them, the notes' wording and their form as `#` lines, the lists on the page, undoing, and keeping or clearing these settings. |
+| What's trimmed off or struck out doesn't reach the motion. | Two records of the same length and rate give the same acceleration to the filter, with the same trim and settings, if they have the same counts left once each has had its strikes. So the strikes' order and overlaps don't matter. | That the rows and peaks are those that editing the text would give. |
+| A larger acceleration isn't trimmed off in silence. | If a measured acceleration that's trimmed off is above zero and larger than every measured one that's kept, there's a caution. The sample that it's made from is the largest, and the earliest in a tie, and no kept one is as large. | The caution's wording, and that there's none otherwise. |
+| The verdicts say which peaks depend on the filter. | Each peak is the greatest distance from zero in its own trace. It's compared with that same peak under each of the 14 filters within three notches of the chosen corner. Unless it's clipped or suspect, it *depends on the filter* just when one moves it by over 30%, and short of that it *shifts* just when one moves it by over 10%. Any other is *steady*, unless a channel that feeds it has a gap in what's kept. A gap is noted whatever the verdict. | That three notches double a corner, the traces that each filter gives, and showing the note on gaps. |
+| An export says how it was made. | The record has a row for each kept sample, in order. Each ends with flags that say whether a channel that feeds that direction was filled or clipped there, by the azimuth that the values were rotated with. | The numbers in the rows, the `#` lines and the file of peaks. |
 
 The arithmetic is only tested: calibration, offset and rotation against hand-worked values, the
 filter against the Butterworth formula, and the whole pipeline against simulated motion whose true
@@ -109,9 +113,9 @@ It hasn't been compared with a real station's record or with other software.
 
 The reader is tested against a plain model, on packets that are repeated, shuffled and written in
 five ways. The page is tested in Chromium, up to the longest record. The ranges of the rate, gains,
-limit, azimuth and rest are checked at run time, as they're entered. A setting that's refused keeps
-its last good value, and a notice gives its range. A proof says nothing about a call that panics or
-runs out of memory.
+limit, azimuth, rest, trim and strikes are checked at run time, as they're entered. A setting that's
+refused keeps its last good value, and a message gives its range. A proof says nothing about a call
+that panics or runs out of memory.
 
 ## What I decided where the brief is silent
 
@@ -133,6 +137,16 @@ runs out of memory.
   samples that have none, which is why the verdict on a peak counts the whole record.
 - The view from above says when its path is clipped, but not when it's suspect, since it shows no
   peak and has no stretch to mark.
+- A start is past the record if its nearest sample is. It's negative, or after its end, by the times
+  as they're typed. Those take a decimal point, and no comma.
+- A trim that keeps every sample is no trim, and the same strike twice is one strike. Strikes are
+  listed and exported in order of time, by the samples that they came to.
+- A struck sample is listed as struck out even if it never arrived. A large strike brings the same
+  cautions as a large gap.
+- Every step has the whole record's time axis, but only step 1 draws samples that are trimmed off.
+  It fills and marks their gaps and strikes too, though the list of gaps leaves those out.
+- A count that's struck out isn't measured, so it can't be the larger acceleration that was trimmed
+  off. A channel that hit the limit still gets a caution for its spikes.
 - A count that's one short of the limit is a hit, as is one in a disputed copy. A clip inside a
   lost packet can't be seen.
 - The filter is a Butterworth high-pass, run forward and backward, so it leaves half at its corner.
@@ -147,12 +161,15 @@ runs out of memory.
 
 ## The code
 
-In site/src, `record/` reads and orders packets, `motion/` does the processing, `plot/` makes the
-drawings' paths and `examples/` simulates records. None of those has vars or views. `session.stet`
-has the page's state, and `views/` draws it. Most claims stand on the function that they're about,
-and those that run through several steps are in `motion/proofs/`, `stage.stet` and `words.stet`.
+In site/src, `record/` reads and orders packets and applies the strikes, `motion/` does the
+processing, `plot/` makes the drawings' paths and `examples/` simulates records. None of those has
+vars or views. `session.stet` has the page's state, and `views/` draws it. Most claims stand on the
+function that they're about, and those that run through several steps are in `motion/proofs/`,
+`stage.stet` and `words.stet`.
 
 The page uses Stet's look, icons, tabs, dialog, uploads, code field, data table, gestures and zoom
 buttons. It leaves out `Zoomable`, which magnifies a whole picture, where these traces zoom only in
 time and are redrawn in finer detail. It leaves out the range slider too, since gestures choose the
-stretch in view, and toasts, since a refused setting's notice should stay until it's been read.
+stretch in view and a trim has to reach one sample in 120,000, and toasts, since a refused setting's
+notice should stay until it's been read. It leaves out `extra/undo`, which goes back in order, where
+any strike can be undone by itself. The strikes are a plain list, since each is one phrase.
