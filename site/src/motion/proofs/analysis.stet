@@ -162,6 +162,20 @@ pub proof fn edits_never_change_what_is_clipped(
     (before.peak(quantity, direction).verdict == :clipped)
       == (after.peak(quantity, direction).verdict == :clipped)
   }
+
+  if Ground(timeline, cleanup) returns one
+      and Ground(timeline, Cleanup { ..cleanup, trim, strikes }) returns other {
+    // Each has the other's first hit.
+    hits = one.marks_along(direction).clipped
+    other_hits = other.marks_along(direction).clipped
+    if hits.first() is some(hit) {
+      prove covers(hits, hit.from) and covers(other_hits, hit.from)
+    }
+
+    if other_hits.first() is some(hit) {
+      prove covers(other_hits, hit.from) and covers(hits, hit.from)
+    }
+  }
 }
 
 // Whatever limit was entered, a channel with a flat top feeds no peak that passes for reliable.
