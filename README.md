@@ -58,6 +58,26 @@ is refused with a message that says what's accepted, and nothing changes.
 The trim and strikes are settings, so **Reset all settings** clears them. Both exports give the trim
 and each strike in `#` lines.
 
+## The horizontal peaks
+
+**Seen from above** gives the peak horizontal acceleration, velocity and displacement, which say how
+hard the ground shook sideways. Each is the greatest √(north² + east²) over the kept samples, with
+your filter and settings, so it's never smaller than the north or the east peak.
+
+- **Its time** counts from the whole record's first sample. In a tie it's the earliest.
+- **Its bearing** is where that quantity points at that sample, in whole degrees clockwise from
+  north, from 0 to 359. A peak of zero has none. Changing the azimuth turns the bearing by as much,
+  and changes the size only by rounding.
+- **Its verdict** follows the same rules as a card's. X and Y both feed it, so a hit, a fault or a
+  gap on either counts, and one on Z doesn't, unless it cuts the whole record short. It's compared
+  with the horizontal peak under each of the 14 filters, so it can be steady when north or east
+  isn't. If a filter moves it by over 10%, its range is shown.
+- **A small ring** on the path marks where the displacement peaks.
+
+Both exports give them in three `#` lines, after those for the nine peaks:
+
+    # peak horizontal acceleration: 96.040090 at 42.5 s toward 87 degrees - Steady
+
 ## Using it
 
 It opens on one of three simulated records. Choose **Paste a record** for your own.
@@ -135,8 +155,10 @@ that panics or runs out of memory.
   there uses as long a stretch from its first count, and gets a caution.
 - A mark or a flag says which samples were filled or clipped. The filter spreads their effect to
   samples that have none, which is why the verdict on a peak counts the whole record.
-- The view from above says when its path is clipped, but not when it's suspect, since it shows no
-  peak and has no stretch to mark.
+- The horizontal peaks have verdicts, though their ticket names none, since no clipped or suspect
+  peak may pass for reliable. The headline still counts only the nine.
+- Horizontal sizes that are within one part in 100 million of the greatest are a tie, since rounding
+  alone can part them. A peak that's too small to show, and so is written as 0, has no bearing.
 - A start is past the record if its nearest sample is. It's negative, or after its end, by the times
   as they're typed. Those take a decimal point, and no comma.
 - A trim that keeps every sample is no trim, and the same strike twice is one strike. Strikes are
