@@ -2,6 +2,7 @@
 import ./motion/analysis { Analysis }
 import ./motion/filter { Choice, Order }
 import ./motion/ground { Cleanup, Ground }
+import ./motion/horizontal { least_shown }
 import ./motion/motion { Quantity }
 import ./motion/peak { Peak }
 import ./motion/rotation { Direction, feeds }
@@ -15,7 +16,7 @@ import ./record/timeline { Timeline }
 // Three significant digits, which is as much as any of these results deserves.
 pub fn figure(value: F64) -> Text {
   size = value.abs()
-  if size < 5e-7 { return "0" }
+  if size < least_shown { return "0" }
   places = (2.0 - (size * 1.0005).log10().floor()).to_int_clamped(0, 6)
   digits = size.to_fixed(places)
   if value < 0.0 { "−{digits}" } else { digits }

@@ -8,6 +8,7 @@ import ../record/strikes { Measured, Strike, measured_at }
 import ../record/timeline { Timeline }
 import ./filter { Choice, Filter, Order, nearby }
 import ./ground { Cleanup, Ground, is_in_last_5_s, measured_counts, still_within }
+import ./horizontal { HorizontalPeak }
 import ./motion { Motion, Quantity }
 import ./peak { Peak, Trial, is_moved }
 import ./rotation { Direction, feeds }
@@ -22,6 +23,7 @@ pub type Analysis {
   pub readonly lowest: Motion,
   pub readonly highest: Motion,
   peaks: [[Peak; 3]; 3],
+  horizontal_peaks: [HorizontalPeak; 3],
 }
 
 // What one filter gives for each quantity, in each direction.
@@ -121,7 +123,13 @@ pub fn Analysis.new(ground: Ground, corner: Choice, order: Order) -> Analysis {
     peaks_of(:velocity, motion, runs, ground),
     peaks_of(:displacement, motion, runs, ground),
   ]
-  Analysis { filter: chosen, motion, lowest, highest, peaks }
+  unrotated = Motion(ground.leveled, ground.hertz, chosen)
+  horizontal_peaks = [
+    horizontal_peak_of(:acceleration, motion, unrotated, ground),
+    horizontal_peak_of(:velocity, motion, unrotated, ground),
+    horizontal_peak_of(:displacement, motion, unrotated, ground),
+  ]
+  Analysis { filter: chosen, motion, lowest, highest, peaks, horizontal_peaks }
 }
 
 fn peaks_of(quantity: Quantity, motion: Motion, runs: [Run], ground: Ground) -> [Peak; 3] {
@@ -163,8 +171,22 @@ fn peak_of(
   )
 }
 
+fn horizontal_peak_of(
+  quantity: Quantity,
+  motion: Motion,
+  unrotated: Motion,
+  ground: Ground,
+) -> HorizontalPeak {
+  HorizontalPeak(quantity, motion.of(quantity), unrotated.of(quantity), ground.cleanup.azimuth)
+}
+
 pub fn Analysis.peak(self, quantity: Quantity, direction: Direction) -> read Peak {
   @peaks[Int(quantity)][Int(direction)]
 }
 
+pub fn Analysis.horizontal_peak(self, quantity: Quantity) -> read HorizontalPeak {
+  @horizontal_peaks[Int(quantity)]
+}
+
+// The nine along north, east and up.
 pub fn Analysis.all_peaks(self) -> List<Peak> { @peaks.flat_map(row => row[..]) }

@@ -1,5 +1,7 @@
 import math { tau }
+import ../helpers { bench_record }
 import ../record/reader { read_record }
+import ../record/station { Azimuth }
 
 // A burst of 100 cm/s² that lasts a few minutes. A count is 0.001 cm/s².
 fn burst(channel: Channel, frequency: F64) -> Packet {
@@ -56,4 +58,51 @@ test "one count at the limit, in a copy that's disputed, is enough to call a cha
     verdicts = Direction.all.map(direction => analysis.peak(quantity, direction).verdict)
     expect verdicts == [:steady, :clipped, :steady]
   }
+}
+
+fn analyze_turned(text: Str, azimuth: Azimuth, corner: Choice, order: Order) -> Analysis {
+  record = read_record(text)
+  Analysis(Ground(record.timeline, Cleanup { ..Cleanup(record.station), azimuth }), corner, order)
+}
+
+// The model knows only north and east, and takes the ticket's formula as it stands.
+test "a horizontal peak agrees with north and east, and turns with the azimuth" (
+  counts: List<[i8; 3]>,
+  degrees: u8,
+  turn: u8,
+  order: Order,
+) {
+  set_time_limit(120s)
+  rows = ([[i8(3), -8, 20]][..] + counts).map(([x, y, z]) => "{x} {y} {z}\n")
+  text = "rate: 10\ngain: 1000\nlimit: 2048\nazimuth: 0\n" + rows.join("")
+  analysis = analyze_turned(text, F64(degrees), 17, order)
+  turned = analyze_turned(text, F64((Int(degrees) + turn) % 360), 17, order)
+  for quantity in Quantity.all {
+    (peak, other) = (analysis.horizontal_peak(quantity), turned.horizontal_peak(quantity))
+    [north, east, _] = analysis.motion.of(quantity).lanes
+    sizes = List.filled_by(north.size, i => (north[i] * north[i] + east[i] * east[i]).sqrt())
+    expect peak.value.is_near(sizes.max() else 0.0, 1e-14 * peak.value)
+    expect sizes.find_where(size => size >= 0.999_999_99 * peak.value) == peak.index
+    expect peak.value >= analysis.peak(quantity, :north).value
+      and peak.value >= analysis.peak(quantity, :east).value
+    expect (peak.bearing is none) == (peak.value.to_fixed(6) == "0.000000")
+    if peak.bearing is some(bearing) {
+      angle = F64(bearing).to_radians()
+      along = north[peak.index] * angle.cos() + east[peak.index] * angle.sin()
+      expect along >= peak.value * 0.501.to_radians().cos()
+    }
+
+    expect other.value.is_near(peak.value, 1e-9 * peak.value) and other.index == peak.index
+    expect other.bearing == peak.bearing.map(bearing => (bearing + turn) % 360)
+  }
+}
+
+// The bench's burst is symmetric, so it's as fast at sample 988 as it is the other way at 1012. At
+// the first, X has −15.9 cm/s and Y has −0.4. A corner of 1 Hz halves X.
+test "the azimuth doesn't decide a tie between two swings" {
+  set_time_limit(120s)
+  (corner, from_x) = each((3, 181), (17, 183))
+  (azimuth, order) = (each(0, 27, 200, 315), each(Order.all))
+  peak = analyze_turned(bench_record(), F64(azimuth), corner, order).horizontal_peak(:velocity)
+  expect peak.index == 988 and peak.bearing == (azimuth + from_x) % 360
 }

@@ -1,5 +1,6 @@
 // The ground's path as seen from above, in a drawing whose outer ring has a radius of 1,000.
 import ../motion/ground { Ground }
+import ../motion/horizontal { distance, furthest }
 import ../motion/traces { Traces }
 import ../record/marks { Marks, Span, covers }
 import ./paths { round_scale }
@@ -10,15 +11,7 @@ const most_points = 4000
 
 pub type Point = (Int, Int)
 
-pub fn radius_for(displacement: Traces) -> F64 {
-  var furthest = 0.0
-  for index in 0..displacement.size { furthest = max(furthest, distance(displacement, index)) }
-  round_scale(furthest)
-}
-
-fn distance(displacement: Traces, index: Size) -> F64 {
-  displacement.lanes[0][index].hypot(displacement.lanes[1][index])
-}
+pub fn radius_for(displacement: Traces) -> F64 { round_scale(furthest(displacement)) }
 
 // East is to the right, and north is up.
 pub fn position(displacement: Traces, radius: F64, index: Size) -> Point {

@@ -1,0 +1,68 @@
+// The peak of north and east together: how hard the ground shook sideways, when, and which way.
+import ../record/station { Azimuth }
+import ./motion { Quantity }
+import ./traces { Traces }
+
+// Rounding in the filter can part two sizes that should be equal by up to about this share.
+const tied_within = 1e-8
+
+// Anything smaller is written as zero, on the page and in the exports.
+pub const least_shown = 5e-7
+
+// Whole degrees, clockwise from north.
+pub type Bearing = Int where 0 <= it < 360
+
+// `index` counts from the first kept sample.
+pub type HorizontalPeak {
+  pub readonly quantity: Quantity,
+  pub readonly value: F64,
+  pub readonly index: Size,
+  pub readonly bearing: Bearing?,
+}
+
+// `rotated` and `unrotated` are the same motion, along north and east and along X and Y. The sample
+// is picked from the second, or else rounding would let the azimuth decide a close race, and swing
+// the bearing right round.
+pub fn HorizontalPeak.new(
+  quantity: Quantity,
+  rotated: Traces,
+  unrotated: Traces,
+  azimuth: Azimuth,
+) -> HorizontalPeak {
+  value = furthest(rotated)
+  index = first_furthest(unrotated)
+  bearing = if value < least_shown { none } else { some(bearing_at(unrotated, index, azimuth)) }
+  HorizontalPeak { quantity, value, index, bearing }
+}
+
+// The square root of the sum of the first two lanes' squares. It's worked out as a multiple of the
+// longer side, so that no rounding can make it shorter than that.
+pub fn distance(traces: Traces, index: Size) -> F64 {
+  (one, other) = (traces.lanes[0][index].abs(), traces.lanes[1][index].abs())
+  longer = max(one, other)
+  if longer == 0.0 { return 0.0 }
+  ratio = min(one, other) / longer
+  longer * (1.0 + ratio * ratio).sqrt()
+}
+
+pub fn furthest(traces: Traces) -> F64 {
+  var most = 0.0
+  for index in 0..traces.size { most = max(most, distance(traces, index)) }
+  most
+}
+
+fn first_furthest(traces: Traces) -> Size {
+  tied = furthest(traces) * (1.0 - tied_within)
+  for index in 0..traces.size {
+    if distance(traces, index) >= tied { return index }
+  }
+
+  panic("no sample reaches the peak")
+}
+
+// Y is a quarter turn clockwise from X, as east is from north.
+fn bearing_at(unrotated: Traces, index: Size, azimuth: Azimuth) -> Bearing {
+  from_x = unrotated.lanes[1][index].atan2(unrotated.lanes[0][index]).to_degrees()
+  degrees = (azimuth + from_x).round_half_ceiling().to_int() else panic("a bearing isn't a number")
+  degrees.floor_mod(360)
+}
