@@ -8,7 +8,7 @@ import ../record/strikes { Measured, Strike, measured_at }
 import ../record/timeline { Timeline }
 import ./filter { Choice, Filter, Order, nearby }
 import ./ground { Cleanup, Ground, is_in_last_5_s, measured_counts, still_within }
-import ./horizontal { HorizontalPeak }
+import ./horizontal { HorizontalPeak, furthest, horizontal_marks }
 import ./motion { Motion, Quantity }
 import ./peak { Peak, Trial, is_moved }
 import ./rotation { Direction, feeds }
@@ -26,9 +26,10 @@ pub type Analysis {
   horizontal_peaks: [HorizontalPeak; 3],
 }
 
-// What one filter gives for each quantity, in each direction.
-type Run { filter: Filter, peaks: List<List<F64>> }
+// What one filter gives for each quantity, in each direction and horizontally.
+type Run { filter: Filter, peaks: List<List<F64>>, horizontal_peaks: List<F64> }
   claim @peaks.size == 3 and every row in @peaks { row.size == 3 }
+  claim @horizontal_peaks.size == 3
 
 fn Run.new(filter: Filter, motion: Motion) -> Run {
   claim result.filter == filter
@@ -41,7 +42,11 @@ fn Run.new(filter: Filter, motion: Motion) -> Run {
     }
   }
 
-  Run { filter, peaks: Quantity.all.map(quantity => motion.of(quantity).lanes.map(largest)) }
+  Run {
+    filter,
+    peaks: Quantity.all.map(quantity => motion.of(quantity).lanes.map(largest)),
+    horizontal_peaks: Quantity.all.map(quantity => furthest(motion.of(quantity))),
+  }
 }
 
 fn Run.peak(self, quantity: Quantity, direction: Direction) -> F64 {
@@ -125,9 +130,9 @@ pub fn Analysis.new(ground: Ground, corner: Choice, order: Order) -> Analysis {
   ]
   unrotated = Motion(ground.leveled, ground.hertz, chosen)
   horizontal_peaks = [
-    horizontal_peak_of(:acceleration, motion, unrotated, ground),
-    horizontal_peak_of(:velocity, motion, unrotated, ground),
-    horizontal_peak_of(:displacement, motion, unrotated, ground),
+    horizontal_peak_of(:acceleration, motion, unrotated, runs, ground),
+    horizontal_peak_of(:velocity, motion, unrotated, runs, ground),
+    horizontal_peak_of(:displacement, motion, unrotated, runs, ground),
   ]
   Analysis { filter: chosen, motion, lowest, highest, peaks, horizontal_peaks }
 }
@@ -175,9 +180,18 @@ fn horizontal_peak_of(
   quantity: Quantity,
   motion: Motion,
   unrotated: Motion,
+  runs: [Run],
   ground: Ground,
 ) -> HorizontalPeak {
-  HorizontalPeak(quantity, motion.of(quantity), unrotated.of(quantity), ground.cleanup.azimuth)
+  HorizontalPeak(
+    quantity,
+    motion.of(quantity),
+    unrotated.of(quantity),
+    ground.cleanup.azimuth,
+    runs.map(run => Trial { filter: run.filter, value: run.horizontal_peaks[Int(quantity)] }),
+    horizontal_marks(ground),
+    ground.is_suspect(:north) or ground.is_suspect(:east),
+  )
 }
 
 pub fn Analysis.peak(self, quantity: Quantity, direction: Direction) -> read Peak {

@@ -2,6 +2,7 @@ import math { tau }
 import ../helpers { bench_record }
 import ../record/reader { read_record }
 import ../record/station { Azimuth }
+import ./peak { Verdict }
 
 // A burst of 100 cm/s² that lasts a few minutes. A count is 0.001 cm/s².
 fn burst(channel: Channel, frequency: F64) -> Packet {
@@ -105,4 +106,46 @@ test "the azimuth doesn't decide a tie between two swings" {
   (azimuth, order) = (each(0, 27, 200, 315), each(Order.all))
   peak = analyze_turned(bench_record(), F64(azimuth), corner, order).horizontal_peak(:velocity)
   expect peak.index == 988 and peak.bearing == (azimuth + from_x) % 360
+}
+
+test "a horizontal peak is judged by what the nearby filters make of that same peak" {
+  set_time_limit(120s)
+
+  // East depends on the filter, but it's faint and slow, so it only outweighs north's displacement.
+  slow = burst(:y, 0.125)
+  faint = Packet { ..slow, counts: slow.counts.map(count => count / 10) }
+  analysis = analyze([burst(:x, 0.5), faint, burst(:z, 0.25)], 200_000)
+  expect analysis.peak(:acceleration, :east).verdict == :sensitive
+  expect Quantity.all.map(quantity => analysis.horizontal_peak(quantity).verdict)
+    == [:steady, :steady, :sensitive]
+  peak = analysis.horizontal_peak(:acceleration)
+  expect peak.trials.map(trial => trial.filter) == nearby(7)
+  for trial in peak.trials {
+    (corner, power) = (trial.filter.corner(), 2 * trial.filter.order.poles)
+    north = 100.0 / (1.0 + (corner / 0.5).powi(power))
+    east = 10.0 / (1.0 + (corner / 0.125).powi(power))
+    expect trial.value.is_near(north.hypot(east), 0.05)
+  }
+
+  expect peak.lowest().is_near(97.5, 0.1) and peak.highest().is_near(100.5, 0.1)
+}
+
+// Each record has a gap: a lost packet, the last sample of the spike's, or the hit that's disputed.
+test "a hit, a fault or a gap on X or Y counts against a horizontal peak, and none on Z does" {
+  set_time_limit(120s)
+  (channel, azimuth) = (each(Channel.all), each(0.0, 90.0))
+  lost: List<Text> = ["{channel.label} 32"]
+  spiked = bench_record(lost: lost) + "{channel.label} 32{" 0".repeat(24)} 9000{" 0".repeat(24)}"
+  for (text, verdict) in [
+    (bench_record(lost: lost), Verdict.gapped),
+    (spiked, Verdict.suspect),
+    (bench_record() + "{channel.label} 2 20000", Verdict.clipped),
+  ] {
+    analysis = analyze_turned(text, azimuth, 7, :steep)
+    for quantity in Quantity.all {
+      peak = analysis.horizontal_peak(quantity)
+      expect peak.verdict == if channel == :z { :steady } else { verdict }
+      expect peak.hides_gaps() == (channel != :z and verdict != :gapped)
+    }
+  }
 }

@@ -1,6 +1,9 @@
 // The peak of north and east together: how hard the ground shook sideways, when, and which way.
+import ../record/marks { Marks, covers }
 import ../record/station { Azimuth }
+import ./ground { Ground }
 import ./motion { Quantity }
+import ./peak { Trial, Verdict, judge }
 import ./traces { Traces }
 
 // Rounding in the filter can part two sizes that should be equal by up to about this share.
@@ -18,6 +21,9 @@ pub type HorizontalPeak {
   pub readonly value: F64,
   pub readonly index: Size,
   pub readonly bearing: Bearing?,
+  pub readonly trials: List<Trial>,
+  pub readonly verdict: Verdict,
+  has_gaps: Bool,
 }
 
 // `rotated` and `unrotated` are the same motion, along north and east and along X and Y. The sample
@@ -28,11 +34,42 @@ pub fn HorizontalPeak.new(
   rotated: Traces,
   unrotated: Traces,
   azimuth: Azimuth,
+  take trials: List<Trial>,
+  marks: Marks,
+  is_suspect: Bool,
 ) -> HorizontalPeak {
   value = furthest(rotated)
   index = first_furthest(unrotated)
   bearing = if value < least_shown { none } else { some(bearing_at(unrotated, index, azimuth)) }
-  HorizontalPeak { quantity, value, index, bearing }
+  verdict = judge(value, trials, marks, is_suspect)
+  has_gaps = not marks.filled.is_empty()
+  HorizontalPeak { quantity, value, index, bearing, trials, verdict, has_gaps }
+}
+
+// Whether it has filled gaps that its verdict doesn't mention, because there's something worse.
+pub fn HorizontalPeak.hides_gaps(self) -> Bool { @has_gaps and @verdict != :gapped }
+
+pub fn HorizontalPeak.lowest(self) -> F64 { @trials.map(trial => trial.value).min() else @value }
+
+pub fn HorizontalPeak.highest(self) -> F64 { @trials.map(trial => trial.value).max() else @value }
+
+// Horizontal motion is made from north and east, so it has the marks of both, and none of up's.
+pub fn horizontal_marks(ground: Ground) -> Marks {
+  claim every index: Int {
+    covers(result.filled, index)
+      == (covers(ground.marks_along(:north).filled, index)
+        or covers(ground.marks_along(:east).filled, index))
+  }
+
+  claim every index: Int {
+    covers(result.clipped, index)
+      == (covers(ground.marks_along(:north).clipped, index)
+        or covers(ground.marks_along(:east).clipped, index))
+  }
+
+  north = ground.marks_along(:north)
+  east = ground.marks_along(:east)
+  Marks { filled: north.filled + east.filled, clipped: north.clipped + east.clipped }
 }
 
 // The square root of the sum of the first two lanes' squares. It's worked out as a multiple of the

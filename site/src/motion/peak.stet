@@ -70,7 +70,7 @@ pub fn Peak.new(
   Peak { quantity, direction, value, index, trials, verdict, has_gaps: not marks.filled.is_empty() }
 }
 
-fn judge(value: F64, trials: [Trial], marks: Marks, is_suspect: Bool) -> Verdict {
+pub fn judge(value: F64, trials: [Trial], marks: Marks, is_suspect: Bool) -> Verdict {
   if not marks.clipped.is_empty() { return :clipped }
   if is_suspect { return :suspect }
   if not stay_within(shifting_within, value, trials) { return :sensitive }

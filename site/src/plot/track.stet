@@ -1,8 +1,7 @@
 // The ground's path as seen from above, in a drawing whose outer ring has a radius of 1,000.
-import ../motion/ground { Ground }
 import ../motion/horizontal { distance, furthest }
 import ../motion/traces { Traces }
-import ../record/marks { Marks, Span, covers }
+import ../record/marks { Span }
 import ./paths { round_scale }
 
 // A path has about this many points that are spread over time. It may have as many again that are
@@ -20,25 +19,6 @@ pub fn position(displacement: Traces, radius: F64, index: Size) -> Point {
     (east / radius * 1000.0).round().to_int_clamped(),
     (-north / radius * 1000.0).round().to_int_clamped(),
   )
-}
-
-// A point on the path is made from north and east, so it has the marks of both, and none of up's.
-pub fn horizontal_marks(ground: Ground) -> Marks {
-  claim every index: Int {
-    covers(result.filled, index)
-      == (covers(ground.marks_along(:north).filled, index)
-        or covers(ground.marks_along(:east).filled, index))
-  }
-
-  claim every index: Int {
-    covers(result.clipped, index)
-      == (covers(ground.marks_along(:north).clipped, index)
-        or covers(ground.marks_along(:east).clipped, index))
-  }
-
-  north = ground.marks_along(:north)
-  east = ground.marks_along(:east)
-  Marks { filled: north.filled + east.filled, clipped: north.clipped + east.clipped }
 }
 
 // Each span ends on its own last sample, so that even one sample leaves a dot.

@@ -1,6 +1,7 @@
 // Where the ground went, as seen from above, with a replay at its true speed.
 import icons { Icon }
-import ../plot/track { horizontal_marks, position, radius_for, track }
+import ../motion/horizontal { horizontal_marks }
+import ../plot/track { position, radius_for, track }
 import ../record/marks { Span, within }
 import ../session
 import ../words { plain }
