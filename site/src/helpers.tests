@@ -140,3 +140,30 @@ pub fn with_counts(channel: Str, time: F64, first: [Int]) -> Text {
 pub fn one_spike(channel: Str, time: Str) -> Text {
   "{channel} has 1 spike at {time} s. If it's a bad count then strike it out in the list of gaps and clipping."
 }
+
+pub fn strike(tab: BrowserTab, channel: Str, from: Str, to: Str) {
+  tab.click(role(:tab, "Order packets"))
+  tab.type("On channel", channel)
+  tab.type("Strike from", from)
+  tab.type("Strike to", to)
+  tab.click("Strike out")
+}
+
+pub fn trim(tab: BrowserTab, from: Str, to: Str) {
+  tab.click(role(:tab, "Order packets"))
+  tab.type("Keep from", from)
+  tab.type("Keep to", to)
+  tab.click("Trim")
+}
+
+// Mexico City, and then a copy that's 140 s later and a quarter the size.
+pub fn with_aftershock() -> Text {
+  var text = Example.lake.text()
+  for line in mexico_city((_, _, counts) => counts.map(count => count.floor_div(4))).lines()[6..] {
+    words = line.words().list()
+    time = words[1].to_float() else panic("a packet has no time")
+    text += "{words[0]} {time + 140.0} {words[2..].join(" ")}\n"
+  }
+
+  text
+}

@@ -2,7 +2,7 @@
 import ./motion/analysis { Analysis }
 import ./motion/filter { Choice, Order }
 import ./motion/ground { Cleanup, Ground }
-import ./motion/horizontal { least_shown }
+import ./motion/horizontal { HorizontalPeak, least_shown }
 import ./motion/motion { Quantity }
 import ./motion/peak { Peak }
 import ./motion/rotation { Direction, feeds }
@@ -48,6 +48,12 @@ pub fn describe_stretch(timeline: Timeline, span: Span) -> Text {
 
 pub fn describe_strike(timeline: Timeline, strike: Strike) -> Text {
   "{strike.channel?.label else "All channels"} {describe_stretch(timeline, strike.span)}"
+}
+
+// When a horizontal peak comes, counting from the whole record's first sample, and where it points.
+pub fn when_and_where(timeline: Timeline, kept: Span, peak: HorizontalPeak, degrees: Str) -> Text {
+  time = "at {timeline.seconds(kept.from + peak.index).to_fixed(1)} s"
+  if peak.bearing is some(bearing) { "{time} toward {bearing}{degrees}" } else { time }
 }
 
 pub fn percent_change(share: F64) -> Text {

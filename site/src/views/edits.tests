@@ -2,28 +2,13 @@ import test_tabs { BrowserTab, css, open_tab, role, wait }
 import ../examples/examples { Example }
 import ../helpers {
   by_direction, cautions, export, open_with, paste_record, peaks_along, steady, suspect, verdicts,
-  with_counts, one_spike, bench_record, end_caution, mexico_city,
+  with_counts, one_spike, bench_record, end_caution, mexico_city, strike, trim, with_aftershock,
 }
 
 with test_tabs
 
 const gapped = "Has filled gaps"
 const clipped = "Clipped: unreliable"
-
-fn strike(tab: BrowserTab, channel: Str, from: Str, to: Str) {
-  tab.click(role(:tab, "Order packets"))
-  tab.type("On channel", channel)
-  tab.type("Strike from", from)
-  tab.type("Strike to", to)
-  tab.click("Strike out")
-}
-
-fn trim(tab: BrowserTab, from: Str, to: Str) {
-  tab.click(role(:tab, "Order packets"))
-  tab.type("Keep from", from)
-  tab.type("Keep to", to)
-  tab.click("Trim")
-}
 
 fn undo(tab: BrowserTab, name: Str) {
   tab.click(role(:tab, "Order packets"))
@@ -299,18 +284,6 @@ test "a spike that's trimmed off changes no verdict, but is pointed out" {
   expect rows_in(export(tab, "Export record")).size == 5000
   trim(tab, "0", "99.99")
   expect rows_in(export(tab, "Export record")).size == 5001
-}
-
-// Mexico City, and then a copy that's 140 s later and a quarter the size.
-fn with_aftershock() -> Text {
-  var text = Example.lake.text()
-  for line in mexico_city((_, _, counts) => counts.map(count => count.floor_div(4))).lines()[6..] {
-    words = line.words().list()
-    time = words[1].to_float() else panic("a packet has no time")
-    text += "{words[0]} {time + 140.0} {words[2..].join(" ")}\n"
-  }
-
-  text
 }
 
 test "an aftershock can be measured apart from the main shock" {

@@ -1,10 +1,11 @@
-// Where the ground went, as seen from above, with a replay at its true speed.
+// Where the ground went, as seen from above, with a replay at its true speed, and its three peaks.
 import icons { Icon }
-import ../motion/horizontal { horizontal_marks }
+import ../motion/horizontal { HorizontalPeak, horizontal_marks }
+import ../motion/motion { Quantity }
 import ../plot/track { position, radius_for, track }
 import ../record/marks { Span, within }
 import ../session
-import ../words { plain }
+import ../words { figure, plain, when_and_where }
 import ./peaks { VerdictBadge }
 
 pub view Overhead() {
@@ -14,6 +15,7 @@ pub view Overhead() {
   live whole = track(@displacement, @radius, [Span { from: 0, to: @displacement.size }])
   live filled = track(@displacement, @radius, within(session.ground.kept, @marks.filled))
   live clipped = track(@displacement, @radius, within(session.ground.kept, @marks.clipped))
+  live tip = position(@displacement, @radius, session.analysis.horizontal_peak(:displacement).index)
   live place: Size? = if session.cursor is some(index) {
     session.ground.place_of(index)
   } else {
@@ -49,6 +51,7 @@ pub view Overhead() {
       <path class="whole" d={@whole}/>
       <path class="filled" d={@filled}/>
       <path class="at-limit" d={@clipped}/>
+      <circle class="tip" cx={@tip.0} cy={@tip.1} r="46"/>
       if @place is some(index) {
         (x, y) = position(@displacement, @radius, index)
         <path class="tail" d={track(@displacement, @radius, [last_second(index)])}/>
@@ -62,7 +65,35 @@ pub view Overhead() {
     } else {
       <p class="note">"Point at the traces to follow the ground."</p>
     }
+    <div class="sideways">
+      <h3>"Peak horizontal motion"</h3>
+      for quantity in Quantity.all {
+        <Reading peak={session.analysis.horizontal_peak(quantity)}/>
+      }
+    </div>
   </section>
+}
+
+view Reading(peak: HorizontalPeak) {
+  <article id="horizontal-{peak.quantity.name}" class={peak.verdict.name}>
+    <div class="line">
+      <h4>
+        {peak.quantity.label}
+        if peak.quantity == :displacement { <i class="key tip" title="Marked on the path"></i> }
+      </h4>
+      <VerdictBadge verdict={peak.verdict}/>
+    </div>
+    <div class="line">
+      <p class="size">
+        <strong>{figure(peak.value)}</strong>
+        " {peak.quantity.unit} {when_and_where(session.record.timeline, session.ground.kept, peak, "°")}"
+      </p>
+      if peak.verdict is :shifting | :sensitive {
+        <p class="spread">"{figure(peak.lowest())} to {figure(peak.highest())}"</p>
+      }
+      if peak.hides_gaps() { <small>"has gaps"</small> }
+    </div>
+  </article>
 }
 
 fn last_second(index: Size) -> Span {

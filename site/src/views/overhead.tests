@@ -1,5 +1,9 @@
 import test_tabs { BrowserTab, css, open_tab, wait }
-import ../helpers { bench_record, enter, open_with }
+import ../examples/examples { Example }
+import ../helpers {
+  bench_record, enter, mexico_city, open_with, peaks_along, steady, strike, suspect, trim,
+  with_aftershock, with_counts,
+}
 
 with test_tabs
 
@@ -87,6 +91,145 @@ test "the longest record opens even if it has 60,000 gaps" {
   tab.click("Paste a record")
   tab.drop_files(css(".drop-zone"), ["long.txt"])
   expect tab.texts(css("h1")) == ["Unnamed station"] and tab.count(css(".peak.steady")) == 0
+  expect tab.count(css(".sideways .verdict")) == 3 and tab.count(css(".sideways .steady")) == 0
   tab.hover(css(".pannable"))
   expect tab.is_visible("At 300.0 s") and not stretches(tab, "filled").is_empty()
+}
+
+fn readings(tab: BrowserTab) -> List<Text> { tab.texts(css(".sideways .size")) }
+
+fn judged(tab: BrowserTab) -> List<Text> { tab.texts(css(".sideways .verdict")) }
+
+// Where the mark is, to the east and to the south, once it's seen to be on the path.
+fn mark(tab: BrowserTab) -> (Int, Int) {
+  (x, y) = (tab.attribute(css(".plan .tip"), "cx"), tab.attribute(css(".plan .tip"), "cy"))
+  place = point("{x else ""},{y else ""}")
+  expect stretches(tab, "whole")[0]
+    .map(point)
+    .any(((east, south)) => { (east - place.0).abs() + (south - place.1).abs() <= 18 })
+
+  place
+}
+
+fn point(pair: Str) -> (Int, Int) {
+  (x, some(y)) = pair.cut(',') else panic("a point has two numbers")
+  (x.to_int() else panic("no x"), y.to_int() else panic("no y"))
+}
+
+test "Mexico City has three horizontal peaks, and its mark is at the path's western tip" {
+  set_time_limit(120s)
+  tab = open_tab("/")
+  tab.click("Mexico City")
+  expect tab.texts(css(".sideways h4")) == ["Acceleration", "Velocity", "Displacement"]
+  expect readings(tab) == [
+    "96.0 cm/s² at 42.5 s toward 87°",
+    "26.6 cm/s at 42.2 s toward 268°",
+    "7.84 cm at 42.7 s toward 276°",
+  ]
+  expect judged(tab) == [steady, steady, steady] and tab.count(css(".spread")) == 0
+  expect stretches(tab, "whole")[0].map(pair => point(pair).0).min() == mark(tab).0
+}
+
+test "turning the sensor turns the bearings, and leaves the sizes, times and verdicts" {
+  set_time_limit(120s)
+  tab = open_tab("/")
+  for (azimuth, bearings) in [
+    ("27", [119, 202, 261]),
+    ("117", [209, 292, 351]),
+    ("297", [29, 112, 171]),
+  ] {
+    enter(tab, "Rotate", "X points, in degrees from north", azimuth)
+    expect readings(tab) == [
+      "239 cm/s² at 17.0 s toward {bearings[0]}°",
+      "24.1 cm/s at 16.4 s toward {bearings[1]}°",
+      "8.14 cm at 17.7 s toward {bearings[2]}°",
+    ]
+    expect judged(tab) == [steady, steady, "Shifts with filter"]
+    expect tab.texts(css(".spread")) == ["6.59 to 9.37"]
+  }
+}
+
+// The ring is at 8 cm, so 7.20 cm toward 35° is about 516 to the east and 737 to the north.
+test "the horizontal peaks and the mark follow the filter" {
+  set_time_limit(120s)
+  tab = open_tab("/")
+  expect mark(tab).0 < -800
+  tab.type("Filter corner", "10")
+  expect readings(tab) == [
+    "237 cm/s² at 17.0 s toward 119°",
+    "22.9 cm/s at 16.4 s toward 194°",
+    "7.20 cm at 19.0 s toward 35°",
+  ]
+  (east, south) = mark(tab)
+  expect (east - 516).abs() <= 8 and (south + 737).abs() <= 8
+}
+
+test "equal channels point halfway between them, and a bearing of 359.7 is 0" {
+  set_time_limit(120s)
+  lines = Example.lake.text().lines().map(line => Text(line))
+  copies = lines.filter(line => line.starts_with("X ")).map(line => line.replace("X", "Y"))
+  tab = open_with((lines.filter(line => not line.starts_with("Y ")) + copies).join("\n"))
+  expect ["north", "east"].all(lane => peaks_along(tab, lane) == ["70.9", "20.6", "6.61"])
+  for (azimuth, out, back) in [("0", 45, 225), ("314.7", 0, 180)] {
+    enter(tab, "Rotate", "X points, in degrees from north", azimuth)
+    expect readings(tab) == [
+      "100 cm/s² at 46.1 s toward {out}°",
+      "29.2 cm/s at 45.6 s toward {back}°",
+      "9.35 cm at 46.1 s toward {back}°",
+    ]
+  }
+}
+
+test "a trimmed record's horizontal peaks are timed from the whole record's first sample" {
+  set_time_limit(180s)
+  tab = open_with(with_aftershock())
+  trim(tab, "140", "300")
+  expect readings(tab) == [
+    "24.0 cm/s² at 182.5 s toward 87°",
+    "6.64 cm/s at 182.2 s toward 268°",
+    "1.96 cm at 182.7 s toward 276°",
+  ]
+  expect stretches(tab, "whole")[0].map(pair => point(pair).0).min() == mark(tab).0
+}
+
+test "ground that only moves up and down has horizontal peaks of zero, with no bearing" {
+  set_time_limit(120s)
+  tab = open_with(mexico_city((channel, _, counts) => {
+    if channel == "Z" { counts } else { counts.map(_ => 417) }
+  }))
+
+  expect readings(tab) == ["0 cm/s² at 0.0 s", "0 cm/s at 0.0 s", "0 cm at 0.0 s"]
+  expect judged(tab) == [suspect, suspect, suspect] and mark(tab) == (0, 0)
+}
+
+test "a spike makes the horizontal peaks suspect, and striking it out leaves them with a gap" {
+  set_time_limit(120s)
+  tab = open_with(with_counts("X", 100.0, [250_000]))
+  expect readings(tab)[0] == "917 cm/s² at 100.0 s toward 0°"
+  expect judged(tab) == [suspect, suspect, suspect]
+  strike(tab, "X", "100", "100")
+  expect readings(tab)[0] == "96.0 cm/s² at 42.5 s toward 87°"
+  expect judged(tab) == List.filled(3, Text("Has filled gaps"))
+  expect tab.count(css(".sideways small")) == 0
+}
+
+test "a hit clips the horizontal peaks even when it's trimmed off, and a gap is still noted" {
+  set_time_limit(120s)
+  tab = open_with(with_counts("Y", 130.0, [524_287]))
+  trim(tab, "0", "125")
+  strike(tab, "X", "100", "100")
+  expect readings(tab)[0] == "96.0 cm/s² at 42.5 s toward 87°"
+  expect judged(tab) == List.filled(3, Text("Clipped: unreliable"))
+  expect tab.count(css(".sideways small", text: "has gaps")) == 3
+}
+
+test "on a phone, each horizontal peak takes two lines" {
+  set_time_limit(120s)
+  tab = open_tab("/")
+  tab.resize(360, 800)
+  for example in Example.all {
+    tab.click(example.title)
+    expect not tab.overflows_horizontally(css(".sideways"))
+    expect tab.bounding_boxes(css(".sideways article")).all(box => box.height < 60.0)
+  }
 }
