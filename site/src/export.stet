@@ -1,14 +1,16 @@
 // The files that the page saves. Each says how it was made, and carries its own warnings.
 import ./motion/analysis { Analysis }
 import ./motion/ground { Ground }
+import ./motion/horizontal { HorizontalPeak }
 import ./motion/motion { Quantity }
+import ./motion/peak { Verdict }
 import ./motion/rotation { Direction, feeds, sources }
 import ./record/marks { is_clipped, is_filled }
 import ./record/record { Record }
 import ./record/station { Azimuth, Channel, hertz }
 import ./record/strikes { Measured }
 import ./record/timeline { Timeline }
-import ./words { cautions, describe_stretch, describe_strike, of_the_trim }
+import ./words { cautions, describe_stretch, describe_strike, of_the_trim, when_and_where }
 
 // A row for each kept sample: its time, nine values, and a flag for each direction.
 pub fn record_csv(record: Record, ground: Ground, analysis: Analysis) -> Text {
@@ -150,13 +152,27 @@ fn notes(record: Record, ground: Ground, analysis: Analysis) -> List<Text> {
 
   for caution in cautions(record, ground) { lines.push("caution: {caution}") }
   for peak in analysis.all_peaks() {
-    gaps = if peak.hides_gaps() { " - Has filled gaps" } else { "" }
+    judged = judgment(peak.verdict, peak.hides_gaps())
     lines.push(
-      "peak {peak.direction.name} {peak.quantity.name}: {peak.value.to_fixed(6)} - {peak.verdict.label}{gaps}"
+      "peak {peak.direction.name} {peak.quantity.name}: {peak.value.to_fixed(6)} - {judged}"
     )
   }
 
+  for quantity in Quantity.all {
+    lines.push(horizontal_note(record.timeline, ground, analysis.horizontal_peak(quantity)))
+  }
+
   lines
+}
+
+fn horizontal_note(timeline: Timeline, ground: Ground, peak: HorizontalPeak) -> Text {
+  place = when_and_where(timeline, ground.kept, peak, " degrees")
+  judged = judgment(peak.verdict, peak.hides_gaps())
+  "peak horizontal {peak.quantity.name}: {peak.value.to_fixed(6)} {place} - {judged}"
+}
+
+fn judgment(verdict: Verdict, hides_gaps: Bool) -> Text {
+  "{verdict.label}{if hides_gaps { " - Has filled gaps" } else { "" }}"
 }
 
 // A station's name comes from outside, so it mustn't be able to start a cell that holds a formula.

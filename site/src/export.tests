@@ -34,15 +34,16 @@ test "however counts are laid out, their export warns of repeats just when those
   }
 }
 
-// The start of each file's SHA-256, from before there were trims, strikes or spikes.
-test "untouched, the examples export what they always have" {
+// The start of each file's SHA-256, from before there were trims, strikes, spikes or horizontal
+// peaks.
+test "untouched, the examples export what they always have, and three lines more" {
   set_time_limit(120s)
   digests = Example.all.map(example => {
     record = Record { ..read_record(example.text()), is_simulated: true }
     ground = Ground(record.timeline, Cleanup(record.station))
     analysis = Analysis(ground, 7, :steep)
     files = [record_csv(record, ground, analysis), peaks_csv(record, ground, analysis)]
-    files.map(file => codec.hex(sha256.sha256(file)[..8])).join(" ")
+    files.map(file => codec.hex(sha256.sha256(without_horizontal_peaks(file))[..8])).join(" ")
   })
 
   expect digests == [
@@ -50,6 +51,19 @@ test "untouched, the examples export what they always have" {
     "ee3781f6d4d38029 dd3b482c08d562ac",
     "6b6a8374f5c69fb6 c7ed928c365145f5",
   ]
+}
+
+// They have to be the last three # lines, just after the last of the nine peaks.
+fn without_horizontal_peaks(file: Str) -> Text {
+  lines = file.split('\n').list()
+  end = lines.count(line => line.starts_with("#"))
+  expect lines[end - 4..end].map(line => Text(line.cut(':').0)) == [
+    "# peak up displacement",
+    "# peak horizontal acceleration",
+    "# peak horizontal velocity",
+    "# peak horizontal displacement",
+  ]
+  (lines[..end - 3] + lines[end..]).join("\n")
 }
 
 test "both files give each strike, and its rows are flagged" {
@@ -139,5 +153,16 @@ fn rows_and_peaks(
   expect notes.count(line => line.starts_with("# trim: kept from "))
     == if trim is none { 0 } else { 1 }
   expect notes.count(line => line.starts_with("# strike: ")) == ground.cleanup.strikes.size
-  (sample_rows(record.timeline, ground, analysis), notes.filter(line => line.starts_with("# peak")))
+
+  // Deleting the start of the text moves the times, so a horizontal peak's is counted from the
+  // trim.
+  var peaks = notes.filter(line => line.starts_with("# peak"))
+  for i, quantity in Quantity.all {
+    index = ground.kept.from + analysis.horizontal_peak(quantity).index
+    time = " at {(F64(index) / 10.0).to_fixed(1)} s"
+    expect peaks[9 + i].contains(time)
+    peaks[9 + i] = peaks[9 + i].replace(time, " at sample {index - ground.kept.from}")
+  }
+
+  (sample_rows(record.timeline, ground, analysis), peaks)
 }

@@ -84,10 +84,15 @@ pub fn mexico_city(change: fn(Str, F64, List<Int>) -> List<Int>) -> Text {
   text
 }
 
-// The nine verdicts on the cards, once the traces, the table and both exports are seen to agree.
+// The nine verdicts on the cards, once the traces, the table, the horizontal peaks and both exports
+// are seen to agree.
 pub fn verdicts(tab: BrowserTab) -> List<Text> {
   cards = tab.texts(css(".peak .verdict"))
+  horizontal = tab.texts(css(".sideways .verdict"))
   for i, quantity in Quantity.all {
+    warnings: List<Text> = ["Clipped: unreliable", suspect]
+    expect warnings.first_where(warning => cards[3 * i..3 * i + 2].has(warning))
+      == warnings.first_where(warning => warning == horizontal[i])
     tab.click(role(:tab, stage_of(quantity).title))
     expect tab.texts(css(".caption .verdict")) == cards[3 * i..3 * i + 3]
     tab.click(css("#trials button", text: quantity.label))
@@ -98,7 +103,7 @@ pub fn verdicts(tab: BrowserTab) -> List<Text> {
   (record, peaks) = (export(tab, "Export record"), export(tab, "Export peaks"))
   for lines in [record, peaks] {
     notes = lines.filter(line => line.starts_with("# peak "))
-    expect notes.map(line => Text(line.split_text(" - ").list()[1])) == cards
+    expect notes.map(line => Text(line.split_text(" - ").list()[1])) == cards + horizontal
   }
 
   rows = peaks.filter(line => not line.starts_with("#"))

@@ -33,7 +33,7 @@ test "so does a limit that's entered too high, and their gaps are still noted" {
   expect cautions(tab) == [flat_top("X", "-8192"), flat_top("Y", "-8192 and 8191")]
   expect tab.count(css(".peak.suspect h4 small")) == 6 and tab.count(css(".suspect .range")) == 6
   expect export(tab, "Export record").count(line => line.ends_with("{suspect} - Has filled gaps"))
-    == 6
+    == 6 + 3
   expect tab.has_text(css("#headline"), "The most sensitive of the rest is up displacement")
 }
 

@@ -129,7 +129,8 @@ test "both files give the settings that their numbers were made with" {
   }
 }
 
-// What follows each peak's value in the # lines, by quantity and then by direction.
+// What follows each peak's value in the # lines, by quantity and then by direction. The three
+// horizontal peaks come last.
 fn verdicts(lines: [Text]) -> List<Text> {
   lines.filter(line => line.starts_with("# peak")).map(line => Text(line.cut_text(" - ").1 else ""))
 }
@@ -145,8 +146,11 @@ test "a peak's gaps are mentioned whatever its verdict, in both files and on its
     "{east} - Has filled gaps",
     "Depends on filter - Has filled gaps",
   ]
-  expect verdicts(export(tab, "Export record")) == row + row + row
-  expect verdicts(export(tab, "Export peaks")) == row + row + row
+
+  // East is much the larger, so the horizontal peaks go the way that it does.
+  horizontal = List.filled(3, row[1])
+  expect verdicts(export(tab, "Export record")) == row + row + row + horizontal
+  expect verdicts(export(tab, "Export peaks")) == row + row + row + horizontal
   expect tab.texts(css(".peak h4")).join(",") == ["North,East has gaps,Up has gaps"; 3].join(",")
 }
 
@@ -155,7 +159,7 @@ test "a peak with no gaps is never said to have any" {
   tab = open_with(bench_record(limit: 10_500))
   tab.type("Filter corner", "12")
   row: List<Text> = ["Steady", "Clipped: unreliable", "Depends on filter"]
-  expect verdicts(export(tab, "Export record")) == row + row + row
+  expect verdicts(export(tab, "Export record")) == row + row + row + List.filled(3, row[1])
   expect tab.texts(css(".peak h4")).join(",") == ["North,East,Up"; 3].join(",")
 }
 
@@ -197,6 +201,24 @@ test "the cards, the table and the exported peaks all agree" {
   }
 }
 
+test "both files give Mexico City's horizontal peaks, with their times and bearings" {
+  set_time_limit(120s)
+  tab = open_tab("/")
+  tab.click("Mexico City")
+  for button in ["Export record", "Export peaks"] {
+    notes = export(tab, button).filter(line => line.starts_with("# peak horizontal"))
+    expect notes[0].starts_with("# peak horizontal acceleration: 96.040090 ")
+    for i, (size, rest) in [
+      (96.040, "at 42.5 s toward 87 degrees - Steady"),
+      (26.578, "at 42.2 s toward 268 degrees - Steady"),
+      (7.843, "at 42.7 s toward 276 degrees - Steady"),
+    ] {
+      words = notes[i].words().list()
+      expect number(words[4]).is_near(size, 0.001) and words[5..].join(" ") == rest
+    }
+  }
+}
+
 // Ten minutes at 200 samples a second. Z loses its last second but one, and clips at the very end.
 test "the longest record is opened and exported whole" {
   set_time_limit(300s)
@@ -215,6 +237,7 @@ test "the longest record is opened and exported whole" {
   lines = export(tab, "Export record")
   samples = lines.filter(line => not line.starts_with("#"))[1..]
   expect lines.has("# start: 100") and samples.size == 120_000
+  expect lines.count(line => line.starts_with("# peak horizontal")) == 3
   expect samples[119_600..119_800].all(row => row.ends_with(",measured,measured,filled"))
   expect samples[119_999].starts_with("599.995000,")
     and samples[119_999].ends_with(",measured,measured,clipped")

@@ -1,5 +1,4 @@
 import test_tabs { BrowserTab, css, open_tab, role, wait }
-import ../examples/examples { Example }
 import ../helpers {
   by_direction, cautions, export, open_with, paste_record, peaks_along, steady, suspect, verdicts,
   with_counts, one_spike, bench_record, end_caution, mexico_city, strike, trim, with_aftershock,

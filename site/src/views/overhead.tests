@@ -1,7 +1,7 @@
 import test_tabs { BrowserTab, css, open_tab, wait }
 import ../examples/examples { Example }
 import ../helpers {
-  bench_record, enter, mexico_city, open_with, peaks_along, steady, strike, suspect, trim,
+  bench_record, enter, export, mexico_city, open_with, peaks_along, steady, strike, suspect, trim,
   with_aftershock, with_counts,
 }
 
@@ -200,6 +200,8 @@ test "ground that only moves up and down has horizontal peaks of zero, with no b
 
   expect readings(tab) == ["0 cm/s² at 0.0 s", "0 cm/s at 0.0 s", "0 cm at 0.0 s"]
   expect judged(tab) == [suspect, suspect, suspect] and mark(tab) == (0, 0)
+  expect export(tab, "Export peaks")
+    .has("# peak horizontal velocity: 0.000000 at 0.0 s - {suspect}")
 }
 
 test "a spike makes the horizontal peaks suspect, and striking it out leaves them with a gap" {
