@@ -3,18 +3,19 @@ import ../record/flatness { is_flat_top, never_changes }
 import ../record/marks { Span, covers }
 import ../record/packets { Packet }
 import ../record/spikes { is_spike }
-import ../record/station { Channel, Limits, Rate }
+import ../record/station { Azimuth, Channel, Limits, Rate }
 import ../record/strikes { Measured, Strike, measured_at }
 import ../record/timeline { Timeline }
 import ./filter { Choice, Filter, Order, nearby }
 import ./ground { Cleanup, Ground, is_in_last_5_s, measured_counts, still_within }
-import ./horizontal { HorizontalPeak, furthest, horizontal_marks }
+import ./horizontal { HorizontalPeak, first_furthest, furthest, horizontal_marks }
 import ./motion { Motion, Quantity }
 import ./peak { Peak, Trial, is_moved }
 import ./rotation { Direction, feeds }
 import ./traces { largest }
 
 part proofs/analysis
+part proofs/horizontal
 
 // At each sample, `lowest` and `highest` are the extremes that any nearby filter gives.
 pub type Analysis {
@@ -42,6 +43,10 @@ fn Run.new(filter: Filter, motion: Motion) -> Run {
     }
   }
 
+  claim every quantity: Quantity {
+    identical(result.horizontal_peaks[Int(quantity)], furthest(motion.of(quantity)))
+  }
+
   Run {
     filter,
     peaks: Quantity.all.map(quantity => motion.of(quantity).lanes.map(largest)),
@@ -61,6 +66,10 @@ pub spec fn peak_with(
   direction: Direction,
 ) -> F64 {
   largest(Motion(ground.rotated, ground.hertz, filter).of(quantity).lanes[Int(direction)])
+}
+
+spec fn horizontal_peak_with(filter: Filter, ground: Ground, quantity: Quantity) -> F64 {
+  furthest(Motion(ground.rotated, ground.hertz, filter).of(quantity))
 }
 
 pub fn Analysis.new(ground: Ground, corner: Choice, order: Order) -> Analysis {
@@ -101,6 +110,36 @@ pub fn Analysis.new(ground: Ground, corner: Choice, order: Order) -> Analysis {
     }
   }
 
+  // A horizontal peak is that of its own quantity, and its sample is picked before any rotation.
+  claim every quantity: Quantity {
+    peak = result.horizontal_peak(quantity)
+    sensed = Motion(ground.leveled, ground.hertz, result.filter)
+    peak.quantity == quantity
+      and identical(peak.value, furthest(result.motion.of(quantity)))
+      and peak.index == first_furthest(sensed.of(quantity))
+  }
+
+  // It has the marks and faults of both north and east.
+  claim every quantity: Quantity {
+    peak = result.horizontal_peak(quantity)
+    (north, east) = (ground.marks_along(:north), ground.marks_along(:east))
+    has_gaps = not (north.filled.is_empty() and east.filled.is_empty())
+    (peak.verdict == :clipped) == not (north.clipped.is_empty() and east.clipped.is_empty())
+      and (peak.verdict == :clipped
+        or (peak.verdict == :suspect) == (ground.is_suspect(:north) or ground.is_suspect(:east)))
+      and not (peak.verdict == :steady and has_gaps)
+      and (peak.verdict == :gapped or peak.hides_gaps()) == has_gaps
+  }
+
+  // It's compared with the horizontal peak that each of the 14 nearby filters gives.
+  claim every quantity: Quantity {
+    trials = result.horizontal_peak(quantity).trials
+    trials.size == 14 and every i, trial in trials {
+      trial.filter == nearby(corner)[i]
+        and identical(trial.value, horizontal_peak_with(trial.filter, ground, quantity))
+    }
+  }
+
   chosen = Filter { step: corner, order }
   motion = Motion(ground.rotated, ground.hertz, chosen)
   var lowest = copy motion, highest = copy motion, runs = List<Run>()
@@ -114,6 +153,15 @@ pub fn Analysis.new(ground: Ground, corner: Choice, order: Order) -> Analysis {
             peak_with(run.filter, ground, quantity, direction),
           )
         }
+      }
+    }
+
+    invariant every run in runs {
+      every quantity: Quantity {
+        identical(
+          run.horizontal_peaks[Int(quantity)],
+          horizontal_peak_with(run.filter, ground, quantity),
+        )
       }
     }
 
@@ -183,6 +231,11 @@ fn horizontal_peak_of(
   runs: [Run],
   ground: Ground,
 ) -> HorizontalPeak {
+  claim result.trials.size == runs.size and every i, trial in result.trials {
+    trial.filter == runs[i].filter
+      and identical(trial.value, runs[i].horizontal_peaks[Int(quantity)])
+  }
+
   HorizontalPeak(
     quantity,
     motion.of(quantity),

@@ -1,7 +1,6 @@
 import math { tau }
 import ../helpers { bench_record }
 import ../record/reader { read_record }
-import ../record/station { Azimuth }
 import ./peak { Verdict }
 
 // A burst of 100 cm/s² that lasts a few minutes. A count is 0.001 cm/s².

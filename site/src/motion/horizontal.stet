@@ -3,8 +3,8 @@ import ../record/marks { Marks, covers }
 import ../record/station { Azimuth }
 import ./ground { Ground }
 import ./motion { Quantity }
-import ./peak { Trial, Verdict, judge }
-import ./traces { Traces }
+import ./peak { Trial, Verdict, is_moved, judge }
+import ./traces { Traces, largest }
 
 // Rounding in the filter can part two sizes that should be equal by up to about this share.
 const tied_within = 1e-8
@@ -25,6 +25,12 @@ pub type HorizontalPeak {
   pub readonly verdict: Verdict,
   has_gaps: Bool,
 }
+  // The nearby filters decide its verdict just as they do a card's.
+  claim @verdict != :steady or not is_moved(@value, @trials, 0.1)
+  claim (@verdict is :clipped | :suspect)
+    or (@verdict == :sensitive) == is_moved(@value, @trials, 0.3)
+  claim (@verdict is :clipped | :suspect | :sensitive)
+    or (@verdict == :shifting) == is_moved(@value, @trials, 0.1)
 
 // `rotated` and `unrotated` are the same motion, along north and east and along X and Y. The sample
 // is picked from the second, or else rounding would let the azimuth decide a close race, and swing
@@ -38,6 +44,14 @@ pub fn HorizontalPeak.new(
   marks: Marks,
   is_suspect: Bool,
 ) -> HorizontalPeak {
+  claim result.quantity == quantity and identical(result.trials, trials)
+  claim identical(result.value, furthest(rotated)) and result.index == first_furthest(unrotated)
+  claim (result.bearing is none) == (result.value < least_shown)
+  claim (result.verdict == :clipped) == not marks.clipped.is_empty()
+  claim (result.verdict == :suspect) == (is_suspect and marks.clipped.is_empty())
+  claim (result.verdict == :gapped or result.hides_gaps()) == not marks.filled.is_empty()
+  claim result.verdict != :steady or marks.filled.is_empty()
+
   value = furthest(rotated)
   index = first_furthest(unrotated)
   bearing = if value < least_shown { none } else { some(bearing_at(unrotated, index, azimuth)) }
@@ -67,6 +81,13 @@ pub fn horizontal_marks(ground: Ground) -> Marks {
         or covers(ground.marks_along(:east).clipped, index))
   }
 
+  claim result.filled.is_empty()
+    == (ground.marks_along(:north).filled.is_empty()
+      and ground.marks_along(:east).filled.is_empty())
+  claim result.clipped.is_empty()
+    == (ground.marks_along(:north).clipped.is_empty()
+      and ground.marks_along(:east).clipped.is_empty())
+
   north = ground.marks_along(:north)
   east = ground.marks_along(:east)
   Marks { filled: north.filled + east.filled, clipped: north.clipped + east.clipped }
@@ -75,6 +96,10 @@ pub fn horizontal_marks(ground: Ground) -> Marks {
 // The square root of the sum of the first two lanes' squares. It's worked out as a multiple of the
 // longer side, so that no rounding can make it shorter than that.
 pub fn distance(traces: Traces, index: Size) -> F64 {
+  require index < traces.size
+  claim result.is_nan()
+    or (traces.lanes[0][index].abs() <= result and traces.lanes[1][index].abs() <= result)
+
   (one, other) = (traces.lanes[0][index].abs(), traces.lanes[1][index].abs())
   longer = max(one, other)
   if longer == 0.0 { return 0.0 }
@@ -83,12 +108,22 @@ pub fn distance(traces: Traces, index: Size) -> F64 {
 }
 
 pub fn furthest(traces: Traces) -> F64 {
+  claim result.is_nan() or every index in 0..traces.size { distance(traces, index) <= result }
+  claim result.is_nan()
+    or result == 0.0
+    or any index in 0..traces.size { distance(traces, index) == result }
+  claim not (result < largest(traces.lanes[0]) or result < largest(traces.lanes[1]))
+
   var most = 0.0
   for index in 0..traces.size { most = max(most, distance(traces, index)) }
   most
 }
 
-fn first_furthest(traces: Traces) -> Size {
+pub fn first_furthest(traces: Traces) -> Size {
+  spec least = furthest(traces) * (1.0 - 1e-8)
+  claim result < traces.size and distance(traces, result) >= least
+  claim every earlier in 0..result { not (distance(traces, earlier) >= least) }
+
   tied = furthest(traces) * (1.0 - tied_within)
   for index in 0..traces.size {
     if distance(traces, index) >= tied { return index }
