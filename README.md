@@ -68,10 +68,10 @@ your filter and settings, so it's never smaller than the north or the east peak.
 - **Its bearing** is where that quantity points at that sample, in whole degrees clockwise from
   north, from 0 to 359. A peak of zero has none. Changing the azimuth turns the bearing by as much,
   and changes the size only by rounding.
-- **Its verdict** follows the same rules as a card's. X and Y both feed it, so a hit, a fault or a
-  gap on either counts, and one on Z doesn't, unless it cuts the whole record short. It's compared
-  with the horizontal peak under each of the 14 filters, so it can be steady when north or east
-  isn't. If a filter moves it by over 10%, its range is shown.
+- **Its verdict** follows the same rules as a card's. X and Y both feed it, so it's clipped, suspect
+  or noted for gaps whenever north or east is. It's compared with the horizontal peak under each of
+  the 14 filters, so it can be steady when north or east shifts. If its verdict is that it shifts or
+  depends on the filter, the page gives its range too.
 - **A small ring** on the path marks where the displacement peaks.
 
 Both exports give them in three `#` lines, after those for the nine peaks:
@@ -103,6 +103,7 @@ work too, and so do rows with no times, which are taken to be complete and in or
 - **Read the nine peaks.** Each is worked out with 14 filters: seven corners from half of yours to
   twice it, with 2 and with 4 poles. It's *steady* if none moves it by over 10%, and *depends on
   the filter* if one moves it by over 30%, unless it's clipped or suspect.
+- **Read the three horizontal peaks** in the view from above.
 - **Export** the record, or the peaks with every filter, as CSV. Each file starts with `#` lines
   that give its settings, cautions and verdicts. An example's files also say that it's simulated,
   but a pasted record's never do, even if its text came from an example.
@@ -124,6 +125,9 @@ draw. Reading the text, passing the open record and its settings along, and draw
 | What's trimmed off or struck out doesn't reach the motion. | Two records of the same length and rate give the same acceleration to the filter, with the same trim and settings, if they have the same counts left once each has had its strikes. So the strikes' order and overlaps don't matter. | That the rows and peaks are those that editing the text would give. |
 | A larger acceleration isn't trimmed off in silence. | If a measured acceleration that's trimmed off is above zero and larger than every measured one that's kept, there's a caution. The sample that it's made from is the largest, and the earliest in a tie, and no kept one is as large. | The caution's wording, and that there's none otherwise. |
 | The verdicts say which peaks depend on the filter. | Each peak is the greatest distance from zero in its own trace. It's compared with that same peak under each of the 14 filters within three notches of the chosen corner. Unless it's clipped or suspect, it *depends on the filter* just when one moves it by over 30%, and short of that it *shifts* just when one moves it by over 10%. Any other is *steady*, unless a channel that feeds it has a gap in what's kept. A gap is noted whatever the verdict. | That three notches double a corner, the traces that each filter gives, and showing the note on gaps. |
+| A horizontal peak is never smaller than the north or the east peak. | That holds for each quantity, whatever the rounding. Its size is the greatest distance from the center in that quantity's own north and east traces. | That the distance is √(north² + east²), the bearing, the mark on the path, and showing and exporting the size and time. |
+| Changing the azimuth only turns a horizontal peak. | It comes at the same sample whatever the azimuth is: the earliest that ties for the greatest distance along X and Y. That there is such a sample is checked on every call. | That north and east peak at that sample too, that the bearing turns by as much as the azimuth, and that the size changes only by rounding. |
+| A horizontal peak has every warning that's due. | It's *clipped* just when north or east is, and short of that *suspect* just when either is. Its gaps are noted just when either's are, and then it isn't *steady*. Otherwise its verdict goes by the horizontal peak under each of the 14 filters, with the same 10% and 30%. | Its range, and showing its verdict on the page and in the exports. |
 | An export says how it was made. | The record has a row for each kept sample, in order. Each ends with flags that say whether a channel that feeds that direction was filled or clipped there, by the azimuth that the values were rotated with. | The numbers in the rows, the `#` lines and the file of peaks. |
 
 The arithmetic is only tested: calibration, offset and rotation against hand-worked values, the
@@ -158,7 +162,8 @@ that panics or runs out of memory.
 - The horizontal peaks have verdicts, though their ticket names none, since no clipped or suspect
   peak may pass for reliable. The headline still counts only the nine.
 - Horizontal sizes that are within one part in 100 million of the greatest are a tie, since rounding
-  alone can part them. A peak that's too small to show, and so is written as 0, has no bearing.
+  alone can part them. A peak that's too small to show, and so is written as 0, has no bearing. A
+  bearing's half degree rounds clockwise.
 - A start is past the record if its nearest sample is. It's negative, or after its end, by the times
   as they're typed. Those take a decimal point, and no comma.
 - A trim that keeps every sample is no trim, and the same strike twice is one strike. Strikes are
@@ -194,4 +199,5 @@ buttons. It leaves out `Zoomable`, which magnifies a whole picture, where these 
 time and are redrawn in finer detail. It leaves out the range slider too, since gestures choose the
 stretch in view and a trim has to reach one sample in 120,000, and toasts, since a refused setting's
 notice should stay until it's been read. It leaves out `extra/undo`, which goes back in order, where
-any strike can be undone by itself. The strikes are a plain list, since each is one phrase.
+any strike can be undone by itself. The strikes and the horizontal peaks are plain lists, and not
+data tables, since each is one phrase and there's nothing to sort.
