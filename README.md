@@ -110,30 +110,38 @@ work too, and so do rows with no times, which are taken to be complete and in or
 
 ## The rules, and how they're checked
 
-The proofs start from the packets once they've been read, and end at the values that the views
-draw. Reading the text, passing the open record and its settings along, and drawing are only tested.
+The proofs start from the packets once they've been read, and end at the values that the page shows.
+These are only tested, for every rule:
 
-| Rule | Proved | Only tested |
+- **What goes in:** reading the text, passing on the open record and its settings, and turning a
+  typed rest, trim or strike into samples.
+- **The arithmetic:** calibration, offset and rotation against hand-worked values, the filter
+  against the Butterworth formula, and the whole pipeline against simulated motion whose true
+  displacement is known. The claims call that same arithmetic, so a slip in it would leave them
+  true. It hasn't been compared with a real station's record or with other software.
+- **What comes out:** drawing and listing the marks, showing each peak with its time, range and
+  verdict, the cautions' wording, and getting the cautions and all other `#` lines into the exports.
+
+Below, a channel *feeds* a direction if any of it is rotated into that direction. Z feeds up. X and
+Y each feed both north and east, unless the azimuth is a multiple of 90. A *hit* is a count that's
+at the limit, past it or one short of it.
+
+| Rule | Proved | Also only tested |
 |-|-|-|
 | Duplicate packets count once. | However often and in whatever order the same packets come, they give the same samples, or are refused each time. Packets are refused only if a channel has no counts or they span too many samples. | The tally of duplicates, and the start time that's shown. |
-| The channels stay aligned sample for sample. | Every count goes to the sample nearest its packet's time plus its place in the packet, on one grid for all three channels. A trim keeps the same samples of each. Calibrating, removing the offset and rotating move nothing in time. The three have the same length after every step. | That filtering and integrating shift nothing in time, and that a trimmed record's times are shown and exported from the whole record's first sample. |
-| Gaps are marked wherever they're filled. | A sample of the first step's trace is marked just when no count came, its copies disagree or it's struck out, and otherwise it's the count that came. A direction has exactly the hits and the kept gaps of the channels that feed it, and the view from above has those of north and east. Up to the filter, the choice of fill changes no unmarked sample. A gap is said never to have arrived only if none of it did. | Drawing and listing the marks, and that the later steps show their own traces. |
-| The offset comes from the resting stretch. | If a channel has a measured count in that stretch, nothing after it changes the channel's offset. | That the offset is the mean, and the caution when no count came in time. |
-| A channel that hit the limit never has its peak presented as reliable. | A peak gets the verdict *clipped* just when a channel that feeds it has a count at the limit, past it or one short of it, in any packet, whatever is trimmed, struck out or otherwise set. A channel with a hit that's trimmed off has a caution. Every channel feeds some direction. In records of the same length and rate, no count or gain of a channel changes the motion in a direction that it doesn't feed. | That the verdict is shown with the peak on the cards, traces, table and exports, for each quantity. |
-| A peak from a suspect record is never presented as reliable. | A peak that isn't clipped is *suspect* just when the tests above find its record cut short, or find a spike, a flat top or no change in a channel that feeds it, among the counts that are kept and not struck out. The list of cautions then has one for that fault. | The cautions' wording, with their numbers and times, listing the spikes, and showing the cautions and the verdict on the page and in the exports. |
-| No trim or strike is hidden. | Every struck sample that's kept is marked as filled, on its channel and in each direction that it feeds, and no peak in such a direction is steady. The notes that both exports begin with include the trim, each strike and each caution. | Turning typed times or the view into samples, refusing them, the notes' wording and their form as `#` lines, the lists on the page, undoing, and keeping or clearing these settings. |
-| What's trimmed off or struck out doesn't reach the motion. | Two records of the same length and rate give the same acceleration to the filter, with the same trim and settings, if they have the same counts left once each has had its strikes. So the strikes' order and overlaps don't matter. | That the rows and peaks are those that editing the text would give. |
-| A larger acceleration isn't trimmed off in silence. | If a measured acceleration that's trimmed off is above zero and larger than every measured one that's kept, there's a caution. The sample that it's made from is the largest, and the earliest in a tie, and no kept one is as large. | The caution's wording, and that there's none otherwise. |
-| The verdicts say which peaks depend on the filter. | Each peak is the greatest distance from zero in its own trace. It's compared with that same peak under each of the 14 filters within three notches of the chosen corner. Unless it's clipped or suspect, it *depends on the filter* just when one moves it by over 30%, and short of that it *shifts* just when one moves it by over 10%. Any other is *steady*, unless a channel that feeds it has a gap in what's kept. A gap is noted whatever the verdict. | That three notches double a corner, the traces that each filter gives, and showing the note on gaps. |
-| A horizontal peak is never smaller than the north or the east peak. | That holds for each quantity, whatever the rounding. Its size is the greatest distance from the center in that quantity's own north and east traces. | That the distance is √(north² + east²), the bearing, the mark on the path, and showing and exporting the size and time. |
-| Changing the azimuth only turns a horizontal peak. | It comes at the same sample whatever the azimuth is: the earliest that ties for the greatest distance along X and Y. That there is such a sample is checked on every call. | That north and east peak at that sample too, that the bearing turns by as much as the azimuth, and that the size changes only by rounding. |
-| A horizontal peak has every warning that's due. | It's *clipped* just when north or east is, and short of that *suspect* just when either is. Its gaps are noted just when either's are, and then it isn't *steady*. Otherwise its verdict goes by the horizontal peak under each of the 14 filters, with the same 10% and 30%. | Its range, and showing its verdict on the page and in the exports. |
-| An export says how it was made. | The record has a row for each kept sample, in order. Each ends with flags that say whether a channel that feeds that direction was filled or clipped there, by the azimuth that the values were rotated with. | The numbers in the rows, the `#` lines and the file of peaks. |
-
-The arithmetic is only tested: calibration, offset and rotation against hand-worked values, the
-filter against the Butterworth formula, and the whole pipeline against simulated motion whose true
-displacement is known. The claims call that same arithmetic, so a slip in it would leave them true.
-It hasn't been compared with a real station's record or with other software.
+| The channels stay aligned sample for sample. | All three share one grid, and each count goes to the sample that's nearest its own time. A trim keeps the same samples of each, and they have the same length after every step. Calibrating, removing the offset and rotating move nothing in time. | That filtering and integrating move nothing in time, and that a trim changes no sample's time. |
+| Gaps are marked wherever they're filled. | In step 1, a sample is marked just when no count came, its copies disagree or it's struck out. Any other is the count that came. A direction has just the hits and kept gaps of the channels that feed it, and the view from above has those of north and east. Before the filter, the choice of fill changes no unmarked sample. | The cause that's listed for a gap, and that each later step shows its own traces. |
+| The offset comes from the resting stretch. | If a channel has a measured count in that stretch, nothing after it changes the channel's offset. | That the stretch is as long as step 3 says, that the offset is its mean, and the caution when it has no count. |
+| A channel that hit the limit never has its peak presented as reliable. | A peak is *clipped* just when a channel that feeds it has a hit in any packet, even one that's trimmed off or struck out. A hit that's trimmed off has a caution. Every channel feeds some direction, and its counts and gain can't change the motion in one that it doesn't feed. | |
+| A peak from a suspect record is never presented as reliable. | A peak that isn't clipped is *suspect* just when the tests under "When a record is suspect" find the record cut short, or find a fault in a channel that feeds it. There's then a caution for that fault. | The resting stretch's length, which decides how far in a late start is looked for. |
+| No trim or strike is hidden. | Every struck sample that's kept is marked as filled, on its channel and in each direction that it feeds. No peak in such a direction is steady. | That the page and the exports give the trim and each strike, and undoing, keeping or clearing them. |
+| What's trimmed off or struck out doesn't reach the motion. | Changing a count that's trimmed off or struck out doesn't change the acceleration that goes to the filter. Nor does the strikes' order, or their overlapping. | That the rows and peaks are those that editing the text would give. |
+| A larger acceleration on X, Y or Z isn't trimmed off in silence. | If a measured acceleration that's trimmed off is larger than every kept one, there's a caution about the largest, or the earliest in a tie. Channels are compared one at a time, before rotating and filtering. So a larger north, east or horizontal peak can be trimmed off with no caution. | That an acceleration's size is its distance from rest, either way, and that there's no caution otherwise. |
+| The verdicts say which peaks depend on the filter. | Each peak is the greatest distance from zero in its own trace, and is compared with the same peak under the 14 nearby filters. Unless it's clipped or suspect, it *depends on the filter* just when one moves it by over 30%, and otherwise *shifts* just when one moves it by over 10%. Any other is *steady*, unless its direction has a kept gap. A gap is noted whatever the verdict. | That the 14 filters' corners run from half of yours to twice it. |
+| A horizontal peak is never smaller than the north or the east peak. | That holds for each quantity, whatever the rounding. | That its size is the greatest √(north² + east²), its bearing, and the mark on the path. |
+| Changing the azimuth only turns a horizontal peak. | It comes at the same sample whatever the azimuth is. That sample is picked from X and Y before they're rotated, and that there is one is checked on every call. | That the size that's shown is reached at that sample and changes only by rounding, and that the bearing turns by as much as the azimuth. |
+| A horizontal peak has every warning that's due. | It's *clipped* just when north or east is, and otherwise *suspect* just when either is. Its gaps are noted just when either's are, and then it isn't *steady*. The 14 filters judge it by the same 10% and 30% as a card. | |
+| An export says how it was made. | The exported record has a row for each kept sample. The rows' flags say, sample by sample, whether a channel that feeds each direction was filled or clipped there. | The `#` lines that give the settings, that each row has its own sample's time and values, and the file of peaks. |
 
 The reader is tested against a plain model, on packets that are repeated, shuffled and written in
 five ways. The page is tested in Chromium, up to the longest record. The ranges of the rate, gains,
