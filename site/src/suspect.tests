@@ -3,7 +3,7 @@ import test_tabs { css }
 import ./examples/examples { Example }
 import ./helpers {
   by_direction, cautions, end_caution, enter, export, mexico_city, open_with, peaks_along, steady,
-  suspect, verdicts, with_counts, one_spike,
+  suspect, verdicts, with_counts, one_spike, strike, trim,
 }
 
 with test_tabs
@@ -20,7 +20,7 @@ test "a channel that's held below the limit makes the peaks that it feeds suspec
 
   expect peaks_along(tab, "east") == ["75.5", "19.3", "10.5"]
   expect verdicts(tab) == by_direction(steady, suspect, steady)
-  expect cautions(tab) == [flat_top("Y", "-15000 and 15000")]
+  expect cautions(tab) == [flat_top("Y", "-15000 and 15000"), stuck("Y", "41.46", "42.08")]
   expect tab.texts(css("#headline"))
     == ["6 of the 9 peaks are steady. 3 are from a suspect record: see the cautions above."]
 }
@@ -168,4 +168,69 @@ test "each channel's caution counts its spikes and gives the first, even if it's
   ]
   expect verdicts(tab) == by_direction("Clipped: unreliable", suspect, steady)
   expect tab.count(css("#flaws td", text: "Spike Strike out")) == 3
+}
+
+fn stuck(channel: Str, from: Str, to: Str) -> Text {
+  "{channel} is stuck from {from} to {to} s. If the logger padded a dropout there then strike it out in step 1."
+}
+
+test "a packet of zeros makes the peaks that it feeds suspect, until it's struck out" {
+  set_time_limit(180s)
+  tab = open_with(with_counts("Y", 42.0, List.filled(50, 0)))
+  expect peaks_along(tab, "east") == ["79.2", "20.8", "7.16"]
+  expect verdicts(tab) == by_direction(steady, suspect, steady)
+  expect tab.texts(css(".sideways .verdict")) == [suspect, suspect, suspect]
+  expect cautions(tab) == [stuck("Y", "42", "42.98")]
+  expect export(tab, "Export record").count(row => row.ends_with(",measured,measured,measured"))
+    == 7000
+  strike(tab, "Y", "42", "42.98")
+  expect cautions(tab) == [] and peaks_along(tab, "east") == ["74.7", "27.0", "12.7"]
+  expect tab.texts(css(".peak[id^=peak-east] .verdict"))
+    == ["Has filled gaps", "Shifts with filter", "Depends on filter"]
+}
+
+test "a channel that holds one count from partway is stuck, for as long as it's kept" {
+  set_time_limit(180s)
+  tab = open_with(mexico_city((channel, time, counts) => {
+    if channel == "Y" and time >= 30.0 { List.filled(50, -6148) } else { counts }
+  }))
+
+  expect peaks_along(tab, "east") == ["18.0", "1.79", "0.236"]
+  expect verdicts(tab) == by_direction(steady, suspect, steady)
+  expect cautions(tab) == [stuck("Y", "30", "139.98")]
+  trim(tab, "2", "125")
+  expect cautions(tab) == [stuck("Y", "30", "125")]
+}
+
+test "each channel that's stuck has its own caution" {
+  set_time_limit(120s)
+  tab = open_with(mexico_city((channel, time, counts) => {
+    held = match channel {
+      "X" => 3742
+      "Y" => -6148
+      else => 8287
+    }
+
+    if time >= 40.0 { List.filled(50, held) } else { counts }
+  }))
+
+  expect cautions(tab) == ["X", "Y", "Z"][..].map(channel => stuck(channel, "40", "139.98"))
+  expect verdicts(tab) == by_direction(suspect, suspect, suspect)
+  expect tab.texts(css(".sideways .verdict")) == [suspect, suspect, suspect]
+}
+
+test "it takes twenty samples in a row, with a step of 10 beside them" {
+  set_time_limit(180s)
+  (before, samples, is_stuck) = each((8290, 20, true), (8291, 20, false), (8290, 19, false))
+  tab = open_with(with_counts("Z", 130.0, [before] + List.filled(samples, 8300) + [8291]))
+  expect tab.texts(css(".alert")) == if is_stuck { [stuck("Z", "130.02", "130.4")][..] } else { [] }
+  expect tab.texts(css(".peak .verdict"))
+    == by_direction(steady, steady, if is_stuck { suspect } else { steady })
+}
+
+test "a stuck channel that hit the limit is clipped, with no caution" {
+  set_time_limit(120s)
+  tab = open_with(with_counts("Z", 130.0, List.filled(50, 524_287)))
+  expect cautions(tab) == []
+  expect verdicts(tab) == by_direction(steady, steady, "Clipped: unreliable")
 }
