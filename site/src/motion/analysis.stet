@@ -1,5 +1,5 @@
 // Processes a record with the chosen filter and with each one near it, and compares their peaks.
-import ../record/flatness { is_flat_top, never_changes }
+import ../record/flatness { is_flat_top, is_stuck, never_changes }
 import ../record/marks { Span, covers }
 import ../record/packets { Packet }
 import ../record/spikes { is_spike }

@@ -45,6 +45,17 @@ fn is_far_from(count: i32, counts: [i32?], index: Int) -> Bool {
   counts.get(index) is some(some(other)) and (Int(other) - count).abs() >= 10
 }
 
+// Whether the samples from `from` up to `to` are 20 or more of one measured count, next to a
+// measured count that's 10 or more away.
+pub spec fn is_stuck(counts: [i32?], from: Int, to: Int) -> Bool {
+  0 <= from
+    and from + 20 <= to <= counts.size
+    and counts[from] is some(count)
+    and (every index in from..to { counts[index] == count })
+    and ((counts.get(from - 1) is some(some(before)) and (Int(before) - count).abs() >= 10)
+      or (counts.get(to) is some(some(after)) and (Int(after) - count).abs() >= 10))
+}
+
 // Whether every measured count is the same, as when a wire is cut.
 pub fn never_changes(counts: [i32?]) -> Bool {
   claim result == every one in counts {

@@ -226,6 +226,25 @@ pub proof fn a_spike_is_never_reliable(
   }
 }
 
+// Nor does a channel that's stuck anywhere, at any count.
+pub proof fn a_stuck_channel_is_never_reliable(
+  timeline: Timeline,
+  cleanup: Cleanup,
+  corner: Choice,
+  order: Order,
+  channel: Channel,
+  run: Span,
+  quantity: Quantity,
+  direction: Direction,
+) {
+  require is_stuck(measured_counts(timeline, cleanup, channel), run.from, run.to)
+  require feeds(channel, direction, cleanup.azimuth)
+  claim if Ground(timeline, cleanup) returns ground
+      and Analysis(ground, corner, order) returns analysis {
+    analysis.peak(quantity, direction).verdict is :clipped | :suspect
+  }
+}
+
 // Nor does a channel that measured one count all along, or none that its copies agree on.
 pub proof fn a_dead_channel_is_never_reliable(
   timeline: Timeline,
