@@ -12,18 +12,19 @@ tried in Chromium.
 ## When a record is suspect
 
 A peak that isn't clipped gets the verdict *Suspect record* if its record is cut short, or if a
-channel that feeds it has a spike or a flat top or never changes. That outranks the verdicts on
-filters and gaps, and a caution says why, on the page and in both exports. It changes no value, mark
-or row flag. The tests see only what the trim keeps, and a count that's struck out isn't measured.
-They're rules of thumb, so a steady peak can still be wrong, and a suspect one right.
+channel that feeds it has a spike or a flat top, is stuck or never changes. That outranks the
+verdicts on filters and gaps, and a caution says why, on the page and in both exports. It changes no
+value, mark or row flag. The tests see only what the trim keeps, and a count that's struck out isn't
+measured. They're rules of thumb, so a steady peak can still be wrong, and a suspect one right.
 
 | Fault | The test | It can miss | It can wrongly suspect |
 |-|-|-|-|
 | A spike | A count has ten measured samples on each side, and lies above both its neighbors, or below both, by more than each of these: 10 counts, a tenth of the distance between the channel's highest and lowest measured counts, and five times the largest step within the ten on either side. | A bad count within ten samples of a gap, a strike, either end of what's kept or another bad count of a like size, so also a run of them. One that's small beside the channel's range, or that comes during fast shaking. One that's dwarfed by a larger spike, until that's struck out. | A real jolt that lasts one sample, such as a knock on the sensor or a sharp arrival at a low rate. A blip of over 10 counts on a channel that's otherwise quiet. |
 | A flat top | The channel's highest or lowest measured count comes three or more samples in a row, and the sample just before or after that run is measured and differs by 10 or more. A channel that hit the limit gets no caution for this, since its peaks are clipped. | A clip of one or two samples, or one that's rounded, noisy, reached in steps of under 10 or broken up by gaps. So too if a single count elsewhere goes beyond it. | A true crest on a sensor whose counts go in steps of 10 or more, or a logger that repeats its samples. |
+| A stuck channel | One measured count comes 20 or more samples in a row, and the sample just before or after that run is measured and differs by 10 or more. The caution gives the first such run, so the next shows once that's struck out. A channel that hit the limit gets no caution for this. | Padding of under 20 samples, or that flickers, is drawn as a line or is broken up by gaps. A run that's entered and left in steps of under 10, or that has only gaps, strikes or the ends of what's kept beside it. | A quiet stretch on a sensor whose counts go in steps of 10 or more, or on one with no noise just before a sharp arrival. A logger that repeats each sample 20 times. |
 | Cut short at the end | With offsets removed, a measured acceleration in the last 5 s (or in all of a shorter record) is over a tenth of the largest on any channel. | A record that ends in a lull before stronger waves, or that's padded with quiet counts. Slow motion that's weak in acceleration but large in displacement. Any cut, if one spike is ten times the shaking. | A whole record whose shaking is under ten times its noise, or that's left with a large tilt. A record that has its peak, but ends before the shaking dies down. |
 | Cut short at the start | Likewise in the resting stretch, which is the first 5 s unless you change it in step 3. Filled samples count here. | A record that begins in a lull after the peak, or that has such a spike. A very short rest can also hide a late start. | A noisy record, or a rest that's so long that it reaches the first waves. |
-| A dead channel | All of the channel's measured counts are the same, or it has none whose copies agree. | A dead channel that flickers by even one count, or one that dies partway through. | A working channel that's too coarse to feel the shaking. |
+| A dead channel | All of the channel's measured counts are the same, or it has none whose copies agree. | A dead channel that flickers by even one count, or one that dies partway through, unless it's then stuck. | A working channel that's too coarse to feel the shaking. |
 
 Three more limits change no verdict:
 

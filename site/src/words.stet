@@ -121,6 +121,12 @@ pub fn cautions(record: Record, ground: Ground) -> List<Text> {
     }
   }
 
+  claim every channel: Channel {
+    if ground.stuck_run_on(channel) is some(run) and ground.marks_on(channel).clipped.is_empty() {
+      result.has(stuck_caution(record.timeline, ground.kept, channel, run))
+    }
+  }
+
   claim if ground.larger_trimmed_off is some(sample) {
     result.has(trimmed_peak_caution(record.timeline, sample))
   }
@@ -141,6 +147,12 @@ pub fn cautions(record: Record, ground: Ground) -> List<Text> {
     tops = ground.flat_tops_on(channel)
     if not tops.is_empty() and ground.marks_on(channel).clipped.is_empty() {
       found.push(flat_top_caution(channel, tops))
+    }
+  }
+
+  for channel in Channel.all {
+    if ground.stuck_run_on(channel) is some(run) and ground.marks_on(channel).clipped.is_empty() {
+      found.push(stuck_caution(record.timeline, ground.kept, channel, run))
     }
   }
 
@@ -203,6 +215,11 @@ fn flat_top_caution(channel: Channel, tops: [i32]) -> Text {
   "{channel.label} has a flat top at {counts} counts. It may have clipped there. Check the limit."
 }
 
+fn stuck_caution(timeline: Timeline, kept: Span, channel: Channel, run: Span) -> Text {
+  stretch = describe_stretch(timeline, Span { from: kept.from + run.from, to: kept.from + run.to })
+  "{channel.label} is stuck {stretch}. If the logger padded a dropout there then strike it out in step 1."
+}
+
 fn dead_caution(channel: Channel) -> Text {
   "{channel.label} never changes. If it's disconnected then every peak that it feeds is wrong."
 }
@@ -245,13 +262,17 @@ pub proof fn a_suspect_peak_is_explained(
               and if spike_caution(record.timeline, ground, channel) returns caution {
                 said.has(caution)
               })
+            or (ground.stuck_run_on(channel) is some(run)
+              and if stuck_caution(record.timeline, ground.kept, channel, run) returns caution {
+                said.has(caution)
+              })
             or (not tops.is_empty()
               and if flat_top_caution(channel, tops) returns caution { said.has(caution) }))
       }
   }
 
   if Ground(record.timeline, cleanup) returns ground {
-    // A flat top's caution is left out if its channel hit the limit, but then the peak is clipped.
+    // Some cautions are left out if their channel hit the limit, but then the peak is clipped.
     prove every channel: Channel {
       if feeds(channel, direction, cleanup.azimuth)
           and ground.marks_on(channel).clipped.first() is some(span) {

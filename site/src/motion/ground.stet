@@ -1,5 +1,5 @@
 // The pipeline up to the filter: from a timeline of counts to the ground's acceleration.
-import ../record/flatness { flat_tops, never_changes }
+import ../record/flatness { first_stuck_run, flat_tops, never_changes }
 import ../record/marks { Marks, Span, covers }
 import ../record/spikes { spikes }
 import ../record/station { Azimuth, Channel, Gain, Station }
@@ -42,11 +42,12 @@ type Cleaned {
   offset: F64,
   spikes: List<Size>,
   flat_tops: List<i32>,
+  stuck_run: Span?,
   is_dead: Bool,
 }
 
 // `cleanup` has the settings that everything else here was made with. The traces have only the
-// samples that are `kept`, so they and the spikes count from the first of those. Marks count from
+// samples that are `kept`, so they and the faults count from the first of those. Marks count from
 // the whole record's first sample, since a hit that's trimmed off is still marked.
 pub type Ground {
   pub readonly cleanup: Cleanup,
@@ -66,6 +67,7 @@ pub type Ground {
   direction_marks: [Marks; 3],
   spikes: [List<Size>; 3],
   flat_tops: [List<i32>; 3],
+  stuck_runs: [Span?; 3],
   dead: [Bool; 3],
 }
   claim @counts.size == @kept.size()
@@ -165,6 +167,8 @@ pub fn Ground.new(timeline: Timeline, cleanup: Cleanup) -> Ground {
   claim every channel: Channel {
     result.spikes_on(channel) == spikes(measured_counts(timeline, cleanup, channel))
       and result.flat_tops_on(channel) == flat_tops(measured_counts(timeline, cleanup, channel))
+      and result.stuck_run_on(channel)
+        == first_stuck_run(measured_counts(timeline, cleanup, channel))
       and result.is_dead(channel) == never_changes(measured_counts(timeline, cleanup, channel))
   }
 
@@ -218,6 +222,7 @@ pub fn Ground.new(timeline: Timeline, cleanup: Cleanup) -> Ground {
     ],
     spikes: [take x.spikes, take y.spikes, take z.spikes],
     flat_tops: [take x.flat_tops, take y.flat_tops, take z.flat_tops],
+    stuck_runs: [x.stuck_run, y.stuck_run, z.stuck_run],
     dead: [x.is_dead, y.is_dead, z.is_dead],
   }
 }
@@ -240,6 +245,7 @@ fn clean(measured: [i32?], channel: Channel, cleanup: Cleanup, rest_samples: Siz
     offset,
     spikes: spikes(measured),
     flat_tops: flat_tops(measured),
+    stuck_run: first_stuck_run(measured),
     is_dead: never_changes(measured),
   }
 }
@@ -264,6 +270,8 @@ pub fn Ground.spikes_on(self, channel: Channel) -> [Size] { @spikes[Int(channel)
 
 pub fn Ground.flat_tops_on(self, channel: Channel) -> [i32] { @flat_tops[Int(channel)] }
 
+pub fn Ground.stuck_run_on(self, channel: Channel) -> Span? { @stuck_runs[Int(channel)] }
+
 pub fn Ground.is_dead(self, channel: Channel) -> Bool { @dead[Int(channel)] }
 
 // Whether the record may have missed this direction's true peaks, even with no count at the limit.
@@ -273,7 +281,8 @@ pub fn Ground.is_suspect(self, direction: Direction) -> Bool {
       feeds(channel, direction, @cleanup.azimuth)
         and (@is_dead(channel)
           or not @flat_tops_on(channel).is_empty()
-          or not @spikes_on(channel).is_empty())
+          or not @spikes_on(channel).is_empty()
+          or @stuck_run_on(channel) is not none)
     })
 
   @is_rest_disturbed
@@ -282,7 +291,10 @@ pub fn Ground.is_suspect(self, direction: Direction) -> Bool {
 }
 
 fn Ground.has_fault(self, channel: Channel) -> Bool {
-  @is_dead(channel) or not @flat_tops_on(channel).is_empty() or not @spikes_on(channel).is_empty()
+  @is_dead(channel)
+    or not @flat_tops_on(channel).is_empty()
+    or not @spikes_on(channel).is_empty()
+    or @stuck_run_on(channel) is not none
 }
 
 // Where one of the whole record's samples is in the traces, unless it's trimmed off.

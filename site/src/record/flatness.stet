@@ -1,4 +1,5 @@
 // Signs in a channel's own counts that it stopped following the ground.
+import ./marks { Span }
 
 // Whether `count` is the highest or the lowest that was measured, and comes three times in a row
 // next to a measured count that's 10 or more away. A longer run has three such samples at each end.
@@ -54,6 +55,47 @@ pub spec fn is_stuck(counts: [i32?], from: Int, to: Int) -> Bool {
     and (every index in from..to { counts[index] == count })
     and ((counts.get(from - 1) is some(some(before)) and (Int(before) - count).abs() >= 10)
       or (counts.get(to) is some(some(after)) and (Int(after) - count).abs() >= 10))
+}
+
+// The first run in which a channel is stuck, as when its logger pads a dropout.
+pub fn first_stuck_run(counts: [i32?]) -> Span? {
+  claim every from: Int {
+    every to: Int {
+      if is_stuck(counts, from, to) { result is some(run) and run.from <= from }
+    }
+  }
+
+  // It's the whole run, so that striking it out leaves none of it.
+  claim if result is some(run) {
+    is_stuck(counts, run.from, run.to)
+      and counts.get(run.from - 1) != some(counts[run.from])
+      and counts.get(run.to) != some(counts[run.from])
+  }
+
+  var start: Size = 0
+  for index, sample in counts {
+    // A whole run begins at `start` and has reached this sample. None before it is stuck.
+    invariant start <= index
+    invariant start == index or every i in start..=index { counts.get(i) == some(counts[start]) }
+    invariant start == counts.size or counts.get(start - 1) != some(counts[start])
+    invariant every from: Int {
+      every to: Int {
+        if is_stuck(counts, from, to) { start <= from }
+      }
+    }
+
+    end = index + 1
+    if counts.get(end) == some(sample) { continue }
+    if end - start >= 20
+        and sample is some(count)
+        and (is_far_from(count, counts, start - 1) or is_far_from(count, counts, end)) {
+      return Span { from: start, to: end }
+    }
+
+    start = end
+  }
+
+  none
 }
 
 // Whether every measured count is the same, as when a wire is cut.

@@ -57,9 +57,8 @@ test "a spike is struck out by its button, and undoing that leaves no trace" {
 
 test "striking out a spike can bring a smaller one to light, which is left for you to strike" {
   set_time_limit(120s)
-  tab = open_with(
-    with_counts("X", 130.0, [250_000] + List.filled(20, 3700) + [20_000] + List.filled(10, 3700))
-  )
+  quiet = List.filled_by(20, i => 3700 + i % 2)
+  tab = open_with(with_counts("X", 130.0, [250_000] + quiet + [20_000] + quiet[..10]))
   expect tab.texts(css(".alert")) == [one_spike("X", "130")]
   tab.click("Strike out the spike on X at 130 s")
   expect tab.texts(css(".alert")) == [one_spike("X", "130.42")]
