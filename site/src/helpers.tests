@@ -64,11 +64,13 @@ pub fn export(tab: BrowserTab, button: Str) -> List<Text> {
 pub const steady = "Steady"
 pub const suspect = "Suspect record"
 
-// The Mexico City example, with new counts for each packet from its channel, time and counts. A
-// packet that's left with none is left out.
-pub fn mexico_city(change: fn(Str, F64, List<Int>) -> List<Int>) -> Text {
+pub fn mexico_city(change: fn(Str, F64, List<Int>) -> List<Int>) -> Text { altered(:lake, change) }
+
+// An example's text, with new counts for each packet from its channel, time and counts. A packet
+// that's left with none is left out.
+pub fn altered(example: Example, change: fn(Str, F64, List<Int>) -> List<Int>) -> Text {
   var text = ""
-  for line in Example.lake.text().lines() {
+  for line in example.text().lines() {
     words = line.words().list()
     if words[0] is not "X" | "Y" | "Z" {
       text += "{line}\n"

@@ -3,7 +3,7 @@ import test_tabs { css }
 import ./examples/examples { Example }
 import ./helpers {
   by_direction, cautions, end_caution, enter, export, mexico_city, open_with, peaks_along, steady,
-  suspect, verdicts, with_counts, one_spike, strike, trim,
+  suspect, verdicts, with_counts, one_spike, strike, trim, altered,
 }
 
 with test_tabs
@@ -231,6 +231,59 @@ test "it takes twenty samples in a row, with a step of 10 beside them" {
 test "a stuck channel that hit the limit is clipped, with no caution" {
   set_time_limit(120s)
   tab = open_with(with_counts("Z", 130.0, List.filled(50, 524_287)))
+  expect cautions(tab) == []
+  expect verdicts(tab) == by_direction(steady, steady, "Clipped: unreliable")
+}
+
+fn wraps(channel: Str, time: Str) -> Text {
+  "{channel} wraps at {time} s. It may have passed the limit there and come round from the other end."
+}
+
+test "a sensor that wraps round at its limit makes the peaks that it feeds suspect" {
+  set_time_limit(180s)
+  text =
+    altered(:coast, (_, _, counts) => counts.map(count => (count + 2048).floor_mod(4096) - 2048))
+  tab = open_with(text.replace("limit: -32768 32767", "limit: -2048 2047"))
+  expect tab.texts(css(".peak strong"))[..2] == ["145", "154"]
+  expect cautions(tab) == [wraps("X", "16.34"), wraps("Y", "16.56")]
+  expect verdicts(tab).chunks(3).all(row => row[..2] == [suspect, suspect])
+  expect tab.texts(css(".sideways .verdict")) == [suspect, suspect, suspect]
+  up = tab.texts(css(".peak[id^=peak-up]"))
+  tab.click("Oaxaca coast")
+  expect tab.texts(css(".peak[id^=peak-up]")) == up
+}
+
+test "strong shaking that stays within the limit doesn't wrap" {
+  set_time_limit(120s)
+  tab = open_with(Example.coast.text().replace("limit: -32768 32767", "limit: -4096 4095"))
+  expect cautions(tab) == [] and not verdicts(tab).has(suspect)
+}
+
+// The limits are 1,048,575 apart.
+test "it takes a step of over half the distance between the limits" {
+  set_time_limit(120s)
+  (second, does_wrap) = each((262_145, true), (262_144, false))
+  tab = open_with(with_counts("Z", 130.0, [-262_143, second]))
+  expect tab.texts(css(".alert")) == if does_wrap { [wraps("Z", "130.02")][..] } else { [] }
+  expect tab.texts(css(".peak .verdict")).has(suspect) == does_wrap
+}
+
+test "a wrap is given at its own time, and only while both its counts are kept and unstruck" {
+  set_time_limit(180s)
+  tab = open_with(with_counts("Z", 100.0, [-262_143, 262_145]))
+  trim(tab, "2", "139")
+  expect cautions(tab) == [wraps("Z", "100.02")]
+  expect verdicts(tab) == by_direction(steady, steady, suspect)
+  strike(tab, "Z", "100", "100")
+  expect tab.count(css(".alert")) == 0
+  tab.click("Undo the strike on Z from 100 to 100 s")
+  trim(tab, "2", "100")
+  expect not tab.screen().contains("Z wraps")
+}
+
+test "a wrapping channel that hit the limit is clipped, with no caution" {
+  set_time_limit(120s)
+  tab = open_with(with_counts("Z", 100.0, [524_287, -524_000]))
   expect cautions(tab) == []
   expect verdicts(tab) == by_direction(steady, steady, "Clipped: unreliable")
 }
