@@ -245,6 +245,25 @@ pub proof fn a_stuck_channel_is_never_reliable(
   }
 }
 
+// Nor does a channel that wraps, though none of its counts is at the limit.
+pub proof fn a_wrapping_channel_is_never_reliable(
+  timeline: Timeline,
+  cleanup: Cleanup,
+  corner: Choice,
+  order: Order,
+  channel: Channel,
+  index: Size,
+  quantity: Quantity,
+  direction: Direction,
+) {
+  require wraps_at(measured_counts(timeline, cleanup, channel), timeline.limits, index)
+  require feeds(channel, direction, cleanup.azimuth)
+  claim if Ground(timeline, cleanup) returns ground
+      and Analysis(ground, corner, order) returns analysis {
+    analysis.peak(quantity, direction).verdict is :clipped | :suspect
+  }
+}
+
 // Nor does a channel that measured one count all along, or none that its copies agree on.
 pub proof fn a_dead_channel_is_never_reliable(
   timeline: Timeline,
