@@ -12,7 +12,7 @@ tried in Chromium.
 ## When a record is suspect
 
 A peak that isn't clipped gets the verdict *Suspect record* if its record is cut short, or if a
-channel that feeds it has a spike or a flat top, is stuck or never changes. That outranks the
+channel that feeds it has a spike or a flat top, is stuck, wraps or never changes. That outranks the
 verdicts on filters and gaps, and a caution says why, on the page and in both exports. It changes no
 value, mark or row flag. The tests see only what the trim keeps, and a count that's struck out isn't
 measured. They're rules of thumb, so a steady peak can still be wrong, and a suspect one right.
@@ -22,6 +22,7 @@ measured. They're rules of thumb, so a steady peak can still be wrong, and a sus
 | A spike | A count has ten measured samples on each side, and lies above both its neighbors, or below both, by more than each of these: 10 counts, a tenth of the distance between the channel's highest and lowest measured counts, and five times the largest step within the ten on either side. | A bad count within ten samples of a gap, a strike, either end of what's kept or another bad count of a like size, so also a run of them. One that's small beside the channel's range, or that comes during fast shaking. One that's dwarfed by a larger spike, until that's struck out. | A real jolt that lasts one sample, such as a knock on the sensor or a sharp arrival at a low rate. A blip of over 10 counts on a channel that's otherwise quiet. |
 | A flat top | The channel's highest or lowest measured count comes three or more samples in a row, and the sample just before or after that run is measured and differs by 10 or more. A channel that hit the limit gets no caution for this, since its peaks are clipped. | A clip of one or two samples, or one that's rounded, noisy, reached in steps of under 10 or broken up by gaps. So too if a single count elsewhere goes beyond it. | A true crest on a sensor whose counts go in steps of 10 or more, or a logger that repeats its samples. |
 | A stuck channel | One measured count comes 20 or more samples in a row, and the sample just before or after that run is measured and differs by 10 or more. The caution gives the first such run, so the next shows once that's struck out. A channel that hit the limit gets no caution for this. | Padding of under 20 samples, or that flickers, is drawn as a line or is broken up by gaps. A run that's entered and left in steps of under 10, or that has only gaps, strikes or the ends of what's kept beside it. | A quiet stretch on a sensor whose counts go in steps of 10 or more, or on one with no noise just before a sharp arrival. A logger that repeats each sample 20 times. |
+| A wrap | Two measured counts, one sample apart, differ by more than half the distance between the limits. The caution gives the later count of the first such pair. A channel that hit the limit gets no caution for this. | A wrap on a sensor whose limit is entered too wide. One where the ground itself moves by over half the range in a sample. One whose jumps out and back are both in gaps, struck out or trimmed off, even if the wrapped counts between them are kept. | Fast shaking that nearly fills the range, most of all at a low rate. A single bad count, which may be called a spike too. |
 | Cut short at the end | With offsets removed, a measured acceleration in the last 5 s (or in all of a shorter record) is over a tenth of the largest on any channel. | A record that ends in a lull before stronger waves, or that's padded with quiet counts. Slow motion that's weak in acceleration but large in displacement. Any cut, if one spike is ten times the shaking. | A whole record whose shaking is under ten times its noise, or that's left with a large tilt. A record that has its peak, but ends before the shaking dies down. |
 | Cut short at the start | Likewise in the resting stretch, which is the first 5 s unless you change it in step 3. Filled samples count here. | A record that begins in a lull after the peak, or that has such a spike. A very short rest can also hide a late start. | A noisy record, or a rest that's so long that it reaches the first waves. |
 | A dead channel | All of the channel's measured counts are the same, or it has none whose copies agree. | A dead channel that flickers by even one count, or one that dies partway through, unless it's then stuck. | A working channel that's too coarse to feel the shaking. |
@@ -134,7 +135,7 @@ at the limit, past it or one short of it.
 | Gaps are marked wherever they're filled. | In step 1, a sample is marked just when no count came, its copies disagree or it's struck out. Any other is the count that came. A direction has just the hits and kept gaps of the channels that feed it, and the view from above has those of north and east. Before the filter, the choice of fill changes no unmarked sample. | The cause that's listed for a gap, and that each later step shows its own traces. |
 | The offset comes from the resting stretch. | If a channel has a measured count in that stretch, nothing after it changes the channel's offset. | That the stretch is as long as step 3 says, that the offset is its mean, and the caution when it has no count. |
 | A channel that hit the limit never has its peak presented as reliable. | A peak is *clipped* just when a channel that feeds it has a hit in any packet, even one that's trimmed off or struck out. A hit that's trimmed off has a caution. Every channel feeds some direction, and its counts and gain can't change the motion in one that it doesn't feed. | |
-| A peak from a suspect record is never presented as reliable. | A peak that isn't clipped is *suspect* just when the tests under "When a record is suspect" find the record cut short, or find a fault in a channel that feeds it. There's then a caution for that fault. | The resting stretch's length, which decides how far in a late start is looked for. |
+| A peak from a suspect record is never presented as reliable. | A peak that isn't clipped is *suspect* just when the tests under "When a record is suspect" find the record cut short, or find a fault in a channel that feeds it. There's then a caution for that fault. A stuck channel's is about the whole of its first such run, and a wrapping one's about its first such pair. Going past the limit and wrapping round gives such a pair, if both counts are measured and the ground moved by at most half the range between them. | The resting stretch's length, which decides how far in a late start is looked for. |
 | No trim or strike is hidden. | Every struck sample that's kept is marked as filled, on its channel and in each direction that it feeds. No peak in such a direction is steady. | That the page and the exports give the trim and each strike, and undoing, keeping or clearing them. |
 | What's trimmed off or struck out doesn't reach the motion. | Changing a count that's trimmed off or struck out doesn't change the acceleration that goes to the filter. Nor does the strikes' order, or their overlapping. | That the rows and peaks are those that editing the text would give. |
 | A larger acceleration on X, Y or Z isn't trimmed off in silence. | If a measured acceleration that's trimmed off is larger than every kept one, there's a caution about the largest, or the earliest in a tie. Channels are compared one at a time, before rotating and filtering. So a larger north, east or horizontal peak can be trimmed off with no caution. | That an acceleration's size is its distance from rest, either way, and that there's no caution otherwise. |

@@ -127,6 +127,12 @@ pub fn cautions(record: Record, ground: Ground) -> List<Text> {
     }
   }
 
+  claim every channel: Channel {
+    if ground.wrap_on(channel) is some(at) and ground.marks_on(channel).clipped.is_empty() {
+      result.has(wrap_caution(record.timeline, ground.kept, channel, at))
+    }
+  }
+
   claim if ground.larger_trimmed_off is some(sample) {
     result.has(trimmed_peak_caution(record.timeline, sample))
   }
@@ -150,12 +156,6 @@ pub fn cautions(record: Record, ground: Ground) -> List<Text> {
     }
   }
 
-  for channel in Channel.all {
-    if ground.stuck_run_on(channel) is some(run) and ground.marks_on(channel).clipped.is_empty() {
-      found.push(stuck_caution(record.timeline, ground.kept, channel, run))
-    }
-  }
-
   // The cautions after this point only add to those on each channel.
   prove every channel: Channel {
     tops = ground.flat_tops_on(channel)
@@ -164,6 +164,7 @@ pub fn cautions(record: Record, ground: Ground) -> List<Text> {
     }
   }
 
+  found += jump_cautions(record.timeline, ground)
   if ground.is_mostly_filled() {
     found.push(
       "Most of a channel had to be filled. Check the rate and that the times are in seconds."
@@ -187,6 +188,23 @@ pub fn cautions(record: Record, ground: Ground) -> List<Text> {
     .map(trimmed_hit_caution)
   if not record.has_times {
     found.push("The rows have no times. Repeated or lost rows can't be found without times.")
+  }
+
+  found
+}
+
+// On the channels that are stuck or wrap. One that hit the limit is clipped, which says more.
+fn jump_cautions(timeline: Timeline, ground: Ground) -> List<Text> {
+  var found = List<Text>()
+  for channel in Channel.all {
+    if not ground.marks_on(channel).clipped.is_empty() { continue }
+    if ground.stuck_run_on(channel) is some(run) {
+      found.push(stuck_caution(timeline, ground.kept, channel, run))
+    }
+
+    if ground.wrap_on(channel) is some(at) {
+      found.push(wrap_caution(timeline, ground.kept, channel, at))
+    }
   }
 
   found
@@ -218,6 +236,10 @@ fn flat_top_caution(channel: Channel, tops: [i32]) -> Text {
 fn stuck_caution(timeline: Timeline, kept: Span, channel: Channel, run: Span) -> Text {
   stretch = describe_stretch(timeline, Span { from: kept.from + run.from, to: kept.from + run.to })
   "{channel.label} is stuck {stretch}. If the logger padded a dropout there then strike it out in step 1."
+}
+
+fn wrap_caution(timeline: Timeline, kept: Span, channel: Channel, at: Size) -> Text {
+  "{channel.label} wraps at {time_of(timeline, kept.from + at)}. It may have passed the limit there and come round from the other end."
 }
 
 fn dead_caution(channel: Channel) -> Text {
@@ -264,6 +286,10 @@ pub proof fn a_suspect_peak_is_explained(
               })
             or (ground.stuck_run_on(channel) is some(run)
               and if stuck_caution(record.timeline, ground.kept, channel, run) returns caution {
+                said.has(caution)
+              })
+            or (ground.wrap_on(channel) is some(at)
+              and if wrap_caution(record.timeline, ground.kept, channel, at) returns caution {
                 said.has(caution)
               })
             or (not tops.is_empty()

@@ -2,9 +2,10 @@
 import ../record/flatness { first_stuck_run, flat_tops, never_changes }
 import ../record/marks { Marks, Span, covers }
 import ../record/spikes { spikes }
-import ../record/station { Azimuth, Channel, Gain, Station }
+import ../record/station { Azimuth, Channel, Gain, Limits, Station }
 import ../record/strikes { Measured, Strike, measured_at }
 import ../record/timeline { Timeline }
+import ../record/wraps { first_wrap }
 import ./cleanup { Fill, calibrate, fill_gaps, resting_level }
 import ./rotation { Direction, feeds, only_its_sources_matter, rotate, sources }
 import ./traces { Traces, largest }
@@ -43,6 +44,7 @@ type Cleaned {
   spikes: List<Size>,
   flat_tops: List<i32>,
   stuck_run: Span?,
+  wrap: Size?,
   is_dead: Bool,
 }
 
@@ -68,6 +70,7 @@ pub type Ground {
   spikes: [List<Size>; 3],
   flat_tops: [List<i32>; 3],
   stuck_runs: [Span?; 3],
+  wraps: [Size?; 3],
   dead: [Bool; 3],
 }
   claim @counts.size == @kept.size()
@@ -169,6 +172,8 @@ pub fn Ground.new(timeline: Timeline, cleanup: Cleanup) -> Ground {
       and result.flat_tops_on(channel) == flat_tops(measured_counts(timeline, cleanup, channel))
       and result.stuck_run_on(channel)
         == first_stuck_run(measured_counts(timeline, cleanup, channel))
+      and result.wrap_on(channel)
+        == first_wrap(measured_counts(timeline, cleanup, channel), timeline.limits)
       and result.is_dead(channel) == never_changes(measured_counts(timeline, cleanup, channel))
   }
 
@@ -191,9 +196,9 @@ pub fn Ground.new(timeline: Timeline, cleanup: Cleanup) -> Ground {
     measured.on(channel)[kept.from..kept.to] == measured_counts(timeline, cleanup, channel)
   }
 
-  x = clean(measured.on(:x)[kept.from..kept.to], :x, cleanup, rest_samples)
-  y = clean(measured.on(:y)[kept.from..kept.to], :y, cleanup, rest_samples)
-  z = clean(measured.on(:z)[kept.from..kept.to], :z, cleanup, rest_samples)
+  x = clean(measured.on(:x)[kept.from..kept.to], :x, timeline.limits, cleanup, rest_samples)
+  y = clean(measured.on(:y)[kept.from..kept.to], :y, timeline.limits, cleanup, rest_samples)
+  z = clean(measured.on(:z)[kept.from..kept.to], :z, timeline.limits, cleanup, rest_samples)
   leveled = Traces(take x.leveled, take y.leveled, take z.leveled)
   rests = [x.rest, y.rest, z.rest]
   Ground {
@@ -223,11 +228,18 @@ pub fn Ground.new(timeline: Timeline, cleanup: Cleanup) -> Ground {
     spikes: [take x.spikes, take y.spikes, take z.spikes],
     flat_tops: [take x.flat_tops, take y.flat_tops, take z.flat_tops],
     stuck_runs: [x.stuck_run, y.stuck_run, z.stuck_run],
+    wraps: [x.wrap, y.wrap, z.wrap],
     dead: [x.is_dead, y.is_dead, z.is_dead],
   }
 }
 
-fn clean(measured: [i32?], channel: Channel, cleanup: Cleanup, rest_samples: Size) -> Cleaned {
+fn clean(
+  measured: [i32?],
+  channel: Channel,
+  limits: Limits,
+  cleanup: Cleanup,
+  rest_samples: Size,
+) -> Cleaned {
   claim result.counts.size == measured.size
     and result.calibrated.size == measured.size
     and result.leveled.size == measured.size
@@ -246,6 +258,7 @@ fn clean(measured: [i32?], channel: Channel, cleanup: Cleanup, rest_samples: Siz
     spikes: spikes(measured),
     flat_tops: flat_tops(measured),
     stuck_run: first_stuck_run(measured),
+    wrap: first_wrap(measured, limits),
     is_dead: never_changes(measured),
   }
 }
@@ -272,6 +285,8 @@ pub fn Ground.flat_tops_on(self, channel: Channel) -> [i32] { @flat_tops[Int(cha
 
 pub fn Ground.stuck_run_on(self, channel: Channel) -> Span? { @stuck_runs[Int(channel)] }
 
+pub fn Ground.wrap_on(self, channel: Channel) -> Size? { @wraps[Int(channel)] }
+
 pub fn Ground.is_dead(self, channel: Channel) -> Bool { @dead[Int(channel)] }
 
 // Whether the record may have missed this direction's true peaks, even with no count at the limit.
@@ -282,7 +297,8 @@ pub fn Ground.is_suspect(self, direction: Direction) -> Bool {
         and (@is_dead(channel)
           or not @flat_tops_on(channel).is_empty()
           or not @spikes_on(channel).is_empty()
-          or @stuck_run_on(channel) is not none)
+          or @stuck_run_on(channel) is not none
+          or @wrap_on(channel) is not none)
     })
 
   @is_rest_disturbed
@@ -295,6 +311,7 @@ fn Ground.has_fault(self, channel: Channel) -> Bool {
     or not @flat_tops_on(channel).is_empty()
     or not @spikes_on(channel).is_empty()
     or @stuck_run_on(channel) is not none
+    or @wrap_on(channel) is not none
 }
 
 // Where one of the whole record's samples is in the traces, unless it's trimmed off.

@@ -347,6 +347,7 @@ pub proof fn only_a_fault_makes_a_peak_suspect(
       not never_changes(counts)
         and (every count: i32 { not is_flat_top(counts, count) })
         and (every index: Size { not is_spike(counts, index) })
+        and (every index: Size { not wraps_at(counts, timeline.limits, index) })
         and every run: Span { not is_stuck(counts, run.from, run.to) }
     }
   }
