@@ -61,6 +61,10 @@ pub fn export(tab: BrowserTab, button: Str) -> List<Text> {
   tab.downloads()[earlier].text().lines().map(line => Text(line))
 }
 
+pub fn both_exports(tab: BrowserTab) -> List<List<Text>> {
+  [export(tab, "Export record"), export(tab, "Export peaks")]
+}
+
 pub const steady = "Steady"
 pub const suspect = "Suspect record"
 

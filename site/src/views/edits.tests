@@ -2,6 +2,7 @@ import test_tabs { BrowserTab, css, open_tab, role, wait }
 import ../helpers {
   by_direction, cautions, export, open_with, paste_record, peaks_along, steady, suspect, verdicts,
   with_counts, one_spike, bench_record, end_caution, mexico_city, strike, trim, with_aftershock,
+  both_exports,
 }
 
 with test_tabs
@@ -12,10 +13,6 @@ const clipped = "Clipped: unreliable"
 fn undo(tab: BrowserTab, name: Str) {
   tab.click(role(:tab, "Order packets"))
   tab.click("Undo the strike on {name}")
-}
-
-fn both_exports(tab: BrowserTab) -> List<List<Text>> {
-  [export(tab, "Export record"), export(tab, "Export peaks")]
 }
 
 // The lines on the trim and the strikes, once both files are seen to have the same.
