@@ -60,6 +60,12 @@ is refused with a message that says what's accepted, and nothing changes.
 The trim and strikes are settings, so **Reset all settings** clears them. Both exports give the trim
 and each strike in `#` lines.
 
+**Editing your record's text** keeps your work if the rate and the samples stay the same, even while
+an example is on show. So you can correct the limit or the name and keep the trim, strikes, rest,
+fill and filter. A gain or an azimuth that you set on the page stays too, unless the text now gives
+another value for it than it did. Any other text starts afresh, and the paste dialog says so while
+your record has a trim or a strike.
+
 ## The horizontal peaks
 
 **Seen from above** gives the peak horizontal acceleration, velocity and displacement, which say how
@@ -143,6 +149,7 @@ at the limit, past it or one short of it.
 | A horizontal peak is never smaller than the north or the east peak. | That holds for each quantity, whatever the rounding. | That its size is the greatest √(north² + east²), its bearing, and the mark on the path. |
 | Changing the azimuth only turns a horizontal peak. | It comes at the same sample whatever the azimuth is. That sample is picked from X and Y before they're rotated, and that there is one is checked on every call. | That the size that's shown is reached at that sample and changes only by rounding, and that the bearing turns by as much as the azimuth. |
 | A horizontal peak has every warning that's due. | It's *clipped* just when north or east is, and otherwise *suspect* just when either is. Its gaps are noted just when either's are, and then it isn't *steady*. The 14 filters judge it by the same 10% and 30% as a card. | |
+| Processing your record's text again, unchanged, changes neither export. | If the text gives the same record, every setting is as it was. The trim, strikes, rest, fill and filter are kept just when the rate and the samples are the same. | Which gain or azimuth wins when the text changes one, that the page uses your record's settings and not an example's, and the dialog's note. |
 | An export says how it was made. | The exported record has a row for each kept sample. The rows' flags say, sample by sample, whether a channel that feeds each direction was filled or clipped there. | The `#` lines that give the settings, that each row has its own sample's time and values, and the file of peaks. |
 
 The reader is tested against a plain model, on packets that are repeated, shuffled and written in
@@ -192,6 +199,9 @@ that panics or runs out of memory.
   filtered out along with the drift.
 - Your record keeps its settings while you look at an example, and a new one starts afresh. The
   browser asks before a reload loses a record or a half-finished paste.
+- Two texts give the same samples if they have the same counts, gaps and disputes at the same times
+  from the first sample. Their clocks, layouts and duplicates can differ. A count that's trimmed off
+  or struck out has to be the same too. Each channel's gain is kept or replaced by itself.
 - Files are opened one at a time, and never over text that's already in the field.
 - A record can have up to 120,000 samples a channel, at 10 to 1,000 a second. At that size a change
   of filter takes about a second, and opening a file is much quicker than pasting its rows.
@@ -200,9 +210,9 @@ that panics or runs out of memory.
 
 In site/src, `record/` reads and orders packets and applies the strikes, `motion/` does the
 processing, `plot/` makes the drawings' paths and `examples/` simulates records. None of those has
-vars or views. `session.stet` has the page's state, and `views/` draws it. Most claims stand on the
-function that they're about, and those that run through several steps are in `motion/proofs/`,
-`stage.stet` and `words.stet`.
+vars or views. `session.stet` has the page's state, and `views/` draws it. `work.stet` says which
+settings outlast an edit of the text. Most claims stand on the function that they're about, and
+those that run through several steps are in `motion/proofs/`, `stage.stet` and `words.stet`.
 
 The page uses Stet's look, icons, tabs, dialog, uploads, code field, data table, gestures and zoom
 buttons. It leaves out `Zoomable`, which magnifies a whole picture, where these traces zoom only in

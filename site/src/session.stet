@@ -13,16 +13,16 @@ import ./record/record { Record }
 import ./record/station { Azimuth, Channel, Gain }
 import ./record/strikes { Strike, with_strike }
 import ./stage { Stage }
+import ./work { Work }
 
 // 0.1 Hz, which suits most strong-motion records.
 const usual_corner: Choice = 7
 
-// The person's own record as they left it, while they look at an example.
-data SetAside { record: Record, cleanup: Cleanup, corner: Choice, order: Order }
-
 // The example that's open, or none for the person's own record.
 pub var example: Example? = :coast
-var set_aside: SetAside? = none
+
+// The person's own record as they left it, while they look at an example.
+var set_aside: Work? = none
 pub var record = read_example(:coast)
 
 // How many times a record has been opened, so that a form can start afresh with each.
@@ -43,6 +43,13 @@ pub live analysis = Analysis(@ground, @corner, @order)
 pub live unfiltered = Motion(@ground.rotated, @ground.hertz, none)
 
 pub live has_own_record = @example is none or @set_aside is not none
+
+// Whether the person's own record has a trim or a strike, even while an example is on show.
+pub live has_own_edits = if @example is none {
+  @cleanup.has_edits()
+} else {
+  @set_aside is some(own) and own.cleanup.has_edits()
+}
 
 pub live has_changed_settings =
   @cleanup != Cleanup(@record.station) or @corner != usual_corner or @order != :steep
@@ -130,10 +137,7 @@ fn replay_start() -> Size {
 
 pub fn open_example(chosen: Example) {
   if @example == chosen { return }
-  if @example is none {
-    @set_aside = SetAside { record: @record, cleanup: @cleanup, corner: @corner, order: @order }
-  }
-
+  @set_aside = take_own_work()
   @example = chosen
   open(read_example(chosen))
 }
@@ -141,18 +145,31 @@ pub fn open_example(chosen: Example) {
 // If the text can't be read, the record that's open stays as it is.
 pub fn open_text(text: Str) fails Problem {
   pasted = read_record(text)
-  @set_aside = none
+  own = take_own_work()
   @example = none
-  open(pasted)
+  if own is some(earlier) and earlier.carried_to(pasted) is some(work) {
+    resume(work)
+  } else {
+    open(pasted)
+  }
 }
 
 pub fn return_to_own_record() {
   own = @set_aside.take() else return
   @example = none
-  open(own.record)
-  @cleanup = own.cleanup
-  @corner = own.corner
-  @order = own.order
+  resume(own)
+}
+
+fn take_own_work() -> Work? {
+  if @example is not none { return @set_aside.take() }
+  Work { record: @record, cleanup: @cleanup, corner: @corner, order: @order }
+}
+
+fn resume(take work: Work) {
+  open(work.record)
+  @cleanup = work.cleanup
+  @corner = work.corner
+  @order = work.order
 }
 
 // Nothing carries over, since one station's calibration would be wrong for another.

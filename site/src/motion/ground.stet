@@ -30,6 +30,8 @@ pub fn Cleanup.new(station: Station) -> Cleanup {
   Cleanup { gains: station.gains, azimuth: station.azimuth, rest_seconds: 5.0, fill: :rest }
 }
 
+pub fn Cleanup.has_edits(self) -> Bool { @trim is not none or not @strikes.is_empty() }
+
 pub fn Cleanup.kept(self, timeline: Timeline) -> Span {
   @trim else Span { from: 0, to: timeline.size }
 }

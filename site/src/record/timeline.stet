@@ -157,6 +157,11 @@ pub fn Timeline.is_clipped_at(self, channel: Channel, index: Size) -> Bool {
   @limits.is_hit_by(reading.low) or @limits.is_hit_by(reading.high)
 }
 
+// The clock and the limits may differ, since neither changes which sample is which.
+pub fn Timeline.has_same_samples(self, other: Timeline) -> Bool {
+  @grid.rate == other.grid.rate and @x == other.x and @y == other.y and @z == other.z
+}
+
 pub fn Timeline.seconds(self, samples: Int) -> F64 { F64(samples) / station.hertz(@grid.rate) }
 
 // Duplicates count once, and order doesn't matter. The same packets give the same timeline, or are

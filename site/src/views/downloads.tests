@@ -80,11 +80,12 @@ fn change_every_setting(tab: BrowserTab) {
   tab.click("2 poles")
 }
 
-test "a record's export is the same after any tour of the examples, and a new paste starts afresh" {
+test "a record's export is the same after any tour of the examples, and a new record starts afresh" {
   set_time_limit(180s)
-  text = bench_record(lost: ["Z 20"])
-  tab = open_with(text)
+  other_text = bench_record(lost: ["Z 21"])
+  tab = open_with(other_text)
   fresh = export(tab, "Export peaks")
+  paste_record(tab, bench_record(lost: ["Z 20"]))
   change_every_setting(tab)
   changed = export(tab, "Export peaks")
   for count in 1..=Example.all.size {
@@ -94,7 +95,7 @@ test "a record's export is the same after any tour of the examples, and a new pa
   }
 
   tab.click("Mexico City")
-  paste_record(tab, text)
+  paste_record(tab, other_text)
   expect export(tab, "Export peaks") == fresh
   tab.click("Mexico City")
   tab.click("Your record")

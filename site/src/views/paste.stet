@@ -63,6 +63,11 @@ pub view PasteDialog(on.close) {
 
   <dialog.Dialog class="paste" aria-labelledby="paste-title" on.close={on.close()}>
     <h2 id="paste-title">"Paste a record"</h2>
+    if session.has_own_edits {
+      <p class="muted">
+        "Your record's trim and strikes are kept only if the rate and counts stay the same."
+      </p>
+    }
     <div class="sides">
       <uploads.DropZone on.files={open_file(value)}>
         <code_view.CodeField
