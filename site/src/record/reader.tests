@@ -57,6 +57,23 @@ test "a comma inside a number is refused, and not taken for a separator" {
   expect counts(read_record(head + "X 0 1,2\nY 0 3\nZ 0 4"), :x) == [1, 2]
 }
 
+const uneven_gains = "The largest of these gains is over ten times the smallest. Write each number with no spaces in it."
+
+test "spaces in a gain don't make three gains" {
+  gain = each("1 677 722", "16 777 216", "100 -1001 100", "1 000 000")
+  expect refusal("rate: 10\ngain: {gain}") == "2: {uneven_gains}"
+}
+
+fn gains_in(line: Str) -> [F64; 3] {
+  gains = read_record(head.replace("gain: 1000", line) + "1 2 3").station.gains
+  [gains[0], gains[1], gains[2]]
+}
+
+test "three gains that are within ten times of each other are read" {
+  expect gains_in("gain: 256 256 256") == [256.0, 256.0, 256.0]
+  expect gains_in("gain: 100 -1000 100") == [100.0, -1000.0, 100.0]
+}
+
 test "a comma in a line's last number is refused too, since splitting it could hide a clip" {
   expect refusal(head + "X 0 12 2,047").starts_with("5: This line mixes separators.")
   expect refusal(head + "12 13 2,047").starts_with("5: This line mixes separators.")

@@ -1,5 +1,6 @@
 import test_tabs { css, open_tab, role }
-import ../helpers { bench_record, open_with, paste_record }
+import ../examples/examples { Example }
+import ../helpers { bench_record, enter, export, open_with, paste_record }
 
 with test_tabs
 
@@ -27,6 +28,18 @@ test "a mistake is explained, and leaves the open record alone until it's mended
   expect tab.count(css("dialog .alert")) == 0
   tab.click("Process")
   expect tab.texts(css("h1")) == ["Test bench"]
+}
+
+test "a gain with spaces in it is refused at its line, but step 2 takes gains that far apart" {
+  set_time_limit(120s)
+  tab = open_with(Example.lake.text().replace("gain: 262144 262144 262144", "gain: 1 677 722"))
+  expect tab.texts(css("dialog .alert")) == [
+    "Line 4: The largest of these gains is over ten times the smallest. Write each number with no spaces in it.",
+  ]
+  expect tab.texts(css("h1")) == ["Oaxaca coast, over a patchy link"]
+  tab.click("Cancel")
+  enter(tab, "Calibrate", "Counts for one g on X", "1")
+  expect export(tab, "Export peaks").has("# gain: 1 16352 16390")
 }
 
 test "a half-finished paste outlasts Cancel, and an empty one is refused" {
