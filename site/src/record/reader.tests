@@ -74,6 +74,31 @@ test "three gains that are within ten times of each other are read" {
   expect gains_in("gain: 100 -1000 100") == [100.0, -1000.0, 100.0]
 }
 
+type Hundredths = Int where 100 <= it <= 1_000_000_000
+
+// The model counts in hundredths, so a gain that's just ten times another isn't lost to rounding.
+test "three gains are read as they're written just when none is over ten times another" (
+  one: Hundredths,
+  other: Hundredths,
+  are_reversed: [Bool; 3],
+) {
+  (second, place) = (each(Int(one), Int(other)), each(0..3))
+  for third in [Int(other), 10 * one - 1, 10 * one, 10 * one + 1] {
+    var sizes = [Int(one), second, third]
+    sizes.swap(place, 2)
+    words = List.filled_by(3, i => {
+      "{if are_reversed[i] { "-" } else { "" }}{sizes[i] / 100}.{(sizes[i] % 100).zero_pad(2)}"
+    })
+
+    line = "gain: {words.join(" ")}"
+    if sizes.any(size => sizes.any(smaller => size > 10 * smaller)) {
+      expect refusal(line) == "1: {uneven_gains}"
+    } else {
+      expect gains_in(line)[..] == words.filter_map(word => word.to_float())
+    }
+  }
+}
+
 test "a comma in a line's last number is refused too, since splitting it could hide a clip" {
   expect refusal(head + "X 0 12 2,047").starts_with("5: This line mixes separators.")
   expect refusal(head + "12 13 2,047").starts_with("5: This line mixes separators.")
