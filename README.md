@@ -104,6 +104,11 @@ It opens on one of three simulated records. Choose **Paste a record** for your o
 its first count (in seconds, or as an RFC 3339 timestamp) and its counts. Rows of `time, X, Y, Z`
 work too, and so do rows with no times, which are taken to be complete and in order.
 
+Write each number with no spaces in it. A `gain` line is refused if its largest gain, ignoring
+signs, is over ten times its smallest, so `gain: 1 677 722` isn't taken for three gains. Gains that
+you type in step 2 have no such limit. The rule can't tell when the pieces are alike, so
+`gain: 268 435 456` is read as three gains. Nor is `limit: 8 192` refused: it's from 8 to 192.
+
 - **Walk through the seven steps** to see the traces after each, and to change its settings. Pinch,
   double-click or Ctrl-scroll to zoom, and drag to pan. Point at the traces to read their values,
   or press Shift with the left or right arrow.

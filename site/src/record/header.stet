@@ -9,7 +9,7 @@ pub table Key | example: Str          | meaning: Str {
   azimuth     | "azimuth: 27.5"       | "where X points, from 0 to 360 degrees clockwise from north"
 }
 
-pub type HeaderError = unreadable(Key) | contradicted(Key) | missing(List<Key>)
+pub type HeaderError = unreadable(Key) | contradicted(Key) | missing(List<Key>) | uneven_gains
 
 // What the lines so far have said.
 pub type Header {
@@ -26,6 +26,7 @@ pub fn Header.add(edit self, key: Key, words: [Str]) {
   match key {
     :station => settle(edit @name, some(words.join(" ")), key)
     :rate => settle(edit @rate, read_rate(words), key)
+    :gain if are_uneven(words) => fail HeaderError.uneven_gains
     :gain => settle(edit @gains, read_gains(words), key)
     :limit => settle(edit @limits, read_limits(words), key)
     :azimuth => settle(edit @azimuth, read_azimuth(words), key)
@@ -69,6 +70,14 @@ fn read_gains(words: [Str]) -> [Gain; 3]? {
     [x, y, z] => [try read_gain(x), try read_gain(y), try read_gain(z)]
     else => none
   }
+}
+
+// A sensor's gains are alike, so numbers that are far apart are more likely the pieces of one, as in
+// "1 677 722". The bound is a hair over ten, since rounding makes 11.3 more than ten times 1.13.
+fn are_uneven(words: [Str]) -> Bool {
+  sizes = words.filter_map(word => word.to_float()?.abs())
+  (some(smallest), some(largest)) = (sizes.min(), sizes.max()) else return false
+  sizes.size == words.size and largest > 10.000_000_000_000_01 * smallest
 }
 
 fn read_gain(word: Str) -> Gain? { Gain.of(try word.to_float()) }

@@ -202,6 +202,7 @@ fn header_problem(error: HeaderError) -> Problem {
   message = match error {
     :unreadable(key) => "This should give {key.meaning}, as in “{key.example}”."
     :contradicted(key) => "An earlier line gave another {key.name}. Paste one record at a time."
+    :uneven_gains => "The largest of these gains is over ten times the smallest. Write each number with no spaces in it."
     :missing(keys) => {
       examples = keys.map(key => "“{key.example}”").join(", ")
       "Add this station's own values, on lines such as {examples}."

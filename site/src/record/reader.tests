@@ -60,7 +60,7 @@ test "a comma inside a number is refused, and not taken for a separator" {
 const uneven_gains = "The largest of these gains is over ten times the smallest. Write each number with no spaces in it."
 
 test "spaces in a gain don't make three gains" {
-  gain = each("1 677 722", "16 777 216", "100 -1001 100", "1 000 000")
+  gain = each("1 677 722", "16 777 216", "100 -1001 100", "1 000 000", "4 096")
   expect refusal("rate: 10\ngain: {gain}") == "2: {uneven_gains}"
 }
 
@@ -72,6 +72,7 @@ fn gains_in(line: Str) -> [F64; 3] {
 test "three gains that are within ten times of each other are read" {
   expect gains_in("gain: 256 256 256") == [256.0, 256.0, 256.0]
   expect gains_in("gain: 100 -1000 100") == [100.0, -1000.0, 100.0]
+  expect gains_in("gain: 1.13 11.3 2") == [1.13, 11.3, 2.0]
 }
 
 type Hundredths = Int where 100 <= it <= 1_000_000_000
