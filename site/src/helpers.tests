@@ -178,3 +178,20 @@ pub fn with_aftershock() -> Text {
 
   text
 }
+
+// Mexico City as a spreadsheet's rows. Its packets come in order, and none is lost or repeated.
+pub fn as_rows(has_times: Bool) -> Text {
+  lines = Example.lake.text().lines().map(line => Text(line))
+  columns = ["X ", "Y ", "Z "].map(channel => {
+    lines
+      .filter(line => line.starts_with(channel))
+      .flat_map(line => line.words().list()[2..].map(word => Text(word)))
+  })
+
+  rows = List.filled_by(7000, i => {
+    time = if has_times { "{(F64(i) / 50.0).to_fixed(2)} " } else { "" }
+    "{time}{columns[0][i]} {columns[1][i]} {columns[2][i]}"
+  })
+
+  (lines[..6] + rows).join("\n")
+}

@@ -3,7 +3,7 @@ import test_tabs { css }
 import ./examples/examples { Example }
 import ./helpers {
   by_direction, cautions, end_caution, enter, export, mexico_city, open_with, peaks_along, steady,
-  suspect, verdicts, with_counts, one_spike, strike, trim, altered,
+  suspect, verdicts, with_counts, one_spike, strike, trim, altered, as_rows,
 }
 
 with test_tabs
@@ -93,23 +93,6 @@ test "a dead channel makes the peaks that it feeds suspect, whichever way the se
   expect verdicts(tab) == by_direction(suspect, suspect, steady)
   expect cautions(tab)
     == ["X never changes. If it's disconnected then every peak that it feeds is wrong."]
-}
-
-// Mexico City as a spreadsheet's rows. Its packets come in order, and none is lost or repeated.
-fn as_rows(has_times: Bool) -> Text {
-  lines = Example.lake.text().lines().map(line => Text(line))
-  columns = ["X ", "Y ", "Z "].map(channel => {
-    lines
-      .filter(line => line.starts_with(channel))
-      .flat_map(line => line.words().list()[2..].map(word => Text(word)))
-  })
-
-  rows = List.filled_by(7000, i => {
-    time = if has_times { "{(F64(i) / 50.0).to_fixed(2)} " } else { "" }
-    "{time}{columns[0][i]} {columns[1][i]} {columns[2][i]}"
-  })
-
-  (lines[..6] + rows).join("\n")
 }
 
 test "rows with no times get a caution, which changes no verdict" {

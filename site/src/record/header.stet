@@ -72,8 +72,8 @@ fn read_gains(words: [Str]) -> [Gain; 3]? {
   }
 }
 
-// A sensor's gains are alike, so numbers that are far apart are more likely the pieces of one, as in
-// "1 677 722". The bound is a hair over ten, since rounding makes 11.3 more than ten times 1.13.
+// A sensor's gains are alike, so numbers that are far apart are more likely the pieces of one, as
+// in "1 677 722". The bound is a hair over ten, since rounding makes 11.3 more than ten times 1.13.
 fn are_uneven(words: [Str]) -> Bool {
   sizes = words.filter_map(word => word.to_float()?.abs())
   (some(smallest), some(largest)) = (sizes.min(), sizes.max()) else return false

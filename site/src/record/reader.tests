@@ -51,6 +51,7 @@ test "an empty cell is refused, since the counts after it would shift" {
 
 test "a comma inside a number is refused, and not taken for a separator" {
   expect refusal("gain: 1,677,722").starts_with("1: This should give counts for one g")
+  expect refusal("gain: 1,677,722,,,").starts_with("1: This should give counts for one g")
   expect refusal("limit: 8,192").starts_with("1: This should give the sensor's full scale")
   expect refusal(head + "X 0,50 12 13").starts_with("5: This line mixes separators.")
   expect refusal(head + "X 0.5 1,234 1,240").starts_with("5: This line mixes separators.")

@@ -1,6 +1,6 @@
 import test_tabs { css, open_tab, role }
 import ../examples/examples { Example }
-import ../helpers { bench_record, enter, export, open_with, paste_record }
+import ../helpers { as_rows, bench_record, enter, export, open_with, paste_record }
 
 with test_tabs
 
@@ -40,6 +40,24 @@ test "a gain with spaces in it is refused at its line, but step 2 takes gains th
   tab.click("Cancel")
   enter(tab, "Calibrate", "Counts for one g on X", "1")
   expect export(tab, "Export peaks").has("# gain: 1 16352 16390")
+}
+
+test "a spreadsheet's CSV is read, though it pads the station's lines" {
+  set_time_limit(180s)
+  head = """
+    station: Lake bed,,,
+    rate: 50,,,
+    gain: 262144,,,
+    limit: -524288 524287,,,
+    azimuth: 0,,,
+    """
+  rows = as_rows(true).lines()[6..].join("\n").replace(" ", ",")
+  tab = open_with("{head}\n{rows}".replace(",", each(",", ";")))
+  expect tab.texts(css("h1")) == ["Lake bed"]
+  expect tab.texts(css("#headline")) == ["All 9 peaks are steady."]
+  peaks = tab.texts(css(".peak strong"))
+  tab.click("Mexico City")
+  expect tab.texts(css(".peak strong")) == peaks
 }
 
 test "a half-finished paste outlasts Cancel, and an empty one is refused" {
