@@ -49,6 +49,34 @@ test "an empty cell is refused, since the counts after it would shift" {
   expect refusal(head + "X, 0, 1,,\nY\t0\t1\t\t\nZ 0   1") == "accepted"
 }
 
+type Padding = comma | semicolon | space | tab
+
+test "commas and semicolons at the end of a station line never change how it's read" (
+  padding: List<Padding>,
+) {
+  line = each(
+    "station: Lake bed",
+    "station: Lake bed; east, 2",
+    "station:",
+    "rate: 31.25",
+    "gain: 4096",
+    "gain: 10, -20, 30.5",
+    "limit: ±8192",
+    "limit: -5 7",
+    "azimuth: 27.5",
+    "rate:",
+    "azimuth: 27,5",
+    "gain: 1,677,722",
+    "gain: 1 677 722",
+    "limit: 8,192",
+  )
+  rest = head.lines().filter(other => other.cut(':').0 != line.cut(':').0).join("\n") + "\n1 2 3"
+  end = padding.map(pad => [",", ";", " ", "\t"][Int(pad)]).join("")
+  (bare, padded) = ("{line}\n{rest}", "{line}{end}\n{rest}")
+  expect refusal(padded) == refusal(bare)
+  if refusal(bare) == "accepted" { expect read_record(padded) == read_record(bare) }
+}
+
 test "a comma inside a number is refused, and not taken for a separator" {
   expect refusal("gain: 1,677,722").starts_with("1: This should give counts for one g")
   expect refusal("gain: 1,677,722,,,").starts_with("1: This should give counts for one g")
