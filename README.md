@@ -102,7 +102,9 @@ It opens on one of three simulated records. Choose **Paste a record** for your o
 `rate` is samples a second, `gain` is counts for one g, `limit` is the sensor's range in counts, and
 `azimuth` is where X points, in degrees clockwise from north. A packet has a channel, the time of
 its first count (in seconds, or as an RFC 3339 timestamp) and its counts. Rows of `time, X, Y, Z`
-work too, and so do rows with no times, which are taken to be complete and in order.
+work too, and so do rows with no times, which are taken to be complete and in order. Commas and
+semicolons at the end of a station line are ignored, even after the name, so a spreadsheet's
+`rate: 100,,,` is read.
 
 Write each number with no spaces in it. A `gain` line is refused if its largest gain, ignoring
 signs, is over ten times its smallest, so `gain: 1 677 722` isn't taken for three gains. Gains that

@@ -32,6 +32,9 @@ pub fn read_record(text: Str) -> Record fails Problem {
 // Some programs end a line with one of these, which would hide the next in a note or a name.
 const other_line_breaks = ["\r", "\u{b}", "\u{c}", "\u{85}", "\u{2028}", "\u{2029}"]
 
+// A spreadsheet pads the station's lines with these, to be as wide as its rows.
+const empty_cells = ascii_set(",; \t")
+
 fn Draft.add_line(edit self, line: Str) fails Problem {
   content = line.trim()
   if other_line_breaks.any(line_break => content.contains(line_break)) {
@@ -41,7 +44,8 @@ fn Draft.add_line(edit self, line: Str) fails Problem {
 
   if content.starts_with("#") { return }
   (label, rest) = content.cut(':')
-  if rest is some(value) and Key.from_name(label.trim().lower_ascii()) is some(key) {
+  if rest is some(padded) and Key.from_name(label.trim().lower_ascii()) is some(key) {
+    value = padded.trim_end_chars(empty_cells)
     words: List<Str> = if key == :station { [value.trim()] } else { header_values(value) }
     @header.add(key, words) catch error { fail header_problem(error) }
     @end_rows()
