@@ -1,5 +1,5 @@
 import test_tabs { css, role }
-import ../helpers { bench_record, enter, open_with }
+import ../helpers { as_rows, bench_record, enter, open_with }
 
 with test_tabs
 
@@ -93,6 +93,18 @@ test "each gap and clip is listed in order, and can be found on the traces" {
   expect tab.texts(css(".axis span")) == ["28 s", "29 s", "30 s", "31 s", "32 s", "33 s", "34 s"]
   tab.click("Mexico City")
   expect tab.has_text(css("#flaws"), "Every sample arrived")
+}
+
+const no_times = "Gaps can't be found without times."
+
+test "rows with no times aren't said to have all arrived" {
+  set_time_limit(120s)
+  lines = as_rows(false).lines().map(line => Text(line))
+  tab = open_with((lines[..6 + 2100] + lines[6 + 2150..]).join("\n"))
+  expect not tab.screen().contains("sample arrived") and tab.has_text(css("#flaws"), no_times)
+  tab.click("Mexico City")
+  expect tab.has_text(css("#flaws"), "Every sample arrived")
+    and not tab.has_text(css("#flaws"), no_times)
 }
 
 test "a peak's time leads to it on the traces" {
