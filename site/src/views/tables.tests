@@ -1,5 +1,5 @@
 import test_tabs { css, role }
-import ../helpers { as_rows, bench_record, enter, open_with }
+import ../helpers { as_rows, bench_record, enter, open_with, strike, trim }
 
 with test_tabs
 
@@ -105,6 +105,20 @@ test "rows with no times aren't said to have all arrived" {
   tab.click("Mexico City")
   expect tab.has_text(css("#flaws"), "Every sample arrived")
     and not tab.has_text(css("#flaws"), no_times)
+}
+
+test "whatever else is listed, the list says that gaps can't be found just when there are no times" {
+  set_time_limit(180s)
+  (rows, has_times) = each(("1 2 3\n2 3 4\n3 4 5", false), ("0 1 2 3\n0.1 2 3 4\n0.2 3 4 5", true))
+  limit = each(99, 5)
+  tab = open_with("rate: 10\ngain: 100\nlimit: {limit}\nazimuth: 0\n{rows}")
+  for step in ["as pasted", "trimmed", "struck"] {
+    if step == "trimmed" { trim(tab, "0", "0.1") }
+    if step == "struck" { strike(tab, "X", "0", "0") }
+    expect tab.has_text(css("#flaws"), no_times) != has_times
+    expect tab.screen().contains("sample arrived")
+      == (has_times and limit == 99 and step != "struck")
+  }
 }
 
 test "a peak's time leads to it on the traces" {
