@@ -30,7 +30,8 @@ measured. They're rules of thumb, so a steady peak can still be wrong, and a sus
 Three more limits change no verdict:
 
 - **Rows with no times** are taken to be complete and in order. If they're repeated with no line in
-  between they count twice, and a lost row leaves no mark. Every such record gets a caution.
+  between they count twice, and a lost row leaves no mark. Every such record gets a caution, and
+  its list of gaps says that they can't be found.
 - **The comparison tries filters only,** and not other fills, rests or azimuths.
 - **Channels aren't resampled.** Each packet is moved to the nearest sample, so two channels can end
   up nearly a sample apart. Only step 1's tally shows that, and only for a move of over a quarter of

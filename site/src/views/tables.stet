@@ -62,6 +62,12 @@ const flaw_columns = [
   data_table.actions_column("Show", width: 60),
 ]
 
+table no_flaws(has_times: Bool, is_trimmed: Bool) -> Str {
+  false | _     => "No sample reached the sensor's limit."
+  true  | false => "Every sample arrived, and none reached the sensor's limit."
+  true  | true  => "Every kept sample arrived, and none reached the sensor's limit."
+}
+
 pub view Flaws() {
   live rows = flaw_rows(session.record.timeline, session.ground)
   live table = data_table.table(
@@ -74,10 +80,11 @@ pub view Flaws() {
 
   <section class="panel" id="flaws" aria-labelledby="flaws-title">
     <div class="heading"><h2 id="flaws-title">"Gaps and clipping"</h2></div>
+    if not session.record.has_times { <p class="muted">"Gaps can't be found without times."</p> }
     <data_table.Table
       table={@table}
       label="Gaps and clipping"
-      empty="Every {if session.cleanup.trim is none { "" } else { "kept " }}sample arrived, and none reached the sensor's limit."
+      empty={no_flaws(session.record.has_times, session.cleanup.trim is not none)}
       style.max-height="15rem"
     >
       view cell(row, field) {
