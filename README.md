@@ -149,7 +149,7 @@ at the limit, past it or one short of it.
 | Gaps are marked wherever they're filled. | In step 1, a sample is marked just when no count came, its copies disagree or it's struck out. Any other is the count that came. A direction has just the hits and kept gaps of the channels that feed it, and the view from above has those of north and east. Before the filter, the choice of fill changes no unmarked sample. | The cause that's listed for a gap, and that each later step shows its own traces. |
 | The offset comes from the resting stretch. | If a channel has a measured count in that stretch, nothing after it changes the channel's offset. | That the stretch is as long as step 3 says, that the offset is its mean, and the caution when it has no count. |
 | A channel that hit the limit never has its peak presented as reliable. | A peak is *clipped* just when a channel that feeds it has a hit in any packet, even one that's trimmed off or struck out. A hit that's trimmed off has a caution. Every channel feeds some direction, and its counts and gain can't change the motion in one that it doesn't feed. | |
-| A peak from a suspect record is never presented as reliable. | A peak that isn't clipped is *suspect* just when the tests under "When a record is suspect" find the record cut short, or find a fault in a channel that feeds it. There's then a caution for that fault. A stuck channel's is about the whole of its first such run, and a wrapping one's about its first such pair. Going past the limit and wrapping round gives such a pair, if both counts are measured and the ground moved by at most half the range between them. | The resting stretch's length, which decides how far in a late start is looked for. |
+| A peak from a suspect record is never presented as reliable. | A peak that isn't clipped is *suspect* just when the tests under "When a record is suspect" find the record cut short, or find a fault in a channel that feeds it. There's then a caution for that fault. A stuck channel's is about the whole of its first such run, and a wrapping one's about its first such pair. Going past the limit and wrapping round gives such a pair, if both counts are measured and the ground moved by at most half the range between them. | The resting stretch's length, which decides how far in a late start is looked for. The times that a caution gives, and that a channel that hit the limit gets none for being stuck or wrapping. |
 | No trim or strike is hidden. | Every struck sample that's kept is marked as filled, on its channel and in each direction that it feeds. No peak in such a direction is steady. | That the page and the exports give the trim and each strike, and undoing, keeping or clearing them. |
 | What's trimmed off or struck out doesn't reach the motion. | Changing a count that's trimmed off or struck out doesn't change the acceleration that goes to the filter. Nor does the strikes' order, or their overlapping. | That the rows and peaks are those that editing the text would give. |
 | A larger acceleration on X, Y or Z isn't trimmed off in silence. | If a measured acceleration that's trimmed off is larger than every kept one, there's a caution about the largest, or the earliest in a tie. Channels are compared one at a time, before rotating and filtering. So a larger north, east or horizontal peak can be trimmed off with no caution. | That an acceleration's size is its distance from rest, either way, and that there's no caution otherwise. |

@@ -1,5 +1,5 @@
 // What's kept when the text of your own record is processed again.
-import test_tabs { BrowserTab, css, role }
+import test_tabs { BrowserTab, css, open_tab, role }
 import ./examples/examples { Example }
 import ./helpers { both_exports, enter, export, open_with, paste_record, strike, trim, with_counts }
 
@@ -165,4 +165,29 @@ test "an example's settings don't pass to a paste of its own text" {
   trim(tab, "2", "30")
   paste_record(tab, Example.fault.text())
   expect not tab.is_visible("Reset all settings")
+}
+
+// Ten minutes at 200 samples a second. In the last of them, X is stuck and Y jumps by 3003 counts.
+test "the longest record keeps its trim, and is judged by its corrected limit" {
+  set_time_limit(300s)
+  var text = "rate: 200\ngain: 4096\nlimit: 4096\nazimuth: 10\n"
+  counts = " 3 -3".repeat(100)
+  for second in 0..599 {
+    text += "X {second}{counts}\nY {second}{counts}\nZ {second}{counts}\n"
+  }
+
+  text += "X 599{" 50".repeat(200)}\nY 599{" 3 -3".repeat(99)} 1500 -1503\nZ 599{counts}\n"
+  tab = open_tab("/")
+  var said = List<List<Text>>()
+  for limit in [4096, 2048] {
+    tab.add_file("{limit}.txt", "text/plain", text.replace("limit: 4096", "limit: {limit}").bytes)
+    tab.click("Paste a record")
+    tab.drop_files(css(".drop-zone"), ["{limit}.txt"])
+    if limit == 4096 { trim(tab, "1", "600") }
+    said.push(tab.texts(css(".alert")).map(caution => Text(caution.cut_text(" s. ").0)))
+  }
+
+  expect tab.texts(css(".record p"))[0].ends_with(" · kept from 1 to 599.995 s")
+  expect said.map(cautions => cautions.has("X is stuck from 599 to 599.995")) == [true, true]
+  expect said.map(cautions => cautions.has("Y wraps at 599.995")) == [false, true]
 }
