@@ -164,6 +164,13 @@ pub fn cautions(record: Record, ground: Ground) -> List<Text> {
     }
   }
 
+  // Those on the spikes are there too.
+  prove every channel: Channel {
+    if not ground.spikes_on(channel).is_empty() {
+      found.has(spike_caution(record.timeline, ground, channel))
+    }
+  }
+
   found += jump_cautions(record.timeline, ground)
   if ground.is_mostly_filled() {
     found.push(

@@ -74,10 +74,14 @@ pub fn first_stuck_run(counts: [i32?]) -> Span? {
 
   var start: Size = 0
   for index, sample in counts {
-    // A whole run begins at `start` and has reached this sample. None before it is stuck.
+    // A run has come from `start` to this sample.
     invariant start <= index
     invariant start == index or every i in start..=index { counts.get(i) == some(counts[start]) }
+
+    // It goes no further back.
     invariant start == counts.size or counts.get(start - 1) != some(counts[start])
+
+    // No run before it is stuck.
     invariant every from: Int {
       every to: Int {
         if is_stuck(counts, from, to) { start <= from }
