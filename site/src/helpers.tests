@@ -53,6 +53,19 @@ pub fn enter(tab: BrowserTab, step: Str, field: Str, text: Str) {
   tab.press("enter")
 }
 
+// Each setting but Z's gain, the trim and the strikes.
+pub fn change_the_settings(tab: BrowserTab) {
+  tab.click(role(:tab, "Order packets"))
+  tab.type("Fill gaps with", "A straight line")
+  enter(tab, "Calibrate", "Counts for one g on X", "196133")
+  enter(tab, "Calibrate", "Counts for one g on Y", "-49033.25")
+  enter(tab, "Remove offset", "Seconds at rest", "2.5")
+  enter(tab, "Rotate", "X points, in degrees from north", "180")
+  tab.click(role(:tab, "Filter drift"))
+  tab.type("Filter corner", "4")
+  tab.click("2 poles")
+}
+
 // After ten downloads in a row, the next has to wait its turn.
 pub fn export(tab: BrowserTab, button: Str) -> List<Text> {
   earlier = tab.downloads().size
@@ -65,8 +78,19 @@ pub fn both_exports(tab: BrowserTab) -> List<List<Text>> {
   [export(tab, "Export record"), export(tab, "Export peaks")]
 }
 
+// The cells of each row in an exported file, below its # lines and its titles.
+pub fn rows_in(file: [Text]) -> List<List<Text>> {
+  file
+    .filter(line => not line.starts_with("#"))[1..]
+    .map(line => line.split(',').list().map(cell => Text(cell)))
+}
+
 pub const steady = "Steady"
+pub const gapped = "Has filled gaps"
+pub const shifting = "Shifts with filter"
+pub const sensitive = "Depends on filter"
 pub const suspect = "Suspect record"
+pub const clipped = "Clipped: unreliable"
 
 pub fn mexico_city(change: fn(Str, F64, List<Int>) -> List<Int>) -> Text { altered(:lake, change) }
 
@@ -96,7 +120,7 @@ pub fn verdicts(tab: BrowserTab) -> List<Text> {
   cards = tab.texts(css(".peak .verdict"))
   horizontal = tab.texts(css(".sideways .verdict"))
   for i, quantity in Quantity.all {
-    warnings: List<Text> = ["Clipped: unreliable", suspect]
+    warnings: List<Text> = [clipped, suspect]
     expect warnings.first_where(warning => cards[3 * i..3 * i + 2].has(warning))
       == warnings.first_where(warning => warning == horizontal[i])
     tab.click(role(:tab, stage_of(quantity).title))
@@ -112,8 +136,7 @@ pub fn verdicts(tab: BrowserTab) -> List<Text> {
     expect notes.map(line => Text(line.split_text(" - ").list()[1])) == cards + horizontal
   }
 
-  rows = peaks.filter(line => not line.starts_with("#"))
-  expect rows[1..].map(row => row.ends_with(",suspect"))
+  expect rows_in(peaks).map(row => row.last() == "suspect")
     == cards.flat_map(card => List.filled(14, card == suspect))
   cards
 }
@@ -137,6 +160,11 @@ pub fn by_direction(north: Str, east: Str, up: Str) -> List<Text> {
 // A direction's peak acceleration, velocity and displacement.
 pub fn peaks_along(tab: BrowserTab, direction: Str) -> List<Text> {
   tab.texts(css(".peak[id^=peak-{direction}] strong"))
+}
+
+// One of the paths that a lane of the chart draws.
+pub fn path(tab: BrowserTab, lane: Int, kind: Str) -> Text {
+  tab.attribute(css("#lane-{lane} path.{kind}"), "d") else panic("there's no {kind} path")
 }
 
 pub const end_caution = "The ground is still moving at the end or the shaking is little above the noise. The peak may have been missed."

@@ -1,7 +1,10 @@
 // What's kept when the text of your own record is processed again.
-import test_tabs { BrowserTab, css, open_tab, role }
+import test_tabs { BrowserTab, css, open_tab }
 import ./examples/examples { Example }
-import ./helpers { both_exports, enter, export, open_with, paste_record, strike, trim, with_counts }
+import ./helpers {
+  both_exports, change_the_settings, enter, export, open_with, paste_record, strike, trim,
+  with_counts,
+}
 
 with test_tabs
 
@@ -85,20 +88,6 @@ test "the dialog says when they're kept just while your own record has a trim or
 const station = "station: A\nrate: 10\ngain: 100 200 300\nlimit: 99\nazimuth: 0\n"
 const packets = "X 0 1 2 3 4\nY 0 5 6 7 8\nZ 0 9 8 7 6\n"
 
-// Each setting but Z's gain.
-fn change_the_settings(tab: BrowserTab) {
-  strike(tab, "Y", "0.2", "0.2")
-  trim(tab, "0.1", "0.3")
-  tab.type("Fill gaps with", "A straight line")
-  enter(tab, "Calibrate", "Counts for one g on X", "111")
-  enter(tab, "Calibrate", "Counts for one g on Y", "222")
-  enter(tab, "Remove offset", "Seconds at rest", "0.2")
-  enter(tab, "Rotate", "X points, in degrees from north", "30")
-  tab.click(role(:tab, "Filter drift"))
-  tab.type("Filter corner", "14")
-  tab.click("2 poles")
-}
-
 fn exported_settings(tab: BrowserTab) -> List<Text> {
   names = [
     "# gain", "# azimuth", "# offset", "# gaps filled with", "# filter", "# trim", "# strike",
@@ -109,6 +98,8 @@ fn exported_settings(tab: BrowserTab) -> List<Text> {
 // Changes every setting of a small record, and then processes it with `before` changed to `after`.
 fn settings_after(tab: BrowserTab, before: Str, after: Str, by_example: Bool) -> List<Text> {
   paste_record(tab, station + packets)
+  strike(tab, "Y", "0.2", "0.2")
+  trim(tab, "0.1", "0.3")
   change_the_settings(tab)
   if by_example { tab.click("Near the fault") }
   paste_record(tab, (station + packets).replace(before, after))
@@ -119,22 +110,23 @@ test "any text with the same rate and samples keeps each setting that it doesn't
   set_time_limit(300s)
   by_example = each(false, true)
   tab = open_with(station + packets)
+  as_set = "196133 -49033.25 300"
   for (before, after, gains, azimuth) in [
-    ("station: A", "# A note\nstation: B", "111 222 300", "30"),
-    ("rate: 10", "rate: 10.0", "111 222 300", "30"),
-    ("limit: 99", "limit: 9", "111 222 300", "30"),
-    ("gain: 100 200 300", "gain: 100.0 -200 400", "111 -200 400", "30"),
-    ("gain: 100 200 300", "gain: 200", "200 222 200", "30"),
-    ("azimuth: 0", "azimuth: 90", "111 222 300", "90"),
-    (packets, "Z 7.2 7 6\nY 7 5 6 7 8\nZ 7 9 8 7\nX 7 1 2 3 4\nY 7 5 6 7 8", "111 222 300", "30"),
-    (packets, "1 5 9\n2 6 8\n3 7 7\n4 8 6", "111 222 300", "30"),
+    ("station: A", "# A note\nstation: B", as_set, "180"),
+    ("rate: 10", "rate: 10.0", as_set, "180"),
+    ("limit: 99", "limit: 9", as_set, "180"),
+    ("gain: 100 200 300", "gain: 100.0 -200 400", "196133 -200 400", "180"),
+    ("gain: 100 200 300", "gain: 200", "200 -49033.25 200", "180"),
+    ("azimuth: 0", "azimuth: 90", as_set, "90"),
+    (packets, "Z 7.2 7 6\nY 7 5 6 7 8\nZ 7 9 8 7\nX 7 1 2 3 4\nY 7 5 6 7 8", as_set, "180"),
+    (packets, "1 5 9\n2 6 8\n3 7 7\n4 8 6", as_set, "180"),
   ] {
     expect settings_after(tab, before, after, by_example) == [
       "# gain: {gains}",
       "# azimuth: {azimuth}",
-      "# offset: mean of the first 0.2 s of the trim",
+      "# offset: mean of the first 2.5 s of the trim",
       "# gaps filled with: a straight line",
-      "# filter: Butterworth high-pass at 0.5 Hz with 2 poles each way",
+      "# filter: Butterworth high-pass at 0.05 Hz with 2 poles each way",
       "# trim: kept from 0.1 to 0.3 s",
       "# strike: Y from 0.2 to 0.2 s",
     ]

@@ -2,8 +2,9 @@
 import test_tabs { css }
 import ./examples/examples { Example }
 import ./helpers {
-  by_direction, cautions, end_caution, enter, export, mexico_city, open_with, peaks_along, steady,
-  suspect, verdicts, with_counts, one_spike, strike, trim, altered, as_rows,
+  altered, as_rows, by_direction, cautions, clipped, end_caution, enter, export, gapped,
+  mexico_city, one_spike, open_with, peaks_along, sensitive, shifting, steady, strike, suspect,
+  trim, verdicts, with_counts,
 }
 
 with test_tabs
@@ -29,7 +30,7 @@ test "so does a limit that's entered too high, and their gaps are still noted" {
   set_time_limit(120s)
   tab = open_with(Example.fault.text().replace("limit: -8192 8191", "limit: 16384"))
   expect verdicts(tab)
-    == [suspect, suspect, steady, suspect, suspect, steady, suspect, suspect, "Shifts with filter"]
+    == [suspect, suspect, steady, suspect, suspect, steady, suspect, suspect, shifting]
   expect cautions(tab) == [flat_top("X", "-8192"), flat_top("Y", "-8192 and 8191")]
   expect tab.count(css(".peak.suspect h4 small")) == 6 and tab.count(css(".suspect .range")) == 6
   expect export(tab, "Export record").count(line => line.ends_with("{suspect} - Has filled gaps"))
@@ -149,7 +150,7 @@ test "each channel's caution counts its spikes and gives the first, even if it's
     one_spike("X", "100"),
     "Y has 2 spikes. The first is at 20 s. If they're bad counts then strike them out in the list of gaps and clipping.",
   ]
-  expect verdicts(tab) == by_direction("Clipped: unreliable", suspect, steady)
+  expect verdicts(tab) == by_direction(clipped, suspect, steady)
   expect tab.count(css("#flaws td", text: "Spike Strike out")) == 3
 }
 
@@ -168,8 +169,7 @@ test "a packet of zeros makes the peaks that it feeds suspect, until it's struck
     == 7000
   strike(tab, "Y", "42", "42.98")
   expect cautions(tab) == [] and peaks_along(tab, "east") == ["74.7", "27.0", "12.7"]
-  expect tab.texts(css(".peak[id^=peak-east] .verdict"))
-    == ["Has filled gaps", "Shifts with filter", "Depends on filter"]
+  expect tab.texts(css(".peak[id^=peak-east] .verdict")) == [gapped, shifting, sensitive]
 }
 
 test "a channel that holds one count from partway is stuck, for as long as it's kept" {
@@ -215,7 +215,7 @@ test "a stuck channel that hit the limit is clipped, with no caution" {
   set_time_limit(120s)
   tab = open_with(with_counts("Z", 130.0, List.filled(50, 524_287)))
   expect cautions(tab) == []
-  expect verdicts(tab) == by_direction(steady, steady, "Clipped: unreliable")
+  expect verdicts(tab) == by_direction(steady, steady, clipped)
 }
 
 fn wraps(channel: Str, time: Str) -> Text {
@@ -268,5 +268,5 @@ test "a wrapping channel that hit the limit is clipped, with no caution" {
   set_time_limit(120s)
   tab = open_with(with_counts("Z", 100.0, [524_287, -524_000]))
   expect cautions(tab) == []
-  expect verdicts(tab) == by_direction(steady, steady, "Clipped: unreliable")
+  expect verdicts(tab) == by_direction(steady, steady, clipped)
 }

@@ -31,7 +31,7 @@ test "so is the coast's, through a turned sensor and a patchy link" {
   expect error_in(:coast, each(Direction.north, :east)) < 0.03
 }
 
-fn verdicts(example: Example) -> List<Text> {
+fn verdicts_by_quantity(example: Example) -> List<Text> {
   analysis = analyze(example, 7)
   Quantity.all.map(quantity => {
     Direction.all.map(direction => analysis.peak(quantity, direction).verdict.name).join(" ")
@@ -39,8 +39,9 @@ fn verdicts(example: Example) -> List<Text> {
 }
 
 test "each example shows what it's there to show" {
-  expect verdicts(:lake) == ["steady steady steady", "steady steady steady", "steady steady steady"]
-  expect verdicts(:fault).all(row => row.starts_with("clipped clipped "))
-  expect verdicts(:coast)[0] == "steady steady gapped"
-  expect verdicts(:coast)[2].contains("sensitive")
+  expect verdicts_by_quantity(:lake)
+    == ["steady steady steady", "steady steady steady", "steady steady steady"]
+  expect verdicts_by_quantity(:fault).all(row => row.starts_with("clipped clipped "))
+  expect verdicts_by_quantity(:coast)[0] == "steady steady gapped"
+  expect verdicts_by_quantity(:coast)[2].contains("sensitive")
 }

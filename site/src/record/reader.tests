@@ -1,11 +1,8 @@
 import random
 import ./station { Limits }
+import ./timeline { counts }
 
 const head = "rate: 10\ngain: 1000\nlimit: 2048\nazimuth: 30\n"
-
-fn counts(record: Record, channel: Channel) -> List<i32?> {
-  List.filled_by(record.timeline.size, index => record.timeline.measured(channel, index))
-}
 
 fn refusal(text: Str) -> Text {
   _ = read_record(text) catch problem { return "{problem.line else 0}: {problem.message}" }
@@ -23,7 +20,8 @@ test "the station's lines are read" {
 test "packets are ordered and tallied" {
   record =
     read_record(head + "# A note\nX 5.2 3 4\ny,5.0,5,6,7,8\n\nX 5.0 1 2\nX 5.0 1 2\nZ;5.13;9")
-  expect counts(record, :x) == [1, 2, 3, 4] and counts(record, :z) == [none, 9, none, none]
+  expect counts(record.timeline, :x) == [1, 2, 3, 4]
+    and counts(record.timeline, :z) == [none, 9, none, none]
   expect record.tally == Tally { received: 5, duplicates: 1, late: 1, off_grid: 1 }
   expect record.start == "5.0"
 }
@@ -32,15 +30,15 @@ test "a time can be a timestamp in any zone" {
   record = read_record(
     head + "X 2027-01-08T08:00:00.1-06:00 1\nY 2027-01-08T14:00:00Z 2\nZ 1799416800.1 3"
   )
-  expect counts(record, :x) == [none, 1] and counts(record, :y) == [2, none]
-  expect counts(record, :z) == [none, 3] and record.start == "2027-01-08T14:00:00Z"
+  expect counts(record.timeline, :x) == [none, 1] and counts(record.timeline, :y) == [2, none]
+  expect counts(record.timeline, :z) == [none, 3] and record.start == "2027-01-08T14:00:00Z"
 }
 
 test "a spreadsheet's rows are read, with times or without" {
   timed = read_record(head + "time\tX\tY\tZ\n0.2\t4\t5\t6\n0\t1\t2\t3")
-  expect counts(timed, :x) == [1, none, 4] and counts(timed, :z) == [3, none, 6]
+  expect counts(timed.timeline, :x) == [1, none, 4] and counts(timed.timeline, :z) == [3, none, 6]
   untimed = read_record(head + "x,y,z\n1,2,3\n1,2,3\n4,5,6")
-  expect counts(untimed, :y) == [2, 2, 5]
+  expect counts(untimed.timeline, :y) == [2, 2, 5]
 }
 
 test "an empty cell is refused, since the counts after it would shift" {
@@ -83,7 +81,7 @@ test "a comma inside a number is refused, and not taken for a separator" {
   expect refusal("limit: 8,192").starts_with("1: This should give the sensor's full scale")
   expect refusal(head + "X 0,50 12 13").starts_with("5: This line mixes separators.")
   expect refusal(head + "X 0.5 1,234 1,240").starts_with("5: This line mixes separators.")
-  expect counts(read_record(head + "X 0 1,2\nY 0 3\nZ 0 4"), :x) == [1, 2]
+  expect counts(read_record(head + "X 0 1,2\nY 0 3\nZ 0 4").timeline, :x) == [1, 2]
 }
 
 const uneven_gains = "The largest of these gains is over ten times the smallest. Write each number with no spaces in it."
@@ -142,9 +140,9 @@ test "so is one in a packet's only count, or on a line whose other commas have s
 
 test "bare commas still set counts apart where they can't be inside one" {
   lines = "X 0 231,228,235,233\nY, 0, 231,-28\nZ,0,231,228\n0.4 231,228,235"
-  expect counts(read_record(head + lines), :x) == [231, 228, 235, 233, 231]
-  expect counts(read_record(head + lines), :y) == [231, -28, none, none, 228]
-  expect counts(read_record(head + lines), :z) == [231, 228, none, none, 235]
+  expect counts(read_record(head + lines).timeline, :x) == [231, 228, 235, 233, 231]
+  expect counts(read_record(head + lines).timeline, :y) == [231, -28, none, none, 228]
+  expect counts(read_record(head + lines).timeline, :z) == [231, 228, none, none, 235]
 }
 
 test "a packet isn't lost in the note or the name that a lone carriage return joins it to" {
@@ -329,5 +327,5 @@ test "counts that are written with thousands commas are read as they're meant, o
     return
   }
 
-  expect counts(record, :x) == meant.map(count => some(count))
+  expect counts(record.timeline, :x) == meant.map(count => some(count))
 }

@@ -9,7 +9,7 @@ pub fn packet(channel: Channel, tick: Int, counts: List<i32>) -> Packet {
 
 pub fn timeline_of(packets: [Packet]) -> Timeline { Timeline(packets, 10, limits) }
 
-fn counts(timeline: Timeline, channel: Channel) -> List<i32?> {
+pub fn counts(timeline: Timeline, channel: Channel) -> List<i32?> {
   List.filled_by(timeline.size, index => timeline.measured(channel, index))
 }
 

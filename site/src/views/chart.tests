@@ -1,11 +1,7 @@
 import test_tabs { BrowserTab, css, open_tab, role }
-import ../helpers { bench_record, open_with }
+import ../helpers { bench_record, open_with, path }
 
 with test_tabs
-
-fn path(tab: BrowserTab, lane: Int, kind: Str) -> Text {
-  tab.attribute(css("#lane-{lane} path.{kind}"), "d") else ""
-}
 
 // What each lane's line reads at 20 s, which is the middle of the chart, going by its own axis.
 fn middle_values(tab: BrowserTab) -> List<F64> {

@@ -1,45 +1,43 @@
-import test_tabs { BrowserTab, css, open_tab, role }
+import test_tabs { BrowserTab, css, open_tab }
 import ../examples/examples { Example }
-import ../helpers { bench_record, enter, export, open_with, paste_record }
+import ../helpers {
+  bench_record, change_the_settings, enter, export, open_with, paste_record, rows_in,
+}
 import ../motion/motion { Quantity }
 import ../motion/rotation { Direction }
 import ../words { figure }
 
 with test_tabs
 
-fn rows(lines: [Text]) -> List<List<Text>> {
-  lines
-    .filter(line => not line.starts_with("#"))
-    .map(line => line.split(',').list().map(cell => Text(cell)))
-}
-
 fn number(cell: Str) -> F64 { cell.to_float() else panic("{cell} isn't a number") }
 
 test "the exported record has every sample, with each value under its own title" {
   set_time_limit(120s)
   tab = open_with(bench_record())
-  table = rows(export(tab, "Export record"))
+  lines = export(tab, "Export record")
+  table = rows_in(lines)
   expect tab.downloads()[0].name == "Test bench - ground motion.csv"
-  expect table.size == 2002 and table.all(row => row.size == 13)
-  expect table[0] == [
-    "time_s",
-    "north_acceleration", "east_acceleration", "up_acceleration",
-    "north_velocity", "east_velocity", "up_velocity",
-    "north_displacement", "east_displacement", "up_displacement",
-    "north_flag", "east_flag", "up_flag",
-  ]
+  expect table.size == 2001 and table.all(row => row.size == 13)
+  expect lines.first_where(line => not line.starts_with("#"))
+    == [
+      "time_s",
+      "north_acceleration", "east_acceleration", "up_acceleration",
+      "north_velocity", "east_velocity", "up_velocity",
+      "north_displacement", "east_displacement", "up_displacement",
+      "north_flag", "east_flag", "up_flag",
+    ].join(",")
   for i, expected in [20.0, -40.0, 100.0, 20.0, 0.0, 0.0, 0.0, 0.251, -2.54, -2.08] {
-    expect number(table[1001][i]).is_near(expected, 0.02)
+    expect number(table[1000][i]).is_near(expected, 0.02)
   }
 
   // Half a second later, the slowest burst is at its fastest.
-  expect number(table[1026][6]).is_near(6.35, 0.02)
+  expect number(table[1025][6]).is_near(6.35, 0.02)
 }
 
 test "the exported record flags just the samples that were filled or clipped" {
   set_time_limit(120s)
   lines = export(open_with(bench_record(limit: 10_500, lost: ["Z 30"])), "Export record")
-  for index, row in rows(lines)[1..] {
+  for index, row in rows_in(lines) {
     east = if index == 1000 { "clipped" } else { "measured" }
     up = if 1500 <= index < 1550 { "filled" } else { "measured" }
     expect row[10..] == ["measured", east, up]
@@ -61,23 +59,11 @@ test "the flags follow the sensor when it's turned on the page" {
     ("270", "measured,filled_and_clipped,measured", "filled,measured,measured"),
   ] {
     enter(tab, "Rotate", "X points, in degrees from north", azimuth)
-    flags = rows(export(tab, "Export record"))[1..].map(row => row[10..].join(","))
+    flags = rows_in(export(tab, "Export record")).map(row => row[10..].join(","))
     expect flags.size == 2001 and flags[1000] == at_clip
     expect flags[1500..1550].all(found => found == in_gap)
     expect flags.count(found => found == "measured,measured,measured") == 2001 - 51
   }
-}
-
-fn change_every_setting(tab: BrowserTab) {
-  tab.click(role(:tab, "Order packets"))
-  tab.type("Fill gaps with", "A straight line")
-  enter(tab, "Calibrate", "Counts for one g on X", "196133")
-  enter(tab, "Calibrate", "Counts for one g on Y", "-49033.25")
-  enter(tab, "Remove offset", "Seconds at rest", "2.5")
-  enter(tab, "Rotate", "X points, in degrees from north", "180")
-  tab.click(role(:tab, "Filter drift"))
-  tab.type("Filter corner", "4")
-  tab.click("2 poles")
 }
 
 test "a record's export is the same after any tour of the examples, and a new record starts afresh" {
@@ -86,7 +72,7 @@ test "a record's export is the same after any tour of the examples, and a new re
   tab = open_with(other_text)
   fresh = export(tab, "Export peaks")
   paste_record(tab, bench_record(lost: ["Z 20"]))
-  change_every_setting(tab)
+  change_the_settings(tab)
   changed = export(tab, "Export peaks")
   for count in 1..=Example.all.size {
     for example in Example.all[..count] { tab.click(example.title) }
@@ -105,7 +91,7 @@ test "a record's export is the same after any tour of the examples, and a new re
 test "both files give the settings that their numbers were made with" {
   set_time_limit(120s)
   tab = open_with(bench_record().replace("limit: 20000", "limit: -20000 30000"))
-  change_every_setting(tab)
+  change_the_settings(tab)
   (record, peaks) = (export(tab, "Export record"), export(tab, "Export peaks"))
   expect record[..10] == [
     "# station: Test bench",
@@ -123,7 +109,7 @@ test "both files give the settings that their numbers were made with" {
 
   // X is halved and points south. Y is doubled and reversed, and points west.
   for lane, expected in [-50.0, 80.0, 20.0] {
-    expect number(rows(record)[1001][1 + lane]).is_near(expected, 0.02)
+    expect number(rows_in(record)[1000][1 + lane]).is_near(expected, 0.02)
     (name, rest) = record[10 + lane].cut(':')
     expect name == "# peak {["north", "east", "up"][lane]} acceleration"
     expect number((rest else "").words().list()[0]).is_near(expected.abs(), 0.02)
@@ -132,7 +118,7 @@ test "both files give the settings that their numbers were made with" {
 
 // What follows each peak's value in the # lines, by quantity and then by direction. The three
 // horizontal peaks come last.
-fn verdicts(lines: [Text]) -> List<Text> {
+fn judgments_in(lines: [Text]) -> List<Text> {
   lines.filter(line => line.starts_with("# peak")).map(line => Text(line.cut_text(" - ").1 else ""))
 }
 
@@ -150,8 +136,8 @@ test "a peak's gaps are mentioned whatever its verdict, in both files and on its
 
   // East is much the larger, so the horizontal peaks go the way that it does.
   horizontal = List.filled(3, row[1])
-  expect verdicts(export(tab, "Export record")) == row + row + row + horizontal
-  expect verdicts(export(tab, "Export peaks")) == row + row + row + horizontal
+  expect judgments_in(export(tab, "Export record")) == row + row + row + horizontal
+  expect judgments_in(export(tab, "Export peaks")) == row + row + row + horizontal
   expect tab.texts(css(".peak h4")).join(",") == ["North,East has gaps,Up has gaps"; 3].join(",")
 }
 
@@ -160,7 +146,7 @@ test "a peak with no gaps is never said to have any" {
   tab = open_with(bench_record(limit: 10_500))
   tab.type("Filter corner", "12")
   row: List<Text> = ["Steady", "Clipped: unreliable", "Depends on filter"]
-  expect verdicts(export(tab, "Export record")) == row + row + row + List.filled(3, row[1])
+  expect judgments_in(export(tab, "Export record")) == row + row + row + List.filled(3, row[1])
   expect tab.texts(css(".peak h4")).join(",") == ["North,East,Up"; 3].join(",")
 }
 
@@ -171,7 +157,7 @@ test "the exported peaks follow the settings, and a clipped one says so on every
   tab.click("2 poles")
   lines = export(tab, "Export peaks")
   expect lines.has("# filter: Butterworth high-pass at 0.5 Hz with 2 poles each way")
-  table = rows(lines)[1..]
+  table = rows_in(lines)
   expect table.size == 9 * 14 and table.all(row => (row[1] == "east") == (row[6] == "clipped"))
   chosen = table.filter(row => row[4] == "true")
   expect chosen.size == 9 and chosen[2][..4] == ["acceleration", "up", "0.5", "2"]
@@ -182,7 +168,7 @@ test "the exported peaks follow the settings, and a clipped one says so on every
 test "the cards, the table and the exported peaks all agree" {
   set_time_limit(120s)
   tab = open_tab("/")
-  exported = rows(export(tab, "Export peaks"))[1..]
+  exported = rows_in(export(tab, "Export peaks"))
   for quantity in Quantity.all {
     tab.click(css("#trials button", text: quantity.label))
     cells = tab.texts(css("#trials td"))

@@ -1,14 +1,11 @@
 import test_tabs { BrowserTab, css, open_tab, role, wait }
 import ../helpers {
-  by_direction, cautions, export, open_with, paste_record, peaks_along, steady, suspect, verdicts,
-  with_counts, one_spike, bench_record, end_caution, mexico_city, strike, trim, with_aftershock,
-  both_exports,
+  bench_record, both_exports, by_direction, cautions, clipped, end_caution, export, gapped,
+  mexico_city, one_spike, open_with, paste_record, path, peaks_along, rows_in, steady, strike,
+  suspect, trim, verdicts, with_aftershock, with_counts,
 }
 
 with test_tabs
-
-const gapped = "Has filled gaps"
-const clipped = "Clipped: unreliable"
 
 fn undo(tab: BrowserTab, name: Str) {
   tab.click(role(:tab, "Order packets"))
@@ -24,16 +21,11 @@ fn edits_in(files: [List<Text>]) -> List<Text> {
   found[0]
 }
 
-// The time and the three flags of each row in an exported record.
-fn rows_in(file: [Text]) -> List<List<Text>> {
-  file.filter(line => not line.starts_with("#"))[1..].map(line => {
-    cells = line.split(',').list().map(cell => Text(cell))
-    cells[..1] + cells[10..]
-  })
-}
-
+// The time and the three flags of each row that isn't all measured, in an exported record.
 fn flagged_in(file: [Text]) -> List<Text> {
-  rows_in(file).filter(row => row[1..].any(flag => flag != "measured")).map(row => row.join(" "))
+  rows_in(file)
+    .filter(row => row[10..].any(flag => flag != "measured"))
+    .map(row => (row[..1] + row[10..]).join(" "))
 }
 
 test "a spike is struck out by its button, and undoing that leaves no trace" {
@@ -94,7 +86,7 @@ test "strikes can overlap, and their order doesn't matter" {
 
   expect seen[0] == seen[1] and not tab.is_visible("Reset all settings")
   expect edits_in(seen[0]) == ["# strike: X from 50 to 51 s", "# strike: X from 50.5 to 52 s"]
-  expect [1, 2, 3].map(column => rows_in(seen[0][0]).count(row => row[column] != "measured"))
+  expect [10, 11, 12].map(column => rows_in(seen[0][0]).count(row => row[column] != "measured"))
     == [201, 201, 100]
 }
 
@@ -124,7 +116,7 @@ test "a strike on all three is marked on each trace, and listed apart from a gap
     "Filled: struck out", "Y", "30.5 s", "75", "Show",
     "Filled: struck out", "Z", "30.5 s", "75", "Show",
   ]
-  expect [0, 1, 2].map(lane => tab.attribute(css("#lane-{lane} path.filled"), "d") else "")
+  expect [0, 1, 2].map(lane => path(tab, lane, "filled"))
     == ["M7623,-500H7998V500H7623Z", "M7623,-500H7998V500H7623Z", "M7498,-500H7998V500H7498Z"]
 }
 
@@ -206,10 +198,6 @@ test "the trim can be taken from the view, and undone" {
   expect trim_fields(tab) == ["0", "40"] and not tab.is_visible("Reset all settings")
   trim(tab, "0", "999")
   expect trim_fields(tab) == ["0", "40"] and not tab.is_visible("Reset all settings")
-}
-
-fn path(tab: BrowserTab, lane: Int, kind: Str) -> Text {
-  tab.attribute(css("#lane-{lane} path.{kind}"), "d") else panic("there's no {kind} path")
 }
 
 // Z loses its samples from 1 s and from 30 s.

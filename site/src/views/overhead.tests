@@ -1,8 +1,8 @@
 import test_tabs { BrowserTab, css, open_tab, wait }
 import ../examples/examples { Example }
 import ../helpers {
-  bench_record, enter, export, mexico_city, open_with, peaks_along, steady, strike, suspect, trim,
-  with_aftershock, with_counts,
+  bench_record, clipped, enter, export, gapped, mexico_city, open_with, peaks_along, shifting,
+  steady, strike, suspect, trim, with_aftershock, with_counts,
 }
 
 with test_tabs
@@ -45,7 +45,7 @@ test "opening a shorter record stops a replay, and a clipped path says so" {
   wait(40s)
   tab.click("Near the fault")
   wait(1s)
-  expect tab.is_visible("Replay") and tab.texts(css(".note")) == ["Clipped: unreliable"]
+  expect tab.is_visible("Replay") and tab.texts(css(".note")) == [clipped]
   expect tab.attribute(css(".plan .filled"), "d") != ""
 }
 
@@ -64,7 +64,7 @@ test "a gap and a clip are marked on the path, whichever way their channel point
     whole = stretches(tab, "whole")[0]
     expect Set.of(stretches(tab, "filled")) == Set.of([whole[900..950] + [whole[949]]])
     expect Set.of(stretches(tab, "at-limit")) == Set.of([whole[1000..1001] + [whole[1000]]])
-    expect tab.texts(css(".note")) == ["Clipped: unreliable"]
+    expect tab.texts(css(".note")) == [clipped]
   }
 }
 
@@ -144,7 +144,7 @@ test "turning the sensor turns the bearings, and leaves the sizes, times and ver
       "24.1 cm/s at 16.4 s toward {bearings[1]}°",
       "8.14 cm at 17.7 s toward {bearings[2]}°",
     ]
-    expect judged(tab) == [steady, steady, "Shifts with filter"]
+    expect judged(tab) == [steady, steady, shifting]
     expect tab.texts(css(".spread")) == ["6.59 to 9.37"]
   }
 }
@@ -211,7 +211,7 @@ test "a spike makes the horizontal peaks suspect, and striking it out leaves the
   expect judged(tab) == [suspect, suspect, suspect]
   strike(tab, "X", "100", "100")
   expect readings(tab)[0] == "96.0 cm/s² at 42.5 s toward 87°"
-  expect judged(tab) == List.filled(3, Text("Has filled gaps"))
+  expect judged(tab) == List.filled(3, Text(gapped))
   expect tab.count(css(".sideways small")) == 0
 }
 
@@ -221,7 +221,7 @@ test "a hit clips the horizontal peaks even when it's trimmed off, and a gap is 
   trim(tab, "0", "125")
   strike(tab, "X", "100", "100")
   expect readings(tab)[0] == "96.0 cm/s² at 42.5 s toward 87°"
-  expect judged(tab) == List.filled(3, Text("Clipped: unreliable"))
+  expect judged(tab) == List.filled(3, Text(clipped))
   expect tab.count(css(".sideways small", text: "has gaps")) == 3
 }
 

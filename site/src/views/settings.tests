@@ -1,5 +1,5 @@
 import test_tabs { BrowserTab, css, open_tab, role }
-import ../helpers { bench_record, enter, export, open_with, paste_record }
+import ../helpers { bench_record, enter, export, open_with, paste_record, path }
 
 with test_tabs
 
@@ -132,7 +132,7 @@ test "shaking in the resting stretch and a dead channel are pointed out" {
 // Where a lane's unfiltered line ends, going by its own axis.
 fn end_of_drift(tab: BrowserTab, lane: Int) -> F64 {
   scale = tab.texts(css("#lane-0 .scale span"))[0].to_float() else 0.0
-  line = tab.attribute(css("#lane-{lane} path.drift"), "d") else ""
+  line = path(tab, lane, "drift")
   height = (line.cut_last(',').1 else "").to_float() else panic("the line has no end")
   -height / 500.0 * scale
 }
