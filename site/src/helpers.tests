@@ -34,6 +34,19 @@ pub fn bench_record(limit: Int = 20_000, lost: List<Text> = []) -> Text {
   text
 }
 
+// Ten minutes at 200 samples a second. `lines_in` gives the lines for each second, from 0 to 599.
+pub fn longest_record(lines_in: fn(Int) -> Text) -> Text {
+  "rate: 200\ngain: 4096\nlimit: 2048\nazimuth: 10\n" + List.filled_by(600, lines_in).join("")
+}
+
+// A packet for each channel, all at one time. A channel that's given no counts sends none.
+pub fn packets_at(second: Int, x: Str, y: Str, z: Str) -> Text {
+  [("X", x), ("Y", y), ("Z", z)]
+    .filter(((_, counts)) => not counts.is_empty())
+    .map(((channel, counts)) => "{channel} {second}{counts}\n")
+    .join("")
+}
+
 pub fn paste_record(tab: BrowserTab, text: Str) {
   tab.click("Paste a record")
   tab.paste("The record's text", text)
@@ -44,6 +57,13 @@ pub fn open_with(text: Str) -> BrowserTab {
   tab = open_tab("/")
   paste_record(tab, text)
   tab
+}
+
+// A long record opens much sooner as a file than as a paste.
+pub fn drop_record(tab: BrowserTab, text: Str) {
+  tab.add_file("record.txt", "text/plain", text.bytes)
+  tab.click("Paste a record")
+  tab.drop_files(css(".drop-zone"), ["record.txt"])
 }
 
 // Goes to a step, and changes one of its settings.

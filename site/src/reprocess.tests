@@ -2,8 +2,8 @@
 import test_tabs { BrowserTab, css, open_tab }
 import ./examples/examples { Example }
 import ./helpers {
-  both_exports, change_the_settings, enter, export, open_with, paste_record, strike, trim,
-  with_counts,
+  both_exports, change_the_settings, drop_record, enter, export, longest_record, open_with,
+  packets_at, paste_record, strike, trim, with_counts,
 }
 
 with test_tabs
@@ -159,22 +159,19 @@ test "an example's settings don't pass to a paste of its own text" {
   expect not tab.is_visible("Reset all settings")
 }
 
-// Ten minutes at 200 samples a second. In the last of them, X is stuck and Y jumps by 3003 counts.
+// In its last second, X is stuck and Y jumps by 3003 counts.
 test "the longest record keeps its trim, and is judged by its corrected limit" {
   set_time_limit(300s)
-  var text = "rate: 200\ngain: 4096\nlimit: 4096\nazimuth: 10\n"
   counts = " 3 -3".repeat(100)
-  for second in 0..599 {
-    text += "X {second}{counts}\nY {second}{counts}\nZ {second}{counts}\n"
-  }
+  text = longest_record(second => {
+    if second < 599 { return packets_at(second, counts, counts, counts) }
+    packets_at(second, " 50".repeat(200), "{" 3 -3".repeat(99)} 1500 -1503", counts)
+  })
 
-  text += "X 599{" 50".repeat(200)}\nY 599{" 3 -3".repeat(99)} 1500 -1503\nZ 599{counts}\n"
   tab = open_tab("/")
   var said = List<List<Text>>()
   for limit in [4096, 2048] {
-    tab.add_file("{limit}.txt", "text/plain", text.replace("limit: 4096", "limit: {limit}").bytes)
-    tab.click("Paste a record")
-    tab.drop_files(css(".drop-zone"), ["{limit}.txt"])
+    drop_record(tab, text.replace("limit: 2048", "limit: {limit}"))
     if limit == 4096 { trim(tab, "1", "600") }
     said.push(tab.texts(css(".alert")).map(caution => Text(caution.cut_text(" s. ").0)))
   }

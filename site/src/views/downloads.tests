@@ -1,7 +1,8 @@
 import test_tabs { BrowserTab, css, open_tab }
 import ../examples/examples { Example }
 import ../helpers {
-  bench_record, change_the_settings, enter, export, open_with, paste_record, rows_in,
+  bench_record, change_the_settings, drop_record, enter, export, longest_record, open_with,
+  packets_at, paste_record, rows_in,
 }
 import ../motion/motion { Quantity }
 import ../motion/rotation { Direction }
@@ -206,21 +207,21 @@ test "both files give Mexico City's horizontal peaks, with their times and beari
   }
 }
 
-// Ten minutes at 200 samples a second. Z loses its last second but one, and clips at the very end.
+// Its clock starts at 100 s. Z loses its last second but one, and clips at the very end.
 test "the longest record is opened and exported whole" {
   set_time_limit(300s)
-  var text = "rate: 200\ngain: 4096\nlimit: 2048\nazimuth: 10\n"
   counts = " 3 -3".repeat(100)
-  for second in 100..700 {
-    text += "X {second}{counts}\nY {second}{counts}\n"
-    if second < 698 { text += "Z {second}{counts}\n" }
-  }
-
-  text += "Z 699{" 3".repeat(199)} 2047\n"
   tab = open_tab("/")
-  tab.add_file("long.txt", "text/plain", text.bytes)
-  tab.click("Paste a record")
-  tab.drop_files(css(".drop-zone"), ["long.txt"])
+  drop_record(tab, longest_record(second => {
+    z = match second {
+      598 => ""
+      599 => "{" 3".repeat(199)} 2047"
+      else => counts
+    }
+
+    packets_at(100 + second, counts, counts, z)
+  }))
+
   lines = export(tab, "Export record")
   samples = lines.filter(line => not line.starts_with("#"))[1..]
   expect lines.has("# start: 100") and samples.size == 120_000

@@ -1,8 +1,8 @@
 import test_tabs { BrowserTab, css, open_tab, role, wait }
 import ../helpers {
-  bench_record, both_exports, by_direction, cautions, clipped, end_caution, export, gapped,
-  mexico_city, one_spike, open_with, paste_record, path, peaks_along, rows_in, steady, strike,
-  suspect, trim, verdicts, with_aftershock, with_counts,
+  bench_record, both_exports, by_direction, cautions, clipped, drop_record, end_caution, export,
+  gapped, longest_record, mexico_city, one_spike, open_with, packets_at, paste_record, path,
+  peaks_along, rows_in, steady, strike, suspect, trim, verdicts, with_aftershock, with_counts,
 }
 
 with test_tabs
@@ -312,19 +312,12 @@ test "a hit on the limit still counts when it's trimmed off" {
   expect not tab.screen().contains("X hit the limit in what's trimmed off")
 }
 
-// Ten minutes at 200 samples a second, with a spike on each channel every 25 samples.
+// Each channel has a spike every 25 samples.
 test "the longest record can be trimmed and struck, even with 14,400 spikes" {
   set_time_limit(300s)
-  var text = "rate: 200\ngain: 4096\nlimit: 2048\nazimuth: 10\n"
   counts = "{" 1 -1".repeat(6)} 500{" 1 -1".repeat(6)}".repeat(8)
-  for second in 0..600 {
-    text += "X {second}{counts}\nY {second}{counts}\nZ {second}{counts}\n"
-  }
-
   tab = open_tab("/")
-  tab.add_file("long.txt", "text/plain", text.bytes)
-  tab.click("Paste a record")
-  tab.drop_files(css(".drop-zone"), ["long.txt"])
+  drop_record(tab, longest_record(second => packets_at(second, counts, counts, counts)))
   expect tab.texts(css(".alert"))[0].starts_with("X has 4800 spikes. The first is at 0.06 s.")
   tab.click("Strike out the spike on X at 0.06 s")
   expect tab.texts(css(".alert"))[0].starts_with("X has 4799 spikes. The first is at 0.185 s.")

@@ -1,8 +1,8 @@
 import test_tabs { BrowserTab, css, open_tab, wait }
 import ../examples/examples { Example }
 import ../helpers {
-  bench_record, clipped, enter, export, gapped, mexico_city, open_with, peaks_along, shifting,
-  steady, strike, suspect, trim, with_aftershock, with_counts,
+  bench_record, clipped, drop_record, enter, export, gapped, longest_record, mexico_city, open_with,
+  peaks_along, shifting, steady, strike, suspect, trim, with_aftershock, with_counts,
 }
 
 with test_tabs
@@ -81,15 +81,16 @@ test "the path has the gaps of both north and east, and nothing of up's" {
 // The rate is twice what it should be, so every other sample is missing.
 test "the longest record opens even if it has 60,000 gaps" {
   set_time_limit(120s)
-  var text = "rate: 200\ngain: 4096\nlimit: 2048\nazimuth: 10\n"
-  for i in 0..60_000 {
-    text += "{(F64(i) / 100.0).to_fixed(2)},{i % 7},{i % 5},{i % 11}\n"
-  }
-
   tab = open_tab("/")
-  tab.add_file("long.txt", "text/plain", text.bytes)
-  tab.click("Paste a record")
-  tab.drop_files(css(".drop-zone"), ["long.txt"])
+  drop_record(tab, longest_record(second => {
+    List
+      .filled_by(100, hundredths => {
+        i = 100 * second + hundredths
+        "{second}.{hundredths.zero_pad(2)},{i % 7},{i % 5},{i % 11}\n"
+      })
+      .join("")
+  }))
+
   expect tab.texts(css("h1")) == ["Unnamed station"] and tab.count(css(".peak.steady")) == 0
   expect tab.count(css(".sideways .verdict")) == 3 and tab.count(css(".sideways .steady")) == 0
   tab.hover(css(".pannable"))
