@@ -34,36 +34,22 @@ test "however counts are laid out, their export warns of repeats just when those
   }
 }
 
-// The start of each file's SHA-256, from before there were trims, strikes, spikes or horizontal
-// peaks.
-test "untouched, the examples export what they always have, and three lines more" {
+// Each whole file is pinned by the start of its SHA-256.
+test "with the usual settings, each example's two exports are the pinned files" {
   set_time_limit(120s)
   digests = Example.all.map(example => {
     record = Record { ..read_record(example.text()), is_simulated: true }
     ground = Ground(record.timeline, Cleanup(record.station))
     analysis = Analysis(ground, 7, :steep)
     files = [record_csv(record, ground, analysis), peaks_csv(record, ground, analysis)]
-    files.map(file => codec.hex(sha256.sha256(without_horizontal_peaks(file))[..8])).join(" ")
+    files.map(file => codec.hex(sha256.sha256(file)[..8])).join(" ")
   })
 
   expect digests == [
-    "a68f528da2c5d278 4058eb9172f7bfa2",
-    "ee3781f6d4d38029 dd3b482c08d562ac",
-    "6b6a8374f5c69fb6 c7ed928c365145f5",
+    "d9b44771c0ac1ccc da4c44636183cceb",
+    "262b01efd5702b9b 00a510293a17f47a",
+    "835ee4d20acc647d 4ba88874fb639bd2",
   ]
-}
-
-// They have to be the last three # lines, just after the last of the nine peaks.
-fn without_horizontal_peaks(file: Str) -> Text {
-  lines = file.split('\n').list()
-  end = lines.count(line => line.starts_with("#"))
-  expect lines[end - 4..end].map(line => Text(line.cut(':').0)) == [
-    "# peak up displacement",
-    "# peak horizontal acceleration",
-    "# peak horizontal velocity",
-    "# peak horizontal displacement",
-  ]
-  (lines[..end - 3] + lines[end..]).join("\n")
 }
 
 test "both files give each strike, and its rows are flagged" {

@@ -25,8 +25,7 @@ test "fast motion is steady, and motion near the corner depends on the filter" {
   expect analysis.peak(:acceleration, :north).index == 4000
   expect analysis.peak(:velocity, :north).value.is_near(100.0 / (tau * 0.5), 0.1)
   expect analysis.peak(:displacement, :north).value.is_near(100.0 / (tau * 0.5).powi(2), 0.1)
-  verdicts = Direction.all.map(direction => analysis.peak(:velocity, direction).verdict)
-  expect verdicts == [:steady, :sensitive, :shifting]
+  expect Direction.all.map(direction => analysis.peak(:velocity, direction).verdict) == [:steady, :sensitive, :shifting]
   for trial in analysis.peak(:acceleration, :up).trials {
     gain = 1.0 / (1.0 + (trial.filter.corner() / 0.25).powi(2 * trial.filter.order.poles))
     expect trial.value.is_near(100.0 * gain, 0.5)
@@ -55,8 +54,7 @@ test "one count at the limit, in a copy that's disputed, is enough to call a cha
   rogue = Packet { channel: :y, time: 1_000_000, counts: [-200_000] }
   analysis = analyze([burst(:x, 1.0), burst(:y, 1.0), burst(:z, 1.0), rogue], 200_000)
   for quantity in Quantity.all {
-    verdicts = Direction.all.map(direction => analysis.peak(quantity, direction).verdict)
-    expect verdicts == [:steady, :clipped, :steady]
+    expect Direction.all.map(direction => analysis.peak(quantity, direction).verdict) == [:steady, :clipped, :steady]
   }
 }
 
@@ -65,7 +63,7 @@ fn analyze_turned(text: Str, azimuth: Azimuth, corner: Choice, order: Order) -> 
   Analysis(Ground(record.timeline, Cleanup { ..Cleanup(record.station), azimuth }), corner, order)
 }
 
-// The model knows only north and east, and takes the ticket's formula as it stands.
+// The model knows only north and east, and works out √(north² + east²) plainly.
 test "a horizontal peak agrees with north and east, and turns with the azimuth" (
   counts: List<[i8; 3]>,
   degrees: u8,
