@@ -112,6 +112,10 @@ pub const sensitive = "Depends on filter"
 pub const suspect = "Suspect record"
 pub const clipped = "Clipped: unreliable"
 
+pub const mexico_city_peaks: List<Text> = [
+  "70.9", "95.9", "24.9", "20.6", "26.6", "4.71", "6.61", "7.80", "0.864",
+]
+
 pub fn mexico_city(change: fn(Str, F64, List<Int>) -> List<Int>) -> Text { altered(:lake, change) }
 
 // An example's text, with new counts for each packet from its channel, time and counts. A packet
@@ -198,6 +202,14 @@ pub fn with_counts(channel: Str, time: F64, first: [Int]) -> Text {
 
 pub fn one_spike(channel: Str, time: Str) -> Text {
   "{channel} has 1 spike at {time} s. If it's a bad count then strike it out in the list of gaps and clipping."
+}
+
+pub fn trimmed_off(channel: Str, time: Str) -> Text {
+  "A larger acceleration than any that's kept was trimmed off on {channel} at {time} s."
+}
+
+pub fn trimmed_hit(channel: Str) -> Text {
+  "{channel} hit the limit in what's trimmed off. The peaks that it feeds are still clipped."
 }
 
 pub fn strike(tab: BrowserTab, channel: Str, from: Str, to: Str) {

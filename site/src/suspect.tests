@@ -1,11 +1,12 @@
-// Good records that are spoiled in one way each, and all that the page and its exports say of them.
+// Good records that are spoiled, and all that the page and its exports say of them.
 import test_tabs { css }
 import ./examples/examples { Example }
 import ./helpers {
   altered, as_rows, by_direction, cautions, clipped, end_caution, enter, export, gapped,
-  mexico_city, one_spike, open_with, peaks_along, sensitive, shifting, steady, strike, suspect,
-  trim, verdicts, with_counts,
+  mexico_city, mexico_city_peaks, one_spike, open_with, peaks_along, sensitive, shifting, steady,
+  strike, suspect, trim, trimmed_hit, trimmed_off, verdicts, with_counts,
 }
+import ./motion/motion { Quantity }
 
 with test_tabs
 
@@ -81,6 +82,10 @@ test "one that ends after the shaking has none, unless its rest is made too long
   expect cautions(tab) == [start_caution(60)]
 }
 
+fn dead(channel: Str) -> Text {
+  "{channel} never changes. If it's disconnected then every peak that it feeds is wrong."
+}
+
 test "a dead channel makes the peaks that it feeds suspect, whichever way the sensor is turned" {
   set_time_limit(120s)
   tab = open_with(mexico_city((channel, _, counts) => {
@@ -92,24 +97,29 @@ test "a dead channel makes the peaks that it feeds suspect, whichever way the se
   enter(tab, "Rotate", "X points, in degrees from north", "27")
   expect peaks_along(tab, "north")[0] == "43.5" and peaks_along(tab, "east")[0] == "85.4"
   expect verdicts(tab) == by_direction(suspect, suspect, steady)
-  expect cautions(tab)
-    == ["X never changes. If it's disconnected then every peak that it feeds is wrong."]
+  expect cautions(tab) == [dead("X")]
 }
+
+const no_times = "The rows have no times. Repeated or lost rows can't be found without times."
 
 test "rows with no times get a caution, which changes no verdict" {
   set_time_limit(180s)
   has_times = each(false, true)
   tab = open_with(as_rows(has_times))
-  expected: List<Text> = if has_times {
-    []
-  } else {
-    ["The rows have no times. Repeated or lost rows can't be found without times."]
-  }
+  expected: List<Text> = if has_times { [] } else { [no_times] }
 
   expect verdicts(tab) == by_direction(steady, steady, steady) and cautions(tab) == expected
   peaks = tab.texts(css(".peak strong"))
   tab.click("Mexico City")
   expect tab.texts(css(".peak strong")) == peaks and tab.count(css(".alert")) == 0
+}
+
+test "rows with no times count twice after a blank line or a note" {
+  set_time_limit(180s)
+  once = as_rows(false)
+  tab = open_with("{once}\n{each("", "# again")}\n{once.lines()[6..].join("\n")}")
+  expect tab.is_visible("Starts at 0 · 280 s at 50 samples a second")
+  expect tab.texts(css(".peak strong")) == mexico_city_peaks and cautions(tab) == [no_times]
 }
 
 test "one garbled count makes the peaks that it feeds suspect, and is listed but left as it is" {
@@ -170,6 +180,23 @@ test "a packet of zeros makes the peaks that it feeds suspect, until it's struck
   strike(tab, "Y", "42", "42.98")
   expect cautions(tab) == [] and peaks_along(tab, "east") == ["74.7", "27.0", "12.7"]
   expect tab.texts(css(".peak[id^=peak-east] .verdict")) == [gapped, shifting, sensitive]
+}
+
+test "a channel's second stuck run shows once its first is struck out" {
+  set_time_limit(180s)
+  tab = open_with(mexico_city((channel, time, counts) => {
+    if "{channel} {time}" is "Y 42" | "Y 60" { List.filled(50, 0) } else { counts }
+  }))
+
+  expect cautions(tab) == [stuck("Y", "42", "42.98")]
+  strike(tab, "Y", "42", "42.98")
+  expect cautions(tab) == [stuck("Y", "60", "60.98")]
+  strike(tab, "Y", "60", "60.98")
+  expect cautions(tab) == [] and tab.texts(css(".sideways strong")) == ["75.5", "27.5", "12.8"]
+  expect tab.texts(css(".sideways .verdict")) == [gapped, shifting, sensitive]
+  expect tab.texts(css(".spread")) == ["21.0 to 32.0", "6.55 to 32.5"]
+  expect Quantity.all.map(quantity => tab.texts(css("#horizontal-{quantity.name} small")).join(""))
+    == ["", "has gaps", "has gaps"]
 }
 
 test "a channel that holds one count from partway is stuck, for as long as it's kept" {
@@ -269,4 +296,43 @@ test "a wrapping channel that hit the limit is clipped, with no caution" {
   tab = open_with(with_counts("Z", 100.0, [524_287, -524_000]))
   expect cautions(tab) == []
   expect verdicts(tab) == by_direction(steady, steady, clipped)
+}
+
+test "with many things wrong, the cautions come by kind, and those on the trim come last" {
+  set_time_limit(180s)
+  tab = open_with(mexico_city((channel, time, counts) => match (channel, "{time}") {
+    ("X", "20") => [50_000] + counts[1..]
+    ("X", "100") => [524_287] + counts[1..]
+    ("Y", _) => counts.map(count => count.clamp(-15_000, 15_000))
+    ("Z", _) => counts.map(_ => 8287)
+    else => counts
+  }))
+
+  trim(tab, "0", "50")
+  expect cautions(tab) == [
+    dead("Z"),
+    one_spike("X", "20"),
+    flat_top("Y", "-15000 and 15000"),
+    stuck("Y", "41.46", "42.08"),
+    Text(end_caution),
+    trimmed_off("X", "100"),
+    trimmed_hit("X"),
+  ]
+  expect tab.texts(css("#headline")) == [
+    "None of the 9 peaks is steady. 3 are clipped, which no filter can repair. 6 are from a suspect record: see the cautions above.",
+  ]
+}
+
+test "the cautions on wraps and stuck runs come together, channel by channel" {
+  set_time_limit(120s)
+  tab = open_with(mexico_city((channel, time, counts) => match "{channel} {time}" {
+    "X 100" => [-262_143, 262_145] + counts[2..]
+    "Y 42" => List.filled(50, 0)
+    "Z 110" => [250_000] + counts[1..]
+    else => counts
+  }))
+
+  expect cautions(tab) == [one_spike("Z", "110"), wraps("X", "100.02"), stuck("Y", "42", "42.98")]
+  expect verdicts(tab) == by_direction(suspect, suspect, suspect)
+  expect tab.texts(css(".sideways .verdict")) == [suspect, suspect, suspect]
 }

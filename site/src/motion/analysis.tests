@@ -25,7 +25,8 @@ test "fast motion is steady, and motion near the corner depends on the filter" {
   expect analysis.peak(:acceleration, :north).index == 4000
   expect analysis.peak(:velocity, :north).value.is_near(100.0 / (tau * 0.5), 0.1)
   expect analysis.peak(:displacement, :north).value.is_near(100.0 / (tau * 0.5).powi(2), 0.1)
-  expect Direction.all.map(direction => analysis.peak(:velocity, direction).verdict) == [:steady, :sensitive, :shifting]
+  expect Direction.all.map(direction => analysis.peak(:velocity, direction).verdict)
+    == [:steady, :sensitive, :shifting]
   for trial in analysis.peak(:acceleration, :up).trials {
     gain = 1.0 / (1.0 + (trial.filter.corner() / 0.25).powi(2 * trial.filter.order.poles))
     expect trial.value.is_near(100.0 * gain, 0.5)
@@ -54,7 +55,8 @@ test "one count at the limit, in a copy that's disputed, is enough to call a cha
   rogue = Packet { channel: :y, time: 1_000_000, counts: [-200_000] }
   analysis = analyze([burst(:x, 1.0), burst(:y, 1.0), burst(:z, 1.0), rogue], 200_000)
   for quantity in Quantity.all {
-    expect Direction.all.map(direction => analysis.peak(quantity, direction).verdict) == [:steady, :clipped, :steady]
+    expect Direction.all.map(direction => analysis.peak(quantity, direction).verdict)
+      == [:steady, :clipped, :steady]
   }
 }
 

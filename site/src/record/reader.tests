@@ -34,6 +34,13 @@ test "a time can be a timestamp in any zone" {
   expect counts(record.timeline, :z) == [none, 3] and record.start == "2027-01-08T14:00:00Z"
 }
 
+test "a timestamp needs its T and its zone" {
+  (when, quoted) =
+    each(("2027-01-08T14:03:20", "2027-01-08T14:03:20"), ("2027-01-08 14:03:20Z", "2027-01-08"))
+  expect refusal(head + "X {when} 1 2")
+    == "5: “{quoted}” isn't a time in seconds, or like 2027-01-08T14:03:20Z."
+}
+
 test "a spreadsheet's rows are read, with times or without" {
   timed = read_record(head + "time\tX\tY\tZ\n0.2\t4\t5\t6\n0\t1\t2\t3")
   expect counts(timed.timeline, :x) == [1, none, 4] and counts(timed.timeline, :z) == [3, none, 6]
@@ -73,6 +80,11 @@ test "commas and semicolons at the end of a station line never change how it's r
   (bare, padded) = ("{line}\n{rest}", "{line}{end}\n{rest}")
   expect refusal(padded) == refusal(bare)
   if refusal(bare) == "accepted" { expect read_record(padded) == read_record(bare) }
+}
+
+test "a station line that a spreadsheet put in quotes is refused" {
+  expect refusal(head + `"station: Lake bed, east",,,`)
+    == "5: This line mixes separators. Write numbers with no commas in them, as in 1250.5."
 }
 
 test "a comma inside a number is refused, and not taken for a separator" {

@@ -1,8 +1,10 @@
 import test_tabs { BrowserTab, css, open_tab, role, wait }
+import ../examples/examples { Example }
 import ../helpers {
   bench_record, both_exports, by_direction, cautions, clipped, drop_record, end_caution, export,
-  gapped, longest_record, mexico_city, one_spike, open_with, packets_at, paste_record, path,
-  peaks_along, rows_in, steady, strike, suspect, trim, verdicts, with_aftershock, with_counts,
+  gapped, longest_record, mexico_city, mexico_city_peaks, one_spike, open_with, packets_at,
+  paste_record, path, peaks_along, rows_in, steady, strike, suspect, trim, trimmed_hit, trimmed_off,
+  verdicts, with_aftershock, with_counts,
 }
 
 with test_tabs
@@ -134,10 +136,6 @@ test "a stretch that makes no sense is refused with what's accepted, and changes
   expect not tab.has_text(css("#strike"), "Give a start") and tab.value("Strike from") == ""
 }
 
-const mexico_city_peaks: List<Text> = [
-  "70.9", "95.9", "24.9", "20.6", "26.6", "4.71", "6.61", "7.80", "0.864",
-]
-
 test "a trim leaves out a lost packet, and stays with your record until it's reset" {
   set_time_limit(180s)
   tab = open_with(mexico_city((_, time, counts) => if time == 130.0 { [] } else { counts }))
@@ -159,6 +157,18 @@ test "a trim leaves out a lost packet, and stays with your record until it's res
   tab.click("Reset all settings")
   expect tab.texts(css(".peak .verdict")) == by_direction(gapped, gapped, gapped)
   expect rows_in(export(tab, "Export record")).size == 7000
+}
+
+test "a channel that's struck out for the whole of a trim's rest is pointed out" {
+  set_time_limit(180s)
+  tab = open_with(Example.lake.text())
+  trim(tab, "2", "125")
+  strike(tab, "Z", "2", "7")
+  expect cautions(tab) == [
+    "Z has no counts in the first 5 s of the trim. Its offset comes from later ones and may be wrong.",
+  ]
+  expect peaks_along(tab, "up") == ["24.9", "4.71", "0.864"]
+  expect verdicts(tab) == by_direction(steady, steady, gapped)
 }
 
 fn trim_fields(tab: BrowserTab) -> List<Text> { [tab.value("Keep from"), tab.value("Keep to")] }
@@ -253,10 +263,6 @@ test "a replay stays within the trim, and a trim that's out of view draws nothin
   expect [path(tab, 0, "trace"), path(tab, 0, "band"), path(tab, 0, "drift")] == ["", "", ""]
 }
 
-fn trimmed_off(channel: Str, time: Str) -> Text {
-  "A larger acceleration than any that's kept was trimmed off on {channel} at {time} s."
-}
-
 test "a spike that's trimmed off changes no verdict, but is pointed out" {
   set_time_limit(180s)
   tab = open_with(with_counts("X", 100.0, [250_000]))
@@ -302,10 +308,7 @@ test "a hit on the limit still counts when it's trimmed off" {
   expect peaks_along(tab, "north")[0] == "70.9"
   expect verdicts(tab) == by_direction(clipped, steady, steady)
   expect flagged_in(export(tab, "Export record")) == []
-  expect cautions(tab) == [
-    trimmed_off("X", "130"),
-    "X hit the limit in what's trimmed off. The peaks that it feeds are still clipped.",
-  ]
+  expect cautions(tab) == [trimmed_off("X", "130"), trimmed_hit("X")]
   expect tab.texts(css("#flaws td")) == ["At the sensor's limit", "X", "130 s", "1", "Show"]
   expect tab.texts(css(".note")) == [clipped]
   trim(tab, "0", "130")

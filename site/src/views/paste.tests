@@ -1,6 +1,10 @@
+import math { pi }
 import test_tabs { css, open_tab, role }
 import ../examples/examples { Example }
-import ../helpers { as_rows, bench_record, enter, export, open_with, paste_record }
+import ../helpers {
+  as_rows, bench_record, both_exports, by_direction, clipped, enter, export, open_with,
+  paste_record, verdicts,
+}
 
 with test_tabs
 
@@ -15,6 +19,26 @@ test "a pasted record gives the peaks that were worked out by hand" {
     expect found[i].is_near(expected, 0.006 * expected)
   }
 
+  expect tab.texts(css("#headline")) == ["All 9 peaks are steady."]
+}
+
+// The exact acceleration, in cm/s², of a displacement of exp(−(t/2)²) cos(10πt) cm.
+fn fast_wobble(t: F64) -> F64 {
+  omega = 10.0 * pi
+  (-t * t / 4.0).exp()
+    * ((t * t / 4.0 - 0.5 - omega * omega) * (omega * t).cos() + t * omega * (omega * t).sin())
+}
+
+test "a low rate shrinks a displacement of 1 cm, which is still steady" {
+  set_time_limit(120s)
+  (rate, samples, peak) = each((31.25, 1250, "0.836"), (200.0, 8000, "0.996"))
+  rows = List.filled_by(samples, i => {
+    count = (fast_wobble(F64(i) / rate - 20.0) / 980.665 * 100_000.0).round().to_int_clamped()
+    "{count} {count} {count}\n"
+  })
+
+  tab = open_with("rate: {rate}\ngain: 100000\nlimit: -524288 524287\nazimuth: 0\n" + rows.join(""))
+  expect tab.texts(css(".peak strong"))[6..] == [peak, peak, peak]
   expect tab.texts(css("#headline")) == ["All 9 peaks are steady."]
 }
 
@@ -40,6 +64,20 @@ test "a gain with spaces in it is refused at its line, but step 2 takes gains th
   tab.click("Cancel")
   enter(tab, "Calibrate", "Counts for one g on X", "1")
   expect export(tab, "Export peaks").has("# gain: 1 16352 16390")
+}
+
+test "a limit with a space in it is read as a lowest and a highest count" {
+  set_time_limit(120s)
+  tab = open_with(Example.lake.text().replace("limit: -524288 524287", "limit: 8 192"))
+  expect both_exports(tab).all(file => file.has("# limit: 8 192"))
+  expect verdicts(tab) == by_direction(clipped, clipped, clipped)
+  expect tab.texts(css(".sideways .verdict")) == [clipped, clipped, clipped]
+}
+
+test "a gain with spaces in it is read as three gains if its pieces are alike" {
+  set_time_limit(120s)
+  tab = open_with(Example.lake.text().replace("gain: 262144 262144 262144", "gain: 268 435 456"))
+  expect both_exports(tab).all(file => file.has("# gain: 268 435 456"))
 }
 
 test "a spreadsheet's CSV is read, though it pads the station's lines" {

@@ -80,6 +80,25 @@ test "a gap that's partly disputed isn't said never to have arrived" {
   ]
 }
 
+test "a leap second overlaps the second after it" {
+  set_time_limit(120s)
+  tab = open_with("""
+    rate: 10
+    gain: 100
+    limit: 99
+    azimuth: 0
+    2016-12-31T23:59:59.9Z 1 2 3
+    2016-12-31T23:59:60.0Z 4 5 6
+    2017-01-01T00:00:00.0Z 7 8 9
+    """)
+  expect tab.is_visible("Starts at 2016-12-31T23:59:59.9Z · 0.2 s at 10 samples a second")
+  expect tab.texts(css("#flaws td")) == [
+    "Filled: copies disagree", "X", "0.1 s", "1", "Show",
+    "Filled: copies disagree", "Y", "0.1 s", "1", "Show",
+    "Filled: copies disagree", "Z", "0.1 s", "1", "Show",
+  ]
+}
+
 test "each gap and clip is listed in order, and can be found on the traces" {
   set_time_limit(120s)
   tab = open_with(bench_record(limit: 10_500, lost: ["Z 30", "Z 31"]) + "Y 3.5 7 7 7")
