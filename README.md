@@ -27,11 +27,13 @@ measured. They're rules of thumb, so a steady peak can still be wrong, and a sus
 | Cut short at the start | Likewise in the resting stretch, which is the first 5 s unless you change it in step 3. Filled samples count here. | A record that begins in a lull after the peak, or that has such a spike. A very short rest can also hide a late start. | A noisy record, or a rest that's so long that it reaches the first waves. |
 | A dead channel | All of the channel's measured counts are the same, or it has none whose copies agree. | A dead channel that flickers by even one count, or one that dies partway through, unless it's then stuck. | A working channel that's too coarse to feel the shaking. |
 
-Three more limits change no verdict:
+Four more limits change no verdict:
 
-- **Rows with no times** are taken to be complete and in order. If they're repeated with no line in
-  between they count twice, and a lost row leaves no mark. Every such record gets a caution, and
-  its list of gaps says that they can't be found.
+- **Rows with no times** are taken to be complete and in order. If they're repeated straight away,
+  or after a blank or `#` line, they count twice, and a lost row leaves no mark. Every such record
+  gets a caution, and its list of gaps says that they can't be found.
+- **A low rate shrinks velocity and displacement,** and they can still be steady. A displacement of
+  1 cm at 5 Hz comes out as 0.996 at 200 samples a second, and as 0.836 at 31.25.
 - **The comparison tries filters only,** and not other fills, rests or azimuths.
 - **Channels aren't resampled.** Each packet is moved to the nearest sample, so two channels can end
   up nearly a sample apart. Only step 1's tally shows that, and only for a move of over a quarter of
@@ -105,7 +107,8 @@ It opens on one of three simulated records. Choose **Paste a record** for your o
 its first count (in seconds, or as an RFC 3339 timestamp) and its counts. Rows of `time, X, Y, Z`
 work too, and so do rows with no times, which are taken to be complete and in order. Commas and
 semicolons at the end of a station line are ignored, even after the name, so a spreadsheet's
-`rate: 100,,,` is read.
+`rate: 100,,,` is read. A station line that a spreadsheet put in quotes is refused. A timestamp
+needs its T and its zone, and a leap second overlaps the second after it.
 
 Write each number with no spaces in it. A `gain` line is refused if its largest gain, ignoring
 signs, is over ten times its smallest, so `gain: 1 677 722` isn't taken for three gains. Gains that
