@@ -8,7 +8,9 @@ import ./views/paste { PasteDialog }
 import ./views/peaks { Peaks }
 import ./views/pipeline { Pipeline }
 import ./views/tables { Flaws, Trials }
-import ./words { cautions, describe_stretch, plain }
+import ./words/cautions { cautions }
+import ./words/numbers { plain }
+import ./words/times { describe_stretch }
 
 view Page() {
   var is_pasting = false

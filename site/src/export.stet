@@ -10,7 +10,9 @@ import ./record/record { Record }
 import ./record/station { Azimuth, Channel, hertz }
 import ./record/strikes { Measured }
 import ./record/timeline { Timeline }
-import ./words { cautions, describe_stretch, describe_strike, of_the_trim, when_and_where }
+import ./words/cautions { cautions }
+import ./words/findings { when_and_where }
+import ./words/times { describe_stretch, describe_strike, of_the_trim }
 
 // A row for each kept sample: its time, nine values, and a flag for each direction.
 pub fn record_csv(record: Record, ground: Ground, analysis: Analysis) -> Text {

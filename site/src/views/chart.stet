@@ -7,7 +7,7 @@ import ../plot/viewport { Viewport }
 import ../record/marks { Span, outside }
 import ../session
 import ../stage { Stage }
-import ../words { figure, plain }
+import ../words/numbers { figure, plain }
 import ./pannable { Pannable, keys }
 import ./peaks { VerdictBadge }
 

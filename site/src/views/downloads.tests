@@ -6,7 +6,7 @@ import ../helpers {
 }
 import ../motion/motion { Quantity }
 import ../motion/rotation { Direction }
-import ../words { figure }
+import ../words/numbers { figure }
 
 with test_tabs
 

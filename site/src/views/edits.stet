@@ -3,7 +3,8 @@ import ../record/station { Channel }
 import ../record/stretch { read_stretch }
 import ../record/strikes { Strike }
 import ../session
-import ../words { describe_strike, plain, time_of }
+import ../words/numbers { plain }
+import ../words/times { describe_strike, time_of }
 
 pub view Edits() {
   <div class="edits">

@@ -5,7 +5,8 @@ import ../motion/motion { Quantity }
 import ../plot/track { position, radius_for, track }
 import ../record/marks { Span, within }
 import ../session
-import ../words { figure, plain, when_and_where }
+import ../words/findings { when_and_where }
+import ../words/numbers { figure, plain }
 import ./peaks { VerdictBadge }
 
 pub view Overhead() {

@@ -1,7 +1,7 @@
 // The box round the traces, which zooms and pans them in time, and follows the pointer.
 import extra/gestures
 import ../session
-import ../words { plain }
+import ../words/numbers { plain }
 
 pub const keys = "Plus and minus zoom, the arrows pan, and Shift with an arrow reads the values."
 

@@ -6,7 +6,8 @@ import ../motion/peak { Peak, Verdict, steady_within }
 import ../motion/rotation { Direction }
 import ../session
 import ../stage { stage_of }
-import ../words { figure, plain }
+import ../words/findings { headline, spread }
+import ../words/numbers { figure, plain }
 
 pub view Peaks() {
   // All nine charts share a scale, so that a steep line always means a sensitive peak.
@@ -18,7 +19,7 @@ pub view Peaks() {
   <section class="panel" aria-labelledby="peaks-title">
     <hgroup>
       <h2 id="peaks-title">"How far can each peak be trusted?"</h2>
-      <p id="headline">{words.headline(session.analysis)}</p>
+      <p id="headline">{headline(session.analysis)}</p>
     </hgroup>
     <div class="quantities">
       for quantity in Quantity.all {
@@ -79,11 +80,7 @@ view PeakCard(peak: Peak, scale: F64) {
 view TrialChart(peak: Peak, scale: F64, chosen: Filter) {
   live tolerance = steady_within / scale * 24.0
 
-  <svg
-    viewBox="-64 -28 128 56"
-    role="img"
-    aria-label="Change with nearby filters: {words.spread(peak)}"
-  >
+  <svg viewBox="-64 -28 128 56" role="img" aria-label="Change with nearby filters: {spread(peak)}">
     <rect x="-64" y={-@tolerance} width="128" height={2.0 * @tolerance} rx="2"/>
     for order in Order.all {
       <polyline class={order.name} points={trial_points(peak, order, chosen, scale)}/>

@@ -2,7 +2,7 @@
 import widgets/tabs
 import ../session
 import ../stage { Stage }
-import ../words { plain }
+import ../words/numbers { plain }
 import ./chart { Chart }
 import ./edits { Edits }
 import ./settings { Settings }

@@ -8,7 +8,7 @@ import ../motion/rotation { Direction }
 import ../record/station { Azimuth, Channel, Gain, azimuth_advice, gain_advice }
 import ../session
 import ../stage { Stage }
-import ../words { figure, plain }
+import ../words/numbers { figure, plain }
 
 pub view Settings(stage: Stage) {
   <div class="settings">

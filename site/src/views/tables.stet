@@ -4,7 +4,7 @@ import ../listings { flaw_rows, trial_rows }
 import ../motion/motion { Quantity }
 import ../motion/rotation { Direction }
 import ../session
-import ../words { figure, plain }
+import ../words/numbers { figure, plain }
 
 pub view Trials() {
   var quantity = Quantity.displacement

@@ -1,0 +1,50 @@
+// What the page says about the peaks.
+import ../motion/analysis { Analysis }
+import ../motion/horizontal { HorizontalPeak }
+import ../motion/peak { Peak }
+import ../record/marks { Span }
+import ../record/timeline { Timeline }
+import ./numbers { percent_change }
+
+// When a horizontal peak comes, counting from the whole record's first sample, and where it points.
+pub fn when_and_where(timeline: Timeline, kept: Span, peak: HorizontalPeak, degrees: Str) -> Text {
+  time = "at {timeline.seconds(kept.from + peak.index).to_fixed(1)} s"
+  if peak.bearing is some(bearing) { "{time} toward {bearing}{degrees}" } else { time }
+}
+
+pub fn spread(peak: Peak) -> Text {
+  low = percent_change(peak.change_to(peak.lowest()))
+  high = percent_change(peak.change_to(peak.highest()))
+  if low == high { "under 1%" } else { "{low} to {high}" }
+}
+
+// What someone who reads nothing else should know about the peaks.
+pub fn headline(analysis: Analysis) -> Text {
+  peaks = analysis.all_peaks()
+  steady = peaks.count(peak => peak.verdict == :steady)
+  clipped = peaks.count(peak => peak.verdict == :clipped)
+  suspect = peaks.count(peak => peak.verdict == :suspect)
+  var text = match steady {
+    9 => "All 9 peaks are steady."
+    0 => "None of the 9 peaks is steady."
+    1 => "1 of the 9 peaks is steady."
+    else => "{steady} of the 9 peaks are steady."
+  }
+
+  if clipped > 0 {
+    text += " {clipped} are clipped, which no filter can repair."
+  }
+
+  if suspect > 0 {
+    text += " {suspect} are from a suspect record: see the cautions above."
+  }
+
+  movers = peaks.filter(peak => peak.verdict is :shifting | :sensitive)
+  if movers.max_by(peak => peak.widest_change()) is some(worst) {
+    among = if clipped + suspect > 0 { " of the rest" } else { "" }
+    name = "{worst.direction.name} {worst.quantity.name}"
+    text += " The most sensitive{among} is {name}: {spread(worst)}."
+  }
+
+  text
+}
