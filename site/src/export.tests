@@ -1,8 +1,7 @@
 import codec
 import sha256
 import ./examples/examples { Example }
-import ./motion/cleanup { Fill }
-import ./motion/ground { Cleanup }
+import ./motion/cleanup { Cleanup, Fill }
 import ./record/marks { Span }
 import ./record/reader { read_record }
 import ./record/strikes { Strike }

@@ -1,9 +1,9 @@
 // The record that's open, the settings that it's processed with, and what comes of them.
 import ./examples/examples { Example }
 import ./motion/analysis { Analysis }
-import ./motion/cleanup { Fill }
+import ./motion/cleanup { Cleanup, Fill, RestSeconds }
 import ./motion/filter { Choice, Order }
-import ./motion/ground { Cleanup, Ground, RestSeconds }
+import ./motion/ground { Ground }
 import ./motion/motion { Motion }
 import ./plot/track { first_movement }
 import ./plot/viewport { Viewport }

@@ -1,6 +1,7 @@
 // The pipeline's steps, as the page shows them.
 import ./motion/analysis { Analysis }
-import ./motion/ground { Cleanup, Ground }
+import ./motion/cleanup { Cleanup }
+import ./motion/ground { Ground }
 import ./motion/motion { Quantity }
 import ./motion/rotation { Direction }
 import ./motion/traces { Traces }

@@ -1,7 +1,7 @@
 // A record with the settings that it's processed with, and what's left of them when its text is
 // edited.
+import ./motion/cleanup { Cleanup }
 import ./motion/filter { Choice, Order }
-import ./motion/ground { Cleanup }
 import ./record/record { Record }
 import ./record/station { Channel }
 

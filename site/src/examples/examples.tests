@@ -1,5 +1,6 @@
 import ../motion/analysis { Analysis }
-import ../motion/ground { Cleanup, Ground }
+import ../motion/cleanup { Cleanup }
+import ../motion/ground { Ground }
 import ../motion/motion { Quantity }
 import ../motion/rotation { Direction }
 import ../record/reader { read_record }

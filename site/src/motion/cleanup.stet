@@ -1,12 +1,38 @@
-// Turns a channel's counts into acceleration in cm/s², with its gaps filled and its offset removed.
+// The settings that a record is cleaned up with, and how they turn a channel's counts into
+// acceleration in cm/s², with its gaps filled and its offset removed.
 import ../record/marks { Span, runs }
-import ../record/station { Gain }
+import ../record/station { Azimuth, Gain, Station }
+import ../record/strikes { Strike }
+import ../record/timeline { Timeline }
 
 pub const standard_gravity = 980.665
 
 pub table Fill | label: Str {
   rest         | "The resting level"
   line         | "A straight line"
+}
+
+pub type RestSeconds = F64 where 0.1 <= it <= 600.0
+pub const rest_advice = "Give a time from 0.1 to 600 seconds."
+
+// `rest_seconds` is how much of the record's start is taken to be at rest, once it's trimmed.
+pub data Cleanup {
+  gains: [Gain; 3],
+  azimuth: Azimuth,
+  rest_seconds: RestSeconds,
+  fill: Fill,
+  trim: Span? = none,
+  strikes: List<Strike> = [],
+}
+
+pub fn Cleanup.new(station: Station) -> Cleanup {
+  Cleanup { gains: station.gains, azimuth: station.azimuth, rest_seconds: 5.0, fill: :rest }
+}
+
+pub fn Cleanup.has_edits(self) -> Bool { @trim is not none or not @strikes.is_empty() }
+
+pub fn Cleanup.kept(self, timeline: Timeline) -> Span {
+  @trim else Span { from: 0, to: timeline.size }
 }
 
 // The mean of what was really measured in the first `samples`, so that no fill can bias it. If

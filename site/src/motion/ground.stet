@@ -2,39 +2,16 @@
 import ../record/flatness { first_stuck_run, flat_tops, never_changes }
 import ../record/marks { Marks, Span, covers }
 import ../record/spikes { spikes }
-import ../record/station { Azimuth, Channel, Gain, Limits, Station }
+import ../record/station { Channel, Gain, Limits }
 import ../record/strikes { Measured, Strike, measured_at }
 import ../record/timeline { Timeline }
 import ../record/wraps { first_wrap }
-import ./cleanup { Fill, calibrate, fill_gaps, resting_level }
+import ./cleanup { Cleanup, Fill, calibrate, fill_gaps, resting_level }
 import ./rotation { Direction, feeds, only_its_sources_matter, rotate, sources }
 import ./traces { Traces, largest }
 import ./whole { Sample, Whole, larger_trimmed_off }
 
 part proofs/ground
-
-pub type RestSeconds = F64 where 0.1 <= it <= 600.0
-pub const rest_advice = "Give a time from 0.1 to 600 seconds."
-
-// `rest_seconds` is how much of the record's start is taken to be at rest, once it's trimmed.
-pub data Cleanup {
-  gains: [Gain; 3],
-  azimuth: Azimuth,
-  rest_seconds: RestSeconds,
-  fill: Fill,
-  trim: Span? = none,
-  strikes: List<Strike> = [],
-}
-
-pub fn Cleanup.new(station: Station) -> Cleanup {
-  Cleanup { gains: station.gains, azimuth: station.azimuth, rest_seconds: 5.0, fill: :rest }
-}
-
-pub fn Cleanup.has_edits(self) -> Bool { @trim is not none or not @strikes.is_empty() }
-
-pub fn Cleanup.kept(self, timeline: Timeline) -> Span {
-  @trim else Span { from: 0, to: timeline.size }
-}
 
 // One channel after each step. Its resting level is `rest` in counts, and `offset` in cm/s².
 type Cleaned {

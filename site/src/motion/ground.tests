@@ -1,5 +1,7 @@
 import ../record/marks { Span }
 import ../record/reader { read_record }
+import ../record/station { Azimuth }
+import ./cleanup { RestSeconds }
 
 // X loses its fourth sample, and Y hits the limit on its fifth.
 const text = """

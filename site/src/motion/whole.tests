@@ -1,6 +1,7 @@
 import ../record/reader { read_record }
 import ../record/strikes { Strike }
-import ./ground { Cleanup, Ground }
+import ./cleanup { Cleanup }
+import ./ground { Ground }
 
 // Samples 2 to 4 are kept. They rest at 100, 0 and 0 counts, and reach 50 cm/s² on Z, where a count
 // is 2 cm/s². On X and Y it's 1.

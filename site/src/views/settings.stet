@@ -1,8 +1,7 @@
 // What each step does, what it found in this record, and its settings.
 import calls
-import ../motion/cleanup { Fill }
+import ../motion/cleanup { Fill, RestSeconds, rest_advice }
 import ../motion/filter { Order, highest_choice, lowest_choice }
-import ../motion/ground { RestSeconds, rest_advice }
 import ../motion/motion { Quantity }
 import ../motion/rotation { Direction }
 import ../record/station { Azimuth, Channel, Gain, azimuth_advice, gain_advice }

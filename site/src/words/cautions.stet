@@ -1,7 +1,8 @@
 // What the page and the exports say is wrong with a record.
 import ../motion/analysis { Analysis }
+import ../motion/cleanup { Cleanup }
 import ../motion/filter { Choice, Order }
-import ../motion/ground { Cleanup, Ground }
+import ../motion/ground { Ground }
 import ../motion/motion { Quantity }
 import ../motion/rotation { Direction, feeds }
 import ../motion/whole { Sample }
