@@ -8,8 +8,9 @@ import ../record/strikes { Measured, Strike, measured_at }
 import ../record/timeline { Timeline }
 import ../record/wraps { wraps_at }
 import ./cleanup { Cleanup }
+import ./cut_short { is_in_last_5_s, still_within }
 import ./filter { Choice, Filter, Order, nearby }
-import ./ground { Ground, is_in_last_5_s, measured_counts, still_within }
+import ./ground { Ground, measured_counts }
 import ./horizontal { HorizontalPeak, first_furthest, furthest, horizontal_marks }
 import ./motion { Motion, Quantity }
 import ./peak { Peak, Trial, is_moved }

@@ -62,14 +62,9 @@ test "a dead channel is noticed, and so is shaking in the resting stretch" {
   expect ground_with(rest_seconds: 600.0).is_rest_disturbed
 }
 
-fn ground_of(packets: Str) -> Ground {
+pub fn ground_of(packets: Str) -> Ground {
   record = read_record("rate: 20\ngain: 980.665\nlimit: 999\nazimuth: 0\n{packets}")
   Ground(record.timeline, Cleanup { ..Cleanup(record.station), rest_seconds: 0.1 })
-}
-
-test "the rest is disturbed if it reaches over a tenth of the strongest shaking" {
-  expect ground_of("11 0 0\n-11 0 0\n0 0 100").is_rest_disturbed
-  expect not ground_of("9 0 0\n-9 0 0\n0 0 100").is_rest_disturbed
 }
 
 test "a channel is mostly filled once over half of it is" {
@@ -81,27 +76,6 @@ test "a channel is mostly filled once over half of it is" {
 test "a gap in the rest doesn't let shaking into the offset" {
   ground = ground_of("X 0 10\nX 0.1 500\nY 0 0 0 1\nZ 0 0 0 1")
   expect rounded(ground.offsets) == [10.0, 0.0, 0.0]
-}
-
-// At 20 samples a second, the last 5 s are 100 samples. X rests at 500.
-test "the end is disturbed if its last 5 s reach over a tenth of the strongest shaking" {
-  (start, still) = ("500 0 0\n500 0 0\n500 0 100\n" + "500 0 0\n".repeat(100), "500 0 0\n")
-  expect ground_of(start + "{each(489, 511)} 0 0\n" + still.repeat(each(0, 99))).is_end_disturbed
-  expect not ground_of(start + "511 0 0\n" + still.repeat(100)).is_end_disturbed
-  expect not ground_of(start + "509 -9 9").is_end_disturbed
-  expect not ground_of(start + "500 0 10").is_end_disturbed
-}
-
-test "a record of under 5 s is all end, but one with no motion isn't cut short" {
-  expect ground_of("0 0 0\n0 0 0\n0 1 0\n0 0 0").is_end_disturbed
-  expect not ground_of("1 2 3\n1 2 3").is_end_disturbed
-}
-
-test "a line that fills a gap at the end isn't shaking" {
-  record = read_record("rate: 10\ngain: 100\nlimit: 999\nazimuth: 0\n0 0 0 0\nX 6 100\n12 0 0 0")
-  ground =
-    Ground(record.timeline, Cleanup { ..Cleanup(record.station), rest_seconds: 0.1, fill: :line })
-  expect ground.counts.lanes[0][90].is_near(50.0, 1e-9) and not ground.is_end_disturbed
 }
 
 fn strike(channel: Channel?, from: Size, to: Size) -> Strike {
