@@ -58,9 +58,11 @@ pub fn flaw_rows(timeline: Timeline, ground: Ground) -> List<FlawRow> {
       rows.push(flaw("At the sensor's limit", channel, clip, timeline))
     }
 
-    for spike in ground.spikes_on(channel) {
-      at = ground.kept.from + spike
-      rows.push(flaw(spike_label, channel, Span { from: at, to: at + 1 }, timeline))
+    for fault in ground.faults_on(channel) {
+      :spikes(indexes) = fault else continue
+      for index in indexes {
+        rows.push(flaw(spike_label, channel, Span { from: index, to: index + 1 }, timeline))
+      }
     }
   }
 

@@ -1,8 +1,8 @@
 // Processes a record with the chosen filter and with each one near it, and compares their peaks.
-import ../record/flatness { is_flat_top, is_stuck, never_changes }
+import ../record/flatness { flat_tops, is_flat_top, is_stuck, never_changes }
 import ../record/marks { Span, covers }
 import ../record/packets { Packet }
-import ../record/spikes { is_spike }
+import ../record/spikes { is_spike, spikes }
 import ../record/station { Azimuth, Channel, Limits, Rate }
 import ../record/strikes { Measured, Strike, measured_at }
 import ../record/timeline { Timeline }

@@ -1,11 +1,9 @@
 // The pipeline up to the filter: from a timeline of counts to the ground's acceleration.
-import ../record/flatness { first_stuck_run, flat_tops, never_changes }
+import ../record/faults { Fault, find_faults }
 import ../record/marks { Marks, Span, covers }
-import ../record/spikes { spikes }
-import ../record/station { Channel, Gain, Limits }
+import ../record/station { Channel, Gain }
 import ../record/strikes { Measured, Strike, measured_at }
 import ../record/timeline { Timeline }
-import ../record/wraps { first_wrap }
 import ./cleanup { Cleanup, Fill, calibrate, fill_gaps, resting_level }
 import ./cut_short { is_moving_at_end, is_moving_at_start }
 import ./rotation { Direction, feeds, only_its_sources_matter, rotate, sources }
@@ -21,16 +19,11 @@ type Cleaned {
   leveled: List<F64>,
   rest: F64,
   offset: F64,
-  spikes: List<Size>,
-  flat_tops: List<i32>,
-  stuck_run: Span?,
-  wrap: Size?,
-  is_dead: Bool,
 }
 
 // `cleanup` has the settings that everything else here was made with. The traces have only the
-// samples that are `kept`, so they and the faults count from the first of those. Marks count from
-// the whole record's first sample, since a hit that's trimmed off is still marked.
+// samples that are `kept`, so they count from the first of those. Marks and faults count from
+// the whole record's first sample.
 pub type Ground {
   pub readonly cleanup: Cleanup,
   pub readonly whole: Whole,
@@ -47,11 +40,7 @@ pub type Ground {
   pub readonly larger_trimmed_off: Sample?,
   channel_marks: [Marks; 3],
   direction_marks: [Marks; 3],
-  spikes: [List<Size>; 3],
-  flat_tops: [List<i32>; 3],
-  stuck_runs: [Span?; 3],
-  wraps: [Size?; 3],
-  dead: [Bool; 3],
+  faults: [List<Fault>; 3],
 }
   claim @counts.size == @kept.size()
     and @calibrated.size == @counts.size
@@ -148,13 +137,8 @@ pub fn Ground.new(timeline: Timeline, cleanup: Cleanup) -> Ground {
 
   // A channel's faults are found from its own measured counts.
   claim every channel: Channel {
-    result.spikes_on(channel) == spikes(measured_counts(timeline, cleanup, channel))
-      and result.flat_tops_on(channel) == flat_tops(measured_counts(timeline, cleanup, channel))
-      and result.stuck_run_on(channel)
-        == first_stuck_run(measured_counts(timeline, cleanup, channel))
-      and result.wrap_on(channel)
-        == first_wrap(measured_counts(timeline, cleanup, channel), timeline.limits)
-      and result.is_dead(channel) == never_changes(measured_counts(timeline, cleanup, channel))
+    result.faults_on(channel)
+      == find_faults(measured_counts(timeline, cleanup, channel), result.kept.from, timeline.limits)
   }
 
   claim result.rest_samples <= result.kept.size()
@@ -176,9 +160,9 @@ pub fn Ground.new(timeline: Timeline, cleanup: Cleanup) -> Ground {
     measured.on(channel)[kept.from..kept.to] == measured_counts(timeline, cleanup, channel)
   }
 
-  x = clean(measured.on(:x)[kept.from..kept.to], :x, timeline.limits, cleanup, rest_samples)
-  y = clean(measured.on(:y)[kept.from..kept.to], :y, timeline.limits, cleanup, rest_samples)
-  z = clean(measured.on(:z)[kept.from..kept.to], :z, timeline.limits, cleanup, rest_samples)
+  x = clean(measured.on(:x)[kept.from..kept.to], :x, cleanup, rest_samples)
+  y = clean(measured.on(:y)[kept.from..kept.to], :y, cleanup, rest_samples)
+  z = clean(measured.on(:z)[kept.from..kept.to], :z, cleanup, rest_samples)
   leveled = Traces(take x.leveled, take y.leveled, take z.leveled)
   rests = [x.rest, y.rest, z.rest]
   Ground {
@@ -205,21 +189,15 @@ pub fn Ground.new(timeline: Timeline, cleanup: Cleanup) -> Ground {
       Marks(timeline, measured, kept, sources(:east, cleanup.azimuth)),
       Marks(timeline, measured, kept, sources(:up, cleanup.azimuth)),
     ],
-    spikes: [take x.spikes, take y.spikes, take z.spikes],
-    flat_tops: [take x.flat_tops, take y.flat_tops, take z.flat_tops],
-    stuck_runs: [x.stuck_run, y.stuck_run, z.stuck_run],
-    wraps: [x.wrap, y.wrap, z.wrap],
-    dead: [x.is_dead, y.is_dead, z.is_dead],
+    faults: [
+      find_faults(measured.on(:x)[kept.from..kept.to], kept.from, timeline.limits),
+      find_faults(measured.on(:y)[kept.from..kept.to], kept.from, timeline.limits),
+      find_faults(measured.on(:z)[kept.from..kept.to], kept.from, timeline.limits),
+    ],
   }
 }
 
-fn clean(
-  measured: [i32?],
-  channel: Channel,
-  limits: Limits,
-  cleanup: Cleanup,
-  rest_samples: Size,
-) -> Cleaned {
+fn clean(measured: [i32?], channel: Channel, cleanup: Cleanup, rest_samples: Size) -> Cleaned {
   claim result.counts.size == measured.size
     and result.calibrated.size == measured.size
     and result.leveled.size == measured.size
@@ -229,18 +207,7 @@ fn clean(
   counts = fill_gaps(measured, rest, cleanup.fill)
   calibrated = counts.map(count => calibrate(count, gain))
   offset = calibrate(rest, gain)
-  Cleaned {
-    leveled: calibrated.map(value => value - offset),
-    counts,
-    calibrated,
-    rest,
-    offset,
-    spikes: spikes(measured),
-    flat_tops: flat_tops(measured),
-    stuck_run: first_stuck_run(measured),
-    wrap: first_wrap(measured, limits),
-    is_dead: never_changes(measured),
-  }
+  Cleaned { leveled: calibrated.map(value => value - offset), counts, calibrated, rest, offset }
 }
 
 // A channel's kept samples, with none where there's no measured count. No more can be kept than the
@@ -259,39 +226,18 @@ pub fn Ground.marks_along(self, direction: Direction) -> read Marks {
   @direction_marks[Int(direction)]
 }
 
-pub fn Ground.spikes_on(self, channel: Channel) -> [Size] { @spikes[Int(channel)] }
-
-pub fn Ground.flat_tops_on(self, channel: Channel) -> [i32] { @flat_tops[Int(channel)] }
-
-pub fn Ground.stuck_run_on(self, channel: Channel) -> Span? { @stuck_runs[Int(channel)] }
-
-pub fn Ground.wrap_on(self, channel: Channel) -> Size? { @wraps[Int(channel)] }
-
-pub fn Ground.is_dead(self, channel: Channel) -> Bool { @dead[Int(channel)] }
+pub fn Ground.faults_on(self, channel: Channel) -> [Fault] { @faults[Int(channel)] }
 
 // Whether the record may have missed this direction's true peaks, even with no count at the limit.
 pub fn Ground.is_suspect(self, direction: Direction) -> Bool {
   claim result
     == (@is_rest_disturbed or @is_end_disturbed or any channel: Channel {
-      feeds(channel, direction, @cleanup.azimuth)
-        and (@is_dead(channel)
-          or not @flat_tops_on(channel).is_empty()
-          or not @spikes_on(channel).is_empty()
-          or @stuck_run_on(channel) is not none
-          or @wrap_on(channel) is not none)
+      feeds(channel, direction, @cleanup.azimuth) and not @faults_on(channel).is_empty()
     })
 
   @is_rest_disturbed
     or @is_end_disturbed
-    or sources(direction, @cleanup.azimuth).any(channel => @has_fault(channel))
-}
-
-fn Ground.has_fault(self, channel: Channel) -> Bool {
-  @is_dead(channel)
-    or not @flat_tops_on(channel).is_empty()
-    or not @spikes_on(channel).is_empty()
-    or @stuck_run_on(channel) is not none
-    or @wrap_on(channel) is not none
+    or sources(direction, @cleanup.azimuth).any(channel => not @faults_on(channel).is_empty())
 }
 
 // Where one of the whole record's samples is in the traces, unless it's trimmed off.

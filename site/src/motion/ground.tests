@@ -57,7 +57,7 @@ test "marks follow a channel into the directions that it feeds, and no others" {
 }
 
 test "a dead channel is noticed, and so is shaking in the resting stretch" {
-  expect Channel.all.filter(channel => ground_with().is_dead(channel)) == [:z]
+  expect Channel.all.filter(channel => ground_with().faults_on(channel).has(:dead)) == [:z]
   expect not ground_with().is_rest_disturbed
   expect ground_with(rest_seconds: 600.0).is_rest_disturbed
 }

@@ -6,7 +6,8 @@ import ../motion/ground { Ground }
 import ../motion/motion { Quantity }
 import ../motion/rotation { Direction, feeds }
 import ../motion/whole { Sample }
-import ../record/marks { Span, covers }
+import ../record/faults { Fault }
+import ../record/marks { covers }
 import ../record/record { Record }
 import ../record/station { Channel }
 import ../record/timeline { Timeline }
@@ -19,32 +20,14 @@ part proofs/cautions
 pub fn cautions(record: Record, ground: Ground) -> List<Text> {
   claim if ground.is_rest_disturbed { result.has(start_caution(ground)) }
   claim if ground.is_end_disturbed { result.has(end_caution) }
-  claim every channel: Channel {
-    if ground.is_dead(channel) { result.has(dead_caution(channel)) }
-  }
 
+  // Each fault has its caution, but for three kinds on a channel that hit the limit.
   claim every channel: Channel {
-    tops = ground.flat_tops_on(channel)
-    if not tops.is_empty() and ground.marks_on(channel).clipped.is_empty() {
-      result.has(flat_top_caution(channel, tops))
-    }
-  }
-
-  claim every channel: Channel {
-    if not ground.spikes_on(channel).is_empty() {
-      result.has(spike_caution(record.timeline, ground, channel))
-    }
-  }
-
-  claim every channel: Channel {
-    if ground.stuck_run_on(channel) is some(run) and ground.marks_on(channel).clipped.is_empty() {
-      result.has(stuck_caution(record.timeline, ground.kept, channel, run))
-    }
-  }
-
-  claim every channel: Channel {
-    if ground.wrap_on(channel) is some(at) and ground.marks_on(channel).clipped.is_empty() {
-      result.has(wrap_caution(record.timeline, ground.kept, channel, at))
+    every fault in ground.faults_on(channel) {
+      if ground.marks_on(channel).clipped.is_empty()
+          or fault is not :flat_tops(_) | :stuck(_) | :wrap(_) {
+        result.has(fault_caution(record.timeline, channel, fault))
+      }
     }
   }
 
@@ -56,37 +39,8 @@ pub fn cautions(record: Record, ground: Ground) -> List<Text> {
     if ground.has_hit_trimmed_off(channel) { result.has(trimmed_hit_caution(channel)) }
   }
 
-  var found = Channel.all.filter(channel => ground.is_dead(channel)).map(dead_caution)
-
-  for channel in Channel.all {
-    if not ground.spikes_on(channel).is_empty() {
-      found.push(spike_caution(record.timeline, ground, channel))
-    }
-  }
-
-  for channel in Channel.all {
-    tops = ground.flat_tops_on(channel)
-    if not tops.is_empty() and ground.marks_on(channel).clipped.is_empty() {
-      found.push(flat_top_caution(channel, tops))
-    }
-  }
-
-  // The cautions after this point only add to those on each channel.
-  prove every channel: Channel {
-    tops = ground.flat_tops_on(channel)
-    if not tops.is_empty() and ground.marks_on(channel).clipped.is_empty() {
-      found.has(flat_top_caution(channel, tops))
-    }
-  }
-
-  // Those on the spikes are there too.
-  prove every channel: Channel {
-    if not ground.spikes_on(channel).is_empty() {
-      found.has(spike_caution(record.timeline, ground, channel))
-    }
-  }
-
-  found += jump_cautions(record.timeline, ground)
+  var found =
+    faults_to_tell(ground).map(((channel, fault)) => fault_caution(record.timeline, channel, fault))
   if ground.is_mostly_filled() {
     found.push(
       "Most of a channel had to be filled. Check the rate and that the times are in seconds."
@@ -115,31 +69,40 @@ pub fn cautions(record: Record, ground: Ground) -> List<Text> {
   found
 }
 
-// On the channels that are stuck or wrap. One that hit the limit is clipped, which says more.
-fn jump_cautions(timeline: Timeline, ground: Ground) -> List<Text> {
-  var found = List<Text>()
+// The faults that get a caution, by rank and then by channel.
+fn faults_to_tell(ground: Ground) -> List<(Channel, Fault)> {
+  var found = List<(Channel, Fault)>()
   for channel in Channel.all {
-    if not ground.marks_on(channel).clipped.is_empty() { continue }
-    if ground.stuck_run_on(channel) is some(run) {
-      found.push(stuck_caution(timeline, ground.kept, channel, run))
-    }
-
-    if ground.wrap_on(channel) is some(at) {
-      found.push(wrap_caution(timeline, ground.kept, channel, at))
+    has_hit = not ground.marks_on(channel).clipped.is_empty()
+    for fault in ground.faults_on(channel) {
+      if not (has_hit and is_silenced_by_a_hit(fault)) { found.push((channel, fault)) }
     }
   }
 
-  found
+  found.sorted_by(((_, fault)) => rank(fault))
 }
 
-fn spike_caution(timeline: Timeline, ground: Ground, channel: Channel) -> Text {
-  spikes = ground.spikes_on(channel)
-  first = time_of(timeline, ground.kept.from + spikes[0])
-  if spikes.size == 1 {
-    "{channel.label} has 1 spike at {first}. If it's a bad count then strike it out in the list of gaps and clipping."
-  } else {
-    "{channel.label} has {spikes.size} spikes. The first is at {first}. If they're bad counts then strike them out in the list of gaps and clipping."
+// A hit can look like any of these, and calling the peaks clipped says more.
+fn is_silenced_by_a_hit(fault: Fault) -> Bool { fault is :flat_tops(_) | :stuck(_) | :wrap(_) }
+
+table rank(fault: Fault) -> Int {
+  :dead                 => 0
+  :spikes(_)            => 1
+  :flat_tops(_)         => 2
+  :stuck(_) or :wrap(_) => 3
+}
+
+fn fault_caution(timeline: Timeline, channel: Channel, fault: Fault) -> Text {
+  what = match fault {
+    :dead => "never changes. If it's disconnected then every peak that it feeds is wrong."
+    :spikes([only]) => "has 1 spike at {time_of(timeline, only)}. If it's a bad count then strike it out in the list of gaps and clipping."
+    :spikes(indexes) => "has {indexes.size} spikes. The first is at {time_of(timeline, indexes[0])}. If they're bad counts then strike them out in the list of gaps and clipping."
+    :flat_tops(counts) => "has a flat top at {counts.map(count => "{count}").join(" and ")} counts. It may have clipped there. Check the limit."
+    :stuck(run) => "is stuck {describe_stretch(timeline, run)}. If the logger padded a dropout there then strike it out in step 1."
+    :wrap(index) => "wraps at {time_of(timeline, index)}. It may have passed the limit there and come round from the other end."
   }
+
+  "{channel.label} {what}"
 }
 
 fn trimmed_peak_caution(timeline: Timeline, sample: Sample) -> Text {
@@ -148,24 +111,6 @@ fn trimmed_peak_caution(timeline: Timeline, sample: Sample) -> Text {
 
 fn trimmed_hit_caution(channel: Channel) -> Text {
   "{channel.label} hit the limit in what's trimmed off. The peaks that it feeds are still clipped."
-}
-
-fn flat_top_caution(channel: Channel, tops: [i32]) -> Text {
-  counts = tops.map(count => "{count}").join(" and ")
-  "{channel.label} has a flat top at {counts} counts. It may have clipped there. Check the limit."
-}
-
-fn stuck_caution(timeline: Timeline, kept: Span, channel: Channel, run: Span) -> Text {
-  stretch = describe_stretch(timeline, Span { from: kept.from + run.from, to: kept.from + run.to })
-  "{channel.label} is stuck {stretch}. If the logger padded a dropout there then strike it out in step 1."
-}
-
-fn wrap_caution(timeline: Timeline, kept: Span, channel: Channel, at: Size) -> Text {
-  "{channel.label} wraps at {time_of(timeline, kept.from + at)}. It may have passed the limit there and come round from the other end."
-}
-
-fn dead_caution(channel: Channel) -> Text {
-  "{channel.label} never changes. If it's disconnected then every peak that it feeds is wrong."
 }
 
 fn start_caution(ground: Ground) -> Text {

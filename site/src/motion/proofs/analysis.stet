@@ -197,7 +197,7 @@ pub proof fn a_flat_top_is_never_reliable(
   }
 
   if Ground(timeline, cleanup) returns ground {
-    prove ground.flat_tops_on(channel).has(count)
+    prove flat_tops(measured_counts(timeline, cleanup, channel)).has(count)
     prove ground.is_suspect(direction)
   }
 }
@@ -222,7 +222,8 @@ pub proof fn a_spike_is_never_reliable(
 
   if Ground(timeline, cleanup) returns ground {
     // The spike is found, which makes each direction that it feeds suspect.
-    prove ground.spikes_on(channel).has(index) and ground.is_suspect(direction)
+    prove spikes(measured_counts(timeline, cleanup, channel)).has(index)
+    prove ground.is_suspect(direction)
   }
 }
 
@@ -360,27 +361,21 @@ pub proof fn only_a_fault_makes_a_peak_suspect(
 
   if Ground(timeline, cleanup) returns ground and has_still_ends(timeline, ground) {
     prove every channel: Channel {
-      if ground.flat_tops_on(channel).first() is some(count) {
-        ground.flat_tops_on(channel).has(count)
-          and is_flat_top(measured_counts(timeline, cleanup, channel), count)
+      counts = measured_counts(timeline, cleanup, channel)
+      if flat_tops(counts).first() is some(count) {
+        flat_tops(counts).has(count) and is_flat_top(counts, count)
       }
     }
 
     prove every channel: Channel {
-      if feeds(channel, direction, cleanup.azimuth) {
-        ground.flat_tops_on(channel).is_empty() and not ground.is_dead(channel)
+      counts = measured_counts(timeline, cleanup, channel)
+      if spikes(counts).first() is some(place) {
+        spikes(counts).has(place) and is_spike(counts, place)
       }
     }
 
     prove every channel: Channel {
-      if ground.spikes_on(channel).first() is some(index) {
-        ground.spikes_on(channel).has(index)
-          and is_spike(measured_counts(timeline, cleanup, channel), index)
-      }
-    }
-
-    prove every channel: Channel {
-      if feeds(channel, direction, cleanup.azimuth) { ground.spikes_on(channel).is_empty() }
+      if feeds(channel, direction, cleanup.azimuth) { ground.faults_on(channel).is_empty() }
     }
 
     what_is_not_still_is_shaking(ground)

@@ -17,23 +17,9 @@ pub proof fn a_suspect_peak_is_explained(
     (ground.is_rest_disturbed and said.has(start_caution(ground)))
       or (ground.is_end_disturbed and said.has(end_caution))
       or any channel: Channel {
-        tops = ground.flat_tops_on(channel)
-        feeds(channel, direction, cleanup.azimuth)
-          and ((ground.is_dead(channel) and said.has(dead_caution(channel)))
-            or (not ground.spikes_on(channel).is_empty()
-              and if spike_caution(record.timeline, ground, channel) returns caution {
-                said.has(caution)
-              })
-            or (ground.stuck_run_on(channel) is some(run)
-              and if stuck_caution(record.timeline, ground.kept, channel, run) returns caution {
-                said.has(caution)
-              })
-            or (ground.wrap_on(channel) is some(at)
-              and if wrap_caution(record.timeline, ground.kept, channel, at) returns caution {
-                said.has(caution)
-              })
-            or (not tops.is_empty()
-              and if flat_top_caution(channel, tops) returns caution { said.has(caution) }))
+        feeds(channel, direction, cleanup.azimuth) and any fault in ground.faults_on(channel) {
+          if fault_caution(record.timeline, channel, fault) returns caution { said.has(caution) }
+        }
       }
   }
 
