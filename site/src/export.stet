@@ -3,8 +3,8 @@ import ./motion/analysis { Analysis }
 import ./motion/ground { Ground }
 import ./motion/horizontal { HorizontalPeak }
 import ./motion/motion { Quantity }
-import ./motion/peak { Verdict }
 import ./motion/rotation { Direction, feeds, sources }
+import ./motion/verdict { Judged }
 import ./record/marks { is_clipped, is_filled }
 import ./record/record { Record }
 import ./record/station { Azimuth, Channel, hertz }
@@ -98,10 +98,10 @@ pub fn peaks_csv(record: Record, ground: Ground, analysis: Analysis) -> Text {
   var text = preamble(record, ground, analysis)
   text += "quantity,direction,corner_hz,poles,is_chosen,peak,verdict\n"
   for peak in analysis.all_peaks() {
-    for trial in peak.trials {
+    for trial in peak.judged.trials {
       filter =
         "{trial.filter.corner()},{trial.filter.order.poles},{trial.filter == analysis.filter}"
-      text += "{peak.quantity.name},{peak.direction.name},{filter},{trial.value.to_fixed(6)},{peak.verdict.name}\n"
+      text += "{peak.quantity.name},{peak.direction.name},{filter},{trial.value.to_fixed(6)},{peak.judged.verdict.name}\n"
     }
   }
 
@@ -154,10 +154,8 @@ fn notes(record: Record, ground: Ground, analysis: Analysis) -> List<Text> {
 
   for caution in cautions(record, ground) { lines.push("caution: {caution}") }
   for peak in analysis.all_peaks() {
-    judged = judgment(peak.verdict, peak.hides_gaps())
-    lines.push(
-      "peak {peak.direction.name} {peak.quantity.name}: {peak.value.to_fixed(6)} - {judged}"
-    )
+    name = "{peak.direction.name} {peak.quantity.name}"
+    lines.push("peak {name}: {peak.judged.value.to_fixed(6)} - {judgment(peak.judged)}")
   }
 
   for quantity in Quantity.all {
@@ -168,13 +166,13 @@ fn notes(record: Record, ground: Ground, analysis: Analysis) -> List<Text> {
 }
 
 fn horizontal_note(timeline: Timeline, ground: Ground, peak: HorizontalPeak) -> Text {
-  place = when_and_where(timeline, ground.kept, peak, " degrees")
-  judged = judgment(peak.verdict, peak.hides_gaps())
-  "peak horizontal {peak.quantity.name}: {peak.value.to_fixed(6)} {place} - {judged}"
+  size = peak.judged.value.to_fixed(6)
+  when = when_and_where(timeline, ground.kept, peak, " degrees")
+  "peak horizontal {peak.quantity.name}: {size} {when} - {judgment(peak.judged)}"
 }
 
-fn judgment(verdict: Verdict, hides_gaps: Bool) -> Text {
-  "{verdict.label}{if hides_gaps { " - Has filled gaps" } else { "" }}"
+fn judgment(judged: Judged) -> Text {
+  "{judged.verdict.label}{if judged.hides_gaps() { " - Has filled gaps" } else { "" }}"
 }
 
 // A station's name comes from outside, so it mustn't be able to start a cell that holds a formula.

@@ -13,9 +13,9 @@ pub data TrialRow { corner: F64, poles: Int, north: F64, east: F64, up: F64, is_
 pub TrialRow is fields.Fields
 
 pub fn trial_rows(analysis: Analysis, quantity: Quantity) -> List<TrialRow> {
-  north = analysis.peak(quantity, :north).trials
-  east = analysis.peak(quantity, :east).trials
-  up = analysis.peak(quantity, :up).trials
+  north = analysis.peak(quantity, :north).judged.trials
+  east = analysis.peak(quantity, :east).judged.trials
+  up = analysis.peak(quantity, :up).judged.trials
   List.filled_by(north.size, i => TrialRow {
     corner: north[i].filter.corner(),
     poles: north[i].filter.order.poles,

@@ -21,7 +21,7 @@ fn error_in(example: Example, direction: Direction) -> F64 {
     worst = max(worst, (found - truth.displacement(F64(i) / F64(scene.rate))).abs())
   }
 
-  worst / analysis.peak(:displacement, direction).value
+  worst / analysis.peak(:displacement, direction).judged.value
 }
 
 test "from text to displacement, the lake bed's true motion is recovered" {
@@ -35,7 +35,7 @@ test "so is the coast's, through a turned sensor and a patchy link" {
 fn verdicts_by_quantity(example: Example) -> List<Text> {
   analysis = analyze(example, 7)
   Quantity.all.map(quantity => {
-    Direction.all.map(direction => analysis.peak(quantity, direction).verdict.name).join(" ")
+    Direction.all.map(direction => analysis.peak(quantity, direction).judged.verdict.name).join(" ")
   })
 }
 

@@ -13,9 +13,10 @@ import ./filter { Choice, Filter, Order, nearby }
 import ./ground { Ground, measured_counts }
 import ./horizontal { HorizontalPeak, first_furthest, furthest, horizontal_marks }
 import ./motion { Motion, Quantity }
-import ./peak { Peak, Trial, is_moved }
+import ./peak { Peak }
 import ./rotation { Direction, feeds }
 import ./traces { largest }
+import ./verdict { Trial, is_moved }
 
 part proofs/analysis
 part proofs/horizontal
@@ -87,17 +88,18 @@ pub fn Analysis.new(ground: Ground, corner: Choice, order: Order) -> Analysis {
       marks = ground.marks_along(direction)
       peak.quantity == quantity
         and peak.direction == direction
-        and identical(peak.value, largest(result.motion.of(quantity).lanes[Int(direction)]))
-        and (peak.verdict == :clipped) == not marks.clipped.is_empty()
-        and (peak.verdict != :steady or marks.filled.is_empty())
-        and (peak.verdict == :gapped or peak.hides_gaps()) == not marks.filled.is_empty()
+        and identical(peak.judged.value, largest(result.motion.of(quantity).lanes[Int(direction)]))
+        and (peak.judged.verdict == :clipped) == not marks.clipped.is_empty()
+        and (peak.judged.verdict != :steady or marks.filled.is_empty())
+        and (peak.judged.verdict == :gapped or peak.judged.hides_gaps())
+          == not marks.filled.is_empty()
     }
   }
 
   // Unless it's clipped, it's suspect just when its direction is.
   claim every quantity: Quantity {
     every direction: Direction {
-      verdict = result.peak(quantity, direction).verdict
+      verdict = result.peak(quantity, direction).judged.verdict
       verdict == :clipped or (verdict == :suspect) == ground.is_suspect(direction)
     }
   }
@@ -105,7 +107,7 @@ pub fn Analysis.new(ground: Ground, corner: Choice, order: Order) -> Analysis {
   // It's compared with what that same peak comes to with each of the 14 nearby filters.
   claim every quantity: Quantity {
     every direction: Direction {
-      trials = result.peak(quantity, direction).trials
+      trials = result.peak(quantity, direction).judged.trials
       trials.size == 14 and every i, trial in trials {
         trial.filter == nearby(corner)[i]
           and identical(trial.value, peak_with(trial.filter, ground, quantity, direction))
@@ -118,25 +120,25 @@ pub fn Analysis.new(ground: Ground, corner: Choice, order: Order) -> Analysis {
     peak = result.horizontal_peak(quantity)
     sensed = Motion(ground.leveled, ground.hertz, result.filter)
     peak.quantity == quantity
-      and identical(peak.value, furthest(result.motion.of(quantity)))
+      and identical(peak.judged.value, furthest(result.motion.of(quantity)))
       and peak.index == first_furthest(sensed.of(quantity))
   }
 
   // It has the marks and faults of both north and east.
   claim every quantity: Quantity {
-    peak = result.horizontal_peak(quantity)
+    judged = result.horizontal_peak(quantity).judged
     (north, east) = (ground.marks_along(:north), ground.marks_along(:east))
     has_gaps = not (north.filled.is_empty() and east.filled.is_empty())
-    (peak.verdict == :clipped) == not (north.clipped.is_empty() and east.clipped.is_empty())
-      and (peak.verdict == :clipped
-        or (peak.verdict == :suspect) == (ground.is_suspect(:north) or ground.is_suspect(:east)))
-      and not (peak.verdict == :steady and has_gaps)
-      and (peak.verdict == :gapped or peak.hides_gaps()) == has_gaps
+    (judged.verdict == :clipped) == not (north.clipped.is_empty() and east.clipped.is_empty())
+      and (judged.verdict == :clipped
+        or (judged.verdict == :suspect) == (ground.is_suspect(:north) or ground.is_suspect(:east)))
+      and not (judged.verdict == :steady and has_gaps)
+      and (judged.verdict == :gapped or judged.hides_gaps()) == has_gaps
   }
 
   // It's compared with the horizontal peak that each of the 14 nearby filters gives.
   claim every quantity: Quantity {
-    trials = result.horizontal_peak(quantity).trials
+    trials = result.horizontal_peak(quantity).judged.trials
     trials.size == 14 and every i, trial in trials {
       trial.filter == nearby(corner)[i]
         and identical(trial.value, horizontal_peak_with(trial.filter, ground, quantity))
@@ -190,14 +192,14 @@ pub fn Analysis.new(ground: Ground, corner: Choice, order: Order) -> Analysis {
 
 fn peaks_of(quantity: Quantity, motion: Motion, runs: [Run], ground: Ground) -> [Peak; 3] {
   claim every direction: Direction {
-    trials = result[Int(direction)].trials
+    trials = result[Int(direction)].judged.trials
     trials.size == runs.size and every i, trial in trials {
       trial.filter == runs[i].filter and identical(trial.value, runs[i].peak(quantity, direction))
     }
   }
 
   claim every direction: Direction {
-    verdict = result[Int(direction)].verdict
+    verdict = result[Int(direction)].judged.verdict
     verdict == :clipped or (verdict == :suspect) == ground.is_suspect(direction)
   }
 
@@ -234,7 +236,7 @@ fn horizontal_peak_of(
   runs: [Run],
   ground: Ground,
 ) -> HorizontalPeak {
-  claim result.trials.size == runs.size and every i, trial in result.trials {
+  claim result.judged.trials.size == runs.size and every i, trial in result.judged.trials {
     trial.filter == runs[i].filter
       and identical(trial.value, runs[i].horizontal_peaks[Int(quantity)])
   }

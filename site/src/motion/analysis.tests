@@ -1,7 +1,7 @@
 import math { tau }
 import ../helpers { bench_record }
 import ../record/reader { read_record }
-import ./peak { Verdict }
+import ./verdict { Verdict }
 
 // A burst of 100 cm/s² that lasts a few minutes. A count is 0.001 cm/s².
 fn burst(channel: Channel, frequency: F64) -> Packet {
@@ -21,13 +21,13 @@ fn analyze(packets: [Packet], limit: i32) -> Analysis {
 
 test "fast motion is steady, and motion near the corner depends on the filter" {
   analysis = analyze([burst(:x, 0.5), burst(:y, 0.125), burst(:z, 0.25)], 200_000)
-  expect analysis.peak(:acceleration, :north).value.is_near(100.0, 0.1)
+  expect analysis.peak(:acceleration, :north).judged.value.is_near(100.0, 0.1)
   expect analysis.peak(:acceleration, :north).index == 4000
-  expect analysis.peak(:velocity, :north).value.is_near(100.0 / (tau * 0.5), 0.1)
-  expect analysis.peak(:displacement, :north).value.is_near(100.0 / (tau * 0.5).powi(2), 0.1)
-  expect Direction.all.map(direction => analysis.peak(:velocity, direction).verdict)
+  expect analysis.peak(:velocity, :north).judged.value.is_near(100.0 / (tau * 0.5), 0.1)
+  expect analysis.peak(:displacement, :north).judged.value.is_near(100.0 / (tau * 0.5).powi(2), 0.1)
+  expect Direction.all.map(direction => analysis.peak(:velocity, direction).judged.verdict)
     == [:steady, :sensitive, :shifting]
-  for trial in analysis.peak(:acceleration, :up).trials {
+  for trial in analysis.peak(:acceleration, :up).judged.trials {
     gain = 1.0 / (1.0 + (trial.filter.corner() / 0.25).powi(2 * trial.filter.order.poles))
     expect trial.value.is_near(100.0 * gain, 0.5)
   }
@@ -36,8 +36,8 @@ test "fast motion is steady, and motion near the corner depends on the filter" {
 test "the band is the range of the nearby filters at each sample" {
   analysis = analyze([burst(:x, 0.5), burst(:y, 0.125), burst(:z, 0.25)], 200_000)
   peak = analysis.peak(:acceleration, :east)
-  expect analysis.lowest.of(:acceleration).lanes[1][4000] == peak.lowest()
-  expect analysis.highest.of(:acceleration).lanes[1][4000] == peak.highest()
+  expect analysis.lowest.of(:acceleration).lanes[1][4000] == peak.judged.lowest()
+  expect analysis.highest.of(:acceleration).lanes[1][4000] == peak.judged.highest()
 }
 
 test "that holds for every quantity and direction" {
@@ -55,7 +55,7 @@ test "one count at the limit, in a copy that's disputed, is enough to call a cha
   rogue = Packet { channel: :y, time: 1_000_000, counts: [-200_000] }
   analysis = analyze([burst(:x, 1.0), burst(:y, 1.0), burst(:z, 1.0), rogue], 200_000)
   for quantity in Quantity.all {
-    expect Direction.all.map(direction => analysis.peak(quantity, direction).verdict)
+    expect Direction.all.map(direction => analysis.peak(quantity, direction).judged.verdict)
       == [:steady, :clipped, :steady]
   }
 }
@@ -81,18 +81,19 @@ test "a horizontal peak agrees with north and east, and turns with the azimuth" 
     (peak, other) = (analysis.horizontal_peak(quantity), turned.horizontal_peak(quantity))
     [north, east, _] = analysis.motion.of(quantity).lanes
     sizes = List.filled_by(north.size, i => (north[i] * north[i] + east[i] * east[i]).sqrt())
-    expect peak.value.is_near(sizes.max() else 0.0, 1e-14 * peak.value)
-    expect sizes.find_where(size => size >= 0.999_999_99 * peak.value) == peak.index
-    expect peak.value >= analysis.peak(quantity, :north).value
-      and peak.value >= analysis.peak(quantity, :east).value
-    expect (peak.bearing is none) == (peak.value.to_fixed(6) == "0.000000")
+    expect peak.judged.value.is_near(sizes.max() else 0.0, 1e-14 * peak.judged.value)
+    expect sizes.find_where(size => size >= 0.999_999_99 * peak.judged.value) == peak.index
+    expect peak.judged.value >= analysis.peak(quantity, :north).judged.value
+      and peak.judged.value >= analysis.peak(quantity, :east).judged.value
+    expect (peak.bearing is none) == (peak.judged.value.to_fixed(6) == "0.000000")
     if peak.bearing is some(bearing) {
       angle = F64(bearing).to_radians()
       along = north[peak.index] * angle.cos() + east[peak.index] * angle.sin()
-      expect along >= peak.value * 0.501.to_radians().cos()
+      expect along >= peak.judged.value * 0.501.to_radians().cos()
     }
 
-    expect other.value.is_near(peak.value, 1e-9 * peak.value) and other.index == peak.index
+    expect other.judged.value.is_near(peak.judged.value, 1e-9 * peak.judged.value)
+      and other.index == peak.index
     expect other.bearing == peak.bearing.map(bearing => (bearing + turn) % 360)
   }
 }
@@ -114,19 +115,19 @@ test "a horizontal peak is judged by what the nearby filters make of that same p
   slow = burst(:y, 0.125)
   faint = Packet { ..slow, counts: slow.counts.map(count => count / 10) }
   analysis = analyze([burst(:x, 0.5), faint, burst(:z, 0.25)], 200_000)
-  expect analysis.peak(:acceleration, :east).verdict == :sensitive
-  expect Quantity.all.map(quantity => analysis.horizontal_peak(quantity).verdict)
+  expect analysis.peak(:acceleration, :east).judged.verdict == :sensitive
+  expect Quantity.all.map(quantity => analysis.horizontal_peak(quantity).judged.verdict)
     == [:steady, :steady, :sensitive]
   peak = analysis.horizontal_peak(:acceleration)
-  expect peak.trials.map(trial => trial.filter) == nearby(7)
-  for trial in peak.trials {
+  expect peak.judged.trials.map(trial => trial.filter) == nearby(7)
+  for trial in peak.judged.trials {
     (corner, power) = (trial.filter.corner(), 2 * trial.filter.order.poles)
     north = 100.0 / (1.0 + (corner / 0.5).powi(power))
     east = 10.0 / (1.0 + (corner / 0.125).powi(power))
     expect trial.value.is_near(north.hypot(east), 0.05)
   }
 
-  expect peak.lowest().is_near(97.5, 0.1) and peak.highest().is_near(100.5, 0.1)
+  expect peak.judged.lowest().is_near(97.5, 0.1) and peak.judged.highest().is_near(100.5, 0.1)
 }
 
 // Each record has a gap: a lost packet, the last sample of the spike's, or the hit that's disputed.
@@ -143,8 +144,8 @@ test "a hit, a fault or a gap on X or Y counts against a horizontal peak, and no
     analysis = analyze_turned(text, azimuth, 7, :steep)
     for quantity in Quantity.all {
       peak = analysis.horizontal_peak(quantity)
-      expect peak.verdict == if channel == :z { :steady } else { verdict }
-      expect peak.hides_gaps() == (channel != :z and verdict != :gapped)
+      expect peak.judged.verdict == if channel == :z { :steady } else { verdict }
+      expect peak.judged.hides_gaps() == (channel != :z and verdict != :gapped)
     }
   }
 }

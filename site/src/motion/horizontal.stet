@@ -3,8 +3,8 @@ import ../record/marks { Marks, covers }
 import ../record/station { Azimuth }
 import ./ground { Ground }
 import ./motion { Quantity }
-import ./peak { Trial, Verdict, is_moved, judge }
 import ./traces { Traces, largest }
+import ./verdict { Judged, Trial }
 
 // Rounding in the filter can part two sizes that should be equal by up to about this share.
 const tied_within = 1e-8
@@ -18,19 +18,10 @@ pub type Bearing = Int where 0 <= it < 360
 // `index` counts from the first kept sample.
 pub type HorizontalPeak {
   pub readonly quantity: Quantity,
-  pub readonly value: F64,
   pub readonly index: Size,
   pub readonly bearing: Bearing?,
-  pub readonly trials: List<Trial>,
-  pub readonly verdict: Verdict,
-  has_gaps: Bool,
+  pub readonly judged: Judged,
 }
-  // The nearby filters decide its verdict just as they do a card's.
-  claim @verdict != :steady or not is_moved(@value, @trials, 0.1)
-  claim (@verdict is :clipped | :suspect)
-    or (@verdict == :sensitive) == is_moved(@value, @trials, 0.3)
-  claim (@verdict is :clipped | :suspect | :sensitive)
-    or (@verdict == :shifting) == is_moved(@value, @trials, 0.1)
 
 // `rotated` and `unrotated` are the same motion, along north and east and along X and Y. The sample
 // is picked from the second, or else rounding would let the azimuth decide a close race, and swing
@@ -44,28 +35,15 @@ pub fn HorizontalPeak.new(
   marks: Marks,
   is_suspect: Bool,
 ) -> HorizontalPeak {
-  claim result.quantity == quantity and identical(result.trials, trials)
-  claim identical(result.value, furthest(rotated)) and result.index == first_furthest(unrotated)
-  claim (result.bearing is none) == (result.value < least_shown)
-  claim (result.verdict == :clipped) == not marks.clipped.is_empty()
-  claim (result.verdict == :suspect) == (is_suspect and marks.clipped.is_empty())
-  claim (result.verdict == :gapped or result.hides_gaps()) == not marks.filled.is_empty()
-  claim result.verdict != :steady or marks.filled.is_empty()
+  claim result.quantity == quantity and result.index == first_furthest(unrotated)
+  claim identical(result.judged, Judged(furthest(rotated), trials, marks, is_suspect))
+  claim (result.bearing is none) == (result.judged.value < least_shown)
 
   value = furthest(rotated)
   index = first_furthest(unrotated)
   bearing = if value < least_shown { none } else { some(bearing_at(unrotated, index, azimuth)) }
-  verdict = judge(value, trials, marks, is_suspect)
-  has_gaps = not marks.filled.is_empty()
-  HorizontalPeak { quantity, value, index, bearing, trials, verdict, has_gaps }
+  HorizontalPeak { quantity, index, bearing, judged: Judged(value, trials, marks, is_suspect) }
 }
-
-// Whether it has filled gaps that its verdict doesn't mention, because there's something worse.
-pub fn HorizontalPeak.hides_gaps(self) -> Bool { @has_gaps and @verdict != :gapped }
-
-pub fn HorizontalPeak.lowest(self) -> F64 { @trials.map(trial => trial.value).min() else @value }
-
-pub fn HorizontalPeak.highest(self) -> F64 { @trials.map(trial => trial.value).max() else @value }
 
 // Horizontal motion is made from north and east, so it has the marks of both, and none of up's.
 pub fn horizontal_marks(ground: Ground) -> Marks {

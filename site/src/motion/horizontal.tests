@@ -8,7 +8,7 @@ fn peak_of(take x: List<F64>, take y: List<F64>, azimuth: Azimuth) -> Horizontal
 
 test "the peak needn't come when north's or east's does, and up has no part in it" {
   peak = peak_of([4.5, -3.0, 0.0], [0.0, 4.0, -4.5], 0.0)
-  expect peak.value == 5.0 and peak.index == 1 and peak.bearing == 127
+  expect peak.judged.value == 5.0 and peak.index == 1 and peak.bearing == 127
 }
 
 test "a bearing runs clockwise from north, from 0 to 359" {
@@ -37,6 +37,6 @@ test "a tie goes to the earliest sample, even if rounding has parted them" {
 
 test "a peak that's zero, or is written as zero, has no bearing" {
   peak = peak_of([0.0, 0.0], [0.0, -0.0], 27.0)
-  expect peak.value == 0.0 and peak.index == 0 and peak.bearing is none
+  expect peak.judged.value == 0.0 and peak.index == 0 and peak.bearing is none
   expect peak_of([4e-7], [0.0], 27.0).bearing is none and peak_of([6e-7], [0.0], 27.0).bearing == 27
 }

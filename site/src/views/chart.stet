@@ -114,8 +114,8 @@ view Caption(stage: Stage, lane: Size) {
     <strong>{stage.lane_name(lane)}</strong>
     if stage.quantity is some(quantity) {
       peak = session.analysis.peak(quantity, Direction.all[lane])
-      <span class="peak-value">"peak {figure(peak.value)} {stage.unit}"</span>
-      <VerdictBadge verdict={peak.verdict}/>
+      <span class="peak-value">"peak {figure(peak.judged.value)} {stage.unit}"</span>
+      <VerdictBadge verdict={peak.judged.verdict}/>
     } else {
       <span class="peak-value">{stage.unit}</span>
     }

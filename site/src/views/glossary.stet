@@ -1,4 +1,4 @@
-import ../motion/peak { Verdict }
+import ../motion/verdict { Verdict }
 import ./peaks { VerdictBadge }
 
 pub view Glossary() {

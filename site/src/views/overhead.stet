@@ -76,23 +76,25 @@ pub view Overhead() {
 }
 
 view Reading(peak: HorizontalPeak) {
-  <article id="horizontal-{peak.quantity.name}" class={peak.verdict.name}>
+  judged = peak.judged
+
+  <article id="horizontal-{peak.quantity.name}" class={judged.verdict.name}>
     <div class="line">
       <h4>
         {peak.quantity.label}
         if peak.quantity == :displacement { <i class="key tip" title="Marked on the path"></i> }
       </h4>
-      <VerdictBadge verdict={peak.verdict}/>
+      <VerdictBadge verdict={judged.verdict}/>
     </div>
     <div class="line">
       <p class="size">
-        <strong>{figure(peak.value)}</strong>
+        <strong>{figure(judged.value)}</strong>
         " {peak.quantity.unit} {when_and_where(session.record.timeline, session.ground.kept, peak, "°")}"
       </p>
-      if peak.verdict is :shifting | :sensitive {
-        <p class="spread">"{figure(peak.lowest())} to {figure(peak.highest())}"</p>
+      if judged.verdict is :shifting | :sensitive {
+        <p class="spread">"{figure(judged.lowest())} to {figure(judged.highest())}"</p>
       }
-      if peak.hides_gaps() { <small>"has gaps"</small> }
+      if judged.hides_gaps() { <small>"has gaps"</small> }
     </div>
   </article>
 }

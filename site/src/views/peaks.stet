@@ -2,8 +2,9 @@
 import icons { Icon }
 import ../motion/filter { Filter, Order, corner_at, reach }
 import ../motion/motion { Quantity }
-import ../motion/peak { Peak, Verdict, steady_within }
+import ../motion/peak { Peak }
 import ../motion/rotation { Direction }
+import ../motion/verdict { Judged, Verdict, steady_within }
 import ../session
 import ../stage { stage_of }
 import ../words/findings { headline, spread }
@@ -12,7 +13,7 @@ import ../words/numbers { figure, plain }
 pub view Peaks() {
   // All nine charts share a scale, so that a steep line always means a sensitive peak.
   live scale =
-    max(session.analysis.all_peaks().map(peak => peak.widest_change()).max() else 0.0, 0.3)
+    max(session.analysis.all_peaks().map(peak => peak.judged.widest_change()).max() else 0.0, 0.3)
   live corners =
     "{plain(corner_at(session.corner - reach))} to {plain(corner_at(session.corner + reach))} Hz"
 
@@ -57,15 +58,16 @@ pub view VerdictBadge(verdict: Verdict) {
 
 view PeakCard(peak: Peak, scale: F64) {
   live index = session.ground.kept.from + peak.index
+  judged = peak.judged
 
-  <article class="peak {peak.verdict.name}" id="peak-{peak.direction.name}-{peak.quantity.name}">
+  <article class="peak {judged.verdict.name}" id="peak-{peak.direction.name}-{peak.quantity.name}">
     <h4>
       {peak.direction.label}
-      if peak.hides_gaps() { <small>" has gaps"</small> }
+      if judged.hides_gaps() { <small>" has gaps"</small> }
     </h4>
-    <VerdictBadge verdict={peak.verdict}/>
-    <p class="value"><strong>{figure(peak.value)}</strong>" {peak.quantity.unit}"</p>
-    <p class="range">"{figure(peak.lowest())} to {figure(peak.highest())}"</p>
+    <VerdictBadge verdict={judged.verdict}/>
+    <p class="value"><strong>{figure(judged.value)}</strong>" {peak.quantity.unit}"</p>
+    <p class="range">"{figure(judged.lowest())} to {figure(judged.highest())}"</p>
     <button
       class="link"
       aria-label="Show the peak {peak.direction.name} {peak.quantity.name}"
@@ -73,27 +75,31 @@ view PeakCard(peak: Peak, scale: F64) {
     >
       "at {session.record.timeline.seconds(@index).to_fixed(1)} s"
     </button>
-    <TrialChart peak={peak} scale={scale} chosen={session.analysis.filter}/>
+    <TrialChart judged={judged} scale={scale} chosen={session.analysis.filter}/>
   </article>
 }
 
-view TrialChart(peak: Peak, scale: F64, chosen: Filter) {
+view TrialChart(judged: Judged, scale: F64, chosen: Filter) {
   live tolerance = steady_within / scale * 24.0
 
-  <svg viewBox="-64 -28 128 56" role="img" aria-label="Change with nearby filters: {spread(peak)}">
+  <svg
+    viewBox="-64 -28 128 56"
+    role="img"
+    aria-label="Change with nearby filters: {spread(judged)}"
+  >
     <rect x="-64" y={-@tolerance} width="128" height={2.0 * @tolerance} rx="2"/>
     for order in Order.all {
-      <polyline class={order.name} points={trial_points(peak, order, chosen, scale)}/>
+      <polyline class={order.name} points={trial_points(judged, order, chosen, scale)}/>
     }
     <circle cx="0" cy="0" r="3.5"/>
   </svg>
 }
 
-fn trial_points(peak: Peak, order: Order, chosen: Filter, scale: F64) -> Text {
-  peak.trials
+fn trial_points(judged: Judged, order: Order, chosen: Filter, scale: F64) -> Text {
+  judged.trials
     .filter(trial => trial.filter.order == order)
     .map(trial => {
-      height = (peak.change_to(trial.value) / scale * 24.0).round().to_int_clamped()
+      height = (judged.change_to(trial.value) / scale * 24.0).round().to_int_clamped()
       "{(trial.filter.step - chosen.step) * 20},{-height}"
     })
     .join(" ")

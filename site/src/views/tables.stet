@@ -45,7 +45,7 @@ pub view Trials() {
 }
 
 fn title_of(quantity: Quantity, direction: Direction) -> Text {
-  warning = match session.analysis.peak(quantity, direction).verdict {
+  warning = match session.analysis.peak(quantity, direction).judged.verdict {
     :clipped => " (clipped)"
     :suspect => " (suspect)"
     :steady | :gapped | :shifting | :sensitive => ""

@@ -1,7 +1,7 @@
 // What the page says about the peaks.
 import ../motion/analysis { Analysis }
 import ../motion/horizontal { HorizontalPeak }
-import ../motion/peak { Peak }
+import ../motion/verdict { Judged }
 import ../record/marks { Span }
 import ../record/timeline { Timeline }
 import ./numbers { percent_change }
@@ -12,18 +12,18 @@ pub fn when_and_where(timeline: Timeline, kept: Span, peak: HorizontalPeak, degr
   if peak.bearing is some(bearing) { "{time} toward {bearing}{degrees}" } else { time }
 }
 
-pub fn spread(peak: Peak) -> Text {
-  low = percent_change(peak.change_to(peak.lowest()))
-  high = percent_change(peak.change_to(peak.highest()))
+pub fn spread(judged: Judged) -> Text {
+  low = percent_change(judged.change_to(judged.lowest()))
+  high = percent_change(judged.change_to(judged.highest()))
   if low == high { "under 1%" } else { "{low} to {high}" }
 }
 
 // What someone who reads nothing else should know about the peaks.
 pub fn headline(analysis: Analysis) -> Text {
   peaks = analysis.all_peaks()
-  steady = peaks.count(peak => peak.verdict == :steady)
-  clipped = peaks.count(peak => peak.verdict == :clipped)
-  suspect = peaks.count(peak => peak.verdict == :suspect)
+  steady = peaks.count(peak => peak.judged.verdict == :steady)
+  clipped = peaks.count(peak => peak.judged.verdict == :clipped)
+  suspect = peaks.count(peak => peak.judged.verdict == :suspect)
   var text = match steady {
     9 => "All 9 peaks are steady."
     0 => "None of the 9 peaks is steady."
@@ -39,11 +39,11 @@ pub fn headline(analysis: Analysis) -> Text {
     text += " {suspect} are from a suspect record: see the cautions above."
   }
 
-  movers = peaks.filter(peak => peak.verdict is :shifting | :sensitive)
-  if movers.max_by(peak => peak.widest_change()) is some(worst) {
+  movers = peaks.filter(peak => peak.judged.verdict is :shifting | :sensitive)
+  if movers.max_by(peak => peak.judged.widest_change()) is some(worst) {
     among = if clipped + suspect > 0 { " of the rest" } else { "" }
     name = "{worst.direction.name} {worst.quantity.name}"
-    text += " The most sensitive{among} is {name}: {spread(worst)}."
+    text += " The most sensitive{among} is {name}: {spread(worst.judged)}."
   }
 
   text

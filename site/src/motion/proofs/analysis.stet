@@ -28,7 +28,7 @@ pub proof fn the_verdict_follows_the_nearby_filters(
   claim if Analysis(ground, corner, order) returns analysis {
     chosen = Filter { step: corner, order }
     marks = ground.marks_along(direction)
-    analysis.peak(quantity, direction).verdict
+    analysis.peak(quantity, direction).judged.verdict
       == if not marks.clipped.is_empty() {
         :clipped
       } else if ground.is_suspect(direction) {
@@ -46,8 +46,24 @@ pub proof fn the_verdict_follows_the_nearby_filters(
 
   if Analysis(ground, corner, order) returns analysis {
     peak = analysis.peak(quantity, direction)
-    trials_are_the_nearby_filters(0.3, peak.trials, corner, order, ground, quantity, direction)
-    trials_are_the_nearby_filters(0.1, peak.trials, corner, order, ground, quantity, direction)
+    trials_are_the_nearby_filters(
+      0.3,
+      peak.judged.trials,
+      corner,
+      order,
+      ground,
+      quantity,
+      direction,
+    )
+    trials_are_the_nearby_filters(
+      0.1,
+      peak.judged.trials,
+      corner,
+      order,
+      ground,
+      quantity,
+      direction,
+    )
   }
 }
 
@@ -97,7 +113,7 @@ pub proof fn a_clipped_channel_is_never_reliable(
   claim if Timeline(packets, rate, limits) returns timeline
       and Ground(timeline, cleanup) returns ground
       and Analysis(ground, corner, order) returns analysis {
-    analysis.peak(quantity, direction).verdict == :clipped
+    analysis.peak(quantity, direction).judged.verdict == :clipped
   }
 
   if Timeline(packets, rate, limits) returns timeline and Ground(timeline, cleanup) returns ground {
@@ -126,7 +142,7 @@ pub proof fn only_a_hit_makes_a_peak_clipped(
   claim if Timeline(packets, rate, limits) returns timeline
       and Ground(timeline, cleanup) returns ground
       and Analysis(ground, corner, order) returns analysis {
-    analysis.peak(quantity, direction).verdict != :clipped
+    analysis.peak(quantity, direction).judged.verdict != :clipped
   }
 
   if Timeline(packets, rate, limits) returns timeline and Ground(timeline, cleanup) returns ground {
@@ -159,8 +175,8 @@ pub proof fn edits_never_change_what_is_clipped(
       and Ground(timeline, Cleanup { ..cleanup, trim, strikes }) returns other
       and Analysis(one, corner, order) returns before
       and Analysis(other, corner, order) returns after {
-    (before.peak(quantity, direction).verdict == :clipped)
-      == (after.peak(quantity, direction).verdict == :clipped)
+    (before.peak(quantity, direction).judged.verdict == :clipped)
+      == (after.peak(quantity, direction).judged.verdict == :clipped)
   }
 
   if Ground(timeline, cleanup) returns one
@@ -193,7 +209,7 @@ pub proof fn a_flat_top_is_never_reliable(
   require feeds(channel, direction, cleanup.azimuth)
   claim if Ground(timeline, cleanup) returns ground
       and Analysis(ground, corner, order) returns analysis {
-    analysis.peak(quantity, direction).verdict is :clipped | :suspect
+    analysis.peak(quantity, direction).judged.verdict is :clipped | :suspect
   }
 
   if Ground(timeline, cleanup) returns ground {
@@ -217,7 +233,7 @@ pub proof fn a_spike_is_never_reliable(
   require feeds(channel, direction, cleanup.azimuth)
   claim if Ground(timeline, cleanup) returns ground
       and Analysis(ground, corner, order) returns analysis {
-    analysis.peak(quantity, direction).verdict is :clipped | :suspect
+    analysis.peak(quantity, direction).judged.verdict is :clipped | :suspect
   }
 
   if Ground(timeline, cleanup) returns ground {
@@ -242,7 +258,7 @@ pub proof fn a_stuck_channel_is_never_reliable(
   require feeds(channel, direction, cleanup.azimuth)
   claim if Ground(timeline, cleanup) returns ground
       and Analysis(ground, corner, order) returns analysis {
-    analysis.peak(quantity, direction).verdict is :clipped | :suspect
+    analysis.peak(quantity, direction).judged.verdict is :clipped | :suspect
   }
 }
 
@@ -261,7 +277,7 @@ pub proof fn a_wrapping_channel_is_never_reliable(
   require feeds(channel, direction, cleanup.azimuth)
   claim if Ground(timeline, cleanup) returns ground
       and Analysis(ground, corner, order) returns analysis {
-    analysis.peak(quantity, direction).verdict is :clipped | :suspect
+    analysis.peak(quantity, direction).judged.verdict is :clipped | :suspect
   }
 }
 
@@ -283,7 +299,7 @@ pub proof fn a_dead_channel_is_never_reliable(
   require feeds(channel, direction, cleanup.azimuth)
   claim if Ground(timeline, cleanup) returns ground
       and Analysis(ground, corner, order) returns analysis {
-    analysis.peak(quantity, direction).verdict is :clipped | :suspect
+    analysis.peak(quantity, direction).judged.verdict is :clipped | :suspect
   }
 }
 
@@ -321,7 +337,7 @@ pub proof fn a_record_cut_short_is_never_reliable(
       and (index < ground.rest_samples or is_in_last_5_s(timeline, ground.kept, index))
       and is_shaking_at(ground, channel, index)
       and Analysis(ground, corner, order) returns analysis {
-    analysis.peak(quantity, direction).verdict is :clipped | :suspect
+    analysis.peak(quantity, direction).judged.verdict is :clipped | :suspect
   }
 
   if Ground(timeline, cleanup) returns ground and is_shaking_at(ground, channel, index) {
@@ -356,7 +372,7 @@ pub proof fn only_a_fault_makes_a_peak_suspect(
   claim if Ground(timeline, cleanup) returns ground
       and has_still_ends(timeline, ground)
       and Analysis(ground, corner, order) returns analysis {
-    analysis.peak(quantity, direction).verdict != :suspect
+    analysis.peak(quantity, direction).judged.verdict != :suspect
   }
 
   if Ground(timeline, cleanup) returns ground and has_still_ends(timeline, ground) {
@@ -434,7 +450,7 @@ pub proof fn a_gap_is_never_hidden(
   claim if Ground(timeline, cleanup) returns ground
       and Analysis(ground, corner, order) returns analysis {
     peak = analysis.peak(quantity, direction)
-    peak.verdict != :steady and (peak.verdict == :gapped or peak.hides_gaps())
+    peak.judged.verdict != :steady and (peak.judged.verdict == :gapped or peak.judged.hides_gaps())
   }
 
   if Ground(timeline, cleanup) returns ground {
@@ -462,7 +478,7 @@ pub proof fn a_strike_is_never_hidden(
       and Analysis(ground, corner, order) returns analysis {
     covers(ground.marks_on(channel).filled, index)
       and covers(ground.marks_along(direction).filled, index)
-      and analysis.peak(quantity, direction).verdict != :steady
+      and analysis.peak(quantity, direction).judged.verdict != :steady
   }
 
   if Ground(timeline, cleanup) returns ground {

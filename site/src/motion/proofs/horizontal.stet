@@ -8,9 +8,9 @@ pub proof fn a_horizontal_peak_is_never_the_smaller(
   quantity: Quantity,
 ) {
   claim if Analysis(ground, corner, order) returns analysis {
-    size = analysis.horizontal_peak(quantity).value
-    not (size < analysis.peak(quantity, :north).value
-      or size < analysis.peak(quantity, :east).value)
+    size = analysis.horizontal_peak(quantity).judged.value
+    not (size < analysis.peak(quantity, :north).judged.value
+      or size < analysis.peak(quantity, :east).judged.value)
   }
 }
 
@@ -23,9 +23,9 @@ pub proof fn a_horizontal_peak_has_the_warnings_of_north_and_east(
   quantity: Quantity,
 ) {
   claim if Analysis(ground, corner, order) returns analysis {
-    peak = analysis.horizontal_peak(quantity)
-    north = analysis.peak(quantity, :north)
-    east = analysis.peak(quantity, :east)
+    peak = analysis.horizontal_peak(quantity).judged
+    north = analysis.peak(quantity, :north).judged
+    east = analysis.peak(quantity, :east).judged
     has_gaps =
       north.verdict == :gapped or north.hides_gaps() or east.verdict == :gapped or east.hides_gaps()
     (peak.verdict == :clipped) == (north.verdict == :clipped or east.verdict == :clipped)

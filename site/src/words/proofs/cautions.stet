@@ -12,7 +12,7 @@ pub proof fn a_suspect_peak_is_explained(
 ) {
   claim if Ground(record.timeline, cleanup) returns ground
       and Analysis(ground, corner, order) returns analysis
-      and analysis.peak(quantity, direction).verdict == :suspect
+      and analysis.peak(quantity, direction).judged.verdict == :suspect
       and cautions(record, ground) returns said {
     (ground.is_rest_disturbed and said.has(start_caution(ground)))
       or (ground.is_end_disturbed and said.has(end_caution))
@@ -41,7 +41,7 @@ pub proof fn a_suspect_peak_is_explained(
     }
 
     if Analysis(ground, corner, order) returns analysis
-        and analysis.peak(quantity, direction).verdict == :suspect {
+        and analysis.peak(quantity, direction).judged.verdict == :suspect {
       prove ground.is_suspect(direction) and ground.marks_along(direction).clipped.is_empty()
     }
   }
