@@ -46,7 +46,7 @@ fn sample_rows(timeline: Timeline, ground: Ground, analysis: Analysis) -> List<T
 
   measured = Measured(timeline, ground.cleanup.strikes)
   List.filled_by(ground.kept.size(), place => {
-    index = ground.kept.from + place
+    index = ground.index_at(place)
     flags = Direction.all.map(
       direction => flag_at(timeline, measured, ground.cleanup.azimuth, direction, index)
     )
@@ -159,15 +159,15 @@ fn notes(record: Record, ground: Ground, analysis: Analysis) -> List<Text> {
   }
 
   for quantity in Quantity.all {
-    lines.push(horizontal_note(record.timeline, ground, analysis.horizontal_peak(quantity)))
+    lines.push(horizontal_note(record.timeline, analysis.horizontal_peak(quantity)))
   }
 
   lines
 }
 
-fn horizontal_note(timeline: Timeline, ground: Ground, peak: HorizontalPeak) -> Text {
+fn horizontal_note(timeline: Timeline, peak: HorizontalPeak) -> Text {
   size = peak.judged.value.to_fixed(6)
-  when = when_and_where(timeline, ground.kept, peak, " degrees")
+  when = when_and_where(timeline, peak, " degrees")
   "peak horizontal {peak.quantity.name}: {size} {when} - {judgment(peak.judged)}"
 }
 

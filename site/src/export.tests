@@ -143,7 +143,7 @@ fn rows_and_peaks(
   // trim.
   var peaks = notes.filter(line => line.starts_with("# peak"))
   for i, quantity in Quantity.all {
-    index = ground.kept.from + analysis.horizontal_peak(quantity).index
+    index = analysis.horizontal_peak(quantity).index
     time = " at {(F64(index) / 10.0).to_fixed(1)} s"
     expect peaks[9 + i].contains(time)
     peaks[9 + i] = peaks[9 + i].replace(time, " at sample {index - ground.kept.from}")

@@ -132,7 +132,7 @@ task replay {
 
 fn replay_start() -> Size {
   if @cursor is some(index) and @ground.kept.has(index) { return index }
-  @ground.kept.from + first_movement(@analysis.motion.of(:displacement))
+  @ground.index_at(first_movement(@analysis.motion.of(:displacement)))
 }
 
 pub fn open_example(chosen: Example) {

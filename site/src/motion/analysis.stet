@@ -121,7 +121,7 @@ pub fn Analysis.new(ground: Ground, corner: Choice, order: Order) -> Analysis {
     sensed = Motion(ground.leveled, ground.hertz, result.filter)
     peak.quantity == quantity
       and identical(peak.judged.value, furthest(result.motion.of(quantity)))
-      and peak.index == first_furthest(sensed.of(quantity))
+      and peak.index == ground.kept.from + first_furthest(sensed.of(quantity))
   }
 
   // It has the marks and faults of both north and east.
@@ -223,6 +223,7 @@ fn peak_of(
     quantity,
     direction,
     motion.of(quantity).lanes[lane],
+    ground.kept.from,
     trials,
     ground.marks_along(direction),
     ground.is_suspect(direction),
@@ -245,6 +246,7 @@ fn horizontal_peak_of(
     quantity,
     motion.of(quantity),
     unrotated.of(quantity),
+    ground.kept.from,
     ground.cleanup.azimuth,
     runs.map(run => Trial { filter: run.filter, value: run.horizontal_peaks[Int(quantity)] }),
     horizontal_marks(ground),

@@ -22,8 +22,8 @@ type Cleaned {
 }
 
 // `cleanup` has the settings that everything else here was made with. The traces have only the
-// samples that are `kept`, so they count from the first of those. Marks and faults count from
-// the whole record's first sample.
+// samples that are `kept`, and a position in one is a `place`, which counts from the first of
+// those. An `index` counts from the whole record's first sample, and so do marks, faults and peaks.
 pub type Ground {
   pub readonly cleanup: Cleanup,
   pub readonly whole: Whole,
@@ -54,9 +54,9 @@ pub fn Ground.new(timeline: Timeline, cleanup: Cleanup) -> Ground {
 
   // Filling changes no measured count, and leaves it on its own channel at its own sample.
   claim every channel: Channel {
-    every index in 0..result.kept.size() {
-      if measured_at(timeline, cleanup.strikes, channel, result.kept.from + index) is some(count) {
-        identical(result.counts.lanes[Int(channel)][index], F64(count))
+    every place in 0..result.kept.size() {
+      if measured_at(timeline, cleanup.strikes, channel, result.kept.from + place) is some(count) {
+        identical(result.counts.lanes[Int(channel)][place], F64(count))
       }
     }
   }
@@ -73,10 +73,10 @@ pub fn Ground.new(timeline: Timeline, cleanup: Cleanup) -> Ground {
   // Each later step makes a sample from the same sample of the step before.
   claim every channel: Channel {
     lane = Int(channel)
-    every index in 0..result.kept.size() {
-      calibrated = calibrate(result.counts.lanes[lane][index], cleanup.gains[lane])
-      identical(result.calibrated.lanes[lane][index], calibrated)
-        and identical(result.leveled.lanes[lane][index], calibrated - result.offsets[lane])
+    every place in 0..result.kept.size() {
+      calibrated = calibrate(result.counts.lanes[lane][place], cleanup.gains[lane])
+      identical(result.calibrated.lanes[lane][place], calibrated)
+        and identical(result.leveled.lanes[lane][place], calibrated - result.offsets[lane])
     }
   }
 
@@ -244,6 +244,9 @@ pub fn Ground.is_suspect(self, direction: Direction) -> Bool {
 pub fn Ground.place_of(self, index: Size) -> Size? {
   if @kept.has(index) { index - @kept.from } else { none }
 }
+
+// Which of the whole record's samples is at a place in the traces.
+pub fn Ground.index_at(self, place: Size) -> Size { @kept.from + place }
 
 pub fn Ground.has_hit_trimmed_off(self, channel: Channel) -> Bool {
   claim result == any index: Int {

@@ -15,7 +15,7 @@ pub const least_shown = 5e-7
 // Whole degrees, clockwise from north.
 pub type Bearing = Int where 0 <= it < 360
 
-// `index` counts from the first kept sample.
+// `index` is its sample, counting from the record's first.
 pub type HorizontalPeak {
   pub readonly quantity: Quantity,
   pub readonly index: Size,
@@ -23,25 +23,27 @@ pub type HorizontalPeak {
   pub readonly judged: Judged,
 }
 
-// `rotated` and `unrotated` are the same motion, along north and east and along X and Y. The sample
-// is picked from the second, or else rounding would let the azimuth decide a close race, and swing
-// the bearing right round.
+// `rotated` and `unrotated` are the same motion, along north and east and along X and Y, from the
+// record's sample `start`. The peak's sample is picked from the second, or else rounding would let
+// the azimuth decide a close race, and swing the bearing right round.
 pub fn HorizontalPeak.new(
   quantity: Quantity,
   rotated: Traces,
   unrotated: Traces,
+  start: Size,
   azimuth: Azimuth,
   take trials: List<Trial>,
   marks: Marks,
   is_suspect: Bool,
 ) -> HorizontalPeak {
-  claim result.quantity == quantity and result.index == first_furthest(unrotated)
+  claim result.quantity == quantity and result.index == start + first_furthest(unrotated)
   claim identical(result.judged, Judged(furthest(rotated), trials, marks, is_suspect))
   claim (result.bearing is none) == (result.judged.value < least_shown)
 
   value = furthest(rotated)
-  index = first_furthest(unrotated)
-  bearing = if value < least_shown { none } else { some(bearing_at(unrotated, index, azimuth)) }
+  place = first_furthest(unrotated)
+  index = start + place
+  bearing = if value < least_shown { none } else { some(bearing_at(unrotated, place, azimuth)) }
   HorizontalPeak { quantity, index, bearing, judged: Judged(value, trials, marks, is_suspect) }
 }
 
@@ -73,12 +75,12 @@ pub fn horizontal_marks(ground: Ground) -> Marks {
 
 // The square root of the sum of the first two lanes' squares. It's worked out as a multiple of the
 // longer side, so that no rounding can make it shorter than that.
-pub fn distance(traces: Traces, index: Size) -> F64 {
-  require index < traces.size
+pub fn distance(traces: Traces, place: Size) -> F64 {
+  require place < traces.size
   claim result.is_nan()
-    or (traces.lanes[0][index].abs() <= result and traces.lanes[1][index].abs() <= result)
+    or (traces.lanes[0][place].abs() <= result and traces.lanes[1][place].abs() <= result)
 
-  (one, other) = (traces.lanes[0][index].abs(), traces.lanes[1][index].abs())
+  (one, other) = (traces.lanes[0][place].abs(), traces.lanes[1][place].abs())
   longer = max(one, other)
   if longer == 0.0 { return 0.0 }
   ratio = min(one, other) / longer
@@ -86,14 +88,14 @@ pub fn distance(traces: Traces, index: Size) -> F64 {
 }
 
 pub fn furthest(traces: Traces) -> F64 {
-  claim result.is_nan() or every index in 0..traces.size { distance(traces, index) <= result }
+  claim result.is_nan() or every place in 0..traces.size { distance(traces, place) <= result }
   claim result.is_nan()
     or result == 0.0
-    or any index in 0..traces.size { distance(traces, index) == result }
+    or any place in 0..traces.size { distance(traces, place) == result }
   claim not (result < largest(traces.lanes[0]) or result < largest(traces.lanes[1]))
 
   var most = 0.0
-  for index in 0..traces.size { most = max(most, distance(traces, index)) }
+  for place in 0..traces.size { most = max(most, distance(traces, place)) }
   most
 }
 
@@ -103,16 +105,16 @@ pub fn first_furthest(traces: Traces) -> Size {
   claim every earlier in 0..result { not (distance(traces, earlier) >= least) }
 
   tied = furthest(traces) * (1.0 - tied_within)
-  for index in 0..traces.size {
-    if distance(traces, index) >= tied { return index }
+  for place in 0..traces.size {
+    if distance(traces, place) >= tied { return place }
   }
 
   panic("no sample reaches the peak")
 }
 
 // Y is a quarter turn clockwise from X, as east is from north.
-fn bearing_at(unrotated: Traces, index: Size, azimuth: Azimuth) -> Bearing {
-  from_x = unrotated.lanes[1][index].atan2(unrotated.lanes[0][index]).to_degrees()
+fn bearing_at(unrotated: Traces, place: Size, azimuth: Azimuth) -> Bearing {
+  from_x = unrotated.lanes[1][place].atan2(unrotated.lanes[0][place]).to_degrees()
   degrees = (azimuth + from_x).round_half_ceiling().to_int() else panic("a bearing isn't a number")
   degrees.floor_mod(360)
 }

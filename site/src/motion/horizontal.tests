@@ -3,7 +3,7 @@ import ./rotation { rotate }
 fn peak_of(take x: List<F64>, take y: List<F64>, azimuth: Azimuth) -> HorizontalPeak {
   sensor = Traces(x, y, List.filled(x.size, 99.0))
   unmarked = Marks { filled: [], clipped: [] }
-  HorizontalPeak(:velocity, rotate(sensor, azimuth), sensor, azimuth, [], unmarked, false)
+  HorizontalPeak(:velocity, rotate(sensor, azimuth), sensor, 0, azimuth, [], unmarked, false)
 }
 
 test "the peak needn't come when north's or east's does, and up has no part in it" {

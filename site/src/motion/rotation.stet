@@ -72,17 +72,17 @@ pub proof fn only_its_sources_matter(
   other: Traces,
   azimuth: Azimuth,
   direction: Direction,
-  index: Size,
+  place: Size,
 ) {
-  require index < one.size and index < other.size
+  require place < one.size and place < other.size
   require every channel: Channel {
     if feeds(channel, direction, azimuth) {
-      identical(one.lanes[Int(channel)][index], other.lanes[Int(channel)][index])
+      identical(one.lanes[Int(channel)][place], other.lanes[Int(channel)][place])
     }
   }
 
   claim identical(
-    rotate(one, azimuth).lanes[Int(direction)][index],
-    rotate(other, azimuth).lanes[Int(direction)][index],
+    rotate(one, azimuth).lanes[Int(direction)][place],
+    rotate(other, azimuth).lanes[Int(direction)][place],
   )
 }

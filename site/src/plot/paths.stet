@@ -8,7 +8,7 @@ const columns = 1000
 pub data Frame { viewport: Viewport, scale: F64 }
 
 pub fn Frame.x(self, index: F64) -> Int {
-  (@viewport.place_of(index) * 10_000.0).round().to_int_clamped(-20_000, 30_000)
+  (@viewport.share_of(index) * 10_000.0).round().to_int_clamped(-20_000, 30_000)
 }
 
 pub fn Frame.y(self, value: F64) -> Int {

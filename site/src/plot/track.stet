@@ -13,8 +13,8 @@ pub type Point = (Int, Int)
 pub fn radius_for(displacement: Traces) -> F64 { round_scale(furthest(displacement)) }
 
 // East is to the right, and north is up.
-pub fn position(displacement: Traces, radius: F64, index: Size) -> Point {
-  (north, east) = (displacement.lanes[0][index], displacement.lanes[1][index])
+pub fn position(displacement: Traces, radius: F64, place: Size) -> Point {
+  (north, east) = (displacement.lanes[0][place], displacement.lanes[1][place])
   (
     (east / radius * 1000.0).round().to_int_clamped(),
     (-north / radius * 1000.0).round().to_int_clamped(),
@@ -66,8 +66,8 @@ fn apart(one: Point, other: Point) -> F64 { F64(one.0 - other.0).hypot(F64(one.1
 // Where a replay begins: the first sample that's a twentieth of the way to the outer ring.
 pub fn first_movement(displacement: Traces) -> Size {
   threshold = radius_for(displacement) / 20.0
-  for index in 0..displacement.size {
-    if distance(displacement, index) >= threshold { return index }
+  for place in 0..displacement.size {
+    if distance(displacement, place) >= threshold { return place }
   }
 
   0

@@ -13,7 +13,7 @@ pub fn Span.has(self, index: Int) -> Bool { @from <= index < @to }
 // The parts of these spans that are `kept`, counting from its first sample.
 pub fn within(kept: Span, spans: [Span]) -> List<Span> {
   claim every span in result { span.to <= kept.size() }
-  claim every index in 0..kept.size() { covers(result, index) == covers(spans, kept.from + index) }
+  claim every place in 0..kept.size() { covers(result, place) == covers(spans, kept.from + place) }
 
   var parts = List<Span>()
   for span in spans {

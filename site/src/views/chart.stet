@@ -144,7 +144,7 @@ fn grid_lines(frame: Frame) -> Text {
 view TimeAxis(viewport: Viewport) {
   <div class="axis" aria-hidden="true">
     for i, tick in time_ticks(viewport) key i {
-      <span style.left="{viewport.place_of(tick * session.ground.hertz) * 100.0}%">
+      <span style.left="{viewport.share_of(tick * session.ground.hertz) * 100.0}%">
         "{plain(tick)} s"
       </span>
     }

@@ -7,6 +7,7 @@ import ../record/marks { Span, within }
 import ../session
 import ../words/findings { when_and_where }
 import ../words/numbers { figure, plain }
+import ../words/times { rough_time_of }
 import ./peaks { VerdictBadge }
 
 pub view Overhead() {
@@ -16,7 +17,8 @@ pub view Overhead() {
   live whole = track(@displacement, @radius, [Span { from: 0, to: @displacement.size }])
   live filled = track(@displacement, @radius, within(session.ground.kept, @marks.filled))
   live clipped = track(@displacement, @radius, within(session.ground.kept, @marks.clipped))
-  live tip = position(@displacement, @radius, session.analysis.horizontal_peak(:displacement).index)
+  live peak_place = session.ground.place_of(session.analysis.horizontal_peak(:displacement).index)
+  live tip = position(@displacement, @radius, @peak_place else panic("a peak is always kept"))
   live place: Size? = if session.cursor is some(index) {
     session.ground.place_of(index)
   } else {
@@ -53,16 +55,16 @@ pub view Overhead() {
       <path class="filled" d={@filled}/>
       <path class="at-limit" d={@clipped}/>
       <circle class="tip" cx={@tip.0} cy={@tip.1} r="46"/>
-      if @place is some(index) {
-        (x, y) = position(@displacement, @radius, index)
-        <path class="tail" d={track(@displacement, @radius, [last_second(index)])}/>
+      if @place is some(place) {
+        (x, y) = position(@displacement, @radius, place)
+        <path class="tail" d={track(@displacement, @radius, [last_second(place)])}/>
         <circle class="here" cx={x} cy={y} r="38"/>
       }
     </svg>
     if not @marks.clipped.is_empty() {
       <p class="note"><VerdictBadge verdict={:clipped}/></p>
     } else if session.cursor is some(index) {
-      <p class="note">"At {session.record.timeline.seconds(index).to_fixed(1)} s"</p>
+      <p class="note">"At {rough_time_of(session.record.timeline, index)}"</p>
     } else {
       <p class="note">"Point at the traces to follow the ground."</p>
     }
@@ -89,7 +91,7 @@ view Reading(peak: HorizontalPeak) {
     <div class="line">
       <p class="size">
         <strong>{figure(judged.value)}</strong>
-        " {peak.quantity.unit} {when_and_where(session.record.timeline, session.ground.kept, peak, "°")}"
+        " {peak.quantity.unit} {when_and_where(session.record.timeline, peak, "°")}"
       </p>
       if judged.verdict is :shifting | :sensitive {
         <p class="spread">"{figure(judged.lowest())} to {figure(judged.highest())}"</p>
@@ -99,6 +101,6 @@ view Reading(peak: HorizontalPeak) {
   </article>
 }
 
-fn last_second(index: Size) -> Span {
-  Span { from: max(index - session.ground.hertz.to_int_clamped(0, 1000), 0), to: index + 1 }
+fn last_second(place: Size) -> Span {
+  Span { from: max(place - session.ground.hertz.to_int_clamped(0, 1000), 0), to: place + 1 }
 }

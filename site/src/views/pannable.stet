@@ -1,7 +1,7 @@
 // The box round the traces, which zooms and pans them in time, and follows the pointer.
 import extra/gestures
 import ../session
-import ../words/numbers { plain }
+import ../words/times { time_of }
 
 pub const keys = "Plus and minus zoom, the arrows pan, and Shift with an arrow reads the values."
 
@@ -66,11 +66,11 @@ pub view Pannable(children: view()) {
 
 view Cursor() {
   index = session.cursor else return
-  place = session.viewport.place_of(F64(index))
+  share = session.viewport.share_of(F64(index))
 
-  if 0.0 <= place <= 1.0 {
-    <div class="cursor" style.left="{place * 100.0}%">
-      <span>"{plain(session.record.timeline.seconds(index).round_to(3))} s"</span>
+  if 0.0 <= share <= 1.0 {
+    <div class="cursor" style.left="{share * 100.0}%">
+      <span>{time_of(session.record.timeline, index)}</span>
     </div>
   }
 }

@@ -9,6 +9,7 @@ import ../session
 import ../stage { stage_of }
 import ../words/findings { headline, spread }
 import ../words/numbers { figure, plain }
+import ../words/times { rough_time_of }
 
 pub view Peaks() {
   // All nine charts share a scale, so that a steep line always means a sensitive peak.
@@ -57,7 +58,6 @@ pub view VerdictBadge(verdict: Verdict) {
 }
 
 view PeakCard(peak: Peak, scale: F64) {
-  live index = session.ground.kept.from + peak.index
   judged = peak.judged
 
   <article class="peak {judged.verdict.name}" id="peak-{peak.direction.name}-{peak.quantity.name}">
@@ -71,9 +71,9 @@ view PeakCard(peak: Peak, scale: F64) {
     <button
       class="link"
       aria-label="Show the peak {peak.direction.name} {peak.quantity.name}"
-      on.click={session.inspect(stage_of(peak.quantity), @index, @index)}
+      on.click={session.inspect(stage_of(peak.quantity), peak.index, peak.index)}
     >
-      "at {session.record.timeline.seconds(@index).to_fixed(1)} s"
+      "at {rough_time_of(session.record.timeline, peak.index)}"
     </button>
     <TrialChart judged={judged} scale={scale} chosen={session.analysis.filter}/>
   </article>

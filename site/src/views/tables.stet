@@ -5,6 +5,7 @@ import ../motion/motion { Quantity }
 import ../motion/rotation { Direction }
 import ../session
 import ../words/numbers { figure, plain }
+import ../words/times { time_of }
 
 pub view Trials() {
   var quantity = Quantity.displacement
@@ -88,7 +89,7 @@ pub view Flaws() {
       style.max-height="15rem"
     >
       view cell(row, field) {
-        start = "{plain(row.start.round_to(3))} s"
+        start = time_of(session.record.timeline, row.first)
         match field {
           "what" => {
             "{row.what}"

@@ -2,13 +2,13 @@
 import ../motion/analysis { Analysis }
 import ../motion/horizontal { HorizontalPeak }
 import ../motion/verdict { Judged }
-import ../record/marks { Span }
 import ../record/timeline { Timeline }
 import ./numbers { percent_change }
+import ./times { rough_time_of }
 
-// When a horizontal peak comes, counting from the whole record's first sample, and where it points.
-pub fn when_and_where(timeline: Timeline, kept: Span, peak: HorizontalPeak, degrees: Str) -> Text {
-  time = "at {timeline.seconds(kept.from + peak.index).to_fixed(1)} s"
+// When a horizontal peak comes, and where it points.
+pub fn when_and_where(timeline: Timeline, peak: HorizontalPeak, degrees: Str) -> Text {
+  time = "at {rough_time_of(timeline, peak.index)}"
   if peak.bearing is some(bearing) { "{time} toward {bearing}{degrees}" } else { time }
 }
 

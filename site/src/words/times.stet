@@ -10,6 +10,11 @@ pub fn time_of(timeline: Timeline, index: Int) -> Text {
   "{plain(timeline.seconds(index).round_to(3))} s"
 }
 
+// The same, to a tenth of a second.
+pub fn rough_time_of(timeline: Timeline, index: Int) -> Text {
+  "{timeline.seconds(index).to_fixed(1)} s"
+}
+
 // Both ends are included, as they are when a stretch is typed in.
 pub fn describe_stretch(timeline: Timeline, span: Span) -> Text {
   "from {plain(timeline.seconds(span.from))} to {plain(timeline.seconds(span.to - 1))} s"

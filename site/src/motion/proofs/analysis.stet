@@ -225,11 +225,11 @@ pub proof fn a_spike_is_never_reliable(
   corner: Choice,
   order: Order,
   channel: Channel,
-  index: Size,
+  place: Size,
   quantity: Quantity,
   direction: Direction,
 ) {
-  require is_spike(measured_counts(timeline, cleanup, channel), index)
+  require is_spike(measured_counts(timeline, cleanup, channel), place)
   require feeds(channel, direction, cleanup.azimuth)
   claim if Ground(timeline, cleanup) returns ground
       and Analysis(ground, corner, order) returns analysis {
@@ -238,7 +238,7 @@ pub proof fn a_spike_is_never_reliable(
 
   if Ground(timeline, cleanup) returns ground {
     // The spike is found, which makes each direction that it feeds suspect.
-    prove spikes(measured_counts(timeline, cleanup, channel)).has(index)
+    prove spikes(measured_counts(timeline, cleanup, channel)).has(place)
     prove ground.is_suspect(direction)
   }
 }
@@ -269,11 +269,11 @@ pub proof fn a_wrapping_channel_is_never_reliable(
   corner: Choice,
   order: Order,
   channel: Channel,
-  index: Size,
+  place: Size,
   quantity: Quantity,
   direction: Direction,
 ) {
-  require wraps_at(measured_counts(timeline, cleanup, channel), timeline.limits, index)
+  require wraps_at(measured_counts(timeline, cleanup, channel), timeline.limits, place)
   require feeds(channel, direction, cleanup.azimuth)
   claim if Ground(timeline, cleanup) returns ground
       and Analysis(ground, corner, order) returns analysis {
@@ -304,18 +304,18 @@ pub proof fn a_dead_channel_is_never_reliable(
 }
 
 // Whether a sample, with its offset removed, is over a tenth of every sample on every channel.
-spec fn is_shaking_at(ground: Ground, channel: Channel, index: Size) -> Bool {
+spec fn is_shaking_at(ground: Ground, channel: Channel, place: Size) -> Bool {
   every lane in ground.leveled.lanes {
     every other in lane {
-      ground.leveled.lanes[Int(channel)][index].abs() > 0.1 * other.abs()
+      ground.leveled.lanes[Int(channel)][place].abs() > 0.1 * other.abs()
     }
   }
 }
 
-proof fn shaking_is_not_still(ground: Ground, channel: Channel, index: Size) {
-  require index < ground.leveled.size and is_shaking_at(ground, channel, index)
+proof fn shaking_is_not_still(ground: Ground, channel: Channel, place: Size) {
+  require place < ground.leveled.size and is_shaking_at(ground, channel, place)
 
-  spec size = ground.leveled.lanes[Int(channel)][index].abs()
+  spec size = ground.leveled.lanes[Int(channel)][place].abs()
   claim size > still_within(ground.leveled)
 
   prove size > 0.0
@@ -328,24 +328,24 @@ pub proof fn a_record_cut_short_is_never_reliable(
   corner: Choice,
   order: Order,
   channel: Channel,
-  index: Size,
+  place: Size,
   quantity: Quantity,
   direction: Direction,
 ) {
-  require measured_counts(timeline, cleanup, channel).get(index) is some(some(_))
+  require measured_counts(timeline, cleanup, channel).get(place) is some(some(_))
   claim if Ground(timeline, cleanup) returns ground
-      and (index < ground.rest_samples or is_in_last_5_s(timeline, ground.kept, index))
-      and is_shaking_at(ground, channel, index)
+      and (place < ground.rest_samples or is_in_last_5_s(timeline, ground.kept, place))
+      and is_shaking_at(ground, channel, place)
       and Analysis(ground, corner, order) returns analysis {
     analysis.peak(quantity, direction).judged.verdict is :clipped | :suspect
   }
 
-  if Ground(timeline, cleanup) returns ground and is_shaking_at(ground, channel, index) {
-    shaking_is_not_still(ground, channel, index)
-    prove if index < ground.rest_samples { ground.is_rest_disturbed }
-    prove measured_at(timeline, cleanup.strikes, channel, ground.kept.from + index) is not none
-    prove Measured(timeline, cleanup.strikes).on(channel)[ground.kept.from + index] is not none
-    prove if is_in_last_5_s(timeline, ground.kept, index) { ground.is_end_disturbed }
+  if Ground(timeline, cleanup) returns ground and is_shaking_at(ground, channel, place) {
+    shaking_is_not_still(ground, channel, place)
+    prove if place < ground.rest_samples { ground.is_rest_disturbed }
+    prove measured_at(timeline, cleanup.strikes, channel, ground.kept.from + place) is not none
+    prove Measured(timeline, cleanup.strikes).on(channel)[ground.kept.from + place] is not none
+    prove if is_in_last_5_s(timeline, ground.kept, place) { ground.is_end_disturbed }
   }
 }
 
@@ -363,8 +363,8 @@ pub proof fn only_a_fault_makes_a_peak_suspect(
       counts = measured_counts(timeline, cleanup, channel)
       not never_changes(counts)
         and (every count: i32 { not is_flat_top(counts, count) })
-        and (every index: Size { not is_spike(counts, index) })
-        and (every index: Size { not wraps_at(counts, timeline.limits, index) })
+        and (every place: Size { not is_spike(counts, place) })
+        and (every place: Size { not wraps_at(counts, timeline.limits, place) })
         and every run: Span { not is_stuck(counts, run.from, run.to) }
     }
   }
@@ -404,13 +404,13 @@ pub proof fn only_a_fault_makes_a_peak_suspect(
 spec fn has_still_ends(timeline: Timeline, ground: Ground) -> Bool {
   cleanup = ground.cleanup
   every channel: Channel {
-    every index in 0..ground.kept.size() {
-      is_at_end = is_in_last_5_s(timeline, ground.kept, index)
-      if index < ground.rest_samples
+    every place in 0..ground.kept.size() {
+      is_at_end = is_in_last_5_s(timeline, ground.kept, place)
+      if place < ground.rest_samples
           or (is_at_end
-            and measured_at(timeline, cleanup.strikes, channel, ground.kept.from + index)
+            and measured_at(timeline, cleanup.strikes, channel, ground.kept.from + place)
               is not none) {
-        not is_shaking_at(ground, channel, index)
+        not is_shaking_at(ground, channel, place)
       }
     }
   }
@@ -418,8 +418,8 @@ spec fn has_still_ends(timeline: Timeline, ground: Ground) -> Bool {
 
 proof fn what_is_not_still_is_shaking(ground: Ground) {
   claim every channel: Channel {
-    every index, sample in ground.leveled.lanes[Int(channel)] {
-      if sample.abs() > still_within(ground.leveled) { is_shaking_at(ground, channel, index) }
+    every place, sample in ground.leveled.lanes[Int(channel)] {
+      if sample.abs() > still_within(ground.leveled) { is_shaking_at(ground, channel, place) }
     }
   }
 

@@ -8,29 +8,29 @@ pub proof fn fill_shows_only_where_marked(
   cleanup: Cleanup,
   fill: Fill,
   direction: Direction,
-  index: Size,
+  place: Size,
 ) {
-  require index < cleanup.kept(timeline).size()
+  require place < cleanup.kept(timeline).size()
   claim if Ground(timeline, cleanup) returns one
       and Ground(timeline, Cleanup { ..cleanup, fill }) returns other {
-    covers(one.marks_along(direction).filled, one.kept.from + index)
+    covers(one.marks_along(direction).filled, one.kept.from + place)
       or identical(
-        one.rotated.lanes[Int(direction)][index],
-        other.rotated.lanes[Int(direction)][index],
+        one.rotated.lanes[Int(direction)][place],
+        other.rotated.lanes[Int(direction)][place],
       )
   }
 
   if Ground(timeline, cleanup) returns one
       and Ground(timeline, Cleanup { ..cleanup, fill }) returns other
-      and not covers(one.marks_along(direction).filled, one.kept.from + index) {
+      and not covers(one.marks_along(direction).filled, one.kept.from + place) {
     prove one.rest_samples == other.rest_samples
     prove every channel: Channel {
       if feeds(channel, direction, cleanup.azimuth) {
-        identical(one.leveled.lanes[Int(channel)][index], other.leveled.lanes[Int(channel)][index])
+        identical(one.leveled.lanes[Int(channel)][place], other.leveled.lanes[Int(channel)][place])
       }
     }
 
-    only_its_sources_matter(one.leveled, other.leveled, cleanup.azimuth, direction, index)
+    only_its_sources_matter(one.leveled, other.leveled, cleanup.azimuth, direction, place)
   }
 }
 
@@ -74,23 +74,23 @@ pub proof fn other_channels_never_leak(
 
     prove one.kept == other.kept
     prove every channel: Channel {
-      every index in 0..one.kept.size() {
+      every place in 0..one.kept.size() {
         if feeds(channel, direction, cleanup.azimuth) {
           identical(
-            one.leveled.lanes[Int(channel)][index],
-            other.leveled.lanes[Int(channel)][index],
+            one.leveled.lanes[Int(channel)][place],
+            other.leveled.lanes[Int(channel)][place],
           )
         }
       }
     }
 
-    prove every index in 0..one.kept.size() {
+    prove every place in 0..one.kept.size() {
       identical(
-        one.rotated.lanes[Int(direction)][index],
-        other.rotated.lanes[Int(direction)][index],
+        one.rotated.lanes[Int(direction)][place],
+        other.rotated.lanes[Int(direction)][place],
       )
     } by {
-      only_its_sources_matter(one.leveled, other.leveled, cleanup.azimuth, direction, index)
+      only_its_sources_matter(one.leveled, other.leveled, cleanup.azimuth, direction, place)
     }
   }
 }
@@ -143,8 +143,8 @@ pub proof fn only_what_is_kept_and_unstruck_matters(
       same_counts_are_kept(timeline, changed, cleanup, other.cleanup, channel)
       prove identical(one.counts.lanes[Int(channel)], other.counts.lanes[Int(channel)])
       prove identical(one.offsets[Int(channel)], other.offsets[Int(channel)])
-      prove every index in 0..one.kept.size() {
-        identical(one.leveled.lanes[Int(channel)][index], other.leveled.lanes[Int(channel)][index])
+      prove every place in 0..one.kept.size() {
+        identical(one.leveled.lanes[Int(channel)][place], other.leveled.lanes[Int(channel)][place])
       }
     }
 
