@@ -1,7 +1,7 @@
 // The record that's open, the settings that it's processed with, and what comes of them.
 import ./examples/examples { Example }
 import ./motion/analysis { Analysis }
-import ./motion/cleanup { Cleanup, Fill, RestSeconds }
+import ./motion/cleanup { Fill, RestSeconds }
 import ./motion/filter { Choice, Order }
 import ./motion/ground { Ground }
 import ./motion/motion { Motion }
@@ -13,52 +13,48 @@ import ./record/record { Record }
 import ./record/station { Azimuth, Channel, Gain }
 import ./record/strikes { Strike, with_strike }
 import ./stage { Stage }
-import ./work { Work }
-
-// 0.1 Hz, which suits most strong-motion records.
-const usual_corner: Choice = 7
+import ./work { Settings, Work }
 
 // The example that's open, or none for the person's own record.
 pub var example: Example? = :coast
 
+// The record that's on show, with its settings.
+var work = Work(read_example(:coast))
+
 // The person's own record as they left it, while they look at an example.
 var set_aside: Work? = none
-pub var record = read_example(:coast)
 
 // How many times a record has been opened, so that a form can start afresh with each.
 pub var openings = 0
-pub var cleanup = Cleanup(@record.station)
-pub var corner: Choice = usual_corner
-pub var order = Order.steep
 pub var stage = Stage.displacement
-pub var viewport = Viewport(@record.timeline.size)
+pub var viewport = Viewport(@work.record.timeline.size)
 
 // The sample that's being pointed at.
 pub var cursor: Size? = none
 pub var is_replaying = false
 pub var shows_drift = true
 
+// What reads one of these is left alone when another part of the work changes.
+pub live record = @work.record
+pub live cleanup = @work.settings.cleanup
+pub live corner = @work.settings.corner
+pub live order = @work.settings.order
+
 pub live ground = Ground(@record.timeline, @cleanup)
 pub live analysis = Analysis(@ground, @corner, @order)
 pub live unfiltered = Motion(@ground.rotated, @ground.hertz, none)
 
-pub live has_own_record = @example is none or @set_aside is not none
+// The person's own record, whether it's on show or set aside.
+live own_work: Work? = if @example is none { @work } else { @set_aside }
+pub live has_own_record = @own_work is not none
+pub live has_own_edits = @own_work is some(own) and own.settings.cleanup.has_edits()
+pub live has_changed_settings = @work.settings != Settings(@record.station)
 
-// Whether the person's own record has a trim or a strike, even while an example is on show.
-pub live has_own_edits = if @example is none {
-  @cleanup.has_edits()
-} else {
-  @set_aside is some(own) and own.cleanup.has_edits()
-}
-
-pub live has_changed_settings =
-  @cleanup != Cleanup(@record.station) or @corner != usual_corner or @order != :steep
-
-pub fn set_fill(fill: Fill) { @cleanup.fill = fill }
+pub fn set_fill(fill: Fill) { @work.settings.cleanup.fill = fill }
 
 // To keep every sample is to have no trim.
 pub fn trim_to(kept: Span) {
-  @cleanup.trim = if kept.size() == @record.timeline.size { none } else { kept }
+  @work.settings.cleanup.trim = if kept.size() == @record.timeline.size { none } else { kept }
 }
 
 pub fn trim_to_view() {
@@ -66,27 +62,27 @@ pub fn trim_to_view() {
   trim_to(Span { from: @viewport.index_at(0.0, size), to: @viewport.index_at(1.0, size) + 1 })
 }
 
-pub fn undo_trim() { @cleanup.trim = none }
+pub fn undo_trim() { @work.settings.cleanup.trim = none }
 
-pub fn strike_out(strike: Strike) { @cleanup.strikes = with_strike(@cleanup.strikes, strike) }
-
-pub fn undo_strike(strike: Strike) { @cleanup.strikes.retain(other => other != strike) }
-
-pub fn set_gain(channel: Channel, gain: Gain) { @cleanup.gains[Int(channel)] = gain }
-
-pub fn set_rest(seconds: RestSeconds) { @cleanup.rest_seconds = seconds }
-
-pub fn set_azimuth(azimuth: Azimuth) { @cleanup.azimuth = azimuth }
-
-pub fn set_corner(chosen: Choice) { @corner = chosen }
-
-pub fn set_order(chosen: Order) { @order = chosen }
-
-pub fn reset_settings() {
-  @cleanup = Cleanup(@record.station)
-  @corner = usual_corner
-  @order = :steep
+pub fn strike_out(strike: Strike) {
+  @work.settings.cleanup.strikes = with_strike(@cleanup.strikes, strike)
 }
+
+pub fn undo_strike(strike: Strike) {
+  @work.settings.cleanup.strikes.retain(other => other != strike)
+}
+
+pub fn set_gain(channel: Channel, gain: Gain) { @work.settings.cleanup.gains[Int(channel)] = gain }
+
+pub fn set_rest(seconds: RestSeconds) { @work.settings.cleanup.rest_seconds = seconds }
+
+pub fn set_azimuth(azimuth: Azimuth) { @work.settings.cleanup.azimuth = azimuth }
+
+pub fn set_corner(chosen: Choice) { @work.settings.corner = chosen }
+
+pub fn set_order(chosen: Order) { @work.settings.order = chosen }
+
+pub fn reset_settings() { @work.settings = Settings(@record.station) }
 
 pub fn show(chosen: Stage) { @stage = chosen }
 
@@ -137,49 +133,33 @@ fn replay_start() -> Size {
 
 pub fn open_example(chosen: Example) {
   if @example == chosen { return }
-  @set_aside = take_own_work()
+  @set_aside = @own_work
   @example = chosen
-  open(read_example(chosen))
+  open(Work(read_example(chosen)))
 }
 
 // If the text can't be read, the record that's open stays as it is.
 pub fn open_text(text: Str) fails Problem {
   pasted = read_record(text)
-  own = take_own_work()
-  @example = none
-  if own is some(earlier) and earlier.carried_to(pasted) is some(work) {
-    resume(work)
-  } else {
-    open(pasted)
-  }
+  open_as_own(@own_work?.carried_to(pasted) else Work(pasted))
 }
 
 pub fn return_to_own_record() {
-  own = @set_aside.take() else return
+  if @set_aside.take() is some(own) { open_as_own(own) }
+}
+
+fn open_as_own(take own: Work) {
   @example = none
-  resume(own)
+  @set_aside = none
+  open(own)
 }
 
-fn take_own_work() -> Work? {
-  if @example is not none { return @set_aside.take() }
-  Work { record: @record, cleanup: @cleanup, corner: @corner, order: @order }
-}
-
-fn resume(take work: Work) {
-  open(work.record)
-  @cleanup = work.cleanup
-  @corner = work.corner
-  @order = work.order
-}
-
-// Nothing carries over, since one station's calibration would be wrong for another.
-fn open(take opened: Record) {
-  @record = opened
+fn open(take opened: Work) {
+  @work = opened
   @openings += 1
   @viewport = Viewport(@record.timeline.size)
   @cursor = none
   @is_replaying = false
-  reset_settings()
 }
 
 fn read_example(chosen: Example) -> Record {

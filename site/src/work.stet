@@ -3,9 +3,23 @@
 import ./motion/cleanup { Cleanup }
 import ./motion/filter { Choice, Order }
 import ./record/record { Record }
-import ./record/station { Channel }
+import ./record/station { Channel, Station }
 
-pub data Work { record: Record, cleanup: Cleanup, corner: Choice, order: Order }
+// 0.1 Hz, which suits most strong-motion records.
+const usual_corner: Choice = 7
+
+pub data Settings { cleanup: Cleanup, corner: Choice, order: Order }
+
+// What a record starts with, and what a reset goes back to.
+pub fn Settings.new(station: Station) -> Settings {
+  Settings { cleanup: Cleanup(station), corner: usual_corner, order: :steep }
+}
+
+pub data Work { record: Record, settings: Settings }
+
+// Nothing carries over from another record, since one station's calibration would be wrong for
+// another.
+pub fn Work.new(take record: Record) -> Work { Work { settings: Settings(record.station), record } }
 
 // The same work on a record that was just read, unless its rate or its samples differ. A gain or an
 // azimuth that its text has changed wins over one that was set on the page.
@@ -16,13 +30,14 @@ pub fn Work.carried_to(self, record: Record) -> Work? {
     })
 
   claim if result is some(work) {
+    (before, after) = (@settings, work.settings)
     identical(work.record, record)
-      and work.corner == @corner
-      and work.order == @order
-      and identical(work.cleanup, Cleanup {
-        ..@cleanup,
-        gains: work.cleanup.gains,
-        azimuth: work.cleanup.azimuth,
+      and after.corner == before.corner
+      and after.order == before.order
+      and identical(after.cleanup, Cleanup {
+        ..before.cleanup,
+        gains: after.cleanup.gains,
+        azimuth: after.cleanup.azimuth,
       })
   }
 
@@ -31,11 +46,11 @@ pub fn Work.carried_to(self, record: Record) -> Work? {
 
   if not record.timeline.has_same_samples(@record.timeline) { return none }
   (was, now) = (@record.station, record.station)
-  var cleanup = copy @cleanup
+  var cleanup = copy @settings.cleanup
   for lane in 0..3 {
     if now.gains[lane] != was.gains[lane] { cleanup.gains[lane] = now.gains[lane] }
   }
 
   if now.azimuth != was.azimuth { cleanup.azimuth = now.azimuth }
-  Work { record, cleanup, corner: @corner, order: @order }
+  Work { record, settings: Settings { ..@settings, cleanup } }
 }

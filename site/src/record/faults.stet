@@ -13,8 +13,8 @@ pub type Fault =
   | stuck(first_run: Span)
   | wrap(first_index: Size)
 
-// `counts` begins at the record's sample `start`. Each search gives places in `counts`, so this adds
-// `start` to them.
+// `counts` begins at the record's sample `start`. Each search gives places in `counts`, so this
+// adds `start` to them.
 pub fn find_faults(counts: [i32?], start: Size, limits: Limits) -> List<Fault> {
   claim every fault: Fault { result.has(fault) == has_fault(counts, start, limits, fault) }
 
