@@ -22,15 +22,26 @@ pub type Header {
 
 pub fn Header.new() -> Header { Header {} }
 
-pub fn Header.add(edit self, key: Key, words: [Str]) {
+// A spreadsheet pads the station's lines with these, to be as wide as its rows.
+const empty_cells = ascii_set(",; \t")
+
+// Returns false if the line isn't about the station.
+pub fn Header.add_line(edit self, line: Str) -> Bool {
+  (label, some(padded)) = line.cut(':') else return false
+  key = Key.from_name(label.trim().lower_ascii()) else return false
+  value = padded.trim_end_chars(empty_cells)
+
+  // A comma only counts at the end of a word here, so that 1,677,722 is never taken for three gains.
+  words = value.words().list().map(word => word.strip_suffix(",") else word)
   match key {
-    :station => settle(edit @name, some(words.join(" ")), key)
+    :station => settle(edit @name, some(Text(value.trim())), key)
     :rate => settle(edit @rate, read_rate(words), key)
-    :gain if are_uneven(words) => fail HeaderError.uneven_gains
     :gain => settle(edit @gains, read_gains(words), key)
     :limit => settle(edit @limits, read_limits(words), key)
     :azimuth => settle(edit @azimuth, read_azimuth(words), key)
   }
+
+  true
 }
 
 // A line may be repeated, as when a record is pasted twice. If it differs, two records got mixed.
@@ -65,22 +76,23 @@ fn read_rate(words: [Str]) -> Rate? { Rate.of(try Thousandths.read(words.join(" 
 fn read_azimuth(words: [Str]) -> Azimuth? { Azimuth.of(try words.join(" ").to_float()) }
 
 fn read_gains(words: [Str]) -> [Gain; 3]? {
-  match words {
-    [all] => [try read_gain(all); 3]
-    [x, y, z] => [try read_gain(x), try read_gain(y), try read_gain(z)]
+  numbers = words.filter_map(word => word.to_float())
+  if numbers.size < words.size { return none }
+  if are_uneven(numbers) { fail HeaderError.uneven_gains }
+  match numbers {
+    [all] => [try Gain.of(all); 3]
+    [x, y, z] => [try Gain.of(x), try Gain.of(y), try Gain.of(z)]
     else => none
   }
 }
 
 // A sensor's gains are alike, so numbers that are far apart are more likely the pieces of one, as
 // in "1 677 722". The bound is a hair over ten, since rounding makes 11.3 more than ten times 1.13.
-fn are_uneven(words: [Str]) -> Bool {
-  sizes = words.filter_map(word => word.to_float()?.abs())
+fn are_uneven(gains: [F64]) -> Bool {
+  sizes = gains.map(gain => gain.abs())
   (some(smallest), some(largest)) = (sizes.min(), sizes.max()) else return false
-  sizes.size == words.size and largest > 10.000_000_000_000_01 * smallest
+  largest > 10.000_000_000_000_01 * smallest
 }
-
-fn read_gain(word: Str) -> Gain? { Gain.of(try word.to_float()) }
 
 fn read_limits(words: [Str]) -> Limits? {
   match words {

@@ -1,7 +1,7 @@
 // Reads a pasted record. A line that can't be read is refused and never skipped, since it might
 // hold the peak.
 import time
-import ./header { Header, HeaderError, Key, read_count }
+import ./header { Header, HeaderError, read_count }
 import ./packets { Packet, Time }
 import ./record { Record, Tally }
 import ./station { Channel }
@@ -32,9 +32,6 @@ pub fn read_record(text: Str) -> Record fails Problem {
 // Some programs end a line with one of these, which would hide the next in a note or a name.
 const other_line_breaks = ["\r", "\u{b}", "\u{c}", "\u{85}", "\u{2028}", "\u{2029}"]
 
-// A spreadsheet pads the station's lines with these, to be as wide as its rows.
-const empty_cells = ascii_set(",; \t")
-
 fn Draft.add_line(edit self, line: Str) fails Problem {
   content = line.trim()
   if other_line_breaks.any(line_break => content.contains(line_break)) {
@@ -43,20 +40,8 @@ fn Draft.add_line(edit self, line: Str) fails Problem {
   }
 
   if content.starts_with("#") { return }
-  (label, rest) = content.cut(':')
-  if rest is some(padded) and Key.from_name(label.trim().lower_ascii()) is some(key) {
-    value = padded.trim_end_chars(empty_cells)
-    words: List<Str> = if key == :station { [value.trim()] } else { header_values(value) }
-    @header.add(key, words) catch error { fail header_problem(error) }
-    @end_rows()
-  } else {
-    @add_counts(split_values(line))
-  }
-}
-
-// A comma only counts at the end of a word here, so that 1,677,722 is never taken for three gains.
-fn header_values(text: Str) -> List<Str> {
-  text.words().list().map(word => word.strip_suffix(",") else word)
+  is_about_station = @header.add_line(content) catch error { fail header_problem(error) }
+  if is_about_station { @end_rows() } else { @add_counts(split_values(line)) }
 }
 
 // Values are set apart by commas, semicolons, tabs or spaces. A spreadsheet pads its short rows
