@@ -1,5 +1,6 @@
 // Reads the lines of a record that describe its station, such as "rate: 100".
 import ./station { Azimuth, Gain, Limits, Rate, Station, Thousandths }
+import ./values { read_count }
 
 pub table Key | example: Str          | meaning: Str {
   station     | "station: Pinotepa 3" | "the station's name"
@@ -107,5 +108,3 @@ fn read_limits(words: [Str]) -> Limits? {
     else => none
   }
 }
-
-pub fn read_count(word: Str) -> i32? { i32.of(try word.to_int()) }

@@ -1,11 +1,12 @@
 // Reads a pasted record. A line that can't be read is refused and never skipped, since it might
 // hold the peak.
 import time
-import ./header { Header, HeaderError, read_count }
+import ./header { Header, HeaderError }
 import ./packets { Packet, Time }
 import ./record { Record, Tally }
 import ./station { Channel }
 import ./timeline { Timeline, TimelineError, max_samples }
+import ./values { SplitError, read_count, split_values }
 
 // `message` is a sentence for the person who pasted the text.
 pub data Problem { message: Text, line: Int? = none }
@@ -41,61 +42,11 @@ fn Draft.add_line(edit self, line: Str) fails Problem {
 
   if content.starts_with("#") { return }
   is_about_station = @header.add_line(content) catch error { fail header_problem(error) }
-  if is_about_station { @end_rows() } else { @add_counts(split_values(line)) }
-}
-
-// Values are set apart by commas, semicolons, tabs or spaces. A spreadsheet pads its short rows
-// with empty cells, but one anywhere else would shift the counts after it to the wrong time or
-// channel.
-fn split_values(line: Str) -> List<Str> fails Problem {
-  separator =
-    line.bytes.first_where(byte => byte is ',' | ';' | '\t') else return line.words().list()
-  is_comma_in_count =
-    separator == ',' and (has_several_counts(line.cut(',').0) or may_split_a_number(line))
-  var values = List<Str>(), is_after_empty_cell = false
-  for cell in line.split(separator) {
-    if cell.is_blank() {
-      is_after_empty_cell = true
-    } else if is_after_empty_cell {
-      fail Problem { message: "This line has an empty cell, so its values can't be lined up." }
-    } else if not values.is_empty() and (cell.words().list().size > 1 or is_comma_in_count) {
-      fail Problem {
-        message: "This line mixes separators. Write numbers with no commas in them, as in 1250.5.",
-      }
-    } else {
-      for word in cell.words() { values.push(word) }
-    }
+  if is_about_station {
+    @end_rows()
+  } else {
+    @add_counts(split_values(line) catch error { fail split_problem(error) })
   }
-
-  values
-}
-
-// Whether spaces already set a line's counts apart, as in the start of "X 0.5 12 2,047". A packet's
-// counts follow its channel and time, and a row's may follow a time.
-fn has_several_counts(start: Str) -> Bool {
-  words = start.words().list()
-  is_packet = words.first() is some(first) and Channel.from_name(first.lower_ascii()) is not none
-  words.size > if is_packet { 3 } else { 2 }
-}
-
-// On a line that has spaces, bare commas can only set apart a last run of counts, as in
-// "X 0.5 12,13". Even that mustn't read as one count in a count's place, as in "X 0.5 2,047".
-fn may_split_a_number(line: Str) -> Bool {
-  words = line.words().list().map(comma_parts).filter(parts => not parts.is_empty())
-  last = words.last() else return false
-  earlier = words[..words.size - 1]
-  earlier.any(parts => parts.count(part => part.to_float() is not none) > 1)
-    or (earlier.sum(parts => parts.size) >= 2 and are_thousands(last))
-}
-
-fn comma_parts(word: Str) -> List<Str> {
-  word.split(',').list().filter(part => not part.is_empty())
-}
-
-fn are_thousands(parts: [Str]) -> Bool {
-  parts.size > 1
-    and parts[1..].all(part => part.size == 3)
-    and read_count(parts.join("")) is not none
 }
 
 fn Draft.add_counts(edit self, words: [Str]) fails Problem {
@@ -196,6 +147,16 @@ fn header_problem(error: HeaderError) -> Problem {
       examples = keys.map(key => "“{key.example}”").join(", ")
       "Add this station's own values, on lines such as {examples}."
     }
+  }
+
+  Problem { message }
+}
+
+fn split_problem(error: SplitError) -> Problem {
+  message = match error {
+    :empty_cell => "This line has an empty cell, so its values can't be lined up."
+    :mixed_separators =>
+      "This line mixes separators. Write numbers with no commas in them, as in 1250.5."
   }
 
   Problem { message }
