@@ -3,6 +3,7 @@ import ./flatness { first_stuck_run, flat_tops, never_changes }
 import ./marks { Span }
 import ./spikes { spikes }
 import ./station { Limits }
+import ./timeline { max_samples }
 import ./wraps { first_wrap }
 
 // Its samples count from the record's first.
@@ -16,7 +17,15 @@ pub type Fault =
 // `counts` begins at the record's sample `start`. Each search gives places in `counts`, so this
 // adds `start` to them.
 pub fn find_faults(counts: [i32?], start: Size, limits: Limits) -> List<Fault> {
+  require start + counts.size <= max_samples
+  claim never panics
   claim every fault: Fault { result.has(fault) == has_fault(counts, start, limits, fault) }
+  claim result.is_empty()
+    == (not never_changes(counts)
+      and spikes(counts).is_empty()
+      and flat_tops(counts).is_empty()
+      and first_stuck_run(counts) is none
+      and first_wrap(counts, limits) is none)
 
   var faults = List<Fault>()
   if never_changes(counts) { faults.push(:dead) }

@@ -32,7 +32,8 @@ pub fn Header.add_line(edit self, line: Str) -> Bool {
   key = Key.from_name(label.trim().lower_ascii()) else return false
   value = padded.trim_end_chars(empty_cells)
 
-  // A comma only counts at the end of a word here, so that 1,677,722 is never taken for three gains.
+  // A comma only counts at the end of a word here, so that 1,677,722 is never taken for three
+  // gains.
   words = value.words().list().map(word => word.strip_suffix(",") else word)
   match key {
     :station => settle(edit @name, some(Text(value.trim())), key)

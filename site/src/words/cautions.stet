@@ -39,8 +39,7 @@ pub fn cautions(record: Record, ground: Ground) -> List<Text> {
     if ground.has_hit_trimmed_off(channel) { result.has(trimmed_hit_caution(channel)) }
   }
 
-  var found =
-    faults_to_tell(ground).map(((channel, fault)) => fault_caution(record.timeline, channel, fault))
+  var found = fault_cautions(record.timeline, ground)
   if ground.is_mostly_filled() {
     found.push(
       "Most of a channel had to be filled. Check the rate and that the times are in seconds."
@@ -69,21 +68,37 @@ pub fn cautions(record: Record, ground: Ground) -> List<Text> {
   found
 }
 
-// The faults that get a caution, by rank and then by channel.
-fn faults_to_tell(ground: Ground) -> List<(Channel, Fault)> {
-  var found = List<(Channel, Fault)>()
-  for channel in Channel.all {
-    has_hit = not ground.marks_on(channel).clipped.is_empty()
-    for fault in ground.faults_on(channel) {
-      if not (has_hit and is_silenced_by_a_hit(fault)) { found.push((channel, fault)) }
+// They come by rank, and then by channel.
+fn fault_cautions(timeline: Timeline, ground: Ground) -> List<Text> {
+  claim every channel: Channel {
+    every fault in ground.faults_on(channel) {
+      if is_told(ground, channel, fault) { result.has(fault_caution(timeline, channel, fault)) }
     }
   }
 
-  found.sorted_by(((_, fault)) => rank(fault))
+  told = Channel.all.flat_map(channel => {
+    ground.faults_on(channel)
+      .filter(fault => is_told(ground, channel, fault))
+      .map(fault => (channel, fault))
+  })
+
+  ranked = told.sorted_by(((_, fault)) => rank(fault))
+  prove every channel: Channel {
+    every fault in ground.faults_on(channel) {
+      if is_told(ground, channel, fault) { ranked.has((channel, fault)) }
+    }
+  }
+
+  ranked.map(((channel, fault)) => fault_caution(timeline, channel, fault))
 }
 
-// A hit can look like any of these, and calling the peaks clipped says more.
-fn is_silenced_by_a_hit(fault: Fault) -> Bool { fault is :flat_tops(_) | :stuck(_) | :wrap(_) }
+// A hit on the limit silences the faults that it can look like, since "clipped" says more.
+fn is_told(ground: Ground, channel: Channel, fault: Fault) -> Bool {
+  match fault {
+    :dead | :spikes(_) => true
+    :flat_tops(_) | :stuck(_) | :wrap(_) => ground.marks_on(channel).clipped.is_empty()
+  }
+}
 
 table rank(fault: Fault) -> Int {
   :dead                 => 0
@@ -97,13 +112,15 @@ fn fault_caution(timeline: Timeline, channel: Channel, fault: Fault) -> Text {
     :dead => "never changes. If it's disconnected then every peak that it feeds is wrong."
     :spikes([only]) => "has 1 spike at {time_of(timeline, only)}. If it's a bad count then strike it out in the list of gaps and clipping."
     :spikes(indexes) => "has {indexes.size} spikes. The first is at {time_of(timeline, indexes[0])}. If they're bad counts then strike them out in the list of gaps and clipping."
-    :flat_tops(counts) => "has a flat top at {counts.map(count => "{count}").join(" and ")} counts. It may have clipped there. Check the limit."
+    :flat_tops(counts) => "has a flat top at {joined_by_and(counts)} counts. It may have clipped there. Check the limit."
     :stuck(run) => "is stuck {describe_stretch(timeline, run)}. If the logger padded a dropout there then strike it out in step 1."
     :wrap(index) => "wraps at {time_of(timeline, index)}. It may have passed the limit there and come round from the other end."
   }
 
   "{channel.label} {what}"
 }
+
+fn joined_by_and(counts: [i32]) -> Text { counts.map(count => "{count}").join(" and ") }
 
 fn trimmed_peak_caution(timeline: Timeline, sample: Sample) -> Text {
   "A larger acceleration than any that's kept was trimmed off on {sample.channel.label} at {time_of(timeline, sample.index)}."

@@ -43,6 +43,9 @@ pub proof fn a_suspect_peak_is_explained(
     if Analysis(ground, corner, order) returns analysis
         and analysis.peak(quantity, direction).judged.verdict == :suspect {
       prove ground.is_suspect(direction) and ground.marks_along(direction).clipped.is_empty()
+      prove every channel: Channel {
+        if ground.faults_on(channel).first() is some(fault) { ground.faults_on(channel).has(fault) }
+      }
     }
   }
 }
