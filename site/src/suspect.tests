@@ -100,13 +100,14 @@ test "a dead channel makes the peaks that it feeds suspect, whichever way the se
   expect cautions(tab) == [dead("X")]
 }
 
-const no_times = "The rows have no times. Repeated or lost rows can't be found without times."
+const untimed_caution =
+  "The rows have no times. Repeated or lost rows can't be found without times."
 
 test "rows with no times get a caution, which changes no verdict" {
   set_time_limit(180s)
   has_times = each(false, true)
   tab = open_with(as_rows(has_times))
-  expected: List<Text> = if has_times { [] } else { [no_times] }
+  expected: List<Text> = if has_times { [] } else { [untimed_caution] }
 
   expect verdicts(tab) == by_direction(steady, steady, steady) and cautions(tab) == expected
   peaks = tab.texts(css(".peak strong"))
@@ -119,7 +120,7 @@ test "rows with no times count twice after a blank line or a note" {
   once = as_rows(false)
   tab = open_with("{once}\n{each("", "# again")}\n{once.lines()[6..].join("\n")}")
   expect tab.is_visible("Starts at 0 · 280 s at 50 samples a second")
-  expect tab.texts(css(".peak strong")) == mexico_city_peaks and cautions(tab) == [no_times]
+  expect tab.texts(css(".peak strong")) == mexico_city_peaks and cautions(tab) == [untimed_caution]
 }
 
 test "one garbled count makes the peaks that it feeds suspect, and is listed but left as it is" {
